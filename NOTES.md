@@ -1,0 +1,26 @@
+# Notes
+
+## Open questions
+The brief leaves these open. Each has the answer that holds a hive when in doubt.
+
+- **Are two moves on one day "in date order"?** A move has a date and no time, so they count in either order.
+- **What does clearing a hive do to the others?** Nothing. Hives that already have its frames stay held until each is cleared. Frames that leave it after the day of the clearing carry no suspicion, but those that leave on that very day still do.
+- **Can a cleared hive be held again?** Yes. A clearing covers the reasons that the beekeeper saw. A new suspicion or a newly recorded move holds the hive again, even if it's dated before the clearing.
+- **What if a hive is held after it was loaded?** Its truck can't leave until it's taken off. If the truck has left, the hive is held in its new yard.
+- **Does a bad inspection hold a hive?** Not by itself, since the brief has the beekeeper choose the suspect day. The app asks her for one straight away.
+
+## Who may see and do what
+- **A stranger** sees the sign-in form, and nothing else. Nobody joins without the beekeeper's invitation.
+- **The crew** see every hive, move, inspection, suspicion and truck. They add hives, record moves, plan trucks, load and unload hives, and send trucks off.
+- **The beekeeper** does all that too. She alone records inspections, marks a hive as suspect, clears a hive, withdraws a suspicion, edits or retires a hive, and manages accounts. She alone sees inspection notes and email addresses.
+
+## Rules that always hold
+1. A hive is held only if it's the suspect, or a chain of moves leads to it from the suspect, in date order, beginning on or after the suspect day.
+2. Every hive that such a chain reaches is held until the beekeeper lets it go, however late the moves were recorded.
+3. Only the beekeeper can clear a hive. Nothing that the crew does takes a hive off the hold list.
+4. Clearing one hive never releases another, and never covers a reason that the beekeeper hadn't seen.
+5. A held hive can't be marked loaded, however old the screen is.
+6. A truck never leaves with a held hive on it.
+7. A hive is on one truck at a time, and a truck that has left never changes.
+8. Nothing in the record is rewritten or erased. A mistake is struck out, and stays readable.
+9. Every entry has the name of whoever really made it, and none is dated in the future.
