@@ -1,0 +1,61 @@
+// The list of hives, and adding to it.
+import calls
+import fields
+import unicode
+import server/backend { Tx, User }
+import ../share/tags
+import ./records { Hive, Tag, YardName }
+import ./state { State }
+
+pub type BatchSize = Int where 1 <= it <= 500, "Add from 1 to 500 hives at a time."
+
+pub data ListedHive { key id: Text, tag: Text, yard: Text }
+
+pub ListedHive is fields.Fields
+
+export query list(_: User, db: State) -> List<ListedHive> {
+  db.hives.all()
+    .to_list()
+    .map(((id, hive)) => ListedHive { id, tag: hive.tag, yard: hive.yard })
+    .sorted_by(hive => tags.sort_key(hive.tag))
+}
+
+export query yards(_: User, db: State) -> List<Text> {
+  Set.of(db.hives.all().map(row => Text(row.value().yard))).into_list().sorted()
+}
+
+// Adds `count` hives, whose tags count up from the first.
+export mutation add(
+  _: User,
+  edit db: State,
+  edit tx: Tx,
+  first_tag: Tag,
+  count: BatchSize,
+  yard: YardName,
+) {
+  series = tags.series(unicode.trim(first_tag), count)
+    else fail calls.invalid("To add several, end the tag with a number.", field: "first_tag")
+  known_yard = yard_named(db, yard)
+  for typed in series {
+    id = tx.new_id()
+    tag = unused_tag(db, typed, id)
+    db.hives.insert(id, Hive { tag, yard: known_yard })
+  }
+}
+
+// Returns the tag as it should be saved, unless another hive has it.
+fn unused_tag(db: State, typed: Str, hive_id: Str) -> Tag {
+  tag = Tag.of(unicode.trim(typed)) else fail calls.invalid("Enter a tag of up to 20 characters.")
+  if db.hives.find(it => it.tag, unicode.name_key(tag)) is some((id, other)) and id != hive_id {
+    fail calls.invalid("There's already a hive tagged {other.tag}.")
+  }
+
+  tag
+}
+
+// Returns the spelling that a yard already has, so that "home" and "Home" are one place.
+pub fn yard_named(db: State, typed: Str) -> YardName {
+  neighbors = db.hives.all_with_key(it => it.yard, unicode.name_key(typed)).limit(1).values()
+  if neighbors.first() is some(neighbor) { return neighbor.yard }
+  YardName.of(unicode.trim(typed)) else fail calls.invalid("Give the yard a name.")
+}
