@@ -1,9 +1,29 @@
 // Who may see and do what. Only the people whom the beekeeper invites have accounts, and they all
 // share one record. An export that's hers alone takes `Staff`, and the finer rules are here.
 import calls
-import ./records { Hive }
+import server/backend { Tx }
+import ./records { Hive, Move }
+import ./roles
 import ./state { State }
 
 pub fn hive(db: State, id: Str) -> Hive {
   db.hives.get(id) else fail calls.not_found("There's no such hive.")
+}
+
+// Returns why this person may not strike out a move, or none if they may. Lists ask this too, so
+// the page offers only what the server would allow.
+pub fn strike_refusal(user_id: Str, rank: Int, move: Move) -> Text? {
+  if move.strike is not none { return "That move has already been struck out." }
+  if roles.is_beekeeper(rank) { return none }
+  if move.signed.by != user_id {
+    return "Only the beekeeper can strike out someone else's move."
+  }
+
+  none
+}
+
+pub fn move_to_strike(db: State, tx: Tx, id: Str) -> Move {
+  move = db.ledger.moves.get(id) else fail calls.not_found("There's no such move.")
+  if strike_refusal(tx.user_id, tx.role, move) is some(reason) { fail calls.forbidden(reason) }
+  move
 }

@@ -31,6 +31,7 @@ const closed_to_crew = """
   /_calls/* except /_calls/session /_calls/sign_out /_calls/reset/* /_calls/account/sign_in
   /_calls/account/me /_calls/account/change_password
   /_calls/hives/list /_calls/hives/yards /_calls/hives/add
+  /_calls/moves/list /_calls/moves/record /_calls/moves/strike
   """
 
 const closed_to_strangers =

@@ -9,6 +9,15 @@ import ./state { State }
 
 pub type BatchSize = Int where 1 <= it <= 500, "Add from 1 to 500 hives at a time."
 
+// Enough of a hive to name it and link to it.
+pub data HiveName { key id: Text, tag: Text }
+
+pub HiveName is fields.Fields
+
+pub fn name_of(db: State, id: Str) -> HiveName {
+  HiveName { id, tag: db.hives.get(id)?.tag else panic("a hive is never removed") }
+}
+
 pub data ListedHive { key id: Text, tag: Text, yard: Text }
 
 pub ListedHive is fields.Fields

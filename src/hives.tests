@@ -10,6 +10,11 @@ pub fn add_hives(member: TestClient, count: BatchSize) {
   member.send(Server.hives.add("H1", count, "Home"))
 }
 
+pub fn hive_id(member: TestClient, tag: Str) -> Text {
+  member.send(Server.hives.list()).first_where(hive => hive.tag == tag)?.id
+    else panic("no such tag")
+}
+
 test "the crew adds a run of hives, which are listed in the order of their tags" with test_tabs {
   play(() => {
     tab = crew("cal").open_tab("/")

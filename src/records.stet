@@ -1,9 +1,21 @@
 // The rows that the server saves. A form shows the message that follows each `where`.
+import time { Date }
 import unicode
 import server/store
 
 pub type UserName = Text
   where not it.is_blank() and it.char_count() <= 100, "Enter a name of up to 100 characters."
+
+pub type Note = Text where it.char_count() <= 500, "Keep the note to 500 characters."
+
+pub type Reason = Text
+  where not it.is_blank() and it.char_count() <= 200, "Say why, in up to 200 characters."
+
+// Who made an entry, by their account's id, and when.
+pub data Signature { by: Text, at: Moment }
+
+// An entry that has been struck out no longer counts, but can still be read.
+pub data Strike { reason: Reason, signed: Signature }
 
 // ## Hives
 
@@ -22,5 +34,30 @@ pub HiveIndexes is store.Indexes<Text, Hive> {
   fn add_keys(edit self, _id: Text, hive: Hive) {
     @tag.add_unique(unicode.name_key(hive.tag))
     @yard.add(unicode.name_key(hive.yard))
+  }
+}
+
+// ## Moves
+
+pub type FrameCount = Int where 1 <= it <= 99, "Enter from 1 to 99 frames."
+
+// `day` is when the frames were moved, which may be long before the move was recorded.
+pub data Move {
+  from: Text,
+  to: Text,
+  frames: FrameCount,
+  day: Date,
+  note: Note = "",
+  signed: Signature,
+  strike: Strike? = none,
+} where from != to
+
+pub data MoveIndexes { from: store.Index<Text>, to: store.Index<Text>, day: store.Index<Date> }
+
+pub MoveIndexes is store.Indexes<Text, Move> {
+  fn add_keys(edit self, _id: Text, move: Move) {
+    @from.add(move.from)
+    @to.add(move.to)
+    @day.add(move.day)
   }
 }

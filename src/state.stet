@@ -3,12 +3,19 @@
 import server/members
 import server/saved_state
 import server/store { InMemory, Table }
-import ./records { Hive, HiveIndexes, UserName }
+import ./records { Hive, HiveIndexes, Move, MoveIndexes, UserName }
 import ./roles { Role }
+import ./rules
+
+// The tables that decide which hives are held.
+pub data Ledger { moves: Table<Text, Move, InMemory, MoveIndexes> = Table() }
+
+pub Ledger is store.Tables
 
 pub type State {
   pub names: Table<Text, UserName> = Table(),  // by account id
   pub hives: Table<Text, Hive, InMemory, HiveIndexes> = Table(),
+  pub ledger: Ledger = Ledger {},
 }
 
 pub State is store.Tables
@@ -33,7 +40,7 @@ pub State is saved_state.Stored {
   // This runs after every change, and if a rule is broken, nothing is saved. `stet prove` also
   // shows that no mutation can break those that have a `proved require`.
   fn rules(before: State, after: State, edit tx: saved_state.Tx) {
-    State { names, hives } = after
+    State { names, hives, ledger } = after
     is_beekeeper = roles.is_beekeeper(tx.role)
 
     is_own_name = names.all_changes(before.names, (id, _, _) => id == tx.user_id)
@@ -46,5 +53,22 @@ pub State is saved_state.Stored {
     kept_hives =
       tx.keeps_rule("a hive is never removed, and only the beekeeper edits one", hives_stay)
     proved require kept_hives
+
+    moves_stay = ledger.moves.all_changes(before.ledger.moves, (_, was, now) => {
+      rules.is_fair_move(was, now, tx)
+    })
+
+    kept_moves = tx.keeps_rule("a move is signed, and can only be struck out", moves_stay)
+    proved require kept_moves
+  }
+
+  fn invariants(before: State, after: State, edit checks: saved_state.Checks) {
+    State { hives, ledger, .. } = after
+    hives_exist = ledger.moves.all_new_values(
+      before.ledger.moves,
+      it => it.from,
+      id => hives.has(id),
+    ) and ledger.moves.all_new_values(before.ledger.moves, it => it.to, id => hives.has(id))
+    checks.guard_rule("every entry is about a hive that exists", hives_exist)
   }
 }

@@ -1,5 +1,18 @@
 // These tests break each rule in `State.rules` on purpose. The mutations never do, so nothing else
 // would notice if a rule were weakened or removed.
+import ./moves { february, march }
+import ./records { Signature, Strike }
+
+const first_of_march = march(1).start_of_day()
+
+pub fn signed_by(by: Str) -> Signature { Signature { by, at: first_of_march } }
+
+pub fn struck_by(by: Str) -> Strike { Strike { reason: "A slip", signed: signed_by(by) } }
+
+// A move that Cal recorded, on a day in February.
+pub fn cals_move(from: Str, to: Str, day: Int) -> Move {
+  Move { from, to, frames: 1, day: february(day), signed: signed_by("cal") }
+}
 
 fn three_hives() -> State {
   var db = State {}
@@ -12,7 +25,7 @@ fn three_hives() -> State {
 // Returns whether the rules let this person make the edit. Bea is the beekeeper.
 fn allows(before: State, user_id: Str, make_edit: fn(edit State)) -> Bool {
   role = if user_id == "bea" { Role.beekeeper } else { Role.crew }
-  var after = copy before, tx = saved_state.fake_tx(user_id, Moment.epoch(), role.rank())
+  var after = copy before, tx = saved_state.fake_tx(user_id, first_of_march, role.rank())
   make_edit(edit after)
   saved_state.run_rules(before, after, edit tx)
   tx.broken_rule is none
@@ -32,4 +45,24 @@ test "a hive is never removed, and only the beekeeper edits one" {
   expect allows(three_hives(), "bea", db => db.hives.put("a", changed))
   expect not allows(three_hives(), "cal", db => db.hives.put("a", changed))
   expect not allows(three_hives(), "bea", db => db.hives.remove("a"))
+}
+
+test "a move is in its recorder's name, between real hives, and not in the future" {
+  move = cals_move("a", "b", 5)
+  expect allows(three_hives(), "cal", db => db.ledger.moves.put("m", move))
+  expect not allows(three_hives(), each("dev", "bea"), db => db.ledger.moves.put("m", move))
+  wrong = each(Move { ..move, day: march(2) }, Move { ..move, to: "z" }, Move { ..move, from: "z" })
+  expect not allows(three_hives(), "cal", db => db.ledger.moves.put("m", wrong))
+}
+
+test "a move can only be struck out, by its recorder or the beekeeper" {
+  move = cals_move("a", "b", 5)
+  var before = three_hives()
+  before.ledger.moves.insert("m", move)
+  for who in ["cal", "bea", "dev"] {
+    struck = Move { ..move, strike: struck_by(who) }
+    expect allows(before, who, db => db.ledger.moves.put("m", struck)) == (who != "dev")
+    expect not allows(before, who, db => db.ledger.moves.put("m", Move { ..struck, to: "c" }))
+    expect not allows(before, who, db => db.ledger.moves.remove("m"))
+  }
 }

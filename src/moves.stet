@@ -1,0 +1,92 @@
+// Recording the frames that go from one hive to another, and striking out mistakes.
+import calls
+import fields
+import text_search
+import time { Date }
+import extra/data_table { Query, ServerPage }
+import server/backend { Tx, User }
+import ./access
+import ./account
+import ./entries
+import ./hives { HiveName }
+import ./records { FrameCount, Move, Note, Reason, Strike }
+import ./state { State }
+
+pub data NewMove { from: Text, to: Text, frames: FrameCount, day: Date, note: Note = "" }
+
+pub data ShownStrike { by: Text, reason: Text }
+
+pub data ShownMove {
+  key id: Text,
+  from: HiveName,
+  to: HiveName,
+  frames: Int,
+  day: Date,
+  note: Text,
+  by: Text,
+  strike: ShownStrike?,
+}
+
+pub data ListedMove { move: ShownMove, may_strike: Bool }
+
+pub ShownStrike is fields.Fields
+pub ShownMove is fields.Fields
+pub ListedMove is fields.Fields
+
+pub fn shown_strike(db: State, strike: Strike?) -> ShownStrike? {
+  strike.map(it => ShownStrike { by: account.name_of(db, it.signed.by), reason: it.reason })
+}
+
+pub fn shown(db: State, id: Str, move: Move) -> ShownMove {
+  ShownMove {
+    id,
+    from: hives.name_of(db, move.from),
+    to: hives.name_of(db, move.to),
+    frames: move.frames,
+    day: move.day,
+    note: move.note,
+    by: account.name_of(db, move.signed.by),
+    strike: shown_strike(db, move.strike),
+  }
+}
+
+// Gives one page of the moves that match a search. The latest come first, unless asked otherwise.
+export query list(user: User, db: State, query: Query) -> ServerPage<ListedMove> {
+  words = query.search_words()
+  var found = db.ledger.moves.all_by(it => it.day).to_list()
+  found.retain(((_, move)) => words.all(word => mentions(db, move, word)))
+  if query.order("-move.day").is_descending { found.reverse() }
+
+  page = query.page_of(found)
+  rows = page.rows.map(((id, move)) => ListedMove {
+    move: shown(db, id, move),
+    may_strike: access.strike_refusal(user.id, user.role, move) is none,
+  })
+
+  ServerPage { rows, total: page.total, query: page.query }
+}
+
+fn mentions(db: State, move: Move, word: Str) -> Bool {
+  (from, to) = (hives.name_of(db, move.from), hives.name_of(db, move.to))
+  by = account.name_of(db, move.signed.by)
+  text_search.contains("{from.tag} {to.tag} {by} {move.note}", word)
+}
+
+// A move is a fact, so it's accepted even if one of its hives is held, loaded or retired.
+export mutation record(_: User, edit db: State, edit tx: Tx, move: NewMove) {
+  NewMove { from, to, frames, day, note } = move
+  _ = (access.hive(db, from), access.hive(db, to))
+  if from == to {
+    fail calls.invalid("Choose two different hives.", field: "to")
+  }
+
+  entries.check_day(day, tx.now)
+  signed = entries.signature(tx)
+  db.ledger.moves.insert(tx.new_id(), Move { from, to, frames, day, note, signed })
+}
+
+export mutation strike(_: User, edit db: State, edit tx: Tx, id: Text, reason: Reason) {
+  var move = access.move_to_strike(db, tx, id)
+  move.strike = Strike { reason, signed: entries.signature(tx) }
+  db.ledger.moves.put(id, move)
+}

@@ -1,0 +1,19 @@
+// How each kind of row may change, for `State.rules`. `was` is none for a row that's being added,
+// and `now` is none for one that's being removed.
+import server/backend { Tx }
+import ./entries
+import ./records { Move, Strike }
+import ./roles
+
+// Whether an entry that counted is being struck out, in the caller's name.
+fn is_being_struck(was: Strike?, now: Strike?, tx: Tx) -> Bool {
+  was is none and now is some(strike) and strike.signed.by == tx.user_id
+}
+
+pub fn is_fair_move(was: Move?, now: Move?, tx: Tx) -> Bool {
+  move = now else return false
+  previous = was else return move.signed.by == tx.user_id and entries.has_begun(move.day, tx.now)
+  is_being_struck(previous.strike, move.strike, tx)
+    and move == Move { ..previous, strike: move.strike }
+    and (previous.signed.by == tx.user_id or roles.is_beekeeper(tx.role))
+}
