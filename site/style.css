@@ -25,6 +25,18 @@ ul.cards { padding: 0; list-style: none }
 /* A hive's tag looks the same wherever it's written. */
 .tag { font-weight: 650; font-variant-numeric: tabular-nums; white-space: nowrap }
 
+.struck { text-decoration: line-through; color: var(--muted-foreground) }
+.strike-note { display: block; color: var(--muted-foreground) }
+
+/* Recording a move */
+.move-form { display: grid; grid-template-columns: 1fr 1fr; align-items: start; gap: .75rem }
+.move-form > * { min-width: 0 }
+.move-form > button { margin-top: 1.75rem }
+.move-form > .form-error { grid-column: 1 / -1 }
+@media (width >= 60rem) {
+  .move-form { grid-template-columns: 1fr 1fr 5rem 10rem 1.5fr auto }
+}
+
 /* Signing in */
 .sign-in { width: 100%; max-width: 24rem; margin-inline: auto }
 .signed-out { visibility: hidden }

@@ -9,8 +9,10 @@ import ./access
 import ./account
 import ./entries
 import ./hives { HiveName }
-import ./records { FrameCount, Move, Note, Reason, Strike }
+import ./records { FrameCount, Move, Note, Strike }
 import ./state { State }
+
+pub type Reason = records.Reason
 
 pub data NewMove { from: Text, to: Text, frames: FrameCount, day: Date, note: Note = "" }
 

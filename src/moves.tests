@@ -1,4 +1,5 @@
-import server/scenarios { TestClient, kill, start }
+import test_tabs { BrowserTab, css }
+import server/scenarios { TestClient, kill, start, wait }
 import ./hives { add_hives, hive_id }
 import ./main { play }
 import ./people { beekeeper, crew }
@@ -64,5 +65,66 @@ test "a move can be struck out once, by whoever recorded it or by the beekeeper"
     striker.send(striking)
     expect listed_moves(dev)[0].move.strike?.reason == "Wrong hive"
     expect striker.send(striking) fails e and e.message == "That move has already been struck out."
+  })
+}
+
+// ## Through the page
+
+pub fn fill_in_move(tab: BrowserTab, from: Str, to: Str) {
+  tab.type("From hive", from)
+  tab.type("To hive", to)
+  tab.type("Frames", "3")
+}
+
+fn column_of(tab: BrowserTab, number: Int) -> List<Text> {
+  tab.texts(css("tbody tr > :nth-child({number})"))
+}
+
+test "a move is recorded once, under today's date, whatever the network does" with test_tabs {
+  play(() => {
+    cal = crew("cal")
+    add_hives(cal, 2)
+    tab = cal.open_tab("/moves")
+    expect tab.is_visible("No moves have been recorded yet.")
+    fill_in_move(tab, "H2", "H1")
+    tab.type("Note", "Brood")
+    tab.set_network(each(:ok, :lost_request(1), :lost_reply(1)))
+    tab.click("Record move")
+    wait(45s)
+    expect tab.texts(css("tbody tr > *"))
+      == ["Mar 1", "H2", "H1", "3", "cal", "Brood", "Strike out"]
+  })
+}
+
+test "moves are listed by their day, and can be searched and struck out" with test_tabs {
+  play(() => {
+    cal = crew("cal")
+    add_hives(cal, 3)
+    move_frames(cal, "H1", "H2", february(9))
+    move_frames(cal, "H2", "H3", february(20))
+    tab = cal.open_tab("/moves")
+    fill_in_move(tab, "H3", "H1")
+    tab.type("Moved on", "2026-12-30")
+    tab.click("Record move")
+    expect column_of(tab, 1) == ["Feb 20", "Feb 9", "Dec 30, 2026"]
+    expect tab.value("Moved on") == "2026-12-30" and tab.value("From hive") == ""
+
+    tab.type("Search moves", "h3")
+    wait(1s)
+    expect column_of(tab, 1) == ["Feb 20", "Dec 30, 2026"]
+    tab.click("Strike out H2 to H3")
+    tab.type("Reason", "Wrong hive")
+    tab.click("Strike it out")
+    expect column_of(tab, 6) == ["Struck out by cal: Wrong hive", ""]
+  })
+}
+
+test "a form that's left open overnight offers the new day" with test_tabs {
+  play(() => {
+    tab = crew("cal").open_tab("/moves")
+    tab.hide()
+    wait(16h)
+    tab.show()
+    expect tab.value("Moved on") == "2027-03-02"
   })
 }

@@ -4,6 +4,7 @@ import site
 import ./account_screen
 import ./hives_screen
 import ./layout { Layout }
+import ./moves_screen
 import ./people_screen
 import ./reset_screens
 import ./sign_in { SignInForm }

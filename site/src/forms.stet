@@ -1,5 +1,9 @@
 // The pieces that forms share.
+import time { Date }
+import widgets/dialog { Dialog }
 import ../../src/hives
+import ../../src/moves
+import ./days
 
 // An input and its label. If what's typed is refused, Stet puts the reason after the label, inside
 // the div.
@@ -20,4 +24,32 @@ pub view YardSuggestions() {
   <datalist id="yards">
     for yard in @yards else [] { <option value={yard}></option> }
   </datalist>
+}
+
+// Asks for a day that has come.
+pub view DayField(label: Str, day: Date) {
+  <Field label={label} name="day" type="date" value="{day}" max="{days.today}" required/>
+}
+
+// Asks why something should be undone. `children` says what will happen.
+pub view ReasonDialog(
+  title: Str,
+  accept: Str,
+  children: view(),
+  on.accept: moves.Reason,
+  on.close,
+) {
+  fn send(reason: moves.Reason) {
+    await on.accept(reason)
+    on.close()
+  }
+
+  <Dialog aria-label={title} on.close={on.close()}>
+    <form on.submit={await send(form)}>
+      <h2>{title}</h2>
+      children()
+      <Field label="Reason" name="reason" required autofocus autocomplete="off"/>
+      <DialogButtons accept={accept} on.cancel={on.close()}/>
+    </form>
+  </Dialog>
 }

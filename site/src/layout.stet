@@ -44,6 +44,9 @@ pub view Shell(children: view()) in Layout {
         <a href="/" aria-current={if @section == "" { "page" }}>
           <Icon name={icons.archive}/>"Hives"
         </a>
+        <a href="/moves" aria-current={if @section == "moves" { "page" }}>
+          <Icon name={icons.arrow_right_left}/>"Moves"
+        </a>
       </nav>
       <div class="row"><AccountMenu me={@me}/></div>
     </header>

@@ -1,0 +1,86 @@
+// The forms that record a move and strike one out.
+import text_search
+import time { Date }
+import widgets/combobox { Option, SearchableSelect }
+import widgets/toasts
+import ../../src/hives { ListedHive }
+import ../../src/moves { NewMove, ShownMove }
+import ./days
+import ./forms { DayField, Field, ReasonDialog }
+
+pub view MoveForm(all_hives: [ListedHive]) {
+  // Someone who is copying from a notebook has many moves for one past day.
+  var past_day: Date? = none
+
+  fn record(move: NewMove) {
+    await Server.moves.record(move)
+    @past_day = if move.day == days.today { none } else { some(move.day) }
+    toasts.show("The move is recorded.", kind: :success)
+  }
+
+  <form
+    class="card move-form"
+    aria-label="Record a move"
+    on.submit={
+      await record(form)
+      form.reset()
+    }
+  >
+    <HivePicker label="From hive" name="from" all_hives={all_hives}/>
+    <HivePicker label="To hive" name="to" all_hives={all_hives}/>
+    <Field label="Frames" name="frames" inputmode="numeric" value="1" required/>
+    <DayField label="Moved on" day={@past_day else days.today}/>
+    <Field label="Note" name="note" placeholder="Optional" autocomplete="off"/>
+    <button class="primary">"Record move"</button>
+  </form>
+}
+
+const most_options = 50
+
+view HivePicker(label: Str, name: HtmlName, all_hives: [ListedHive]) {
+  var search = ""
+  live matches = all_hives.filter(hive => text_search.contains(hive.tag, @search))
+  live options = @matches[..min(@matches.size, most_options)].map(hive => Option {
+    value: hive.id,
+    label: hive.tag,
+  })
+
+  <div>
+    <label>
+      {label}
+      <SearchableSelect
+        name={name}
+        options={@options}
+        required
+        placeholder="Type a tag"
+        no_options="No hive has that tag."
+        not_an_option="Choose a hive from the list."
+        on.search={@search = value}
+      />
+    </label>
+  </div>
+}
+
+pub view StrikeMoveButton(move: ShownMove) {
+  var is_asking = false
+
+  <button
+    class="ghost small"
+    aria-label="Strike out {move.from.tag} to {move.to.tag}"
+    on.click={@is_asking = true}
+  >
+    "Strike out"
+  </button>
+  if @is_asking {
+    <ReasonDialog
+      title="Strike out the move from {move.from.tag} to {move.to.tag}?"
+      accept="Strike it out"
+      on.accept={await Server.moves.strike(move.id, value)}
+      on.close={@is_asking = false}
+    >
+      <p>
+        "Do this only if the move didn't happen as it's written. It stays in the record, but no longer counts."
+      </p>
+    </ReasonDialog>
+  }
+}

@@ -1,0 +1,83 @@
+// Where the crew records moves, above the list of all of them.
+import extra/data_table { Query, column }
+import ../../src/hives
+import ../../src/moves { ListedMove }
+import ./days
+import ./layout { Shell }
+import ./move_forms { MoveForm, StrikeMoveButton }
+import ./parts { HiveLink, StrikeNote }
+
+view MovesScreen(
+  edit search: Text = "",
+  edit filter: Text = "",
+  edit sort: Text = "",
+  edit page: Int = 1,
+  edit page_size: Int = 25,
+) at "/moves" in Shell {
+  live all_hives = await Server.hives.list()
+  live found = await Server.moves.list(Query {
+    search: @search,
+    filter: @filter,
+    sort: @sort,
+    page: @page,
+    page_size: @page_size,
+  })
+
+  live query = Query {
+    search: @search,
+    filter: @filter,
+    sort: @sort,
+    page: @page,
+    page_size: @page_size,
+  }
+
+  live columns = [
+    column("move.day", "Day"),
+    column("move.from.tag", "From", sortable: false),
+    column("move.to.tag", "To", sortable: false),
+    column("move.frames", "Frames moved", sortable: false),
+    column("move.by", "Recorded by", sortable: false),
+    column("move.note", "Notes", sortable: false, cell_class: "wrap"),
+    data_table.actions_column("Actions", width: 120),
+  ]
+  live table = data_table.table(
+    @found.rows,
+    row => row.move.id,
+    @columns,
+    @query,
+    default_sort: "-move.day",
+    server_total: @found.total,
+    is_loading: @found.query != @query,
+    on.query: (@search, @filter, @sort, @page, @page_size) = value.parts(),
+  )
+
+  <title>"Moves"</title>
+  <hgroup>
+    <h1>"Moves"</h1>
+    <p>"Record every frame that changes hives, under the day that it was moved."</p>
+  </hgroup>
+  <MoveForm all_hives={@all_hives}/>
+  <data_table.Search table={@table} label="Search moves"/>
+  <data_table.Table table={@table} label="Recorded moves" empty="No moves have been recorded yet.">
+    view cell(row, field) { <MoveCell row={row} field={field}/> }
+  </data_table.Table>
+  <data_table.Footer table={@table}/>
+}
+
+view MoveCell(row: ListedMove, field: Str) {
+  live move = row.move
+  live is_struck = @move.strike is not none
+
+  match field {
+    "move.day" => <span class.struck={@is_struck}>{days.text(@move.day)}</span>
+    "move.from.tag" => <span class.struck={@is_struck}><HiveLink hive={@move.from}/></span>
+    "move.to.tag" => <span class.struck={@is_struck}><HiveLink hive={@move.to}/></span>
+    "move.frames" => <span class.struck={@is_struck}>"{@move.frames}"</span>
+    "move.by" => "{@move.by}"
+    "move.note" => {
+      {@move.note}
+      <StrikeNote strike={@move.strike}/>
+    }
+    else => if row.may_strike { <StrikeMoveButton move={@move}/> }
+  }
+}
