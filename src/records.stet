@@ -61,3 +61,18 @@ pub MoveIndexes is store.Indexes<Text, Move> {
     @day.add(move.day)
   }
 }
+
+// ## Suspicions
+
+// The beekeeper distrusts whatever has been in `hive` since a day. Striking it out withdraws it.
+pub data Suspicion {
+  hive: Text,
+  since: Date,
+  reason: Reason,
+  signed: Signature,
+  strike: Strike? = none,
+}
+
+// The beekeeper's answer to one reason for holding a hive. That reason doesn't follow the frames
+// that leave the hive after `day`.
+pub data Clearance { hive: Text, day: Date, reason: Reason, signed: Signature }

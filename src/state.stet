@@ -3,12 +3,18 @@
 import server/members
 import server/saved_state
 import server/store { InMemory, Table }
-import ./records { Hive, HiveIndexes, Move, MoveIndexes, UserName }
+import ./records { Clearance, Hive, HiveIndexes, Move, MoveIndexes, Suspicion, UserName }
 import ./roles { Role }
 import ./rules
 
 // The tables that decide which hives are held.
-pub data Ledger { moves: Table<Text, Move, InMemory, MoveIndexes> = Table() }
+pub data Ledger {
+  moves: Table<Text, Move, InMemory, MoveIndexes> = Table(),
+  suspicions: Table<Text, Suspicion> = Table(),
+
+  // The key is a suspicion's id, and the cause of the exposure that was cleared (trace.stet).
+  clearances: Table<(Text, Text), Clearance> = Table(),
+}
 
 pub Ledger is store.Tables
 
