@@ -1,20 +1,25 @@
 // Signing in, and a user's own account. Nobody joins by themselves: see people.stet.
+import calls { Edit }
 import server/backend { Password, Session, Staff, User }
-import ./records { UserName }
+import ./records
 import ./roles
 import ./state { database, State }
 
-pub fn name_of(db: State, user_id: Str) -> Text { db.names.get(user_id) else "" }
+pub type UserName = records.UserName
 
-pub data Me { name: Text, is_beekeeper: Bool }
+pub fn name_of(db: State, user_id: Str) -> UserName { db.names.get(user_id) else "Someone" }
+
+pub data Me { name: UserName, is_beekeeper: Bool }
 
 export query me(user: User, db: State) -> Me {
   Me { name: name_of(db, user.id), is_beekeeper: roles.is_beekeeper(user.role) }
 }
 
 // The crew keep the names that they were invited by, so that none can pass for another.
-export mutation rename(staff: Staff, edit db: State, name: UserName) {
+export mutation rename(staff: Staff, edit db: State, change: Edit<UserName>) -> UserName {
+  name = change.over(name_of(db, staff.id))
   db.names.put(staff.id, name)
+  name
 }
 
 export mutation sign_in(edit session: Session, email: Text, password: Password) by anyone {

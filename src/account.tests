@@ -41,6 +41,7 @@ test "the beekeeper can change her name, and the crew can't take it" with scenar
     tab.type("Your name", "Bea")
     tab.click("Change name")
     expect people.beekeeper().send(Server.account.me()).name == "Bea"
-    expect crew("cal").send(Server.account.rename("Bea")) fails e and e.kind is :forbidden
+    expect crew("cal").send(Server.account.rename(Edit.of("cal", "Bea"))) fails e
+      and e.kind is :forbidden
   })
 }

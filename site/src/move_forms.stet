@@ -22,6 +22,7 @@ pub view MoveForm(all_hives: [ListedHive]) {
     class="card move-form"
     aria-label="Record a move"
     on.submit={
+      // allow(unchecked-edit): The form only suggests a day, and adds a new move.
       await record(form)
       form.reset()
     }

@@ -1,0 +1,78 @@
+// The brief's rule for when a hive is held, which trace.stet is proved to follow. None of this
+// runs, and it shares no code with the search that it judges.
+import ./state { Ledger }
+import ./trace { Exposure }
+
+// Whether this is the suspect hive on its suspect day, in a suspicion that still stands.
+pub spec fn is_origin(ledger: Ledger, suspicion_id: Text, start: Exposure) -> Bool {
+  ledger.suspicions.row(suspicion_id) is some(suspicion)
+    and suspicion.strike is none
+    and start.cause == suspicion_id
+    and start.hive == suspicion.hive
+    and start.day == suspicion.since
+}
+
+// Whether a recorded move took frames from one to the other, once they had arrived, and no later
+// than the day that they were cleared.
+pub spec fn leads_to(
+  ledger: Ledger,
+  suspicion_id: Text,
+  earlier: Exposure,
+  later: Exposure,
+) -> Bool {
+  ledger.moves.row(later.cause) is some(move)
+    and move.strike is none
+    and move.from == earlier.hive
+    and move.to == later.hive
+    and move.day == later.day
+    and earlier.day <= later.day
+    and (if ledger.clearances.row((suspicion_id, earlier.cause)) is some(cleared) {
+      later.day <= cleared.day
+    })
+}
+
+// A chain of moves in date order, beginning on or after the suspect day.
+pub spec fn is_chain(ledger: Ledger, suspicion_id: Text, chain: [Exposure], end: Exposure) -> Bool {
+  chain.size > 0
+    and is_origin(ledger, suspicion_id, chain[0])
+    and chain[chain.size - 1] == end
+    and every i in 1..chain.size { leads_to(ledger, suspicion_id, chain[i - 1], chain[i]) }
+}
+
+pub spec fn is_cleared(ledger: Ledger, suspicion_id: Text, exposure: Exposure) -> Bool {
+  ledger.clearances.row((suspicion_id, exposure.cause)) is not none
+}
+
+pub spec fn is_reached(ledger: Ledger, suspicion_id: Text, end: Exposure) -> Bool {
+  any chain: List<Exposure> { is_chain(ledger, suspicion_id, chain, end) }
+}
+
+pub spec fn is_held(ledger: Ledger, hive: Text) -> Bool {
+  any id: Text {
+    any end: Exposure {
+      end.hive == hive and is_reached(ledger, id, end) and not is_cleared(ledger, id, end)
+    }
+  }
+}
+
+// ## Harm that the rule can't do
+
+// Recording another move never lets a held hive onto a truck.
+pub proof fn more_moves_release_nothing(ledger: Ledger, fuller: Ledger, hive: Text) {
+  require identical(ledger.suspicions, fuller.suspicions)
+  require identical(ledger.clearances, fuller.clearances)
+  require every id: Text {
+    if ledger.moves.row(id) is some(move) { fuller.moves.row(id) == move }
+  }
+
+  claim if is_held(ledger, hive) { is_held(fuller, hive) }
+}
+
+// A hive that isn't suspect, and has never been given a frame, is never left behind.
+pub proof fn untouched_hive_is_free(ledger: Ledger, hive: Text) {
+  require every id: Text {
+    ledger.suspicions.row(id)?.hive != hive and ledger.moves.row(id)?.to != hive
+  }
+
+  claim not is_held(ledger, hive)
+}
