@@ -2,12 +2,20 @@
 // share one record. An export that's hers alone takes `Staff`, and the finer rules are here.
 import calls
 import server/backend { Tx }
-import ./records { Hive, Move }
+import ./records { Hive, Move, Suspicion }
 import ./roles
 import ./state { State }
 
 pub fn hive(db: State, id: Str) -> Hive {
   db.hives.get(id) else fail calls.not_found("There's no such hive.")
+}
+
+pub fn move(db: State, id: Str) -> Move {
+  db.ledger.moves.get(id) else fail calls.not_found("There's no such move.")
+}
+
+pub fn suspicion(db: State, id: Str) -> Suspicion {
+  db.ledger.suspicions.get(id) else fail calls.not_found("There's no such suspicion.")
 }
 
 // Returns why this person may not strike out a move, or none if they may. Lists ask this too, so
@@ -23,7 +31,7 @@ pub fn strike_refusal(user_id: Str, rank: Int, move: Move) -> Text? {
 }
 
 pub fn move_to_strike(db: State, tx: Tx, id: Str) -> Move {
-  move = db.ledger.moves.get(id) else fail calls.not_found("There's no such move.")
-  if strike_refusal(tx.user_id, tx.role, move) is some(reason) { fail calls.forbidden(reason) }
-  move
+  saved = move(db, id)
+  if strike_refusal(tx.user_id, tx.role, saved) is some(reason) { fail calls.forbidden(reason) }
+  saved
 }

@@ -32,6 +32,7 @@ const closed_to_crew = """
   /_calls/account/me /_calls/account/change_password
   /_calls/hives/list /_calls/hives/yards /_calls/hives/add
   /_calls/moves/list /_calls/moves/record /_calls/moves/strike
+  /_calls/holds/list /_calls/holds/of_hive
   """
 
 const closed_to_strangers =

@@ -25,6 +25,13 @@ pub fn check_day(day: Date, now: Moment) {
   if day.year < first_year { fail calls.invalid("Check the year.", field: "day") }
 }
 
+// The last place to finish a day is 12 hours behind UTC.
+pub fn check_today(today: Date, now: Moment) {
+  if today < time.date(now - 12h) or not has_begun(today, now) {
+    fail calls.invalid("This device's date is wrong. Set it, and try again.")
+  }
+}
+
 test "a day begins at ten in the morning of the day before, in UTC" {
   day = Date { year: 2027, month: 3, day: 2 }
   ten = time.parse("2027-03-01T10:00:00Z") else panic("that's a time")

@@ -4,10 +4,12 @@ import server/http
 import ./account
 import ./account_mail
 import ./hives
+import ./holds
 import ./moves
 import ./people
 import ./reset
 import ./state { database }
+import ./suspicions
 
 pub fn config() -> http.Config {
   http.Config {
@@ -19,9 +21,11 @@ pub fn config() -> http.Config {
 pub fn add(edit router: backend.Router) {
   account.add_routes(edit router)
   hives.add_routes(edit router)
+  holds.add_routes(edit router)
   moves.add_routes(edit router)
   people.add_routes(edit router)
   reset.add_routes(edit router)
+  suspicions.add_routes(edit router)
   backend.add_sign_out(edit router, database)
   router.background(() => account_mail.send_links(database))
 }

@@ -2,7 +2,7 @@
 // and `now` is none for one that's being removed.
 import server/backend { Tx }
 import ./entries
-import ./records { Move, Strike }
+import ./records { Clearance, Move, Strike, Suspicion }
 import ./roles
 
 // Whether an entry that counted is being struck out, in the caller's name.
@@ -16,4 +16,16 @@ pub fn is_fair_move(was: Move?, now: Move?, tx: Tx) -> Bool {
   is_being_struck(previous.strike, move.strike, tx)
     and move == Move { ..previous, strike: move.strike }
     and (previous.signed.by == tx.user_id or roles.is_beekeeper(tx.role))
+}
+
+pub fn is_fair_suspicion(was: Suspicion?, now: Suspicion?, tx: Tx) -> Bool {
+  suspicion = now else return false
+  previous =
+    was else return suspicion.signed.by == tx.user_id and entries.has_begun(suspicion.since, tx.now)
+  is_being_struck(previous.strike, suspicion.strike, tx)
+    and suspicion == Suspicion { ..previous, strike: suspicion.strike }
+}
+
+pub fn is_fair_clearance(was: Clearance?, now: Clearance?, tx: Tx) -> Bool {
+  was is none and now is some(clearance) and clearance.signed.by == tx.user_id
 }

@@ -47,6 +47,7 @@ pub State is saved_state.Stored {
   // shows that no mutation can break those that have a `proved require`.
   fn rules(before: State, after: State, edit tx: saved_state.Tx) {
     State { names, hives, ledger } = after
+    Ledger { moves, suspicions, clearances } = ledger
     is_beekeeper = roles.is_beekeeper(tx.role)
 
     is_own_name = names.all_changes(before.names, (id, _, _) => id == tx.user_id)
@@ -60,21 +61,34 @@ pub State is saved_state.Stored {
       tx.keeps_rule("a hive is never removed, and only the beekeeper edits one", hives_stay)
     proved require kept_hives
 
-    moves_stay = ledger.moves.all_changes(before.ledger.moves, (_, was, now) => {
-      rules.is_fair_move(was, now, tx)
-    })
+    moves_stay =
+      moves.all_changes(before.ledger.moves, (_, was, now) => { rules.is_fair_move(was, now, tx) })
 
     kept_moves = tx.keeps_rule("a move is signed, and can only be struck out", moves_stay)
     proved require kept_moves
+
+    are_her_suspicions = suspicions.all_changes(before.ledger.suspicions, (_, was, now) => {
+      is_beekeeper and rules.is_fair_suspicion(was, now, tx)
+    })
+
+    kept_suspicions =
+      tx.keeps_rule("only the beekeeper raises or withdraws a suspicion", are_her_suspicions)
+    proved require kept_suspicions
+
+    are_her_clearances = clearances.all_changes(before.ledger.clearances, (_, was, now) => {
+      is_beekeeper and rules.is_fair_clearance(was, now, tx)
+    })
+
+    kept_clearances = tx.keeps_rule("only the beekeeper clears a hive", are_her_clearances)
+    proved require kept_clearances
   }
 
   fn invariants(before: State, after: State, edit checks: saved_state.Checks) {
-    State { hives, ledger, .. } = after
-    hives_exist = ledger.moves.all_new_values(
-      before.ledger.moves,
-      it => it.from,
-      id => hives.has(id),
-    ) and ledger.moves.all_new_values(before.ledger.moves, it => it.to, id => hives.has(id))
+    (hives, was, now) = (after.hives, before.ledger, after.ledger)
+    hives_exist = now.moves.all_new_values(was.moves, it => it.from, id => hives.has(id))
+      and now.moves.all_new_values(was.moves, it => it.to, id => hives.has(id))
+      and now.suspicions.all_new_values(was.suspicions, it => it.hive, id => hives.has(id))
+      and now.clearances.all_new_values(was.clearances, it => it.hive, id => hives.has(id))
     checks.guard_rule("every entry is about a hive that exists", hives_exist)
   }
 }

@@ -2,6 +2,7 @@
 // would notice if a rule were weakened or removed.
 import ./moves { february, march }
 import ./records { Signature, Strike }
+import ./trace { clearance_of, suspicion_of }
 
 const first_of_march = march(1).start_of_day()
 
@@ -64,5 +65,32 @@ test "a move can only be struck out, by its recorder or the beekeeper" {
     expect allows(before, who, db => db.ledger.moves.put("m", struck)) == (who != "dev")
     expect not allows(before, who, db => db.ledger.moves.put("m", Move { ..struck, to: "c" }))
     expect not allows(before, who, db => db.ledger.moves.remove("m"))
+  }
+}
+
+// Hive "a" is suspect, and has given frames to "b".
+fn two_held() -> State {
+  var db = three_hives()
+  db.ledger.suspicions.insert("s", suspicion_of("a", 10))
+  db.ledger.moves.insert("m", cals_move("a", "b", 12))
+  db
+}
+
+test "only the beekeeper raises or withdraws a suspicion, and nobody rewrites one" {
+  for who in ["bea", "cal"] {
+    raised = Suspicion { ..suspicion_of("c", 1), signed: signed_by(who) }
+    withdrawn = Suspicion { ..suspicion_of("a", 10), strike: struck_by(who) }
+    expect allows(two_held(), who, db => db.ledger.suspicions.put("t", raised)) == (who == "bea")
+    expect allows(two_held(), who, db => db.ledger.suspicions.put("s", withdrawn)) == (who == "bea")
+    expect not allows(two_held(), who, db => db.ledger.suspicions.put("s", suspicion_of("a", 20)))
+    expect not allows(two_held(), who, db => db.ledger.suspicions.remove("s"))
+  }
+}
+
+test "only the beekeeper clears a hive" {
+  for who in ["bea", "cal"] {
+    clearance = Clearance { ..clearance_of("b", 20), signed: signed_by(who) }
+    expect allows(two_held(), who, db => db.ledger.clearances.put(("s", "m"), clearance))
+      == (who == "bea")
   }
 }

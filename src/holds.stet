@@ -1,0 +1,100 @@
+// The hives to keep off the truck, why each is held, and clearing one.
+import calls { Seen }
+import time { Date }
+import server/backend { Staff, Tx, User }
+import ../share/tags
+import ./access
+import ./entries
+import ./hives { HiveName }
+import ./moves { ShownMove }
+import ./records { Clearance, Reason }
+import ./state { State }
+import ./suspicions { ShownSuspicion }
+import ./trace { Hold }
+
+// A suspicion, and the moves that brought it to a hive. There are none for the suspect itself.
+pub data ShownChain { suspicion: ShownSuspicion, moves: List<ShownMove> }
+
+fn shown_chain(db: State, hold: Hold) -> ShownChain {
+  ShownChain {
+    suspicion: suspicions.shown(db, hold.suspicion_id),
+    moves: hold.chain[1..].map(step => moves.shown(db, step.cause, access.move(db, step.cause))),
+  }
+}
+
+// `chain` is the shortest of those that hold the hive.
+pub data HeldHive { hive: HiveName, yard: Text, chain: ShownChain, other_chains: Int }
+
+export query list(_: User, db: State) -> List<HeldHive> {
+  var by_hive = Map<Text, List<Hold>>()
+  for hold in trace.holds(db.ledger) { by_hive.get_or_insert(hold.exposure.hive, []).push(hold) }
+
+  var held = List<HeldHive>()
+  for id, reasons in by_hive {
+    shortest = reasons.min_by(hold => hold.chain.size) else panic("a held hive has a hold")
+    held.push(HeldHive {
+      hive: hives.name_of(db, id),
+      yard: access.hive(db, id).yard,
+      chain: shown_chain(db, shortest),
+      other_chains: reasons.size - 1,
+    })
+  }
+
+  held.sorted_by(it => tags.sort_key(it.hive.tag))
+}
+
+// What a decision to clear a hive rests on: the key that each of its holds would be cleared under.
+pub data Grounds { hive_id: Text, keys: List<(Text, Text)> }
+
+pub data HiveHolds { grounds: Grounds, chains: List<ShownChain> }
+
+fn holds_on(db: State, hive_id: Str) -> List<Hold> {
+  trace.holds(db.ledger).filter(hold => hold.exposure.hive == hive_id)
+}
+
+fn Grounds.new(hive_id: Str, holds: [Hold]) -> Grounds {
+  Grounds { hive_id, keys: holds.map(hold => (hold.suspicion_id, hold.exposure.cause)).sorted() }
+}
+
+export query of_hive(_: User, db: State, id: Text) -> HiveHolds {
+  _ = access.hive(db, id)
+  holds = holds_on(db, id).sorted_by(hold => hold.chain.size)
+  HiveHolds { grounds: Grounds(id, holds), chains: holds.map(hold => shown_chain(db, hold)) }
+}
+
+// Clears a hive of the holds that the beekeeper saw. `today` is the date where she is.
+export mutation clear(
+  _: Staff,
+  edit db: State,
+  edit tx: Tx,
+  seen: Seen<Grounds>,
+  today: Date,
+  reason: Reason,
+) {
+  id = seen.value.hive_id
+  tag = access.hive(db, id).tag
+  entries.check_today(today, tx.now)
+  grounds = Grounds(id, holds_on(db, id))
+  if grounds.keys.is_empty() { fail calls.invalid("{tag} isn't held any more.") }
+  seen.check_unchanged(
+    grounds,
+    message: "The reasons for holding this hive have changed. Read them again first.",
+  )
+
+  clearance = Clearance {
+    hive: id,
+    day: clearing_day(db, id, today),
+    reason,
+    signed: entries.signature(tx),
+  }
+
+  for key in grounds.keys { db.ledger.clearances.insert(key, clearance) }
+}
+
+// Someone in a time zone ahead of hers may already have taken frames from the hive "tomorrow". If
+// the clearing were dated before that move, it would release the hive that got them.
+fn clearing_day(db: State, hive_id: Str, today: Date) -> Date {
+  taken = db.ledger.moves.all_with_key(it => it.from, hive_id).values()
+  taken.filter(move => move.strike is none and move.day > today).map(move => move.day).max()
+    else today
+}

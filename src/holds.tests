@@ -1,0 +1,109 @@
+import server/scenarios { TestClient, kill, start, wait }
+import ./hives { add_hives, hive_id }
+import ./main { play }
+import ./moves { february, listed_moves, march, move_frames }
+import ./people { beekeeper, crew }
+import ./suspicions { Reach }
+
+with scenarios
+
+pub fn mark_suspect(bea: TestClient, tag: Str, since: Date) -> Text {
+  bea.send(Server.suspicions.mark(hive_id(bea, tag), since, "Ropy brood"))
+}
+
+fn grounds_of(member: TestClient, tag: Str) -> Seen<Grounds> {
+  Seen.of(member.send(Server.holds.of_hive(hive_id(member, tag))).grounds)
+}
+
+pub fn clear_hive(bea: TestClient, tag: Str) {
+  bea.send(Server.holds.clear(grounds_of(bea, tag), march(1), "Tested clean"))
+}
+
+pub fn held_tags(member: TestClient) -> Text {
+  member.send(Server.holds.list()).map(it => it.hive.tag).join(" ")
+}
+
+// H1 is suspect from February 10, and its frames went to H2 and on to H3. H4 and H5 got frames too
+// early to be held, and H6 got none. Returns the beekeeper, Cal of the crew, and the suspicion's
+// id.
+pub fn outbreak() -> (TestClient, TestClient, Text) {
+  (bea, cal) = (beekeeper(), crew("cal"))
+  add_hives(bea, 6)
+  move_frames(cal, "H2", "H3", february(15))
+  move_frames(cal, "H1", "H2", february(12))
+  move_frames(cal, "H1", "H4", february(9))
+  move_frames(cal, "H2", "H5", february(11))
+  id = mark_suspect(bea, "H1", february(10))
+  (bea, cal, id)
+}
+
+test "only the beekeeper can clear a hive, which releases no other and lasts through a restart" {
+  play(() => {
+    (bea, cal, _) = outbreak()
+    expect clear_hive(cal, "H2") fails e and e.kind is :forbidden
+    expect mark_suspect(cal, "H6", march(1)) fails e and e.kind is :forbidden
+    expect held_tags(cal) == "H1 H2 H3"
+    clear_hive(bea, "H2")
+    kill()
+    start([])
+    expect held_tags(cal) == "H1 H3"
+    expect clear_hive(bea, "H2") fails e and e.message == "H2 isn't held any more."
+  })
+}
+
+test "a hive isn't cleared of a reason that the beekeeper hasn't seen" {
+  play(() => {
+    (bea, cal, _) = outbreak()
+    seen = grounds_of(bea, "H3")
+    move_frames(cal, "H1", "H3", february(20))
+    expect bea.send(Server.holds.clear(seen, march(1), "Fine")) fails e
+      and e.code == "changed_elsewhere"
+    clear_hive(bea, "H3")
+    expect held_tags(cal) == "H1 H2"
+
+    _ = mark_suspect(bea, "H2", february(14))
+    expect held_tags(cal) == "H1 H2 H3"
+  })
+}
+
+test "a cleared hive's frames are free from the next day, but a late record still counts" {
+  play(() => {
+    (bea, cal, _) = outbreak()
+    clear_hive(bea, "H2")
+    wait(24h)
+    move_frames(cal, "H2", "H6", march(2))
+    move_frames(cal, "H2", "H5", march(1))
+    expect held_tags(cal) == "H1 H3 H5"
+  })
+}
+
+test "no choice of date lets a clearing release another hive" {
+  play(() => {
+    (bea, cal, _) = outbreak()
+    backdated = Server.holds.clear(grounds_of(bea, "H2"), february(13), "Fine")
+    expect bea.send(backdated) fails e and e.message.contains("This device's date is wrong")
+
+    wait(2h)  // It's now March 2 in the Pacific islands.
+    move_frames(cal, "H2", "H6", march(2))
+    clear_hive(bea, "H2")
+    expect held_tags(cal) == "H1 H3 H6"
+  })
+}
+
+test "withdrawing a suspicion releases its hives, if the beekeeper has seen them all" {
+  play(() => {
+    (bea, cal, id) = outbreak()
+    ids = ["H1", "H2", "H3"].map(tag => hive_id(bea, tag))
+    stale = Server.suspicions.withdraw(
+      Seen.of(Reach { suspicion_id: id, held_ids: ids[..2] }),
+      "Negative",
+    )
+    fresh =
+      Server.suspicions.withdraw(Seen.of(Reach { suspicion_id: id, held_ids: ids }), "Negative")
+    expect bea.send(stale) fails e and e.code == "changed_elsewhere"
+    expect cal.send(fresh) fails e and e.kind is :forbidden
+    _ = mark_suspect(bea, "H3", march(1))
+    bea.send(fresh)
+    expect held_tags(cal) == "H3"
+  })
+}

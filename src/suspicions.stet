@@ -1,0 +1,73 @@
+// Marking a hive as suspect, and taking that back.
+import calls { Seen }
+import time { Date }
+import server/backend { Staff, Tx }
+import ./access
+import ./account
+import ./entries
+import ./hives { HiveName }
+import ./moves { ShownStrike }
+import ./records { Reason, Strike, Suspicion }
+import ./state { State }
+import ./trace
+
+pub data ShownSuspicion {
+  key id: Text,
+  hive: HiveName,
+  since: Date,
+  reason: Text,
+  by: Text,
+  strike: ShownStrike?,
+}
+
+pub fn shown(db: State, id: Str) -> ShownSuspicion {
+  suspicion = access.suspicion(db, id)
+  ShownSuspicion {
+    id,
+    hive: hives.name_of(db, suspicion.hive),
+    since: suspicion.since,
+    reason: suspicion.reason,
+    by: account.name_of(db, suspicion.signed.by),
+    strike: moves.shown_strike(db, suspicion.strike),
+  }
+}
+
+// The hives that a suspicion holds, which is what a decision to withdraw it rests on.
+pub data Reach { suspicion_id: Text, held_ids: List<Text> }
+
+pub fn reach(db: State, id: Text) -> Reach {
+  held = Set.of(trace.holds_from(db.ledger, id).map(hold => hold.exposure.hive))
+  Reach { suspicion_id: id, held_ids: held.into_list().sorted() }
+}
+
+// Returns the new suspicion's id.
+export mutation mark(
+  _: Staff,
+  edit db: State,
+  edit tx: Tx,
+  hive_id: Text,
+  day: Date,
+  reason: Reason,
+) -> Text {
+  _ = access.hive(db, hive_id)
+  entries.check_day(day, tx.now)
+  id = tx.new_id()
+  suspicion = Suspicion { hive: hive_id, since: day, reason, signed: entries.signature(tx) }
+  db.ledger.suspicions.insert(id, suspicion)
+  id
+}
+
+export mutation withdraw(_: Staff, edit db: State, edit tx: Tx, seen: Seen<Reach>, reason: Reason) {
+  id = seen.value.suspicion_id
+  var suspicion = access.suspicion(db, id)
+  if suspicion.strike is not none {
+    fail calls.invalid("That suspicion has already been withdrawn.")
+  }
+
+  seen.check_unchanged(
+    reach(db, id),
+    message: "The hives that this holds have changed. Look at them again first.",
+  )
+  suspicion.strike = Strike { reason, signed: entries.signature(tx) }
+  db.ledger.suspicions.put(id, suspicion)
+}
