@@ -5,6 +5,7 @@ import server/backend { Tx }
 import ./records { Hive, Move, Suspicion }
 import ./roles
 import ./state { State }
+import ./trace
 
 pub fn hive(db: State, id: Str) -> Hive {
   db.hives.get(id) else fail calls.not_found("There's no such hive.")
@@ -20,11 +21,18 @@ pub fn suspicion(db: State, id: Str) -> Suspicion {
 
 // Returns why this person may not strike out a move, or none if they may. Lists ask this too, so
 // the page offers only what the server would allow.
-pub fn strike_refusal(user_id: Str, rank: Int, move: Move) -> Text? {
+pub fn strike_refusal(user_id: Str, rank: Int, move: Move, is_traced: Bool) -> Text? {
+  // Otherwise the crew could clear a hive by breaking its chain.
+  claim if is_traced and not roles.is_beekeeper(rank) { result is not none }
+
   if move.strike is not none { return "That move has already been struck out." }
   if roles.is_beekeeper(rank) { return none }
   if move.signed.by != user_id {
     return "Only the beekeeper can strike out someone else's move."
+  }
+
+  if is_traced {
+    return "That move carried suspect frames, so only the beekeeper can strike it out."
   }
 
   none
@@ -32,6 +40,10 @@ pub fn strike_refusal(user_id: Str, rank: Int, move: Move) -> Text? {
 
 pub fn move_to_strike(db: State, tx: Tx, id: Str) -> Move {
   saved = move(db, id)
-  if strike_refusal(tx.user_id, tx.role, saved) is some(reason) { fail calls.forbidden(reason) }
+  is_traced = trace.traced_moves(db.ledger).has(id)
+  if strike_refusal(tx.user_id, tx.role, saved, is_traced) is some(reason) {
+    fail calls.forbidden(reason)
+  }
+
   saved
 }

@@ -107,3 +107,25 @@ test "withdrawing a suspicion releases its hives, if the beekeeper has seen them
     expect held_tags(cal) == "H3"
   })
 }
+
+test "only the beekeeper can strike out a move that's in a chain" {
+  play(() => {
+    (bea, cal, _) = outbreak()
+    expect listed_moves(cal).map(row => row.may_strike) == [false, false, true, true]
+    striking = Server.moves.strike(Seen.of(listed_moves(bea)[1]), "Never happened")
+    expect cal.send(striking) fails e and e.message.contains("only the beekeeper can strike it out")
+    expect held_tags(cal) == "H1 H2 H3"
+    bea.send(striking)
+    expect held_tags(cal) == "H1"
+  })
+}
+
+test "a move isn't struck out from a screen that didn't show it in a chain" {
+  play(() => {
+    (bea, cal, _) = outbreak()
+    striking = Server.moves.strike(Seen.of(listed_moves(cal)[3]), "Never happened")
+    _ = mark_suspect(bea, "H1", february(1))
+    expect cal.send(striking) fails e and e.kind is :forbidden
+    expect bea.send(striking) fails e and e.code == "changed_elsewhere"
+  })
+}

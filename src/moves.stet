@@ -1,5 +1,5 @@
 // Recording the frames that go from one hive to another, and striking out mistakes.
-import calls
+import calls { Seen }
 import fields
 import text_search
 import time { Date }
@@ -11,6 +11,7 @@ import ./entries
 import ./hives { HiveName }
 import ./records { FrameCount, Move, Note, Strike }
 import ./state { State }
+import ./trace
 
 pub type Reason = records.Reason
 
@@ -29,7 +30,8 @@ pub data ShownMove {
   strike: ShownStrike?,
 }
 
-pub data ListedMove { move: ShownMove, may_strike: Bool }
+// A move is traced if it carried suspect frames.
+pub data ListedMove { move: ShownMove, is_traced: Bool, may_strike: Bool }
 
 pub ShownStrike is fields.Fields
 pub ShownMove is fields.Fields
@@ -52,6 +54,12 @@ pub fn shown(db: State, id: Str, move: Move) -> ShownMove {
   }
 }
 
+fn listed(db: State, user: User, id: Str, move: Move, traced: Set<Text>) -> ListedMove {
+  is_traced = traced.has(id)
+  may_strike = access.strike_refusal(user.id, user.role, move, is_traced) is none
+  ListedMove { move: shown(db, id, move), is_traced, may_strike }
+}
+
 // Gives one page of the moves that match a search. The latest come first, unless asked otherwise.
 export query list(user: User, db: State, query: Query) -> ServerPage<ListedMove> {
   words = query.search_words()
@@ -60,11 +68,8 @@ export query list(user: User, db: State, query: Query) -> ServerPage<ListedMove>
   if query.order("-move.day").is_descending { found.reverse() }
 
   page = query.page_of(found)
-  rows = page.rows.map(((id, move)) => ListedMove {
-    move: shown(db, id, move),
-    may_strike: access.strike_refusal(user.id, user.role, move) is none,
-  })
-
+  traced = trace.traced_moves(db.ledger)
+  rows = page.rows.map(((id, move)) => listed(db, user, id, move, traced))
   ServerPage { rows, total: page.total, query: page.query }
 }
 
@@ -74,8 +79,9 @@ fn mentions(db: State, move: Move, word: Str) -> Bool {
   text_search.contains("{from.tag} {to.tag} {by} {move.note}", word)
 }
 
-// A move is a fact, so it's accepted even if one of its hives is held, loaded or retired.
-export mutation record(_: User, edit db: State, edit tx: Tx, move: NewMove) {
+// A move is a fact, so it's accepted even if one of its hives is held, loaded or retired. Returns
+// whether the hive that got the frames is held.
+export mutation record(_: User, edit db: State, edit tx: Tx, move: NewMove) -> Bool {
   NewMove { from, to, frames, day, note } = move
   _ = (access.hive(db, from), access.hive(db, to))
   if from == to {
@@ -85,10 +91,19 @@ export mutation record(_: User, edit db: State, edit tx: Tx, move: NewMove) {
   entries.check_day(day, tx.now)
   signed = entries.signature(tx)
   db.ledger.moves.insert(tx.new_id(), Move { from, to, frames, day, note, signed })
+  trace.held_hives(db.ledger).has(to)
 }
 
-export mutation strike(_: User, edit db: State, edit tx: Tx, id: Text, reason: Reason) {
+export mutation strike(
+  user: User,
+  edit db: State,
+  edit tx: Tx,
+  seen: Seen<ListedMove>,
+  reason: Reason,
+) {
+  id = seen.value.move.id
   var move = access.move_to_strike(db, tx, id)
+  seen.check_unchanged(listed(db, user, id, move, trace.traced_moves(db.ledger)))
   move.strike = Strike { reason, signed: entries.signature(tx) }
   db.ledger.moves.put(id, move)
 }

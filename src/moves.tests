@@ -14,7 +14,7 @@ pub fn march(day: Int) -> Date { Date.of(2027, 3, day) else panic("there's no su
 // Records a move of two frames, between the hives that have these tags.
 pub fn move_frames(member: TestClient, from: Str, to: Str, day: Date) {
   move = NewMove { from: hive_id(member, from), to: hive_id(member, to), frames: 2, day }
-  member.send(Server.moves.record(move))
+  _ = member.send(Server.moves.record(move))
 }
 
 pub fn listed_moves(member: TestClient) -> List<ListedMove> {
@@ -44,7 +44,7 @@ test "a move is saved once, even if the server crashes and it's sent again" {
     move = NewMove { from: hive_id(cal, "H1"), to: hive_id(cal, "H2"), frames: 1, day: march(1) }
     same_call = cal.with_header("idempotency-key", "first-move")
     _ = simulate(() => same_call.post_call(Server.moves.record(move)))
-    same_call.send(Server.moves.record(move))
+    _ = same_call.send(Server.moves.record(move))
     kill()
     start([])
     expect listed_moves(cal).size == 1
@@ -56,7 +56,7 @@ test "a move can be struck out once, by whoever recorded it or by the beekeeper"
     (cal, dev) = (crew("cal"), crew("dev"))
     add_hives(cal, 2)
     move_frames(cal, "H1", "H2", february(3))
-    striking = Server.moves.strike(listed_moves(cal)[0].move.id, "Wrong hive")
+    striking = Server.moves.strike(Seen.of(listed_moves(cal)[0]), "Wrong hive")
     expect not listed_moves(dev)[0].may_strike
     expect dev.send(striking) fails e and e.kind is :forbidden
 

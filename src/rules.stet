@@ -4,6 +4,8 @@ import server/backend { Tx }
 import ./entries
 import ./records { Clearance, Move, Strike, Suspicion }
 import ./roles
+import ./state { Ledger }
+import ./trace
 
 // Whether an entry that counted is being struck out, in the caller's name.
 fn is_being_struck(was: Strike?, now: Strike?, tx: Tx) -> Bool {
@@ -28,4 +30,11 @@ pub fn is_fair_suspicion(was: Suspicion?, now: Suspicion?, tx: Tx) -> Bool {
 
 pub fn is_fair_clearance(was: Clearance?, now: Clearance?, tx: Tx) -> Bool {
   was is none and now is some(clearance) and clearance.signed.by == tx.user_id
+}
+
+// Whether a change to the saved moves has let any hive go. Adding one never does (hold_rule.stet).
+pub fn strikes_release_a_hive(was: Ledger, now: Ledger) -> Bool {
+  if now.moves.all_old_rows(was.moves, _ => false) { return false }
+  still_held = trace.held_hives(now)
+  trace.held_hives(was).any(hive => not still_held.has(hive))
 }

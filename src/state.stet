@@ -81,6 +81,11 @@ pub State is saved_state.Stored {
 
     kept_clearances = tx.keeps_rule("only the beekeeper clears a hive", are_her_clearances)
     proved require kept_clearances
+
+    tx.guard_rule(
+      "the crew can't release a hive by striking out a move",
+      is_beekeeper or not rules.strikes_release_a_hive(before.ledger, ledger),
+    )
   }
 
   fn invariants(before: State, after: State, edit checks: saved_state.Checks) {

@@ -94,3 +94,10 @@ test "only the beekeeper clears a hive" {
       == (who == "bea")
   }
 }
+
+test "the crew can't release a hive by striking out a move" {
+  for who in ["bea", "cal"] {
+    struck = Move { ..cals_move("a", "b", 12), strike: struck_by(who) }
+    expect allows(two_held(), who, db => db.ledger.moves.put("m", struck)) == (who == "bea")
+  }
+}

@@ -140,3 +140,15 @@ pub fn held_hives(ledger: Ledger) -> Set<Text> {
   for hold in holds(ledger) { held.add(hold.exposure.hive) }
   held
 }
+
+// Returns the ids of the moves that have carried suspect frames, even to a hive that's now cleared.
+pub fn traced_moves(ledger: Ledger) -> Set<Text> {
+  var ids = Set<Text>()
+  for suspicion_id in ledger.suspicions.all().keys() {
+    for exposure, chain in trail(ledger, suspicion_id) {
+      if chain.size > 1 { ids.add(exposure.cause) }
+    }
+  }
+
+  ids
+}

@@ -1,10 +1,11 @@
 // The forms that record a move and strike one out.
+import calls
 import text_search
 import time { Date }
 import widgets/combobox { Option, SearchableSelect }
 import widgets/toasts
 import ../../src/hives { ListedHive }
-import ../../src/moves { NewMove, ShownMove }
+import ../../src/moves { ListedMove, NewMove }
 import ./days
 import ./forms { DayField, Field, ReasonDialog }
 
@@ -13,9 +14,18 @@ pub view MoveForm(all_hives: [ListedHive]) {
   var past_day: Date? = none
 
   fn record(move: NewMove) {
-    await Server.moves.record(move)
+    is_held = await Server.moves.record(move)
     @past_day = if move.day == days.today { none } else { some(move.day) }
-    toasts.show("The move is recorded.", kind: :success)
+    if is_held {
+      tag = all_hives.first_where(hive => hive.id == move.to)?.tag else "That hive"
+      toasts.show(
+        "The move is recorded. {tag} is held, so keep it off the truck.",
+        kind: :warning,
+        duration: 15s,
+      )
+    } else {
+      toasts.show("The move is recorded.", kind: :success)
+    }
   }
 
   <form
@@ -62,26 +72,29 @@ view HivePicker(label: Str, name: HtmlName, all_hives: [ListedHive]) {
   </div>
 }
 
-pub view StrikeMoveButton(move: ShownMove) {
+pub view StrikeMoveButton(row: ListedMove) {
+  live decision = calls.deciding_on(row)
+  live route = "{row.move.from.tag} to {row.move.to.tag}"
   var is_asking = false
 
-  <button
-    class="ghost small"
-    aria-label="Strike out {move.from.tag} to {move.to.tag}"
-    on.click={@is_asking = true}
-  >
+  <button class="ghost small" aria-label="Strike out {@route}" on.click={@is_asking = true}>
     "Strike out"
   </button>
   if @is_asking {
     <ReasonDialog
-      title="Strike out the move from {move.from.tag} to {move.to.tag}?"
+      title="Strike out the move from {@route}?"
       accept="Strike it out"
-      on.accept={await Server.moves.strike(move.id, value)}
+      on.accept={await Server.moves.strike(@decision.seen, value)}
       on.close={@is_asking = false}
     >
       <p>
         "Do this only if the move didn't happen as it's written. It stays in the record, but no longer counts."
       </p>
+      if row.is_traced {
+        <p class="alert warning">
+          "This move carried suspect frames. Striking it out may release hives."
+        </p>
+      }
     </ReasonDialog>
   }
 }

@@ -75,9 +75,10 @@ view MoveCell(row: ListedMove, field: Str) {
     "move.frames" => <span class.struck={@is_struck}>"{@move.frames}"</span>
     "move.by" => "{@move.by}"
     "move.note" => {
+      if row.is_traced { <span class="badge danger">"Suspect frames"</span> " " }
       {@move.note}
       <StrikeNote strike={@move.strike}/>
     }
-    else => if row.may_strike { <StrikeMoveButton move={@move}/> }
+    else => if row.may_strike { <StrikeMoveButton row={row}/> }
   }
 }
