@@ -21,6 +21,8 @@
 }
 .cards > * { align-content: start }
 ul.cards { padding: 0; list-style: none }
+@media print { .not-on-paper { display: none } }
+@media screen { .on-paper { display: none } }
 
 /* A hive's tag looks the same wherever it's written. */
 .tag { font-weight: 650; font-variant-numeric: tabular-nums; white-space: nowrap }

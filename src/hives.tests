@@ -17,7 +17,7 @@ pub fn hive_id(member: TestClient, tag: Str) -> Text {
 
 test "the crew adds a run of hives, which are listed in the order of their tags" with test_tabs {
   play(() => {
-    tab = crew("cal").open_tab("/")
+    tab = crew("cal").open_tab("/hives")
     expect tab.is_visible("There are no hives yet.")
     tab.click("Add hives")
     tab.type("Tag", "A-9")

@@ -1,7 +1,8 @@
-import server/scenarios { TestClient, kill, start, wait }
+import test_tabs { css }
+import server/scenarios { TestClient, becomes_true, kill, start, wait }
 import ./hives { add_hives, hive_id }
 import ./main { play }
-import ./moves { february, listed_moves, march, move_frames }
+import ./moves { february, fill_in_move, listed_moves, march, move_frames }
 import ./people { beekeeper, crew }
 import ./suspicions { Reach }
 
@@ -127,5 +128,39 @@ test "a move isn't struck out from a screen that didn't show it in a chain" {
     _ = mark_suspect(bea, "H1", february(1))
     expect cal.send(striking) fails e and e.kind is :forbidden
     expect bea.send(striking) fails e and e.code == "changed_elsewhere"
+  })
+}
+
+// ## Through the page
+
+test "the crew sees each held hive with its chain, and new holds as they come" with test_tabs {
+  play(() => {
+    tab = crew("dev").open_tab("/")
+    expect tab.is_visible("No hive is held.")
+    (_, cal, _) = outbreak()
+    cal.send(Server.hives.add("C1", 1, "Creek"))
+    move_frames(cal, "H3", "C1", february(16))
+    move_frames(cal, "H1", "C1", february(20))
+    expect becomes_true(15s, () => tab.is_visible("Also held by 1 other chain"))
+
+    expect tab.texts(css("section h2")) == ["Creek 1 held", "Home 3 held"]
+    expect tab.texts(css("h3")) == ["C1", "H1", "H2", "H3"]
+    expect tab.texts(css(".held-card .badge"))
+      == ["1 move away", "Suspect", "1 move away", "2 moves away"]
+    expect tab.texts(css(".held-card:nth-child(3) .chain li")) == [
+      "H1 is suspect from Feb 10 Ropy brood",
+      "H2 got 2 frames from H1 on Feb 12 Recorded by cal",
+      "H3 got 2 frames from H2 on Feb 15 Recorded by cal",
+    ]
+  })
+}
+
+test "whoever records a move of suspect frames is told of the hold" with test_tabs {
+  play(() => {
+    tab = outbreak().1.open_tab("/moves")
+    fill_in_move(tab, "H3", "H6")
+    tab.click("Record move")
+    expect tab.is_visible("The move is recorded. H6 is held, so keep it off the truck.")
+    expect tab.texts(css("tr:has(.badge) > :nth-child(3)")) == ["H6", "H3", "H2"]
   })
 }

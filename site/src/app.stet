@@ -3,6 +3,7 @@ import calls { CallError }
 import site
 import ./account_screen
 import ./hives_screen
+import ./holds_screen
 import ./layout { Layout }
 import ./moves_screen
 import ./people_screen
@@ -20,7 +21,7 @@ view ErrorPage(error: CallError) at else in Layout {
       <SignInForm/>
     } else {
       <h1>{error.message}</h1>
-      <a href="/">"Go to the first screen"</a>
+      <a href="/">"Go to the hold list"</a>
     }
   </main>
 }

@@ -5,7 +5,7 @@ import ../../src/hives
 import ./hive_forms { AddHivesDialog }
 import ./layout { Shell }
 
-view HivesScreen() at "/" in Shell {
+view HivesScreen() at "/hives" in Shell {
   live all_hives = await Server.hives.list()
   live yard_count = Set.of(@all_hives.map(hive => hive.yard)).size
   live columns = [column("tag", "Hive"), column("yard", "Yard", filter: true)]

@@ -42,6 +42,9 @@ pub view Shell(children: view()) in Layout {
       <a class="brand" href="/"><Icon name={icons.hexagon}/>"Where the Frames Went"</a>
       <nav>
         <a href="/" aria-current={if @section == "" { "page" }}>
+          <Icon name={icons.octagon_alert}/>"Held"
+        </a>
+        <a href="/hives" aria-current={if @section == "hives" { "page" }}>
           <Icon name={icons.archive}/>"Hives"
         </a>
         <a href="/moves" aria-current={if @section == "moves" { "page" }}>
