@@ -2,7 +2,7 @@
 // share one record. An export that's hers alone takes `Staff`, and the finer rules are here.
 import calls
 import server/backend { Tx }
-import ./records { Hive, Move, Suspicion }
+import ./records { Hive, Move, Suspicion, Truck }
 import ./roles
 import ./state { State }
 import ./trace
@@ -17,6 +17,17 @@ pub fn move(db: State, id: Str) -> Move {
 
 pub fn suspicion(db: State, id: Str) -> Suspicion {
   db.ledger.suspicions.get(id) else fail calls.not_found("There's no such suspicion.")
+}
+
+pub fn truck(db: State, id: Str) -> Truck {
+  db.trucks.get(id) else fail calls.not_found("There's no such truck. It may have been canceled.")
+}
+
+// Returns a truck that may still be changed.
+pub fn waiting_truck(db: State, id: Str) -> Truck {
+  saved = truck(db, id)
+  if saved.departure is not none { fail calls.invalid("{saved.plan.name} has already left.") }
+  saved
 }
 
 // Returns why this person may not strike out a move, or none if they may. Lists ask this too, so

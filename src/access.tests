@@ -33,6 +33,7 @@ const closed_to_crew = """
   /_calls/hives/list /_calls/hives/yards /_calls/hives/add
   /_calls/moves/list /_calls/moves/record /_calls/moves/strike
   /_calls/holds/list /_calls/holds/of_hive
+  /_calls/trucks/* /_calls/loading/*
   """
 
 const closed_to_strangers =

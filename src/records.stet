@@ -76,3 +76,36 @@ pub data Suspicion {
 // The beekeeper's answer to one reason for holding a hive. That reason doesn't follow the frames
 // that leave the hive after `day`.
 pub data Clearance { hive: Text, day: Date, reason: Reason, signed: Signature }
+
+// ## Trucks
+
+pub type TruckName = Text
+  where not it.is_blank() and it.char_count() <= 40, "Name the truck in up to 40 characters."
+
+pub type Room = Int where 1 <= it <= 1_000, "Enter from 1 to 1,000 hives."
+
+pub data Plan { name: TruckName, destination: YardName, day: Date, room: Room }
+
+// A hive on a truck, and the yard that it was loaded from.
+pub data Cargo { hive: Text, yard: Text, signed: Signature }
+
+// One trip of a truck.
+pub data Truck { plan: Plan, cargo: List<Cargo> = [], departure: Signature? = none }
+  where cargo.size <= plan.room
+
+pub fn Truck.carries(self, hive_id: Str) -> Bool { @cargo.any(it => it.hive == hive_id) }
+
+// `aboard` finds the one waiting truck that a hive is on, and `carried` those that have taken it.
+pub data TruckIndexes { aboard: store.Index<Text>, carried: store.Index<Text> }
+
+pub TruckIndexes is store.Indexes<Text, Truck> {
+  fn add_keys(edit self, _id: Text, truck: Truck) {
+    for cargo in truck.cargo {
+      if truck.departure is none {
+        @aboard.add_unique(cargo.hive)
+      } else {
+        @carried.add(cargo.hive)
+      }
+    }
+  }
+}

@@ -5,11 +5,13 @@ import ./account
 import ./account_mail
 import ./hives
 import ./holds
+import ./loading
 import ./moves
 import ./people
 import ./reset
 import ./state { database }
 import ./suspicions
+import ./trucks
 
 pub fn config() -> http.Config {
   http.Config {
@@ -22,10 +24,12 @@ pub fn add(edit router: backend.Router) {
   account.add_routes(edit router)
   hives.add_routes(edit router)
   holds.add_routes(edit router)
+  loading.add_routes(edit router)
   moves.add_routes(edit router)
   people.add_routes(edit router)
   reset.add_routes(edit router)
   suspicions.add_routes(edit router)
+  trucks.add_routes(edit router)
   backend.add_sign_out(edit router, database)
   router.background(() => account_mail.send_links(database))
 }

@@ -2,14 +2,27 @@
 // and `now` is none for one that's being removed.
 import server/backend { Tx }
 import ./entries
-import ./records { Clearance, Move, Strike, Suspicion }
+import ./records { Clearance, Hive, Move, Strike, Suspicion, Truck }
 import ./roles
-import ./state { Ledger }
+import ./state { Ledger, State }
 import ./trace
 
 // Whether an entry that counted is being struck out, in the caller's name.
 fn is_being_struck(was: Strike?, now: Strike?, tx: Tx) -> Bool {
   was is none and now is some(strike) and strike.signed.by == tx.user_id
+}
+
+pub fn is_fair_hive(was: Hive?, now: Hive?, tx: Tx) -> Bool {
+  hive = now else return false
+  previous = was else return true
+  roles.is_beekeeper(tx.role) or hive == Hive { ..previous, yard: hive.yard }
+}
+
+// Whether this change sends off the truck that a hive is on.
+pub fn is_leaving(before: State, after: State, hive_id: Str) -> Bool {
+  before.trucks.find(it => it.aboard, hive_id) is some((id, _))
+    and after.trucks.get(id) is some(truck)
+    and truck.departure is not none
 }
 
 pub fn is_fair_move(was: Move?, now: Move?, tx: Tx) -> Bool {
@@ -37,4 +50,19 @@ pub fn strikes_release_a_hive(was: Ledger, now: Ledger) -> Bool {
   if now.moves.all_old_rows(was.moves, _ => false) { return false }
   still_held = trace.held_hives(now)
   trace.held_hives(was).any(hive => not still_held.has(hive))
+}
+
+pub fn loads_no_held_hive(was: Truck?, now: Truck?, ledger: Ledger) -> Bool {
+  truck = now else return true
+  held = trace.held_hives(ledger)
+  truck.cargo.all(
+    it => not held.has(it.hive) or (was is some(previous) and previous.carries(it.hive))
+  )
+}
+
+pub fn leaves_with_no_held_hive(now: Truck?, ledger: Ledger) -> Bool {
+  truck = now else return true
+  if truck.departure is none { return true }
+  held = trace.held_hives(ledger)
+  truck.cargo.all(it => not held.has(it.hive))
 }

@@ -3,7 +3,9 @@
 import server/members
 import server/saved_state
 import server/store { InMemory, Table }
-import ./records { Clearance, Hive, HiveIndexes, Move, MoveIndexes, Suspicion, UserName }
+import ./records {
+  Clearance, Hive, HiveIndexes, Move, MoveIndexes, Suspicion, Truck, TruckIndexes, UserName,
+}
 import ./roles { Role }
 import ./rules
 
@@ -22,6 +24,7 @@ pub type State {
   pub names: Table<Text, UserName> = Table(),  // by account id
   pub hives: Table<Text, Hive, InMemory, HiveIndexes> = Table(),
   pub ledger: Ledger = Ledger {},
+  pub trucks: Table<Text, Truck, InMemory, TruckIndexes> = Table(),
 }
 
 pub State is store.Tables
@@ -46,20 +49,23 @@ pub State is saved_state.Stored {
   // This runs after every change, and if a rule is broken, nothing is saved. `stet prove` also
   // shows that no mutation can break those that have a `proved require`.
   fn rules(before: State, after: State, edit tx: saved_state.Tx) {
-    State { names, hives, ledger } = after
+    State { names, hives, ledger, trucks } = after
     Ledger { moves, suspicions, clearances } = ledger
     is_beekeeper = roles.is_beekeeper(tx.role)
 
     is_own_name = names.all_changes(before.names, (id, _, _) => id == tx.user_id)
     tx.guard_rule("only the beekeeper can set someone else's name", is_beekeeper or is_own_name)
 
-    hives_stay = hives.all_changes(before.hives, (_, old_hive, new_hive) => {
-      new_hive is not none and (old_hive is none or is_beekeeper)
-    })
-
+    hives_stay = hives.all_changes(before.hives, (_, was, now) => rules.is_fair_hive(was, now, tx))
     kept_hives =
       tx.keeps_rule("a hive is never removed, and only the beekeeper edits one", hives_stay)
     proved require kept_hives
+
+    go_by_truck = hives.all_changes(before.hives, (id, was, now) => {
+      was is none or was?.yard == now?.yard or rules.is_leaving(before, after, id)
+    })
+
+    tx.guard_rule("the crew moves a hive only by truck", is_beekeeper or go_by_truck)
 
     moves_stay =
       moves.all_changes(before.ledger.moves, (_, was, now) => { rules.is_fair_move(was, now, tx) })
@@ -86,6 +92,24 @@ pub State is saved_state.Stored {
       "the crew can't release a hive by striking out a move",
       is_beekeeper or not rules.strikes_release_a_hive(before.ledger, ledger),
     )
+
+    loads_are_free = trucks.all_changes(before.trucks, (_, was, now) => {
+      rules.loads_no_held_hive(was, now, ledger)
+    })
+
+    kept_loads = tx.keeps_rule("a held hive is never loaded", loads_are_free)
+    proved require kept_loads
+
+    trips_are_free = trucks.all_changes(before.trucks, (_, _, now) => {
+      rules.leaves_with_no_held_hive(now, ledger)
+    })
+
+    kept_trips = tx.keeps_rule("a truck never leaves with a held hive", trips_are_free)
+    proved require kept_trips
+
+    were_waiting = trucks.all_old_rows(before.trucks, truck => truck.departure is none)
+    kept_departures = tx.keeps_rule("a truck that has left never changes", were_waiting)
+    proved require kept_departures
   }
 
   fn invariants(before: State, after: State, edit checks: saved_state.Checks) {

@@ -1,7 +1,7 @@
 // These tests break each rule in `State.rules` on purpose. The mutations never do, so nothing else
 // would notice if a rule were weakened or removed.
 import ./moves { february, march }
-import ./records { Signature, Strike }
+import ./records { Cargo, Plan, Signature, Strike }
 import ./trace { clearance_of, suspicion_of }
 
 const first_of_march = march(1).start_of_day()
@@ -100,4 +100,35 @@ test "the crew can't release a hive by striking out a move" {
     struck = Move { ..cals_move("a", "b", 12), strike: struck_by(who) }
     expect allows(two_held(), who, db => db.ledger.moves.put("m", struck)) == (who == "bea")
   }
+}
+
+fn truck_with(hive: Str) -> Truck {
+  plan = Plan { name: "Flatbed", destination: "Orchard", day: march(3), room: 5 }
+  Truck { plan, cargo: [Cargo { hive, yard: "Home", signed: signed_by("cal") }] }
+}
+
+fn departed_with(hive: Str) -> Truck { Truck { ..truck_with(hive), departure: signed_by("cal") } }
+
+test "a held hive is never loaded" {
+  hive = each("a", "b", "c")
+  expect allows(two_held(), each("cal", "bea"), db => db.trucks.put("t", truck_with(hive)))
+    == (hive == "c")
+}
+
+test "a truck never leaves with a held hive" {
+  hive = each("b", "c")
+  var before = two_held()
+  before.trucks.insert("t", truck_with(hive))
+  expect allows(before, "cal", db => db.trucks.put("t", departed_with(hive))) == (hive == "c")
+}
+
+test "a truck that has left never changes" {
+  var before = three_hives()
+  before.trucks.insert("t", departed_with("c"))
+  expect not allows(
+    before,
+    "bea",
+    db => db.trucks.put("t", each(truck_with("c"), departed_with("b"))),
+  )
+  expect not allows(before, "bea", db => db.trucks.remove("t"))
 }

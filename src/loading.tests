@@ -1,0 +1,112 @@
+import tasks
+import server/scenarios { TestClient }
+import ./hives { hive_id }
+import ./holds { clear_hive, held_tags, mark_suspect, outbreak }
+import ./main { play }
+import ./moves { february, march, move_frames }
+import ./records { Plan, Room }
+import ./trucks
+
+with scenarios
+
+pub fn add_truck(member: TestClient, name: records.TruckName, room: Room = 10) -> Text {
+  member.send(Server.trucks.add(Plan { name, destination: "Orchard", day: march(3), room }))
+}
+
+pub fn load_hives(member: TestClient, truck: Str, tags: [Str]) {
+  member.send(Server.loading.load(truck, "Home", tags.map(tag => hive_id(member, tag))))
+}
+
+pub fn aboard(member: TestClient, truck: Str) -> Text {
+  member.send(Server.trucks.one(truck)).cargo.map(it => it.hive.tag).join(" ")
+}
+
+pub fn departure(member: TestClient, truck: Str) -> calls.ExportCall<()> {
+  hive_ids = member.send(Server.trucks.one(truck)).cargo.map(it => it.hive.id).sorted()
+  Server.loading.depart(Seen.of(Manifest { truck_id: truck, destination: "Orchard", hive_ids }))
+}
+
+test "nobody can load a held hive until it's cleared, even among free ones" {
+  play(() => {
+    (bea, cal, _) = outbreak()
+    truck = add_truck(cal, "Flatbed")
+    expect load_hives(each(copy cal, copy bea), truck, ["H4", "H3"]) fails e
+      and e.message == "H3 is held. Keep it off the truck."
+    expect aboard(cal, truck) == ""
+    clear_hive(bea, "H3")
+    load_hives(cal, truck, ["H4", "H3", "H4"])
+    expect aboard(cal, truck) == "H3 H4"
+  })
+}
+
+test "a hive that's held after loading stops the truck until it's taken off" {
+  play(() => {
+    (_, cal, _) = outbreak()
+    truck = add_truck(cal, "Flatbed")
+    load_hives(cal, truck, ["H4", "H5"])
+    stale = departure(cal, truck)
+    move_frames(cal, "H3", "H5", february(20))
+    expect cal.send(stale) fails e
+      and e.message == "H5 is held. Take it off before the truck leaves."
+
+    cal.send(Server.loading.unload(truck, hive_id(cal, "H5")))
+    expect cal.send(stale) fails e and e.code == "changed_elsewhere"
+    cal.send(departure(cal, truck))
+    expect cal.send(Server.hives.list()).filter(it => it.yard == "Orchard").map(it => it.tag)
+      == ["H4"]
+  })
+}
+
+test "a truck that has left never changes, and its hives can still be held" {
+  play(() => {
+    (bea, cal, _) = outbreak()
+    (truck, other) = (add_truck(cal, "Flatbed"), add_truck(cal, "Pickup"))
+    expect cal.send(departure(cal, truck)) fails e and e.message == "There are no hives on it yet."
+    load_hives(cal, truck, ["H4"])
+    expect cal.send(Server.trucks.cancel(truck)) fails e and e.message.contains("Unload them first")
+    cal.send(departure(cal, truck))
+    for call in [
+      Server.loading.load(truck, "Home", [hive_id(cal, "H5")]),
+      Server.loading.unload(truck, hive_id(cal, "H4")),
+      Server.trucks.cancel(truck),
+      departure(cal, truck),
+    ] {
+      expect bea.send(call) fails e and e.message == "Flatbed has already left."
+    }
+
+    expect load_hives(cal, other, ["H4"]) fails e and e.message == "H4 is now at Orchard."
+    _ = mark_suspect(bea, "H1", february(9))
+    expect held_tags(cal) == "H1 H2 H3 H4"
+  })
+}
+
+test "a truck takes no more hives than it has room for" {
+  play(() => {
+    (_, cal, _) = outbreak()
+    truck = add_truck(cal, "Pickup", room: 2)
+    load_hives(cal, truck, ["H4", "H5"])
+    expect load_hives(cal, truck, ["H6"]) fails e
+      and e.message == "Pickup only has room for 2 hives."
+    plan = cal.send(Server.trucks.one(truck)).plan
+    expect cal.send(Server.trucks.replan(truck, calls.Edit.of(plan, Plan {
+      ..plan,
+      room: 1,
+    }))) fails e and e.message == "It already has 2 hives on it."
+  })
+}
+
+test "of two people who load one hive onto different trucks at once, one succeeds" {
+  play(() => {
+    (bea, cal, _) = outbreak()
+    (hive, truck_ids) = (hive_id(cal, "H6"), [add_truck(cal, "Flatbed"), add_truck(cal, "Pickup")])
+    loaders = [bea, cal]
+    simulate(only: [], () => {
+      replies = tasks.map_index(
+        2,
+        i => loaders[i].post_call(Server.loading.load(truck_ids[i], "Home", [hive])),
+      )
+      expect replies.count(reply => reply.status() == 200) == 1
+      expect replies.count(reply => reply.contains("H6 is already on")) == 1
+    })
+  })
+}

@@ -1,0 +1,89 @@
+// Planning trucks. loading.stet fills them and sends them off.
+import calls { Edit }
+import server/backend { Tx, User }
+import ../share/tags
+import ./access
+import ./account
+import ./hives { HiveName }
+import ./records { Truck }
+import ./state { State }
+import ./trace
+
+pub type Plan = records.Plan
+
+pub data ShownCargo { hive: HiveName, yard: Text, by: Text, is_held: Bool }
+pub data ShownDeparture { by: Text, at: Moment }
+
+pub data ShownTruck {
+  key id: Text,
+  plan: Plan,
+  cargo: List<ShownCargo>,
+  departure: ShownDeparture?,
+}
+
+// `held` has the hives in its cargo that are held now.
+pub data ListedTruck {
+  key id: Text,
+  plan: Plan,
+  hive_count: Int,
+  held: List<HiveName>,
+  left_at: Moment?,
+}
+
+// Gives the trucks in the order of their planned days.
+export query list(_: User, db: State) -> List<ListedTruck> {
+  held = trace.held_hives(db.ledger)
+  listed = db.trucks.all().to_list().map(((id, truck)) => ListedTruck {
+    id,
+    plan: truck.plan,
+    hive_count: truck.cargo.size,
+    held: truck.cargo.filter(it => held.has(it.hive)).map(it => hives.name_of(db, it.hive)),
+    left_at: truck.departure?.at,
+  })
+
+  listed.sorted_by(truck => truck.plan.day)
+}
+
+export query one(_: User, db: State, id: Text) -> ShownTruck {
+  (truck, held) = (access.truck(db, id), trace.held_hives(db.ledger))
+  cargo = truck.cargo.map(it => ShownCargo {
+    hive: hives.name_of(db, it.hive),
+    yard: it.yard,
+    by: account.name_of(db, it.signed.by),
+    is_held: held.has(it.hive),
+  })
+
+  ShownTruck {
+    id,
+    plan: truck.plan,
+    cargo: cargo.sorted_by(it => tags.sort_key(it.hive.tag)),
+    departure: truck.departure.map(it => ShownDeparture {
+      by: account.name_of(db, it.by),
+      at: it.at,
+    }),
+  }
+}
+
+// Returns the new truck's id.
+export mutation add(_: User, edit db: State, edit tx: Tx, plan: Plan) -> Text {
+  id = tx.new_id()
+  db.trucks.insert(id, Truck { plan })
+  id
+}
+
+export mutation replan(_: User, edit db: State, id: Text, change: Edit<Plan>) -> Plan {
+  truck = access.waiting_truck(db, id)
+  plan = change.over(truck.plan)
+  if plan.room < truck.cargo.size {
+    fail calls.invalid("It already has {truck.cargo.size} hives on it.")
+  }
+
+  db.trucks.put(id, Truck { ..truck, plan })
+  plan
+}
+
+export mutation cancel(_: User, edit db: State, id: Text) {
+  truck = access.waiting_truck(db, id)
+  if not truck.cargo.is_empty() { fail calls.invalid("It has hives on it. Unload them first.") }
+  db.trucks.remove(id)
+}
