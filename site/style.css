@@ -21,6 +21,12 @@
 }
 .cards > * { align-content: start }
 ul.cards { padding: 0; list-style: none }
+.link-card { position: relative; margin: 0; --gap: .5rem }
+.link-card:hover { border-color: var(--ring) }
+.link-card h3 a { color: inherit; text-decoration: none }
+.link-card h3 a::after { content: ""; position: absolute; inset: 0 }
+.notice { display: flex; flex-wrap: wrap; align-items: center; gap: .5rem .75rem }
+.notice > p { flex: 1 1 14rem }
 @media print { .not-on-paper { display: none } }
 @media screen { .on-paper { display: none } }
 

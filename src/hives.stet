@@ -6,6 +6,7 @@ import server/backend { Tx, User }
 import ../share/tags
 import ./records { Hive, Tag, YardName }
 import ./state { State }
+import ./trace
 
 pub type BatchSize = Int where 1 <= it <= 500, "Add from 1 to 500 hives at a time."
 
@@ -18,15 +19,46 @@ pub fn name_of(db: State, id: Str) -> HiveName {
   HiveName { id, tag: db.hives.get(id)?.tag else panic("a hive is never removed") }
 }
 
-pub data ListedHive { key id: Text, tag: Text, yard: Text }
+pub type Status = held | free | loaded | retired
 
+// A hold comes first, since even a retired hive's boxes and combs mustn't travel.
+table status_of(is_held: Bool, is_aboard: Bool, is_retired: Bool) -> Status {
+  true | _    | _    => :held
+  _    | true | _    => :loaded
+  _    | _    | true => :retired
+  _    | _    | _    => :free
+}
+
+pub data TruckLink { id: Text, name: Text }
+
+// `truck` is the one that it's on, if that hasn't left yet.
+pub data ListedHive { key id: Text, tag: Text, yard: Text, status: Status, truck: TruckLink? }
+
+pub Status is fields.Fields
+pub TruckLink is fields.Fields
 pub ListedHive is fields.Fields
 
+fn listed(db: State, id: Str, hive: Hive, held: Set<Text>) -> ListedHive {
+  truck = db.trucks
+    .all_with_key(it => it.aboard, id)
+    .keys()
+    .first()
+    .map(truck_id => link_to(db, truck_id))
+  status = status_of(held.has(id), truck is not none, hive.is_retired)
+  ListedHive { id, tag: hive.tag, yard: hive.yard, status, truck }
+}
+
+// This reads the name in place, since `get` would copy the whole cargo for each hive in it.
+fn link_to(db: State, truck_id: Str) -> TruckLink {
+  name = db.trucks.read(truck_id, truck => Text(truck.plan.name))
+    else panic("the index has just listed it")
+  TruckLink { id: truck_id, name }
+}
+
 export query list(_: User, db: State) -> List<ListedHive> {
-  db.hives.all()
-    .to_list()
-    .map(((id, hive)) => ListedHive { id, tag: hive.tag, yard: hive.yard })
-    .sorted_by(hive => tags.sort_key(hive.tag))
+  held = trace.held_hives(db.ledger)
+  all_hives = db.hives.all().map(row => listed(db, row.key(), row.value(), held))
+  all_hives.sorted_by(hive => tags.sort_key(hive.tag))
 }
 
 export query yards(_: User, db: State) -> List<Text> {

@@ -9,6 +9,8 @@ import ./moves_screen
 import ./people_screen
 import ./reset_screens
 import ./sign_in { SignInForm }
+import ./truck_screen
+import ./trucks_screen
 
 const config = site.Config {}
 

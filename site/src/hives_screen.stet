@@ -4,11 +4,16 @@ import extra/data_table { DataTable, column }
 import ../../src/hives
 import ./hive_forms { AddHivesDialog }
 import ./layout { Shell }
+import ./parts { StatusBadge }
 
 view HivesScreen() at "/hives" in Shell {
   live all_hives = await Server.hives.list()
   live yard_count = Set.of(@all_hives.map(hive => hive.yard)).size
-  live columns = [column("tag", "Hive"), column("yard", "Yard", filter: true)]
+  live columns = [
+    column("tag", "Hive"),
+    column("status", "Status", filter: true, cell_class: "card-top"),
+    column("yard", "Yard", filter: true),
+  ]
   live table = data_table.table(@all_hives, hive => hive.id, @columns)
   var is_adding = false
 
@@ -28,6 +33,7 @@ view HivesScreen() at "/hives" in Shell {
     view cell(hive, field) {
       match field {
         "tag" => <span class="tag">{hive.tag}</span>
+        "status" => <StatusBadge hive={hive}/>
         else => "{@table.cell_text(hive, field)}"
       }
     }

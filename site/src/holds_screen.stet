@@ -1,12 +1,17 @@
 // The first screen: the hives to keep off the truck, yard by yard, each with its chain.
 import icons { Icon }
+import locale
+import ../../src/hives { ListedHive }
 import ../../src/holds { HeldHive }
+import ../../src/trucks { ListedTruck }
 import ./chain { Chain }
 import ./layout { Shell }
 import ./parts { HiveLink, PrintButton }
 
 view HoldsScreen() at "/" in Shell {
   live held = await Server.holds.list()
+  live all_hives = await Server.hives.list()
+  live all_trucks = await Server.trucks.list()
   live yards = Set.of(@held.map(it => it.yard)).into_list().sorted()
 
   <title>"Keep off the truck"</title>
@@ -17,6 +22,10 @@ view HoldsScreen() at "/" in Shell {
     </hgroup>
     <PrintButton/>
   </header>
+  for truck in @all_trucks if truck.left_at is none and not truck.held.is_empty() {
+    <StoppedTruck truck={truck}/>
+  }
+  <Counts all_hives={@all_hives}/>
   if @held.is_empty() {
     <div class="empty"><Icon name={icons.circle_check}/><p>"No hive is held."</p></div>
   }
@@ -29,6 +38,24 @@ view HoldsScreen() at "/" in Shell {
       </ul>
     </section>
   }
+}
+
+view StoppedTruck(truck: ListedTruck) {
+  <div class="alert danger notice" role="alert">
+    <Icon name={icons.truck}/>
+    <p>
+      "Take {locale.list(truck.held.map(hive => hive.tag))} off {truck.plan.name} before it leaves."
+    </p>
+    <a class="button" href="/trucks/{truck.id}">"Open {truck.plan.name}"</a>
+  </div>
+}
+
+view Counts(all_hives: [ListedHive]) {
+  <dl class="stats">
+    <div><dt>"Hives held"</dt><dd>"{all_hives.count(hive => hive.status is :held)}"</dd></div>
+    <div><dt>"Free to load"</dt><dd>"{all_hives.count(hive => hive.status is :free)}"</dd></div>
+    <div><dt>"On a truck"</dt><dd>"{all_hives.count(hive => hive.truck is not none)}"</dd></div>
+  </dl>
 }
 
 view HeldCard(held: HeldHive) {

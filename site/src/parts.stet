@@ -1,12 +1,25 @@
 // Small pieces that several screens show.
 import icons { Icon }
 import locale
-import ../../src/hives { HiveName }
+import ../../src/hives { HiveName, ListedHive }
 import ../../src/moves { ShownStrike }
 import ./days
 
 pub view HiveLink(hive: HiveName) {
   <span class="tag">{hive.tag}</span>
+}
+
+pub view StatusBadge(hive: ListedHive) {
+  live truck = hive.truck?.name else ""
+
+  match hive.status {
+    :held => <span class="badge danger">
+      if hive.truck is none { "Held" } else { "Held, and on {@truck}" }
+    </span>
+    :loaded => <span class="badge primary">"On {@truck}"</span>
+    :free => <span class="badge success">"Free"</span>
+    :retired => <span class="badge">"Retired"</span>
+  }
 }
 
 pub view StrikeNote(strike: ShownStrike?) {

@@ -1,0 +1,112 @@
+// A yard's hives as tiles, to tap as each goes on a truck. A tile stays where it is when its hive
+// is loaded, so that a second tap can't land on its neighbor.
+import icons { Icon }
+import widgets/dialog { Dialog }
+import widgets/tabs
+import ../../src/hives { ListedHive }
+import ../../src/holds
+import ../../src/loading
+import ../../src/trucks { ShownTruck }
+import ./chain { Chain }
+
+pub view Yards(truck: ShownTruck, all_hives: [ListedHive]) {
+  var chosen = truck.cargo.last()?.yard else ""
+  live in_use = all_hives.filter(hive => hive.status is not :retired)
+  live yards = Set.of(@in_use.map(hive => hive.yard)).into_list().sorted()
+  live yard = if @yards.has(@chosen) { @chosen } else { @yards.first() else "" }
+
+  if @yards.is_empty() {
+    <p class="empty">"There are no hives to load yet."</p>
+  } else {
+    <tabs.Tabs
+      id="yard-tabs"
+      aria-label="Yards"
+      items={@yards}
+      selected={@yard}
+      on.select={@chosen = value}
+    >
+      view label(name) { {name} }
+    </tabs.Tabs>
+    <tabs.Panel id="yard-tabs" class="stack">
+      <Yard truck={truck} name={@yard} in_yard={@in_use.filter(hive => hive.yard == @yard)}/>
+    </tabs.Panel>
+  }
+}
+
+view Yard(truck: ShownTruck, name: Text, in_yard: [ListedHive]) {
+  live free_ids = in_yard.filter(hive => hive.status is :free).map(hive => hive.id)
+
+  fn load_all() {
+    (yard, ids) = (copy name, copy @free_ids)
+    if await dialog.confirm(
+      "Are all {ids.size} free hives at {yard} on the truck?",
+      accept: "They're on",
+    ) {
+      await Server.loading.load(truck.id, yard, ids)
+    }
+  }
+
+  <div class="row">
+    <p class="muted">"Tap each hive as it goes on."</p>
+    <button class="end" disabled={@free_ids.size < 2} on.click={await load_all()}>
+      "Load all free hives"
+    </button>
+  </div>
+  <div class="tiles">
+    for hive in in_yard { <Tile truck_id={truck.id} hive={hive}/> }
+  </div>
+}
+
+view Tile(truck_id: Text, hive: ListedHive) {
+  var is_explaining = false
+
+  fn unload() {
+    if await dialog.confirm("Is {hive.tag} off the truck?", accept: "It's off") {
+      await Server.loading.unload(truck_id, hive.id)
+    }
+  }
+
+  if hive.status is :held {
+    <button
+      class="plain tile held"
+      aria-label="Why {hive.tag} is held"
+      on.click={@is_explaining = true}
+    >
+      <b>{hive.tag}</b> <small><Icon name={icons.octagon_alert}/>"Held"</small>
+    </button>
+  } else if hive.truck?.id == truck_id {
+    <button class="plain tile loaded" aria-label="Unload {hive.tag}" on.click={await unload()}>
+      <b>{hive.tag}</b> <small><Icon name={icons.check}/>"Loaded"</small>
+    </button>
+  } else {
+    <button
+      class="plain tile free"
+      aria-label="Load {hive.tag}"
+      disabled={hive.truck is not none}
+      on.click={await Server.loading.load(truck_id, hive.yard, [hive.id])}
+    >
+      <b>{hive.tag}</b> <small>
+        if hive.truck is none { "Free" } else { "Other truck" }
+      </small>
+    </button>
+  }
+  if @is_explaining { <WhyHeld hive={hive} on.close={@is_explaining = false}/> }
+}
+
+view WhyHeld(hive: ListedHive, on.close) {
+  live reasons = Server.holds.of_hive(hive.id)
+
+  <Dialog aria-label="Why it's held" on.close={on.close()}>
+    <div class="stack">
+      <h2>
+        if hive.status is :held {
+          "Keep {hive.tag} off the truck"
+        } else {
+          "{hive.tag} isn't held any more"
+        }
+      </h2>
+      for i, chain in @reasons?.chains else [] key i { <Chain chain={chain}/> }
+      <button autofocus on.click={on.close()}>"Close"</button>
+    </div>
+  </Dialog>
+}

@@ -1,0 +1,89 @@
+// Trucks through the page. loading.tests calls the server directly.
+import test_tabs { css }
+import server/scenarios { becomes_true, wait }
+import ./holds { mark_suspect, outbreak }
+import ./loading { aboard, add_truck, load_hives }
+import ./main { play }
+import ./moves { february }
+
+with scenarios, test_tabs
+
+test "the crew plans a truck, loads the free hives and sends it off" {
+  play(() => {
+    tab = outbreak().1.open_tab("/trucks")
+    expect tab.is_visible("No truck is being loaded.")
+    tab.click("Plan a truck")
+    tab.type("Truck", "Flatbed")
+    tab.type("Going to", "Orchard")
+    tab.type("Hives it can take", "8")
+    tab.click("Start loading")
+    expect tab.texts(css(".tile.held b")) == ["H1", "H2", "H3"] and tab.is_disabled("Send off")
+
+    tab.click("Why H2 is held")
+    expect tab.texts(css("dialog .chain .tag")) == ["H1", "H2"]
+    tab.click("Close")
+    tab.click("Load H5")
+    expect tab.texts(css(".tile.loaded b")) == ["H5"]
+    tab.click("Load all free hives")
+    tab.click("They're on")
+    tab.click("Unload H4")
+    tab.click("It's off")
+    expect tab.is_visible("2 of 8 loaded")
+
+    tab.click("Send off")
+    tab.click("Send it")
+    expect tab.texts(css(".manifest .tag")) == ["H5", "H6"] and tab.count(css(".tile")) == 0
+    expect tab.is_visible("2 hives from Home, loaded by cal")
+    tab.click("Trucks")
+    expect tab.is_visible("Took 2 hives to Orchard on Mar 1")
+  })
+}
+
+test "a held hive can't be marked loaded from an old screen" {
+  play(() => {
+    (bea, cal, _) = outbreak()
+    truck = add_truck(cal, "Flatbed")
+    tab = cal.open_tab("/trucks/{truck}")
+    tab.set_network(:late_request(3s))
+    tab.click("Load H4")
+    _ = mark_suspect(bea, "H1", february(9))
+    expect becomes_true(15s, () => tab.is_visible("H4 is held. Keep it off the truck."))
+    expect becomes_true(15s, () => tab.is_visible("Why H4 is held"))
+    wait(1m)  // A delayed copy of the call is still on its way.
+    expect aboard(bea, truck) == ""
+  })
+}
+
+test "everyone is told of a hive that's held after it was loaded" {
+  play(() => {
+    (bea, cal, _) = outbreak()
+    load_hives(cal, add_truck(cal, "Flatbed"), ["H4", "H6"])
+    _ = mark_suspect(bea, "H6", february(9))
+    tab = cal.open_tab("/trucks")
+    expect tab.is_visible("1 held since loading")
+    tab.click("Held")
+    expect tab.is_visible("Take H6 off Flatbed before it leaves.")
+    expect tab.texts(css(".stats dd")) == ["4", "1", "2"]
+
+    tab.click("Open Flatbed")
+    expect tab.is_disabled("Send off")
+    tab.click("H6 is off the truck")
+    expect not tab.is_disabled("Send off") and tab.is_visible("1 of 10 loaded")
+  })
+}
+
+test "a truck's plan can be changed, and an empty one canceled" {
+  play(() => {
+    (_, cal, _) = outbreak()
+    load_hives(cal, add_truck(cal, "Pickup"), ["H4"])
+    tab = cal.open_tab("/trucks/{add_truck(cal, "Flatbed")}")
+    expect tab.is_disabled("Load H4")
+    tab.click("Edit")
+    tab.type("Going to", "Clover")
+    tab.click("Save")
+    expect tab.is_visible("Leaves for Clover on Mar 3")
+    tab.click("Cancel truck")
+    tab.click("Cancel it")
+    expect tab.texts(css("h3")) == ["Pickup"]
+  })
+}
