@@ -19,7 +19,7 @@
   grid-template-columns: repeat(auto-fill, minmax(min(20rem, 100%), 1fr));
   gap: 1rem;
 }
-.cards > * { align-content: start }
+.cards > * { margin: 0; align-content: start }
 ul.cards { padding: 0; list-style: none }
 .link-card { position: relative; margin: 0; --gap: .5rem }
 .link-card:hover { border-color: var(--ring) }
@@ -33,6 +33,7 @@ ul.cards { padding: 0; list-style: none }
 /* A hive's tag looks the same wherever it's written. */
 .tag { font-weight: 650; font-variant-numeric: tabular-nums; white-space: nowrap }
 
+a.tag { color: inherit; text-decoration-color: var(--primary) }
 .struck { text-decoration: line-through; color: var(--muted-foreground) }
 .strike-note { display: block; color: var(--muted-foreground) }
 

@@ -1,9 +1,10 @@
-// The list of hives, and adding to it.
-import calls
+// Listing, adding and editing hives.
+import calls { Edit }
 import fields
 import unicode
-import server/backend { Tx, User }
+import server/backend { Staff, Tx, User }
 import ../share/tags
+import ./access
 import ./records { Hive, Tag, YardName }
 import ./state { State }
 import ./trace
@@ -61,6 +62,18 @@ export query list(_: User, db: State) -> List<ListedHive> {
   all_hives.sorted_by(hive => tags.sort_key(hive.tag))
 }
 
+pub data Details { tag: Tag, yard: YardName, is_retired: Bool }
+pub data ShownHive { listed: ListedHive, details: Details }
+
+fn Details.new(hive: Hive) -> Details {
+  Details { tag: hive.tag, yard: hive.yard, is_retired: hive.is_retired }
+}
+
+export query one(_: User, db: State, id: Text) -> ShownHive {
+  hive = access.hive(db, id)
+  ShownHive { listed: listed(db, id, hive, trace.held_hives(db.ledger)), details: Details(hive) }
+}
+
 export query yards(_: User, db: State) -> List<Text> {
   Set.of(db.hives.all().map(row => Text(row.value().yard))).into_list().sorted()
 }
@@ -82,6 +95,17 @@ export mutation add(
     tag = unused_tag(db, typed, id)
     db.hives.insert(id, Hive { tag, yard: known_yard })
   }
+}
+
+export mutation update(_: Staff, edit db: State, id: Text, change: Edit<Details>) -> Details {
+  Details { tag, yard, is_retired } = change.over(Details(access.hive(db, id)))
+  if is_retired and db.trucks.find(it => it.aboard, id) is some((_, truck)) {
+    fail calls.invalid("Take it off {truck.plan.name} before you retire it.")
+  }
+
+  hive = Hive { tag: unused_tag(db, tag, id), yard: yard_named(db, yard), is_retired }
+  db.hives.put(id, hive)
+  Details(hive)
 }
 
 // Returns the tag as it should be saved, unless another hive has it.

@@ -1,5 +1,7 @@
 import test_tabs { css }
 import server/scenarios { TestClient, anonymous }
+import ./holds { held_tags, outbreak }
+import ./loading { add_truck, load_hives }
 import ./main { play }
 import ./people { beekeeper, crew }
 
@@ -42,5 +44,42 @@ test "a run that has a tag in use adds nothing, and a yard keeps its first spell
     expect bea.send(Server.hives.list()).map(it => "{it.tag} in {it.yard}")
       == ["Blue in Home", "H1 in Home"]
     expect anonymous().send(Server.hives.list()) fails e and e.kind is :signed_out
+  })
+}
+
+fn retirement(member: TestClient, tag: Str) -> calls.ExportCall<Details> {
+  id = hive_id(member, tag)
+  details = member.send(Server.hives.one(id)).details
+  Server.hives.update(id, Edit.of(details, Details { ..details, is_retired: true }))
+}
+
+test "the list says which hives are held, loaded, retired and free" with test_tabs {
+  play(() => {
+    (bea, cal, _) = outbreak()
+    truck = add_truck(cal, "Flatbed")
+    load_hives(cal, truck, ["H4"])
+    expect bea.send(retirement(bea, "H4")) fails e and e.message.contains("Take it off Flatbed")
+    expect cal.send(retirement(cal, "H5")) fails e and e.kind is :forbidden
+    _ = bea.send(retirement(bea, "H5"))
+    expect load_hives(cal, truck, ["H5"]) fails e and e.message == "H5 has been retired."
+    expect cal.open_tab("/hives").texts(css("tbody .badge"))
+      == ["Held", "Held", "Held", "On Flatbed", "Retired", "Free"]
+  })
+}
+
+test "a hive that's given a new tag and retired keeps its place in a chain" with test_tabs {
+  play(() => {
+    (bea, cal, _) = outbreak()
+    address: Text = "/hives/{hive_id(bea, "H2")}"
+    expect not cal.open_tab(address).is_visible("Edit")
+    tab = bea.open_tab(address)
+    tab.click("Edit")
+    tab.type("Tag", "h3")
+    tab.click("Save")
+    expect tab.is_visible("There's already a hive tagged H3.")
+    tab.type("Tag", "X2")
+    tab.click("Retired")
+    tab.click("Save")
+    expect held_tags(cal) == "H1 H3 X2" and tab.texts(css("hgroup .badge")) == ["Held"]
   })
 }

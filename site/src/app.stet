@@ -2,6 +2,7 @@
 import calls { CallError }
 import site
 import ./account_screen
+import ./hive_screen
 import ./hives_screen
 import ./holds_screen
 import ./layout { Layout }

@@ -1,7 +1,8 @@
 // The forms that add hives and change one.
+import editing { Draft }
 import widgets/dialog { Dialog }
 import ../../share/tags
-import ../../src/hives { BatchSize }
+import ../../src/hives { BatchSize, ShownHive }
 import ./forms { DialogButtons, Field, YardSuggestions }
 
 pub view AddHivesDialog(on.close) {
@@ -47,6 +48,31 @@ pub view AddHivesDialog(on.close) {
       <Field label="Yard" name="yard" list="yards" required autocomplete="off"/>
       <YardSuggestions/>
       <DialogButtons accept="Add" on.cancel={on.close()}/>
+    </form>
+  </Dialog>
+}
+
+pub view EditHiveDialog(hive: ShownHive, on.close) {
+  var draft = Draft.of(hive.details)
+
+  <Dialog aria-label="Edit this hive" on.close={on.close()}>
+    <form
+      edits={edit @draft}
+      key={hive.listed.id}
+      on.submit={
+        await Server.hives.update(hive.listed.id, form)
+        on.close()
+      }
+    >
+      <h2>"Edit this hive"</h2>
+      <Field label="Tag" value={edit @draft.tag} required autocomplete="off"/>
+      <Field label="Yard" value={edit @draft.yard} list="yards" required autocomplete="off"/>
+      <YardSuggestions/>
+      <label><input type="checkbox" checked={edit @draft.is_retired}/> "Retired"</label>
+      <p class="muted">
+        "Retire a hive that has died out or been sold. Its frames are still traced."
+      </p>
+      <DialogButtons accept="Save" on.cancel={on.close()}/>
     </form>
   </Dialog>
 }

@@ -32,7 +32,7 @@ view HivesScreen() at "/hives" in Shell {
   <DataTable table={@table} label="Hives" empty="There are no hives yet.">
     view cell(hive, field) {
       match field {
-        "tag" => <span class="tag">{hive.tag}</span>
+        "tag" => <a class="tag row-link" href="/hives/{hive.id}">{hive.tag}</a>
         "status" => <StatusBadge hive={hive}/>
         else => "{@table.cell_text(hive, field)}"
       }

@@ -6,7 +6,7 @@ import ../../src/moves { ShownStrike }
 import ./days
 
 pub view HiveLink(hive: HiveName) {
-  <span class="tag">{hive.tag}</span>
+  <a class="tag" href="/hives/{hive.id}">{hive.tag}</a>
 }
 
 pub view StatusBadge(hive: ListedHive) {

@@ -1,0 +1,71 @@
+// A hive's history, with the latest first.
+import icons { Icon }
+import time { Date }
+import ../../src/history { Entry }
+import ../../src/moves { ShownStrike }
+import ./days
+import ./parts { HiveLink, StrikeNote }
+
+fn day_of(entry: Entry) -> Date { entry.day else days.day_of(entry.at) }
+
+pub view History(entries: [Entry]) {
+  live latest_first = entries.sorted_by(entry => (day_of(entry), entry.at)).reversed()
+
+  if entries.is_empty() {
+    <p class="empty">"Nothing has been recorded for this hive."</p>
+  }
+  <ol class="list history">
+    for i, entry in @latest_first key i {
+      <li>
+        <span class="muted day">{days.text(day_of(entry))}</span>
+        <Happening what={entry.event}/>
+      </li>
+    }
+  </ol>
+}
+
+view Happening(what: history.Event) {
+  match what {
+    :gave(move) => {
+      <Icon name={icons.arrow_up_right}/>
+      <Line by={move.by} note={move.note} strike={move.strike}>
+        "Gave {move.frames.with_noun("frame", "frames")} to " <HiveLink hive={move.to}/>
+      </Line>
+    }
+    :got(move) => {
+      <Icon name={icons.arrow_down_left}/>
+      <Line by={move.by} note={move.note} strike={move.strike}>
+        "Got {move.frames.with_noun("frame", "frames")} from " <HiveLink hive={move.from}/>
+      </Line>
+    }
+    :suspected(suspicion) => {
+      <Icon name={icons.octagon_alert} class="danger"/>
+      <Line by={suspicion.by} note={suspicion.reason} strike={suspicion.strike}>
+        "Suspect from this day"
+      </Line>
+    }
+    :cleared(clearing) => {
+      <Icon name={icons.circle_check} class="success"/>
+      <Line by={clearing.by} note={clearing.reason}>"Cleared"</Line>
+    }
+    :trucked(trip) => {
+      <Icon name={icons.truck}/>
+      <div>
+        <p>
+          "Went from {trip.from} to {trip.to} on "
+          <a href="/trucks/{trip.truck.id}">{trip.truck.name}</a>
+        </p>
+      </div>
+    }
+  }
+}
+
+view Line(by: Str, note: Str, strike: ShownStrike? = none, children: view()) {
+  <div>
+    <p class.struck={strike is not none}>children()</p>
+    <small>
+      if note.is_blank() { {by} } else { "{by}: {note}" }
+    </small>
+    <StrikeNote strike={strike}/>
+  </div>
+}

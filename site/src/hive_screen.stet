@@ -1,0 +1,54 @@
+// One hive: whether it may travel, why not, and its history.
+import icons { Icon }
+import ../../src/account
+import ../../src/history
+import ../../src/hives { ShownHive }
+import ../../src/holds { HiveHolds }
+import ./chain { Chain }
+import ./hive_forms { EditHiveDialog }
+import ./hive_history { History }
+import ./layout { Shell }
+import ./parts { StatusBadge }
+
+view HiveScreen(id: Text) at "/hives/{id}" in Shell {
+  live me = await Server.account.me()
+  live hive = await Server.hives.one(id)
+  live reasons = await Server.holds.of_hive(id)
+  live entries = await Server.history.of_hive(id)
+
+  <title>"Hive {@hive.details.tag}"</title>
+  <header>
+    <hgroup>
+      <h1>"Hive {@hive.details.tag}"</h1>
+      <p class="row"><StatusBadge hive={@hive.listed}/> <span>{@hive.details.yard}</span></p>
+    </hgroup>
+    if @me.is_beekeeper { <BeekeeperButtons hive={@hive}/> }
+  </header>
+  if not @reasons.chains.is_empty() { <WhyHeld reasons={@reasons}/> }
+  <section>
+    <h2>"History"</h2>
+    <History entries={@entries}/>
+  </section>
+}
+
+view BeekeeperButtons(hive: ShownHive) {
+  var is_editing = false
+
+  <div class="row">
+    <button class="ghost" on.click={@is_editing = true}><Icon name={icons.pencil}/>"Edit"</button>
+  </div>
+  if @is_editing {
+    <EditHiveDialog hive={hive} on.close={@is_editing = false}/>
+  }
+}
+
+view WhyHeld(reasons: HiveHolds) {
+  <section>
+    <header>
+      <h2>"Why it's held"</h2>
+    </header>
+    <ul class="cards">
+      for i, chain in reasons.chains key i { <li class="card"><Chain chain={chain}/></li> }
+    </ul>
+  </section>
+}
