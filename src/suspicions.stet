@@ -1,13 +1,14 @@
 // Marking a hive as suspect, and taking that back.
 import calls { Seen }
 import time { Date }
-import server/backend { Staff, Tx }
+import server/backend { Now, Staff, Tx }
+import ../share/tags
 import ./access
 import ./account
 import ./entries
 import ./hives { HiveName }
 import ./moves { ShownStrike }
-import ./records { Reason, Strike, Suspicion }
+import ./records { Reason, Signature, Strike, Suspicion }
 import ./state { State }
 import ./trace
 
@@ -38,6 +39,18 @@ pub data Reach { suspicion_id: Text, held_ids: List<Text> }
 pub fn reach(db: State, id: Text) -> Reach {
   held = Set.of(trace.holds_from(db.ledger, id).map(hold => hold.exposure.hive))
   Reach { suspicion_id: id, held_ids: held.into_list().sorted() }
+}
+
+// Gives the tags of the other hives that a suspicion would reach, by tracing it in a copy of the
+// ledger.
+export query forecast(staff: Staff, db: State, now: Now, hive_id: Text, since: Date) -> List<Text> {
+  _ = access.hive(db, hive_id)
+  var ledger = copy db.ledger
+  signed = Signature { by: staff.id, at: now }
+  ledger.suspicions.put("trial", Suspicion { hive: hive_id, since, reason: "A trial", signed })
+  var reached = Set.of(trace.trail(ledger, "trial").keys().map(exposure => exposure.hive))
+  _ = reached.swap_remove(hive_id)
+  reached.into_list().map(id => hives.name_of(db, id).tag).sorted_by(tag => tags.sort_key(tag))
 }
 
 // Returns the new suspicion's id.

@@ -7,6 +7,7 @@ import ../../src/holds { HiveHolds }
 import ./chain { Chain }
 import ./hive_forms { EditHiveDialog }
 import ./hive_history { History }
+import ./hold_forms { ClearButton, SuspectDialog }
 import ./layout { Shell }
 import ./parts { StatusBadge }
 
@@ -24,7 +25,9 @@ view HiveScreen(id: Text) at "/hives/{id}" in Shell {
     </hgroup>
     if @me.is_beekeeper { <BeekeeperButtons hive={@hive}/> }
   </header>
-  if not @reasons.chains.is_empty() { <WhyHeld reasons={@reasons}/> }
+  if not @reasons.chains.is_empty() {
+    <WhyHeld tag={@hive.details.tag} reasons={@reasons} may_clear={@me.is_beekeeper}/>
+  }
   <section>
     <h2>"History"</h2>
     <History entries={@entries}/>
@@ -33,19 +36,27 @@ view HiveScreen(id: Text) at "/hives/{id}" in Shell {
 
 view BeekeeperButtons(hive: ShownHive) {
   var is_editing = false
+  var is_marking = false
 
   <div class="row">
     <button class="ghost" on.click={@is_editing = true}><Icon name={icons.pencil}/>"Edit"</button>
+    <button on.click={@is_marking = true}>
+      <Icon name={icons.octagon_alert}/>"Mark as suspect"
+    </button>
   </div>
+  if @is_marking {
+    <SuspectDialog hive_id={hive.listed.id} tag={hive.listed.tag} on.close={@is_marking = false}/>
+  }
   if @is_editing {
     <EditHiveDialog hive={hive} on.close={@is_editing = false}/>
   }
 }
 
-view WhyHeld(reasons: HiveHolds) {
+view WhyHeld(tag: Text, reasons: HiveHolds, may_clear: Bool) {
   <section>
     <header>
       <h2>"Why it's held"</h2>
+      if may_clear { <ClearButton tag={tag} grounds={reasons.grounds}/> }
     </header>
     <ul class="cards">
       for i, chain in reasons.chains key i { <li class="card"><Chain chain={chain}/></li> }

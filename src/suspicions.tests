@@ -1,0 +1,45 @@
+import test_tabs { css }
+import server/scenarios { wait }
+import ./hives { hive_id }
+import ./holds { held_tags, outbreak }
+import ./main { play }
+import ./moves { february, move_frames }
+
+with scenarios, test_tabs
+
+test "the beekeeper sees what a suspect day would hold before she marks the hive" {
+  play(() => {
+    (bea, cal, _) = outbreak()
+    tab = bea.open_tab("/hives/{hive_id(bea, "H2")}")
+    tab.click("Mark as suspect")
+    tab.type("Suspect from", "2027-02-16")
+    wait(1s)
+    expect tab.is_visible("No frames have left it since then.")
+    tab.type("Suspect from", "2027-02-11")
+    wait(1s)
+    expect tab.is_visible("Its frames reach 2 other hives: H3, H5.")
+    expect held_tags(cal) == "H1 H2 H3"
+
+    tab.type("Reason", "Sunken caps")
+    tab.click("Hold and trace")
+    expect held_tags(cal) == "H1 H2 H3 H5"
+  })
+}
+
+test "the beekeeper clears a hive, but is stopped once if a chain arrives as she types" {
+  play(() => {
+    (bea, cal, _) = outbreak()
+    address: Text = "/hives/{hive_id(bea, "H3")}"
+    expect cal.open_tab(address).count(css("main button")) == 0
+
+    tab = bea.open_tab(address)
+    tab.click("Clear this hive")
+    tab.type("Reason", "Tested clean")
+    move_frames(cal, "H1", "H3", february(20))
+    wait(15s)
+    tab.click("Clear it")
+    expect held_tags(cal) == "H1 H2 H3" and tab.has_text(css("dialog"), "This answers 2 chains.")
+    tab.click("Clear it")
+    expect held_tags(cal) == "H1 H2" and tab.is_visible("H3 is cleared.")
+  })
+}
