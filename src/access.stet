@@ -1,7 +1,8 @@
 // Who may see and do what. Only the people whom the beekeeper invites have accounts, and they all
 // share one record. An export that's hers alone takes `Staff`, and the finer rules are here.
 import calls
-import server/backend { Tx }
+import server/backend { Tx, User }
+import server/private_rows
 import ./records { Hive, Move, Suspicion, Truck }
 import ./roles
 import ./state { State }
@@ -28,6 +29,14 @@ pub fn waiting_truck(db: State, id: Str) -> Truck {
   saved = truck(db, id)
   if saved.departure is not none { fail calls.invalid("{saved.plan.name} has already left.") }
   saved
+}
+
+pub fn inspection_note(db: State, user: User, inspection_id: Str) -> Text? {
+  claim if result is not none { roles.is_beekeeper(user.role) }
+
+  if not roles.is_beekeeper(user.role) { return none }
+  stored = try db.notes.get(inspection_id)
+  stored.read(private_rows.read_as(stored.owner))?.text
 }
 
 // Returns why this person may not strike out a move, or none if they may. Lists ask this too, so

@@ -1,7 +1,10 @@
 import server/access_test { Customer }
 import server/scenarios { anonymous }
 import server/two_worlds
+import ./hives { add_hives, hive_id }
+import ./inspections { healthy }
 import ./main { play }
+import ./moves { march }
 import ./people { beekeeper, crew, invited }
 
 // This finds each export by itself. It fails if the crew can use one that isn't listed below, or if
@@ -22,6 +25,21 @@ test "only the beekeeper can tell what someone's email address is" with scenario
       outsiders: [cal, anonymous()],
       () => bea.post_call(Server.people.invite("Ann", "ann@example.com", :crew)),
       () => bea.post_call(Server.people.invite("Ann", "amy@example.com", :crew)),
+    )
+  })
+}
+
+test "only the beekeeper can tell what her inspection notes say" with scenarios {
+  set_time_limit(5m)
+  two_worlds.run(play, worlds => {
+    (bea, cal) = (beekeeper(), crew("cal"))
+    add_hives(bea, 1)
+    id = hive_id(cal, "H1")
+    _ = worlds.secretly_either(
+      owner: bea,
+      outsiders: [cal, anonymous()],
+      () => bea.post_call(Server.inspections.record(id, healthy(march(1), note: "Call the lab"))),
+      () => bea.post_call(Server.inspections.record(id, healthy(march(1)))),
     )
   })
 }

@@ -4,6 +4,7 @@ import server/backend { User }
 import ./access
 import ./account
 import ./hives { TruckLink }
+import ./inspections { ShownInspection }
 import ./moves { ShownMove }
 import ./state { State }
 import ./suspicions { ShownSuspicion }
@@ -14,6 +15,7 @@ pub data Trip { truck: TruckLink, from: Text, to: Text }
 pub type Event =
   | gave(ShownMove)
   | got(ShownMove)
+  | inspected(ShownInspection)
   | suspected(ShownSuspicion)
   | cleared(Clearing)
   | trucked(Trip)
@@ -22,9 +24,13 @@ pub type Event =
 // knows which day that was for its reader.
 pub data Entry { day: Date?, at: Moment, event: Event }
 
-export query of_hive(_: User, db: State, id: Text) -> List<Entry> {
+export query of_hive(user: User, db: State, id: Text) -> List<Entry> {
   _ = access.hive(db, id)
-  moves_of(db, id) + suspicions_of(db, id) + clearings_of(db, id) + trips_of(db, id)
+  moves_of(db, id)
+    + inspections_of(db, user, id)
+    + suspicions_of(db, id)
+    + clearings_of(db, id)
+    + trips_of(db, id)
 }
 
 fn moves_of(db: State, hive_id: Str) -> List<Entry> {
@@ -34,6 +40,14 @@ fn moves_of(db: State, hive_id: Str) -> List<Entry> {
     shown = moves.shown(db, id, move)
     event: Event = if move.to == hive_id { :got(shown) } else { :gave(shown) }
     Entry { day: move.day, at: move.signed.at, event }
+  })
+}
+
+fn inspections_of(db: State, user: User, hive_id: Str) -> List<Entry> {
+  db.inspections.all_with_key(it => it.hive, hive_id).to_list().map(((id, it)) => Entry {
+    day: it.day,
+    at: it.signed.at,
+    event: :inspected(inspections.shown(db, user, id, it)),
   })
 }
 

@@ -1,10 +1,13 @@
 // Listing, adding and editing hives.
 import calls { Edit }
 import fields
+import time { Date }
 import unicode
 import server/backend { Staff, Tx, User }
+import ../share/findings { Finding }
 import ../share/tags
 import ./access
+import ./inspections
 import ./records { Hive, Tag, YardName }
 import ./state { State }
 import ./trace
@@ -32,11 +35,21 @@ table status_of(is_held: Bool, is_aboard: Bool, is_retired: Bool) -> Status {
 
 pub data TruckLink { id: Text, name: Text }
 
+pub data LastInspection { day: Date, finding: Finding, strength: Int? }
+
 // `truck` is the one that it's on, if that hasn't left yet.
-pub data ListedHive { key id: Text, tag: Text, yard: Text, status: Status, truck: TruckLink? }
+pub data ListedHive {
+  key id: Text,
+  tag: Text,
+  yard: Text,
+  status: Status,
+  truck: TruckLink?,
+  inspection: LastInspection?,
+}
 
 pub Status is fields.Fields
 pub TruckLink is fields.Fields
+pub LastInspection is fields.Fields
 pub ListedHive is fields.Fields
 
 fn listed(db: State, id: Str, hive: Hive, held: Set<Text>) -> ListedHive {
@@ -46,7 +59,9 @@ fn listed(db: State, id: Str, hive: Hive, held: Set<Text>) -> ListedHive {
     .first()
     .map(truck_id => link_to(db, truck_id))
   status = status_of(held.has(id), truck is not none, hive.is_retired)
-  ListedHive { id, tag: hive.tag, yard: hive.yard, status, truck }
+  inspection = inspections.latest(db, id)
+    .map(it => LastInspection { day: it.day, finding: it.finding, strength: it.strength })
+  ListedHive { id, tag: hive.tag, yard: hive.yard, status, truck, inspection }
 }
 
 // This reads the name in place, since `get` would copy the whole cargo for each hive in it.

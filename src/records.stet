@@ -2,6 +2,7 @@
 import time { Date }
 import unicode
 import server/store
+import ../share/findings { Finding }
 
 pub type UserName = Text
   where not it.is_blank() and it.char_count() <= 100, "Enter a name of up to 100 characters."
@@ -60,6 +61,28 @@ pub MoveIndexes is store.Indexes<Text, Move> {
     @to.add(move.to)
     @day.add(move.day)
   }
+}
+
+// ## Inspections
+
+// How many frames are covered in bees, which tells a strong hive from a weak one.
+pub type Strength = Int where 0 <= it <= 99, "Enter from 0 to 99 frames."
+
+pub data Inspection {
+  hive: Text,
+  day: Date,
+  finding: Finding,
+  strength: Strength?,
+  signed: Signature,
+  strike: Strike? = none,
+}
+
+pub data InspectionNote { text: Note }
+
+pub data InspectionIndexes { hive: store.Index<Text> }
+
+pub InspectionIndexes is store.Indexes<Text, Inspection> {
+  fn add_keys(edit self, _id: Text, inspection: Inspection) { @hive.add(inspection.hive) }
 }
 
 // ## Suspicions

@@ -6,6 +6,7 @@ import ./account_mail
 import ./history
 import ./hives
 import ./holds
+import ./inspections
 import ./loading
 import ./moves
 import ./people
@@ -26,6 +27,7 @@ pub fn add(edit router: backend.Router) {
   history.add_routes(edit router)
   hives.add_routes(edit router)
   holds.add_routes(edit router)
+  inspections.add_routes(edit router)
   loading.add_routes(edit router)
   moves.add_routes(edit router)
   people.add_routes(edit router)

@@ -2,7 +2,7 @@
 // and `now` is none for one that's being removed.
 import server/backend { Tx }
 import ./entries
-import ./records { Clearance, Hive, Move, Strike, Suspicion, Truck }
+import ./records { Clearance, Hive, Inspection, Move, Strike, Suspicion, Truck }
 import ./roles
 import ./state { Ledger, State }
 import ./trace
@@ -31,6 +31,14 @@ pub fn is_fair_move(was: Move?, now: Move?, tx: Tx) -> Bool {
   is_being_struck(previous.strike, move.strike, tx)
     and move == Move { ..previous, strike: move.strike }
     and (previous.signed.by == tx.user_id or roles.is_beekeeper(tx.role))
+}
+
+pub fn is_fair_inspection(was: Inspection?, now: Inspection?, tx: Tx) -> Bool {
+  inspection = now else return false
+  previous =
+    was else return inspection.signed.by == tx.user_id and entries.has_begun(inspection.day, tx.now)
+  is_being_struck(previous.strike, inspection.strike, tx)
+    and inspection == Inspection { ..previous, strike: inspection.strike }
 }
 
 pub fn is_fair_suspicion(was: Suspicion?, now: Suspicion?, tx: Tx) -> Bool {

@@ -1,10 +1,12 @@
 // What the server saves, and the rules that every change has to follow. Rows are held in memory,
 // and each change is synced to a log on disk before the reply is sent.
 import server/members
+import server/private_rows { Private }
 import server/saved_state
 import server/store { InMemory, Table }
 import ./records {
-  Clearance, Hive, HiveIndexes, Move, MoveIndexes, Suspicion, Truck, TruckIndexes, UserName,
+  Clearance, Hive, HiveIndexes, Inspection, InspectionIndexes, InspectionNote, Move, MoveIndexes,
+  Suspicion, Truck, TruckIndexes, UserName,
 }
 import ./roles { Role }
 import ./rules
@@ -25,6 +27,8 @@ pub type State {
   pub hives: Table<Text, Hive, InMemory, HiveIndexes> = Table(),
   pub ledger: Ledger = Ledger {},
   pub trucks: Table<Text, Truck, InMemory, TruckIndexes> = Table(),
+  pub inspections: Table<Text, Inspection, InMemory, InspectionIndexes> = Table(),
+  pub notes: Table<Text, Private<InspectionNote>> = Table(),  // by inspection id
 }
 
 pub State is store.Tables
@@ -49,7 +53,7 @@ pub State is saved_state.Stored {
   // This runs after every change, and if a rule is broken, nothing is saved. `stet prove` also
   // shows that no mutation can break those that have a `proved require`.
   fn rules(before: State, after: State, edit tx: saved_state.Tx) {
-    State { names, hives, ledger, trucks } = after
+    State { names, hives, ledger, trucks, inspections, notes } = after
     Ledger { moves, suspicions, clearances } = ledger
     is_beekeeper = roles.is_beekeeper(tx.role)
 
@@ -72,6 +76,15 @@ pub State is saved_state.Stored {
 
     kept_moves = tx.keeps_rule("a move is signed, and can only be struck out", moves_stay)
     proved require kept_moves
+
+    are_her_inspections = inspections.all_changes(before.inspections, (_, was, now) => {
+      is_beekeeper and rules.is_fair_inspection(was, now, tx)
+    })
+
+    are_her_notes = notes.all_changes(before.notes, (_, was, _) => is_beekeeper and was is none)
+    kept_inspections =
+      tx.keeps_rule("only the beekeeper records inspections", are_her_inspections and are_her_notes)
+    proved require kept_inspections
 
     are_her_suspicions = suspicions.all_changes(before.ledger.suspicions, (_, was, now) => {
       is_beekeeper and rules.is_fair_suspicion(was, now, tx)
@@ -118,6 +131,7 @@ pub State is saved_state.Stored {
       and now.moves.all_new_values(was.moves, it => it.to, id => hives.has(id))
       and now.suspicions.all_new_values(was.suspicions, it => it.hive, id => hives.has(id))
       and now.clearances.all_new_values(was.clearances, it => it.hive, id => hives.has(id))
+      and after.inspections.all_new_values(before.inspections, it => it.hive, id => hives.has(id))
     checks.guard_rule("every entry is about a hive that exists", hives_exist)
   }
 }

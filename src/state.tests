@@ -132,3 +132,19 @@ test "a truck that has left never changes" {
   )
   expect not allows(before, "bea", db => db.trucks.remove("t"))
 }
+
+test "only the beekeeper records inspections" {
+  for who in ["bea", "cal"] {
+    inspection = Inspection {
+      hive: "a",
+      day: march(1),
+      finding: :healthy,
+      strength: none,
+      signed: signed_by(who),
+    }
+
+    note = Private(who, InspectionNote { text: "Fine" })
+    expect allows(three_hives(), who, db => db.inspections.put("i", inspection)) == (who == "bea")
+    expect allows(three_hives(), who, db => db.notes.put("i", note)) == (who == "bea")
+  }
+}

@@ -47,6 +47,8 @@ export query forecast(staff: Staff, db: State, now: Now, hive_id: Text, since: D
   _ = access.hive(db, hive_id)
   var ledger = copy db.ledger
   signed = Signature { by: staff.id, at: now }
+
+  // allow(lost-edit): A forecast saves nothing.
   ledger.suspicions.put("trial", Suspicion { hive: hive_id, since, reason: "A trial", signed })
   var reached = Set.of(trace.trail(ledger, "trial").keys().map(exposure => exposure.hive))
   _ = reached.swap_remove(hive_id)

@@ -4,11 +4,12 @@ import time { Date }
 import ../../src/history { Entry }
 import ../../src/moves { ShownStrike }
 import ./days
+import ./inspection_forms { StrikeInspectionButton }
 import ./parts { HiveLink, StrikeNote }
 
 fn day_of(entry: Entry) -> Date { entry.day else days.day_of(entry.at) }
 
-pub view History(entries: [Entry]) {
+pub view History(entries: [Entry], is_beekeeper: Bool) {
   live latest_first = entries.sorted_by(entry => (day_of(entry), entry.at)).reversed()
 
   if entries.is_empty() {
@@ -19,6 +20,9 @@ pub view History(entries: [Entry]) {
       <li>
         <span class="muted day">{days.text(day_of(entry))}</span>
         <Happening what={entry.event}/>
+        if is_beekeeper and entry.event is :inspected(inspection) and inspection.strike is none {
+          <StrikeInspectionButton key={inspection.id} id={inspection.id}/>
+        }
       </li>
     }
   </ol>
@@ -36,6 +40,13 @@ view Happening(what: history.Event) {
       <Icon name={icons.arrow_down_left}/>
       <Line by={move.by} note={move.note} strike={move.strike}>
         "Got {move.frames.with_noun("frame", "frames")} from " <HiveLink hive={move.from}/>
+      </Line>
+    }
+    :inspected(inspection) => {
+      <Icon name={icons.search} class={inspection.finding.tone}/>
+      <Line by={inspection.by} note={inspection.note} strike={inspection.strike}>
+        "Inspected: {inspection.finding.label}"
+        if inspection.strength is some(frames) { ", {frames.with_noun("frame", "frames")} of bees" }
       </Line>
     }
     :suspected(suspicion) => {

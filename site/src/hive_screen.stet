@@ -8,6 +8,7 @@ import ./chain { Chain }
 import ./hive_forms { EditHiveDialog }
 import ./hive_history { History }
 import ./hold_forms { ClearButton, SuspectDialog }
+import ./inspection_forms { InspectionDialog }
 import ./layout { Shell }
 import ./parts { StatusBadge }
 
@@ -30,25 +31,36 @@ view HiveScreen(id: Text) at "/hives/{id}" in Shell {
   }
   <section>
     <h2>"History"</h2>
-    <History entries={@entries}/>
+    <History entries={@entries} is_beekeeper={@me.is_beekeeper}/>
   </section>
 }
 
+type Chore = editing | inspecting | marking
+
 view BeekeeperButtons(hive: ShownHive) {
-  var is_editing = false
-  var is_marking = false
+  var chore: Chore? = none
 
   <div class="row">
-    <button class="ghost" on.click={@is_editing = true}><Icon name={icons.pencil}/>"Edit"</button>
-    <button on.click={@is_marking = true}>
+    <button on.click={@chore = :inspecting}><Icon name={icons.search}/>"Record inspection"</button>
+    <button on.click={@chore = :marking}>
       <Icon name={icons.octagon_alert}/>"Mark as suspect"
     </button>
+    <button class="ghost" on.click={@chore = :editing}><Icon name={icons.pencil}/>"Edit"</button>
   </div>
-  if @is_marking {
-    <SuspectDialog hive_id={hive.listed.id} tag={hive.listed.tag} on.close={@is_marking = false}/>
-  }
-  if @is_editing {
-    <EditHiveDialog hive={hive} on.close={@is_editing = false}/>
+  match @chore {
+    some(:editing) => <EditHiveDialog hive={hive} on.close={@chore = none}/>
+    some(:inspecting) => <InspectionDialog
+      hive_id={hive.listed.id}
+      tag={hive.listed.tag}
+      on.save={@chore = if value is :sick { some(:marking) } else { none }}
+      on.close={@chore = none}
+    />
+    some(:marking) => <SuspectDialog
+      hive_id={hive.listed.id}
+      tag={hive.listed.tag}
+      on.close={@chore = none}
+    />
+    none => {}
   }
 }
 

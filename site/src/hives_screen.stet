@@ -2,6 +2,7 @@
 import icons { Icon }
 import extra/data_table { DataTable, column }
 import ../../src/hives
+import ./days
 import ./hive_forms { AddHivesDialog }
 import ./layout { Shell }
 import ./parts { StatusBadge }
@@ -13,6 +14,9 @@ view HivesScreen() at "/hives" in Shell {
     column("tag", "Hive"),
     column("status", "Status", filter: true, cell_class: "card-top"),
     column("yard", "Yard", filter: true),
+    column("inspection.day", "Last inspected"),
+    column("inspection.finding", "Finding"),
+    column("inspection.strength", "Frames of bees"),
   ]
   live table = data_table.table(@all_hives, hive => hive.id, @columns)
   var is_adding = false
@@ -34,6 +38,10 @@ view HivesScreen() at "/hives" in Shell {
       match field {
         "tag" => <a class="tag row-link" href="/hives/{hive.id}">{hive.tag}</a>
         "status" => <StatusBadge hive={hive}/>
+        "inspection.day" => if hive.inspection is some(last) { {days.text(last.day)} }
+        "inspection.finding" => if hive.inspection is some(last) {
+          <span class="status {last.finding.tone}">{last.finding.label}</span>
+        }
         else => "{@table.cell_text(hive, field)}"
       }
     }

@@ -1,0 +1,65 @@
+// What the beekeeper finds when she opens a hive.
+import calls
+import time { Date }
+import server/backend { Staff, Tx, User }
+import server/private_rows { Private }
+import ../share/findings { Finding }
+import ./access
+import ./account
+import ./entries
+import ./moves { ShownStrike }
+import ./records { Inspection, InspectionNote, Note, Reason, Strength, Strike }
+import ./state { State }
+
+pub data NewInspection { day: Date, finding: Finding, strength: Strength?, note: Note = "" }
+
+// `note` is empty for the crew.
+pub data ShownInspection {
+  id: Text,
+  finding: Finding,
+  strength: Int?,
+  note: Text,
+  by: Text,
+  strike: ShownStrike?,
+}
+
+pub fn shown(db: State, user: User, id: Str, inspection: Inspection) -> ShownInspection {
+  ShownInspection {
+    id,
+    finding: inspection.finding,
+    strength: inspection.strength,
+    note: access.inspection_note(db, user, id) else "",
+    by: account.name_of(db, inspection.signed.by),
+    strike: moves.shown_strike(db, inspection.strike),
+  }
+}
+
+pub fn latest(db: State, hive_id: Str) -> Inspection? {
+  of_hive = db.inspections.all_with_key(it => it.hive, hive_id).values()
+  of_hive.sorted_by(it => it.day).last_where(it => it.strike is none)
+}
+
+export mutation record(
+  _: Staff,
+  edit db: State,
+  edit tx: Tx,
+  hive_id: Text,
+  inspection: NewInspection,
+) {
+  NewInspection { day, finding, strength, note } = inspection
+  _ = access.hive(db, hive_id)
+  entries.check_day(day, tx.now)
+  (id, signed) = (tx.new_id(), entries.signature(tx))
+  db.inspections.insert(id, Inspection { hive: hive_id, day, finding, strength, signed })
+  db.notes.insert(id, Private(tx.user_id, InspectionNote { text: note }))
+}
+
+export mutation strike(_: Staff, edit db: State, edit tx: Tx, id: Text, reason: Reason) {
+  var inspection = db.inspections.get(id) else fail calls.not_found("There's no such inspection.")
+  if inspection.strike is not none {
+    fail calls.invalid("That inspection has already been struck out.")
+  }
+
+  inspection.strike = Strike { reason, signed: entries.signature(tx) }
+  db.inspections.put(id, inspection)
+}
