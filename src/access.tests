@@ -51,7 +51,7 @@ const closed_to_crew = """
   /_calls/hives/list /_calls/hives/yards /_calls/hives/add /_calls/hives/one /_calls/history/of_hive
   /_calls/moves/list /_calls/moves/record /_calls/moves/strike
   /_calls/holds/list /_calls/holds/of_hive
-  /_calls/trucks/* /_calls/loading/*
+  /_calls/trucks/* /_calls/loading/* /_calls/traces/*
   """
 
 const closed_to_strangers =

@@ -13,6 +13,7 @@ import ./people
 import ./reset
 import ./state { database }
 import ./suspicions
+import ./traces
 import ./trucks
 
 pub fn config() -> http.Config {
@@ -33,6 +34,7 @@ pub fn add(edit router: backend.Router) {
   people.add_routes(edit router)
   reset.add_routes(edit router)
   suspicions.add_routes(edit router)
+  traces.add_routes(edit router)
   trucks.add_routes(edit router)
   backend.add_sign_out(edit router, database)
   router.background(() => account_mail.send_links(database))

@@ -22,7 +22,7 @@ test "the beekeeper sees what a suspect day would hold before she marks the hive
 
     tab.type("Reason", "Sunken caps")
     tab.click("Hold and trace")
-    expect held_tags(cal) == "H1 H2 H3 H5"
+    expect held_tags(cal) == "H1 H2 H3 H5" and tab.is_visible("Where H2's frames went")
   })
 }
 

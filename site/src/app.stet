@@ -10,6 +10,8 @@ import ./moves_screen
 import ./people_screen
 import ./reset_screens
 import ./sign_in { SignInForm }
+import ./trace_screen
+import ./traces_screen
 import ./truck_screen
 import ./trucks_screen
 

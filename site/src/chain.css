@@ -2,6 +2,7 @@
 li { position: relative; margin: 0; padding: 0 0 .7rem; padding-inline-start: 1.6rem }
 li:last-child { padding-bottom: 0 }
 small { display: block; color: var(--muted-foreground); overflow-wrap: anywhere }
+small a { color: inherit }
 
 /* Each step is a cell of comb, with a line down to the next. */
 li::after {

@@ -8,7 +8,7 @@ pub view Chain(chain: ShownChain) {
     <li>
       <HiveLink hive={chain.suspicion.hive}/>
       " is suspect from {days.text(chain.suspicion.since)} "
-      <small>{chain.suspicion.reason}</small>
+      <small><a href="/traces/{chain.suspicion.id}">{chain.suspicion.reason}</a></small>
     </li>
     for move in chain.moves {
       <li>

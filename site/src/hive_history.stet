@@ -52,7 +52,7 @@ view Happening(what: history.Event) {
     :suspected(suspicion) => {
       <Icon name={icons.octagon_alert} class="danger"/>
       <Line by={suspicion.by} note={suspicion.reason} strike={suspicion.strike}>
-        "Suspect from this day"
+        <a href="/traces/{suspicion.id}">"Suspect from this day"</a>
       </Line>
     }
     :cleared(clearing) => {

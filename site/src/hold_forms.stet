@@ -1,6 +1,7 @@
 // The beekeeper's forms for marking a hive as suspect and for clearing one.
 import calls
 import icons { Icon }
+import router
 import time { Date }
 import widgets/dialog { Dialog }
 import widgets/toasts
@@ -17,8 +18,8 @@ pub view SuspectDialog(hive_id: Text, tag: Str, on.close) {
   <Dialog aria-label="Mark {tag} as suspect" on.close={on.close()}>
     <form
       on.submit={
-        _ = await Server.suspicions.mark(hive_id, form)
-        on.close()
+        id = await Server.suspicions.mark(hive_id, form)
+        router.push("/traces/{id}")
       }
     >
       <h2>"Mark {tag} as suspect"</h2>

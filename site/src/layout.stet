@@ -50,6 +50,9 @@ pub view Shell(children: view()) in Layout {
         <a href="/moves" aria-current={if @section == "moves" { "page" }}>
           <Icon name={icons.arrow_right_left}/>"Moves"
         </a>
+        <a href="/traces" aria-current={if @section == "traces" { "page" }}>
+          <Icon name={icons.route}/>"Traces"
+        </a>
         <a href="/trucks" aria-current={if @section == "trucks" { "page" }}>
           <Icon name={icons.truck}/>"Trucks"
         </a>

@@ -1,0 +1,75 @@
+// Where each suspicion's frames went, including the hives that have since been cleared.
+import fields
+import time { Date }
+import server/backend { User }
+import ./access
+import ./hives { HiveName }
+import ./moves { ShownMove }
+import ./state { State }
+import ./suspicions { Reach, ShownSuspicion }
+import ./trace { Exposure }
+
+// A hive that's cleared of this suspicion may still be held by another.
+pub type Outcome = held | held_by_another | cleared
+
+// `since` is the first day that it had suspect frames.
+pub data ReachedHive { hive: HiveName, yard: Text, since: Date, outcome: Outcome }
+
+pub Outcome is fields.Fields
+pub ReachedHive is fields.Fields
+
+// Both lists are in the order that things happened.
+pub data Trace {
+  suspicion: ShownSuspicion,
+  reach: Reach,
+  hives: List<ReachedHive>,
+  moves: List<ShownMove>,
+}
+
+pub data ListedTrace { suspicion: ShownSuspicion, reached_count: Int, held_count: Int }
+
+// Gives the newest first.
+export query list(_: User, db: State) -> List<ListedTrace> {
+  db.ledger.suspicions.all().reversed().keys().map(id => ListedTrace {
+    suspicion: suspicions.shown(db, id),
+    reached_count: Set.of(trace.trail(db.ledger, id).keys().map(it => it.hive)).size,
+    held_count: suspicions.reach(db, id).held_ids.size,
+  })
+}
+
+export query one(_: User, db: State, id: Text) -> Trace {
+  (suspicion, reach) = (suspicions.shown(db, id), suspicions.reach(db, id))
+
+  // The sort is stable, so within a day each move still follows the one that led to it.
+  exposures = trace.trail(db.ledger, id).keys().sorted_by(exposure => exposure.day)
+  move_ids = exposures.map(exposure => exposure.cause).filter(cause => cause != id)
+  Trace {
+    suspicion,
+    hives: reached_hives(db, exposures, Set.of(reach.held_ids)),
+    reach,
+    moves: move_ids.map(move_id => moves.shown(db, move_id, access.move(db, move_id))),
+  }
+}
+
+fn reached_hives(db: State, exposures: [Exposure], held_by_this: Set<Text>) -> List<ReachedHive> {
+  held = trace.held_hives(db.ledger)
+  var reached = List<ReachedHive>(), listed = Set<Text>()
+  for exposure in exposures {
+    id = exposure.hive
+    if not listed.add(id) { continue }
+    reached.push(ReachedHive {
+      hive: hives.name_of(db, id),
+      yard: access.hive(db, id).yard,
+      since: exposure.day,
+      outcome: outcome_of(held_by_this.has(id), held.has(id)),
+    })
+  }
+
+  reached
+}
+
+table outcome_of(is_held_by_this: Bool, is_held: Bool) -> Outcome {
+  true  | _     => :held
+  false | true  => :held_by_another
+  false | false => :cleared
+}

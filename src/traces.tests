@@ -1,0 +1,41 @@
+import test_tabs { css }
+import server/scenarios
+import ./holds { clear_hive, held_tags, mark_suspect, outbreak }
+import ./main { play }
+import ./moves { february, move_frames }
+import ./people { crew }
+
+with scenarios, test_tabs
+
+test "a trace lists each hive once, from its first exposure, with what has become of it" {
+  play(() => {
+    expect crew("dev").open_tab("/traces").is_visible("No hive has been marked as suspect.")
+    (bea, cal, _) = outbreak()
+    move_frames(cal, "H1", "H3", february(20))
+    for tag in ["H2", "H3"] { clear_hive(bea, tag) }
+    _ = mark_suspect(bea, "H3", february(25))
+
+    tab = cal.open_tab("/traces")
+    expect tab.texts(css(".cards .badge")) == ["1 of 1 still held", "1 of 3 still held"]
+    tab.click("H1 from Feb 10")
+    expect tab.is_visible("3 hives reached") and not tab.is_visible("Withdraw suspicion")
+    expect tab.texts(css("tbody tr > *")).join(", ")
+      == "H1, Held, Feb 10, Home, "
+        + "H2, Cleared, Feb 12, Home, "
+        + "H3, Held by another trace, Feb 15, Home"
+  })
+}
+
+test "the beekeeper withdraws a suspicion, which stays in the record" {
+  play(() => {
+    (bea, cal, id) = outbreak()
+    tab = bea.open_tab("/traces/{id}")
+    tab.click("Withdraw suspicion")
+    expect tab.has_text(css("dialog"), "from 3 hives at once")
+    tab.type("Reason", "The lab found nothing")
+    tab.click("Withdraw it")
+    expect tab.is_visible("Withdrawn by Beekeeper: The lab found nothing") and held_tags(cal) == ""
+    tab.click("Traces")
+    expect tab.texts(css(".cards .badge")) == ["Withdrawn"]
+  })
+}
