@@ -1,6 +1,8 @@
 // Scenes run the real main on a simulated network, disk and clock.
 import server/scenarios
+import ./holds { held_tags }
 import ./people { beekeeper, crew }  // These are for `stet eval`.
+import ./season { season }
 
 // Starts the server and runs a scene.
 pub fn play(scene: fn()) {
@@ -13,4 +15,10 @@ pub fn play(scene: fn()) {
   ]
 
   scenarios.run(main, settings: settings, scene)
+}
+
+test "a season's records hold the hives that were worked out by hand" with scenarios {
+  play(() => {
+    expect held_tags(season().1) == "A-05 A-07 A-12 A-23 C-02 C-04 C-09 C-11"
+  })
 }

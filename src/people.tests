@@ -15,7 +15,7 @@ pub fn crew(name: Str) -> TestClient { invited(name, :crew).0 }
 // Returns someone whom the beekeeper has invited, and their account's id.
 pub fn invited(name: Str, role: Role) -> (TestClient, Text) {
   (bea, since) = (beekeeper(), checkpoint())
-  bea.send(Server.people.invite(name, "{name}@example.com", role))
+  bea.send(Server.people.invite(name, "{name.lower_ascii()}@example.com", role))
   anonymous().send(Server.reset.set_password(mailed_code(name, since), "a-password"))
   (signed_in(name), id_of(bea, name))
 }

@@ -39,3 +39,26 @@ test "the beekeeper withdraws a suspicion, which stays in the record" {
     expect tab.texts(css(".cards .badge")) == ["Withdrawn"]
   })
 }
+
+test "the picture has a lane for each hive, and an arrow for each move in date order" {
+  play(() => {
+    (bea, cal, id) = outbreak()
+    move_frames(cal, "H3", "H6", february(22))
+    move_frames(cal, "H1", "H6", february(20))
+    clear_hive(bea, "H2")
+    tab = cal.open_tab("/traces/{id}")
+    expect tab.texts(css(".trail .name")) == ["H1", "H6", "H2", "H3"]  // These are rows 2 to 5.
+    expect tab.texts(css(".trail .day")) == ["Feb 10", "Feb 12", "Feb 15", "Feb 20", "Feb 22"]
+
+    // An area is its first row, its column, and the row after its last.
+    for (part, area) in [
+      (".arrow:not(.up)[aria-label='2 frames from H1 to H2']", "2 / 3 / 5"),
+      (".arrow:not(.up)[aria-label='2 frames from H2 to H3']", "4 / 4 / 6"),
+      (".arrow:not(.up)[aria-label='2 frames from H1 to H6']", "2 / 5 / 4"),
+      (".arrow.up[aria-label='2 frames from H3 to H6']", "3 / 6 / 6"),
+      (".lane.cleared", "4 / 3 / auto"),
+    ] {
+      expect (tab.attribute(css(part), "style") else "").contains(area)
+    }
+  })
+}

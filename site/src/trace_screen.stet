@@ -8,6 +8,7 @@ import ./days
 import ./forms { ReasonDialog }
 import ./layout { Shell }
 import ./parts { HiveLink, PrintButton }
+import ./trail_diagram { TrailDiagram }
 
 view TraceScreen(id: Text) at "/traces/{id}" in Shell {
   live me = await Server.account.me()
@@ -28,6 +29,7 @@ view TraceScreen(id: Text) at "/traces/{id}" in Shell {
   if @suspicion.strike is some(strike) {
     <p class="alert">"Withdrawn by {strike.by}: {strike.reason}"</p>
   } else {
+    <TrailDiagram found={@found}/>
     <section>
       <h2>"{@found.hives.size.with_noun("hive", "hives")} reached"</h2>
       <ReachedTable reached={@found.hives}/>
@@ -42,9 +44,9 @@ view ReachedTable(reached: List<ReachedHive>) {
     column("since", "Exposed from"),
     column("yard", "Now at"),
   ]
-  live table = data_table.table(reached, row => row.hive.id, @columns, is_paged: false)
+  live table = data_table.table(reached, row => row.hive.id, @columns)
 
-  <data_table.Table table={@table} label="Hives reached" style.max-height="80vh">
+  <data_table.Table table={@table} label="Hives reached">
     view cell(row, field) {
       match field {
         "hive.tag" => <HiveLink hive={row.hive}/>
@@ -54,6 +56,7 @@ view ReachedTable(reached: List<ReachedHive>) {
       }
     }
   </data_table.Table>
+  <data_table.Footer table={@table}/>
 }
 
 view OutcomeBadge(outcome: Outcome) {
