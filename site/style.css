@@ -8,8 +8,7 @@
   --font-heading: "Iowan Old Style", Charter, "Palatino Linotype", Georgia, serif;
 }
 
-.brand svg, .emblem { color: var(--primary-text); fill: var(--primary) }
-.emblem { width: 2.75rem; height: 2.75rem }
+.emblem { width: 2.75rem; height: 2.75rem; color: var(--primary-text); fill: var(--primary) }
 
 /* Layout */
 .pair { display: grid; grid-template-columns: 1fr 1fr; gap: 1rem }
@@ -26,7 +25,8 @@ ul.cards { padding: 0; list-style: none }
 .link-card h3 a { color: inherit; text-decoration: none }
 .link-card h3 a::after { content: ""; position: absolute; inset: 0 }
 .notice { display: flex; flex-wrap: wrap; align-items: center; gap: .5rem .75rem }
-.notice > p { flex: 1 1 14rem }
+.notice > p { flex: 1 1 14rem; max-width: none; font-weight: 600 }
+.notice > :is(button, .button) { background: var(--card) }
 @media print { .not-on-paper { display: none } }
 @media screen { .on-paper { display: none } }
 
@@ -38,9 +38,15 @@ a.tag { color: inherit; text-decoration-color: var(--primary) }
 .strike-note { display: block; color: var(--muted-foreground) }
 
 /* Recording a move */
-.move-form { display: grid; grid-template-columns: 1fr 1fr; align-items: start; gap: .75rem }
+.move-form {
+  display: grid;
+  grid-template-columns: 1fr 1fr;
+  align-items: start;
+  gap: .75rem;
+  max-width: none;
+}
 .move-form > * { min-width: 0 }
-.move-form > button { margin-top: 1.75rem }
+.move-form > button { margin-top: 1.7rem }
 .move-form > .form-error { grid-column: 1 / -1 }
 @media (width >= 60rem) {
   .move-form { grid-template-columns: 1fr 1fr 5rem 10rem 1.5fr auto }

@@ -136,7 +136,7 @@ test "a move isn't struck out from a screen that didn't show it in a chain" {
 test "the crew sees each held hive with its chain, and new holds as they come" with test_tabs {
   play(() => {
     tab = crew("dev").open_tab("/")
-    expect tab.is_visible("No hive is held.")
+    expect tab.is_visible("Go to the hives")
     (_, cal, _) = outbreak()
     cal.send(Server.hives.add("C1", 1, "Creek"))
     move_frames(cal, "H3", "C1", february(16))
@@ -144,6 +144,8 @@ test "the crew sees each held hive with its chain, and new holds as they come" w
     expect becomes_true(15s, () => tab.is_visible("Also held by 1 other chain"))
 
     expect tab.texts(css("section h2")) == ["Creek 1 held", "Home 3 held"]
+    tab.resize(390, 800)
+    expect tab.texts(css(".at-a-glance a")) == ["C1", "H1", "H2", "H3"]
     expect tab.texts(css("h3")) == ["C1", "H1", "H2", "H3"]
     expect tab.texts(css(".held-card .badge"))
       == ["1 move away", "Suspect", "1 move away", "2 moves away"]

@@ -37,6 +37,8 @@ test "the beekeeper withdraws a suspicion, which stays in the record" {
     expect tab.is_visible("Withdrawn by Beekeeper: The lab found nothing") and held_tags(cal) == ""
     tab.click("Traces")
     expect tab.texts(css(".cards .badge")) == ["Withdrawn"]
+    tab.click("Held")
+    expect tab.is_visible("No hive is held.")
   })
 }
 

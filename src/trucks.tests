@@ -67,7 +67,7 @@ test "everyone is told of a hive that's held after it was loaded" {
 
     tab.click("Open Flatbed")
     expect tab.is_disabled("Send off")
-    tab.click("H6 is off the truck")
+    tab.click("Unload H6")
     expect not tab.is_disabled("Send off") and tab.is_visible("1 of 10 loaded")
   })
 }

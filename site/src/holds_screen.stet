@@ -26,13 +26,23 @@ view HoldsScreen() at "/" in Shell {
     <StoppedTruck truck={truck}/>
   }
   <Counts all_hives={@all_hives}/>
-  if @held.is_empty() {
+  if @all_hives.is_empty() {
+    <div class="empty">
+      <Icon name={icons.archive}/>
+      <p>"Begin by adding your hives. Then record each frame that moves between them."</p>
+      <a class="button primary" href="/hives">"Go to the hives"</a>
+    </div>
+  } else if @held.is_empty() {
     <div class="empty"><Icon name={icons.circle_check}/><p>"No hive is held."</p></div>
   }
   for yard in @yards {
     in_yard = @held.filter(it => it.yard == yard)
     <section>
       <h2>"{yard} " <small class="muted">"{in_yard.size} held"</small></h2>
+      // On a phone the cards take several screens, so the tags come first.
+      <p class="row narrow-only at-a-glance">
+        for one in in_yard key one.hive.id { <a href="/hives/{one.hive.id}">{one.hive.tag}</a> }
+      </p>
       <ul class="cards">
         for hive in in_yard key hive.hive.id { <HeldCard held={hive}/> }
       </ul>
@@ -71,7 +81,9 @@ view HeldCard(held: HeldHive) {
     <Chain chain={held.chain}/>
     if held.other_chains > 0 {
       <p class="muted">
-        "Also held by {held.other_chains.with_noun("other chain", "other chains")}"
+        <a href="/hives/{held.hive.id}">
+          "Also held by {held.other_chains.with_noun("other chain", "other chains")}"
+        </a>
       </p>
     }
   </li>

@@ -1,6 +1,6 @@
 .trail {
   --row: 2.75rem;
-  --column: 4.5rem;
+  --column: 6rem;
   display: grid;
   grid-template-columns: max-content repeat(var(--moves), var(--column)) minmax(1rem, 1fr);
   grid-template-rows: auto;

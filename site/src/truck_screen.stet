@@ -92,7 +92,7 @@ view HeldCargo(truck: ShownTruck) {
       if truck.departure is none {
         <p><HiveLink hive={cargo.hive}/>" is now held. The truck can't leave with it."</p>
         <button on.click={await Server.loading.unload(truck.id, cargo.hive.id)}>
-          "{cargo.hive.tag} is off the truck"
+          "Unload {cargo.hive.tag}"
         </button>
       } else {
         <p><HiveLink hive={cargo.hive}/>" has been held since this truck left."</p>
