@@ -47,7 +47,7 @@ a.tag { color: inherit; text-decoration-color: var(--primary) }
 }
 .move-form > * { min-width: 0 }
 .move-form > button { margin-top: 1.7rem }
-.move-form > .form-error { grid-column: 1 / -1 }
+.move-form > :is(.form-error, .alert) { grid-column: 1 / -1 }
 @media (width >= 60rem) {
   .move-form { grid-template-columns: 1fr 1fr 5rem 10rem 1.5fr auto }
 }

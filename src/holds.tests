@@ -161,8 +161,21 @@ test "whoever records a move of suspect frames is told of the hold" with test_ta
   play(() => {
     tab = outbreak().1.open_tab("/moves")
     fill_in_move(tab, "H3", "H6")
+    expect tab.has_text(css("form"), "H3 is held, so leave its frames in it.")
     tab.click("Record move")
     expect tab.is_visible("The move is recorded. H6 is held, so keep it off the truck.")
     expect tab.texts(css("tr:has(.badge) > :nth-child(3)")) == ["H6", "H3", "H2"]
+  })
+}
+
+test "picking a held hive to take frames from brings a warning, and a free one doesn't"
+    with test_tabs {
+  play(() => {
+    tab = outbreak().1.open_tab("/moves")
+    for tag in ["H2", "H4"] {
+      tab.type("From hive", "h")
+      tab.click(css("[role=option]", text: tag))
+      expect tab.has_text(css("form"), "is held") == (tag == "H2")
+    }
   })
 }

@@ -12,9 +12,12 @@ import ./forms { DayField, Field, ReasonDialog }
 pub view MoveForm(all_hives: [ListedHive]) {
   // Someone who is copying from a notebook has many moves for one past day.
   var past_day: Date? = none
+  var giver_tag = ""
+  live is_giver_held = all_hives.any(hive => hive.tag == @giver_tag and hive.status is :held)
 
   fn record(move: NewMove) {
     is_held = await Server.moves.record(move)
+    @giver_tag = ""
     @past_day = if move.day == days.today { none } else { some(move.day) }
     if is_held {
       tag = all_hives.first_where(hive => hive.id == move.to)?.tag else "That hive"
@@ -37,18 +40,23 @@ pub view MoveForm(all_hives: [ListedHive]) {
       form.reset()
     }
   >
-    <HivePicker label="From hive" name="from" all_hives={all_hives}/>
+    <HivePicker label="From hive" name="from" all_hives={all_hives} on.choose={@giver_tag = value}/>
     <HivePicker label="To hive" name="to" all_hives={all_hives}/>
     <Field label="Frames" name="frames" inputmode="numeric" value="1" required/>
     <DayField label="Moved on" day={@past_day else days.today}/>
     <Field label="Note" name="note" placeholder="Optional" autocomplete="off"/>
     <button class="primary">"Record move"</button>
+    if @is_giver_held {
+      <p class="alert warning" role="status">
+        "{@giver_tag} is held, so leave its frames in it. If they've already been moved, do record that."
+      </p>
+    }
   </form>
 }
 
 const most_options = 50
 
-view HivePicker(label: Str, name: HtmlName, all_hives: [ListedHive]) {
+view HivePicker(label: Str, name: HtmlName, all_hives: [ListedHive], on.choose: Text) {
   var search = ""
   live matches = all_hives.filter(hive => text_search.contains(hive.tag, @search))
   live options = @matches[..min(@matches.size, most_options)].map(hive => Option {
@@ -67,6 +75,7 @@ view HivePicker(label: Str, name: HtmlName, all_hives: [ListedHive]) {
         no_options="No hive has that tag."
         not_an_option="Choose a hive from the list."
         on.search={@search = value}
+        on.change={on.choose(value)}
       />
     </label>
   </div>
