@@ -21,12 +21,12 @@ export mutation load(
   var truck = access.waiting_truck(db, id)
   held = trace.held_hives(db.ledger)
   for hive_id in hive_ids {
-    // Two people may tap the same hive as they lift it.
-    if truck.carries(hive_id) { continue }
     if held.has(hive_id) {
       fail calls.invalid("{access.hive(db, hive_id).tag} is held. Keep it off the truck.")
     }
 
+    // Two people may tap the same hive as they lift it.
+    if truck.carries(hive_id) { continue }
     check_at_hand(db, hive_id, yard)
     if truck.cargo.size >= truck.plan.room {
       fail calls.invalid(

@@ -46,6 +46,7 @@ test "a hive that's held after loading stops the truck until it's taken off" {
     load_hives(cal, truck, ["H4", "H5"])
     stale = departure(cal, truck)
     move_frames(cal, "H3", "H5", february(20))
+    expect load_hives(cal, truck, ["H5"]) fails e and e.message.starts_with("H5 is held.")
     expect cal.send(stale) fails e
       and e.message == "H5 is held. Take it off before the truck leaves."
 

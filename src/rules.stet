@@ -56,8 +56,32 @@ pub fn is_fair_clearance(was: Clearance?, now: Clearance?, tx: Tx) -> Bool {
 // Whether a change to the saved moves has let any hive go. Adding one never does (hold_rule.stet).
 pub fn strikes_release_a_hive(was: Ledger, now: Ledger) -> Bool {
   if now.moves.all_old_rows(was.moves, _ => false) { return false }
+  not released(was, now).is_empty()
+}
+
+// Whether a change that clears a hive lets any other go.
+pub fn clearing_releases_another(was: Ledger, now: Ledger) -> Bool {
+  if now.clearances.size() == was.clearances.size() { return false }
+  freed = released(was, now)
+  not now.clearances.all_new_values(
+    was.clearances,
+    it => it.hive,
+    cleared => freed.all(hive => hive == cleared),
+  )
+}
+
+fn released(was: Ledger, now: Ledger) -> List<Text> {
   still_held = trace.held_hives(now)
-  trace.held_hives(was).any(hive => not still_held.has(hive))
+  trace.held_hives(was).into_list().filter(hive => not still_held.has(hive))
+}
+
+// Whether the caller's name is on each hive that's being loaded, and on a departure.
+pub fn is_truck_signed(was: Truck?, now: Truck?, tx: Tx) -> Bool {
+  truck = now else return true
+  if truck.departure is some(signed) and signed.by != tx.user_id { return false }
+  truck.cargo.all(
+    it => it.signed.by == tx.user_id or (was is some(previous) and previous.cargo.has(it))
+  )
 }
 
 pub fn loads_no_held_hive(was: Truck?, now: Truck?, ledger: Ledger) -> Bool {

@@ -106,6 +106,11 @@ pub State is saved_state.Stored {
       is_beekeeper or not rules.strikes_release_a_hive(before.ledger, ledger),
     )
 
+    tx.guard_rule(
+      "clearing one hive releases no other",
+      not rules.clearing_releases_another(before.ledger, ledger),
+    )
+
     loads_are_free = trucks.all_changes(before.trucks, (_, was, now) => {
       rules.loads_no_held_hive(was, now, ledger)
     })
@@ -123,6 +128,11 @@ pub State is saved_state.Stored {
     were_waiting = trucks.all_old_rows(before.trucks, truck => truck.departure is none)
     kept_departures = tx.keeps_rule("a truck that has left never changes", were_waiting)
     proved require kept_departures
+
+    are_signed =
+      trucks.all_changes(before.trucks, (_, was, now) => rules.is_truck_signed(was, now, tx))
+    kept_signatures = tx.keeps_rule("nobody loads or sends a truck in another's name", are_signed)
+    proved require kept_signatures
   }
 
   fn invariants(before: State, after: State, edit checks: saved_state.Checks) {

@@ -102,16 +102,16 @@ test "the crew can't release a hive by striking out a move" {
   }
 }
 
-fn truck_with(hive: Str) -> Truck {
+fn truck_with(hive: Str, by: Str = "cal") -> Truck {
   plan = Plan { name: "Flatbed", destination: "Orchard", day: march(3), room: 5 }
-  Truck { plan, cargo: [Cargo { hive, yard: "Home", signed: signed_by("cal") }] }
+  Truck { plan, cargo: [Cargo { hive, yard: "Home", signed: signed_by(by) }] }
 }
 
 fn departed_with(hive: Str) -> Truck { Truck { ..truck_with(hive), departure: signed_by("cal") } }
 
 test "a held hive is never loaded" {
-  hive = each("a", "b", "c")
-  expect allows(two_held(), each("cal", "bea"), db => db.trucks.put("t", truck_with(hive)))
+  (hive, who) = (each("a", "b", "c"), each("cal", "bea"))
+  expect allows(two_held(), who, db => db.trucks.put("t", truck_with(hive, by: who)))
     == (hive == "c")
 }
 
@@ -147,4 +147,18 @@ test "only the beekeeper records inspections" {
     expect allows(three_hives(), who, db => db.inspections.put("i", inspection)) == (who == "bea")
     expect allows(three_hives(), who, db => db.notes.put("i", note)) == (who == "bea")
   }
+}
+
+test "nobody loads or sends a truck in another's name" {
+  var before = three_hives()
+  expect not allows(before, "dev", db => db.trucks.put("t", truck_with("c")))
+  before.trucks.insert("t", truck_with("c"))
+  expect not allows(before, "dev", db => db.trucks.put("t", departed_with("c")))
+}
+
+test "clearing one hive releases no other" {
+  day = each(11, 12)
+  clearance = clearance_of("a", day)
+  expect allows(two_held(), "bea", db => db.ledger.clearances.put(("s", "s"), clearance))
+    == (day == 12)
 }
