@@ -12,6 +12,7 @@ pub view InspectionDialog(hive_id: Text, tag: Str, on.save: Finding, on.close) {
   }
 
   <Dialog aria-label="Inspect {tag}" on.close={on.close()}>
+    // allow(unchecked-edit): The form only suggests a day, and adds a new inspection.
     <form on.submit={await record(form)}>
       <h2>"Inspect {tag}"</h2>
       <fieldset name="finding">
