@@ -121,10 +121,27 @@ test "moves are listed by their day, and can be searched and struck out" with te
 
 test "a form that's left open overnight offers the new day" with test_tabs {
   play(() => {
-    tab = crew("cal").open_tab("/moves")
+    cal = crew("cal")
+    add_hives(cal, 2)
+    tab = cal.open_tab("/moves")
+    fill_in_move(tab, "H1", "H2")
+    tab.type("Moved on", each("2027-03-01", "2027-02-20"))
+    tab.click("Record move")
     tab.hide()
     wait(16h)
     tab.show()
     expect tab.value("Moved on") == "2027-03-02"
+  })
+}
+
+test "a hive can be picked even if many other tags contain its own" with test_tabs {
+  play(() => {
+    cal = crew("cal")
+    add_hives(cal, 2)
+    cal.send(Server.hives.add("AH100", 60, "Home"))
+    tab = cal.open_tab("/moves")
+    fill_in_move(tab, "H1", "H2")
+    tab.click("Record move")
+    expect column_of(tab, 2) == ["H1"]
   })
 }

@@ -40,6 +40,9 @@ test "the beekeeper invites a partner, makes them crew, and disables them"
     expect ann.send(Server.people.list()).size == 2
     office.click("Make ann@example.com crew")
     expect ann.send(Server.people.list()) fails e and e.kind is :forbidden
+    office.click("Make ann@example.com beekeeper")
+    office.click("Yes")
+    expect ann.send(Server.account.me()).is_beekeeper
     office.click("Disable ann@example.com")
     expect ann.send(Server.people.list()) fails e and e.kind is :signed_out
   })

@@ -55,9 +55,13 @@ view Forecast(hive_id: Text, since: Date) {
     match @reached {
       none => "Following the frames…"
       some([]) => "No frames have left it since then."
-      some(
-        tags
-      ) => "Its frames reach {tags.size.with_noun("other hive", "other hives")}: {tags.join(", ")}."
+      some(tags) => <span>
+        "Its frames reach {tags.size.with_noun("other hive", "other hives")}: "
+        for i, tag in tags key i {
+          <span class="tag">{tag}</span>
+          if i + 1 < tags.size { ", " } else { "." }
+        }
+      </span>
     }
   </p>
 }

@@ -15,6 +15,12 @@ pub view MoveForm(all_hives: [ListedHive]) {
   var giver_tag = ""
   live is_giver_held = all_hives.any(hive => hive.tag == @giver_tag and hive.status is :held)
 
+  task forget_day_overnight {
+    restart on days.today
+
+    @past_day = none
+  }
+
   fn record(move: NewMove) {
     is_held = await Server.moves.record(move)
     @giver_tag = ""
@@ -58,7 +64,11 @@ const most_options = 50
 
 view HivePicker(label: Str, name: HtmlName, all_hives: [ListedHive], on.choose: Text) {
   var search = ""
-  live matches = all_hives.filter(hive => text_search.contains(hive.tag, @search))
+
+  // The shortest come first, so that a whole tag is never crowded out by those that contain it.
+  live matches = all_hives
+    .filter(hive => text_search.contains(hive.tag, @search))
+    .sorted_by(hive => hive.tag.size)
   live options = @matches[..min(@matches.size, most_options)].map(hive => Option {
     value: hive.id,
     label: hive.tag,

@@ -1,4 +1,5 @@
 // The beekeeper's list of accounts. For anyone else the query is refused.
+import widgets/dialog
 import ../../src/people { Person }
 import ../../src/roles { Role }
 import ./forms { Field }
@@ -16,6 +17,8 @@ view PeopleScreen() at "/people" in Shell {
     <InviteForm/>
   </div>
 }
+
+const beekeeper_powers = "Another beekeeper can clear hives, and can demote or disable you."
 
 view InviteForm() {
   <form
@@ -36,12 +39,19 @@ view InviteForm() {
         }
       </select>
     </label>
-    <p class="muted">"Another beekeeper can clear hives, and can demote or disable you."</p>
+    <p class="muted">{beekeeper_powers}</p>
     <button class="primary">"Invite"</button>
   </form>
 }
 
 view PersonRow(person: Person) {
+  fn give_role(role: Role) {
+    question = "Make {person.name} a beekeeper?"
+    if role is :crew or await dialog.confirm(question, detail: beekeeper_powers, accept: "Yes") {
+      await Server.people.set_role(person.id, role)
+    }
+  }
+
   <li tabindex="-1">
     <div>
       "{person.name} ({person.email})"
@@ -52,10 +62,7 @@ view PersonRow(person: Person) {
     </div>
     if person.may_change {
       for role in Role.all.filter(it => it != person.role) key role {
-        <button
-          aria-label="Make {person.email} {role.name}"
-          on.click={await Server.people.set_role(person.id, role)}
-        >
+        <button aria-label="Make {person.email} {role.name}" on.click={await give_role(role)}>
           "Make {role.name}"
         </button>
       }

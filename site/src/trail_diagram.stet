@@ -57,6 +57,7 @@ pub view TrailDiagram(found: Trace) {
         "No frames have left this hive since its suspect day."
       } else {
         "Each arrow is a move, with its number of frames. A dashed green lane has been cleared."
+        if @moves.size > 3 { <span class="narrow-only">" Swipe for later days."</span> }
       }
       if found.moves.size > most_moves {
         " These are the first {most_moves} of {found.moves.size} moves."
