@@ -123,12 +123,13 @@ test "a form that's left open overnight offers the new day" with test_tabs {
   play(() => {
     cal = crew("cal")
     add_hives(cal, 2)
+    wait(14h + 50m)  // It's now ten to midnight.
     tab = cal.open_tab("/moves")
     fill_in_move(tab, "H1", "H2")
     tab.type("Moved on", each("2027-03-01", "2027-02-20"))
     tab.click("Record move")
     tab.hide()
-    wait(16h)
+    wait(15m)
     tab.show()
     expect tab.value("Moved on") == "2027-03-02"
   })

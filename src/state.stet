@@ -72,8 +72,7 @@ pub State is saved_state.Stored {
     tx.guard_rule("the crew moves a hive only by truck", is_beekeeper or go_by_truck)
 
     moves_stay =
-      moves.all_changes(before.ledger.moves, (_, was, now) => { rules.is_fair_move(was, now, tx) })
-
+      moves.all_changes(before.ledger.moves, (_, was, now) => rules.is_fair_move(was, now, tx))
     kept_moves = tx.keeps_rule("a move is signed, and can only be struck out", moves_stay)
     proved require kept_moves
 

@@ -44,6 +44,26 @@ test "a held hive can't be marked loaded from an old screen" {
     (bea, cal, _) = outbreak()
     truck = add_truck(cal, "Flatbed")
     tab = cal.open_tab("/trucks/{truck}")
+    tab.set_network(:offline)
+    _ = mark_suspect(bea, "H1", february(9))
+    if each(true, false) {
+      tab.click("Load H4")
+    } else {
+      tab.click("Load all free hives")
+      tab.click("They're on")
+    }
+
+    tab.set_network(:ok)
+    expect becomes_true(30s, () => tab.is_visible("H4 is held. Keep it off the truck."))
+    expect aboard(bea, truck) == ""
+  })
+}
+
+test "a tap that's still on its way when the hive is held loads nothing" {
+  play(() => {
+    (bea, cal, _) = outbreak()
+    truck = add_truck(cal, "Flatbed")
+    tab = cal.open_tab("/trucks/{truck}")
     tab.set_network(:late_request(3s))
     tab.click("Load H4")
     _ = mark_suspect(bea, "H1", february(9))
