@@ -64,3 +64,14 @@ test "the picture has a lane for each hive, and an arrow for each move in date o
     }
   })
 }
+
+test "the picture of a long trace says that it leaves moves out" {
+  play(() => {
+    (_, cal, id) = outbreak()
+    for _ in 0..38 { move_frames(cal, "H1", "H2", february(16)) }
+    move_frames(cal, "H3", "H6", february(20))
+    tab = cal.open_tab("/traces/{id}")
+    expect tab.has_text(css("figcaption"), "These are the first 40 of 41 moves.")
+    expect tab.count(css(".arrow")) == 40 and tab.is_visible("4 hives reached")
+  })
+}

@@ -2,7 +2,7 @@
 import test_tabs { css }
 import server/scenarios { becomes_true, wait }
 import ./holds { mark_suspect, outbreak }
-import ./loading { aboard, add_truck, load_hives }
+import ./loading { aboard, add_truck, departure, load_hives }
 import ./main { play }
 import ./moves { february }
 
@@ -105,5 +105,37 @@ test "a truck's plan can be changed, and an empty one canceled" {
     tab.click("Cancel truck")
     tab.click("Cancel it")
     expect tab.texts(css("h3")) == ["Pickup"]
+  })
+}
+
+test "a truck is loaded one yard at a time, and its manifest keeps the yards apart" {
+  play(() => {
+    (bea, cal, _) = outbreak()
+    bea.send(Server.hives.add("C1", 2, "Creek"))
+    truck = add_truck(cal, "Flatbed")
+    load_hives(bea, truck, ["H4", "H6"])
+    tab = cal.open_tab("/trucks/{truck}")
+    tab.click("Creek")
+    expect tab.texts(css(".tile b")) == ["C1", "C2"]
+    tab.click("Load C2")
+    expect tab.is_visible("1 hive from Creek, loaded by cal")
+    expect tab.is_visible("2 hives from Home, loaded by Beekeeper")
+    tab.click("Trucks")
+    expect tab.is_visible("3 of 10 loaded")
+  })
+}
+
+test "a hive that's held after its truck has left is listed in its new yard" {
+  play(() => {
+    (bea, cal, _) = outbreak()
+    truck = add_truck(cal, "Flatbed")
+    load_hives(cal, truck, ["H4", "H6"])
+    cal.send(departure(cal, truck))
+    _ = mark_suspect(bea, "H6", february(9))
+    tab = cal.open_tab("/")
+    expect tab.texts(css("section h2")) == ["Home 3 held", "Orchard 1 held"]
+    expect not tab.is_visible("Open Flatbed")
+    tab.visit("/trucks/{truck}")
+    expect tab.is_visible("H6 has been held since this truck left.")
   })
 }
