@@ -116,7 +116,12 @@ pub data Cargo { hive: Text, yard: Text, signed: Signature }
 pub data Truck { plan: Plan, cargo: List<Cargo> = [], departure: Signature? = none }
   where cargo.size <= plan.room
 
-pub fn Truck.carries(self, hive_id: Str) -> Bool { @cargo.any(it => it.hive == hive_id) }
+pub fn Truck.carries(self, hive_id: Str) -> Bool {
+  // Loading and the rule that judges it both call this, so only this claim would notice a slip.
+  claim result == (any cargo in @cargo { cargo.hive == hive_id })
+
+  @cargo.any(it => it.hive == hive_id)
+}
 
 // `aboard` finds the one waiting truck that a hive is on, and `carried` those that have taken it.
 pub data TruckIndexes { aboard: store.Index<Text>, carried: store.Index<Text> }
