@@ -10,14 +10,24 @@ pub fn signature(tx: Tx) -> Signature {
   Signature { by: tx.user_id, at: tx.now }
 }
 
+// Whether the server's clock is between 1970 and about 9900. A Date can't go past the year 9999.
+spec fn is_on_calendar(now: Moment) -> Bool { 0 <= now.seconds() <= 250_000_000_000 }
+
 // Migratory crews cross time zones, so the server has none of its own. A day has begun once it has
 // anywhere, and the first place is 14 hours ahead of UTC.
-pub fn has_begun(day: Date, now: Moment) -> Bool { day <= time.date(now + 14h) }
+pub fn has_begun(day: Date, now: Moment) -> Bool {
+  // The mutations and the rules that judge them both call this, so it needs a claim of its own.
+  claim if is_on_calendar(now) { result == (day.start_of_day() - 14h <= now) }
+
+  day <= time.date(now + 14h)
+}
 
 // A mistyped year would put a move out of every chain, and nobody would notice.
 const first_year = 2000
 
 pub fn check_day(day: Date, now: Moment) {
+  claim succeeds == (day.year >= 2000 and has_begun(day, now))
+
   if not has_begun(day, now) {
     fail calls.invalid("That day hasn't come yet.", field: "day")
   }
@@ -27,6 +37,11 @@ pub fn check_day(day: Date, now: Moment) {
 
 // The last place to finish a day is 12 hours behind UTC.
 pub fn check_today(today: Date, now: Moment) {
+  // A date is accepted for just the 50 hours that it's today somewhere.
+  claim if is_on_calendar(now) {
+    succeeds == (today.start_of_day() - 14h <= now < today.start_of_day() + 36h)
+  }
+
   if today < time.date(now - 12h) or not has_begun(today, now) {
     fail calls.invalid("This device's date is wrong. Set it, and try again.")
   }

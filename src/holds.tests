@@ -91,6 +91,20 @@ test "no choice of date lets a clearing release another hive" {
   })
 }
 
+test "a clearing is refused from a device whose date isn't today anywhere" {
+  play(() => {
+    (bea, cal, _) = outbreak()
+    seen = grounds_of(bea, "H2")
+    for wrong in [february(27), march(2), Date { year: 2031, month: 3, day: 1 }] {
+      expect bea.send(Server.holds.clear(seen, wrong, "Fine")) fails e
+        and e.message == "This device's date is wrong. Set it, and try again."
+    }
+
+    bea.send(Server.holds.clear(seen, february(28), "Fine"))  // It still is in Hawaii.
+    expect held_tags(cal) == "H1 H3"
+  })
+}
+
 test "withdrawing a suspicion releases its hives, if the beekeeper has seen them all" {
   play(() => {
     (bea, cal, id) = outbreak()
