@@ -81,20 +81,45 @@ export mutation clear(
     message: "The reasons for holding this hive have changed. Read them again first.",
   )
 
-  clearance = Clearance {
-    hive: id,
-    day: clearing_day(db, id, today),
-    reason,
-    signed: entries.signature(tx),
+  // A move can be dated in the future if it was recorded while the server's clock was fast.
+  day = clearing_day(db, id, today)
+  if not entries.has_begun(day, tx.now) {
+    fail calls.invalid(
+      "A move out of {tag} is dated {day}, which hasn't come yet. Strike it out, or wait until then."
+    )
   }
 
+  clearance = Clearance { hive: id, day, reason, signed: entries.signature(tx) }
   for key in grounds.keys { db.ledger.clearances.insert(key, clearance) }
 }
 
 // Someone in a time zone ahead of hers may already have taken frames from the hive "tomorrow". If
 // the clearing were dated before that move, it would release the hive that got them.
 fn clearing_day(db: State, hive_id: Str, today: Date) -> Date {
-  taken = db.ledger.moves.all_with_key(it => it.from, hive_id).values()
-  taken.filter(move => move.strike is none and move.day > today).map(move => move.day).max()
-    else today
+  claim result == today or (result > today and gave_frames_on(db, hive_id, result))
+  claim every day: Date {
+    if gave_frames_on(db, hive_id, day) { day <= result }
+  }
+
+  ids = db.ledger.moves.all_with_key(it => it.from, hive_id).keys()
+  var latest = today
+  for done, id in ids {
+    invariant every i in 0..done {
+      if db.ledger.moves.row(ids[i]) is some(taken) and taken.strike is none { taken.day <= latest }
+    }
+
+    move = db.ledger.moves.get(id) else panic("the index has just listed it")
+    if move.strike is none and move.day > latest { latest = move.day }
+  }
+
+  latest
+}
+
+spec fn gave_frames_on(db: State, hive_id: Str, day: Date) -> Bool {
+  any id: Text {
+    db.ledger.moves.row(id) is some(move)
+      and move.from == hive_id
+      and move.day == day
+      and move.strike is none
+  }
 }

@@ -1,10 +1,11 @@
 import test_tabs { css }
-import server/scenarios { TestClient, becomes_true, kill, start, wait }
+import server/scenarios { TestClient, becomes_true, kill, move_clock, start, wait }
 import ./hives { add_hives, hive_id }
 import ./main { play }
 import ./moves { february, fill_in_move, listed_moves, march, move_frames }
 import ./people { beekeeper, crew }
 import ./suspicions { Reach }
+import ./history
 
 with scenarios
 
@@ -102,6 +103,40 @@ test "a clearing is refused from a device whose date isn't today anywhere" {
 
     bea.send(Server.holds.clear(seen, february(28), "Fine"))  // It still is in Hawaii.
     expect held_tags(cal) == "H1 H3"
+  })
+}
+
+fn cleared_on(member: TestClient, tag: Str) -> Date? {
+  history = member.send(Server.history.of_hive(hive_id(member, tag)))
+  history.first_where(entry => entry.event is :cleared(_))?.day
+}
+
+test "a move that's struck out doesn't put off the day of a clearing" {
+  play(() => {
+    (bea, cal, _) = outbreak()
+    wait(2h)
+    move_frames(cal, "H2", "H6", march(2))
+    bea.send(Server.moves.strike(Seen.of(listed_moves(bea)[0]), "Never happened"))
+    clear_hive(bea, "H2")
+    expect cleared_on(cal, "H2") == march(1)
+    move_frames(cal, "H2", "H5", march(2))
+    expect held_tags(cal) == "H1 H3"
+  })
+}
+
+test "a clearing isn't dated in the future, even once a fast clock has been put right" {
+  play(() => {
+    (bea, cal, _) = outbreak()
+    move_clock(72h)
+    move_frames(cal, "H2", "H6", march(4))
+    move_clock(-72h)
+    expect clear_hive(bea, "H2") fails e
+      and e.message.starts_with("A move out of H2 is dated 2027-03-04, which hasn't come yet.")
+    expect held_tags(cal) == "H1 H2 H3 H6"
+
+    bea.send(Server.moves.strike(Seen.of(listed_moves(bea)[0]), "Wrong day"))
+    clear_hive(bea, "H2")
+    expect cleared_on(cal, "H2") == march(1)
   })
 }
 

@@ -50,7 +50,8 @@ pub fn is_fair_suspicion(was: Suspicion?, now: Suspicion?, tx: Tx) -> Bool {
 }
 
 pub fn is_fair_clearance(was: Clearance?, now: Clearance?, tx: Tx) -> Bool {
-  was is none and now is some(clearance) and clearance.signed.by == tx.user_id
+  clearance = now else return false
+  was is none and clearance.signed.by == tx.user_id and entries.has_begun(clearance.day, tx.now)
 }
 
 // Whether a change to the saved moves has let any hive go. Adding one never does (hold_rule.stet).

@@ -95,6 +95,13 @@ test "only the beekeeper clears a hive" {
   }
 }
 
+test "a clearing isn't dated in the future" {
+  day = each(1, 2)
+  clearance = Clearance { ..clearance_of("b", 20), day: march(day) }
+  expect allows(two_held(), "bea", db => db.ledger.clearances.put(("s", "m"), clearance))
+    == (day == 1)
+}
+
 test "the crew can't release a hive by striking out a move" {
   for who in ["bea", "cal"] {
     struck = Move { ..cals_move("a", "b", 12), strike: struck_by(who) }
