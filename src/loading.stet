@@ -20,7 +20,12 @@ export mutation load(
 ) {
   var truck = access.waiting_truck(db, id)
   held = trace.held_hives(db.ledger)
+  spec was_aboard = truck.cargo
   for hive_id in hive_ids {
+    invariant every cargo in truck.cargo {
+      was_aboard.has(cargo) or (cargo.signed.by == tx.user_id and cargo.signed.at == tx.now)
+    }
+
     if held.has(hive_id) {
       fail calls.invalid("{access.hive(db, hive_id).tag} is held. Keep it off the truck.")
     }

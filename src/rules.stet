@@ -1,15 +1,23 @@
 // How each kind of row may change, for `State.rules`. `was` is none for a row that's being added,
 // and `now` is none for one that's being removed.
+import time { Date }
 import server/backend { Tx }
 import ./entries
-import ./records { Clearance, Hive, Inspection, Move, Strike, Suspicion, Truck }
+import ./records { Clearance, Hive, Inspection, Move, Signature, Strike, Suspicion, Truck }
 import ./roles
 import ./state { Ledger, State }
 import ./trace
 
+// Whether a signature has the caller's name, and the time of this change.
+fn is_genuine(signed: Signature, tx: Tx) -> Bool { signed.by == tx.user_id and signed.at == tx.now }
+
+fn is_fair_entry(signed: Signature, day: Date, tx: Tx) -> Bool {
+  is_genuine(signed, tx) and entries.has_begun(day, tx.now)
+}
+
 // Whether an entry that counted is being struck out, in the caller's name.
 fn is_being_struck(was: Strike?, now: Strike?, tx: Tx) -> Bool {
-  was is none and now is some(strike) and strike.signed.by == tx.user_id
+  was is none and now is some(strike) and is_genuine(strike.signed, tx)
 }
 
 pub fn is_fair_hive(was: Hive?, now: Hive?, tx: Tx) -> Bool {
@@ -27,7 +35,7 @@ pub fn is_leaving(before: State, after: State, hive_id: Str) -> Bool {
 
 pub fn is_fair_move(was: Move?, now: Move?, tx: Tx) -> Bool {
   move = now else return false
-  previous = was else return move.signed.by == tx.user_id and entries.has_begun(move.day, tx.now)
+  previous = was else return move.strike is none and is_fair_entry(move.signed, move.day, tx)
   is_being_struck(previous.strike, move.strike, tx)
     and move == Move { ..previous, strike: move.strike }
     and (previous.signed.by == tx.user_id or roles.is_beekeeper(tx.role))
@@ -35,23 +43,24 @@ pub fn is_fair_move(was: Move?, now: Move?, tx: Tx) -> Bool {
 
 pub fn is_fair_inspection(was: Inspection?, now: Inspection?, tx: Tx) -> Bool {
   inspection = now else return false
-  previous =
-    was else return inspection.signed.by == tx.user_id and entries.has_begun(inspection.day, tx.now)
+  previous = was
+    else return inspection.strike is none and is_fair_entry(inspection.signed, inspection.day, tx)
+
   is_being_struck(previous.strike, inspection.strike, tx)
     and inspection == Inspection { ..previous, strike: inspection.strike }
 }
 
 pub fn is_fair_suspicion(was: Suspicion?, now: Suspicion?, tx: Tx) -> Bool {
   suspicion = now else return false
-  previous =
-    was else return suspicion.signed.by == tx.user_id and entries.has_begun(suspicion.since, tx.now)
+  previous = was
+    else return suspicion.strike is none and is_fair_entry(suspicion.signed, suspicion.since, tx)
+
   is_being_struck(previous.strike, suspicion.strike, tx)
     and suspicion == Suspicion { ..previous, strike: suspicion.strike }
 }
 
 pub fn is_fair_clearance(was: Clearance?, now: Clearance?, tx: Tx) -> Bool {
-  clearance = now else return false
-  was is none and clearance.signed.by == tx.user_id and entries.has_begun(clearance.day, tx.now)
+  was is none and now is some(clearance) and is_fair_entry(clearance.signed, clearance.day, tx)
 }
 
 // Whether a change to the saved moves has let any hive go. Adding one never does (hold_rule.stet).
@@ -76,12 +85,12 @@ fn released(was: Ledger, now: Ledger) -> List<Text> {
   trace.held_hives(was).into_list().filter(hive => not still_held.has(hive))
 }
 
-// Whether the caller's name is on each hive that's being loaded, and on a departure.
+// Whether the caller has signed for each hive that's being loaded, and for a departure.
 pub fn is_truck_signed(was: Truck?, now: Truck?, tx: Tx) -> Bool {
   truck = now else return true
-  if truck.departure is some(signed) and signed.by != tx.user_id { return false }
+  if truck.departure is some(signed) and not is_genuine(signed, tx) { return false }
   truck.cargo.all(
-    it => it.signed.by == tx.user_id or (was is some(previous) and previous.cargo.has(it))
+    it => is_genuine(it.signed, tx) or (was is some(previous) and previous.cargo.has(it))
   )
 }
 

@@ -1,5 +1,6 @@
 // These tests break each rule in `State.rules` on purpose. The mutations never do, so nothing else
 // would notice if a rule were weakened or removed.
+import time { Date }
 import ./moves { february, march }
 import ./records { Cargo, Plan, Signature, Strike }
 import ./trace { clearance_of, suspicion_of }
@@ -140,16 +141,13 @@ test "a truck that has left never changes" {
   expect not allows(before, "bea", db => db.trucks.remove("t"))
 }
 
+fn beas_inspection() -> Inspection {
+  Inspection { hive: "a", day: march(1), finding: :healthy, strength: 9, signed: signed_by("bea") }
+}
+
 test "only the beekeeper records inspections" {
   for who in ["bea", "cal"] {
-    inspection = Inspection {
-      hive: "a",
-      day: march(1),
-      finding: :healthy,
-      strength: none,
-      signed: signed_by(who),
-    }
-
+    inspection = Inspection { ..beas_inspection(), signed: signed_by(who) }
     note = Private(who, InspectionNote { text: "Fine" })
     expect allows(three_hives(), who, db => db.inspections.put("i", inspection)) == (who == "bea")
     expect allows(three_hives(), who, db => db.notes.put("i", note)) == (who == "bea")
@@ -163,9 +161,94 @@ test "nobody loads or sends a truck in another's name" {
   expect not allows(before, "dev", db => db.trucks.put("t", departed_with("c")))
 }
 
+test "a loading and a departure have the time that they were made" {
+  signed = Signature { by: "cal", at: first_of_march + each(-1s, 0s, 1s) }
+  loaded = Truck { ..truck_with("c"), cargo: [Cargo { hive: "c", yard: "Home", signed }] }
+  for truck in [loaded, Truck { ..truck_with("c"), departure: signed }] {
+    expect allows(three_hives(), "cal", db => db.trucks.put("t", truck))
+      == (signed.at == first_of_march)
+  }
+}
+
 test "clearing one hive releases no other" {
   day = each(11, 12)
   clearance = clearance_of("a", day)
   expect allows(two_held(), "bea", db => db.ledger.clearances.put(("s", "s"), clearance))
     == (day == 12)
+}
+
+// ## What holds for every kind of entry
+
+type EntryKind = move | inspection | suspicion | clearing
+data Entry { signed: Signature = signed_by("bea"), day: Date = march(1), strike: Strike? = none }
+
+// Saves an entry in `two_held`, under the same key each time.
+fn put_entry(edit db: State, kind: EntryKind, entry: Entry) {
+  Entry { signed, day, strike } = entry
+  match kind {
+    :move => db.ledger.moves.put("e", Move { ..cals_move("c", "a", 1), signed, day, strike })
+    :inspection => db.inspections.put("e", Inspection { ..beas_inspection(), signed, day, strike })
+    :suspicion => {
+      db.ledger.suspicions.put("e", Suspicion {
+        ..suspicion_of("c", 1),
+        signed,
+        since: day,
+        strike,
+      })
+    }
+    :clearing => {
+      db.ledger.clearances.put(("s", "m"), Clearance { ..clearance_of("b", 1), signed, day })
+    }
+  }
+}
+
+fn with_entry(kind: EntryKind, entry: Entry) -> State {
+  var db = two_held()
+  put_entry(edit db, kind, entry)
+  db
+}
+
+// Returns whether the beekeeper may save an entry, which is new if `was` is none.
+fn may_save(kind: EntryKind, was: Entry?, now: Entry) -> Bool {
+  before = if was is some(entry) { with_entry(kind, entry) } else { two_held() }
+  allows(before, "bea", db => put_entry(edit db, kind, now))
+}
+
+test "an entry has its maker's name and the time, and a day that has come" {
+  for kind in EntryKind.all {
+    expect may_save(kind, none, Entry {})
+    expect not may_save(kind, none, Entry { day: march(2) })
+    expect not may_save(kind, none, Entry { signed: signed_by("cal") })
+    for at in [first_of_march - 1s, first_of_march + 1s] {
+      expect not may_save(kind, none, Entry { signed: Signature { by: "bea", at } })
+    }
+  }
+}
+
+test "an entry is never rewritten or erased" {
+  for kind in EntryKind.all {
+    expect not may_save(kind, Entry { day: february(20) }, Entry {})
+  }
+
+  expect not allows(with_entry(:inspection, Entry {}), "bea", db => db.inspections.remove("e"))
+  cleared = with_entry(:clearing, Entry {})
+  expect not allows(cleared, "bea", db => db.ledger.clearances.remove(("s", "m")))
+}
+
+test "an entry is struck out once and for good, in the striker's name, and stays as it was" {
+  (struck, forged) = (Entry { strike: struck_by("bea") }, Entry { strike: struck_by("cal") })
+  for kind in [EntryKind.move, :inspection, :suspicion] {
+    expect may_save(kind, Entry {}, struck)
+    expect not may_save(kind, Entry { day: february(20) }, struck)
+    expect not may_save(kind, Entry {}, forged) and not may_save(kind, none, forged)
+    expect not may_save(kind, forged, struck) and not may_save(kind, struck, Entry {})
+  }
+}
+
+test "an inspection's note is never rewritten or erased" {
+  var before = three_hives()
+  before.notes.insert("i", Private("bea", InspectionNote { text: "Fine" }))
+  rewritten = Private("bea", InspectionNote { text: "Weak" })
+  expect not allows(before, "bea", db => db.notes.put("i", rewritten))
+  expect not allows(before, "bea", db => db.notes.remove("i"))
 }
