@@ -55,6 +55,21 @@ pub spec fn is_held(ledger: Ledger, hive: Text) -> Bool {
   }
 }
 
+pub spec fn is_released(was: Ledger, now: Ledger, hive: Text) -> Bool {
+  is_held(was, hive) and not is_held(now, hive)
+}
+
+// Whether a move has carried a suspect's frames, even to a hive that's now cleared.
+pub spec fn is_in_trace(ledger: Ledger, id: Text, move_id: Text) -> Bool {
+  any end: Exposure {
+    end.cause == move_id and is_reached(ledger, id, end) and not is_origin(ledger, id, end)
+  }
+}
+
+pub spec fn is_traced(ledger: Ledger, move_id: Text) -> Bool {
+  any id: Text { is_in_trace(ledger, id, move_id) }
+}
+
 // ## Harm that the rule can't do
 
 // Recording another move never lets a held hive onto a truck.

@@ -170,6 +170,24 @@ test "only the beekeeper can strike out a move that's in a chain" {
   })
 }
 
+test "the crew is told why they can't break a chain at a cleared hive, whichever suspicion it's from" {
+  play(() => {
+    (bea, cal, _) = outbreak()
+    move_frames(cal, "H4", "H5", february(20))
+    move_frames(cal, "H5", "H6", february(21))
+    _ = mark_suspect(bea, "H4", february(20))
+    for tag in ["H2", "H5"] { clear_hive(bea, tag) }
+    traced = listed_moves(cal).filter(row => row.is_traced)
+    expect traced.map(row => row.move.to.tag) == ["H6", "H5", "H3", "H2"]
+    for row in traced {
+      expect cal.send(Server.moves.strike(Seen.of(row), "Never happened")) fails e
+        and e.message.starts_with("That move carried suspect frames")
+    }
+
+    expect held_tags(cal) == "H1 H3 H4 H6"
+  })
+}
+
 test "a move isn't struck out from a screen that didn't show it in a chain" {
   play(() => {
     (bea, cal, _) = outbreak()

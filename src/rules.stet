@@ -3,6 +3,7 @@
 import time { Date }
 import server/backend { Tx }
 import ./entries
+import ./hold_rule { is_released }
 import ./records { Clearance, Hive, Inspection, Move, Signature, Strike, Suspicion, Truck }
 import ./roles
 import ./state { Ledger, State }
@@ -81,6 +82,8 @@ pub fn clearing_releases_another(was: Ledger, now: Ledger) -> Bool {
 }
 
 fn released(was: Ledger, now: Ledger) -> List<Text> {
+  claim every hive: Text { result.has(hive) == is_released(was, now, hive) }
+
   still_held = trace.held_hives(now)
   trace.held_hives(was).into_list().filter(hive => not still_held.has(hive))
 }

@@ -4,10 +4,12 @@ import server/members
 import server/private_rows { Private }
 import server/saved_state
 import server/store { InMemory, Table }
+import ./hold_rule { is_released }
 import ./records {
   Clearance, Hive, HiveIndexes, Inspection, InspectionIndexes, InspectionNote, Move, MoveIndexes,
   Suspicion, Truck, TruckIndexes, UserName,
 }
+import ./release_proof
 import ./roles { Role }
 import ./rules
 
@@ -100,10 +102,17 @@ pub State is saved_state.Stored {
     kept_clearances = tx.keeps_rule("only the beekeeper clears a hive", are_her_clearances)
     proved require kept_clearances
 
-    tx.guard_rule(
+    proof release_proof.spared_chains_release_nothing(before.ledger, ledger)
+    kept_strikes = tx.keeps_rule(
       "the crew can't release a hive by striking out a move",
       is_beekeeper or not rules.strikes_release_a_hive(before.ledger, ledger),
     )
+    proved require kept_strikes
+
+    // Nor can they in any other way.
+    proved require is_beekeeper
+      or tx.skips_proof
+      or every hive: Text { not is_released(before.ledger, ledger, hive) }
 
     tx.guard_rule(
       "clearing one hive releases no other",

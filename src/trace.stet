@@ -3,7 +3,7 @@
 // Holds aren't saved. They're worked out from the ledger each time, so a move that's recorded late
 // or struck out can't leave one out of date.
 import time { Date }
-import ./hold_rule { is_chain, is_cleared, is_held, is_reached, leads_to }
+import ./hold_rule { is_chain, is_cleared, is_held, is_in_trace, is_reached, is_traced, leads_to }
 import ./state { Ledger }
 import ./trace_proof { has_end, has_hold, has_holds_of, is_followed, is_sound }
 
@@ -143,12 +143,41 @@ pub fn held_hives(ledger: Ledger) -> Set<Text> {
 
 // Returns the ids of the moves that have carried suspect frames, even to a hive that's now cleared.
 pub fn traced_moves(ledger: Ledger) -> Set<Text> {
-  var ids = Set<Text>()
-  for suspicion_id in ledger.suspicions.all().keys() {
-    for exposure, chain in trail(ledger, suspicion_id) {
-      if chain.size > 1 { ids.add(exposure.cause) }
+  claim every id: Text { result.has(id) == is_traced(ledger, id) }
+
+  var traced = Set<Text>()
+  ids = ledger.suspicions.all().keys()
+  for done, suspicion_id in ids {
+    invariant every id: Text {
+      traced.has(id) == any i in 0..done { is_in_trace(ledger, ids[i], id) }
     }
+
+    add_trace(edit traced, ledger, suspicion_id)
   }
 
-  ids
+  traced
+}
+
+fn add_trace(edit traced: Set<Text>, ledger: Ledger, suspicion_id: Text) {
+  claim every id: Text {
+    traced.has(id) == ((old traced).has(id) or is_in_trace(ledger, suspicion_id, id))
+  }
+
+  start = origin(ledger, suspicion_id) else return
+  exposures = trail(ledger, suspicion_id).keys()
+  for done, exposure in exposures {
+    invariant every id: Text {
+      if traced.has(id) {
+        (old traced).has(id) or is_in_trace(ledger, suspicion_id, id)
+      }
+    }
+
+    invariant every id: Text {
+      if (old traced).has(id) { traced.has(id) }
+    }
+
+    invariant every i in 0..done { exposures[i] == start or traced.has(exposures[i].cause) }
+
+    if exposure != start { traced.add(exposure.cause) }
+  }
 }

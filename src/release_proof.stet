@@ -1,0 +1,52 @@
+// The lemmas by which `State.rules` shows that a change lets no hive go that it shouldn't.
+import ./hold_rule {
+  is_chain, is_in_trace, is_origin, is_reached, is_released, is_traced, leads_to,
+}
+import ./state { Ledger }
+import ./trace { Chain, Exposure }
+
+// Whether a change leaves alone all that the chains are made of.
+pub spec fn spares_the_chains(was: Ledger, now: Ledger) -> Bool {
+  (every id: Text { now.suspicions.row(id) == was.suspicions.row(id) })
+    and (every key: (Text, Text) { now.clearances.row(key) == was.clearances.row(key) })
+    and every id: Text {
+      if is_traced(was, id) { now.moves.row(id) == was.moves.row(id) }
+    }
+}
+
+// So moves may be added, and those that no trace has may be struck out.
+pub proof fn spared_chains_release_nothing(was: Ledger, now: Ledger) {
+  claim if spares_the_chains(was, now) {
+    every hive: Text { not is_released(was, now, hive) }
+  }
+
+  if not spares_the_chains(was, now) { return }
+  prove every id: Text {
+    every end: Exposure {
+      every chain: Chain {
+        if is_chain(was, id, chain, end) { is_reached(now, id, end) }
+      }
+    }
+  } by {
+    is_still_reached(was, now, id, chain, end)
+  }
+}
+
+proof fn is_still_reached(was: Ledger, now: Ledger, id: Text, chain: [Exposure], end: Exposure) {
+  require spares_the_chains(was, now) and is_chain(was, id, chain, end)
+  require chain.size <= Size.max_items()
+  claim any kept: Chain { kept.size <= chain.size and is_chain(now, id, kept, end) }
+
+  if is_origin(was, id, end) {
+    prove is_chain(now, id, [end], end)
+    return
+  }
+
+  earlier = chain[chain.size - 2]
+  is_still_reached(was, now, id, chain[..chain.size - 1], earlier)
+  prove is_in_trace(was, id, end.cause)
+  prove leads_to(now, id, earlier, end)
+  prove every kept: Chain {
+    if is_chain(now, id, kept, earlier) { is_chain(now, id, kept + [end], end) }
+  }
+}
