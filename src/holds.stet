@@ -6,9 +6,11 @@ import ../share/tags
 import ./access
 import ./entries
 import ./hives { HiveName }
+import ./hold_rule { is_held }
 import ./moves { ShownMove }
 import ./records { Clearance, Reason }
-import ./state { State }
+import ./release_proof
+import ./state { Ledger, State }
 import ./suspicions { ShownSuspicion }
 import ./trace { Hold }
 
@@ -71,6 +73,22 @@ export mutation clear(
   today: Date,
   reason: Reason,
 ) {
+  // It answers each reason that she saw, and no other, and that lets the hive go.
+  claim if succeeds {
+    every key: (Text, Text) {
+      if seen.value.keys.has(key) {
+        db.ledger.clearances.row(key) is some(saved)
+          and saved.hive == seen.value.hive_id
+          and saved.reason == reason
+          and is_clearing_day(old db.ledger, saved.hive, today, saved.day)
+      } else {
+        db.ledger.clearances.row(key) == (old db.ledger).clearances.row(key)
+      }
+    }
+  }
+
+  claim if succeeds { not is_held(db.ledger, seen.value.hive_id) }
+
   id = seen.value.hive_id
   tag = access.hive(db, id).tag
   entries.check_today(today, tx.now)
@@ -91,15 +109,13 @@ export mutation clear(
 
   clearance = Clearance { hive: id, day, reason, signed: entries.signature(tx) }
   for key in grounds.keys { db.ledger.clearances.insert(key, clearance) }
+  proof release_proof.clearances_make_no_chain(old db.ledger, db.ledger)
 }
 
 // Someone in a time zone ahead of hers may already have taken frames from the hive "tomorrow". If
 // the clearing were dated before that move, it would release the hive that got them.
 fn clearing_day(db: State, hive_id: Str, today: Date) -> Date {
-  claim result == today or (result > today and gave_frames_on(db, hive_id, result))
-  claim every day: Date {
-    if gave_frames_on(db, hive_id, day) { day <= result }
-  }
+  claim is_clearing_day(db.ledger, hive_id, today, result)
 
   ids = db.ledger.moves.all_with_key(it => it.from, hive_id).keys()
   var latest = today
@@ -115,9 +131,16 @@ fn clearing_day(db: State, hive_id: Str, today: Date) -> Date {
   latest
 }
 
-spec fn gave_frames_on(db: State, hive_id: Str, day: Date) -> Bool {
+// A clearing is dated today, or by the hive's last move out if that's later.
+spec fn is_clearing_day(ledger: Ledger, hive_id: Str, today: Date, day: Date) -> Bool {
+  (day == today or (day > today and gave_frames_on(ledger, hive_id, day))) and every other: Date {
+    if gave_frames_on(ledger, hive_id, other) { other <= day }
+  }
+}
+
+spec fn gave_frames_on(ledger: Ledger, hive_id: Str, day: Date) -> Bool {
   any id: Text {
-    db.ledger.moves.row(id) is some(move)
+    ledger.moves.row(id) is some(move)
       and move.from == hive_id
       and move.day == day
       and move.strike is none

@@ -5,6 +5,8 @@ import ./hold_rule {
 import ./state { Ledger }
 import ./trace { Chain, Exposure }
 
+// ## Moves
+
 // Whether a change leaves alone all that the chains are made of.
 pub spec fn spares_the_chains(was: Ledger, now: Ledger) -> Bool {
   (every id: Text { now.suspicions.row(id) == was.suspicions.row(id) })
@@ -48,5 +50,24 @@ proof fn is_still_reached(was: Ledger, now: Ledger, id: Text, chain: [Exposure],
   prove leads_to(now, id, earlier, end)
   prove every kept: Chain {
     if is_chain(now, id, kept, earlier) { is_chain(now, id, kept + [end], end) }
+  }
+}
+
+// ## Clearings
+
+pub spec fn only_adds_clearances(was: Ledger, now: Ledger) -> Bool {
+  identical(now.moves, was.moves)
+    and identical(now.suspicions, was.suspicions)
+    and every key: (Text, Text) {
+      if was.clearances.row(key) is some(clearance) { now.clearances.row(key) == clearance }
+    }
+}
+
+pub proof fn clearances_make_no_chain(was: Ledger, now: Ledger) {
+  require only_adds_clearances(was, now)
+  claim every id: Text {
+    every end: Exposure {
+      if is_reached(now, id, end) { is_reached(was, id, end) }
+    }
   }
 }

@@ -64,6 +64,15 @@ pub fn is_fair_clearance(was: Clearance?, now: Clearance?, tx: Tx) -> Bool {
   was is none and now is some(clearance) and is_fair_entry(clearance.signed, clearance.day, tx)
 }
 
+// Whether each new clearance has the key of a hold that there was on the hive that it names.
+pub fn clearances_answer_holds(was: Ledger, now: Ledger) -> Bool {
+  if now.clearances.all_changes(was.clearances, (_, _, _) => false) { return true }
+  holds = trace.holds(was)
+  now.clearances.all_changes(was.clearances, (key, _, clearance) => holds.any(hold => {
+    key == (hold.suspicion_id, hold.exposure.cause) and clearance?.hive == hold.exposure.hive
+  }))
+}
+
 // Whether a change to the saved moves has let any hive go. Adding one never does (hold_rule.stet).
 pub fn strikes_release_a_hive(was: Ledger, now: Ledger) -> Bool {
   if now.moves.all_old_rows(was.moves, _ => false) { return false }

@@ -102,6 +102,12 @@ pub State is saved_state.Stored {
     kept_clearances = tx.keeps_rule("only the beekeeper clears a hive", are_her_clearances)
     proved require kept_clearances
 
+    kept_answers = tx.keeps_rule(
+      "a clearing answers a hold on the hive that it names",
+      rules.clearances_answer_holds(before.ledger, ledger),
+    )
+    proved require kept_answers
+
     proof release_proof.spared_chains_release_nothing(before.ledger, ledger)
     kept_strikes = tx.keeps_rule(
       "the crew can't release a hive by striking out a move",

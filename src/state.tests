@@ -103,6 +103,26 @@ test "a clearing isn't dated in the future" {
     == (day == 1)
 }
 
+test "a clearing answers a hold on the hive that it names" {
+  var before = two_held()
+  before.ledger.moves.insert("early", cals_move("a", "c", 9))
+  before.ledger.suspicions.insert("gone", Suspicion {
+    ..suspicion_of("c", 1),
+    strike: struck_by("bea"),
+  })
+
+  answers: [(Text, Text, Text)] = [("s", "s", "a"), ("s", "m", "b")]
+  for suspicion in ["s", "gone", "not yet raised"] {
+    for cause in [suspicion, "m", "early", "not yet recorded"] {
+      for hive in ["a", "b", "c"] {
+        clearance = clearance_of(hive, 20)
+        expect allows(before, "bea", db => db.ledger.clearances.put((suspicion, cause), clearance))
+          == answers.has((suspicion, cause, hive))
+      }
+    }
+  }
+}
+
 test "the crew can't release a hive by striking out a move" {
   for who in ["bea", "cal"] {
     struck = Move { ..cals_move("a", "b", 12), strike: struck_by(who) }
