@@ -6,10 +6,10 @@ import ../share/tags
 import ./access
 import ./entries
 import ./hives { HiveName }
-import ./hold_rule { is_held }
+import ./hold_rule { is_held, is_released }
 import ./moves { ShownMove }
 import ./records { Clearance, Reason }
-import ./release_proof
+import ./release_proof { has_distinct_ids }
 import ./state { Ledger, State }
 import ./suspicions { ShownSuspicion }
 import ./trace { Hold }
@@ -88,6 +88,11 @@ export mutation clear(
   }
 
   claim if succeeds { not is_held(db.ledger, seen.value.hive_id) }
+  claim if succeeds and has_distinct_ids(old db.ledger) {
+    every hive: Text {
+      hive == seen.value.hive_id or not is_released(old db.ledger, db.ledger, hive)
+    }
+  }
 
   id = seen.value.hive_id
   tag = access.hive(db, id).tag
@@ -110,6 +115,7 @@ export mutation clear(
   clearance = Clearance { hive: id, day, reason, signed: entries.signature(tx) }
   for key in grounds.keys { db.ledger.clearances.insert(key, clearance) }
   proof release_proof.clearances_make_no_chain(old db.ledger, db.ledger)
+  proof release_proof.clearing_releases_no_other(old db.ledger, db.ledger, id)
 }
 
 // Someone in a time zone ahead of hers may already have taken frames from the hive "tomorrow". If

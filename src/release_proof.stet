@@ -1,6 +1,6 @@
 // The lemmas by which `State.rules` shows that a change lets no hive go that it shouldn't.
 import ./hold_rule {
-  is_chain, is_in_trace, is_origin, is_reached, is_released, is_traced, leads_to,
+  is_chain, is_cleared, is_in_trace, is_origin, is_reached, is_released, is_traced, leads_to,
 }
 import ./state { Ledger }
 import ./trace { Chain, Exposure }
@@ -69,5 +69,67 @@ pub proof fn clearances_make_no_chain(was: Ledger, now: Ledger) {
     every end: Exposure {
       if is_reached(now, id, end) { is_reached(was, id, end) }
     }
+  }
+}
+
+// An exposure's cause is a move's id or a suspicion's. If one id were both, a clearance under it
+// could answer for two hives.
+pub spec fn has_distinct_ids(ledger: Ledger) -> Bool {
+  every id: Text {
+    ledger.moves.row(id) is none or ledger.suspicions.row(id) is none
+  }
+}
+
+// Whether a change only answers exposures of this hive, and no sooner than its last move out.
+pub spec fn clears_only(was: Ledger, now: Ledger, hive: Text) -> Bool {
+  only_adds_clearances(was, now) and every key: (Text, Text) {
+    if was.clearances.row(key) is none and now.clearances.row(key) is some(clearance) {
+      (any end: Exposure {
+        end.cause == key.1 and end.hive == hive and is_reached(was, key.0, end)
+      })
+        and every id: Text {
+          if was.moves.row(id) is some(move) and move.from == hive and move.strike is none {
+            move.day <= clearance.day
+          }
+        }
+    }
+  }
+}
+
+pub proof fn clearing_releases_no_other(was: Ledger, now: Ledger, hive: Text) {
+  require clears_only(was, now, hive)
+  claim if has_distinct_ids(was) {
+    every other: Text { other == hive or not is_released(was, now, other) }
+  }
+
+  if not has_distinct_ids(was) { return }
+  prove every id: Text {
+    every end: Exposure {
+      every chain: Chain {
+        if is_chain(was, id, chain, end) {
+          is_chain(now, id, chain, end)
+            and (end.hive == hive or is_cleared(now, id, end) == is_cleared(was, id, end))
+        }
+      }
+    }
+  } by {
+    outlasts_clearing(was, now, hive, id, chain, end)
+  }
+}
+
+proof fn outlasts_clearing(
+  was: Ledger,
+  now: Ledger,
+  hive: Text,
+  id: Text,
+  chain: [Exposure],
+  end: Exposure,
+) {
+  require has_distinct_ids(was) and clears_only(was, now, hive) and is_chain(was, id, chain, end)
+  claim is_chain(now, id, chain, end)
+  claim end.hive == hive or is_cleared(now, id, end) == is_cleared(was, id, end)
+
+  if chain.size > 1 {
+    outlasts_clearing(was, now, hive, id, chain[..chain.size - 1], chain[chain.size - 2])
   }
 }

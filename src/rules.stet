@@ -5,6 +5,7 @@ import server/backend { Tx }
 import ./entries
 import ./hold_rule { is_released }
 import ./records { Clearance, Hive, Inspection, Move, Signature, Strike, Suspicion, Truck }
+import ./release_proof { has_distinct_ids }
 import ./roles
 import ./state { Ledger, State }
 import ./trace
@@ -95,6 +96,12 @@ fn released(was: Ledger, now: Ledger) -> List<Text> {
 
   still_held = trace.held_hives(now)
   trace.held_hives(was).into_list().filter(hive => not still_held.has(hive))
+}
+
+pub fn ids_differ(ledger: Ledger) -> Bool {
+  claim result == has_distinct_ids(ledger)
+
+  ledger.suspicions.all().keys().all(id => not ledger.moves.has(id))
 }
 
 // Whether the caller has signed for each hive that's being loaded, and for a departure.

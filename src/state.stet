@@ -9,7 +9,7 @@ import ./records {
   Clearance, Hive, HiveIndexes, Inspection, InspectionIndexes, InspectionNote, Move, MoveIndexes,
   Suspicion, Truck, TruckIndexes, UserName,
 }
-import ./release_proof
+import ./release_proof { has_distinct_ids }
 import ./roles { Role }
 import ./rules
 
@@ -120,10 +120,11 @@ pub State is saved_state.Stored {
       or tx.skips_proof
       or every hive: Text { not is_released(before.ledger, ledger, hive) }
 
-    tx.guard_rule(
-      "clearing one hive releases no other",
-      not rules.clearing_releases_another(before.ledger, ledger),
-    )
+    frees_no_other = not rules.clearing_releases_another(before.ledger, ledger)
+    tx.guard_rule("clearing one hive releases no other", frees_no_other)
+    if not tx.skips_proof {
+      proved require if has_distinct_ids(before.ledger) { frees_no_other }
+    }
 
     loads_are_free = trucks.all_changes(before.trucks, (_, was, now) => {
       rules.loads_no_held_hive(was, now, ledger)
@@ -157,5 +158,9 @@ pub State is saved_state.Stored {
       and now.clearances.all_new_values(was.clearances, it => it.hive, id => hives.has(id))
       and after.inspections.all_new_values(before.inspections, it => it.hive, id => hives.has(id))
     checks.guard_rule("every entry is about a hive that exists", hives_exist)
+
+    // The proof that a clearing releases no other hive rests on this. `tx.new_id` never repeats
+    // itself, but a proof doesn't know that.
+    checks.guard_rule("no move has a suspicion's id", rules.ids_differ(now))
   }
 }

@@ -197,6 +197,14 @@ test "clearing one hive releases no other" {
     == (day == 12)
 }
 
+test "no move has a suspicion's id" {
+  id = each("s", "m", "new")
+  expect allows(two_held(), "cal", db => db.ledger.moves.put(id, cals_move("a", "c", 12)))
+    == (id == "new")
+  expect allows(two_held(), "bea", db => db.ledger.suspicions.put(id, suspicion_of("c", 12)))
+    == (id == "new")
+}
+
 // ## What holds for every kind of entry
 
 type EntryKind = move | inspection | suspicion | clearing
