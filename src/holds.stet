@@ -6,18 +6,24 @@ import ../share/tags
 import ./access
 import ./entries
 import ./hives { HiveName }
-import ./hold_rule { is_held, is_released }
+import ./hold_rule { is_cleared, is_held, is_reached, is_released }
 import ./moves { ShownMove }
 import ./records { Clearance, Reason }
 import ./release_proof { has_distinct_ids }
+import ./shown_rule { end_of, explains, is_true_row }
 import ./state { Ledger, State }
 import ./suspicions { ShownSuspicion }
-import ./trace { Hold }
+import ./trace { Exposure, Hold }
+import ./trace_proof { are_holds_on, is_sound }
 
 // A suspicion, and the moves that brought it to a hive. There are none for the suspect itself.
 pub data ShownChain { suspicion: ShownSuspicion, moves: List<ShownMove> }
 
 fn shown_chain(db: State, hold: Hold) -> ShownChain {
+  proved require is_sound(db.ledger, hold)
+  claim succeeds and explains(db, result, hold.exposure.hive)
+  claim succeeds and result.suspicion.id == hold.suspicion_id and end_of(result) == hold.exposure
+
   ShownChain {
     suspicion: suspicions.shown(db, hold.suspicion_id),
     moves: hold.chain[1..].map(step => moves.shown(db, step.cause, access.move(db, step.cause))),
@@ -28,21 +34,51 @@ fn shown_chain(db: State, hold: Hold) -> ShownChain {
 pub data HeldHive { hive: HiveName, yard: Text, chain: ShownChain, other_chains: Int }
 
 export query list(_: User, db: State) -> List<HeldHive> {
-  var by_hive = Map<Text, List<Hold>>()
-  for hold in trace.holds(db.ledger) { by_hive.get_or_insert(hold.exposure.hive, []).push(hold) }
-
-  var held = List<HeldHive>()
-  for id, reasons in by_hive {
-    shortest = reasons.min_by(hold => hold.chain.size) else panic("a held hive has a hold")
-    held.push(HeldHive {
-      hive: hives.name_of(db, id),
-      yard: access.hive(db, id).yard,
-      chain: shown_chain(db, shortest),
-      other_chains: reasons.size - 1,
-    })
+  // Each held hive is listed once, and no other is.
+  claim succeeds and every hive: Text {
+    is_held(db.ledger, hive) == any row in result { row.hive.id == hive }
   }
 
+  claim succeeds and every i in 0..result.size {
+    every j in 0..i { result[i].hive.id != result[j].hive.id }
+  }
+
+  claim succeeds and every row in result { is_true_row(db, row) }
+
+  by_hive = holds_by_hive(db.ledger)
+  held = by_hive.keys().map(id => held_hive(db, id, by_hive[id]))
   held.sorted_by(it => tags.sort_key(it.hive.tag))
+}
+
+fn holds_by_hive(ledger: Ledger) -> Map<Text, List<Hold>> {
+  claim every hive: Text { result.has(hive) == is_held(ledger, hive) }
+  claim every hive, reasons in result { are_holds_on(ledger, reasons, hive) }
+
+  holds = trace.holds(ledger)
+  var by_hive = Map<Text, List<Hold>>()
+  for done, hold in holds {
+    invariant every i in 0..done { by_hive.has(holds[i].exposure.hive) }
+    invariant every hive, reasons in by_hive {
+      is_held(ledger, hive) and are_holds_on(ledger, reasons, hive)
+    }
+
+    by_hive.get_or_insert(hold.exposure.hive, []).push(hold)
+  }
+
+  by_hive
+}
+
+fn held_hive(db: State, id: Text, reasons: [Hold]) -> HeldHive {
+  proved require are_holds_on(db.ledger, reasons, id)
+  claim succeeds and result.hive.id == id and is_true_row(db, result)
+
+  shortest = reasons.min_by(hold => hold.chain.size) else panic("a held hive has a hold")
+  HeldHive {
+    hive: hives.name_of(db, id),
+    yard: access.hive(db, id).yard,
+    chain: shown_chain(db, shortest),
+    other_chains: reasons.size - 1,
+  }
 }
 
 // What a decision to clear a hive rests on: the key that each of its holds would be cleared under.
@@ -59,6 +95,31 @@ fn Grounds.new(hive_id: Str, holds: [Hold]) -> Grounds {
 }
 
 export query of_hive(_: User, db: State, id: Text) -> HiveHolds {
+  claim succeeds == (db.hives.row(id) is not none)
+  claim if succeeds {
+    every chain in result.chains { explains(db, chain, id) }
+  }
+
+  // No reason for holding the hive is left out.
+  claim if succeeds {
+    every suspicion_id: Text {
+      every end: Exposure {
+        if end.hive == id
+            and is_reached(db.ledger, suspicion_id, end)
+            and not is_cleared(db.ledger, suspicion_id, end) {
+          any chain in result.chains { chain.suspicion.id == suspicion_id and end_of(chain) == end }
+        }
+      }
+    }
+  }
+
+  // The grounds that `clear` is sent have no reason whose chain wasn't shown.
+  claim if succeeds {
+    result.grounds.hive_id == id and every key in result.grounds.keys {
+      any chain in result.chains { key == (chain.suspicion.id, end_of(chain).cause) }
+    }
+  }
+
   _ = access.hive(db, id)
   holds = holds_on(db, id).sorted_by(hold => hold.chain.size)
   HiveHolds { grounds: Grounds(id, holds), chains: holds.map(hold => shown_chain(db, hold)) }

@@ -224,6 +224,26 @@ test "the crew sees each held hive with its chain, and new holds as they come" w
   })
 }
 
+test "a long chain is shown to its end, and a hive with several reasons shows each" with test_tabs {
+  play(() => {
+    (bea, cal, _) = outbreak()
+    move_frames(cal, "H3", "H4", february(16))
+    move_frames(cal, "H4", "H5", february(17))
+    for day in [18, 19, 20] { move_frames(cal, "H5", "H6", february(day)) }
+    tab = cal.open_tab("/")
+    expect tab.texts(css(".held-card:last-child .chain .tag")).join(" ") == "H1 H2 H3 H4 H5 H6"
+    expect tab.texts(css(".held-card:last-child .badge")) == ["5 moves away"]
+
+    _ = mark_suspect(bea, "H5", february(20))
+    tab.reload()
+    expect tab.texts(css(".held-card:last-child .chain .tag")) == ["H5", "H6"]
+    tab.click("Also held by 3 other chains")
+    expect tab.texts(css(".chain li:last-child"))
+      == [20, 18, 19, 20].map(day => "H6 got 2 frames from H5 on Feb {day} Recorded by cal")
+    expect tab.count(css(".chain li")) == 2 + 3 * 6
+  })
+}
+
 test "whoever records a move of suspect frames is told of the hold" with test_tabs {
   play(() => {
     tab = outbreak().1.open_tab("/moves")

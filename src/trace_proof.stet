@@ -41,6 +41,10 @@ pub spec fn is_sound(ledger: Ledger, hold: Hold) -> Bool {
     and not is_cleared(ledger, hold.suspicion_id, hold.exposure)
 }
 
+pub spec fn are_holds_on(ledger: Ledger, holds: [Hold], hive: Text) -> Bool {
+  every hold in holds { is_sound(ledger, hold) and hold.exposure.hive == hive }
+}
+
 pub spec fn has_hold(found: [Hold], id: Text, end: Exposure) -> Bool {
   any hold in found { hold.suspicion_id == id and hold.exposure == end }
 }

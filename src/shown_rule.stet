@@ -1,0 +1,68 @@
+// What it takes for a reply to tell the truth about a hold. None of this runs, and it shares no
+// code with the queries that it judges.
+import ./hives { HiveName }
+import ./hold_rule { is_cleared, is_origin, leads_to }
+import ./holds { HeldHive, ShownChain }
+import ./moves { ShownMove }
+import ./state { State }
+import ./suspicions { ShownSuspicion }
+import ./trace { Exposure }
+
+pub spec fn is_name_of(db: State, name: HiveName, hive_id: Str) -> Bool {
+  name.id == hive_id and db.hives.row(hive_id) is some(hive) and name.tag == hive.tag
+}
+
+pub spec fn is_true_move(db: State, shown: ShownMove) -> Bool {
+  db.ledger.moves.row(shown.id) is some(move)
+    and is_name_of(db, shown.from, move.from)
+    and is_name_of(db, shown.to, move.to)
+    and shown.frames == move.frames
+    and shown.day == move.day
+}
+
+pub spec fn is_true_suspicion(db: State, shown: ShownSuspicion) -> Bool {
+  db.ledger.suspicions.row(shown.id) is some(suspicion)
+    and is_name_of(db, shown.hive, suspicion.hive)
+    and shown.since == suspicion.since
+    and shown.reason == suspicion.reason
+}
+
+// Where a reader would say that the frames were after this many of a chain's moves.
+pub spec fn place_after(chain: ShownChain, count: Int) -> Exposure {
+  if chain.moves.get(count - 1) is some(move) {
+    Exposure { cause: move.id, hive: move.to.id, day: move.day }
+  } else {
+    Exposure {
+      cause: chain.suspicion.id,
+      hive: chain.suspicion.hive.id,
+      day: chain.suspicion.since,
+    }
+  }
+}
+
+pub spec fn end_of(chain: ShownChain) -> Exposure { place_after(chain, chain.moves.size) }
+
+// Whether a chain, read as the crew reads it, goes from a suspect all the way to this hive by
+// recorded moves in date order, and hasn't been cleared.
+pub spec fn explains(db: State, chain: ShownChain, hive_id: Str) -> Bool {
+  is_true_suspicion(db, chain.suspicion)
+    and is_origin(db.ledger, chain.suspicion.id, place_after(chain, 0))
+    and (every i in 0..chain.moves.size {
+      is_true_move(db, chain.moves[i])
+        and leads_to(
+          db.ledger,
+          chain.suspicion.id,
+          place_after(chain, i),
+          place_after(chain, i + 1),
+        )
+    })
+    and end_of(chain).hive == hive_id
+    and not is_cleared(db.ledger, chain.suspicion.id, end_of(chain))
+}
+
+// Whether a row of the hold list sends the crew to the right hive, and says why.
+pub spec fn is_true_row(db: State, row: HeldHive) -> Bool {
+  is_name_of(db, row.hive, row.hive.id)
+    and db.hives.row(row.hive.id)?.yard == row.yard
+    and explains(db, row.chain, row.hive.id)
+}
