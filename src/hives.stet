@@ -9,6 +9,7 @@ import ../share/tags
 import ./access
 import ./inspections
 import ./records { Hive, Tag, YardName }
+import ./shown_rule { is_true_tile }
 import ./state { State }
 import ./trace
 
@@ -72,6 +73,9 @@ fn link_to(db: State, truck_id: Str) -> TruckLink {
 }
 
 export query list(_: User, db: State) -> List<ListedHive> {
+  claim succeeds and every hive in result { is_true_tile(db, hive) }
+  claim succeeds and result.size == db.hives.size()
+
   held = trace.held_hives(db.ledger)
   all_hives = db.hives.all().map(row => listed(db, row.key(), row.value(), held))
   all_hives.sorted_by(hive => tags.sort_key(hive.tag))
@@ -85,6 +89,8 @@ fn Details.new(hive: Hive) -> Details {
 }
 
 export query one(_: User, db: State, id: Text) -> ShownHive {
+  claim if succeeds { result.listed.id == id and is_true_tile(db, result.listed) }
+
   hive = access.hive(db, id)
   ShownHive { listed: listed(db, id, hive, trace.held_hives(db.ledger)), details: Details(hive) }
 }

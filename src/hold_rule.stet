@@ -47,12 +47,14 @@ pub spec fn is_reached(ledger: Ledger, suspicion_id: Text, end: Exposure) -> Boo
   any chain: List<Exposure> { is_chain(ledger, suspicion_id, chain, end) }
 }
 
-pub spec fn is_held(ledger: Ledger, hive: Text) -> Bool {
-  any id: Text {
-    any end: Exposure {
-      end.hive == hive and is_reached(ledger, id, end) and not is_cleared(ledger, id, end)
-    }
+pub spec fn is_held_by(ledger: Ledger, id: Text, hive: Text) -> Bool {
+  any end: Exposure {
+    end.hive == hive and is_reached(ledger, id, end) and not is_cleared(ledger, id, end)
   }
+}
+
+pub spec fn is_held(ledger: Ledger, hive: Text) -> Bool {
+  any id: Text { is_held_by(ledger, id, hive) }
 }
 
 pub spec fn is_released(was: Ledger, now: Ledger, hive: Text) -> Bool {

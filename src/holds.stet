@@ -14,7 +14,7 @@ import ./shown_rule { end_of, explains, is_true_row }
 import ./state { Ledger, State }
 import ./suspicions { ShownSuspicion }
 import ./trace { Exposure, Hold }
-import ./trace_proof { are_holds_on, is_sound }
+import ./trace_proof { are_holds_on, has_hold, is_sound }
 
 // A suspicion, and the moves that brought it to a hive. There are none for the suspect itself.
 pub data ShownChain { suspicion: ShownSuspicion, moves: List<ShownMove> }
@@ -87,6 +87,17 @@ pub data Grounds { hive_id: Text, keys: List<(Text, Text)> }
 pub data HiveHolds { grounds: Grounds, chains: List<ShownChain> }
 
 fn holds_on(db: State, hive_id: Str) -> List<Hold> {
+  claim are_holds_on(db.ledger, result, hive_id)
+  claim every id: Text {
+    every end: Exposure {
+      if end.hive == hive_id
+          and is_reached(db.ledger, id, end)
+          and not is_cleared(db.ledger, id, end) {
+        has_hold(result, id, end)
+      }
+    }
+  }
+
   trace.holds(db.ledger).filter(hold => hold.exposure.hive == hive_id)
 }
 
@@ -175,6 +186,14 @@ export mutation clear(
 
   clearance = Clearance { hive: id, day, reason, signed: entries.signature(tx) }
   for key in grounds.keys { db.ledger.clearances.insert(key, clearance) }
+  prove every suspicion_id: Text {
+    every end: Exposure {
+      if end.hive == id and is_reached(old db.ledger, suspicion_id, end) {
+        is_cleared(db.ledger, suspicion_id, end)
+      }
+    }
+  }
+
   proof release_proof.clearances_make_no_chain(old db.ledger, db.ledger)
   proof release_proof.clearing_releases_no_other(old db.ledger, db.ledger, id)
 }

@@ -1,12 +1,13 @@
 // What it takes for a reply to tell the truth about a hold. None of this runs, and it shares no
 // code with the queries that it judges.
-import ./hives { HiveName }
-import ./hold_rule { is_cleared, is_origin, leads_to }
+import ./hives { HiveName, ListedHive }
+import ./hold_rule { is_cleared, is_held, is_origin, leads_to }
 import ./holds { HeldHive, ShownChain }
 import ./moves { ShownMove }
 import ./state { State }
 import ./suspicions { ShownSuspicion }
 import ./trace { Exposure }
+import ./trucks { ListedTruck }
 
 pub spec fn is_name_of(db: State, name: HiveName, hive_id: Str) -> Bool {
   name.id == hive_id and db.hives.row(hive_id) is some(hive) and name.tag == hive.tag
@@ -65,4 +66,23 @@ pub spec fn is_true_row(db: State, row: HeldHive) -> Bool {
   is_name_of(db, row.hive, row.hive.id)
     and db.hives.row(row.hive.id)?.yard == row.yard
     and explains(db, row.chain, row.hive.id)
+}
+
+// Whether a hive, as the crew taps it onto a truck, has its own tag and says whether it's held.
+pub spec fn is_true_tile(db: State, listed: ListedHive) -> Bool {
+  db.hives.row(listed.id) is some(hive)
+    and listed.tag == hive.tag
+    and listed.yard == hive.yard
+    and (listed.status is :held) == is_held(db.ledger, listed.id)
+}
+
+// Whether the crew is told to take off each held hive that's on a truck, and no other.
+pub spec fn is_true_warning(db: State, listed: ListedTruck) -> Bool {
+  db.trucks.row(listed.id) is some(truck)
+    and (every name in listed.held { truck.carries(name.id) and is_held(db.ledger, name.id) })
+    and every cargo in truck.cargo {
+      if is_held(db.ledger, cargo.hive) {
+        any name in listed.held { is_name_of(db, name, cargo.hive) }
+      }
+    }
 }

@@ -7,6 +7,7 @@ import ./access
 import ./account
 import ./entries
 import ./hives { HiveName }
+import ./hold_rule { is_held_by, is_released }
 import ./moves { ShownStrike }
 import ./records { Reason, Signature, Strike, Suspicion }
 import ./state { State }
@@ -37,6 +38,9 @@ pub fn shown(db: State, id: Str) -> ShownSuspicion {
 pub data Reach { suspicion_id: Text, held_ids: List<Text> }
 
 pub fn reach(db: State, id: Text) -> Reach {
+  claim result.suspicion_id == id
+  claim every hive: Text { result.held_ids.has(hive) == is_held_by(db.ledger, id, hive) }
+
   held = Set.of(trace.holds_from(db.ledger, id).map(hold => hold.exposure.hive))
   Reach { suspicion_id: id, held_ids: held.into_list().sorted() }
 }
@@ -73,6 +77,11 @@ export mutation mark(
 }
 
 export mutation withdraw(_: Staff, edit db: State, edit tx: Tx, seen: Seen<Reach>, reason: Reason) {
+  // No hive is let go that the beekeeper wasn't shown.
+  claim every hive: Text {
+    if is_released(old db.ledger, db.ledger, hive) { seen.value.held_ids.has(hive) }
+  }
+
   id = seen.value.suspicion_id
   var suspicion = access.suspicion(db, id)
   if suspicion.strike is not none {

@@ -116,7 +116,7 @@ pub fn holds(ledger: Ledger) -> List<Hold> {
 
 // Returns the holds that come from one suspicion.
 pub fn holds_from(ledger: Ledger, suspicion_id: Text) -> List<Hold> {
-  claim every hold in result { is_sound(ledger, hold) }
+  claim every hold in result { hold.suspicion_id == suspicion_id and is_sound(ledger, hold) }
   claim has_holds_of(ledger, suspicion_id, result)
 
   chains = trail(ledger, suspicion_id)

@@ -4,6 +4,7 @@ import time { Date }
 import server/backend { User }
 import ./access
 import ./hives { HiveName }
+import ./hold_rule { is_held }
 import ./moves { ShownMove }
 import ./state { State }
 import ./suspicions { Reach, ShownSuspicion }
@@ -38,6 +39,11 @@ export query list(_: User, db: State) -> List<ListedTrace> {
 }
 
 export query one(_: User, db: State, id: Text) -> Trace {
+  // A trace never calls a hive cleared while anything holds it.
+  claim if succeeds {
+    every row in result.hives { (row.outcome is :cleared) != is_held(db.ledger, row.hive.id) }
+  }
+
   (suspicion, reach) = (suspicions.shown(db, id), suspicions.reach(db, id))
 
   // The sort is stable, so within a day each move still follows the one that led to it.

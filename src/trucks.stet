@@ -5,7 +5,9 @@ import ../share/tags
 import ./access
 import ./account
 import ./hives { HiveName }
+import ./hold_rule { is_held }
 import ./records { Truck }
+import ./shown_rule { is_name_of, is_true_warning }
 import ./state { State }
 import ./trace
 
@@ -32,6 +34,8 @@ pub data ListedTruck {
 
 // Gives the trucks in the order of their planned days.
 export query list(_: User, db: State) -> List<ListedTruck> {
+  claim succeeds and every shown in result { is_true_warning(db, shown) }
+
   held = trace.held_hives(db.ledger)
   listed = db.trucks.all().to_list().map(((id, truck)) => ListedTruck {
     id,
@@ -45,6 +49,19 @@ export query list(_: User, db: State) -> List<ListedTruck> {
 }
 
 export query one(_: User, db: State, id: Text) -> ShownTruck {
+  claim if succeeds {
+    every shown in result.cargo { shown.is_held == is_held(db.ledger, shown.hive.id) }
+  }
+
+  claim if succeeds {
+    db.trucks.row(id) is some(saved)
+      and result.plan == saved.plan
+      and result.cargo.size == saved.cargo.size
+      and every aboard in saved.cargo {
+        any shown in result.cargo { is_name_of(db, shown.hive, aboard.hive) }
+      }
+  }
+
   (truck, held) = (access.truck(db, id), trace.held_hives(db.ledger))
   cargo = truck.cargo.map(it => ShownCargo {
     hive: hives.name_of(db, it.hive),
