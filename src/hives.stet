@@ -139,8 +139,14 @@ fn unused_tag(db: State, typed: Str, hive_id: Str) -> Tag {
   tag
 }
 
+pub spec fn is_spelling_of(yard: Str, typed: Str) -> Bool {
+  yard == unicode.trim(typed) or unicode.name_key(yard) == unicode.name_key(typed)
+}
+
 // Returns the spelling that a yard already has, so that "home" and "Home" are one place.
 pub fn yard_named(db: State, typed: Str) -> YardName {
+  claim if succeeds { is_spelling_of(result, typed) }
+
   neighbors = db.hives.all_with_key(it => it.yard, unicode.name_key(typed)).limit(1).values()
   if neighbors.first() is some(neighbor) { return neighbor.yard }
   YardName.of(unicode.trim(typed)) else fail calls.invalid("Give the yard a name.")

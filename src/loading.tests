@@ -58,6 +58,32 @@ test "a hive that's held after loading stops the truck until it's taken off" {
   })
 }
 
+pub fn redirect(member: TestClient, truck: Str, destination: records.YardName) {
+  plan = member.send(Server.trucks.one(truck)).plan
+  _ = member.send(Server.trucks.replan(truck, calls.Edit.of(plan, Plan { ..plan, destination })))
+}
+
+fn yards(member: TestClient) -> Text {
+  member.send(Server.hives.list()).map(it => it.yard).join(" ")
+}
+
+test "a truck isn't sent off from a screen that showed another destination" {
+  play(() => {
+    (bea, cal, _) = outbreak()
+    cal.send(Server.hives.add("C1", 1, "Creek"))
+    truck = add_truck(cal, "Flatbed")
+    load_hives(cal, truck, ["H4"])
+    stale = departure(cal, truck)
+    redirect(bea, truck, "creek")
+    expect cal.send(stale) fails e and e.code == "changed_elsewhere"
+    expect yards(cal) == "Creek Home Home Home Home Home Home"
+
+    fresh = Manifest { truck_id: truck, destination: "creek", hive_ids: [hive_id(cal, "H4")] }
+    cal.send(Server.loading.depart(Seen.of(fresh)))
+    expect yards(cal) == "Creek Home Home Home Creek Home Home"
+  })
+}
+
 test "a truck that has left never changes, and its hives can still be held" {
   play(() => {
     (bea, cal, _) = outbreak()

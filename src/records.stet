@@ -128,6 +128,12 @@ pub data TruckIndexes { aboard: store.Index<Text>, carried: store.Index<Text> }
 
 pub TruckIndexes is store.Indexes<Text, Truck> {
   fn add_keys(edit self, _id: Text, truck: Truck) {
+    claim every hive: Text {
+      @aboard.has(hive)
+        == ((old @aboard).has(hive)
+          or (truck.departure is none and any cargo in truck.cargo { cargo.hive == hive }))
+    }
+
     for cargo in truck.cargo {
       if truck.departure is none {
         @aboard.add_unique(cargo.hive)

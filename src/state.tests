@@ -150,6 +150,28 @@ test "a truck never leaves with a held hive" {
   expect allows(before, "cal", db => db.trucks.put("t", departed_with(hive))) == (hive == "c")
 }
 
+test "a hive is on one waiting truck at most, and no two hives share a tag" {
+  var db = three_hives()
+  db.trucks.insert("waiting", truck_with("a"))
+  db.trucks.insert("gone", departed_with("b"))
+  expect db.trucks.has_conflict("t", truck_with("a"))
+  expect not db.trucks.has_conflict("t", truck_with("b"))
+  expect db.hives.has_conflict("z", Hive { tag: "a", yard: "Away" })
+}
+
+test "the crew moves a hive only by sending off the truck that it's on" {
+  var before = three_hives()
+  before.trucks.insert("t", truck_with("a"))
+  before.trucks.insert("other", truck_with("b"))
+  hive = each("a", "b", "c")
+  is_allowed = allows(before, "cal", db => {
+    db.trucks.put("t", departed_with("a"))
+    _ = db.hives.update(hive, it => { it.yard = "Orchard" })
+  })
+
+  expect is_allowed == (hive == "a")
+}
+
 test "a truck that has left never changes" {
   var before = three_hives()
   before.trucks.insert("t", departed_with("c"))

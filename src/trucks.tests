@@ -2,7 +2,7 @@
 import test_tabs { css }
 import server/scenarios { becomes_true, wait }
 import ./holds { mark_suspect, outbreak }
-import ./loading { aboard, add_truck, departure, load_hives }
+import ./loading { aboard, add_truck, departure, load_hives, redirect }
 import ./main { play }
 import ./moves { february }
 
@@ -89,6 +89,26 @@ test "everyone is told of a hive that's held after it was loaded" {
     expect tab.is_disabled("Send off")
     tab.click("Unload H6")
     expect not tab.is_disabled("Send off") and tab.is_visible("1 of 10 loaded")
+  })
+}
+
+test "someone who is sending a truck off is stopped once if it's redirected as they decide" {
+  play(() => {
+    (bea, cal, _) = outbreak()
+    truck = add_truck(cal, "Flatbed")
+    load_hives(cal, truck, ["H4"])
+    tab = cal.open_tab("/trucks/{truck}")
+    tab.click("Send off")
+    redirect(bea, truck, "Clover")
+    wait(15s)
+    expect tab.has_text(css("dialog"), "Send 1 hive to Orchard?")
+    tab.click("Send it")
+    expect bea.send(Server.trucks.one(truck)).departure is none
+
+    tab.click("Send off")
+    expect tab.has_text(css("dialog"), "Send 1 hive to Clover?")
+    tab.click("Send it")
+    expect bea.send(Server.trucks.one(truck)).departure?.by == "cal"
   })
 }
 
