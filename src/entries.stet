@@ -25,8 +25,10 @@ pub fn has_begun(day: Date, now: Moment) -> Bool {
 // A mistyped year would put a move out of every chain, and nobody would notice.
 const first_year = 2000
 
+pub spec fn is_fair_day(day: Date, now: Moment) -> Bool { day.year >= 2000 and has_begun(day, now) }
+
 pub fn check_day(day: Date, now: Moment) {
-  claim succeeds == (day.year >= 2000 and has_begun(day, now))
+  claim succeeds == is_fair_day(day, now)
 
   if not has_begun(day, now) {
     fail calls.invalid("That day hasn't come yet.", field: "day")
@@ -35,12 +37,14 @@ pub fn check_day(day: Date, now: Moment) {
   if day.year < first_year { fail calls.invalid("Check the year.", field: "day") }
 }
 
+// Each date is today somewhere for 50 hours.
+pub spec fn is_today_somewhere(day: Date, now: Moment) -> Bool {
+  is_on_calendar(now) and day.start_of_day() - 14h <= now < day.start_of_day() + 36h
+}
+
 // The last place to finish a day is 12 hours behind UTC.
 pub fn check_today(today: Date, now: Moment) {
-  // A date is accepted for just the 50 hours that it's today somewhere.
-  claim if is_on_calendar(now) {
-    succeeds == (today.start_of_day() - 14h <= now < today.start_of_day() + 36h)
-  }
+  claim if is_on_calendar(now) { succeeds == is_today_somewhere(today, now) }
 
   if today < time.date(now - 12h) or not has_begun(today, now) {
     fail calls.invalid("This device's date is wrong. Set it, and try again.")

@@ -145,6 +145,9 @@ export mutation clear(
   today: Date,
   reason: Reason,
 ) {
+  // She's only refused for a wrong date, or if the holds aren't the ones that she saw.
+  claim if is_ready_to_clear(old db, seen.value, today, old tx.now) { succeeds }
+
   // It answers each reason that she saw, and no other, and that lets the hive go.
   claim if succeeds {
     every key: (Text, Text) {
@@ -215,6 +218,16 @@ fn clearing_day(db: State, hive_id: Str, today: Date) -> Date {
   }
 
   latest
+}
+
+spec fn is_ready_to_clear(db: State, seen: Grounds, today: Date, now: Moment) -> Bool {
+  db.hives.row(seen.hive_id) is not none
+    and is_held(db.ledger, seen.hive_id)
+    and seen == Grounds(seen.hive_id, holds_on(db, seen.hive_id))
+    and entries.is_today_somewhere(today, now)
+    and every day: Date {
+      if gave_frames_on(db.ledger, seen.hive_id, day) { entries.has_begun(day, now) }
+    }
 }
 
 // A clearing is dated today, or by the hive's last move out if that's later.

@@ -9,6 +9,7 @@ import ./access
 import ./account
 import ./entries
 import ./hives { HiveName }
+import ./hold_rule { is_held }
 import ./records { FrameCount, Move, Note, Strike }
 import ./state { State }
 import ./trace
@@ -82,6 +83,31 @@ fn mentions(db: State, move: Move, word: Str) -> Bool {
 // A move is a fact, so it's accepted even if one of its hives is held, loaded or retired. Returns
 // whether the hive that got the frames is held.
 export mutation record(_: User, edit db: State, edit tx: Tx, move: NewMove) -> Bool {
+  claim succeeds
+    == ((old db).hives.has(move.from)
+      and (old db).hives.has(move.to)
+      and move.from != move.to
+      and entries.is_fair_day(move.day, old tx.now))
+
+  // It's saved as it was typed.
+  claim if succeeds {
+    any id: Text {
+      (old db).ledger.moves.row(id) is none
+        and db.ledger.moves.differs_only_at(old db.ledger.moves, id)
+        and db.ledger.moves.row(id) is some(saved)
+        and saved.strike is none
+        and move == NewMove {
+          from: saved.from,
+          to: saved.to,
+          frames: saved.frames,
+          day: saved.day,
+          note: saved.note,
+        }
+    }
+  }
+
+  claim if succeeds { result == is_held(db.ledger, move.to) }
+
   NewMove { from, to, frames, day, note } = move
   _ = (access.hive(db, from), access.hive(db, to))
   if from == to {

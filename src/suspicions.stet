@@ -68,6 +68,15 @@ export mutation mark(
   day: Date,
   reason: Reason,
 ) -> Text {
+  claim succeeds == ((old db).hives.has(hive_id) and entries.is_fair_day(day, old tx.now))
+  claim if succeeds {
+    db.ledger.suspicions.row(result) is some(saved)
+      and saved.hive == hive_id
+      and saved.since == day
+      and saved.reason == reason
+      and saved.strike is none
+  }
+
   _ = access.hive(db, hive_id)
   entries.check_day(day, tx.now)
   id = tx.new_id()
