@@ -34,6 +34,9 @@ pub fn waiting_truck(db: State, id: Str) -> Truck {
 pub fn inspection_note(db: State, user: User, inspection_id: Str) -> Text? {
   claim if result is not none { roles.is_beekeeper(user.role) }
 
+  // A note isn't even opened for the crew, so no refusal can quote it.
+  claim if not roles.is_beekeeper(user.role) { private_rows.read_as never called }
+
   if not roles.is_beekeeper(user.role) { return none }
   stored = try db.notes.get(inspection_id)
   stored.read(private_rows.read_as(stored.owner))?.text
