@@ -1,5 +1,6 @@
+import tasks
 import test_tabs { css }
-import server/scenarios { TestClient, becomes_true, kill, move_clock, start, wait }
+import server/scenarios { Call, Reply, TestClient, becomes_true, kill, move_clock, start, wait }
 import ./hives { add_hives, hive_id }
 import ./main { play }
 import ./moves { february, fill_in_move, listed_moves, march, move_frames }
@@ -196,6 +197,52 @@ test "a move isn't struck out from a screen that didn't show it in a chain" {
     expect cal.send(striking) fails e and e.kind is :forbidden
     expect bea.send(striking) fails e and e.code == "changed_elsewhere"
   })
+}
+
+// ## Two people at once
+
+test "frames that arrive as a hive is being cleared keep it held, whichever comes first" {
+  play(() => {
+    (bea, cal, _) = outbreak()
+    move = moves.NewMove {
+      from: hive_id(cal, "H1"),
+      to: hive_id(cal, "H3"),
+      frames: 1,
+      day: march(1),
+    }
+
+    racing = [
+      bea.new_call(Server.holds.clear(grounds_of(bea, "H3"), march(1), "Fine")),
+      cal.new_call(Server.moves.record(move)),
+    ]
+
+    replies = send_together(racing, first: each(0, 1))
+    expect replies[0].status() == 200 or replies[0].contains("changed_elsewhere")
+    expect replies[1].status() == 200 and held_tags(cal) == "H1 H2 H3"
+    expect grounds_of(cal, "H3").value.keys.size == if replies[0].status() == 200 { 1 } else { 2 }
+  })
+}
+
+test "a move that's struck out as its hive is marked is either gone or traced" {
+  play(() => {
+    (bea, cal, _) = outbreak()
+    racing = [
+      cal.new_call(Server.moves.strike(Seen.of(listed_moves(cal)[3]), "Never happened")),
+      bea.new_call(Server.suspicions.mark(hive_id(bea, "H1"), february(9), "Ropy brood")),
+    ]
+
+    replies = send_together(racing, first: each(0, 1))
+    expect replies[0].status() == 200 or replies[0].contains("carried suspect frames")
+    expect replies[1].status() == 200
+    expect held_tags(cal) == if replies[0].status() == 200 { "H1 H2 H3" } else { "H1 H2 H3 H4" }
+  })
+}
+
+// Sends two calls without waiting for either. `first` gets a head start, but may not win.
+fn send_together(racing: [Call], first: Int) -> List<Reply> {
+  var replies = tasks.map_index(2, i => racing[(first + i) % 2].send())
+  if first == 1 { replies.reverse() }
+  replies
 }
 
 // ## Through the page

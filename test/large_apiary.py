@@ -66,6 +66,22 @@ def held_by_replay(moves, suspects, first_day):
     return held
 
 
+def check_chain(row):
+    suspicion = row["chain"]["suspicion"]
+    hive, day = suspicion["hive"], suspicion["since"]
+    for move in row["chain"]["moves"]:
+        assert move["from"] == hive and move["day"] >= day, row
+        hive, day = move["to"], move["day"]
+    assert hive == row["hive"], row
+
+
+def clear_most_held(rows):
+    hive_id = max(rows, key=lambda row: row["other_chains"])["hive"]["id"]
+    seen = timed_call("holds/of_hive", id=hive_id)["grounds"]
+    timed_call("holds/clear", seen=seen, today=str(datetime.date.today()), reason="Tested clean")
+    assert call("holds/list") == [row for row in rows if row["hive"]["id"] != hive_id]
+
+
 def send_full_truck(hives, held):
     plan = {"name": "Semi", "destination": "Clover", "day": date_of(DAYS), "room": TRUCK_ROOM}
     truck = call("trucks/add", plan=plan)
@@ -91,12 +107,16 @@ def play_season():
     for hive_id in suspects:
         call("suspicions/mark", hive_id=hive_id, day=date_of(first_day), reason="Ropy brood")
 
-    held = {row["hive"]["id"] for row in timed_call("holds/list")}
+    rows = timed_call("holds/list")
+    held = {row["hive"]["id"] for row in rows}
     print(f"{len(held)} of {len(hives)} hives are held")
     assert held == held_by_replay(moves, suspects, first_day)
+    for row in rows:
+        check_chain(row)
     found = timed_call("moves/list", query={"search": hives[0]["tag"]})
     assert found["total"] == sum(hive_ids[0] in (move["from"], move["to"]) for move in moves)
     send_full_truck(hives, held)
+    clear_most_held(rows)
 
 
 settings = {"ADMIN_EMAIL": LOGIN["email"], "ADMIN_PASSWORD": LOGIN["password"]}
