@@ -11,7 +11,7 @@ pub fn signature(tx: Tx) -> Signature {
 }
 
 // Whether the server's clock is between 1970 and about 9900. A Date can't go past the year 9999.
-spec fn is_on_calendar(now: Moment) -> Bool { 0 <= now.seconds() <= 250_000_000_000 }
+pub spec fn is_on_calendar(now: Moment) -> Bool { 0 <= now.seconds() <= 250_000_000_000 }
 
 // Migratory crews cross time zones, so the server has none of its own. A day has begun once it has
 // anywhere, and the first place is 14 hours ahead of UTC.

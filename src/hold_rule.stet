@@ -47,10 +47,12 @@ pub spec fn is_reached(ledger: Ledger, suspicion_id: Text, end: Exposure) -> Boo
   any chain: List<Exposure> { is_chain(ledger, suspicion_id, chain, end) }
 }
 
+pub spec fn is_reason_to_hold(ledger: Ledger, id: Text, end: Exposure, hive: Str) -> Bool {
+  end.hive == hive and is_reached(ledger, id, end) and not is_cleared(ledger, id, end)
+}
+
 pub spec fn is_held_by(ledger: Ledger, id: Text, hive: Text) -> Bool {
-  any end: Exposure {
-    end.hive == hive and is_reached(ledger, id, end) and not is_cleared(ledger, id, end)
-  }
+  any end: Exposure { is_reason_to_hold(ledger, id, end, hive) }
 }
 
 pub spec fn is_held(ledger: Ledger, hive: Text) -> Bool {

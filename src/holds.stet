@@ -6,7 +6,7 @@ import ../share/tags
 import ./access
 import ./entries
 import ./hives { HiveName }
-import ./hold_rule { is_cleared, is_held, is_reached, is_released }
+import ./hold_rule { is_cleared, is_held, is_reached, is_reason_to_hold, is_released }
 import ./moves { ShownMove }
 import ./records { Clearance, Reason }
 import ./release_proof { has_distinct_ids }
@@ -90,11 +90,7 @@ fn holds_on(db: State, hive_id: Str) -> List<Hold> {
   claim are_holds_on(db.ledger, result, hive_id)
   claim every id: Text {
     every end: Exposure {
-      if end.hive == hive_id
-          and is_reached(db.ledger, id, end)
-          and not is_cleared(db.ledger, id, end) {
-        has_hold(result, id, end)
-      }
+      if is_reason_to_hold(db.ledger, id, end, hive_id) { has_hold(result, id, end) }
     }
   }
 
@@ -115,9 +111,7 @@ export query of_hive(_: User, db: State, id: Text) -> HiveHolds {
   claim if succeeds {
     every suspicion_id: Text {
       every end: Exposure {
-        if end.hive == id
-            and is_reached(db.ledger, suspicion_id, end)
-            and not is_cleared(db.ledger, suspicion_id, end) {
+        if is_reason_to_hold(db.ledger, suspicion_id, end, id) {
           any chain in result.chains { chain.suspicion.id == suspicion_id and end_of(chain) == end }
         }
       }
@@ -147,8 +141,9 @@ export mutation clear(
 ) {
   // She's only refused for a wrong date, or if the holds aren't the ones that she saw.
   claim if is_ready_to_clear(old db, seen.value, today, old tx.now) { succeeds }
+  claim if succeeds and entries.is_on_calendar(tx.now) { entries.is_today_somewhere(today, tx.now) }
 
-  // It answers each reason that she saw, and no other, and that lets the hive go.
+  // It answers each reason that she saw, and no other.
   claim if succeeds {
     every key: (Text, Text) {
       if seen.value.keys.has(key) {
@@ -162,6 +157,7 @@ export mutation clear(
     }
   }
 
+  // That lets this hive go, and no other.
   claim if succeeds { not is_held(db.ledger, seen.value.hive_id) }
   claim if succeeds and has_distinct_ids(old db.ledger) {
     every hive: Text {
@@ -189,6 +185,8 @@ export mutation clear(
 
   clearance = Clearance { hive: id, day, reason, signed: entries.signature(tx) }
   for key in grounds.keys { db.ledger.clearances.insert(key, clearance) }
+
+  // All that had reached the hive is now cleared, and nothing new can have reached it.
   prove every suspicion_id: Text {
     every end: Exposure {
       if end.hive == id and is_reached(old db.ledger, suspicion_id, end) {

@@ -275,6 +275,14 @@ test "an entry has its maker's name and the time, and a day that has come" {
   }
 }
 
+test "a suspicion or an inspection is about a hive that exists" {
+  hive = each("c", "z")
+  (suspicion, inspection) = (suspicion_of(hive, 1), Inspection { ..beas_inspection(), hive })
+  expect allows(three_hives(), "bea", db => db.ledger.suspicions.put("s", suspicion))
+    == (hive == "c")
+  expect allows(three_hives(), "bea", db => db.inspections.put("i", inspection)) == (hive == "c")
+}
+
 test "an entry is never rewritten or erased" {
   for kind in EntryKind.all {
     expect not may_save(kind, Entry { day: february(20) }, Entry {})
