@@ -18,12 +18,12 @@ The brief leaves these open. Each has the answer that holds a hive when in doubt
 1. A hive is held only if it's the suspect, or a chain of moves leads to it from the suspect, in date order, beginning on or after the suspect day.
 2. Every hive that such a chain reaches is held until the beekeeper lets it go, however late the moves were recorded. A chain doesn't go on from a hive after the day that it was cleared there.
 3. Only the beekeeper can clear a hive. Nothing that the crew does takes a hive off the hold list.
-4. Clearing one hive never releases another, and never covers a reason that the beekeeper hadn't seen.
+4. Clearing one hive never releases another, and never covers a reason that the beekeeper hadn't seen, or that wasn't holding that hive then.
 5. A held hive can't be marked loaded, however old the screen is.
 6. A truck never leaves with a held hive on it.
 7. A hive is on one truck at a time, and a truck that has left never changes.
 8. No move, inspection, suspicion or clearing is rewritten or erased. A mistake is struck out, and stays readable.
-9. Each of those, and each loading and departure, has the name of whoever really made it. None is dated in the future.
+9. Each of those, and each striking out, loading and departure, has the name of whoever really made it, and the time that they did. None is dated in the future.
 
 ## Other rules
 - A move is recorded even if its hives are held, loaded or retired. The form warns if the giver is held.
@@ -31,7 +31,7 @@ The brief leaves these open. Each has the answer that holds a hive when in doubt
 - Withdrawing a suspicion lifts all of its holds at once. To change its day, mark the hive again and then withdraw the old one.
 - A clearing needs a reason, is dated today, and can't be undone. Mark the hive as suspect instead. A healthy inspection clears nothing.
 - "Today" is the date on the person's device. The server accepts a day once it has begun anywhere on Earth, and none before 2000.
-- If a move out of a hive is already dated later than the beekeeper's today, a clearing takes that move's date.
+- If a move out of a hive is already dated later than the beekeeper's today, a clearing takes that move's date, unless it's struck out. If that day hasn't begun anywhere, as when the server's clock was fast, the clearing is refused until it has or she strikes the move out.
 - Tags and yards are the same in capitals or small letters. Up to 500 hives can be added at once, with tags that count up.
 - A hive is never deleted. A retired one can't be loaded, and is still traced and held. One that's on a truck can't be retired.
 - Loading several hives loads all of them or none. A hive that has changed yards since the screen showed it is refused.

@@ -11,29 +11,60 @@ Then open http://127.0.0.1:8081, add some hives, and invite the crew from People
 NOTES.md has the rules and the open questions. To read the code, begin with src/hold_rule.stet, which says when a hive is held, src/trace.stet, which finds those hives, and src/state.stet, which says how the record may change. The screens are in site/src/.
 
 ## What's proved
-`stet prove` shows these for any records at all. It takes Stet's store and sign-in on trust.
+`stet prove` shows these for any records at all.
 
-- The trace holds a hive exactly when it's suspect, or a chain of moves reaches it in date order from on or after the suspect day, and the beekeeper hasn't cleared that. Each chain that it gives is such a chain. Struck-out moves, withdrawn suspicions, and frames that left a hive after the day of its clearing don't count.
+**Which hives are held** (src/hold_rule.stet)
+- The trace holds a hive exactly when it's suspect, or a chain of moves reaches it in date order from on or after the suspect day, and the beekeeper hasn't cleared that. Struck-out moves, withdrawn suspicions, and frames that left a hive after the day of its clearing don't count.
 - Adding a move never releases a hive. One that was never suspect and never got a frame is never held.
-- No call marks a held hive as loaded, or sends off a truck that has one. A truck that has left never changes.
-- Only a beekeeper can clear a hive, raise or withdraw a suspicion, record an inspection, or read its saved notes.
-- No move, inspection, suspicion or clearing is ever rewritten or erased, or made in someone else's name.
+
+**What the server tells the crew** (src/shown_rule.stet, and the queries' claims)
+- The hold list has every held hive once, with its real tag and yard, and no other hive.
+- Each chain, there and for a hive's own screen, goes from a suspect all the way to that hive, by recorded moves in date order, with their real tags, days and numbers of frames. A hive's own screen is sent a chain for every reason that it's held.
+- A hive's tile, a truck's manifest, the warning to take a hive off a truck, and the reply to a new move each call a hive held exactly when it is. A trace calls one cleared exactly when it isn't.
+- An inspection's note makes no difference to the history that the crew is sent, or to a refusal of it (src/privacy.stet). One function alone can open a note, and does so only for a beekeeper.
+
+**What no call can do,** even one that's added later (src/state.stet)
+- Mark a held hive as loaded, send off a truck that has one, or change a truck that has left.
+- Release a hive, if the caller is crew.
+- Clear a hive, raise or withdraw a suspicion, or record an inspection, unless the caller is a beekeeper.
+- Save a clearing for anything but a hold that there then was on the hive that it names.
+- Release one hive by clearing another, given that no move has a suspicion's id, which is checked.
+- Rewrite or erase a move, inspection, suspicion or clearing, or date one on a day that hasn't begun anywhere.
+- Sign one of those, a striking out, a loading or a departure with any name but the caller's, or any time but the server's.
+
+**What today's calls do** (the mutations' claims)
+- A move between two hives, or a suspicion of one, is accepted exactly when its day has begun and isn't before 2000. It's saved as it was typed.
+- A clearing answers just the reasons that the screen sent back, and the screen was given a chain for each. It frees that hive. Its day is the device's, which has to be today somewhere, or that of a later move out that isn't struck out. It's accepted if the reasons are current and those days have begun.
+- Withdrawing a suspicion frees no hive that the screen didn't list.
+- Free hives that are standing in the yard can be loaded onto a waiting truck that has room. Just those go on, and never one that's retired or on another truck. One can be taken off until the truck leaves.
+- A truck leaves only for the destination, and with the hives, that the screen sent back. Those hives go to that yard, and no others move.
+
+### Where the proofs stop
+- They end at the server's replies. What a page draws from those, and what it sends back, is only tested.
+- They take Stet's store and sign-in on trust, and the server's clock. Those about days are for a clock between 1970 and the year 9000.
+- They're about calls that return, so they don't rule out a panic, which saves nothing.
+- "What no call can do" is about this build's changes, and says nothing of rows that were saved earlier. Most of it is put in the words of src/rules.stet, and that those refuse enough is only tested, by breaking each rule in src/state.tests.
 
 ## What's checked on every change
 The store refuses a change that breaks one of these, and they're tested too.
 
-- The crew can't release a hive by striking out a move.
-- Clearing one hive releases no other.
 - A hive is on one waiting truck at most, and no two hives share a tag.
+- Every move, inspection, suspicion and clearing is about a hive that exists.
+- No move has a suspicion's id.
+- The crew moves a hive to another yard only by sending off its truck.
+- Only a beekeeper can set someone else's name.
 
 ## What's only tested
 `stet test --scripts` runs the tests. Its scripts need Python 3 and Chromium.
 
-- That a free hive can be loaded, and that a move or a suspect day is saved as it was typed.
-- That a clearing covers only the reasons that the beekeeper saw.
+- That the hold list's chain is the shortest, its count of other chains, and the name shown beside each entry.
+- That a fair striking out, withdrawal or departure is accepted, and that an inspection is saved as it was typed.
+- Which hives and moves a trace or a forecast lists, a hive's history, and searching and sorting.
 - That strangers get nothing, and that the crew sees no email addresses.
-- All that the screens show, including how the trace becomes the hold list and the picture.
-- Old screens, two people at once, lost replies, crashes, and a season of 3,000 hives and 12,000 moves.
+- All that the screens show, including the picture.
+- Old screens, two people at once, lost replies, crashes, a clock that's set back, and a season of 3,000 hives and 12,000 moves.
+
+src/drawn_season.tests also has three people make 100 drawn calls to the server, with several suspicions, old screens and restarts. After each, it compares the server with a plain model of the record, src/notebook.tests. That model has one time zone, and no inspections or retired hives.
 
 Nothing can be recorded without a connection. A screen that can't keep up to date says so.
 
