@@ -1,5 +1,5 @@
 #!/usr/bin/env python3
-"""Puts a large apiary's season through the built server, and checks the holds against a replay."""
+"""Puts a large apiary's seasons through the built server, and checks the holds against a replay."""
 import concurrent.futures
 import datetime
 import http.cookiejar
@@ -12,7 +12,7 @@ import urllib.error
 import urllib.request
 
 YARDS, HIVES_PER_YARD, MOVES, DAYS, SUSPECTS = "ABCDEF", 500, 12_000, 200, 20
-TRUCK_ROOM = 1_000
+TRUCK_ROOM, OUTBREAK_SUSPECTS, LAST_YEAR = 1_000, 150, -365
 URL = os.environ["URL"].rstrip("/")
 LOGIN = {"email": "bea@example.com", "password": "a-long-password"}
 browser = urllib.request.build_opener(
@@ -47,11 +47,12 @@ def date_of(day):
     return str(datetime.date(2024, 2, 1) + datetime.timedelta(days=day))
 
 
-def record_season(hive_ids, draw):
+def record_season(hive_ids, draw, first_day):
     moves = []
     for _ in range(MOVES):
         giver, taker = draw.sample(hive_ids, 2)
-        moves.append({"from": giver, "to": taker, "frames": 2, "day": date_of(draw.randrange(DAYS))})
+        day = date_of(first_day + draw.randrange(DAYS))
+        moves.append({"from": giver, "to": taker, "frames": 2, "day": day})
     with concurrent.futures.ThreadPoolExecutor(8) as crew:
         list(crew.map(lambda move: call("moves/record", move=move), moves))
     return moves
@@ -59,7 +60,7 @@ def record_season(hive_ids, draw):
 
 def held_by_replay(moves, suspects, first_day):
     held = set(suspects)
-    for date in map(date_of, range(first_day, DAYS)):
+    for date in sorted({move["day"] for move in moves if move["day"] >= date_of(first_day)}):
         that_day = [move for move in moves if move["day"] == date]
         while reached := {move["to"] for move in that_day if move["from"] in held} - held:
             held |= reached
@@ -73,6 +74,19 @@ def check_chain(row):
         assert move["from"] == hive and move["day"] >= day, row
         hive, day = move["to"], move["day"]
     assert hive == row["hive"], row
+
+
+def check_hold_list(moves, suspects, first_day):
+    rows = timed_call("holds/list")
+    print(f"{len(rows)} hives are held")
+    assert {row["hive"]["id"] for row in rows} == held_by_replay(moves, suspects, first_day)
+    for row in rows:
+        check_chain(row)
+    return rows
+
+
+def mark(hive_id, day):
+    return call("suspicions/mark", hive_id=hive_id, day=date_of(day), reason="Ropy brood")
 
 
 def clear_most_held(rows):
@@ -96,34 +110,48 @@ def send_full_truck(hives, held):
     assert sorted(hive["id"] for hive in call("hives/list") if hive["yard"] == "Clover") == ids
 
 
-def play_season():
+def record_two_seasons(draw):
     call("account/sign_in", **LOGIN)
     for yard in YARDS:
         call("hives/add", first_tag=f"{yard}-001", count=HIVES_PER_YARD, yard=yard)
-    hives, draw = call("hives/list"), random.Random(1)
+    hives = call("hives/list")
     hive_ids = [hive["id"] for hive in hives]
-    moves = record_season(hive_ids, draw)
-    suspects, first_day = draw.sample(hive_ids, SUSPECTS), 10
-    for hive_id in suspects:
-        call("suspicions/mark", hive_id=hive_id, day=date_of(first_day), reason="Ropy brood")
+    return hives, record_season(hive_ids, draw, 0) + record_season(hive_ids, draw, LAST_YEAR)
 
-    rows = timed_call("holds/list")
-    held = {row["hive"]["id"] for row in rows}
-    print(f"{len(held)} of {len(hives)} hives are held")
-    assert held == held_by_replay(moves, suspects, first_day)
-    for row in rows:
-        check_chain(row)
+
+def play_season(hives, moves, suspects):
+    first_day = 10
+    for hive_id in suspects:
+        mark(hive_id, first_day)
+
+    rows = check_hold_list(moves, suspects, first_day)
     found = timed_call("moves/list", query={"search": hives[0]["tag"]})
-    assert found["total"] == sum(hive_ids[0] in (move["from"], move["to"]) for move in moves)
-    send_full_truck(hives, held)
+    assert found["total"] == sum(hives[0]["id"] in (move["from"], move["to"]) for move in moves)
+    send_full_truck(hives, {row["hive"]["id"] for row in rows})
     clear_most_held(rows)
+
+
+# The disease turns out to be a year older than she thought, so each trace is far wider.
+def play_outbreak(moves, suspects):
+    for hive_id in suspects:
+        mark(hive_id, LAST_YEAR)
+
+    check_hold_list(moves, suspects, LAST_YEAR)
+
+
+def play():
+    draw = random.Random(1)
+    hives, moves = record_two_seasons(draw)
+    suspects = draw.sample([hive["id"] for hive in hives], OUTBREAK_SUSPECTS)
+    play_season(hives, moves, suspects[:SUSPECTS])
+    play_outbreak(moves, suspects)
 
 
 settings = {"ADMIN_EMAIL": LOGIN["email"], "ADMIN_PASSWORD": LOGIN["password"]}
 server = subprocess.Popen([os.environ["PROGRAM"]], env=os.environ | settings, stderr=open("log", "w"))
 try:
     wait_for_server()
-    play_season()
+    play()
 except urllib.error.HTTPError as refusal:
     raise SystemExit(f"{refusal.url} got {refusal.code}: {refusal.read().decode()}")
 finally:
