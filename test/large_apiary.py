@@ -96,18 +96,19 @@ def clear_most_held(rows):
     assert call("holds/list") == [row for row in rows if row["hive"]["id"] != hive_id]
 
 
-def send_full_truck(hives, held):
-    plan = {"name": "Semi", "destination": "Clover", "day": date_of(DAYS), "room": TRUCK_ROOM}
+def send_free_hives(hives, held, destination):
+    plan = {"name": "Semi", "destination": destination, "day": date_of(DAYS), "room": TRUCK_ROOM}
     truck = call("trucks/add", plan=plan)
     cargo = [hive for hive in hives if hive["id"] not in held][:TRUCK_ROOM]
-    for yard in YARDS:
+    for yard in sorted({hive["yard"] for hive in cargo}):
         ids = [hive["id"] for hive in cargo if hive["yard"] == yard]
         timed_call("loading/load", id=truck, yard=yard, hive_ids=ids)
-    assert sum(hive["status"] == "loaded" for hive in timed_call("hives/list")) == TRUCK_ROOM
+    assert sum(hive["status"] == "loaded" for hive in timed_call("hives/list")) == len(cargo)
 
     ids = sorted(hive["id"] for hive in cargo)
-    timed_call("loading/depart", seen={"truck_id": truck, "destination": "Clover", "hive_ids": ids})
-    assert sorted(hive["id"] for hive in call("hives/list") if hive["yard"] == "Clover") == ids
+    timed_call("loading/depart", seen={"truck_id": truck, "destination": destination, "hive_ids": ids})
+    assert sorted(hive["id"] for hive in call("hives/list") if hive["yard"] == destination) == ids
+    return len(cargo)
 
 
 def record_two_seasons(draw):
@@ -127,16 +128,31 @@ def play_season(hives, moves, suspects):
     rows = check_hold_list(moves, suspects, first_day)
     found = timed_call("moves/list", query={"search": hives[0]["tag"]})
     assert found["total"] == sum(hives[0]["id"] in (move["from"], move["to"]) for move in moves)
-    send_full_truck(hives, {row["hive"]["id"] for row in rows})
+    assert send_free_hives(hives, {row["hive"]["id"] for row in rows}, "Clover") == TRUCK_ROOM
     clear_most_held(rows)
 
 
-# The disease turns out to be a year older than she thought, so each trace is far wider.
+# The disease turns out to be a year older than she thought, so each trace is far wider. Every call
+# that follows the frames still has to answer, within the server's limits on memory and time.
 def play_outbreak(moves, suspects):
-    for hive_id in suspects:
-        mark(hive_id, LAST_YEAR)
+    suspicion_ids = [mark(hive_id, LAST_YEAR) for hive_id in suspects]
+    hives = timed_call("hives/list")
+    held = held_by_replay(moves, suspects, LAST_YEAR)
+    assert {hive["id"] for hive in hives if hive["status"] == "held"} == held
+    assert timed_call("hives/one", id=suspects[0])["listed"]["status"] == "held"
+    assert len(timed_call("traces/list")) == SUSPECTS + len(suspects)
+    [sent] = timed_call("trucks/list")
+    cargo = timed_call("trucks/one", id=sent["id"])["cargo"]
+    assert len(sent["held"]) == sum(it["hive"]["id"] in held for it in cargo)
+    send_free_hives(hives, held, "Heather")
+    clear_most_held(check_hold_list(moves, suspects, LAST_YEAR))
 
-    check_hold_list(moves, suspects, LAST_YEAR)
+    move = {"from": suspects[0], "to": suspects[1], "frames": 1, "day": date_of(DAYS)}
+    assert timed_call("moves/record", move=move)
+    timed_call("moves/strike", seen=timed_call("moves/list", query={})["rows"][0], reason="A slip")
+    reach = timed_call("traces/one", id=suspicion_ids[0])["reach"]
+    assert set(reach["held_ids"]) <= held_by_replay(moves, suspects[:1], LAST_YEAR)
+    timed_call("suspicions/withdraw", seen=reach, reason="Tested clean")
 
 
 def play():
