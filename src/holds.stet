@@ -6,15 +6,15 @@ import ../share/tags
 import ./access
 import ./entries
 import ./hives { HiveName }
-import ./hold_rule { is_cleared, is_held, is_reached, is_reason_to_hold, is_released }
+import ./hold_rule { is_cleared, is_held, is_held_by, is_reached, is_reason_to_hold, is_released }
 import ./moves { ShownMove }
 import ./records { Clearance, Reason }
 import ./release_proof { has_distinct_ids }
 import ./shown_rule { end_of, explains, is_true_row }
 import ./state { Ledger, State }
 import ./suspicions { ShownSuspicion }
-import ./trace { Exposure, Hold }
-import ./trace_proof { are_holds_on, has_hold, is_sound }
+import ./trace { Exposure, Hold, Tracer }
+import ./trace_proof { has_hold, is_hold_on, is_sound }
 
 // A suspicion, and the moves that brought it to a hive. There are none for the suspect itself.
 pub data ShownChain { suspicion: ShownSuspicion, moves: List<ShownMove> }
@@ -45,39 +45,66 @@ export query list(_: User, db: State) -> List<HeldHive> {
 
   claim succeeds and every row in result { is_true_row(db, row) }
 
-  by_hive = holds_by_hive(db.ledger)
+  by_hive = tally_holds(db.ledger)
   held = by_hive.keys().map(id => held_hive(db, id, by_hive[id]))
   held.sorted_by(it => tags.sort_key(it.hive.tag))
 }
 
-fn holds_by_hive(ledger: Ledger) -> Map<Text, List<Hold>> {
-  claim every hive: Text { result.has(hive) == is_held(ledger, hive) }
-  claim every hive, reasons in result { are_holds_on(ledger, reasons, hive) }
+// How many holds a hive has, and the one with the shortest chain.
+data Tally { shortest: Hold, count: Int }
 
-  holds = trace.holds(ledger)
-  var by_hive = Map<Text, List<Hold>>()
-  for done, hold in holds {
-    invariant every i in 0..done { by_hive.has(holds[i].exposure.hive) }
-    invariant every hive, reasons in by_hive {
-      is_held(ledger, hive) and are_holds_on(ledger, reasons, hive)
+fn tally_holds(ledger: Ledger) -> Map<Text, Tally> {
+  claim every hive: Text { result.has(hive) == is_held(ledger, hive) }
+  claim every hive, tally in result { is_hold_on(ledger, tally.shortest, hive) }
+
+  var tracer = Tracer(ledger), by_hive = Map<Text, Tally>()
+  ids = ledger.suspicions.all().keys()
+  for done, id in ids {
+    invariant identical(tracer.ledger, ledger)
+    invariant every hive, tally in by_hive { is_hold_on(ledger, tally.shortest, hive) }
+    invariant every i in 0..done {
+      every hive: Text {
+        if is_held_by(ledger, ids[i], hive) { by_hive.has(hive) }
+      }
     }
 
-    by_hive.get_or_insert(hold.exposure.hive, []).push(hold)
+    steps = tracer.trail(id)
+    for place, step in steps {
+      invariant every hive, tally in by_hive { is_hold_on(ledger, tally.shortest, hive) }
+      invariant every i in 0..done {
+        every hive: Text {
+          if is_held_by(ledger, ids[i], hive) { by_hive.has(hive) }
+        }
+      }
+
+      invariant every i in 0..place {
+        if steps[i].holds() { by_hive.has(steps[i].exposure.hive) }
+      }
+
+      if not step.holds() { continue }
+      if edit by_hive.get(step.exposure.hive) is some(tally) {
+        tally.count += 1
+        if step.distance < tally.shortest.chain.size - 1 {
+          tally.shortest = tracer.hold_at(id, steps, place)
+        }
+      } else {
+        by_hive[step.exposure.hive] = Tally { shortest: tracer.hold_at(id, steps, place), count: 1 }
+      }
+    }
   }
 
   by_hive
 }
 
-fn held_hive(db: State, id: Text, reasons: [Hold]) -> HeldHive {
-  proved require are_holds_on(db.ledger, reasons, id)
+fn held_hive(db: State, id: Text, tally: Tally) -> HeldHive {
+  proved require is_hold_on(db.ledger, tally.shortest, id)
   claim succeeds and result.hive.id == id and is_true_row(db, result)
 
-  shortest = reasons.min_by(hold => hold.chain.size) else panic("a held hive has a hold")
   HeldHive {
     hive: hives.name_of(db, id),
     yard: access.hive(db, id).yard,
-    chain: shown_chain(db, shortest),
-    other_chains: reasons.size - 1,
+    chain: shown_chain(db, tally.shortest),
+    other_chains: tally.count - 1,
   }
 }
 
@@ -87,14 +114,14 @@ pub data Grounds { hive_id: Text, keys: List<(Text, Text)> }
 pub data HiveHolds { grounds: Grounds, chains: List<ShownChain> }
 
 fn holds_on(db: State, hive_id: Str) -> List<Hold> {
-  claim are_holds_on(db.ledger, result, hive_id)
+  claim every hold in result { is_hold_on(db.ledger, hold, hive_id) }
   claim every id: Text {
     every end: Exposure {
       if is_reason_to_hold(db.ledger, id, end, hive_id) { has_hold(result, id, end) }
     }
   }
 
-  trace.holds(db.ledger).filter(hold => hold.exposure.hive == hive_id)
+  trace.holds_where(db.ledger, (_, exposure) => exposure.hive == hive_id)
 }
 
 fn Grounds.new(hive_id: Str, holds: [Hold]) -> Grounds {

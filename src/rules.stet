@@ -68,7 +68,7 @@ pub fn is_fair_clearance(was: Clearance?, now: Clearance?, tx: Tx) -> Bool {
 // Whether each new clearance has the key of a hold that there was on the hive that it names.
 pub fn clearances_answer_holds(was: Ledger, now: Ledger) -> Bool {
   if now.clearances.all_changes(was.clearances, (_, _, _) => false) { return true }
-  holds = trace.holds(was)
+  holds = trace.holds_where(was, (id, exposure) => now.clearances.has((id, exposure.cause)))
   now.clearances.all_changes(was.clearances, (key, _, clearance) => holds.any(hold => {
     key == (hold.suspicion_id, hold.exposure.cause) and clearance?.hive == hold.exposure.hive
   }))

@@ -41,7 +41,7 @@ pub fn reach(db: State, id: Text) -> Reach {
   claim result.suspicion_id == id
   claim every hive: Text { result.held_ids.has(hive) == is_held_by(db.ledger, id, hive) }
 
-  held = Set.of(trace.holds_from(db.ledger, id).map(hold => hold.exposure.hive))
+  held = trace.held_in(trace.trail(db.ledger, id))
   Reach { suspicion_id: id, held_ids: held.into_list().sorted() }
 }
 
@@ -54,7 +54,7 @@ export query forecast(staff: Staff, db: State, now: Now, hive_id: Text, since: D
 
   // allow(lost-edit): A forecast saves nothing.
   ledger.suspicions.put("trial", Suspicion { hive: hive_id, since, reason: "A trial", signed })
-  var reached = Set.of(trace.trail(ledger, "trial").keys().map(exposure => exposure.hive))
+  var reached = Set.of(trace.trail(ledger, "trial").map(step => step.exposure.hive))
   _ = reached.swap_remove(hive_id)
   reached.into_list().map(id => hives.name_of(db, id).tag).sorted_by(tag => tags.sort_key(tag))
 }

@@ -1,21 +1,102 @@
 // Follows a suspect hive's frames through every later move, to find the hives that are held.
 //
 // Holds aren't saved. They're worked out from the ledger each time, so a move that's recorded late
-// or struck out can't leave one out of date.
+// or struck out can't leave one out of date. An outbreak has too many to keep in memory at once, so
+// go through the suspicions one trail at a time, and build only the chains that are needed.
 import time { Date }
-import ./hold_rule { is_chain, is_cleared, is_held, is_in_trace, is_reached, is_traced, leads_to }
+import ./hold_rule {
+  is_chain, is_cleared, is_held, is_held_by, is_in_trace, is_reached, is_traced, leads_to,
+}
 import ./state { Ledger }
-import ./trace_proof { has_end, has_hold, has_holds_of, is_followed, is_sound }
+import ./trace_proof {
+  are_gifts, has_end, has_hold, has_step, is_followed, is_gift, is_linked, is_sound, is_trail,
+}
 
 // Suspect frames were in `hive` from `day` on. `cause` is the id of the move that brought them, or
 // of the suspicion if that's where they began.
 pub data Exposure { cause: Text, hive: Text, day: Date }
+
+// An exposure in a suspicion's trail. `previous` is the place in the trail of the step that led to
+// it, and `distance` is how many moves it is from the suspect.
+pub data Step { exposure: Exposure, cleared_on: Date?, previous: Int, distance: Int }
 
 // Begins at the suspect hive, and has one more exposure for each move.
 pub type Chain = List<Exposure>
 
 // One reason to keep a hive off the truck. `chain` ends with `exposure`.
 pub data Hold { suspicion_id: Text, exposure: Exposure, chain: Chain }
+
+// ## The search
+
+// Follows the suspicions in one ledger. Their trails may cross the same hives again and again, so
+// it reads each hive's moves from the store only once.
+pub type Tracer { pub readonly ledger: read Ledger, gifts: Map<Text, List<Exposure>> = Map() }
+  claim every hive, gifts in @gifts { are_gifts(@ledger, hive, gifts) }
+
+pub fn Tracer.new(ledger: Ledger) -> Tracer { Tracer { ledger } }
+
+// Returns every exposure that a suspicion leads to. The search is breadth first, so each comes by
+// one of its shortest chains.
+pub fn Tracer.trail(edit self, id: Text) -> List<Step> {
+  claim identical(@ledger, old @ledger) and is_trail(@ledger, id, result)
+
+  start = origin(@ledger, id) else return []
+  spec var chains: List<Chain> = [[start]]  // Only the proof keeps one for each step.
+  var steps: List<Step> = [Step(@ledger, id, start, previous: 0, distance: 0)]
+  var found = Set.of([start]), done = 0
+  while done < steps.size {
+    invariant is_linked(@ledger, id, steps) and steps.size > 0
+    invariant chains.size == steps.size and every i in 0..steps.size {
+      chains[i].size <= i + 1 and is_chain(@ledger, id, chains[i], steps[i].exposure)
+    }
+
+    invariant every end: Exposure { found.has(end) == has_step(steps, end) }
+    invariant every i in 0..done { is_followed(@ledger, id, found, steps[i].exposure) }
+
+    step = copy steps[done]
+    hive = step.exposure.hive
+    if not @gifts.has(hive) { @gifts[hive] = gifts_from(@ledger, hive) }
+    gifts = @gifts[hive]
+    for at, gift in gifts {
+      invariant done < steps.size and steps[done] == step
+      invariant is_linked(@ledger, id, steps) and steps.size > 0
+      invariant chains.size == steps.size and every i in 0..steps.size {
+        chains[i].size <= i + 1 and is_chain(@ledger, id, chains[i], steps[i].exposure)
+      }
+
+      invariant every end: Exposure { found.has(end) == has_step(steps, end) }
+      invariant every i in 0..done { is_followed(@ledger, id, found, steps[i].exposure) }
+      invariant every i in 0..at {
+        if leads_to(@ledger, id, step.exposure, gifts[i]) { found.has(gifts[i]) }
+      }
+
+      if not step.is_suspect_on(gift.day) or found.has(gift) { continue }
+      found.add(gift)
+      spec chains += [chains[done] + [gift]]
+      steps.push(Step(@ledger, id, gift, previous: done, distance: step.distance + 1))
+    }
+
+    done += 1
+  }
+
+  prove every end: Exposure {
+    every chain: Chain {
+      if is_chain(@ledger, id, chain, end) { found.has(end) }
+    }
+  } by {
+    has_end(@ledger, id, found, chain, end)
+  }
+
+  steps
+}
+
+// For several suspicions, keep one Tracer.
+pub fn trail(ledger: Ledger, id: Text) -> List<Step> {
+  claim is_trail(ledger, id, result)
+
+  var tracer = Tracer(ledger)
+  tracer.trail(id)
+}
 
 // Returns where a suspicion's chains begin, or none if it has been withdrawn.
 fn origin(ledger: Ledger, suspicion_id: Text) -> Exposure? {
@@ -24,120 +105,142 @@ fn origin(ledger: Ledger, suspicion_id: Text) -> Exposure? {
   Exposure { cause: suspicion_id, hive: suspicion.hive, day: suspicion.since }
 }
 
-// Returns the exposures that follow from this one by a single move.
-fn onward(ledger: Ledger, suspicion_id: Text, exposure: Exposure) -> List<Exposure> {
-  claim every next: Exposure {
-    result.has(next) == leads_to(ledger, suspicion_id, exposure, next)
-  }
+// Returns where each move that still counts took a hive's frames.
+fn gifts_from(ledger: Ledger, hive: Text) -> List<Exposure> {
+  claim are_gifts(ledger, hive, result)
 
-  cleared_on = ledger.clearances.get((suspicion_id, exposure.cause))?.day
-  ids = ledger.moves.all_with_key(it => it.from, exposure.hive).keys()
-  var found = List<Exposure>()
+  ids = ledger.moves.all_with_key(it => it.from, hive).keys()
+  var gifts = List<Exposure>()
   for done, id in ids {
-    invariant every next in found { leads_to(ledger, suspicion_id, exposure, next) }
-    invariant every next: Exposure {
-      if ids[..done].has(next.cause) and leads_to(ledger, suspicion_id, exposure, next) {
-        found.has(next)
-      }
+    invariant every gift in gifts { is_gift(ledger, hive, gift) }
+    invariant every gift: Exposure {
+      if ids[..done].has(gift.cause) and is_gift(ledger, hive, gift) { gifts.has(gift) }
     }
 
     move = ledger.moves.get(id) else panic("the index has just listed it")
-    if move.strike is not none or move.day < exposure.day { continue }
-    if cleared_on is some(day) and day < move.day { continue }
-    found.push(Exposure { cause: id, hive: move.to, day: move.day })
+    if move.strike is none {
+      gifts.push(Exposure { cause: id, hive: move.to, day: move.day })
+    }
   }
 
-  found
+  gifts
 }
 
-// Returns every exposure that a suspicion leads to, each with a chain. The search is breadth first,
-// so that's one of the shortest.
-pub fn trail(ledger: Ledger, suspicion_id: Text) -> Map<Exposure, Chain> {
-  claim every end, chain in result { is_chain(ledger, suspicion_id, chain, end) }
-  claim every end: Exposure {
-    if is_reached(ledger, suspicion_id, end) { result.has(end) }
-  }
-
-  var chains = Map<Exposure, Chain>()
-  start = origin(ledger, suspicion_id) else return chains
-  chains[start] = [start]
-
-  var queue: List<Exposure> = [start], done = 0
-  while done < queue.size {
-    invariant every found, _ in chains { queue.has(found) }
-    invariant every i in 0..done { is_followed(ledger, suspicion_id, chains, queue[i]) }
-
-    exposure = copy queue[done]
-    chain = copy (chains.get(exposure) else panic("it got its chain before it joined the queue"))
-    following = onward(ledger, suspicion_id, exposure)
-    for at, next in following {
-      invariant done < queue.size and queue[done] == exposure
-      invariant every found, _ in chains { queue.has(found) }
-      invariant every i in 0..done { is_followed(ledger, suspicion_id, chains, queue[i]) }
-      invariant every i in 0..at { chains.has(following[i]) }
-
-      if chains.has(next) { continue }
-      chains[next] = chain + [next]
-      queue.push(next)
-    }
-
-    done += 1
-  }
-
-  prove every end: Exposure {
-    every chain: Chain {
-      if is_chain(ledger, suspicion_id, chain, end) { chains.has(end) }
-    }
-  } by {
-    has_end(ledger, suspicion_id, chains, chain, end)
-  }
-
-  chains
+fn Step.new(ledger: Ledger, id: Text, exposure: Exposure, previous: Int, distance: Int) -> Step {
+  cleared_on = ledger.clearances.get((id, exposure.cause))?.day
+  Step { exposure, cleared_on, previous, distance }
 }
 
-// Returns a hold for each exposure that the beekeeper hasn't cleared.
-pub fn holds(ledger: Ledger) -> List<Hold> {
+// Whether frames that leave the hive on this day carry the suspicion on.
+fn Step.is_suspect_on(self, day: Date) -> Bool { @exposure.day <= day <= (@cleared_on else day) }
+
+pub fn Step.holds(self) -> Bool { @cleared_on is none }
+
+// ## Holds
+
+// Builds the hold for one step of a suspicion's trail, by walking back to the suspect.
+pub fn Tracer.hold_at(self, id: Text, steps: [Step], place: Int) -> Hold {
+  proved require is_linked(@ledger, id, steps) and 0 <= place < steps.size and steps[place].holds()
+  claim is_sound(@ledger, result)
+  claim result.suspicion_id == id and result.exposure == steps[place].exposure
+
+  exposure = steps[place].exposure
+  var backward: Chain = [exposure], at = place
+  while at > 0 {
+    invariant 0 <= at < steps.size and backward.size > 0
+    invariant backward[0] == exposure and backward[backward.size - 1] == steps[at].exposure
+    invariant every i in 1..backward.size { leads_to(@ledger, id, backward[i], backward[i - 1]) }
+
+    at = steps[at].previous
+    backward.push(steps[at].exposure)
+  }
+
+  Hold { suspicion_id: id, exposure, chain: backward.reversed() }
+}
+
+// Returns a hold for each exposure that's wanted, unless the beekeeper has cleared it. `is_wanted`
+// is also given the suspicion's id.
+pub fn holds_where(ledger: Ledger, is_wanted: fn(Text, Exposure) -> Bool) -> List<Hold> {
   // A hive is held only through a chain of moves, and the hold shows that chain.
-  claim every hold in result { is_sound(ledger, hold) }
+  claim every hold in result {
+    is_sound(ledger, hold) and is_wanted(hold.suspicion_id, hold.exposure)
+  }
 
   // No hive that suspect frames reached is missed.
-  claim every id: Text { has_holds_of(ledger, id, result) }
+  claim every id: Text {
+    every end: Exposure {
+      if is_reached(ledger, id, end) and not is_cleared(ledger, id, end) and is_wanted(id, end) {
+        has_hold(result, id, end)
+      }
+    }
+  }
 
-  var found = List<Hold>()
+  var tracer = Tracer(ledger), found = List<Hold>()
   ids = ledger.suspicions.all().keys()
-  for done, suspicion_id in ids {
-    invariant every i in 0..done { has_holds_of(ledger, ids[i], found) }
+  for done, id in ids {
+    invariant identical(tracer.ledger, ledger)
+    invariant every i in 0..done {
+      every end: Exposure {
+        if is_reached(ledger, ids[i], end)
+            and not is_cleared(ledger, ids[i], end)
+            and is_wanted(ids[i], end) {
+          has_hold(found, ids[i], end)
+        }
+      }
+    }
 
-    found.append(holds_from(ledger, suspicion_id))
+    steps = tracer.trail(id)
+    var more = List<Hold>()
+    for place, step in steps {
+      invariant every hold in more {
+        is_sound(ledger, hold) and is_wanted(hold.suspicion_id, hold.exposure)
+      }
+
+      invariant every i in 0..place {
+        if steps[i].holds() and is_wanted(id, steps[i].exposure) {
+          has_hold(more, id, steps[i].exposure)
+        }
+      }
+
+      if step.holds() and is_wanted(id, step.exposure) {
+        more.push(tracer.hold_at(id, steps, place))
+      }
+    }
+
+    found.append(more)
   }
 
   found
 }
 
-// Returns the holds that come from one suspicion.
-pub fn holds_from(ledger: Ledger, suspicion_id: Text) -> List<Hold> {
-  claim every hold in result { hold.suspicion_id == suspicion_id and is_sound(ledger, hold) }
-  claim has_holds_of(ledger, suspicion_id, result)
-
-  chains = trail(ledger, suspicion_id)
-  var found = List<Hold>()
-  for exposure, chain in chains {
-    invariant every end, _ in chains {
-      _rest.has(end) or is_cleared(ledger, suspicion_id, end) or has_hold(found, suspicion_id, end)
-    }
-
-    if ledger.clearances.has((suspicion_id, exposure.cause)) { continue }
-    found.push(Hold { suspicion_id, exposure, chain })
+// Returns the hives that a trail holds.
+pub fn held_in(steps: [Step]) -> Set<Text> {
+  claim every hive: Text {
+    result.has(hive) == any step in steps { step.holds() and step.exposure.hive == hive }
   }
 
-  found
+  var held = Set<Text>()
+  for step in steps {
+    if step.holds() { held.add(step.exposure.hive) }
+  }
+
+  held
 }
 
 pub fn held_hives(ledger: Ledger) -> Set<Text> {
   claim every hive: Text { result.has(hive) == is_held(ledger, hive) }
 
-  var held = Set<Text>()
-  for hold in holds(ledger) { held.add(hold.exposure.hive) }
+  var tracer = Tracer(ledger), held = Set<Text>()
+  ids = ledger.suspicions.all().keys()
+  for done, id in ids {
+    invariant identical(tracer.ledger, ledger)
+    invariant every hive: Text {
+      held.has(hive) == any i in 0..done { is_held_by(ledger, ids[i], hive) }
+    }
+
+    held.extend(held_in(tracer.trail(id)).into_list())
+  }
+
   held
 }
 
@@ -145,27 +248,28 @@ pub fn held_hives(ledger: Ledger) -> Set<Text> {
 pub fn traced_moves(ledger: Ledger) -> Set<Text> {
   claim every id: Text { result.has(id) == is_traced(ledger, id) }
 
-  var traced = Set<Text>()
+  var tracer = Tracer(ledger), traced = Set<Text>()
   ids = ledger.suspicions.all().keys()
   for done, suspicion_id in ids {
+    invariant identical(tracer.ledger, ledger)
     invariant every id: Text {
       traced.has(id) == any i in 0..done { is_in_trace(ledger, ids[i], id) }
     }
 
-    add_trace(edit traced, ledger, suspicion_id)
+    add_trace(edit traced, ledger, suspicion_id, tracer.trail(suspicion_id))
   }
 
   traced
 }
 
-fn add_trace(edit traced: Set<Text>, ledger: Ledger, suspicion_id: Text) {
+fn add_trace(edit traced: Set<Text>, ledger: Ledger, suspicion_id: Text, steps: [Step]) {
+  proved require is_trail(ledger, suspicion_id, steps)
   claim every id: Text {
     traced.has(id) == ((old traced).has(id) or is_in_trace(ledger, suspicion_id, id))
   }
 
   start = origin(ledger, suspicion_id) else return
-  exposures = trail(ledger, suspicion_id).keys()
-  for done, exposure in exposures {
+  for done, step in steps {
     invariant every id: Text {
       if traced.has(id) {
         (old traced).has(id) or is_in_trace(ledger, suspicion_id, id)
@@ -176,8 +280,10 @@ fn add_trace(edit traced: Set<Text>, ledger: Ledger, suspicion_id: Text) {
       if (old traced).has(id) { traced.has(id) }
     }
 
-    invariant every i in 0..done { exposures[i] == start or traced.has(exposures[i].cause) }
+    invariant every i in 0..done {
+      steps[i].exposure == start or traced.has(steps[i].exposure.cause)
+    }
 
-    if exposure != start { traced.add(exposure.cause) }
+    if step.exposure != start { traced.add(step.exposure.cause) }
   }
 }

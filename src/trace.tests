@@ -39,7 +39,8 @@ test "a hive that only gave frames to the suspect isn't held" {
 
 test "a longer chain that arrives sooner explains what a shorter one can't" {
   ledger = ledger_with([("a", "c", 20), ("a", "b", 11), ("b", "c", 12), ("c", "d", 15)])
-  chains = holds(ledger).map(hold => hold.chain.map(step => step.hive).join(""))
+  chains =
+    holds_where(ledger, (_, _) => true).map(hold => hold.chain.map(step => step.hive).join(""))
   expect chains == ["a", "ac", "ab", "abc", "abcd"]
 }
 

@@ -1,17 +1,52 @@
 // The terms and the lemma that tie the search in trace.stet to the rule in hold_rule.stet.
 import ./hold_rule { is_chain, is_cleared, is_origin, is_reached, leads_to }
 import ./state { Ledger }
-import ./trace { Chain, Exposure, Hold }
+import ./trace { Chain, Exposure, Hold, Step }
 
-// Whether the search has everything that one move leads to from `found`.
-pub spec fn is_followed(
-  ledger: Ledger,
-  id: Text,
-  chains: Map<Exposure, Chain>,
-  found: Exposure,
-) -> Bool {
+// Whether a move that still counts took frames from this hive to there.
+pub spec fn is_gift(ledger: Ledger, hive: Text, gift: Exposure) -> Bool {
+  ledger.moves.row(gift.cause) is some(move)
+    and move.strike is none
+    and move.from == hive
+    and move.to == gift.hive
+    and move.day == gift.day
+}
+
+pub spec fn are_gifts(ledger: Ledger, hive: Text, gifts: [Exposure]) -> Bool {
+  every gift: Exposure { gifts.has(gift) == is_gift(ledger, hive, gift) }
+}
+
+// Whether the first step is the suspect, each other follows from an earlier one, and all know when
+// they were cleared.
+pub spec fn is_linked(ledger: Ledger, id: Text, steps: [Step]) -> Bool {
+  if steps.is_empty() { return true }
+  is_origin(ledger, id, steps[0].exposure)
+    and (every i in 1..steps.size {
+      0 <= steps[i].previous < i
+        and leads_to(ledger, id, steps[steps[i].previous].exposure, steps[i].exposure)
+    })
+    and every step in steps {
+      step.cleared_on == ledger.clearances.row((id, step.exposure.cause))?.day
+    }
+}
+
+pub spec fn has_step(steps: [Step], end: Exposure) -> Bool {
+  any step in steps { step.exposure == end }
+}
+
+// Whether the steps are just the exposures that a suspicion's chains reach.
+pub spec fn is_trail(ledger: Ledger, id: Text, steps: [Step]) -> Bool {
+  is_linked(ledger, id, steps)
+    and (every step in steps { is_reached(ledger, id, step.exposure) })
+    and every end: Exposure {
+      if is_reached(ledger, id, end) { has_step(steps, end) }
+    }
+}
+
+// Whether the search has found everything that one move leads to from an exposure.
+pub spec fn is_followed(ledger: Ledger, id: Text, found: Set<Exposure>, from: Exposure) -> Bool {
   every next: Exposure {
-    if leads_to(ledger, id, found, next) { chains.has(next) }
+    if leads_to(ledger, id, from, next) { found.has(next) }
   }
 }
 
@@ -19,19 +54,19 @@ pub spec fn is_followed(
 pub proof fn has_end(
   ledger: Ledger,
   id: Text,
-  chains: Map<Exposure, Chain>,
+  found: Set<Exposure>,
   chain: [Exposure],
   end: Exposure,
 ) {
   require every start: Exposure {
-    if is_origin(ledger, id, start) { chains.has(start) }
+    if is_origin(ledger, id, start) { found.has(start) }
   }
 
-  require every found, _ in chains { is_followed(ledger, id, chains, found) }
-  claim if is_chain(ledger, id, chain, end) { chains.has(end) }
+  require every from in found { is_followed(ledger, id, found, from) }
+  claim if is_chain(ledger, id, chain, end) { found.has(end) }
 
   if chain.size > 1 {
-    has_end(ledger, id, chains, chain[..chain.size - 1], chain[chain.size - 2])
+    has_end(ledger, id, found, chain[..chain.size - 1], chain[chain.size - 2])
   }
 }
 
@@ -41,17 +76,10 @@ pub spec fn is_sound(ledger: Ledger, hold: Hold) -> Bool {
     and not is_cleared(ledger, hold.suspicion_id, hold.exposure)
 }
 
-pub spec fn are_holds_on(ledger: Ledger, holds: [Hold], hive: Text) -> Bool {
-  every hold in holds { is_sound(ledger, hold) and hold.exposure.hive == hive }
+pub spec fn is_hold_on(ledger: Ledger, hold: Hold, hive: Text) -> Bool {
+  is_sound(ledger, hold) and hold.exposure.hive == hive
 }
 
 pub spec fn has_hold(found: [Hold], id: Text, end: Exposure) -> Bool {
   any hold in found { hold.suspicion_id == id and hold.exposure == end }
-}
-
-// Whether `found` has every hold that one suspicion calls for.
-pub spec fn has_holds_of(ledger: Ledger, id: Text, found: [Hold]) -> Bool {
-  every end: Exposure {
-    if is_reached(ledger, id, end) and not is_cleared(ledger, id, end) { has_hold(found, id, end) }
-  }
 }

@@ -8,7 +8,7 @@ import ./hold_rule { is_held }
 import ./moves { ShownMove }
 import ./state { State }
 import ./suspicions { Reach, ShownSuspicion }
-import ./trace { Exposure }
+import ./trace { Exposure, Tracer }
 
 // A hive that's cleared of this suspicion may still be held by another.
 pub type Outcome = held | held_by_another | cleared
@@ -31,10 +31,14 @@ pub data ListedTrace { suspicion: ShownSuspicion, reached_count: Int, held_count
 
 // Gives the newest first.
 export query list(_: User, db: State) -> List<ListedTrace> {
-  db.ledger.suspicions.all().reversed().keys().map(id => ListedTrace {
-    suspicion: suspicions.shown(db, id),
-    reached_count: Set.of(trace.trail(db.ledger, id).keys().map(it => it.hive)).size,
-    held_count: suspicions.reach(db, id).held_ids.size,
+  var tracer = Tracer(db.ledger)
+  db.ledger.suspicions.all().reversed().keys().map(id => {
+    steps = tracer.trail(id)
+    ListedTrace {
+      suspicion: suspicions.shown(db, id),
+      reached_count: Set.of(steps.map(step => step.exposure.hive)).size,
+      held_count: trace.held_in(steps).size,
+    }
   })
 }
 
@@ -47,7 +51,8 @@ export query one(_: User, db: State, id: Text) -> Trace {
   (suspicion, reach) = (suspicions.shown(db, id), suspicions.reach(db, id))
 
   // The sort is stable, so within a day each move still follows the one that led to it.
-  exposures = trace.trail(db.ledger, id).keys().sorted_by(exposure => exposure.day)
+  exposures =
+    trace.trail(db.ledger, id).map(step => step.exposure).sorted_by(exposure => exposure.day)
   move_ids = exposures.map(exposure => exposure.cause).filter(cause => cause != id)
   Trace {
     suspicion,
