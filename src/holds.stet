@@ -60,14 +60,6 @@ fn tally_holds(ledger: Ledger) -> Map<Text, Tally> {
   var tracer = Tracer(ledger), by_hive = Map<Text, Tally>()
   ids = ledger.suspicions.all().keys()
   for done, id in ids {
-    invariant identical(tracer.ledger, ledger)
-    invariant every hive, tally in by_hive { is_hold_on(ledger, tally.shortest, hive) }
-    invariant every i in 0..done {
-      every hive: Text {
-        if is_held_by(ledger, ids[i], hive) { by_hive.has(hive) }
-      }
-    }
-
     steps = tracer.trail(id)
     for place, step in steps {
       invariant every hive, tally in by_hive { is_hold_on(ledger, tally.shortest, hive) }

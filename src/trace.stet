@@ -147,7 +147,6 @@ pub fn Tracer.hold_at(self, id: Text, steps: [Step], place: Int) -> Hold {
   exposure = steps[place].exposure
   var backward: Chain = [exposure], at = place
   while at > 0 {
-    invariant 0 <= at < steps.size and backward.size > 0
     invariant backward[0] == exposure and backward[backward.size - 1] == steps[at].exposure
     invariant every i in 1..backward.size { leads_to(@ledger, id, backward[i], backward[i - 1]) }
 
@@ -178,7 +177,6 @@ pub fn holds_where(ledger: Ledger, is_wanted: fn(Text, Exposure) -> Bool) -> Lis
   var tracer = Tracer(ledger), found = List<Hold>()
   ids = ledger.suspicions.all().keys()
   for done, id in ids {
-    invariant identical(tracer.ledger, ledger)
     invariant every i in 0..done {
       every end: Exposure {
         if is_reached(ledger, ids[i], end)
@@ -274,10 +272,6 @@ fn add_trace(edit traced: Set<Text>, ledger: Ledger, suspicion_id: Text, steps: 
       if traced.has(id) {
         (old traced).has(id) or is_in_trace(ledger, suspicion_id, id)
       }
-    }
-
-    invariant every id: Text {
-      if (old traced).has(id) { traced.has(id) }
     }
 
     invariant every i in 0..done {
