@@ -313,3 +313,19 @@ test "picking a held hive to take frames from brings a warning, and a free one d
     }
   })
 }
+
+test "the warning comes for a held hive whose tag is typed in small letters" with test_tabs {
+  play(() => {
+    (bea, cal, _) = outbreak()
+    for tag in ["É1", "E1"] { cal.send(Server.hives.add(tag, 1, "Home")) }
+    _ = mark_suspect(bea, "É1", march(1))
+    tab = cal.open_tab("/moves")
+    (typed, tag, is_held) =
+      each(("h3", "H3", true), ("h4", "H4", false), ("é1", "É1", true), ("e1", "E1", false))
+    fill_in_move(tab, typed, "H6")
+    expect tab.texts(css("form .alert")).map(it => Text(it.cut(',').0))
+      == if is_held { ["{tag} is held"] } else { [] }
+    tab.click("Record move")
+    expect listed_moves(cal)[0].move.from.tag == tag
+  })
+}
