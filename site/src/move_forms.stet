@@ -13,7 +13,9 @@ pub view MoveForm(all_hives: [ListedHive]) {
   // Someone who is copying from a notebook has many moves for one past day.
   var past_day: Date? = none
   var giver_tag = ""
-  live is_giver_held = all_hives.any(hive => hive.tag == @giver_tag and hive.status is :held)
+
+  // The picker accepts a tag in capitals or small letters, and reports it as it was typed.
+  live giver = all_hives.first_where(hive => text_search.equals_no_case(hive.tag, @giver_tag))
 
   task forget_day_overnight {
     restart on days.today
@@ -52,9 +54,9 @@ pub view MoveForm(all_hives: [ListedHive]) {
     <DayField label="Moved on" day={@past_day else days.today}/>
     <Field label="Note" name="note" placeholder="Optional" autocomplete="off"/>
     <button class="primary">"Record move"</button>
-    if @is_giver_held {
+    if @giver is some(giver) and giver.status is :held {
       <p class="alert warning" role="status">
-        "{@giver_tag} is held, so leave its frames in it. If they've already been moved, do record that."
+        "{giver.tag} is held, so leave its frames in it. If they've already been moved, do record that."
       </p>
     }
   </form>
