@@ -2,7 +2,7 @@
 import test_tabs { css }
 import server/scenarios { becomes_true, wait }
 import ./holds { mark_suspect, outbreak }
-import ./loading { aboard, add_truck, departure, load_hives, redirect }
+import ./loading { aboard, add_truck, departure, load_hives, redirect, send_to }
 import ./main { play }
 import ./moves { february }
 
@@ -157,5 +157,16 @@ test "a hive that's held after its truck has left is listed in its new yard" {
     expect not tab.is_visible("Open Flatbed")
     tab.visit("/trucks/{truck}")
     expect tab.is_visible("H6 has been held since this truck left.")
+  })
+}
+
+test "the yard that's being loaded stays on the screen when another truck reaches a new one" {
+  play(() => {
+    (bea, cal, _) = outbreak()
+    tab = cal.open_tab("/trucks/{add_truck(cal, "Flatbed")}")
+    tab.click("Load H4")
+    send_to(bea, "Almonds", ["H6"])
+    wait(15s)
+    expect tab.texts(css(".tile b")) == ["H1", "H2", "H3", "H4", "H5"]
   })
 }
