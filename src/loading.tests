@@ -63,12 +63,12 @@ pub fn redirect(member: TestClient, truck: Str, destination: records.YardName) {
   _ = member.send(Server.trucks.replan(truck, calls.Edit.of(plan, Plan { ..plan, destination })))
 }
 
-// Takes hives from Home to another yard, on a truck of their own.
-pub fn send_to(member: TestClient, destination: records.YardName, tags: [Str]) {
+// Takes hives to another yard, on a truck of their own.
+pub fn send_to(member: TestClient, destination: records.YardName, tags: [Str], from: Str = "Home") {
   truck = add_truck(member, "Pickup")
   redirect(member, truck, destination)
-  load_hives(member, truck, tags)
   hive_ids = tags.map(tag => hive_id(member, tag)).sorted()
+  member.send(Server.loading.load(truck, from, hive_ids))
   member.send(Server.loading.depart(Seen.of(Manifest { truck_id: truck, destination, hive_ids })))
 }
 
