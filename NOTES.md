@@ -35,6 +35,7 @@ The brief leaves these open. Each has the answer that holds a hive when in doubt
 - Tags and yards are the same in capitals or small letters. Up to 500 hives can be added at once, with tags that count up.
 - A hive is never deleted. A retired one can't be loaded, and is still traced and held. One that's on a truck can't be retired.
 - Loading several hives loads all of them or none. A hive that has changed yards since the screen showed it is refused.
+- A truck's screen stays at one yard until its reader picks another, even if that yard is emptied.
 - A truck takes no more hives than it has room for, which is at most 1,000. It can't leave empty, and can only be canceled when it's empty.
 - When a truck is sent off, its hives are at once counted as being in the yard that it's going to.
 - The hold list shows a hive's shortest chain. The hive's own screen shows one for each suspicion and each move that brought it.

@@ -10,27 +10,27 @@ import ../../src/trucks { ShownTruck }
 import ./chain { Chain }
 
 pub view Yards(truck: ShownTruck, all_hives: [ListedHive]) {
-  var chosen = truck.cargo.last()?.yard else ""
   live in_use = all_hives.filter(hive => hive.status is not :retired)
-  live yards = Set.of(@in_use.map(hive => hive.yard)).into_list().sorted()
-  live yard = if @yards.has(@chosen) { @chosen } else { @yards.first() else "" }
 
-  if @yards.is_empty() {
-    <p class="empty">"There are no hives to load yet."</p>
+  if @in_use.map(hive => hive.yard).min() is some(first_yard) {
+    <YardTabs truck={truck} in_use={@in_use} opens_at={truck.cargo.last()?.yard else first_yard}/>
   } else {
-    <tabs.Tabs
-      id="yard-tabs"
-      aria-label="Yards"
-      items={@yards}
-      selected={@yard}
-      on.select={@chosen = value}
-    >
-      view label(name) { {name} }
-    </tabs.Tabs>
-    <tabs.Panel id="yard-tabs" class="stack">
-      <Yard truck={truck} name={@yard} in_yard={@in_use.filter(hive => hive.yard == @yard)}/>
-    </tabs.Panel>
+    <p class="empty">"There are no hives to load yet."</p>
   }
+}
+
+// A yard stays open until this person leaves it, even if it's emptied, so that a tap can't land on
+// a hive in another.
+view YardTabs(truck: ShownTruck, in_use: [ListedHive], opens_at: Text) {
+  var yard = opens_at
+  live yards = Set.of(in_use.map(hive => hive.yard) + [@yard]).into_list().sorted()
+
+  <tabs.Tabs id="yard-tabs" aria-label="Yards" items={@yards} selected={@yard} on.select={@yard = value}>
+    view label(name) { {name} }
+  </tabs.Tabs>
+  <tabs.Panel id="yard-tabs" class="stack">
+    <Yard truck={truck} name={@yard} in_yard={in_use.filter(hive => hive.yard == @yard)}/>
+  </tabs.Panel>
 }
 
 view Yard(truck: ShownTruck, name: Text, in_yard: [ListedHive]) {
