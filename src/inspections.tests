@@ -1,9 +1,9 @@
 import test_tabs { css }
-import server/scenarios
+import server/scenarios { wait }
 import ./hives { add_hives, hive_id }
 import ./holds { held_tags, outbreak }
 import ./main { play }
-import ./moves { february, march }
+import ./moves { february, march, move_frames }
 import ./people { beekeeper }
 
 with scenarios, test_tabs
@@ -62,5 +62,20 @@ test "the list of hives has each one's latest inspection that still counts" {
     tab.click("Strike it out")
     tab.click("Hives")
     expect tab.texts(css("tbody tr > *")) == ["H1", "Free", "Home", "Feb 5", "Healthy", "9"]
+  })
+}
+
+test "the form for striking out an inspection stays open when the crew records a move" {
+  play(() => {
+    (bea, cal, _) = outbreak()
+    id = hive_id(bea, "H6")
+    bea.send(Server.inspections.record(id, healthy(february(5))))
+    tab = bea.open_tab("/hives/{id}")
+    tab.click("Strike out")
+    tab.type("Reason", "Wrong hive")
+    move_frames(cal, "H6", "H5", march(1))
+    wait(15s)
+    tab.click("Strike it out")
+    expect tab.is_visible("Struck out by Beekeeper: Wrong hive")
   })
 }
