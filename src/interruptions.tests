@@ -8,6 +8,7 @@ import ./loading { add_truck, load_hives, send_to }
 import ./main { play }
 import ./moves { february, march, move_frames }
 import ./inspections
+import ./traces
 
 with scenarios, test_tabs
 
@@ -30,7 +31,7 @@ fn interrupt(bea: TestClient, interruption: Interruption) {
       bea.send(Server.inspections.record(hive_id(bea, "H2"), inspections.healthy(march(1))))
     :suspicion => _ = mark_suspect(bea, "H2", february(20))
     :clearing => clear_hive(bea, "H1")
-    :loading => load_hives(bea, add_truck(bea, "Pickup"), ["H5"])
+    :loading => load_hives(bea, add_truck(bea, "Pickup"), ["H4"])
   }
 
   wait(15s)
@@ -46,5 +47,44 @@ test "only the person at a truck's screen changes the yard that it shows" {
     interrupt(bea, each(Interruption.all))
     expect tab.texts(css("[role=tab][aria-selected=true]")) == [yard]
     expect tab.texts(css(".tile b")).all(tag => tag[0] == yard[0])
+  })
+}
+
+type Screen = hives | hive | moves | trace | trucks | truck
+
+// `opener` is the button that brings a form up, and `field` is one that's typed in.
+table Form          | screen: Screen | opener: Str           | field: Str {
+  add_hives         | :hives         | "Add hives"           | "Tag"
+  edit_hive         | :hive          | "Edit"                | "Tag"
+  inspect           | :hive          | "Record inspection"   | "Notes"
+  strike_inspection | :hive          | "Strike out"          | "Reason"
+  mark              | :hive          | "Mark as suspect"     | "Reason"
+  clear             | :hive          | "Clear this hive"     | "Reason"
+  strike_move       | :moves         | "Strike out H2 to H3" | "Reason"
+  withdraw          | :trace         | "Withdraw suspicion"  | "Reason"
+  plan_truck        | :trucks        | "Plan a truck"        | "Truck"
+  replan            | :truck         | "Edit"                | "Truck"
+}
+
+test "an open form keeps what's typed in it, whatever someone else records" {
+  set_time_limit(3m)
+  play(() => {
+    (bea, cal) = two_yards()
+    bea.send(Server.inspections.record(hive_id(bea, "H2"), inspections.healthy(february(5))))
+    form = each(Form.all)
+    address: Text = match form.screen {
+      :hive => "/hives/{hive_id(bea, "H2")}"
+      :trace => "/traces/{bea.send(Server.traces.list())[0].suspicion.id}"
+      :truck => "/trucks/{add_truck(cal, "Flatbed")}"
+      :hives | :moves | :trucks => "/{form.screen.name}"
+    }
+
+    tab = bea.open_tab(address)
+    tab.click(form.opener)
+    tab.type(form.field, "Half typed")
+    for interruption in Interruption.all {
+      interrupt(bea, interruption)
+      expect tab.count(css("dialog")) == 1 and tab.value(form.field) == "Half typed"
+    }
   })
 }
