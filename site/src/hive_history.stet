@@ -16,12 +16,13 @@ pub view History(entries: [Entry], is_beekeeper: Bool) {
     <p class="empty">"Nothing has been recorded for this hive."</p>
   }
   <ol class="list history">
-    for i, entry in @latest_first key i {
+    // A new entry can go anywhere in the list, so a row isn't known by its place.
+    for entry in @latest_first key entry {
       <li>
         <span class="muted day">{days.text(day_of(entry))}</span>
         <Happening what={entry.event}/>
         if is_beekeeper and entry.event is :inspected(inspection) and inspection.strike is none {
-          <StrikeInspectionButton key={inspection.id} id={inspection.id}/>
+          <StrikeInspectionButton id={inspection.id}/>
         }
       </li>
     }
