@@ -170,3 +170,13 @@ test "the yard that's being loaded stays on the screen when another truck reache
     expect tab.texts(css(".tile b")) == ["H1", "H2", "H3", "H4", "H5"]
   })
 }
+
+test "after a hive is loaded from the keyboard, Tab goes on to the next" {
+  play(() => {
+    (_, cal, _) = outbreak()
+    tab = cal.open_tab("/trucks/{add_truck(cal, "Flatbed")}")
+    tab.press_in("Load H4", "enter")
+    tab.press("tab")
+    expect tab.is_focused("Load H5")
+  })
+}
