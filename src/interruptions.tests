@@ -1,6 +1,6 @@
 // Every screen follows other people's changes. None of those may take someone from what they're in
 // the middle of.
-import test_tabs { css }
+import test_tabs { BrowserTab, css }
 import server/scenarios { TestClient, wait }
 import ./hives { hive_id }
 import ./holds { clear_hive, mark_suspect, outbreak }
@@ -86,5 +86,27 @@ test "an open form keeps what's typed in it, whatever someone else records" {
       interrupt(bea, interruption)
       expect tab.count(css("dialog")) == 1 and tab.value(form.field) == "Half typed"
     }
+  })
+}
+
+fn expect_focus(tab: BrowserTab, label: Str) {
+  wait(15s)
+  expect tab.is_focused(label)
+}
+
+test "a tile keeps the keyboard through all that can become of its hive" {
+  play(() => {
+    (bea, cal, _) = outbreak()
+    (truck, id) = (add_truck(cal, "Flatbed"), hive_id(cal, "H6"))
+    tab = cal.open_tab("/trucks/{truck}")
+    tab.focus("Load H6")
+    load_hives(bea, truck, ["H6"])
+    expect_focus(tab, "Unload H6")
+    _ = mark_suspect(bea, "H6", march(1))
+    expect_focus(tab, "Why H6 is held")
+    clear_hive(bea, "H6")
+    expect_focus(tab, "Unload H6")
+    bea.send(Server.loading.unload(truck, id))
+    expect_focus(tab, "Load H6")
   })
 }
