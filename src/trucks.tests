@@ -180,3 +180,13 @@ test "after a hive is loaded from the keyboard, Tab goes on to the next" {
     expect tab.is_focused("Load H5")
   })
 }
+
+test "a double tap loads a hive, and doesn't offer to take it off again" {
+  play(() => {
+    (_, cal, _) = outbreak()
+    truck = add_truck(cal, "Flatbed")
+    tab = cal.open_tab("/trucks/{truck}")
+    tab.double_click("Load H4")
+    expect aboard(cal, truck) == "H4" and tab.count(css("dialog")) == 0
+  })
+}

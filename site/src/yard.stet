@@ -57,39 +57,42 @@ view Yard(truck: ShownTruck, name: Text, in_yard: [ListedHive]) {
   </div>
 }
 
+// Each name is also a class, in yard.css.
+type Face = held | loaded | free
+
+// It's one button whatever becomes of its hive, so that it keeps the keyboard.
 view Tile(truck_id: Text, hive: ListedHive) {
+  live face: Face = if hive.status is :held { :held } else if hive.truck?.id == truck_id { :loaded } else { :free }
   var is_explaining = false
 
-  fn unload() {
-    if await dialog.confirm("Is {hive.tag} off the truck?", accept: "It's off") {
-      await Server.loading.unload(truck_id, hive.id)
+  fn press() {
+    match @face {
+      :held => @is_explaining = true
+      :loaded => if await dialog.confirm("Is {hive.tag} off the truck?", accept: "It's off") {
+        await Server.loading.unload(truck_id, hive.id)
+      }
+      :free => await Server.loading.load(truck_id, hive.yard, [hive.id])
     }
   }
 
-  if hive.status is :held {
-    <button
-      class="plain tile held"
-      aria-label="Why {hive.tag} is held"
-      on.click={@is_explaining = true}
-    >
-      <b>{hive.tag}</b> <small><Icon name={icons.octagon_alert}/>"Held"</small>
-    </button>
-  } else if hive.truck?.id == truck_id {
-    <button class="plain tile loaded" aria-label="Unload {hive.tag}" on.click={await unload()}>
-      <b>{hive.tag}</b> <small><Icon name={icons.check}/>"Loaded"</small>
-    </button>
-  } else {
-    <button
-      class="plain tile free"
-      aria-label="Load {hive.tag}"
-      disabled={hive.truck is not none}
-      on.click={await Server.loading.load(truck_id, hive.yard, [hive.id])}
-    >
-      <b>{hive.tag}</b> <small>
-        if hive.truck is none { "Free" } else { "Other truck" }
-      </small>
-    </button>
-  }
+  <button
+    class="plain tile {@face.name}"
+    aria-label={match @face {
+      :held => "Why {hive.tag} is held"
+      :loaded => "Unload {hive.tag}"
+      :free => "Load {hive.tag}"
+    }}
+    disabled={@face is :free and hive.truck is not none}
+    on.click={await press()}
+  >
+    <b>{hive.tag}</b> <small>
+      match @face {
+        :held => { <Icon name={icons.octagon_alert}/>"Held" }
+        :loaded => { <Icon name={icons.check}/>"Loaded" }
+        :free => if hive.truck is none { "Free" } else { "Other truck" }
+      }
+    </small>
+  </button>
   if @is_explaining { <WhyHeld hive={hive} on.close={@is_explaining = false}/> }
 }
 
