@@ -1,7 +1,7 @@
 import test_tabs { css }
 import server/scenarios { wait }
 import ./hives { hive_id }
-import ./holds { held_tags, outbreak }
+import ./holds { held_tags, mark_suspect, outbreak }
 import ./main { play }
 import ./moves { february, move_frames }
 
@@ -41,5 +41,30 @@ test "the beekeeper clears a hive, but is stopped once if a chain arrives as she
     expect held_tags(cal) == "H1 H2 H3" and tab.has_text(css("dialog"), "This answers 2 chains.")
     tab.click("Clear it")
     expect held_tags(cal) == "H1 H2" and tab.is_visible("H3 is cleared.")
+  })
+}
+
+test "the form for clearing a hive says just what would hold it again" {
+  play(() => {
+    (bea, cal, _) = outbreak()
+    tab = bea.open_tab("/hives/{hive_id(bea, "H3")}")
+    tab.click("Clear this hive")
+    expect tab.has_text(
+      css("dialog"),
+      "A new suspicion, or another move of suspect frames into it, would hold it again.",
+    )
+    tab.type("Reason", "Tested clean")
+    tab.click("Clear it")
+
+    // This makes a new chain to H3, but by the move that she has just answered.
+    move_frames(cal, "H1", "H2", february(13))
+    expect held_tags(cal) == "H1 H2"
+    if each(true, false) {
+      move_frames(cal, "H2", "H3", february(14))
+    } else {
+      _ = mark_suspect(bea, "H2", february(15))
+    }
+
+    expect held_tags(cal) == "H1 H2 H3"
   })
 }

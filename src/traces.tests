@@ -1,8 +1,8 @@
 import test_tabs { css }
-import server/scenarios
+import server/scenarios { wait }
 import ./holds { clear_hive, held_tags, mark_suspect, outbreak }
 import ./main { play }
-import ./moves { february, move_frames }
+import ./moves { february, march, move_frames }
 import ./people { crew }
 
 with scenarios, test_tabs
@@ -73,5 +73,17 @@ test "the picture of a long trace says that it leaves moves out" {
     tab = cal.open_tab("/traces/{id}")
     expect tab.has_text(css("figcaption"), "These are the first 40 of 41 moves.")
     expect tab.count(css(".arrow")) == 40 and tab.is_visible("4 hives reached")
+  })
+}
+
+test "a trace doesn't deny the frames that left a hive after it was cleared" {
+  play(() => {
+    (bea, cal, _) = outbreak()
+    id = mark_suspect(bea, "H6", february(10))
+    clear_hive(bea, "H6")
+    wait(24h)
+    move_frames(cal, "H6", "H5", march(2))
+    expect cal.open_tab("/traces/{id}").texts(css("figcaption"))
+      == ["No suspect frames have left this hive."]
   })
 }
