@@ -1,11 +1,11 @@
 # Notes
 
 ## Open questions
-The brief leaves these open. Each has the answer that holds a hive when in doubt.
+The brief leaves these open.
 
 - **Are two moves on one day "in date order"?** A move has a date and no time, so they count in either order.
 - **What does clearing a hive do to the others?** Nothing. Hives that already have its frames stay held until each is cleared. Frames that leave it after the day of the clearing carry no suspicion, but those that leave on that very day still do.
-- **Can a cleared hive be held again?** Yes. A clearing covers the reasons that the beekeeper saw. A new suspicion or a newly recorded move holds the hive again, even if it's dated before the clearing.
+- **Can a cleared hive be held again?** Yes, by a new suspicion, or by another move of suspect frames into it, even one that's dated before the clearing. But a clearing answers a move into the hive, however the giver came by the disease. So if A gave to B and B to C, and C is cleared, a late record that A gave to B twice doesn't hold C again. Holding it would be more cautious, and would have her clear the same frames twice.
 - **What if a hive is held after it was loaded?** Its truck can't leave until it's taken off. If the truck has left, the hive is held in its new yard.
 - **Does a bad inspection hold a hive?** Not by itself, since the brief has the beekeeper choose the suspect day. The app asks her for one straight away.
 
@@ -18,7 +18,7 @@ The brief leaves these open. Each has the answer that holds a hive when in doubt
 1. A hive is held only if it's the suspect, or a chain of moves leads to it from the suspect, in date order, beginning on or after the suspect day.
 2. Every hive that such a chain reaches is held until the beekeeper lets it go, however late the moves were recorded. A chain doesn't go on from a hive after the day that it was cleared there.
 3. Only the beekeeper can clear a hive. Nothing that the crew does takes a hive off the hold list.
-4. Clearing one hive never releases another, and never covers a reason that the beekeeper hadn't seen, or that wasn't holding that hive then.
+4. Clearing one hive never releases another, and never covers a suspicion, or a move into that hive, that the beekeeper hadn't seen or that wasn't holding it then.
 5. A held hive can't be marked loaded, however old the screen is.
 6. A truck never leaves with a held hive on it.
 7. A hive is on one truck at a time, and a truck that has left never changes.

@@ -84,7 +84,7 @@ pub view ClearButton(tag: Text, grounds: Grounds) {
       on.close={@is_asking = false}
     >
       <p>
-        "This answers {grounds.keys.size.with_noun("chain", "chains")}. Hives that already have its frames stay held, and a new chain would hold it again."
+        "This answers {grounds.keys.size.with_noun("chain", "chains")}. Hives that already have its frames stay held. A new suspicion, or another move of suspect frames into it, would hold it again."
       </p>
     </ReasonDialog>
   }

@@ -54,7 +54,7 @@ pub view TrailDiagram(found: Trace) {
     </div>
     <figcaption class="muted">
       if found.moves.is_empty() {
-        "No frames have left this hive since its suspect day."
+        "No suspect frames have left this hive."
       } else {
         "Each arrow is a move, with its number of frames. A dashed green lane has been cleared."
         if @moves.size > 3 { <span class="narrow-only">" Swipe for later days."</span> }
