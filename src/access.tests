@@ -62,11 +62,15 @@ fn set_up_users(name: Str) -> Customer {
   (member, signed_out, bea) = (crew(name), crew("old-{name}"), beekeeper())
   expect signed_out.post("/_calls/sign_out", "").status() == 204
   (leaver, leaver_id) = invited("left-{name}", :beekeeper)
+  bea.send(Server.people.set_disabled(leaver_id, true))
   Customer {
     people: [member],
     staff: [copy bea],
     staff_only: ["/_calls/people/*"],
-    refused: [(signed_out, closed_to_strangers), (crew("hand-{name}"), closed_to_crew)],
-    leavers: [(leaver, bea.new_call(Server.people.set_disabled(leaver_id, true)))],
+    refused: [
+      (signed_out, closed_to_strangers),
+      (leaver, closed_to_strangers),
+      (crew("hand-{name}"), closed_to_crew),
+    ],
   }
 }
