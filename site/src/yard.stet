@@ -25,7 +25,13 @@ view YardTabs(truck: ShownTruck, in_use: [ListedHive], opens_at: Text) {
   var yard = opens_at
   live yards = Set.of(in_use.map(hive => hive.yard) + [@yard]).into_list().sorted()
 
-  <tabs.Tabs id="yard-tabs" aria-label="Yards" items={@yards} selected={@yard} on.select={@yard = value}>
+  <tabs.Tabs
+    id="yard-tabs"
+    aria-label="Yards"
+    items={@yards}
+    selected={@yard}
+    on.select={@yard = value}
+  >
     view label(name) { {name} }
   </tabs.Tabs>
   <tabs.Panel id="yard-tabs" class="stack">
@@ -62,7 +68,14 @@ type Face = held | loaded | free
 
 // It's one button whatever becomes of its hive, so that it keeps the keyboard.
 view Tile(truck_id: Text, hive: ListedHive) {
-  live face: Face = if hive.status is :held { :held } else if hive.truck?.id == truck_id { :loaded } else { :free }
+  live face: Face = if hive.status is :held {
+    :held
+  } else if hive.truck?.id == truck_id {
+    :loaded
+  } else {
+    :free
+  }
+
   var is_explaining = false
 
   fn press() {
