@@ -75,9 +75,14 @@ fn link_to(db: State, truck_id: Str) -> TruckLink {
 export query list(_: User, db: State) -> List<ListedHive> {
   claim succeeds and every hive in result { is_true_tile(db, hive) }
   claim succeeds and result.size == db.hives.size()
+  claim succeeds and every id: Text {
+    if db.hives.row(id) is not none {
+      any hive in result { hive.id == id }
+    }
+  }
 
   held = trace.held_hives(db.ledger)
-  all_hives = db.hives.all().map(row => listed(db, row.key(), row.value(), held))
+  all_hives = db.hives.all().to_list().map(((id, hive)) => listed(db, id, hive, held))
   all_hives.sorted_by(hive => tags.sort_key(hive.tag))
 }
 
@@ -119,6 +124,9 @@ export mutation add(
 }
 
 export mutation update(_: Staff, edit db: State, id: Text, change: Edit<Details>) -> Details {
+  // A hive that's retired, or given a new tag or yard, stays held.
+  claim identical(db.ledger, old db.ledger)
+
   Details { tag, yard, is_retired } = change.over(Details(access.hive(db, id)))
   if is_retired and db.trucks.find(it => it.aboard, id) is some((_, truck)) {
     fail calls.invalid("Take it off {truck.plan.name} before you retire it.")

@@ -46,6 +46,9 @@ export mutation record(
   hive_id: Text,
   inspection: NewInspection,
 ) {
+  // Even a healthy finding clears nothing.
+  claim identical(db.ledger, old db.ledger)
+
   NewInspection { day, finding, strength, note } = inspection
   _ = access.hive(db, hive_id)
   entries.check_day(day, tx.now)

@@ -62,6 +62,8 @@ export mutation load(
     }
   }
 
+  claim db.trucks.differs_only_at(old db.trucks, id)
+
   var truck = access.waiting_truck(db, id)
   held = trace.held_hives(db.ledger)
   spec was_aboard = truck.cargo
@@ -112,6 +114,7 @@ fn check_at_hand(db: State, hive_id: Str, yard: Str) {
 
 export mutation unload(_: User, edit db: State, id: Text, hive_id: Text) {
   claim if is_aboard(old db, id, hive_id) { succeeds }
+  claim db.trucks.differs_only_at(old db.trucks, id)
   claim if succeeds {
     every other: Text {
       is_aboard(db, id, other) == (is_aboard(old db, id, other) and other != hive_id)

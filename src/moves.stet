@@ -9,10 +9,11 @@ import ./access
 import ./account
 import ./entries
 import ./hives { HiveName }
-import ./hold_rule { is_held }
+import ./hold_rule { is_held, is_released }
 import ./records { FrameCount, Move, Note, Strike }
-import ./state { State }
+import ./state { Ledger, State }
 import ./trace
+import ./release_proof
 
 pub type Reason = records.Reason
 
@@ -108,6 +109,9 @@ export mutation record(_: User, edit db: State, edit tx: Tx, move: NewMove) -> B
 
   claim if succeeds { result == is_held(db.ledger, move.to) }
 
+  // The store's rules say this of the crew, but would let the beekeeper's move release a hive.
+  claim every hive: Text { not is_released(old db.ledger, db.ledger, hive) }
+
   NewMove { from, to, frames, day, note } = move
   _ = (access.hive(db, from), access.hive(db, to))
   if from == to {
@@ -117,6 +121,7 @@ export mutation record(_: User, edit db: State, edit tx: Tx, move: NewMove) -> B
   entries.check_day(day, tx.now)
   signed = entries.signature(tx)
   db.ledger.moves.insert(tx.new_id(), Move { from, to, frames, day, note, signed })
+  proof release_proof.spared_chains_release_nothing(old db.ledger, db.ledger)
   trace.held_hives(db.ledger).has(to)
 }
 
@@ -127,6 +132,14 @@ export mutation strike(
   seen: Seen<ListedMove>,
   reason: Reason,
 ) {
+  // It strikes out the move that the screen sent back, and leaves the rest of the ledger alone.
+  claim if succeeds {
+    db.ledger.moves.row(seen.value.move.id) is some(struck)
+      and struck.strike is not none
+      and db.ledger.moves.differs_only_at(old db.ledger.moves, seen.value.move.id)
+      and identical(db.ledger, Ledger { ..old db.ledger, moves: db.ledger.moves })
+  }
+
   id = seen.value.move.id
   var move = access.move_to_strike(db, tx, id)
   seen.check_unchanged(listed(db, user, id, move, trace.traced_moves(db.ledger)))

@@ -76,9 +76,12 @@ pub spec fn is_true_tile(db: State, listed: ListedHive) -> Bool {
     and (listed.status is :held) == is_held(db.ledger, listed.id)
 }
 
-// Whether the crew is told to take off each held hive that's on a truck, and no other.
+// Whether the crew is told to take off each held hive that's on a truck, and no other. The page
+// gives that warning only for a truck that hasn't left.
 pub spec fn is_true_warning(db: State, listed: ListedTruck) -> Bool {
   db.trucks.row(listed.id) is some(truck)
+    and listed.plan == truck.plan
+    and listed.left_at == truck.departure?.at
     and (every name in listed.held { truck.carries(name.id) and is_held(db.ledger, name.id) })
     and every cargo in truck.cargo {
       if is_held(db.ledger, cargo.hive) {

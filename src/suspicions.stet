@@ -10,7 +10,7 @@ import ./hives { HiveName }
 import ./hold_rule { is_held_by, is_released }
 import ./moves { ShownStrike }
 import ./records { Reason, Signature, Strike, Suspicion }
-import ./state { State }
+import ./state { Ledger, State }
 import ./trace
 
 pub data ShownSuspicion {
@@ -75,6 +75,13 @@ export mutation mark(
       and saved.since == day
       and saved.reason == reason
       and saved.strike is none
+  }
+
+  // It takes the place of no earlier suspicion, which may hold other hives.
+  claim if succeeds {
+    (old db).ledger.suspicions.row(result) is none
+      and db.ledger.suspicions.differs_only_at(old db.ledger.suspicions, result)
+      and identical(db.ledger, Ledger { ..old db.ledger, suspicions: db.ledger.suspicions })
   }
 
   _ = access.hive(db, hive_id)

@@ -36,6 +36,13 @@ pub data ListedTruck {
 export query list(_: User, db: State) -> List<ListedTruck> {
   claim succeeds and every shown in result { is_true_warning(db, shown) }
 
+  // A truck that was left out would have no warning at all.
+  claim succeeds and every id: Text {
+    if db.trucks.row(id) is not none {
+      any shown in result { shown.id == id }
+    }
+  }
+
   held = trace.held_hives(db.ledger)
   listed = db.trucks.all().to_list().map(((id, truck)) => ListedTruck {
     id,
