@@ -7,7 +7,12 @@ The brief leaves these open.
 - **What does clearing a hive do to the others?** Nothing. Hives that already have its frames stay held until each is cleared. Frames that leave it after the day of the clearing carry no suspicion, but those that leave on that very day still do.
 - **Can a cleared hive be held again?** Yes, by a new suspicion, or by another move of suspect frames into it, even one that's dated before the clearing. But a clearing answers a move into the hive, however the giver came by the disease. So if A gave to B and B to C, and C is cleared, a late record that A gave to B twice doesn't hold C again. Holding it would be more cautious, and would have her clear the same frames twice.
 - **What if a hive is held after it was loaded?** Its truck can't leave until it's taken off. If the truck has left, the hive is held in its new yard.
-- **Does a bad inspection hold a hive?** Not by itself, since the brief has the beekeeper choose the suspect day. The app asks her for one straight away.
+- **Does a bad inspection hold a hive?** Not by itself, since the brief has the beekeeper choose the suspect day. The app asks her for one straight away after signs of disease. If she cancels, the hive can still be loaded.
+- **Should striking out a move show which hives it releases?** It only warns that some may go. So while the beekeeper corrects a move, by striking it out and recording it again, the hives beyond it can be loaded. Recording the new one first avoids that. It could list them, as withdrawing a suspicion counts them.
+- **Whose date does a clearing take?** Her device's, if that's today anywhere. If it's a day behind the crew's, frames that they took just before the clearing, and record after it, aren't followed. Taking the latest date on Earth would catch those, and would often hold the next day's hives too.
+- **May a hold list be printed from a screen that has lost its signal?** It may. The paper has the day's date and says to check the app, but not that the list was out of date. Printing could be refused instead.
+- **Are "A 1" and the same with two spaces one tag?** No, though they look alike, so a move could be recorded against the wrong one. The same goes for yards, and for invisible characters. They could be refused.
+- **Should a very long chain be shortened on the hold list?** Each is shown whole. So if frames are recorded as passing down one line of 1,000 hives, as anyone on the crew could do, that list is too large to send. The other screens still work, and the beekeeper can strike a move out.
 
 ## Who may see and do what
 - **A stranger** sees the sign-in form, and nothing else. Nobody joins without the beekeeper's invitation.
@@ -32,11 +37,13 @@ The brief leaves these open.
 - A clearing needs a reason, is dated today, and can't be undone. Mark the hive as suspect instead. A healthy inspection clears nothing.
 - "Today" is the date on the person's device. The server accepts a day once it has begun anywhere on Earth, and none before 2000.
 - If a move out of a hive is already dated later than the beekeeper's today, a clearing takes that move's date, unless it's struck out. If that day hasn't begun anywhere, as when the server's clock was fast, the clearing is refused until it has or she strikes the move out.
-- Tags and yards are the same in capitals or small letters. Up to 500 hives can be added at once, with tags that count up.
+- Tags and yards are the same in capitals or small letters, and a yard keeps its first spelling. Up to 500 hives can be added at once, with tags that count up.
 - A hive is never deleted. A retired one can't be loaded, and is still traced and held. One that's on a truck can't be retired.
 - Loading several hives loads all of them or none. A hive that has changed yards since the screen showed it is refused.
 - A truck's screen stays at one yard until its reader picks another, even if that yard is emptied.
+- Taking a hive off a truck, or canceling a truck, leaves no record. A truck's planned day can be any day, and limits nothing.
 - A truck takes no more hives than it has room for, which is at most 1,000. It can't leave empty, and can only be canceled when it's empty.
 - When a truck is sent off, its hives are at once counted as being in the yard that it's going to.
 - The hold list shows a hive's shortest chain. The hive's own screen shows one for each suspicion and each move that brought it.
-- A trace's picture has its first 40 moves. The table below it has every hive.
+- A trace's picture has its first 40 moves. The table below it has every hive, a page at a time, and only that page is printed.
+- An entry shows its maker's present name. Only a beekeeper can change hers, and two people may have the same one.

@@ -35,7 +35,7 @@ NOTES.md has the rules and the open questions. To read the code, begin with src/
 
 **What today's calls do** (the mutations' claims)
 - A move between two hives, or a suspicion of one, is accepted exactly when its day has begun and isn't before 2000. It's saved as it was typed.
-- Recording a move or an inspection, or editing a hive, releases no hive, even if the beekeeper does it. A new suspicion changes no other entry, and nor does striking out a move.
+- Recording a move or an inspection, or editing a hive, releases no hive, even if the beekeeper does it. Raising a suspicion or striking out a move changes no other move, suspicion or clearing.
 - A clearing answers just the reasons that the screen sent back, and the screen was given a chain for each. It frees that hive. Its day is the device's, which has to be today somewhere, or that of a later move out that isn't struck out. It's accepted if the reasons are current and those days have begun.
 - Withdrawing a suspicion frees no hive that the screen didn't list.
 - Free hives that are standing in the yard can be loaded onto a waiting truck that has room. Just those go on, and never one that's retired or on another truck. No other truck changes. One can be taken off until the truck leaves.
@@ -44,7 +44,7 @@ NOTES.md has the rules and the open questions. To read the code, begin with src/
 ### Where the proofs stop
 - They end at the server's replies. What a page draws from those, and what it sends back, is only tested.
 - They take Stet's store and sign-in on trust, and the server's clock. Those about days are for a clock between 1970 and the year 9000.
-- They're about calls that return, so they don't rule out a panic, which saves nothing.
+- They're about calls that return. So even a call that's "accepted" may be stopped by a panic, by a check in the next section, or by the server's limits on memory and time. It then saves nothing.
 - "What no call can do" is about this build's changes, and says nothing of rows that were saved earlier. Most of it is put in the words of src/rules.stet, and that those refuse enough is only tested, by breaking each rule in src/state.tests.
 
 ## What's checked on every change
@@ -63,10 +63,12 @@ The store refuses a change that breaks one of these, and they're tested too.
 - That a fair striking out, withdrawal or departure is accepted, and that an inspection is saved as it was typed.
 - Which hives and moves a trace or a forecast lists, a hive's history, and searching and sorting.
 - That strangers get nothing, and that the crew sees no email addresses.
-- All that the screens show, including the picture.
+- All that the screens show, including the picture, and that other people's changes don't close a form or change the yard that's being loaded.
 - Old screens, two people at once, lost replies, crashes, a clock that's set back, and an outbreak with 150 suspects among 3,000 hives and 24,000 moves.
 
 src/drawn_season.tests also has three people make 100 drawn calls to the server, with several suspicions, old screens and restarts. After each, it compares the server with a plain model of the record, src/notebook.tests. That model has one time zone, and no inspections or retired hives.
+
+Holds are worked out afresh for each call, so a large outbreak is slower. The one above takes about a quarter of a second for a screen, and a second to clear a hive.
 
 Nothing can be recorded without a connection. A screen that can't keep up to date says so.
 
