@@ -33,6 +33,7 @@ The brief leaves these open.
 ## Other rules
 - A move is recorded even if its hives are held, loaded or retired. The form warns if the giver is held.
 - The crew can strike out their own moves, except those that have carried suspect frames. The beekeeper can strike out any.
+- The form for striking out a move closes if newer moves push its row onto the next page. The page then quotes what was typed.
 - Withdrawing a suspicion lifts all of its holds at once. To change its day, mark the hive again and then withdraw the old one.
 - A clearing needs a reason, is dated today, and can't be undone. Mark the hive as suspect instead. A healthy inspection clears nothing.
 - "Today" is the date on the person's device. The server accepts a day once it has begun anywhere on Earth, and none before 2000.
