@@ -40,6 +40,19 @@ pub fn outbreak() -> (TestClient, TestClient, Text) {
   (bea, cal, id)
 }
 
+// H1 is suspect, and its frames reach H2, H3 and H4, the last by two routes. H5 and H6 are free.
+// Returns the beekeeper, and Cal of the crew.
+pub fn forked_outbreak() -> (TestClient, TestClient) {
+  (bea, cal) = (beekeeper(), crew("cal"))
+  bea.send(Server.hives.add("H1", 6, "Home yard"))
+  move_frames(cal, "H1", "H2", february(10))
+  move_frames(cal, "H2", "H3", february(11))
+  move_frames(cal, "H2", "H4", february(12))
+  move_frames(cal, "H1", "H4", february(13))
+  _ = mark_suspect(bea, "H1", february(9))
+  (bea, cal)
+}
+
 test "only the beekeeper can clear a hive, which releases no other and lasts through a restart" {
   play(() => {
     (bea, cal, _) = outbreak()
