@@ -114,10 +114,10 @@ fn Season.take_step(edit self, step: Step, seen: Notebook) {
       expect @is_accepted(who, Server.moves.record(typed)) == is_allowed
       @move_ids = @listed_moves().map(row => row.move.id)
     }
-    :strike => if not @move_ids.is_empty() {
-      move = @draw(@move_ids.size)
+    :strike => if not seen.moves.is_empty() {
+      move = @draw(seen.moves.size)
       row = ListedMove { ..@listed_moves()[move], may_strike: true }
-      is_allowed = @book.strike(who, move)
+      is_allowed = @book.strike(who, seen, move)
       expect @is_accepted(who, Server.moves.strike(Seen.of(row), "A slip")) == is_allowed
     }
     :mark => {

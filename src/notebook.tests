@@ -61,6 +61,14 @@ pub fn Notebook.held_by(self, suspicion: Int) -> Set<Int> {
   Set.of(holds.map(it => it.hive))
 }
 
+// The hives that would stop being held if a move were struck out.
+pub fn Notebook.released_by(self, move: Int) -> List<Int> {
+  var without = copy self
+  without.moves[move].is_struck = true
+  hives = List.filled_by(@yards.size, hive => Int(hive))
+  hives.filter(hive => @is_held(hive) and not without.is_held(hive))
+}
+
 // ## Changes
 // Each returns whether it's allowed. `seen` is the record as the person's screen showed it.
 
@@ -70,10 +78,11 @@ pub fn Notebook.record(edit self, move: Move) -> Bool {
   true
 }
 
-pub fn Notebook.strike(edit self, who: Person, move: Int) -> Bool {
+pub fn Notebook.strike(edit self, who: Person, seen: Notebook, move: Int) -> Bool {
   is_traced = @taints().any(it => it.cause.move == move)
   if @moves[move].is_struck { return false }
   if who != :bea and (is_traced or @moves[move].by != who) { return false }
+  if @released_by(move) != seen.released_by(move) { return false }
   @moves[move].is_struck = true
   true
 }
