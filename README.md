@@ -38,6 +38,7 @@ NOTES.md has the rules and the open questions. To read the code, begin with src/
 - Recording a move or an inspection, or editing a hive, releases no hive, even if the beekeeper does it. Raising a suspicion or striking out a move changes no other move, suspicion or clearing.
 - A clearing answers just the reasons that the screen sent back, and the screen was given a chain for each. It frees that hive. Its day is the device's, which has to be today somewhere, or that of a later move out that isn't struck out. It's accepted if the reasons are current and those days have begun.
 - Withdrawing a suspicion frees no hive that the screen didn't list.
+- Striking out a move frees exactly the hives that the screen sent back. Its form is sent exactly those that it would free, with their real tags.
 - Free hives that are standing in the yard can be loaded onto a waiting truck that has room. Just those go on, and never one that's retired or on another truck. No other truck changes. One can be taken off until the truck leaves.
 - A truck leaves only for the destination, and with the hives, that the screen sent back. Those hives go to that yard, and no others move.
 
@@ -63,7 +64,7 @@ The store refuses a change that breaks one of these, and they're tested too.
 - That a fair striking out, withdrawal or departure is accepted, and that an inspection is saved as it was typed.
 - Which hives and moves a trace or a forecast lists, a hive's history, and searching and sorting.
 - That strangers get nothing, and that the crew sees no email addresses.
-- All that the screens show, including the picture, and that an open form or yard stays open through other people's changes, with one exception in NOTES.md.
+- All that the screens show, including the picture, and that an open form or yard stays open through other people's changes.
 - Old screens, two people at once, lost replies, crashes, a clock that's set back, and an outbreak with 150 suspects among 3,000 hives and 24,000 moves.
 
 src/drawn_season.tests also has three people make 100 drawn calls to the server, with several suspicions, old screens and restarts. After each, it compares the server with a plain model of the record, src/notebook.tests. That model has one time zone, and no inspections or retired hives.

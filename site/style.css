@@ -10,9 +10,6 @@
 
 .emblem { width: 2.75rem; height: 2.75rem; color: var(--primary-text); fill: var(--primary) }
 
-/* A dialog that's opened from a table's last column would take that column's alignment. */
-dialog { text-align: start }
-
 /* Layout */
 .pair { display: grid; grid-template-columns: 1fr 1fr; gap: 1rem }
 .pair > * { min-width: 0 }

@@ -5,11 +5,11 @@ import random { Rng }
 import time { Date }
 import extra/data_table { Query }
 import server/scenarios { TestClient, kill, start, wait }
-import ./hives
+import ./hives { HiveName }
 import ./holds { Grounds, ShownChain }
 import ./loading { Manifest }
 import ./main { play }
-import ./moves { ListedMove, NewMove, march }
+import ./moves { ListedMove, NewMove, Striking, march }
 import ./notebook { Move, Notebook, Person, Suspicion, Truck, Yard, truck_room }
 import ./people { beekeeper, crew }
 import ./records { Plan }
@@ -117,8 +117,10 @@ fn Season.take_step(edit self, step: Step, seen: Notebook) {
     :strike => if not seen.moves.is_empty() {
       move = @draw(seen.moves.size)
       row = ListedMove { ..@listed_moves()[move], may_strike: true }
+      striking = Seen.of(Striking { row, released: @names(seen.released_by(move)) })
+      expect @ask(Server.moves.forecast(row.move.id)).released == @names(@book.released_by(move))
       is_allowed = @book.strike(who, seen, move)
-      expect @is_accepted(who, Server.moves.strike(Seen.of(row), "A slip")) == is_allowed
+      expect @is_accepted(who, Server.moves.strike(striking, "A slip")) == is_allowed
     }
     :mark => {
       is_allowed = @book.mark(who, Suspicion { hive, since: day })
@@ -171,6 +173,10 @@ fn Season.take_step(edit self, step: Step, seen: Notebook) {
       start([])
     }
   }
+}
+
+fn Season.names(self, hives: [Int]) -> List<HiveName> {
+  hives.map(hive => HiveName { id: @hive_ids[hive], tag: "H{hive + 1}" })
 }
 
 fn Season.grounds(self, book: Notebook, hive: Int) -> Grounds {

@@ -3,7 +3,7 @@ import test_tabs { css }
 import server/scenarios { Call, Reply, TestClient, becomes_true, kill, move_clock, start, wait }
 import ./hives { add_hives, hive_id }
 import ./main { play }
-import ./moves { february, fill_in_move, listed_moves, march, move_frames }
+import ./moves { february, fill_in_move, listed_moves, march, move_frames, strike_form }
 import ./people { beekeeper, crew }
 import ./suspicions { Reach }
 import ./history
@@ -130,7 +130,7 @@ test "a move that's struck out doesn't put off the day of a clearing" {
     (bea, cal, _) = outbreak()
     wait(2h)
     move_frames(cal, "H2", "H6", march(2))
-    bea.send(Server.moves.strike(Seen.of(listed_moves(bea)[0]), "Never happened"))
+    bea.send(Server.moves.strike(strike_form(bea, listed_moves(bea)[0]), "Never happened"))
     clear_hive(bea, "H2")
     expect cleared_on(cal, "H2") == march(1)
     move_frames(cal, "H2", "H5", march(2))
@@ -148,7 +148,7 @@ test "a clearing isn't dated in the future, even once a fast clock has been put 
       and e.message.starts_with("A move out of H2 is dated 2027-03-04, which hasn't come yet.")
     expect held_tags(cal) == "H1 H2 H3 H6"
 
-    bea.send(Server.moves.strike(Seen.of(listed_moves(bea)[0]), "Wrong day"))
+    bea.send(Server.moves.strike(strike_form(bea, listed_moves(bea)[0]), "Wrong day"))
     clear_hive(bea, "H2")
     expect cleared_on(cal, "H2") == march(1)
   })
@@ -176,7 +176,7 @@ test "only the beekeeper can strike out a move that's in a chain" {
   play(() => {
     (bea, cal, _) = outbreak()
     expect listed_moves(cal).map(row => row.may_strike) == [false, false, true, true]
-    striking = Server.moves.strike(Seen.of(listed_moves(bea)[1]), "Never happened")
+    striking = Server.moves.strike(strike_form(bea, listed_moves(bea)[1]), "Never happened")
     expect cal.send(striking) fails e and e.message.contains("only the beekeeper can strike it out")
     expect held_tags(cal) == "H1 H2 H3"
     bea.send(striking)
@@ -194,7 +194,7 @@ test "the crew is told why they can't break a chain at a cleared hive, whichever
     traced = listed_moves(cal).filter(row => row.is_traced)
     expect traced.map(row => row.move.to.tag) == ["H6", "H5", "H3", "H2"]
     for row in traced {
-      expect cal.send(Server.moves.strike(Seen.of(row), "Never happened")) fails e
+      expect cal.send(Server.moves.strike(strike_form(cal, row), "Never happened")) fails e
         and e.message.starts_with("That move carried suspect frames")
     }
 
@@ -205,7 +205,7 @@ test "the crew is told why they can't break a chain at a cleared hive, whichever
 test "a move isn't struck out from a screen that didn't show it in a chain" {
   play(() => {
     (bea, cal, _) = outbreak()
-    striking = Server.moves.strike(Seen.of(listed_moves(cal)[3]), "Never happened")
+    striking = Server.moves.strike(strike_form(cal, listed_moves(cal)[3]), "Never happened")
     _ = mark_suspect(bea, "H1", february(1))
     expect cal.send(striking) fails e and e.kind is :forbidden
     expect bea.send(striking) fails e and e.code == "changed_elsewhere"
@@ -240,7 +240,7 @@ test "a move that's struck out as its hive is marked is either gone or traced" {
   play(() => {
     (bea, cal, _) = outbreak()
     racing = [
-      cal.new_call(Server.moves.strike(Seen.of(listed_moves(cal)[3]), "Never happened")),
+      cal.new_call(Server.moves.strike(strike_form(cal, listed_moves(cal)[3]), "Never happened")),
       bea.new_call(Server.suspicions.mark(hive_id(bea, "H1"), february(9), "Ropy brood")),
     ]
 

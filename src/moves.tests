@@ -21,6 +21,10 @@ pub fn listed_moves(member: TestClient) -> List<ListedMove> {
   member.send(Server.moves.list(Query {})).rows
 }
 
+pub fn strike_form(member: TestClient, row: ListedMove) -> Seen<Striking> {
+  Seen.of(member.send(Server.moves.forecast(row.move.id)))
+}
+
 test "a move needs two hives, and a day that has come" {
   play(() => {
     cal = crew("cal")
@@ -56,7 +60,7 @@ test "a move can be struck out once, by whoever recorded it or by the beekeeper"
     (cal, dev) = (crew("cal"), crew("dev"))
     add_hives(cal, 2)
     move_frames(cal, "H1", "H2", february(3))
-    striking = Server.moves.strike(Seen.of(listed_moves(cal)[0]), "Wrong hive")
+    striking = Server.moves.strike(strike_form(cal, listed_moves(cal)[0]), "Wrong hive")
     expect not listed_moves(dev)[0].may_strike
     expect dev.send(striking) fails e and e.kind is :forbidden
 

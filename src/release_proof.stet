@@ -1,6 +1,7 @@
 // The lemmas by which `State.rules` shows that a change lets no hive go that it shouldn't.
 import ./hold_rule {
-  is_chain, is_cleared, is_in_trace, is_origin, is_reached, is_released, is_traced, leads_to,
+  is_chain, is_cleared, is_held, is_in_trace, is_origin, is_reached, is_released, is_traced,
+  leads_to,
 }
 import ./state { Ledger }
 import ./trace { Chain, Exposure }
@@ -50,6 +51,30 @@ proof fn is_still_reached(was: Ledger, now: Ledger, id: Text, chain: [Exposure],
   prove leads_to(now, id, earlier, end)
   prove every kept: Chain {
     if is_chain(now, id, kept, earlier) { is_chain(now, id, kept + [end], end) }
+  }
+}
+
+// Whether a change strikes out this move, and leaves the rest of the ledger alone.
+pub spec fn strikes_out(was: Ledger, now: Ledger, id: Text) -> Bool {
+  now.moves.row(id) is some(struck)
+    and struck.strike is not none
+    and now.moves.differs_only_at(was.moves, id)
+    and identical(now, Ledger { ..was, moves: now.moves })
+}
+
+// Who strikes out a move, when and why, makes no difference to the holds.
+pub proof fn strikes_are_alike(was: Ledger, one: Ledger, other: Ledger, move_id: Text) {
+  claim if strikes_out(was, one, move_id) and strikes_out(was, other, move_id) {
+    every hive: Text { is_held(one, hive) == is_held(other, hive) }
+  }
+
+  if not (strikes_out(was, one, move_id) and strikes_out(was, other, move_id)) { return }
+  prove every id: Text {
+    every end: Exposure {
+      every chain: Chain {
+        is_chain(one, id, chain, end) == is_chain(other, id, chain, end)
+      }
+    }
   }
 }
 

@@ -3,7 +3,6 @@
 import time { Date }
 import server/backend { Tx }
 import ./entries
-import ./hold_rule { is_released }
 import ./records { Clearance, Hive, Inspection, Move, Signature, Strike, Suspicion, Truck }
 import ./release_proof { has_distinct_ids }
 import ./roles
@@ -77,25 +76,18 @@ pub fn clearances_answer_holds(was: Ledger, now: Ledger) -> Bool {
 // Whether a change to the saved moves has let any hive go. Adding one never does (hold_rule.stet).
 pub fn strikes_release_a_hive(was: Ledger, now: Ledger) -> Bool {
   if now.moves.all_old_rows(was.moves, _ => false) { return false }
-  not released(was, now).is_empty()
+  not trace.released(was, now).is_empty()
 }
 
 // Whether a change that clears a hive lets any other go.
 pub fn clearing_releases_another(was: Ledger, now: Ledger) -> Bool {
   if now.clearances.size() == was.clearances.size() { return false }
-  freed = released(was, now)
+  freed = trace.released(was, now)
   not now.clearances.all_new_values(
     was.clearances,
     it => it.hive,
     cleared => freed.all(hive => hive == cleared),
   )
-}
-
-fn released(was: Ledger, now: Ledger) -> List<Text> {
-  claim every hive: Text { result.has(hive) == is_released(was, now, hive) }
-
-  still_held = trace.held_hives(now)
-  trace.held_hives(was).into_list().filter(hive => not still_held.has(hive))
 }
 
 pub fn ids_differ(ledger: Ledger) -> Bool {

@@ -3,7 +3,8 @@ import test_tabs { BrowserTab, css }
 import server/scenarios { becomes_true, wait }
 import ./holds { forked_outbreak, held_tags }
 import ./main { play }
-import ./moves { february, move_frames }
+import ./moves { february, listed_moves, move_frames }
+import ./hives
 
 with scenarios, test_tabs
 
@@ -52,5 +53,19 @@ test "the form stays, with the new list, when the crew's moves push its row off 
     for _ in 0..25 { move_frames(cal, "H3", "H5", february(14)) }
     expect becomes_true(15s, () => named(tab) == "H2 H3 H5")
     expect tab.value("Reason") == "Wrong hive"
+  })
+}
+
+test "the hives are in the order of their tags, whenever they were added or reached" {
+  play(() => {
+    (bea, cal) = forked_outbreak()
+    for tag in ["H10", "a7"] {
+      bea.send(Server.hives.add(tag, 1, "Creek"))
+      move_frames(cal, "H3", tag, february(14))
+    }
+
+    first_move = listed_moves(bea)[5].move
+    expect bea.send(Server.moves.forecast(first_move.id)).released.map(hive => hive.tag)
+      == ["a7", "H2", "H3", "H10"]
   })
 }

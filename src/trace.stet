@@ -5,7 +5,8 @@
 // go through the suspicions one trail at a time, and build only the chains that are needed.
 import time { Date }
 import ./hold_rule {
-  is_chain, is_cleared, is_held, is_held_by, is_in_trace, is_reached, is_traced, leads_to,
+  is_chain, is_cleared, is_held, is_held_by, is_in_trace, is_reached, is_released, is_traced,
+  leads_to,
 }
 import ./state { Ledger }
 import ./trace_proof {
@@ -240,6 +241,14 @@ pub fn held_hives(ledger: Ledger) -> Set<Text> {
   }
 
   held
+}
+
+// Returns the hives that are held in one ledger, and not in the other.
+pub fn released(was: Ledger, now: Ledger) -> List<Text> {
+  claim every hive: Text { result.has(hive) == is_released(was, now, hive) }
+
+  still_held = held_hives(now)
+  held_hives(was).into_list().filter(hive => not still_held.has(hive))
 }
 
 // Returns the ids of the moves that have carried suspect frames, even to a hive that's now cleared.

@@ -9,6 +9,7 @@ import ../../src/holds { Grounds }
 import ../../src/suspicions
 import ./days
 import ./forms { DialogButtons, Field, ReasonDialog }
+import ./parts { Tags }
 
 // Shows which hives a day would hold as soon as it's chosen. There's no default, since "today"
 // would trace almost nothing.
@@ -57,10 +58,7 @@ view Forecast(hive_id: Text, since: Date) {
       some([]) => "No frames have left it since then."
       some(tags) => <span>
         "Its frames reach {tags.size.with_noun("other hive", "other hives")}: "
-        for i, tag in tags key i {
-          <span class="tag">{tag}</span>
-          if i + 1 < tags.size { ", " } else { "." }
-        }
+        <Tags tags={tags}/>
       </span>
     }
   </p>

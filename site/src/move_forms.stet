@@ -5,9 +5,10 @@ import time { Date }
 import widgets/combobox { Option, SearchableSelect }
 import widgets/toasts
 import ../../src/hives { ListedHive }
-import ../../src/moves { ListedMove, NewMove }
+import ../../src/moves { NewMove, Striking }
 import ./days
 import ./forms { DayField, Field, ReasonDialog }
+import ./parts { Tags }
 
 pub view MoveForm(all_hives: [ListedHive]) {
   // Someone who is copying from a notebook has many moves for one past day.
@@ -93,29 +94,31 @@ view HivePicker(label: Str, name: HtmlName, all_hives: [ListedHive], on.choose: 
   </div>
 }
 
-pub view StrikeMoveButton(row: ListedMove) {
-  live decision = calls.deciding_on(row)
-  live route = "{row.move.from.tag} to {row.move.to.tag}"
-  var is_asking = false
+// `at_first` is the forecast that it opens with.
+pub view StrikeMoveDialog(at_first: Striking, on.close) {
+  live latest = Server.moves.forecast(at_first.row.move.id)
+  live shown = @latest else at_first
+  live decision = calls.deciding_on(@shown)
 
-  <button class="ghost small" aria-label="Strike out {@route}" on.click={@is_asking = true}>
-    "Strike out"
-  </button>
-  if @is_asking {
-    <ReasonDialog
-      title="Strike out the move from {@route}?"
-      accept="Strike it out"
-      on.accept={await Server.moves.strike(@decision.seen, value)}
-      on.close={@is_asking = false}
-    >
-      <p>
-        "Do this only if the move didn't happen as it's written. It stays in the record, but no longer counts."
-      </p>
-      if row.is_traced {
-        <p class="alert warning">
-          "This move carried suspect frames. Striking it out may release hives."
-        </p>
+  <ReasonDialog
+    title="Strike out the move from {@shown.row.move.from.tag} to {@shown.row.move.to.tag}?"
+    accept="Strike it out"
+    on.accept={await Server.moves.strike(@decision.seen, value)}
+    on.close={on.close()}
+  >
+    <p>
+      "Do this only if the move didn't happen as it's written. It stays in the record, but no longer counts."
+    </p>
+    <p class="alert" class.warning={not @shown.released.is_empty()} role="status">
+      if @shown.released.is_empty() {
+        "No hive would be released."
+      } else {
+        <span>
+          "This would release {@shown.released.size.with_noun("hive", "hives")}: "
+          <Tags tags={@shown.released.map(hive => hive.tag)}/>
+          " To correct the move, record the right one first."
+        </span>
       }
-    </ReasonDialog>
-  }
+    </p>
+  </ReasonDialog>
 }

@@ -1,10 +1,10 @@
 // Where the crew records moves, above the list of all of them.
 import extra/data_table { Query, column }
 import ../../src/hives
-import ../../src/moves { ListedMove }
+import ../../src/moves { ListedMove, Striking }
 import ./days
 import ./layout { Shell }
-import ./move_forms { MoveForm, StrikeMoveButton }
+import ./move_forms { MoveForm, StrikeMoveDialog }
 import ./parts { HiveLink, StrikeNote }
 
 view MovesScreen(
@@ -51,6 +51,9 @@ view MovesScreen(
     on.query: (@search, @filter, @sort, @page, @page_size) = value.parts(),
   )
 
+  // The form isn't drawn in its row, which newer moves may push onto the next page.
+  var striking: Striking? = none
+
   <title>"Moves"</title>
   <hgroup>
     <h1>"Moves"</h1>
@@ -59,12 +62,17 @@ view MovesScreen(
   <MoveForm all_hives={@all_hives}/>
   <data_table.Search table={@table} label="Search moves"/>
   <data_table.Table table={@table} label="Recorded moves" empty="No moves have been recorded yet.">
-    view cell(row, field) { <MoveCell row={row} field={field}/> }
+    view cell(row, field) {
+      <MoveCell row={row} field={field} on.strike={@striking = value}/>
+    }
   </data_table.Table>
   <data_table.Footer table={@table}/>
+  if @striking is some(striking) {
+    <StrikeMoveDialog key={striking.row.move.id} at_first={striking} on.close={@striking = none}/>
+  }
 }
 
-view MoveCell(row: ListedMove, field: Str) {
+view MoveCell(row: ListedMove, field: Str, on.strike: Striking) {
   live move = row.move
   live is_struck = @move.strike is not none
 
@@ -79,6 +87,14 @@ view MoveCell(row: ListedMove, field: Str) {
       {@move.note}
       <StrikeNote strike={@move.strike}/>
     }
-    else => if row.may_strike { <StrikeMoveButton row={row}/> }
+    else => if row.may_strike {
+      <button
+        class="ghost small"
+        aria-label="Strike out {@move.from.tag} to {@move.to.tag}"
+        on.click={await on.strike(await Server.moves.forecast(@move.id))}
+      >
+        "Strike out"
+      </button>
+    }
   }
 }

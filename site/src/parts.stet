@@ -9,6 +9,14 @@ pub view HiveLink(hive: HiveName) {
   <a class="tag" href="/hives/{hive.id}">{hive.tag}</a>
 }
 
+// Ends a sentence with some hives' tags.
+pub view Tags(tags: [Text]) {
+  for i, tag in tags key i {
+    <span class="tag">{tag}</span>
+    if i + 1 < tags.size { ", " } else { "." }
+  }
+}
+
 pub view StatusBadge(hive: ListedHive) {
   live truck = hive.truck?.name else ""
 
