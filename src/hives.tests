@@ -47,7 +47,7 @@ test "a run that has a tag in use adds nothing, and a yard keeps its first spell
   })
 }
 
-fn retirement(member: TestClient, tag: Str) -> calls.ExportCall<Details> {
+pub fn retirement(member: TestClient, tag: Str) -> calls.ExportCall<Details> {
   id = hive_id(member, tag)
   details = member.send(Server.hives.one(id)).details
   Server.hives.update(id, Edit.of(details, Details { ..details, is_retired: true }))

@@ -1,0 +1,99 @@
+// The warning of a hive that has signs of disease, and isn't held.
+import test_tabs { BrowserTab, css }
+import server/scenarios { TestClient, wait }
+import ../share/findings { Finding }
+import ./history
+import ./hives { hive_id, retirement }
+import ./holds { clear_hive, forked_outbreak, held_tags, mark_suspect }
+import ./inspections { NewInspection }
+import ./loading { aboard, add_truck }
+import ./main { play }
+import ./moves { february }
+import ./trucks
+
+with scenarios, test_tabs
+
+fn inspect(bea: TestClient, tag: Str, day: Int, finding: Finding) {
+  inspection = NewInspection { day: february(day), finding, strength: none, note: "Lab ref 77" }
+  bea.send(Server.inspections.record(hive_id(bea, tag), inspection))
+}
+
+// What the hold list warns of, once it has heard of the last change.
+fn warnings(tab: BrowserTab) -> List<Text> {
+  wait(15s)
+  tab.texts(css(".signs li"))
+}
+
+test "the hold list names a sick hive and its yard, outside the count of held hives" {
+  play(() => {
+    (bea, cal) = forked_outbreak()
+    inspect(bea, "H6", 20, :sick)
+    inspect(bea, "H5", 20, :doubtful)
+    tab = cal.open_tab("/")
+    expect warnings(tab) == ["H6 at Home yard"]
+    expect tab.texts(css(".stats dd")) == ["4", "2", "0"] and tab.is_visible("Home yard 4 held")
+    expect tab.texts(css(".held-card h3")) == ["H1", "H2", "H3", "H4"]
+    expect not tab.received_text().contains("Lab ref 77")
+  })
+}
+
+test "tapping a sick hive asks first, and it can then be loaded and sent off" {
+  play(() => {
+    (bea, cal) = forked_outbreak()
+    inspect(bea, "H6", 20, :sick)
+    (truck, other) = (add_truck(cal, "Flatbed"), add_truck(cal, "Pickup"))
+    tab = cal.open_tab("/trucks/{truck}")
+    expect tab.texts(css(".tile"))[4..] == ["H5 Free", "H6 Signs of disease"]
+    tab.click("Load H6")
+    tab.click("Leave it off")
+    expect aboard(cal, truck) == ""
+
+    tab.click("Load H6")
+    tab.click("Load it")
+    expect tab.texts(css(".tile.loaded")) == ["H6 Loaded Signs of disease"]
+    expect cal.open_tab("/trucks/{other}").texts(css(".tile"))[5]
+      == "H6 Other truck Signs of disease"
+    tab.show()
+    tab.click("Send off")
+    tab.click("Send it")
+    expect warnings(cal.open_tab("/")) == ["H6 at Orchard"]
+  })
+}
+
+test "the question for loading all the free hives names the sick ones among them" {
+  play(() => {
+    (bea, cal) = forked_outbreak()
+    bea.send(Server.hives.add("C1", 1, "Orchard"))
+    for tag in ["C1", "H4", "H6"] { inspect(bea, tag, 20, :sick) }
+    truck = add_truck(cal, "Flatbed")
+    tab = cal.open_tab("/trucks/{truck}")
+    tab.click("Load all free hives")
+    expect tab.texts(css("dialog p")) == ["Signs of disease were found in H6."]
+    tab.click("They're on")
+    expect aboard(cal, truck) == "H5 H6"
+  })
+}
+
+test "the warning follows the latest inspection, and gives way to a hold" {
+  play(() => {
+    (bea, cal) = forked_outbreak()
+    tab = cal.open_tab("/")
+    inspect(bea, "H6", 20, :sick)
+    inspect(bea, "H6", 19, :healthy)
+    expect warnings(tab) == ["H6 at Home yard"]
+    inspect(bea, "H6", 20, :healthy)
+    expect warnings(tab).is_empty()
+
+    :inspected(last) = copy bea.send(Server.history.of_hive(hive_id(bea, "H6")))[2].event
+      else panic("it has only been inspected")
+    bea.send(Server.inspections.strike(last.id, "Wrong hive"))
+    expect warnings(tab) == ["H6 at Home yard"] and held_tags(cal) == "H1 H2 H3 H4"
+
+    _ = mark_suspect(bea, "H6", february(20))
+    expect warnings(tab).is_empty() and held_tags(cal) == "H1 H2 H3 H4 H6"
+    clear_hive(bea, "H6")
+    expect warnings(tab) == ["H6 at Home yard"]
+    _ = bea.send(retirement(bea, "H6"))
+    expect warnings(tab).is_empty()
+  })
+}
