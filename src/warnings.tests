@@ -6,9 +6,11 @@ import ./history
 import ./hives { hive_id, retirement }
 import ./holds { clear_hive, forked_outbreak, held_tags, mark_suspect }
 import ./inspections { NewInspection }
-import ./loading { aboard, add_truck }
+import ./loading { aboard, add_truck, load_hives }
 import ./main { play }
 import ./moves { february }
+import ./people { beekeeper, crew }
+import ./records { Tag }
 import ./trucks
 
 with scenarios, test_tabs
@@ -16,6 +18,12 @@ with scenarios, test_tabs
 fn inspect(bea: TestClient, tag: Str, day: Int, finding: Finding) {
   inspection = NewInspection { day: february(day), finding, strength: none, note: "Lab ref 77" }
   bea.send(Server.inspections.record(hive_id(bea, tag), inspection))
+}
+
+fn strike_last_recorded(bea: TestClient, tag: Str) {
+  entries = bea.send(Server.history.of_hive(hive_id(bea, tag)))
+  ids = entries.filter_map(it => if it.event is :inspected(shown) { some(shown.id) } else { none })
+  bea.send(Server.inspections.strike(ids.max() else panic("it has been inspected"), "Wrong hive"))
 }
 
 // What the hold list warns of, once it has heard of the last change.
@@ -84,9 +92,7 @@ test "the warning follows the latest inspection, and gives way to a hold" {
     inspect(bea, "H6", 20, :healthy)
     expect warnings(tab).is_empty()
 
-    :inspected(last) = copy bea.send(Server.history.of_hive(hive_id(bea, "H6")))[2].event
-      else panic("it has only been inspected")
-    bea.send(Server.inspections.strike(last.id, "Wrong hive"))
+    strike_last_recorded(bea, "H6")
     expect warnings(tab) == ["H6 at Home yard"] and held_tags(cal) == "H1 H2 H3 H4"
 
     _ = mark_suspect(bea, "H6", february(20))
@@ -95,5 +101,50 @@ test "the warning follows the latest inspection, and gives way to a hold" {
     expect warnings(tab) == ["H6 at Home yard"]
     _ = bea.send(retirement(bea, "H6"))
     expect warnings(tab).is_empty()
+  })
+}
+
+// ## Drawn inspections
+// There are few days, so that they often tie.
+
+type SomeDay = Int where 19 <= it <= 21
+data SomeInspection { day: SomeDay, is_sick: Bool, is_struck: Bool }
+type SomeInspections = List<SomeInspection> where it.size <= 6
+type Fate = standing | loaded | held | retired
+
+fn ends_sick(drawn: [SomeInspection]) -> Bool {
+  var is_sick = false
+  for day in 19..=21 {
+    for one in drawn {
+      if one.day == day and not one.is_struck { is_sick = one.is_sick }
+    }
+  }
+
+  is_sick
+}
+
+test "a hive is warned of just when its latest inspection found disease, unless it's held or retired" (
+  drawn: SomeInspections,
+) {
+  set_time_limit(3m)
+  play(() => {
+    (bea, cal) = (beekeeper(), crew("cal"))
+    truck = add_truck(cal, "Flatbed")
+    for fate in Fate.all {
+      bea.send(Server.hives.add(Tag.of(fate.name) else panic("it's short"), 1, "Home"))
+      for one in drawn {
+        inspect(bea, fate.name, one.day, if one.is_sick { :sick } else { :healthy })
+        if one.is_struck { strike_last_recorded(bea, fate.name) }
+      }
+    }
+
+    load_hives(cal, truck, ["loaded"])
+    _ = (mark_suspect(bea, "held", february(20)), bea.send(retirement(bea, "retired")))
+    warned: List<Text> = if ends_sick(drawn) { ["loaded", "standing"] } else { [] }
+    tab = cal.open_tab("/")
+    expect tab.texts(css(".signs .tag")) == warned and held_tags(cal) == "held"
+    tab.visit("/trucks/{truck}")
+    tiles = tab.texts(css(".tile")).filter(tile => tile.ends_with("Signs of disease"))
+    expect tiles.map(tile => Text(tile.cut(' ').0)) == warned
   })
 }
