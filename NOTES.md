@@ -7,7 +7,6 @@ The brief leaves these open.
 - **What does clearing a hive do to the others?** Nothing. Hives that already have its frames stay held until each is cleared. Frames that leave it after the day of the clearing carry no suspicion, but those that leave on that very day still do.
 - **Can a cleared hive be held again?** Yes, by a new suspicion, or by another move of suspect frames into it, even one that's dated before the clearing. But a clearing answers a move into the hive, however the giver came by the disease. So if A gave to B and B to C, and C is cleared, a late record that A gave to B twice doesn't hold C again. Holding it would be more cautious, and would have her clear the same frames twice.
 - **What if a hive is held after it was loaded?** Its truck can't leave until it's taken off. If the truck has left, the hive is held in its new yard.
-- **Does a bad inspection hold a hive?** Not by itself, since the brief has the beekeeper choose the suspect day. The app asks her for one straight away after signs of disease. If she cancels, the hive can still be loaded.
 - **Whose date does a clearing take?** Her device's, if that's today anywhere. If it's a day behind the crew's, frames that they took just before the clearing, and record after it, aren't followed. Taking the latest date on Earth would catch those, and would often hold the next day's hives too.
 - **May a hold list be printed from a screen that has lost its signal?** It may. The paper has the day's date and says to check the app, but not that the list was out of date. Printing could be refused instead.
 - **Are "A 1" and the same with two spaces one tag?** No, though they look alike, so a move could be recorded against the wrong one. The same goes for yards, and for invisible characters. They could be refused.
@@ -29,11 +28,15 @@ The brief leaves these open.
 8. No move, inspection, suspicion or clearing is rewritten or erased. A mistake is struck out, and stays readable.
 9. Each of those, and each striking out, loading and departure, has the name of whoever really made it, and the time that they did. None is dated in the future.
 10. Striking out a move releases no hive that its form didn't name, however old the screen is.
+11. An inspection never holds or releases a hive.
 
 ## Other rules
 - A move is recorded even if its hives are held, loaded or retired. The form warns if the giver is held.
 - The crew can strike out their own moves, except those that have carried suspect frames. The beekeeper can strike out any.
 - The form for striking out a move names, in tag order, the hives that would stop being held, or says that none would. If any would, it says to record the right move first. If they've changed when it's confirmed, even in view of its reader, nothing is struck out, and it shows the new list and keeps the reason.
+- After signs of disease, the app asks the beekeeper for a suspect day. She may cancel that.
+- A hive that's neither held nor retired has a warning if its latest inspection found signs of disease, even if it has been cleared since. "Latest" goes by the day inspected, then by the order recorded, and skips those struck out.
+- That hive's tile says "Signs of disease", loaded or not. The hold list names it and its yard, apart from the held hives and outside their count. Tapping it asks first, and the question for "Load all free hives" names it. The server doesn't refuse it, so a screen that hasn't heard of the inspection loads it without asking.
 - Withdrawing a suspicion lifts all of its holds at once. To change its day, mark the hive again and then withdraw the old one.
 - A clearing needs a reason, is dated today, and can't be undone. Mark the hive as suspect instead. A healthy inspection clears nothing.
 - "Today" is the date on the person's device. The server accepts a day once it has begun anywhere on Earth, and none before 2000.

@@ -22,6 +22,7 @@ NOTES.md has the rules and the open questions. To read the code, begin with src/
 - Each chain, there and for a hive's own screen, goes from a suspect all the way to that hive, by recorded moves in date order, with their real tags, days and numbers of frames. A hive's own screen is sent a chain for every reason that it's held.
 - No hive is missing from the tiles, and no truck from the list that the warnings come from.
 - A hive's tile, a truck's manifest, the warning to take a hive off a truck, and the reply to a new move each call a hive held exactly when it is. A trace calls one cleared exactly when it isn't.
+- A tile, and the hold list, are sent a warning exactly for a hive that's neither held nor retired, and whose latest inspection found signs of disease.
 - An inspection's note makes no difference to the history that the crew is sent, or to a refusal of it (src/privacy.stet). One function alone can open a note, and does so only for a beekeeper.
 
 **What no call can do,** even one that's added later (src/state.stet)
@@ -35,7 +36,7 @@ NOTES.md has the rules and the open questions. To read the code, begin with src/
 
 **What today's calls do** (the mutations' claims)
 - A move between two hives, or a suspicion of one, is accepted exactly when its day has begun and isn't before 2000. It's saved as it was typed.
-- Recording a move or an inspection, or editing a hive, releases no hive, even if the beekeeper does it. Raising a suspicion or striking out a move changes no other move, suspicion or clearing.
+- Recording or striking out an inspection, or editing a hive, holds and releases no hive. Recording a move releases none, even if the beekeeper does it. Raising a suspicion or striking out a move changes no other move, suspicion or clearing.
 - A clearing answers just the reasons that the screen sent back, and the screen was given a chain for each. It frees that hive. Its day is the device's, which has to be today somewhere, or that of a later move out that isn't struck out. It's accepted if the reasons are current and those days have begun.
 - Withdrawing a suspicion frees no hive that the screen didn't list.
 - Striking out a move frees exactly the hives that the screen sent back. Its form is sent exactly those that it would free, with their real tags.

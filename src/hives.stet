@@ -38,7 +38,8 @@ pub data TruckLink { id: Text, name: Text }
 
 pub data LastInspection { day: Date, finding: Finding, strength: Int? }
 
-// `truck` is the one that it's on, if that hasn't left yet.
+// `truck` is the one that it's on, if that hasn't left yet. `has_warning` is for a hive that may
+// travel, although its latest inspection found signs of disease.
 pub data ListedHive {
   key id: Text,
   tag: Text,
@@ -46,6 +47,7 @@ pub data ListedHive {
   status: Status,
   truck: TruckLink?,
   inspection: LastInspection?,
+  has_warning: Bool,
 }
 
 pub Status is fields.Fields
@@ -62,7 +64,8 @@ fn listed(db: State, id: Str, hive: Hive, held: Set<Text>) -> ListedHive {
   status = status_of(held.has(id), truck is not none, hive.is_retired)
   inspection = inspections.latest(db, id)
     .map(it => LastInspection { day: it.day, finding: it.finding, strength: it.strength })
-  ListedHive { id, tag: hive.tag, yard: hive.yard, status, truck, inspection }
+  has_warning = inspection?.finding == :sick and not held.has(id) and not hive.is_retired
+  ListedHive { id, tag: hive.tag, yard: hive.yard, status, truck, inspection, has_warning }
 }
 
 // This reads the name in place, since `get` would copy the whole cargo for each hive in it.

@@ -9,6 +9,7 @@ import ./account
 import ./entries
 import ./moves { ShownStrike }
 import ./records { Inspection, InspectionNote, Note, Reason, Strength, Strike }
+import ./shown_rule { is_latest_inspection, was_last_found_sick }
 import ./state { State }
 
 pub data NewInspection { day: Date, finding: Finding, strength: Strength?, note: Note = "" }
@@ -35,8 +36,30 @@ pub fn shown(db: State, user: User, id: Str, inspection: Inspection) -> ShownIns
 }
 
 pub fn latest(db: State, hive_id: Str) -> Inspection? {
-  of_hive = db.inspections.all_with_key(it => it.hive, hive_id).values()
-  of_hive.sorted_by(it => it.day).last_where(it => it.strike is none)
+  claim (result?.finding == :sick) == was_last_found_sick(db, hive_id)
+
+  ids = db.inspections.all_with_key(it => it.hive, hive_id).keys()
+  var found: (Text, Inspection)? = none
+  for done, id in ids {
+    invariant if found is some((last_id, last)) {
+      db.inspections.row(last_id) == last and last.hive == hive_id and last.strike is none
+    }
+
+    invariant every i in 0..done {
+      if db.inspections.row(ids[i]) is some(other) and other.strike is none {
+        found is some((last_id, last))
+          and (other.day < last.day or (other.day == last.day and ids[i] <= last_id))
+      }
+    }
+
+    inspection = db.inspections.get(id) else panic("the index has just listed it")
+    if inspection.strike is not none { continue }
+    if found is some((last_id, last)) and (inspection.day, id) < (last.day, last_id) { continue }
+    found = (id, inspection)
+  }
+
+  prove every id: Text { is_latest_inspection(db, hive_id, id) == (found?.0 == id) }
+  found?.1
 }
 
 export mutation record(
@@ -46,7 +69,7 @@ export mutation record(
   hive_id: Text,
   inspection: NewInspection,
 ) {
-  // Even a healthy finding clears nothing.
+  // No finding holds a hive, and even a healthy one clears nothing.
   claim identical(db.ledger, old db.ledger)
 
   NewInspection { day, finding, strength, note } = inspection
@@ -58,6 +81,8 @@ export mutation record(
 }
 
 export mutation strike(_: Staff, edit db: State, edit tx: Tx, id: Text, reason: Reason) {
+  claim identical(db.ledger, old db.ledger)
+
   var inspection = db.inspections.get(id) else fail calls.not_found("There's no such inspection.")
   if inspection.strike is not none {
     fail calls.invalid("That inspection has already been struck out.")

@@ -100,6 +100,9 @@ test "a tile keeps the keyboard through all that can become of its hive" {
     (truck, id) = (add_truck(cal, "Flatbed"), hive_id(cal, "H6"))
     tab = cal.open_tab("/trucks/{truck}")
     tab.focus("Load H6")
+    sick = inspections.NewInspection { day: march(1), finding: :sick, strength: none }
+    bea.send(Server.inspections.record(id, sick))
+    expect_focus(tab, "Load H6")
     load_hives(bea, truck, ["H6"])
     expect_focus(tab, "Unload H6")
     _ = mark_suspect(bea, "H6", march(1))

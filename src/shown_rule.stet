@@ -68,12 +68,38 @@ pub spec fn is_true_row(db: State, row: HeldHive) -> Bool {
     and explains(db, row.chain, row.hive.id)
 }
 
-// Whether a hive, as the crew taps it onto a truck, has its own tag and says whether it's held.
+// Whether an inspection of this hive still counts, and none that does is later: by the day
+// inspected, and then by its id, which is in the order recorded.
+pub spec fn is_latest_inspection(db: State, hive_id: Str, id: Text) -> Bool {
+  db.inspections.row(id) is some(latest)
+    and latest.hive == hive_id
+    and latest.strike is none
+    and every other_id: Text {
+      if db.inspections.row(other_id) is some(other)
+          and other.hive == hive_id
+          and other.strike is none {
+        other.day < latest.day or (other.day == latest.day and other_id <= id)
+      }
+    }
+}
+
+pub spec fn was_last_found_sick(db: State, hive_id: Str) -> Bool {
+  any id: Text {
+    is_latest_inspection(db, hive_id, id) and db.inspections.row(id)?.finding == :sick
+  }
+}
+
+// Whether a hive, as the crew taps it onto a truck, has its own tag, says whether it's held, and
+// warns of disease just when it should.
 pub spec fn is_true_tile(db: State, listed: ListedHive) -> Bool {
   db.hives.row(listed.id) is some(hive)
     and listed.tag == hive.tag
     and listed.yard == hive.yard
     and (listed.status is :held) == is_held(db.ledger, listed.id)
+    and listed.has_warning
+      == (was_last_found_sick(db, listed.id)
+        and not is_held(db.ledger, listed.id)
+        and not hive.is_retired)
 }
 
 // Whether the crew is told to take off each held hive that's on a truck, and no other. The page

@@ -11,7 +11,6 @@ import ./main { play }
 import ./moves { february }
 import ./people { beekeeper, crew }
 import ./records { Tag }
-import ./trucks
 
 with scenarios, test_tabs
 

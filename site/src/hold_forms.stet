@@ -17,6 +17,7 @@ pub view SuspectDialog(hive_id: Text, tag: Str, on.close) {
   var since: Date? = none
 
   <Dialog aria-label="Mark {tag} as suspect" on.close={on.close()}>
+    // allow(unchecked-edit): The form starts empty, and adds a new suspicion.
     <form
       on.submit={
         id = await Server.suspicions.mark(hive_id, form)

@@ -11,3 +11,5 @@ h2 small { font: 400 .9rem var(--font-sans); margin-inline-start: .25rem }
   font-weight: 650;
   text-decoration: none;
 }
+.signs ul { padding: 0; list-style: none }
+.signs li { margin: 0 }

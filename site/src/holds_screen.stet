@@ -1,7 +1,7 @@
 // The first screen: the hives to keep off the truck, yard by yard, each with its chain.
 import icons { Icon }
 import locale
-import ../../src/hives { ListedHive }
+import ../../src/hives { HiveName, ListedHive }
 import ../../src/holds { HeldHive }
 import ../../src/trucks { ListedTruck }
 import ./chain { Chain }
@@ -12,6 +12,7 @@ view HoldsScreen() at "/" in Shell {
   live held = await Server.holds.list()
   live all_hives = await Server.hives.list()
   live all_trucks = await Server.trucks.list()
+  live sick = @all_hives.filter(hive => hive.has_warning)
   live yards = Set.of(@held.map(it => it.yard)).into_list().sorted()
 
   <title>"Keep off the truck"</title>
@@ -26,6 +27,7 @@ view HoldsScreen() at "/" in Shell {
     <StoppedTruck truck={truck}/>
   }
   <Counts all_hives={@all_hives}/>
+  if not @sick.is_empty() { <SickHives sick={@sick}/> }
   if @all_hives.is_empty() {
     <div class="empty">
       <Icon name={icons.archive}/>
@@ -66,6 +68,19 @@ view Counts(all_hives: [ListedHive]) {
     <div><dt>"Free to load"</dt><dd>"{all_hives.count(hive => hive.status is :free)}"</dd></div>
     <div><dt>"On a truck"</dt><dd>"{all_hives.count(hive => hive.truck is not none)}"</dd></div>
   </dl>
+}
+
+view SickHives(sick: [ListedHive]) {
+  <section class="signs">
+    <h2>"Signs of disease " <small class="muted">"not held, and can still be loaded"</small></h2>
+    <ul class="row">
+      for hive in sick {
+        <li class="alert warning">
+          <span><HiveLink hive={HiveName { id: hive.id, tag: hive.tag }}/>" at {hive.yard}"</span>
+        </li>
+      }
+    </ul>
+  </section>
 }
 
 view HeldCard(held: HeldHive) {

@@ -25,3 +25,8 @@
   color: var(--destructive);
   background: repeating-linear-gradient(-45deg, var(--destructive-soft) 0 8px, var(--card) 8px 12px);
 }
+
+/* A warning keeps a tile's size, so that no other tile moves when it comes. */
+.sick small { font-size: .75rem; line-height: 1 }
+.sick { --lid: var(--warning); border-color: var(--warning); padding-block: 0 }
+.sick.free { background: var(--warning-soft) }

@@ -1,6 +1,7 @@
 // A yard's hives as tiles, to tap as each goes on a truck. A tile stays where it is when its hive
 // is loaded, so that a second tap can't land on its neighbor.
 import icons { Icon }
+import locale
 import widgets/dialog { Dialog }
 import widgets/tabs
 import ../../src/hives { ListedHive }
@@ -40,12 +41,13 @@ view YardTabs(truck: ShownTruck, in_use: [ListedHive], opens_at: Text) {
 }
 
 view Yard(truck: ShownTruck, name: Text, in_yard: [ListedHive]) {
-  live free_ids = in_yard.filter(hive => hive.status is :free).map(hive => hive.id)
+  live free = in_yard.filter(hive => hive.status is :free)
 
   fn load_all() {
-    (yard, ids) = (copy name, copy @free_ids)
+    (yard, ids) = (copy name, @free.map(hive => hive.id))
     if await dialog.confirm(
       "Are all {ids.size} free hives at {yard} on the truck?",
+      detail: warning_about(@free),
       accept: "They're on",
     ) {
       await Server.loading.load(truck.id, yard, ids)
@@ -54,13 +56,19 @@ view Yard(truck: ShownTruck, name: Text, in_yard: [ListedHive]) {
 
   <div class="row">
     <p class="muted">"Tap each hive as it goes on."</p>
-    <button class="end" disabled={@free_ids.size < 2} on.click={await load_all()}>
+    <button class="end" disabled={@free.size < 2} on.click={await load_all()}>
       "Load all free hives"
     </button>
   </div>
   <div class="tiles">
     for hive in in_yard { <Tile truck_id={truck.id} hive={hive}/> }
   </div>
+}
+
+// Names those of these hives that have signs of disease. It's empty if none has.
+fn warning_about(loading: [ListedHive]) -> Text {
+  tags = loading.filter(hive => hive.has_warning).map(hive => hive.tag)
+  if tags.is_empty() { "" } else { "Signs of disease were found in {locale.list(tags)}." }
 }
 
 // Each name is also a class, in yard.css.
@@ -84,17 +92,27 @@ view Tile(truck_id: Text, hive: ListedHive) {
       :loaded => if await dialog.confirm("Is {hive.tag} off the truck?", accept: "It's off") {
         await Server.loading.unload(truck_id, hive.id)
       }
-      :free => await Server.loading.load(truck_id, hive.yard, [hive.id])
+      :free => if not hive.has_warning
+          or await dialog.confirm(
+            "Load {hive.tag} anyway?",
+            detail: warning_about([hive]),
+            accept: "Load it",
+            decline: "Leave it off",
+          ) {
+        await Server.loading.load(truck_id, hive.yard, [hive.id])
+      }
     }
   }
 
   <button
     class="plain tile {@face.name}"
+    class.sick={hive.has_warning}
     aria-label={match @face {
       :held => "Why {hive.tag} is held"
       :loaded => "Unload {hive.tag}"
       :free => "Load {hive.tag}"
     }}
+    aria-description={if hive.has_warning { "Signs of disease" }}
     disabled={@face is :free and hive.truck is not none}
     on.click={await press()}
   >
@@ -102,9 +120,10 @@ view Tile(truck_id: Text, hive: ListedHive) {
       match @face {
         :held => { <Icon name={icons.octagon_alert}/>"Held" }
         :loaded => { <Icon name={icons.check}/>"Loaded" }
-        :free => if hive.truck is none { "Free" } else { "Other truck" }
+        :free => if hive.truck is not none { "Other truck" } else if not hive.has_warning { "Free" }
       }
     </small>
+    if hive.has_warning { " " <small>"Signs of disease"</small> }
   </button>
   if @is_explaining { <WhyHeld hive={hive} on.close={@is_explaining = false}/> }
 }
