@@ -1,7 +1,9 @@
 // What a printout says about its own age.
+import test_server
 import test_tabs { BrowserTab, css }
-import server/scenarios { wait }
+import server/scenarios { kill, move_clock, start, wait }
 import ./holds { outbreak }
+import ./loading { add_truck, departure, load_hives }
 import ./main { play }
 
 with scenarios, test_tabs
@@ -32,5 +34,75 @@ test "a printout says when its screen was last up to date, and warns if that's a
     tab.set_network(:ok)
     wait(15s)
     expect top_of_paper(tab) == as_of("Mar 2, 2027, 12:05 AM")
+  })
+}
+
+type Paper = hold_list | trace | manifest
+type Lapse = no_signal | dead_line | hidden_tab | server_down
+
+test "whatever keeps a screen from hearing of changes, its printout has the time that it last did" {
+  set_time_limit(5m)
+  play(() => {
+    wait(30s)
+    (_, cal, suspicion) = outbreak()
+    truck = add_truck(cal, "Flatbed")
+    load_hives(cal, truck, ["H6"])
+    cal.send(departure(cal, truck))
+    tab = cal.open_tab(match each(Paper.all) {
+      :hold_list => Text("/")
+      :trace => "/traces/{suspicion}"
+      :manifest => "/trucks/{truck}"
+    })
+
+    wait(1m)
+    lapse = each(Lapse.all)
+    match lapse {
+      :no_signal => tab.set_network(:offline)
+      :dead_line => tab.set_network(:lost_reply(test_server.every_time), only: "/_calls/")
+      :hidden_tab => tab.hide()
+      :server_down => kill()
+    }
+
+    wait(1m + 50s)
+    expect top_of_paper(tab) == as_of("Mar 1, 2027, 9:01 AM")
+    wait(20s)
+    expect top_of_paper(tab) == "Out of date. " + as_of("Mar 1, 2027, 9:01 AM")
+
+    match lapse {
+      :no_signal | :dead_line => tab.set_network(:ok)
+      :hidden_tab => tab.show()
+      :server_down => start([])
+    }
+
+    wait(45s)
+    expect top_of_paper(tab) == as_of("Mar 1, 2027, 9:04 AM")
+  })
+}
+
+test "a screen that Back brings up with no signal is as old as when it was left" {
+  set_time_limit(3m)
+  play(() => {
+    wait(30s)
+    tab = outbreak().1.open_tab("/")
+    tab.click("Traces")
+    tab.click("H1 from Feb 10")
+    wait(3m)
+    tab.set_network(:offline)
+    for _ in 0..2 { tab.back() }
+    expect tab.title() == "Keep off the truck"
+    expect top_of_paper(tab) == "Out of date. " + as_of("Mar 1, 2027, 9:00 AM")
+  })
+}
+
+test "the warning doesn't depend on the device's clock agreeing with the server's" {
+  set_time_limit(3m)
+  play(() => {
+    move_clock(each(-10m, 10m))
+    tab = outbreak().1.open_tab("/")
+    wait(3m)
+    expect top_of_paper(tab).starts_with("Last up to date")
+    tab.set_network(:offline)
+    wait(3m)
+    expect top_of_paper(tab).starts_with("Out of date")
   })
 }
