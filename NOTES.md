@@ -8,7 +8,6 @@ The brief leaves these open.
 - **Can a cleared hive be held again?** Yes, by a new suspicion, or by another move of suspect frames into it, even one that's dated before the clearing. But a clearing answers a move into the hive, however the giver came by the disease. So if A gave to B and B to C, and C is cleared, a late record that A gave to B twice doesn't hold C again. Holding it would be more cautious, and would have her clear the same frames twice.
 - **What if a hive is held after it was loaded?** Its truck can't leave until it's taken off. If the truck has left, the hive is held in its new yard.
 - **Whose date does a clearing take?** Her device's, if that's today anywhere. If it's a day behind the crew's, frames that they took just before the clearing, and record after it, aren't followed. Taking the latest date on Earth would catch those, and would often hold the next day's hives too.
-- **May a hold list be printed from a screen that has lost its signal?** It may. The paper has the day's date and says to check the app, but not that the list was out of date. Printing could be refused instead.
 - **Are "A 1" and the same with two spaces one tag?** No, though they look alike, so a move could be recorded against the wrong one. The same goes for yards, and for invisible characters. They could be refused.
 - **Should a very long chain be shortened on the hold list?** Each is shown whole. So if frames are recorded as passing down one line of 1,000 hives, as anyone on the crew could do, that list is too large to send. The other screens still work, and the beekeeper can strike a move out.
 
@@ -49,5 +48,6 @@ The brief leaves these open.
 - A truck takes no more hives than it has room for, which is at most 1,000. It can't leave empty, and can only be canceled when it's empty.
 - When a truck is sent off, its hives are at once counted as being in the yard that it's going to.
 - The hold list shows a hive's shortest chain. The hive's own screen shows one for each suspicion and each move that brought it.
+- A printed hold list, trace or manifest begins with the date and time when its screen was last known to be up to date, within a minute, by the device's clock. If that's over two minutes ago, or the clock has been set back past it, the paper says "Out of date" above that. Printing is never refused.
 - A trace's picture has its first 40 moves. The table below it has every hive, a page at a time, and only that page is printed.
 - An entry shows its maker's present name. Only a beekeeper can change hers, and two people may have the same one.

@@ -65,7 +65,7 @@ The store refuses a change that breaks one of these, and they're tested too.
 - That a fair striking out, withdrawal or departure is accepted, and that an inspection is saved as it was typed.
 - Which hives and moves a trace or a forecast lists, a hive's history, and searching and sorting.
 - That strangers get nothing, and that the crew sees no email addresses.
-- All that the screens show, including the picture, and that an open form or yard stays open through other people's changes.
+- All that the screens show, including the picture and the time on a printout, and that an open form or yard stays open through other people's changes.
 - Old screens, two people at once, lost replies, crashes, a clock that's set back, and an outbreak with 150 suspects among 3,000 hives and 24,000 moves.
 
 src/drawn_season.tests also has three people make 100 drawn calls to the server, with several suspicions, old screens and restarts. After each, it compares the server with a plain model of the record, src/notebook.tests. That model has one time zone, and no inspections or retired hives.

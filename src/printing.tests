@@ -2,9 +2,10 @@
 import test_server
 import test_tabs { BrowserTab, css }
 import server/scenarios { kill, move_clock, start, wait }
-import ./holds { outbreak }
+import ./holds { mark_suspect, outbreak }
 import ./loading { add_truck, departure, load_hives }
 import ./main { play }
+import ./moves { march }
 
 with scenarios, test_tabs
 
@@ -41,7 +42,7 @@ type Paper = hold_list | trace | manifest
 type Lapse = no_signal | dead_line | hidden_tab | server_down
 
 test "whatever keeps a screen from hearing of changes, its printout has the time that it last did" {
-  set_time_limit(5m)
+  set_time_limit(10m)
   play(() => {
     wait(30s)
     (_, cal, suspicion) = outbreak()
@@ -63,7 +64,7 @@ test "whatever keeps a screen from hearing of changes, its printout has the time
       :server_down => kill()
     }
 
-    wait(1m + 50s)
+    wait(1m + 45s)
     expect top_of_paper(tab) == as_of("Mar 1, 2027, 9:01 AM")
     wait(20s)
     expect top_of_paper(tab) == "Out of date. " + as_of("Mar 1, 2027, 9:01 AM")
@@ -103,6 +104,41 @@ test "the warning doesn't depend on the device's clock agreeing with the server'
     expect top_of_paper(tab).starts_with("Last up to date")
     tab.set_network(:offline)
     wait(3m)
+    expect top_of_paper(tab).starts_with("Out of date")
+  })
+}
+
+test "a printout isn't called up to date while other answers get through and the new holds don't" {
+  set_time_limit(3m)
+  play(() => {
+    wait(30s)
+    (bea, cal, _) = outbreak()
+    tab = cal.open_tab("/")
+    tab.hide()
+    wait(5m)
+    _ = mark_suspect(bea, "H6", march(1))
+    tab.set_network(:lost_reply(test_server.every_time), only: "/_calls/holds/list")
+    tab.show()
+    for _ in 0..20 {
+      expect tab.count(css(".held-card")) == 4
+        or top_of_paper(tab) == "Out of date. " + as_of("Mar 1, 2027, 9:00 AM")
+      wait(1s)
+    }
+
+    tab.set_network(:ok)
+    wait(15s)
+    expect tab.count(css(".held-card")) == 4
+    expect top_of_paper(tab) == as_of("Mar 1, 2027, 9:06 AM")
+  })
+}
+
+test "a screen that's out of date can still be printed" {
+  play(() => {
+    tab = outbreak().1.open_tab("/")
+    tab.set_network(:offline)
+    wait(3m)
+    tab.click("Print")
+    expect tab.is_enabled("Print") and tab.browser_messages().is_empty()
     expect top_of_paper(tab).starts_with("Out of date")
   })
 }

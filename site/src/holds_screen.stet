@@ -6,7 +6,8 @@ import ../../src/holds { HeldHive }
 import ../../src/trucks { ListedTruck }
 import ./chain { Chain }
 import ./layout { Shell }
-import ./parts { HiveLink, PrintButton }
+import ./parts { HiveLink }
+import ./printing { PaperDate, PrintButton, check_same }
 
 view HoldsScreen() at "/" in Shell {
   live held = await Server.holds.list()
@@ -16,6 +17,13 @@ view HoldsScreen() at "/" in Shell {
   live yards = Set.of(@held.map(it => it.yard)).into_list().sorted()
 
   <title>"Keep off the truck"</title>
+  <PaperDate
+    on.compare={
+      check_same(await Server.holds.list(), @held)
+      check_same(await Server.hives.list(), @all_hives)
+      check_same(await Server.trucks.list(), @all_trucks)
+    }
+  />
   <header>
     <hgroup>
       <h1>"Keep off the truck"</h1>

@@ -7,7 +7,8 @@ import ../../src/traces { Outcome, ReachedHive }
 import ./days
 import ./forms { ReasonDialog }
 import ./layout { Shell }
-import ./parts { HiveLink, PrintButton }
+import ./parts { HiveLink }
+import ./printing { PaperDate, PrintButton, check_same }
 import ./trail_diagram { TrailDiagram }
 
 view TraceScreen(id: Text) at "/traces/{id}" in Shell {
@@ -16,6 +17,7 @@ view TraceScreen(id: Text) at "/traces/{id}" in Shell {
   live suspicion = @found.suspicion
 
   <title>"Where {@suspicion.hive.tag}'s frames went"</title>
+  <PaperDate on.compare={check_same(await Server.traces.one(id), @found)}/>
   <header>
     <hgroup>
       <h1>"Where {@suspicion.hive.tag}'s frames went"</h1>

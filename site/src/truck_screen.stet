@@ -9,7 +9,8 @@ import ../../src/loading { Manifest }
 import ../../src/trucks { ShownTruck }
 import ./days
 import ./layout { Shell }
-import ./parts { HiveLink, PrintButton }
+import ./parts { HiveLink }
+import ./printing { PaperDate, PrintButton, check_same }
 import ./truck_forms { ReplanDialog }
 import ./trucks_screen { Fullness }
 import ./yard { Yards }
@@ -20,6 +21,9 @@ view TruckScreen(id: Text) at "/trucks/{id}" in Shell {
   live plan = @truck.plan
 
   <title>{@plan.name}</title>
+  if @truck.departure is not none {
+    <PaperDate on.compare={check_same(await Server.trucks.one(id), @truck)}/>
+  }
   <header>
     <hgroup>
       <h1>{@plan.name}</h1>

@@ -1,0 +1,1 @@
+.out-of-date { display: block; color: var(--destructive); font-size: 2rem }
