@@ -2,45 +2,12 @@
 """Puts a large apiary's seasons through the built server, and checks the holds against a replay."""
 import concurrent.futures
 import datetime
-import http.cookiejar
-import json
-import os
 import random
-import subprocess
-import time
-import urllib.error
-import urllib.request
+
+from built_server import call, run, timed_call
 
 YARDS, HIVES_PER_YARD, MOVES, DAYS, SUSPECTS = "ABCDEF", 500, 12_000, 200, 20
 TRUCK_ROOM, OUTBREAK_SUSPECTS, LAST_YEAR = 1_000, 150, -365
-URL = os.environ["URL"].rstrip("/")
-LOGIN = {"email": "bea@example.com", "password": "a-long-password"}
-browser = urllib.request.build_opener(
-    urllib.request.ProxyHandler({}), urllib.request.HTTPCookieProcessor(http.cookiejar.CookieJar())
-)
-
-
-def call(name, **arguments):
-    headers = {"content-type": "application/json", "origin": URL}
-    request = urllib.request.Request(f"{URL}/_calls/{name}", json.dumps(arguments).encode(), headers)
-    with browser.open(request, timeout=60) as reply:
-        return json.load(reply)
-
-
-def timed_call(name, **arguments):
-    began = time.monotonic()
-    result = call(name, **arguments)
-    print(f"{name} took {time.monotonic() - began:.3f} s")
-    return result
-
-
-def wait_for_server():
-    for _ in range(300):
-        try:
-            return browser.open(f"{URL}/healthz", timeout=5).close()
-        except OSError:
-            time.sleep(0.1)
-    raise SystemExit("The server didn't start.")
 
 
 def date_of(day):
@@ -112,7 +79,6 @@ def send_free_hives(hives, held, destination):
 
 
 def record_two_seasons(draw):
-    call("account/sign_in", **LOGIN)
     for yard in YARDS:
         call("hives/add", first_tag=f"{yard}-001", count=HIVES_PER_YARD, yard=yard)
     hives = call("hives/list")
@@ -164,13 +130,4 @@ def play():
     play_outbreak(moves, suspects)
 
 
-settings = {"ADMIN_EMAIL": LOGIN["email"], "ADMIN_PASSWORD": LOGIN["password"]}
-server = subprocess.Popen([os.environ["PROGRAM"]], env=os.environ | settings, stderr=open("log", "w"))
-try:
-    wait_for_server()
-    play()
-except urllib.error.HTTPError as refusal:
-    raise SystemExit(f"{refusal.url} got {refusal.code}: {refusal.read().decode()}")
-finally:
-    server.terminate()
-    server.wait()
+run(play)
