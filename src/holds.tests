@@ -304,6 +304,30 @@ test "a long chain is shown to its end, and a hive with several reasons shows ea
   })
 }
 
+test "a chain of over ten moves shows its ends, and links to the whole of it" with test_tabs {
+  play(() => {
+    (bea, cal) = (beekeeper(), crew("cal"))
+    bea.send(Server.hives.add("L1", 12, "Home"))
+    for n in 1..12 { move_frames(cal, "L{n}", "L{n + 1}", february(10)) }
+    _ = mark_suspect(bea, "L1", february(10))
+    tab = cal.open_tab("/")
+    expect tab.texts(css(".held-card:nth-child(11) .chain .tag")).join(" ")
+      == "L1 L2 L3 L4 L5 L6 L7 L8 L9 L10 L11"
+    expect tab.texts(css(".held-card:last-child .chain li")) == [
+      "L1 is suspect from Feb 10 Ropy brood",
+      "L2 got 2 frames from L1 on Feb 10 Recorded by cal",
+      "L3 got 2 frames from L2 on Feb 10 Recorded by cal",
+      "7 moves lie between",
+      "L11 got 2 frames from L10 on Feb 10 Recorded by cal",
+      "L12 got 2 frames from L11 on Feb 10 Recorded by cal",
+    ]
+    expect tab.texts(css(".held-card:last-child .badge")) == ["11 moves away"]
+
+    tab.click("7 moves lie between")
+    expect tab.title() == "Hive L12" and tab.count(css(".chain .tag")) == 12
+  })
+}
+
 test "whoever records a move of suspect frames is told of the hold" with test_tabs {
   play(() => {
     tab = outbreak().1.open_tab("/moves")
