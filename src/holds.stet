@@ -45,6 +45,9 @@ export query list(_: User, db: State) -> List<HeldHive> {
 
   claim succeeds and every row in result { is_true_row(db, row) }
 
+  // So the list grows only with the number of hives, however the frames went.
+  claim succeeds and every row in result { row.chain.moves.size <= 10 }
+
   by_hive = tally_holds(db.ledger)
   held = by_hive.keys().map(id => held_hive(db, id, by_hive[id]))
   held.sorted_by(it => tags.sort_key(it.hive.tag))
