@@ -9,7 +9,6 @@ The brief leaves these open.
 - **What if a hive is held after it was loaded?** Its truck can't leave until it's taken off. If the truck has left, the hive is held in its new yard.
 - **Whose date does a clearing take?** Her device's, if that's today anywhere. If it's a day behind the crew's, frames that they took just before the clearing, and record after it, aren't followed. Taking the latest date on Earth would catch those, and would often hold the next day's hives too.
 - **Are "A 1" and the same with two spaces one tag?** No, though they look alike, so a move could be recorded against the wrong one. The same goes for yards, and for invisible characters. They could be refused.
-- **Should a very long chain be shortened on the hold list?** Each is shown whole. So if frames are recorded as passing down one line of 1,000 hives, as anyone on the crew could do, that list is too large to send. The other screens still work, and the beekeeper can strike a move out.
 
 ## Who may see and do what
 - **A stranger** sees the sign-in form, and nothing else. Nobody joins without the beekeeper's invitation.
@@ -28,6 +27,7 @@ The brief leaves these open.
 9. Each of those, and each striking out, loading and departure, has the name of whoever really made it, and the time that they did. None is dated in the future.
 10. Striking out a move releases no hive that its form didn't name, however old the screen is.
 11. An inspection never holds or releases a hive.
+12. The hold list has every held hive, however long its chain.
 
 ## Other rules
 - A move is recorded even if its hives are held, loaded or retired. The form warns if the giver is held.
@@ -47,7 +47,7 @@ The brief leaves these open.
 - Taking a hive off a truck, or canceling a truck, leaves no record. A truck's planned day can be any day, and limits nothing.
 - A truck takes no more hives than it has room for, which is at most 1,000. It can't leave empty, and can only be canceled when it's empty.
 - When a truck is sent off, its hives are at once counted as being in the yard that it's going to.
-- The hold list shows a hive's shortest chain. The hive's own screen shows one for each suspicion and each move that brought it.
+- The hold list shows a hive's shortest chain. If that has over ten moves, it shows the suspect, the first two and last two moves, and how many lie between, which links to the hive's own screen. That screen shows a whole chain for each suspicion and each move that brought it.
 - A printed hold list, trace or manifest begins with the date and time when its screen was last known to be up to date, within a minute, by the device's clock. If that's over two minutes ago, or the clock has been set back past it, the paper says "Out of date" above that. Printing is never refused.
 - A trace's picture has its first 40 moves. The table below it has every hive, a page at a time, and only that page is printed.
 - An entry shows its maker's present name. Only a beekeeper can change hers, and two people may have the same one.

@@ -19,7 +19,7 @@ NOTES.md has the rules and the open questions. To read the code, begin with src/
 
 **What the server tells the crew** (src/shown_rule.stet, and the queries' claims)
 - The hold list has every held hive once, with its real tag and yard, and no other hive.
-- Each chain, there and for a hive's own screen, goes from a suspect all the way to that hive, by recorded moves in date order, with their real tags, days and numbers of frames. A hive's own screen is sent a chain for every reason that it's held.
+- Each chain, there and for a hive's own screen, goes from a suspect all the way to that hive, by recorded moves in date order, with their real tags, days and numbers of frames. On the hold list, a chain of over ten moves is cut to its true first two and last two, with the true count of those between. A hive's own screen is sent a whole chain for every reason that it's held.
 - No hive is missing from the tiles, and no truck from the list that the warnings come from.
 - A hive's tile, a truck's manifest, the warning to take a hive off a truck, and the reply to a new move each call a hive held exactly when it is. A trace calls one cleared exactly when it isn't.
 - A tile, and the hold list, are sent a warning exactly for a hive that's neither held nor retired, and whose latest inspection found signs of disease.
@@ -66,7 +66,7 @@ The store refuses a change that breaks one of these, and they're tested too.
 - Which hives and moves a trace or a forecast lists, a hive's history, and searching and sorting.
 - That strangers get nothing, and that the crew sees no email addresses.
 - All that the screens show, including the picture and the time on a printout, and that an open form or yard stays open through other people's changes.
-- Old screens, two people at once, lost replies, crashes, a clock that's set back, and an outbreak with 150 suspects among 3,000 hives and 24,000 moves.
+- Old screens, two people at once, lost replies, crashes, a clock that's set back, an outbreak with 150 suspects among 3,000 hives and 24,000 moves, and a frame that's passed down a line of 3,000.
 
 src/drawn_season.tests also has three people make 100 drawn calls to the server, with several suspicions, old screens and restarts. After each, it compares the server with a plain model of the record, src/notebook.tests. That model has one time zone, and no inspections or retired hives.
 

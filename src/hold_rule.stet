@@ -51,6 +51,13 @@ pub spec fn is_reason_to_hold(ledger: Ledger, id: Text, end: Exposure, hive: Str
   end.hive == hive and is_reached(ledger, id, end) and not is_cleared(ledger, id, end)
 }
 
+pub spec fn is_chain_holding(ledger: Ledger, id: Text, chain: [Exposure], hive: Str) -> Bool {
+  chain.last() is some(end)
+    and end.hive == hive
+    and is_chain(ledger, id, chain, end)
+    and not is_cleared(ledger, id, end)
+}
+
 pub spec fn is_held_by(ledger: Ledger, id: Text, hive: Text) -> Bool {
   any end: Exposure { is_reason_to_hold(ledger, id, end, hive) }
 }

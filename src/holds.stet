@@ -10,11 +10,11 @@ import ./hold_rule { is_cleared, is_held, is_held_by, is_reached, is_reason_to_h
 import ./moves { ShownMove }
 import ./records { Clearance, Reason }
 import ./release_proof { has_distinct_ids }
-import ./shown_rule { end_of, explains, is_true_row }
+import ./shown_rule { end_of, explains, is_true_move, is_true_row }
 import ./state { Ledger, State }
 import ./suspicions { ShownSuspicion }
-import ./trace { Exposure, Hold, Tracer }
-import ./trace_proof { has_hold, is_hold_on, is_sound }
+import ./trace { Exposure, Hold, Outline, Tracer }
+import ./trace_proof { has_hold, is_hold_on, is_outline_for, is_sound }
 
 // A suspicion, and the moves that brought it to a hive. There are none for the suspect itself.
 pub data ShownChain { suspicion: ShownSuspicion, moves: List<ShownMove> }
@@ -30,8 +30,15 @@ fn shown_chain(db: State, hold: Hold) -> ShownChain {
   }
 }
 
-// `chain` is the shortest of those that hold the hive.
-pub data HeldHive { hive: HiveName, yard: Text, chain: ShownChain, other_chains: Int }
+// `chain` is the shortest of those that hold the hive. If it's long, `left_out` moves are missing
+// after its first two.
+pub data HeldHive {
+  hive: HiveName,
+  yard: Text,
+  chain: ShownChain,
+  left_out: Int,
+  other_chains: Int,
+}
 
 export query list(_: User, db: State) -> List<HeldHive> {
   // Each held hive is listed once, and no other is.
@@ -54,18 +61,18 @@ export query list(_: User, db: State) -> List<HeldHive> {
 }
 
 // How many holds a hive has, and the one with the shortest chain.
-data Tally { shortest: Hold, count: Int }
+data Tally { shortest: Outline, count: Int }
 
 fn tally_holds(ledger: Ledger) -> Map<Text, Tally> {
   claim every hive: Text { result.has(hive) == is_held(ledger, hive) }
-  claim every hive, tally in result { is_hold_on(ledger, tally.shortest, hive) }
+  claim every hive, tally in result { is_outline_for(ledger, tally.shortest, hive) }
 
   var tracer = Tracer(ledger), by_hive = Map<Text, Tally>()
   ids = ledger.suspicions.all().keys()
   for done, id in ids {
     steps = tracer.trail(id)
     for place, step in steps {
-      invariant every hive, tally in by_hive { is_hold_on(ledger, tally.shortest, hive) }
+      invariant every hive, tally in by_hive { is_outline_for(ledger, tally.shortest, hive) }
       invariant every i in 0..done {
         every hive: Text {
           if is_held_by(ledger, ids[i], hive) { by_hive.has(hive) }
@@ -79,11 +86,14 @@ fn tally_holds(ledger: Ledger) -> Map<Text, Tally> {
       if not step.holds() { continue }
       if edit by_hive.get(step.exposure.hive) is some(tally) {
         tally.count += 1
-        if step.distance < tally.shortest.chain.size - 1 {
-          tally.shortest = tracer.hold_at(id, steps, place)
+        if step.distance < tally.shortest.length() {
+          tally.shortest = tracer.outline_at(id, steps, place)
         }
       } else {
-        by_hive[step.exposure.hive] = Tally { shortest: tracer.hold_at(id, steps, place), count: 1 }
+        by_hive[step.exposure.hive] = Tally {
+          shortest: tracer.outline_at(id, steps, place),
+          count: 1,
+        }
       }
     }
   }
@@ -92,15 +102,28 @@ fn tally_holds(ledger: Ledger) -> Map<Text, Tally> {
 }
 
 fn held_hive(db: State, id: Text, tally: Tally) -> HeldHive {
-  proved require is_hold_on(db.ledger, tally.shortest, id)
+  proved require is_outline_for(db.ledger, tally.shortest, id)
   claim succeeds and result.hive.id == id and is_true_row(db, result)
 
   HeldHive {
     hive: hives.name_of(db, id),
     yard: access.hive(db, id).yard,
-    chain: shown_chain(db, tally.shortest),
+    chain: ShownChain {
+      suspicion: suspicions.shown(db, tally.shortest.suspicion_id),
+      moves: shown_moves(db, tally.shortest.move_ids),
+    },
+    left_out: tally.shortest.left_out,
     other_chains: tally.count - 1,
   }
+}
+
+fn shown_moves(db: State, ids: [Text]) -> List<ShownMove> {
+  claim succeeds == every id in ids { db.ledger.moves.row(id) is not none }
+  claim if succeeds {
+    result.map(move => move.id) == ids and every move in result { is_true_move(db, move) }
+  }
+
+  ids.map(id => moves.shown(db, id, access.move(db, id)))
 }
 
 // What a decision to clear a hive rests on: the key that each of its holds would be cleared under.

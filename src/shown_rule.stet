@@ -1,7 +1,7 @@
 // What it takes for a reply to tell the truth about a hold. None of this runs, and it shares no
 // code with the queries that it judges.
 import ./hives { HiveName, ListedHive }
-import ./hold_rule { is_cleared, is_held, is_origin, leads_to }
+import ./hold_rule { is_chain_holding, is_cleared, is_held, is_origin, leads_to }
 import ./holds { HeldHive, ShownChain }
 import ./moves { ShownMove }
 import ./state { State }
@@ -61,11 +61,26 @@ pub spec fn explains(db: State, chain: ShownChain, hive_id: Str) -> Bool {
     and not is_cleared(db.ledger, chain.suspicion.id, end_of(chain))
 }
 
+// Whether these are all of a chain's moves, or if it has over ten, the first two and the last two,
+// with a count of those between. A chain begins with its suspect, which isn't a move.
+pub spec fn is_outline(move_ids: [Text], left_out: Int, whole: [Exposure]) -> Bool {
+  length = whole.size - 1
+  shown_count = if length <= 10 { length } else { 4 }
+  move_ids.size == shown_count and left_out == length - shown_count and every i in 0..shown_count {
+    move_ids[i] == whole[if i < 2 { i + 1 } else { i + 1 + left_out }].cause
+  }
+}
+
 // Whether a row of the hold list sends the crew to the right hive, and says why.
 pub spec fn is_true_row(db: State, row: HeldHive) -> Bool {
   is_name_of(db, row.hive, row.hive.id)
     and db.hives.row(row.hive.id)?.yard == row.yard
-    and explains(db, row.chain, row.hive.id)
+    and is_true_suspicion(db, row.chain.suspicion)
+    and (every move in row.chain.moves { is_true_move(db, move) })
+    and any whole: List<Exposure> {
+      is_chain_holding(db.ledger, row.chain.suspicion.id, whole, row.hive.id)
+        and is_outline(row.chain.moves.map(move => move.id), row.left_out, whole)
+    }
 }
 
 // Whether an inspection of this hive still counts, and none that does is later: by the day

@@ -5,12 +5,14 @@
 // go through the suspicions one trail at a time, and build only the chains that are needed.
 import time { Date }
 import ./hold_rule {
-  is_chain, is_cleared, is_held, is_held_by, is_in_trace, is_reached, is_released, is_traced,
-  leads_to,
+  is_chain, is_chain_holding, is_cleared, is_held, is_held_by, is_in_trace, is_reached, is_released,
+  is_traced, leads_to,
 }
+import ./shown_rule { is_outline }
 import ./state { Ledger }
 import ./trace_proof {
-  are_gifts, has_end, has_hold, has_step, is_followed, is_gift, is_linked, is_sound, is_trail,
+  are_gifts, has_end, has_path_to, has_hold, has_step, is_followed, is_gift, is_linked,
+  is_outline_for, is_path_to, is_sound, is_trail,
 }
 
 // Suspect frames were in `hive` from `day` on. `cause` is the id of the move that brought them, or
@@ -18,14 +20,22 @@ import ./trace_proof {
 pub data Exposure { cause: Text, hive: Text, day: Date }
 
 // An exposure in a suspicion's trail. `previous` is the place in the trail of the step that led to
-// it, and `distance` is how many moves it is from the suspect.
-pub data Step { exposure: Exposure, cleared_on: Date?, previous: Int, distance: Int }
+// it, and `distance` is how many moves it is from the suspect. Once that's two or more, `second` is
+// the place of its chain's second move, so that a long chain's start is found without a walk.
+pub data Step { exposure: Exposure, cleared_on: Date?, previous: Int, distance: Int, second: Int }
 
 // Begins at the suspect hive, and has one more exposure for each move.
 pub type Chain = List<Exposure>
 
 // One reason to keep a hive off the truck. `chain` ends with `exposure`.
 pub data Hold { suspicion_id: Text, exposure: Exposure, chain: Chain }
+
+// As much of a hold's chain as the hold list shows. `left_out` moves come after the first two.
+pub data Outline { suspicion_id: Text, move_ids: List<Text>, left_out: Int }
+
+pub fn Outline.length(self) -> Int { @move_ids.size + @left_out }
+
+const longest_whole_chain = 10
 
 // ## The search
 
@@ -43,7 +53,7 @@ pub fn Tracer.trail(edit self, id: Text) -> List<Step> {
 
   start = origin(@ledger, id) else return []
   spec var chains: List<Chain> = [[start]]  // Only the proof keeps one for each step.
-  var steps: List<Step> = [Step(@ledger, id, start, previous: 0, distance: 0)]
+  var steps: List<Step> = [Step(@ledger, id, start, previous: 0, distance: 0, second: 0)]
   var found = Set.of([start]), done = 0
   while done < steps.size {
     invariant is_linked(@ledger, id, steps) and steps.size > 0
@@ -74,7 +84,10 @@ pub fn Tracer.trail(edit self, id: Text) -> List<Step> {
       if not step.is_suspect_on(gift.day) or found.has(gift) { continue }
       found.add(gift)
       spec chains += [chains[done] + [gift]]
-      steps.push(Step(@ledger, id, gift, previous: done, distance: step.distance + 1))
+      second = if step.distance < 2 { steps.size } else { step.second }
+      steps.push(
+        Step(@ledger, id, gift, previous: done, distance: step.distance + 1, second: second)
+      )
     }
 
     done += 1
@@ -127,9 +140,16 @@ fn gifts_from(ledger: Ledger, hive: Text) -> List<Exposure> {
   gifts
 }
 
-fn Step.new(ledger: Ledger, id: Text, exposure: Exposure, previous: Int, distance: Int) -> Step {
+fn Step.new(
+  ledger: Ledger,
+  id: Text,
+  exposure: Exposure,
+  previous: Int,
+  distance: Int,
+  second: Int,
+) -> Step {
   cleared_on = ledger.clearances.get((id, exposure.cause))?.day
-  Step { exposure, cleared_on, previous, distance }
+  Step { exposure, cleared_on, previous, distance, second }
 }
 
 // Whether frames that leave the hive on this day carry the suspicion on.
@@ -144,10 +164,12 @@ pub fn Tracer.hold_at(self, id: Text, steps: [Step], place: Int) -> Hold {
   proved require is_linked(@ledger, id, steps) and 0 <= place < steps.size and steps[place].holds()
   claim is_sound(@ledger, result)
   claim result.suspicion_id == id and result.exposure == steps[place].exposure
+  claim result.chain.size == steps[place].distance + 1
 
   exposure = steps[place].exposure
   var backward: Chain = [exposure], at = place
   while at > 0 {
+    invariant backward.size + steps[at].distance == steps[place].distance + 1
     invariant backward[0] == exposure and backward[backward.size - 1] == steps[at].exposure
     invariant every i in 1..backward.size { leads_to(@ledger, id, backward[i], backward[i - 1]) }
 
@@ -156,6 +178,33 @@ pub fn Tracer.hold_at(self, id: Text, steps: [Step], place: Int) -> Hold {
   }
 
   Hold { suspicion_id: id, exposure, chain: backward.reversed() }
+}
+
+// Outlines the chain to one step of a suspicion's trail. This takes no longer for a long chain.
+pub fn Tracer.outline_at(self, id: Text, steps: [Step], place: Int) -> Outline {
+  proved require is_linked(@ledger, id, steps) and 0 <= place < steps.size and steps[place].holds()
+  claim is_outline_for(@ledger, result, steps[place].exposure.hive)
+  claim result.length() == steps[place].distance
+
+  last = steps[place]
+  if last.distance <= longest_whole_chain {
+    move_ids = @hold_at(id, steps, place).chain[1..].map(it => it.cause)
+    return Outline { suspicion_id: id, move_ids, left_out: 0 }
+  }
+
+  proof has_path_to(steps, place)
+  ends = [steps[last.second].previous, last.second, last.previous, place]
+  move_ids = ends.map(at => steps[at].exposure.cause)
+  left_out = last.distance - ends.size
+  prove every path: List<Int> {
+    if is_path_to(steps, place, path) {
+      whole = path.map(at => steps[at].exposure)
+      is_chain_holding(@ledger, id, whole, last.exposure.hive)
+        and is_outline(move_ids, left_out, whole)
+    }
+  }
+
+  Outline { suspicion_id: id, move_ids, left_out }
 }
 
 // Returns a hold for each exposure that's wanted, unless the beekeeper has cleared it. `is_wanted`

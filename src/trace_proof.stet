@@ -1,7 +1,8 @@
 // The terms and the lemma that tie the search in trace.stet to the rule in hold_rule.stet.
-import ./hold_rule { is_chain, is_cleared, is_origin, is_reached, leads_to }
+import ./hold_rule { is_chain, is_chain_holding, is_cleared, is_origin, is_reached, leads_to }
+import ./shown_rule { is_outline }
 import ./state { Ledger }
-import ./trace { Chain, Exposure, Hold, Step }
+import ./trace { Chain, Exposure, Hold, Outline, Step }
 
 // Whether a move that still counts took frames from this hive to there.
 pub spec fn is_gift(ledger: Ledger, hive: Text, gift: Exposure) -> Bool {
@@ -21,13 +22,24 @@ pub spec fn are_gifts(ledger: Ledger, hive: Text, gifts: [Exposure]) -> Bool {
 pub spec fn is_linked(ledger: Ledger, id: Text, steps: [Step]) -> Bool {
   if steps.is_empty() { return true }
   is_origin(ledger, id, steps[0].exposure)
+    and is_measured(steps)
     and (every i in 1..steps.size {
-      0 <= steps[i].previous < i
-        and leads_to(ledger, id, steps[steps[i].previous].exposure, steps[i].exposure)
+      leads_to(ledger, id, steps[steps[i].previous].exposure, steps[i].exposure)
     })
     and every step in steps {
       step.cleared_on == ledger.clearances.row((id, step.exposure.cause))?.day
     }
+}
+
+// Whether each step's `distance` and `second` follow from those of an earlier one.
+spec fn is_measured(steps: [Step]) -> Bool {
+  steps.first()?.distance == 0 and every i in 1..steps.size {
+    0 <= steps[i].previous < i
+      and steps[i].distance == steps[steps[i].previous].distance + 1
+      and 0 < steps[i].distance <= i
+      and steps[i].second
+        == if steps[i].distance <= 2 { i } else { steps[steps[i].previous].second }
+  }
 }
 
 pub spec fn has_step(steps: [Step], end: Exposure) -> Bool {
@@ -67,6 +79,42 @@ pub proof fn has_end(
 
   if chain.size > 1 {
     has_end(ledger, id, found, chain[..chain.size - 1], chain[chain.size - 2])
+  }
+}
+
+// Whether `path` has the places of the steps from the suspect to `place`, and agrees with what that
+// step says of them.
+pub spec fn is_path_to(steps: [Step], place: Int, path: [Int]) -> Bool {
+  steps.get(place) is some(last)
+    and path.size == last.distance + 1
+    and path.first() == 0
+    and path.last() == place
+    and (every i in 1..path.size {
+      0 < path[i] < steps.size and steps[path[i]].previous == path[i - 1]
+    })
+    and if path.size > 2 { path[2] == last.second }
+}
+
+pub proof fn has_path_to(steps: [Step], place: Int) {
+  require is_measured(steps) and 0 <= place < steps.size <= Size.max_items()
+  claim any path: List<Int> { is_path_to(steps, place, path) }
+  decreases place
+
+  if place == 0 {
+    prove is_path_to(steps, place, [0])
+    return
+  }
+
+  has_path_to(steps, steps[place].previous)
+  prove every path: List<Int> {
+    if is_path_to(steps, steps[place].previous, path) { is_path_to(steps, place, path + [place]) }
+  }
+}
+
+pub spec fn is_outline_for(ledger: Ledger, outline: Outline, hive: Text) -> Bool {
+  any whole: Chain {
+    is_chain_holding(ledger, outline.suspicion_id, whole, hive)
+      and is_outline(outline.move_ids, outline.left_out, whole)
   }
 }
 

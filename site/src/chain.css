@@ -16,6 +16,7 @@ li::after {
   clip-path: polygon(50% 0, 100% 25%, 100% 75%, 50% 100%, 0 75%, 0 25%);
 }
 li:first-child::after { background: var(--destructive) }
+.gap::after { display: none }
 li:not(:last-child)::before {
   content: "";
   position: absolute;

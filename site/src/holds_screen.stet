@@ -92,16 +92,18 @@ view SickHives(sick: [ListedHive]) {
 }
 
 view HeldCard(held: HeldHive) {
+  live length = held.chain.moves.size + held.left_out
+
   <li class="card stack held-card">
     <div class="row">
       <h3><HiveLink hive={held.hive}/></h3>
       if held.chain.moves.is_empty() {
         <span class="badge danger end">"Suspect"</span>
       } else {
-        <span class="badge end">"{held.chain.moves.size.with_noun("move", "moves")} away"</span>
+        <span class="badge end">"{@length.with_noun("move", "moves")} away"</span>
       }
     </div>
-    <Chain chain={held.chain}/>
+    <Chain chain={held.chain} left_out={held.left_out}/>
     if held.other_chains > 0 {
       <p class="muted">
         <a href="/hives/{held.hive.id}">
