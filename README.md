@@ -18,7 +18,7 @@ NOTES.md has the rules and the open questions. To read the code, begin with src/
 - Adding a move never releases a hive. One that was never suspect and never got a frame is never held.
 
 **What the server tells the crew** (src/shown_rule.stet, and the queries' claims)
-- The hold list has every held hive once, with its real tag and yard, and no other hive.
+- The hold list has every held hive once, with its real tag and yard, and no other hive. No chain that holds a hive is shorter than the one that it shows.
 - Each chain, there and for a hive's own screen, goes from a suspect all the way to that hive, by recorded moves in date order, with their real tags, days and numbers of frames. On the hold list, a chain of over ten moves is cut to its true first two and last two, with the true count of those between. A hive's own screen is sent a whole chain for every reason that it's held.
 - No hive is missing from the tiles, and no truck from the list that the warnings come from.
 - A hive's tile, a truck's manifest, the warning to take a hive off a truck, and the reply to a new move each call a hive held exactly when it is. A trace calls one cleared exactly when it isn't.
@@ -61,7 +61,7 @@ The store refuses a change that breaks one of these, and they're tested too.
 ## What's only tested
 `stet test --scripts` runs the tests. Its scripts need Python 3 and Chromium.
 
-- That the hold list's chain is the shortest, its count of other chains, and the name shown beside each entry.
+- The hold list's count of other chains, and the name shown beside each entry.
 - That a fair striking out, withdrawal or departure is accepted, and that an inspection is saved as it was typed.
 - Which hives and moves a trace or a forecast lists, a hive's history, and searching and sorting.
 - That strangers get nothing, and that the crew sees no email addresses.

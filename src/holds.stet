@@ -10,7 +10,7 @@ import ./hold_rule { is_cleared, is_held, is_held_by, is_reached, is_reason_to_h
 import ./moves { ShownMove }
 import ./records { Clearance, Reason }
 import ./release_proof { has_distinct_ids }
-import ./shown_rule { end_of, explains, is_true_move, is_true_row }
+import ./shown_rule { end_of, explains, has_none_shorter, is_true_move, is_true_row }
 import ./state { Ledger, State }
 import ./suspicions { ShownSuspicion }
 import ./trace { Exposure, Hold, Outline, Tracer }
@@ -51,6 +51,11 @@ export query list(_: User, db: State) -> List<HeldHive> {
   }
 
   claim succeeds and every row in result { is_true_row(db, row) }
+  claim succeeds and every row in result {
+    every id: Text {
+      has_none_shorter(db.ledger, id, row.hive.id, row.chain.moves.size + row.left_out)
+    }
+  }
 
   // So the list grows only with the number of hives, however the frames went.
   claim succeeds and every row in result { row.chain.moves.size <= 10 }
@@ -66,6 +71,9 @@ data Tally { shortest: Outline, count: Int }
 fn tally_holds(ledger: Ledger) -> Map<Text, Tally> {
   claim every hive: Text { result.has(hive) == is_held(ledger, hive) }
   claim every hive, tally in result { is_outline_for(ledger, tally.shortest, hive) }
+  claim every hive, tally in result {
+    every id: Text { has_none_shorter(ledger, id, hive, tally.shortest.length()) }
+  }
 
   var tracer = Tracer(ledger), by_hive = Map<Text, Tally>()
   ids = ledger.suspicions.all().keys()
@@ -79,8 +87,17 @@ fn tally_holds(ledger: Ledger) -> Map<Text, Tally> {
         }
       }
 
+      invariant every i in 0..done {
+        every hive, tally in by_hive {
+          has_none_shorter(ledger, ids[i], hive, tally.shortest.length())
+        }
+      }
+
       invariant every i in 0..place {
-        if steps[i].holds() { by_hive.has(steps[i].exposure.hive) }
+        if steps[i].holds() {
+          by_hive.get(steps[i].exposure.hive) is some(tally)
+            and tally.shortest.length() <= steps[i].distance
+        }
       }
 
       if not step.holds() { continue }
@@ -104,6 +121,7 @@ fn tally_holds(ledger: Ledger) -> Map<Text, Tally> {
 fn held_hive(db: State, id: Text, tally: Tally) -> HeldHive {
   proved require is_outline_for(db.ledger, tally.shortest, id)
   claim succeeds and result.hive.id == id and is_true_row(db, result)
+  claim succeeds and result.chain.moves.size + result.left_out == tally.shortest.length()
 
   HeldHive {
     hive: hives.name_of(db, id),

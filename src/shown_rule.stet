@@ -4,7 +4,7 @@ import ./hives { HiveName, ListedHive }
 import ./hold_rule { is_chain_holding, is_cleared, is_held, is_origin, leads_to }
 import ./holds { HeldHive, ShownChain }
 import ./moves { ShownMove }
-import ./state { State }
+import ./state { Ledger, State }
 import ./suspicions { ShownSuspicion }
 import ./trace { Exposure }
 import ./trucks { ListedTruck }
@@ -68,6 +68,13 @@ pub spec fn is_outline(move_ids: [Text], left_out: Int, whole: [Exposure]) -> Bo
   shown_count = if length <= 10 { length } else { 4 }
   move_ids.size == shown_count and left_out == length - shown_count and every i in 0..shown_count {
     move_ids[i] == whole[if i < 2 { i + 1 } else { i + 1 + left_out }].cause
+  }
+}
+
+// Whether no chain of fewer moves holds the hive, for one suspicion.
+pub spec fn has_none_shorter(ledger: Ledger, id: Text, hive_id: Str, length: Int) -> Bool {
+  every chain: List<Exposure> {
+    if is_chain_holding(ledger, id, chain, hive_id) { length <= chain.size - 1 }
   }
 }
 

@@ -11,8 +11,9 @@ import ./hold_rule {
 import ./shown_rule { is_outline }
 import ./state { Ledger }
 import ./trace_proof {
-  are_gifts, has_end, has_path_to, has_hold, has_step, is_followed, is_gift, is_linked,
-  is_outline_for, is_path_to, is_sound, is_trail,
+  are_gifts, has_end, has_no_shortcut, has_step_within, is_breadth_first, is_nearest, is_no_shorter,
+  has_path_to, has_hold, has_step, is_followed, is_gift, is_linked, is_outline_for, is_path_to,
+  is_sound, is_trail,
 }
 
 // Suspect frames were in `hive` from `day` on. `cause` is the id of the move that brought them, or
@@ -50,6 +51,7 @@ pub fn Tracer.new(ledger: Ledger) -> Tracer { Tracer { ledger } }
 // one of its shortest chains.
 pub fn Tracer.trail(edit self, id: Text) -> List<Step> {
   claim identical(@ledger, old @ledger) and is_trail(@ledger, id, result)
+  claim is_nearest(@ledger, id, result)
 
   start = origin(@ledger, id) else return []
   spec var chains: List<Chain> = [[start]]  // Only the proof keeps one for each step.
@@ -63,6 +65,7 @@ pub fn Tracer.trail(edit self, id: Text) -> List<Step> {
 
     invariant every end: Exposure { found.has(end) == has_step(steps, end) }
     invariant every i in 0..done { is_followed(@ledger, id, found, steps[i].exposure) }
+    invariant is_breadth_first(steps, done) and has_no_shortcut(@ledger, id, steps, done)
 
     step = copy steps[done]
     hive = step.exposure.hive
@@ -77,6 +80,7 @@ pub fn Tracer.trail(edit self, id: Text) -> List<Step> {
 
       invariant every end: Exposure { found.has(end) == has_step(steps, end) }
       invariant every i in 0..done { is_followed(@ledger, id, found, steps[i].exposure) }
+      invariant is_breadth_first(steps, done) and has_no_shortcut(@ledger, id, steps, done)
       invariant every i in 0..at {
         if leads_to(@ledger, id, step.exposure, gifts[i]) { found.has(gifts[i]) }
       }
@@ -99,6 +103,14 @@ pub fn Tracer.trail(edit self, id: Text) -> List<Step> {
     }
   } by {
     has_end(@ledger, id, found, chain, end)
+  }
+
+  prove every end: Exposure {
+    every chain: Chain {
+      if is_chain(@ledger, id, chain, end) { has_step_within(steps, end, chain.size - 1) }
+    }
+  } by {
+    is_no_shorter(@ledger, id, steps, chain, end)
   }
 
   steps

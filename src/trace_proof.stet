@@ -82,6 +82,64 @@ pub proof fn has_end(
   }
 }
 
+// Whether no move gets to a step in fewer moves than its `distance`, from any of the first `done`.
+pub spec fn has_no_shortcut(ledger: Ledger, id: Text, steps: [Step], done: Int) -> Bool {
+  every i in 0..min(done, steps.size) {
+    every later in steps {
+      if leads_to(ledger, id, steps[i].exposure, later.exposure) {
+        later.distance <= steps[i].distance + 1
+      }
+    }
+  }
+}
+
+// Whether the steps are in order of distance, and none is over a move beyond the one at `done`.
+pub spec fn is_breadth_first(steps: [Step], done: Int) -> Bool {
+  every i in done..steps.size {
+    every j in 0..steps.size {
+      steps[j].distance <= steps[i].distance + (if j <= i { 0 } else { 1 })
+    }
+  }
+}
+
+// Whether every chain's end has a step that's no further from the suspect.
+pub spec fn is_nearest(ledger: Ledger, id: Text, steps: [Step]) -> Bool {
+  every end: Exposure {
+    every chain: Chain {
+      if is_chain(ledger, id, chain, end) { has_step_within(steps, end, chain.size - 1) }
+    }
+  }
+}
+
+pub spec fn has_step_within(steps: [Step], end: Exposure, distance: Int) -> Bool {
+  any step in steps { step.exposure == end and step.distance <= distance }
+}
+
+pub proof fn is_no_shorter(
+  ledger: Ledger,
+  id: Text,
+  steps: [Step],
+  chain: [Exposure],
+  end: Exposure,
+) {
+  require has_no_shortcut(ledger, id, steps, steps.size)
+  require every start: Exposure {
+    if is_origin(ledger, id, start) { has_step_within(steps, start, 0) }
+  }
+
+  require every step in steps {
+    every next: Exposure {
+      if leads_to(ledger, id, step.exposure, next) { has_step(steps, next) }
+    }
+  }
+
+  claim if is_chain(ledger, id, chain, end) { has_step_within(steps, end, chain.size - 1) }
+
+  if chain.size > 1 {
+    is_no_shorter(ledger, id, steps, chain[..chain.size - 1], chain[chain.size - 2])
+  }
+}
+
 // Whether `path` has the places of the steps from the suspect to `place`, and agrees with what that
 // step says of them.
 pub spec fn is_path_to(steps: [Step], place: Int, path: [Int]) -> Bool {
