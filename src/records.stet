@@ -3,6 +3,7 @@ import time { Date }
 import unicode
 import server/store
 import ../share/findings { Finding }
+import ../share/names
 
 pub type UserName = Text
   where not it.is_blank() and it.char_count() <= 100, "Enter a name of up to 100 characters."
@@ -29,12 +30,14 @@ pub type YardName = Text
 // A retired hive has died out or been sold. It stays in the record, since its frames may live on.
 pub data Hive { tag: Tag, yard: YardName, is_retired: Bool = false }
 
-pub data HiveIndexes { tag: store.Index<Text>, yard: store.Index<Text> }
+// `look` finds the tags that read the same. It can't be unique, since an old record may have twins.
+pub data HiveIndexes { tag: store.Index<Text>, look: store.Index<Text>, yard: store.Index<Text> }
 
 pub HiveIndexes is store.Indexes<Text, Hive> {
   fn add_keys(edit self, _id: Text, hive: Hive) {
     @tag.add_unique(unicode.name_key(hive.tag))
-    @yard.add(unicode.name_key(hive.yard))
+    @look.add(names.key(hive.tag))
+    @yard.add(names.key(hive.yard))
   }
 }
 

@@ -2,6 +2,7 @@
 // and `now` is none for one that's being removed.
 import time { Date }
 import server/backend { Tx }
+import ../share/names
 import ./entries
 import ./records { Clearance, Hive, Inspection, Move, Signature, Strike, Suspicion, Truck }
 import ./release_proof { has_distinct_ids }
@@ -25,6 +26,36 @@ pub fn is_fair_hive(was: Hive?, now: Hive?, tx: Tx) -> Bool {
   hive = now else return false
   previous = was else return true
   roles.is_beekeeper(tx.role) or hive == Hive { ..previous, yard: hive.yard }
+}
+
+// Whether each tag, yard and destination that a change gives is tidy, and no such tag reads like
+// another hive's. An untidy yard that's already in use may be joined.
+pub fn makes_no_twin(before: State, after: State) -> Bool {
+  (was, now) = (before.hives, after.hives)
+  tags_differ = now.all_new_values(
+    was,
+    it => it.tag,
+    tag => {
+      tag == names.tidy(tag) and now.count_by(it => it.look, names.key(tag)) == 1
+    },
+  )
+
+  yards_differ = now.all_new_values(
+    was,
+    it => it.yard,
+    yard => {
+      yard == names.tidy(yard)
+        or was.all_with_key(it => it.yard, names.key(yard)).values().any(it => it.yard == yard)
+    },
+  )
+
+  tags_differ
+    and yards_differ
+    and after.trucks.all_new_values(
+      before.trucks,
+      it => it.plan.destination,
+      it => it == names.tidy(it),
+    )
 }
 
 // Whether this change sends off the truck that a hive is on.

@@ -72,6 +72,7 @@ pub State is saved_state.Stored {
     })
 
     tx.guard_rule("the crew moves a hive only by truck", is_beekeeper or go_by_truck)
+    tx.guard_rule("no new tag or yard has a hidden difference", rules.makes_no_twin(before, after))
 
     moves_stay =
       moves.all_changes(before.ledger.moves, (_, was, now) => rules.is_fair_move(was, now, tx))

@@ -159,6 +159,28 @@ test "a hive is on one waiting truck at most, and no two hives share a tag" {
   expect db.hives.has_conflict("z", Hive { tag: "a", yard: "Away" })
 }
 
+test "no new tag or yard has a hidden difference, though old ones stay" {
+  var before = three_hives()
+  before.hives.insert("old", Hive { tag: "X  1", yard: "Far  field" })
+  added: [(Hive, Bool)] = [
+    (Hive { tag: "X 2", yard: "Home" }, true),
+    (Hive { tag: "X 2", yard: "Far  field" }, true),
+    (Hive { tag: "X  2", yard: "Home" }, false),
+    (Hive { tag: "x 1", yard: "Home" }, false),
+    (Hive { tag: "X 2", yard: "Far\tfield" }, false),
+  ]
+  id = each("a", "new")
+  for (hive, is_allowed) in added {
+    expect allows(before, "bea", db => db.hives.put(id, hive)) == is_allowed
+  }
+
+  retired = Hive { tag: "X  1", yard: "Far  field", is_retired: true }
+  expect allows(before, "bea", db => db.hives.put("old", retired))
+  truck = truck_with("a")
+  untidy = Truck { ..truck, plan: Plan { ..truck.plan, destination: "Pear  block" } }
+  expect not allows(before, "cal", db => db.trucks.put("t", untidy))
+}
+
 test "the crew moves a hive only by sending off the truck that it's on" {
   var before = three_hives()
   before.trucks.insert("t", truck_with("a"))
