@@ -8,7 +8,6 @@ The brief leaves these open.
 - **Can a cleared hive be held again?** Yes, by a new suspicion, or by another move of suspect frames into it, even one that's dated before the clearing. But a clearing answers a move into the hive, however the giver came by the disease. So if A gave to B and B to C, and C is cleared, a late record that A gave to B twice doesn't hold C again. Holding it would be more cautious, and would have her clear the same frames twice.
 - **What if a hive is held after it was loaded?** Its truck can't leave until it's taken off. If the truck has left, the hive is held in its new yard.
 - **Whose date does a clearing take?** Her device's, if that's today anywhere. If it's a day behind the crew's, frames that they took just before the clearing, and record after it, aren't followed. Taking the latest date on Earth would catch those, and would often hold the next day's hives too.
-- **Are "A 1" and the same with two spaces one tag?** No, though they look alike, so a move could be recorded against the wrong one. The same goes for yards, and for invisible characters. They could be refused.
 
 ## Who may see and do what
 - **A stranger** sees the sign-in form, and nothing else. Nobody joins without the beekeeper's invitation.
@@ -41,6 +40,8 @@ The brief leaves these open.
 - "Today" is the date on the person's device. The server accepts a day once it has begun anywhere on Earth, and none before 2000.
 - If a move out of a hive is already dated later than the beekeeper's today, a clearing takes that move's date, unless it's struck out. If that day hasn't begun anywhere, as when the server's clock was fast, the clearing is refused until it has or she strikes the move out.
 - Tags and yards are the same in capitals or small letters, and a yard keeps its first spelling. Up to 500 hives can be added at once, with tags that count up.
+- A tag, a yard or a destination loses its invisible characters, and each run of white space becomes one space, before it's saved or compared. One with nothing left is refused, and so is one that's too long as it's typed. The tables' search boxes still read text as it's typed.
+- Twins that were saved before that rule stay two hives, and either can be edited or renamed. Their tag is taken in every spelling.
 - A hive is never deleted. A retired one can't be loaded, and is still traced and held. One that's on a truck can't be retired.
 - Loading several hives loads all of them or none. A hive that has changed yards since the screen showed it is refused.
 - A truck's screen stays at one yard until its reader picks another, even if that yard is emptied.

@@ -10,6 +10,9 @@ Then open http://127.0.0.1:8081, add some hives, and invite the crew from People
 
 NOTES.md has the rules and the open questions. To read the code, begin with src/hold_rule.stet, which says when a hive is held, src/trace.stet, which finds those hives, and src/state.stet, which says how the record may change. The screens are in site/src/.
 
+One limit is worth knowing:
+- **Letters that merely look alike still differ.** Capitals, spacing and invisible characters make no difference to a tag or a yard. But "O1" and "01" are two hives, and so are "H1" with a Latin letter and with a Cyrillic one.
+
 ## What's proved
 `stet prove` shows these for any records at all.
 
@@ -53,6 +56,7 @@ NOTES.md has the rules and the open questions. To read the code, begin with src/
 The store refuses a change that breaks one of these, and they're tested too.
 
 - A hive is on one waiting truck at most, and no two hives share a tag.
+- A new tag, yard or destination has no invisible character or extra space, unless it's a yard that an old record has. No new tag reads like another hive's.
 - Every move, inspection, suspicion and clearing is about a hive that exists.
 - No move has a suspicion's id.
 - The crew moves a hive to another yard only by sending off its truck.
@@ -64,6 +68,7 @@ The store refuses a change that breaks one of these, and they're tested too.
 - The hold list's count of other chains, and the name shown beside each entry.
 - That a fair striking out, withdrawal or departure is accepted, and that an inspection is saved as it was typed.
 - Which hives and moves a trace or a forecast lists, a hive's history, and searching and sorting.
+- Which characters count as invisible or as spaces, and that an old record with twin tags still opens.
 - That strangers get nothing, and that the crew sees no email addresses.
 - All that the screens show, including the picture and the time on a printout, and that an open form or yard stays open through other people's changes.
 - Old screens, two people at once, lost replies, crashes, a clock that's set back, an outbreak with 150 suspects among 3,000 hives and 24,000 moves, and a frame that's passed down a line of 3,000.

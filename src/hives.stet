@@ -2,9 +2,9 @@
 import calls { Edit }
 import fields
 import time { Date }
-import unicode
 import server/backend { Staff, Tx, User }
 import ../share/findings { Finding }
+import ../share/names
 import ../share/tags
 import ./access
 import ./inspections
@@ -116,7 +116,7 @@ export mutation add(
   count: BatchSize,
   yard: YardName,
 ) {
-  series = tags.series(unicode.trim(first_tag), count)
+  series = tags.series(names.tidy(first_tag), count)
     else fail calls.invalid("To add several, end the tag with a number.", field: "first_tag")
   known_yard = yard_named(db, yard)
   for typed in series {
@@ -142,23 +142,26 @@ export mutation update(_: Staff, edit db: State, id: Text, change: Edit<Details>
 
 // Returns the tag as it should be saved, unless another hive has it.
 fn unused_tag(db: State, typed: Str, hive_id: Str) -> Tag {
-  tag = Tag.of(unicode.trim(typed)) else fail calls.invalid("Enter a tag of up to 20 characters.")
-  if db.hives.find(it => it.tag, unicode.name_key(tag)) is some((id, other)) and id != hive_id {
-    fail calls.invalid("There's already a hive tagged {other.tag}.")
-  }
+  tag = Tag.of(names.tidy(typed)) else fail calls.invalid("Enter a tag of up to 20 characters.")
+  alike = db.hives.all_with_key(it => it.look, names.key(tag)).to_list()
+  (_, other) = alike.first_where(((id, _)) => id != hive_id) else return tag
 
-  tag
+  // A twin in an old record can still be edited, and keeps its tag until it's renamed.
+  if db.hives.get(hive_id) is some(hive) and hive.tag == typed { return hive.tag }
+  fail calls.invalid("There's already a hive tagged {other.tag}.")
 }
 
 pub spec fn is_spelling_of(yard: Str, typed: Str) -> Bool {
-  yard == unicode.trim(typed) or unicode.name_key(yard) == unicode.name_key(typed)
+  yard == names.tidy(typed) or names.key(yard) == names.key(typed)
 }
 
-// Returns the spelling that a yard already has, so that "home" and "Home" are one place.
+// Returns the spelling that a yard already has, so that "home" and "Home" are one place. If an old
+// record has several, a tidy one wins.
 pub fn yard_named(db: State, typed: Str) -> YardName {
   claim if succeeds { is_spelling_of(result, typed) }
 
-  neighbors = db.hives.all_with_key(it => it.yard, unicode.name_key(typed)).limit(1).values()
+  neighbors = db.hives.all_with_key(it => it.yard, names.key(typed)).values()
+  if neighbors.first_where(it => it.yard == names.tidy(it.yard)) is some(tidy) { return tidy.yard }
   if neighbors.first() is some(neighbor) { return neighbor.yard }
-  YardName.of(unicode.trim(typed)) else fail calls.invalid("Give the yard a name.")
+  YardName.of(names.tidy(typed)) else fail calls.invalid("Give the yard a name.")
 }

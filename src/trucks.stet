@@ -1,12 +1,13 @@
 // Planning trucks. loading.stet fills them and sends them off.
 import calls { Edit }
 import server/backend { Tx, User }
+import ../share/names
 import ../share/tags
 import ./access
 import ./account
 import ./hives { HiveName }
 import ./hold_rule { is_held }
-import ./records { Truck }
+import ./records { Truck, YardName }
 import ./shown_rule { is_name_of, is_true_warning }
 import ./state { State }
 import ./trace
@@ -91,19 +92,25 @@ export query one(_: User, db: State, id: Text) -> ShownTruck {
 // Returns the new truck's id.
 export mutation add(_: User, edit db: State, edit tx: Tx, plan: Plan) -> Text {
   id = tx.new_id()
-  db.trucks.insert(id, Truck { plan })
+  db.trucks.insert(id, Truck { plan: tidied(plan) })
   id
 }
 
 export mutation replan(_: User, edit db: State, id: Text, change: Edit<Plan>) -> Plan {
   truck = access.waiting_truck(db, id)
-  plan = change.over(truck.plan)
+  plan = tidied(change.over(truck.plan))
   if plan.room < truck.cargo.size {
     fail calls.invalid("It already has {truck.cargo.size} hives on it.")
   }
 
   db.trucks.put(id, Truck { ..truck, plan })
   plan
+}
+
+fn tidied(plan: Plan) -> Plan {
+  destination = YardName.of(names.tidy(plan.destination))
+    else fail calls.invalid("Say where the truck is going.")
+  Plan { ..plan, destination }
 }
 
 export mutation cancel(_: User, edit db: State, id: Text) {

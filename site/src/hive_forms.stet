@@ -1,6 +1,7 @@
 // The forms that add hives and change one.
 import editing { Draft }
 import widgets/dialog { Dialog }
+import ../../share/names
 import ../../share/tags
 import ../../src/hives { BatchSize, ShownHive }
 import ./forms { DialogButtons, Field, YardSuggestions }
@@ -9,7 +10,7 @@ pub view AddHivesDialog(on.close) {
   var first_tag = ""
   var typed_count = "1"
   live count = BatchSize.of(@typed_count.to_int() else 1) else 1
-  live series = tags.series(@first_tag.trim(), @count) else []
+  live series = tags.series(names.tidy(@first_tag), @count) else []
 
   <Dialog aria-label="New hives" on.close={on.close()}>
     <form

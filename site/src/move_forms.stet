@@ -4,6 +4,7 @@ import text_search
 import time { Date }
 import widgets/combobox { Option, SearchableSelect }
 import widgets/toasts
+import ../../share/names
 import ../../src/hives { ListedHive }
 import ../../src/moves { NewMove, Striking }
 import ./days
@@ -67,10 +68,11 @@ const most_options = 50
 
 view HivePicker(label: Str, name: HtmlName, all_hives: [ListedHive], on.choose: Text) {
   var search = ""
+  live wanted = names.tidy(@search)
 
   // The shortest come first, so that a whole tag is never crowded out by those that contain it.
   live matches = all_hives
-    .filter(hive => text_search.contains(hive.tag, @search))
+    .filter(hive => text_search.contains(names.tidy(hive.tag), @wanted))
     .sorted_by(hive => hive.tag.size)
   live options = @matches[..min(@matches.size, most_options)].map(hive => Option {
     value: hive.id,
