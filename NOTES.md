@@ -1,13 +1,7 @@
 # Notes
 
 ## Open questions
-The brief leaves these open.
-
-- **Are two moves on one day "in date order"?** A move has a date and no time, so they count in either order.
-- **What does clearing a hive do to the others?** Nothing. Hives that already have its frames stay held until each is cleared. Frames that leave it after the day of the clearing carry no suspicion, but those that leave on that very day still do.
-- **Can a cleared hive be held again?** Yes, by a new suspicion, or by another move of suspect frames into it, even one that's dated before the clearing. But a clearing answers a move into the hive, however the giver came by the disease. So if A gave to B and B to C, and C is cleared, a late record that A gave to B twice doesn't hold C again. Holding it would be more cautious, and would have her clear the same frames twice.
-- **What if a hive is held after it was loaded?** Its truck can't leave until it's taken off. If the truck has left, the hive is held in its new yard.
-- **Whose date does a clearing take?** Her device's, if that's today anywhere. If it's a day behind the crew's, frames that they took just before the clearing, and record after it, aren't followed. Taking the latest date on Earth would catch those, and would often hold the next day's hives too.
+- **Should yards that were split by spacing or invisible characters be joined at once?** The ones that an old record has stay apart, as its twin hives do. A hive that's added, edited or trucked there goes to the tidy spelling if any hive has that, so saving each hive's form joins them. An upgrade could rewrite them all, but an older release couldn't then open the record.
 
 ## Who may see and do what
 - **A stranger** sees the sign-in form, and nothing else. Nobody joins without the beekeeper's invitation.
@@ -29,6 +23,7 @@ The brief leaves these open.
 12. The hold list has every held hive, however long its chain.
 
 ## Other rules
+- A move has a date and no time, so two on one day count in either order.
 - A move is recorded even if its hives are held, loaded or retired. The form warns if the giver is held.
 - The crew can strike out their own moves, except those that have carried suspect frames. The beekeeper can strike out any.
 - The form for striking out a move names, in tag order, the hives that would stop being held, or says that none would. If any would, it says to record the right move first. If they've changed when it's confirmed, even in view of its reader, nothing is struck out, and it shows the new list and keeps the reason.
@@ -36,13 +31,16 @@ The brief leaves these open.
 - A hive that's neither held nor retired has a warning if its latest inspection found signs of disease, even if it has been cleared since. "Latest" goes by the day inspected, then by the order recorded, and skips those struck out.
 - That hive's tile says "Signs of disease", loaded or not. The hold list names it and its yard, apart from the held hives and outside their count. Tapping it asks first, and the question for "Load all free hives" names it. The server doesn't refuse it, so a screen that hasn't heard of the inspection loads it without asking.
 - Withdrawing a suspicion lifts all of its holds at once. To change its day, mark the hive again and then withdraw the old one.
-- A clearing needs a reason, is dated today, and can't be undone. Mark the hive as suspect instead. A healthy inspection clears nothing.
+- A clearing needs a reason, takes the date on the beekeeper's device, and can't be undone. Mark the hive as suspect instead. That date has to be today somewhere.
+- Hives that already have a cleared hive's frames stay held until each is cleared. Frames that leave it on the very day of its clearing still carry the suspicion.
+- A cleared hive is held again by a new suspicion, or by another move of suspect frames into it, even one that's dated before the clearing. A late record further up its chain doesn't hold it again. So if A gave to B and B to C, and C is cleared, a late record that A gave to B twice leaves C free.
 - "Today" is the date on the person's device. The server accepts a day once it has begun anywhere on Earth, and none before 2000.
 - If a move out of a hive is already dated later than the beekeeper's today, a clearing takes that move's date, unless it's struck out. If that day hasn't begun anywhere, as when the server's clock was fast, the clearing is refused until it has or she strikes the move out.
 - Tags and yards are the same in capitals or small letters, and a yard keeps its first spelling. Up to 500 hives can be added at once, with tags that count up.
 - A tag, a yard or a destination loses its invisible characters, and each run of white space becomes one space, before it's saved or compared. One with nothing left is refused, and so is one that's too long as it's typed. The tables' search boxes still read text as it's typed.
 - Twins that were saved before that rule stay two hives, and either can be edited or renamed. Their tag is taken in every spelling.
 - A hive is never deleted. A retired one can't be loaded, and is still traced and held. One that's on a truck can't be retired.
+- A hive that's held after it was loaded has to be taken off before its truck can leave. If the truck has left, the hive is held in its new yard.
 - Loading several hives loads all of them or none. A hive that has changed yards since the screen showed it is refused.
 - A truck's screen stays at one yard until its reader picks another, even if that yard is emptied.
 - Taking a hive off a truck, or canceling a truck, leaves no record. A truck's planned day can be any day, and limits nothing.

@@ -93,6 +93,27 @@ test "a cleared hive's frames are free from the next day, but a late record stil
   })
 }
 
+test "a late record further up its chain doesn't hold a cleared hive again" {
+  play(() => {
+    (bea, cal, _) = outbreak()
+    clear_hive(bea, "H3")
+    move_frames(cal, "H1", "H2", february(13))
+    expect held_tags(cal) == "H1 H2"
+  })
+}
+
+test "a clearing takes her device's date, and so misses a late record that's dated a day ahead" {
+  play(() => {
+    (bea, cal, _) = outbreak()
+    wait(2h)  // It's now March 2 in the Pacific islands.
+    clear_hive(bea, "H2")
+    move_frames(cal, "H2", "H6", march(2))
+    expect cleared_on(cal, "H2") == march(1) and held_tags(cal) == "H1 H3"
+    _ = mark_suspect(bea, "H2", march(1))
+    expect held_tags(cal) == "H1 H2 H3 H6"
+  })
+}
+
 test "no choice of date lets a clearing release another hive" {
   play(() => {
     (bea, cal, _) = outbreak()
