@@ -12,7 +12,7 @@ NOTES.md has the rules and the open questions. To read the code, begin with src/
 
 Two limits are worth knowing:
 - **Letters that merely look alike still differ.** Capitals, spacing and invisible characters make no difference to a tag or a yard. But "O1" and "01" are two hives, and so are "H1" with a Latin letter and with a Cyrillic one.
-- **A clearing takes the date on the beekeeper's device.** Suppose that the crew's date is ahead of hers, and they take frames from the hive just before she clears it, but record that afterward. The move is dated after the day of the clearing, so it isn't followed, and the hive that got the frames isn't held. To catch it, mark the giver as suspect again.
+- **A clearing takes the date on the beekeeper's device.** Suppose that the crew's date is ahead of hers, and they take frames from the hive just before she clears it, but record that afterward. The move is dated after the day of the clearing, so it isn't followed, and the hive that got the frames isn't held. To catch it, mark the giver as suspect again, from the day of its clearing.
 
 ## What's proved
 `stet prove` shows these for any records at all.
@@ -76,7 +76,7 @@ The store refuses a change that breaks one of these, and they're tested too.
 
 src/drawn_season.tests also has three people make 100 drawn calls to the server, with several suspicions, old screens and restarts. After each, it compares the server with a plain model of the record, src/notebook.tests. That model has one time zone, and no inspections or retired hives.
 
-Holds are worked out afresh for each call, so a large outbreak is slower. The one above takes about a quarter of a second for a screen, and a second to clear a hive.
+Holds are worked out afresh for each call, so a large outbreak is slower. The one above takes about a quarter of a second for a screen, and a second to clear a hive or strike out a move.
 
 Nothing can be recorded without a connection. A screen that can't keep up to date says so.
 

@@ -123,6 +123,8 @@ export mutation record(_: User, edit db: State, edit tx: Tx, move: NewMove) -> B
   entries.check_day(day, tx.now)
   signed = entries.signature(tx)
   db.ledger.moves.insert(tx.new_id(), Move { from, to, frames, day, note, signed })
+
+  // A new move leaves every chain as it was.
   proof release_proof.spared_chains_release_nothing(old db.ledger, db.ledger)
   trace.held_hives(db.ledger).has(to)
 }
