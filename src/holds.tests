@@ -272,6 +272,31 @@ test "a move that's struck out as its hive is marked is either gone or traced" {
   })
 }
 
+test "a strike that races a move releases only the hives that its form named" {
+  play(() => {
+    (bea, cal) = forked_outbreak()
+    move = moves.NewMove {
+      from: hive_id(cal, "H3"),
+      to: hive_id(cal, "H5"),
+      frames: 1,
+      day: february(14),
+    }
+
+    racing = [
+      bea.new_call(Server.moves.strike(strike_form(bea, listed_moves(bea)[3]), "Wrong hive")),
+      cal.new_call(Server.moves.record(move)),
+    ]
+
+    replies = send_together(racing, first: each(0, 1))
+    is_struck = replies[0].status() == 200
+    expect is_struck or replies[0].contains("changed_elsewhere")
+
+    // If the strike won, H5 was never held, and so the move's reply doesn't say that it is.
+    expect replies[1].status() == 200 and replies[1].contains("true") != is_struck
+    expect held_tags(cal) == if is_struck { "H1 H4" } else { "H1 H2 H3 H4 H5" }
+  })
+}
+
 // Sends two calls without waiting for either. `first` gets a head start, but may not win.
 fn send_together(racing: [Call], first: Int) -> List<Reply> {
   var replies = tasks.map_index(2, i => racing[(first + i) % 2].send())
