@@ -11,7 +11,7 @@ Then open http://127.0.0.1:8081, add some hives, and invite the crew from People
 NOTES.md has the rules and the open questions. To read the code, begin with src/hold_rule.stet, which says when a hive is held, src/trace.stet, which finds those hives, and src/state.stet, which says how the record may change. The screens are in site/src/.
 
 Two limits are worth knowing:
-- **Letters that merely look alike still differ.** Capitals, spacing and invisible characters make no difference to a tag or a yard. But "O1" and "01" are two hives, and so are "H1" with a Latin letter and with a Cyrillic one.
+- **Letters that merely look alike still differ.** Capitals, extra spaces and invisible characters make no difference to a tag or a yard. But "O1" and "01" are two hives, and so are "H1" with a Latin letter and with a Cyrillic one.
 - **A clearing takes the date on the beekeeper's device.** Suppose that the crew's date is ahead of hers, and they take frames from the hive just before she clears it, but record that afterward. The move is dated after the day of the clearing, so it isn't followed, and the hive that got the frames isn't held. To catch it, mark the giver as suspect again, from the day of its clearing.
 
 ## What's proved
@@ -57,7 +57,7 @@ Two limits are worth knowing:
 The store refuses a change that breaks one of these, and they're tested too.
 
 - A hive is on one waiting truck at most, and no two hives share a tag.
-- A new tag, yard or destination has no invisible character or extra space, unless it's a yard that an old record has. No new tag reads like another hive's.
+- A new tag, yard or destination has no invisible character or extra space, unless it's a yard that an old record has. No new tag differs from another hive's only by those.
 - Every move, inspection, suspicion and clearing is about a hive that exists.
 - No move has a suspicion's id.
 - The crew moves a hive to another yard only by sending off its truck.
