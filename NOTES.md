@@ -1,35 +1,43 @@
 # Notes
 
 ## Open questions
-- **Should yards that were split by spacing or invisible characters be joined at once?** The ones that an old record has stay apart, as its twin hives do. A hive that's added, edited or trucked there goes to the tidy spelling if any hive has that, so saving each hive's form joins them. An upgrade could rewrite them all, but an older release couldn't then open the record.
+- **May a destroyed hive be given another tag?** Its tag stays taken, so no other hive can have it. But the beekeeper can still edit the hive, to mend a slip, and that frees the old tag as it does for any hive.
 
 ## Who may see and do what
 - **A stranger** sees the sign-in form, and nothing else. Nobody joins without the beekeeper's invitation.
-- **The crew** see every hive, move, inspection, suspicion and truck. They add hives, record moves, plan trucks, load and unload hives, and send trucks off.
-- **The beekeeper** does all that too. She alone records inspections, marks a hive as suspect, clears a hive, withdraws a suspicion, edits or retires a hive, and manages accounts. She alone sees inspection notes and email addresses.
+- **The crew** see every hive, move, inspection, suspicion, destruction and truck. They add hives, record moves, plan trucks, load and unload hives, and send trucks off.
+- **The beekeeper** does all that too. She alone records inspections and rounds, marks a hive as suspect, clears hives, withdraws a suspicion, records or strikes out a destruction, edits or retires a hive, and manages accounts. She alone sees inspection notes and email addresses.
 
 ## Rules that always hold
 1. A hive is held only if it's the suspect, or a chain of moves leads to it from the suspect, in date order, beginning on or after the suspect day.
-2. Every hive that such a chain reaches is held until the beekeeper lets it go, however late the moves were recorded. A chain doesn't go on from a hive after the day that it was cleared there.
+2. Every hive that such a chain reaches is held until the beekeeper lets it go or records it as destroyed, however late the moves were recorded. A chain doesn't go on from a hive after the day that it was cleared there.
 3. Only the beekeeper can clear a hive. Nothing that the crew does takes a hive off the hold list.
-4. Clearing one hive never releases another, and never covers a suspicion, or a move into that hive, that the beekeeper hadn't seen or that wasn't holding it then.
+4. A clearing never releases a hive that it doesn't name, and never covers a suspicion, or a move into a hive, that the beekeeper hadn't seen or that wasn't holding it then.
 5. A held hive can't be marked loaded, however old the screen is.
 6. A truck never leaves with a held hive on it.
 7. A hive is on one truck at a time, and a truck that has left never changes.
-8. No move, inspection, suspicion or clearing is rewritten or erased. A mistake is struck out, and stays readable.
+8. No move, inspection, suspicion, clearing or destruction is rewritten or erased. A mistake is struck out, and stays readable.
 9. Each of those, and each striking out, loading and departure, has the name of whoever really made it, and the time that they did. None is dated in the future.
 10. Striking out a move releases no hive that its form didn't name, however old the screen is.
-11. An inspection never holds or releases a hive.
+11. An inspection never holds or releases a hive. A ready hive is still held.
 12. The hold list has every held hive, however long its chain.
+13. Clearing together releases exactly the hives that were ticked, each ready at that moment, or else none, however old the screen is.
+14. Destroying a hive, or striking that out, changes no other hive's holds.
+15. A destroyed hive is never held, warned of or on a waiting truck.
+16. No move that counts goes into a hive after the day of its destruction.
 
 ## Other rules
 - A move has a date and no time, so two on one day count in either order.
-- A move is recorded even if its hives are held, loaded or retired. The form warns if the giver is held.
+- A move is recorded even if its hives are held, loaded or retired, or its giver is destroyed. The form warns if the giver is held.
 - The crew can strike out their own moves, except those that have carried suspect frames. The beekeeper can strike out any.
 - The form for striking out a move names, in tag order, the hives that would stop being held, or says that none would. If any would, it says to record the right move first. If they've changed when it's confirmed, even in view of its reader, nothing is struck out, and it shows the new list and keeps the reason.
 - After signs of disease, the app asks the beekeeper for a suspect day. She may cancel that.
-- A hive that's neither held nor retired has a warning if its latest inspection found signs of disease, even if it has been cleared since. "Latest" goes by the day inspected, then by the order recorded, and skips those struck out.
+- A hive that isn't held, retired or destroyed has a warning if its latest inspection found signs of disease, even if it has been cleared since. "Latest" goes by the day inspected, then by the order recorded, and skips those struck out.
 - That hive's tile says "Signs of disease", loaded or not. The hold list names it and its yard, apart from the held hives and outside their count. Tapping it asks first, and the question for "Load all free hives" names it. The server doesn't refuse it, so a screen that hasn't heard of the inspection loads it without asking.
+- A held hive is due 21 days after the latest move that ends a chain now holding it. The hold list gives everyone, on paper too, the first of these that fits: "Suspect", if its own suspicion holds it; "Signs of disease" or "Doubtful", if its latest inspection found that, however long ago; "Ready to clear", if that was healthy, and on or after its due day; or "Inspect from" its due day. A yard's heading counts its ready hives, even if there are none.
+- A round gives each ticked hive an ordinary healthy inspection, with one day and note, and no count of bees. All are saved or none, and it needs a tick. Its form has a yard's held hives, and none starts ticked. One that's released, moved or destroyed while the form is open stays in it, and can still be inspected.
+- The form for clearing together has a yard's ready hives, ticked, each with its inspection's day, and the suspect and last move of every chain that holds it. Chains that end in the same move share a line. Each ticked hive gets an ordinary clearing, with the one reason, and it needs a tick.
+- If a ticked hive has stopped being ready, or its reasons have changed, even in view of the form's reader, none is cleared. The form shows the new list, and keeps the reason and the ticks. A hive that joins an open form, or comes back to it, is unticked. On its own screen, a hive can be cleared whether or not it's ready.
 - Withdrawing a suspicion lifts all of its holds at once. To change its day, mark the hive again and then withdraw the old one.
 - A clearing needs a reason, takes the date on the beekeeper's device, and can't be undone. Mark the hive as suspect instead. That date has to be today somewhere.
 - Hives that already have a cleared hive's frames stay held until each is cleared. Frames that leave it on the very day of its clearing still carry the suspicion.
@@ -39,7 +47,11 @@
 - Tags and yards are the same in capitals or small letters, and a yard keeps its first spelling. Up to 500 hives can be added at once, with tags that count up.
 - A tag, a yard or a destination loses its invisible characters, and each run of white space becomes one space, before it's saved or compared. One with nothing left is refused, and so is one that's too long as it's typed. The tables' search boxes still read text as it's typed.
 - Twins that were saved before that rule stay two hives, and either can be edited or renamed. Their tag is taken in every spelling.
+- Yards that an old record has split in that way stay apart. A hive that's added, edited or trucked there goes to the tidy spelling, if any hive has that.
 - A hive is never deleted. A retired one can't be loaded, and is still traced and held. One that's on a truck can't be retired.
+- Any hive can be recorded as destroyed, with a day and a reason that everyone sees, unless it's on a waiting truck or already destroyed. It then has no tile, and no form names it as one that would be held or released. Its own screen, the list of hives and the traces say "Destroyed", even if it's retired or was cleared. Its tag stays taken.
+- A destruction isn't a clearing. Chains go on through the hive, moves out of it are followed whatever their day, and it can still be inspected or marked as suspect. If the destruction is struck out, the hive is whatever the rest of the record makes it.
+- A move into a hive that's dated after its destruction is refused, and so is a destruction that's dated before a move into it, unless that's struck out. Both say to check the tag. The same day is accepted.
 - A hive that's held after it was loaded has to be taken off before its truck can leave. If the truck has left, the hive is held in its new yard.
 - Loading several hives loads all of them or none. A hive that has changed yards since the screen showed it is refused.
 - A truck's screen stays at one yard until its reader picks another, even if that yard is emptied.
