@@ -10,7 +10,10 @@ import ./hold_rule { is_cleared, is_held, is_held_by, is_reached, is_reason_to_h
 import ./moves { ShownMove }
 import ./records { Clearance, Reason }
 import ./release_proof { has_distinct_ids }
-import ./shown_rule { end_of, explains, has_none_shorter, is_true_move, is_true_row }
+import ./shown_rule {
+  end_of, explains, has_none_shorter, is_last_reached_on, is_standing, is_true_move, is_true_row,
+}
+import ./standings { Standing }
 import ./state { Ledger, State }
 import ./suspicions { ShownSuspicion }
 import ./trace { Exposure, Hold, Outline, Tracer }
@@ -38,6 +41,7 @@ pub data HeldHive {
   chain: ShownChain,
   left_out: Int,
   other_chains: Int,
+  standing: Standing,
 }
 
 export query list(_: User, db: State) -> List<HeldHive> {
@@ -51,6 +55,7 @@ export query list(_: User, db: State) -> List<HeldHive> {
   }
 
   claim succeeds and every row in result { is_true_row(db, row) }
+  claim succeeds and every row in result { is_standing(db, row.hive.id, row.standing) }
   claim succeeds and every row in result {
     every id: Text {
       has_none_shorter(db.ledger, id, row.hive.id, row.chain.moves.size + row.left_out)
@@ -65,15 +70,18 @@ export query list(_: User, db: State) -> List<HeldHive> {
   held.sorted_by(it => tags.sort_key(it.hive.tag))
 }
 
-// How many holds a hive has, and the one with the shortest chain.
-data Tally { shortest: Outline, count: Int }
+// How many holds a hive has, the one with the shortest chain, and the day that the latest began.
+data Tally { shortest: Outline, count: Int, last_day: Date }
+
+spec fn is_tally_of(ledger: Ledger, hive: Text, tally: Tally) -> Bool {
+  is_outline_for(ledger, tally.shortest, hive)
+    and (every id: Text { has_none_shorter(ledger, id, hive, tally.shortest.length()) })
+    and is_last_reached_on(ledger, hive, tally.last_day)
+}
 
 fn tally_holds(ledger: Ledger) -> Map<Text, Tally> {
   claim every hive: Text { result.has(hive) == is_held(ledger, hive) }
-  claim every hive, tally in result { is_outline_for(ledger, tally.shortest, hive) }
-  claim every hive, tally in result {
-    every id: Text { has_none_shorter(ledger, id, hive, tally.shortest.length()) }
-  }
+  claim every hive, tally in result { is_tally_of(ledger, hive, tally) }
 
   var tracer = Tracer(ledger), by_hive = Map<Text, Tally>()
   ids = ledger.suspicions.all().keys()
@@ -103,6 +111,7 @@ fn tally_holds(ledger: Ledger) -> Map<Text, Tally> {
       if not step.holds() { continue }
       if edit by_hive.get(step.exposure.hive) is some(tally) {
         tally.count += 1
+        if step.exposure.day > tally.last_day { tally.last_day = step.exposure.day }
         if step.distance < tally.shortest.length() {
           tally.shortest = tracer.outline_at(id, steps, place)
         }
@@ -110,6 +119,7 @@ fn tally_holds(ledger: Ledger) -> Map<Text, Tally> {
         by_hive[step.exposure.hive] = Tally {
           shortest: tracer.outline_at(id, steps, place),
           count: 1,
+          last_day: step.exposure.day,
         }
       }
     }
@@ -118,8 +128,20 @@ fn tally_holds(ledger: Ledger) -> Map<Text, Tally> {
   by_hive
 }
 
+fn standing_of(db: State, id: Text, tally: Tally) -> Standing {
+  proved require is_tally_of(db.ledger, id, tally)
+  claim is_standing(db, id, result)
+
+  if tally.shortest.length() == 0 {
+    :suspect
+  } else {
+    standings.after_moves(db, id, tally.last_day)
+  }
+}
+
 fn held_hive(db: State, id: Text, tally: Tally) -> HeldHive {
-  proved require is_outline_for(db.ledger, tally.shortest, id)
+  proved require is_tally_of(db.ledger, id, tally)
+  claim succeeds and is_standing(db, id, result.standing)
   claim succeeds and result.hive.id == id and is_true_row(db, result)
   claim succeeds and result.chain.moves.size + result.left_out == tally.shortest.length()
 
@@ -132,6 +154,7 @@ fn held_hive(db: State, id: Text, tally: Tally) -> HeldHive {
     },
     left_out: tally.shortest.left_out,
     other_chains: tally.count - 1,
+    standing: standing_of(db, id, tally),
   }
 }
 

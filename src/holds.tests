@@ -316,12 +316,13 @@ test "the crew sees each held hive with its chain, and new holds as they come" w
     move_frames(cal, "H1", "C1", february(20))
     expect becomes_true(15s, () => tab.is_visible("Also held by 1 other chain"))
 
-    expect tab.texts(css("section h2")) == ["Creek 1 held", "Home 3 held"]
+    expect tab.texts(css("section h2")) == ["Creek 1 held, 0 ready", "Home 3 held, 0 ready"]
     tab.resize(390, 800)
     expect tab.texts(css(".at-a-glance a")) == ["C1", "H1", "H2", "H3"]
     expect tab.texts(css("h3")) == ["C1", "H1", "H2", "H3"]
+    expect tab.texts(css(".held-card .distance")) == ["1 move away", "1 move away", "2 moves away"]
     expect tab.texts(css(".held-card .badge"))
-      == ["1 move away", "Suspect", "1 move away", "2 moves away"]
+      == ["Inspect from Mar 13", "Suspect", "Inspect from Mar 5", "Inspect from Mar 8"]
     expect tab.texts(css(".held-card:nth-child(3) .chain li")) == [
       "H1 is suspect from Feb 10 Ropy brood",
       "H2 got 2 frames from H1 on Feb 12 Recorded by cal",
@@ -338,7 +339,7 @@ test "a long chain is shown to its end, and a hive with several reasons shows ea
     for day in [18, 19, 20] { move_frames(cal, "H5", "H6", february(day)) }
     tab = cal.open_tab("/")
     expect tab.texts(css(".held-card:last-child .chain .tag")).join(" ") == "H1 H2 H3 H4 H5 H6"
-    expect tab.texts(css(".held-card:last-child .badge")) == ["5 moves away"]
+    expect tab.texts(css(".held-card:last-child .distance")) == ["5 moves away"]
 
     _ = mark_suspect(bea, "H5", february(20))
     tab.reload()
@@ -367,7 +368,7 @@ test "a chain of over ten moves shows its ends, and links to the whole of it" wi
       "L11 got 2 frames from L10 on Feb 10 Recorded by cal",
       "L12 got 2 frames from L11 on Feb 10 Recorded by cal",
     ]
-    expect tab.texts(css(".held-card:last-child .badge")) == ["11 moves away"]
+    expect tab.texts(css(".held-card:last-child .distance")) == ["11 moves away"]
 
     tab.click("7 moves lie between")
     expect tab.title() == "Hive L12" and tab.count(css(".chain .tag")) == 12

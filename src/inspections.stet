@@ -9,7 +9,7 @@ import ./account
 import ./entries
 import ./moves { ShownStrike }
 import ./records { Inspection, InspectionNote, Note, Reason, Strength, Strike }
-import ./shown_rule { is_latest_inspection, was_last_found_sick }
+import ./shown_rule { is_latest_inspection, was_last_found, was_last_found_sick }
 import ./state { State }
 
 pub data NewInspection { day: Date, finding: Finding, strength: Strength?, note: Note = "" }
@@ -37,6 +37,11 @@ pub fn shown(db: State, user: User, id: Str, inspection: Inspection) -> ShownIns
 
 pub fn latest(db: State, hive_id: Str) -> Inspection? {
   claim (result?.finding == :sick) == was_last_found_sick(db, hive_id)
+  claim every finding: Finding {
+    every day: Date {
+      was_last_found(db, hive_id, finding, day) == (result?.finding == finding and result?.day == day)
+    }
+  }
 
   ids = db.inspections.all_with_key(it => it.hive, hive_id).keys()
   var found: (Text, Inspection)? = none

@@ -1,9 +1,12 @@
 // What it takes for a reply to tell the truth about a hold. None of this runs, and it shares no
 // code with the queries that it judges.
+import time { Date }
+import ../share/findings { Finding }
 import ./hives { HiveName, ListedHive }
-import ./hold_rule { is_chain_holding, is_cleared, is_held, is_origin, leads_to }
+import ./hold_rule { is_chain_holding, is_cleared, is_held, is_origin, is_reason_to_hold, leads_to }
 import ./holds { HeldHive, ShownChain }
 import ./moves { ShownMove }
+import ./standings { Standing }
 import ./state { Ledger, State }
 import ./suspicions { ShownSuspicion }
 import ./trace { Exposure }
@@ -108,6 +111,64 @@ pub spec fn is_latest_inspection(db: State, hive_id: Str, id: Text) -> Bool {
 pub spec fn was_last_found_sick(db: State, hive_id: Str) -> Bool {
   any id: Text {
     is_latest_inspection(db, hive_id, id) and db.inspections.row(id)?.finding == :sick
+  }
+}
+
+// Whether a suspicion of this very hive holds it, by a chain that has no moves.
+pub spec fn is_suspect(ledger: Ledger, hive_id: Str) -> Bool {
+  any id: Text {
+    any chain: List<Exposure> { is_chain_holding(ledger, id, chain, hive_id) and chain.size == 1 }
+  }
+}
+
+// Whether a chain that now holds the hive ends on this day, and none ends later.
+pub spec fn is_last_reached_on(ledger: Ledger, hive_id: Str, day: Date) -> Bool {
+  is_reached_on(ledger, hive_id, day) and every id: Text { is_reached_by(ledger, id, hive_id, day) }
+}
+
+pub spec fn is_reached_on(ledger: Ledger, hive_id: Str, day: Date) -> Bool {
+  any id: Text {
+    any end: Exposure { is_reason_to_hold(ledger, id, end, hive_id) and end.day == day }
+  }
+}
+
+pub spec fn is_reached_by(ledger: Ledger, id: Text, hive_id: Str, day: Date) -> Bool {
+  every end: Exposure {
+    if is_reason_to_hold(ledger, id, end, hive_id) { end.day <= day }
+  }
+}
+
+pub spec fn was_last_found(db: State, hive_id: Str, finding: Finding, day: Date) -> Bool {
+  any id: Text {
+    is_latest_inspection(db, hive_id, id)
+      and db.inspections.row(id) is some(latest)
+      and latest.finding == finding
+      and latest.day == day
+  }
+}
+
+// Whether this is the first that fits, for a hive whose last suspect frames came on `last_day`.
+pub spec fn is_standing_after(db: State, hive_id: Str, last_day: Date, standing: Standing) -> Bool {
+  match standing {
+    :suspect => false
+    :sick => any day: Date { was_last_found(db, hive_id, :sick, day) }
+    :doubtful => any day: Date { was_last_found(db, hive_id, :doubtful, day) }
+    :ready(day) =>
+      was_last_found(db, hive_id, :healthy, day) and last_day.plus_days(21) is some(due) and due <= day
+    :waiting(due) => last_day.plus_days(21) == due and every finding: Finding {
+      every day: Date {
+        if was_last_found(db, hive_id, finding, day) { finding == :healthy and day < due }
+      }
+    }
+  }
+}
+
+// Whether a held hive stands where the hold list says.
+pub spec fn is_standing(db: State, hive_id: Str, standing: Standing) -> Bool {
+  if is_suspect(db.ledger, hive_id) { return standing is :suspect }
+  any last_day: Date {
+    is_last_reached_on(db.ledger, hive_id, last_day)
+      and is_standing_after(db, hive_id, last_day, standing)
   }
 }
 

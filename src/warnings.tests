@@ -14,12 +14,13 @@ import ./records { Tag }
 
 with scenarios, test_tabs
 
-fn inspect(bea: TestClient, tag: Str, day: Int, finding: Finding) {
+// Records an inspection on a day in February.
+pub fn inspect(bea: TestClient, tag: Str, day: Int, finding: Finding) {
   inspection = NewInspection { day: february(day), finding, strength: none, note: "Lab ref 77" }
   bea.send(Server.inspections.record(hive_id(bea, tag), inspection))
 }
 
-fn strike_last_recorded(bea: TestClient, tag: Str) {
+pub fn strike_last_recorded(bea: TestClient, tag: Str) {
   entries = bea.send(Server.history.of_hive(hive_id(bea, tag)))
   ids = entries.filter_map(it => if it.event is :inspected(shown) { some(shown.id) } else { none })
   bea.send(Server.inspections.strike(ids.max() else panic("it has been inspected"), "Wrong hive"))
@@ -38,7 +39,8 @@ test "the hold list names a sick hive and its yard, outside the count of held hi
     inspect(bea, "H5", 20, :doubtful)
     tab = cal.open_tab("/")
     expect warnings(tab) == ["H6 at Home yard"]
-    expect tab.texts(css(".stats dd")) == ["4", "2", "0"] and tab.is_visible("Home yard 4 held")
+    expect tab.texts(css(".stats dd")) == ["4", "2", "0"]
+      and tab.is_visible("Home yard 4 held, 0 ready")
     expect tab.texts(css(".held-card h3")) == ["H1", "H2", "H3", "H4"]
     expect not tab.received_text().contains("Lab ref 77")
   })

@@ -6,7 +6,7 @@ import ../../src/holds { HeldHive }
 import ../../src/trucks { ListedTruck }
 import ./chain { Chain }
 import ./layout { Shell }
-import ./parts { HiveLink }
+import ./parts { HiveLink, StandingBadge }
 import ./printing { PaperDate, PrintButton, check_same }
 
 view HoldsScreen() at "/" in Shell {
@@ -47,8 +47,9 @@ view HoldsScreen() at "/" in Shell {
   }
   for yard in @yards {
     in_yard = @held.filter(it => it.yard == yard)
+    ready_count = in_yard.count(it => it.standing is :ready(_))
     <section>
-      <h2>"{yard} " <small class="muted">"{in_yard.size} held"</small></h2>
+      <h2>"{yard} " <small class="muted">"{in_yard.size} held, {ready_count} ready"</small></h2>
       // On a phone the cards take several screens, so the tags come first.
       <p class="row narrow-only at-a-glance">
         for one in in_yard key one.hive.id { <a href="/hives/{one.hive.id}">{one.hive.tag}</a> }
@@ -97,11 +98,10 @@ view HeldCard(held: HeldHive) {
   <li class="card stack held-card">
     <div class="row">
       <h3><HiveLink hive={held.hive}/></h3>
-      if held.chain.moves.is_empty() {
-        <span class="badge danger end">"Suspect"</span>
-      } else {
-        <span class="badge end">"{@length.with_noun("move", "moves")} away"</span>
+      if @length > 0 {
+        <span class="muted distance">"{@length.with_noun("move", "moves")} away"</span>
       }
+      <span class="end"><StandingBadge standing={held.standing}/></span>
     </div>
     <Chain chain={held.chain} left_out={held.left_out}/>
     if held.other_chains > 0 {

@@ -1,6 +1,9 @@
 // Small pieces that several screens show.
+import ../../share/findings { Finding }
 import ../../src/hives { HiveName, ListedHive }
 import ../../src/moves { ShownStrike }
+import ../../src/standings { Standing }
+import ./days
 
 pub view HiveLink(hive: HiveName) {
   <a class="tag" href="/hives/{hive.id}">{hive.tag}</a>
@@ -24,6 +27,16 @@ pub view StatusBadge(hive: ListedHive) {
     :loaded => <span class="badge primary">"On {@truck}"</span>
     :free => <span class="badge success">"Free"</span>
     :retired => <span class="badge">"Retired"</span>
+  }
+}
+
+pub view StandingBadge(standing: Standing) {
+  match standing {
+    :suspect => <span class="badge danger">"Suspect"</span>
+    :sick => <span class="badge danger">{Finding.sick.label}</span>
+    :doubtful => <span class="badge warning">{Finding.doubtful.label}</span>
+    :ready(_) => <span class="badge primary">"Ready to clear"</span>
+    :waiting(due) => <span class="badge">"Inspect from {days.text(due)}"</span>
   }
 }
 
