@@ -2,7 +2,7 @@ import server/access_test { Customer }
 import server/scenarios { anonymous }
 import server/two_worlds
 import ./hives { add_hives, hive_id }
-import ./inspections { healthy }
+import ./inspections { Round, healthy }
 import ./main { play }
 import ./moves { march }
 import ./people { beekeeper, crew, invited }
@@ -40,6 +40,22 @@ test "only the beekeeper can tell what her inspection notes say" with scenarios 
       outsiders: [cal, anonymous()],
       () => bea.post_call(Server.inspections.record(id, healthy(march(1), note: "Call the lab"))),
       () => bea.post_call(Server.inspections.record(id, healthy(march(1)))),
+    )
+  })
+}
+
+test "only the beekeeper can tell what a round's note says" with scenarios {
+  set_time_limit(5m)
+  two_worlds.run(play, worlds => {
+    (bea, cal) = (beekeeper(), crew("cal"))
+    add_hives(bea, 2)
+    ids = ["H1", "H2"].map(tag => hive_id(cal, tag))
+    round = Round { day: march(1), note: "Call the lab" }
+    _ = worlds.secretly_either(
+      owner: bea,
+      outsiders: [cal, anonymous()],
+      () => bea.post_call(Server.inspections.record_round(ids, round)),
+      () => bea.post_call(Server.inspections.record_round(ids, Round { ..round, note: "" })),
     )
   })
 }

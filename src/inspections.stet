@@ -85,6 +85,24 @@ export mutation record(
   db.notes.insert(id, Private(tx.user_id, InspectionNote { text: note }))
 }
 
+// A visit to a yard, at which several hives were found healthy.
+pub data Round { day: Date, note: Note = "" }
+
+// Gives each hive an ordinary inspection, whether or not it's still held.
+export mutation record_round(
+  staff: Staff,
+  edit db: State,
+  edit tx: Tx,
+  hive_ids: List<Text>,
+  round: Round,
+) {
+  claim identical(db.ledger, old db.ledger)
+
+  if hive_ids.is_empty() { fail calls.invalid("Tick at least one hive.") }
+  inspection = NewInspection { day: round.day, finding: :healthy, strength: none, note: round.note }
+  for hive_id in Set.of(hive_ids) { record(staff, edit db, edit tx, hive_id, inspection) }
+}
+
 export mutation strike(_: Staff, edit db: State, edit tx: Tx, id: Text, reason: Reason) {
   claim identical(db.ledger, old db.ledger)
 

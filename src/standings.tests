@@ -4,6 +4,7 @@ import ./holds { clear_hive, held_tags, mark_suspect }
 import ./main { play }
 import ./moves { february, january, listed_moves, move_frames, strike_form }
 import ./people { beekeeper, crew }
+import ./rounds { record_round }
 import ./warnings { inspect, strike_last_recorded }
 import ./hives
 
@@ -27,7 +28,7 @@ pub fn january_outbreak() -> (TestClient, TestClient, Text) {
 // That outbreak, once H1 to H4 have been found healthy on February 2.
 pub fn after_the_round() -> (TestClient, TestClient) {
   (bea, cal, _) = january_outbreak()
-  for tag in ["H1", "H2", "H3", "H4"] { inspect(bea, tag, 2, :healthy) }
+  record_round(bea, ["H1", "H2", "H3", "H4"], february(2))
   (bea, cal)
 }
 

@@ -1,6 +1,7 @@
 // The first screen: the hives to keep off the truck, yard by yard, each with its chain.
 import icons { Icon }
 import locale
+import ../../src/account
 import ../../src/hives { HiveName, ListedHive }
 import ../../src/holds { HeldHive }
 import ../../src/trucks { ListedTruck }
@@ -8,13 +9,18 @@ import ./chain { Chain }
 import ./layout { Shell }
 import ./parts { HiveLink, StandingBadge }
 import ./printing { PaperDate, PrintButton, check_same }
+import ./yard_forms { RoundDialog }
 
 view HoldsScreen() at "/" in Shell {
+  live me = await Server.account.me()
   live held = await Server.holds.list()
   live all_hives = await Server.hives.list()
   live all_trucks = await Server.trucks.list()
   live sick = @all_hives.filter(hive => hive.has_warning)
   live yards = Set.of(@held.map(it => it.yard)).into_list().sorted()
+
+  // A form isn't drawn in its yard, which goes when its last hive is released.
+  var round_at: Text? = none
 
   <title>"Keep off the truck"</title>
   <PaperDate
@@ -49,7 +55,16 @@ view HoldsScreen() at "/" in Shell {
     in_yard = @held.filter(it => it.yard == yard)
     ready_count = in_yard.count(it => it.standing is :ready(_))
     <section>
-      <h2>"{yard} " <small class="muted">"{in_yard.size} held, {ready_count} ready"</small></h2>
+      <header>
+        <h2>"{yard} " <small class="muted">"{in_yard.size} held, {ready_count} ready"</small></h2>
+        if @me.is_beekeeper {
+          <div class="row not-on-paper">
+            <button aria-label="Record a round at {yard}" on.click={@round_at = yard}>
+              <Icon name={icons.search}/>"Record a round"
+            </button>
+          </div>
+        }
+      </header>
       // On a phone the cards take several screens, so the tags come first.
       <p class="row narrow-only at-a-glance">
         for one in in_yard key one.hive.id { <a href="/hives/{one.hive.id}">{one.hive.tag}</a> }
@@ -58,6 +73,15 @@ view HoldsScreen() at "/" in Shell {
         for hive in in_yard key hive.hive.id { <HeldCard held={hive}/> }
       </ul>
     </section>
+  }
+  if @round_at is some(yard) {
+    <RoundDialog
+      key={yard}
+      yard={yard}
+      held={@held}
+      all_hives={@all_hives}
+      on.close={@round_at = none}
+    />
   }
 }
 
@@ -97,10 +121,12 @@ view HeldCard(held: HeldHive) {
 
   <li class="card stack held-card">
     <div class="row">
-      <h3><HiveLink hive={held.hive}/></h3>
-      if @length > 0 {
-        <span class="muted distance">"{@length.with_noun("move", "moves")} away"</span>
-      }
+      <div>
+        <h3><HiveLink hive={held.hive}/></h3>
+        if @length > 0 {
+          <small class="muted distance">"{@length.with_noun("move", "moves")} away"</small>
+        }
+      </div>
       <span class="end"><StandingBadge standing={held.standing}/></span>
     </div>
     <Chain chain={held.chain} left_out={held.left_out}/>
