@@ -8,7 +8,7 @@ import ./records { Clearance, Hive, Inspection, Move, Signature, Strike, Suspici
 import ./release_proof { has_distinct_ids }
 import ./roles
 import ./state { Ledger, State }
-import ./trace
+import ./trace { HoldEnd }
 
 // Whether a signature has the caller's name, and the time of this change.
 fn is_genuine(signed: Signature, tx: Tx) -> Bool { signed.by == tx.user_id and signed.at == tx.now }
@@ -95,13 +95,19 @@ pub fn is_fair_clearance(was: Clearance?, now: Clearance?, tx: Tx) -> Bool {
   was is none and now is some(clearance) and is_fair_entry(clearance.signed, clearance.day, tx)
 }
 
+// Returns the holds that there were, and that now have a clearance which names their hive.
+pub fn answered_holds(was: Ledger, now: Ledger) -> List<HoldEnd> {
+  if now.clearances.all_changes(was.clearances, (_, _, _) => false) { return [] }
+  trace.ends_where(
+    was,
+    (id, exposure) => now.clearances.get((id, exposure.cause))?.hive == exposure.hive,
+  )
+}
+
 // Whether each new clearance has the key of a hold that there was on the hive that it names.
-pub fn clearances_answer_holds(was: Ledger, now: Ledger) -> Bool {
-  if now.clearances.all_changes(was.clearances, (_, _, _) => false) { return true }
-  holds = trace.holds_where(was, (id, exposure) => now.clearances.has((id, exposure.cause)))
-  now.clearances.all_changes(was.clearances, (key, _, clearance) => holds.any(hold => {
-    key == (hold.suspicion_id, hold.exposure.cause) and clearance?.hive == hold.exposure.hive
-  }))
+pub fn clearances_answer_holds(was: Ledger, now: Ledger, answered: [HoldEnd]) -> Bool {
+  keys = Set.of(answered.map(end => end.key()))
+  now.clearances.all_changes(was.clearances, (key, _, _) => keys.has(key))
 }
 
 // Whether a change to the saved moves has let any hive go. Adding one never does (hold_rule.stet).
@@ -110,15 +116,11 @@ pub fn strikes_release_a_hive(was: Ledger, now: Ledger) -> Bool {
   not trace.released(was, now).is_empty()
 }
 
-// Whether a change that clears a hive lets any other go.
-pub fn clearing_releases_another(was: Ledger, now: Ledger) -> Bool {
-  if now.clearances.size() == was.clearances.size() { return false }
-  freed = trace.released(was, now)
-  not now.clearances.all_new_values(
-    was.clearances,
-    it => it.hive,
-    cleared => freed.all(hive => hive == cleared),
-  )
+// Whether a change that clears some hives lets any other go.
+pub fn clearing_releases_another(was: Ledger, now: Ledger, answered: [HoldEnd]) -> Bool {
+  if answered.is_empty() { return false }
+  cleared = Set.of(answered.map(end => end.exposure.hive))
+  trace.released(was, now).any(hive => not cleared.has(hive))
 }
 
 pub fn ids_differ(ledger: Ledger) -> Bool {

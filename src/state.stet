@@ -103,9 +103,10 @@ pub State is saved_state.Stored {
     kept_clearances = tx.keeps_rule("only the beekeeper clears a hive", are_her_clearances)
     proved require kept_clearances
 
+    answered = rules.answered_holds(before.ledger, ledger)
     kept_answers = tx.keeps_rule(
       "a clearing answers a hold on the hive that it names",
-      rules.clearances_answer_holds(before.ledger, ledger),
+      rules.clearances_answer_holds(before.ledger, ledger, answered),
     )
     proved require kept_answers
 
@@ -121,8 +122,8 @@ pub State is saved_state.Stored {
       or tx.skips_proof
       or every hive: Text { not is_released(before.ledger, ledger, hive) }
 
-    frees_no_other = not rules.clearing_releases_another(before.ledger, ledger)
-    tx.guard_rule("clearing one hive releases no other", frees_no_other)
+    frees_no_other = not rules.clearing_releases_another(before.ledger, ledger, answered)
+    tx.guard_rule("a clearing releases no hive that it doesn't name", frees_no_other)
     if not tx.skips_proof {
       proved require if has_distinct_ids(before.ledger) { frees_no_other }
     }

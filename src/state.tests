@@ -241,6 +241,18 @@ test "clearing one hive releases no other" {
     == (day == 12)
 }
 
+test "clearing several hives releases no other" {
+  var before = two_held()
+  before.ledger.moves.insert("n", cals_move("b", "c", 14))
+  day = each(13, 14)
+  is_allowed = allows(before, "bea", db => {
+    db.ledger.clearances.put(("s", "s"), clearance_of("a", 20))
+    db.ledger.clearances.put(("s", "m"), clearance_of("b", day))
+  })
+
+  expect is_allowed == (day == 14)
+}
+
 test "no move has a suspicion's id" {
   id = each("s", "m", "new")
   expect allows(two_held(), "cal", db => db.ledger.moves.put(id, cals_move("a", "c", 12)))

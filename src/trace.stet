@@ -12,8 +12,8 @@ import ./shown_rule { is_outline }
 import ./state { Ledger }
 import ./trace_proof {
   are_gifts, has_end, has_no_shortcut, has_step_within, is_breadth_first, is_nearest, is_no_shorter,
-  has_path_to, has_hold, has_step, is_followed, is_gift, is_linked, is_outline_for, is_path_to,
-  is_sound, is_trail,
+  has_path_to, has_hold, has_step, is_followed, is_gift, is_holding, is_linked, is_outline_for,
+  is_path_to, is_sound, is_trail,
 }
 
 // Suspect frames were in `hive` from `day` on. `cause` is the id of the move that brought them, or
@@ -30,6 +30,12 @@ pub type Chain = List<Exposure>
 
 // One reason to keep a hive off the truck. `chain` ends with `exposure`.
 pub data Hold { suspicion_id: Text, exposure: Exposure, chain: Chain }
+
+// A hold without its chain, for when there may be many.
+pub data HoldEnd { suspicion_id: Text, exposure: Exposure }
+
+// The key that a clearing of it is saved under.
+pub fn HoldEnd.key(self) -> (Text, Text) { (@suspicion_id, @exposure.cause) }
 
 // As much of a hold's chain as the hold list shows. `left_out` moves come after the first two.
 pub data Outline { suspicion_id: Text, move_ids: List<Text>, left_out: Int }
@@ -268,6 +274,22 @@ pub fn holds_where(ledger: Ledger, is_wanted: fn(Text, Exposure) -> Bool) -> Lis
     }
 
     found.append(more)
+  }
+
+  found
+}
+
+// Finds the same holds as `holds_where`, but builds no chain.
+pub fn ends_where(ledger: Ledger, is_wanted: fn(Text, Exposure) -> Bool) -> List<HoldEnd> {
+  claim every end: HoldEnd {
+    result.has(end) == (is_holding(ledger, end) and is_wanted(end.suspicion_id, end.exposure))
+  }
+
+  var tracer = Tracer(ledger), found = List<HoldEnd>()
+  ids = ledger.suspicions.all().keys()
+  for id in ids {
+    wanted = tracer.trail(id).filter(step => step.holds() and is_wanted(id, step.exposure))
+    found.append(wanted.map(step => HoldEnd { suspicion_id: id, exposure: step.exposure }))
   }
 
   found

@@ -95,4 +95,6 @@ test "the trace agrees with a replay of each day" (drawn: List<SomeMove>, cleare
   }
 
   expect held(ledger) == held_by_replay(moves, cleared_on)
+  expect ends_where(ledger, (_, _) => true).map(end => end.exposure)
+    == holds_where(ledger, (_, _) => true).map(hold => hold.exposure)
 }

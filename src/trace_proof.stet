@@ -1,8 +1,8 @@
 // The terms and the lemma that tie the search in trace.stet to the rule in hold_rule.stet.
-import ./hold_rule { is_chain, is_chain_holding, is_cleared, is_origin, is_reached, leads_to }
+import ./hold_rule { is_chain, is_chain_holding, is_cleared, is_origin, is_reached, is_reason_to_hold, leads_to }
 import ./shown_rule { is_outline }
 import ./state { Ledger }
-import ./trace { Chain, Exposure, Hold, Outline, Step }
+import ./trace { Chain, Exposure, Hold, HoldEnd, Outline, Step }
 
 // Whether a move that still counts took frames from this hive to there.
 pub spec fn is_gift(ledger: Ledger, hive: Text, gift: Exposure) -> Bool {
@@ -188,4 +188,8 @@ pub spec fn is_hold_on(ledger: Ledger, hold: Hold, hive: Text) -> Bool {
 
 pub spec fn has_hold(found: [Hold], id: Text, end: Exposure) -> Bool {
   any hold in found { hold.suspicion_id == id and hold.exposure == end }
+}
+
+pub spec fn is_holding(ledger: Ledger, end: HoldEnd) -> Bool {
+  is_reason_to_hold(ledger, end.suspicion_id, end.exposure, end.exposure.hive)
 }
