@@ -11,7 +11,8 @@ import ./moves { ShownMove }
 import ./records { Clearance, Reason }
 import ./release_proof { has_distinct_ids }
 import ./shown_rule {
-  end_of, explains, has_none_shorter, is_last_reached_on, is_standing, is_true_move, is_true_row,
+  end_of, explains, has_none_shorter, is_last_reached_on, is_ready, is_standing, is_true_move,
+  is_true_row,
 }
 import ./standings { Standing }
 import ./state { Ledger, State }
@@ -139,6 +140,19 @@ fn standing_of(db: State, id: Text, tally: Tally) -> Standing {
   }
 }
 
+// Returns the hives that are ready to clear, each with the day of its inspection.
+pub fn ready_hives(db: State) -> Map<Text, Date> {
+  claim every hive: Text { result.has(hive) == is_ready(db, hive) }
+  claim every hive, day in result { is_standing(db, hive, :ready(day)) }
+
+  var ready = Map<Text, Date>()
+  for id, tally in tally_holds(db.ledger) {
+    if standing_of(db, id, tally) is :ready(day) { ready[id] = day }
+  }
+
+  ready
+}
+
 fn held_hive(db: State, id: Text, tally: Tally) -> HeldHive {
   proved require is_tally_of(db.ledger, id, tally)
   claim succeeds and is_standing(db, id, result.standing)
@@ -158,7 +172,7 @@ fn held_hive(db: State, id: Text, tally: Tally) -> HeldHive {
   }
 }
 
-fn shown_moves(db: State, ids: [Text]) -> List<ShownMove> {
+pub fn shown_moves(db: State, ids: [Text]) -> List<ShownMove> {
   claim succeeds == every id in ids { db.ledger.moves.row(id) is not none }
   claim if succeeds {
     result.map(move => move.id) == ids and every move in result { is_true_move(db, move) }
@@ -226,7 +240,7 @@ export mutation clear(
   reason: Reason,
 ) {
   // She's only refused for a wrong date, or if the holds aren't the ones that she saw.
-  claim if is_ready_to_clear(old db, seen.value, today, old tx.now) { succeeds }
+  claim if may_clear(old db, seen.value, today, old tx.now) { succeeds }
   claim if succeeds and entries.is_on_calendar(tx.now) { entries.is_today_somewhere(today, tx.now) }
 
   // It answers each reason that she saw, and no other.
@@ -261,16 +275,7 @@ export mutation clear(
     message: "The reasons for holding this hive have changed. Read them again first.",
   )
 
-  // A move can be dated in the future if it was recorded while the server's clock was fast.
-  day = clearing_day(db, id, today)
-  if not entries.has_begun(day, tx.now) {
-    fail calls.invalid(
-      "A move out of {tag} is dated {day}, which hasn't come yet. Strike it out, or wait until then."
-    )
-  }
-
-  clearance = Clearance { hive: id, day, reason, signed: entries.signature(tx) }
-  for key in grounds.keys { db.ledger.clearances.insert(key, clearance) }
+  save_clearing(edit db, tx, grounds, today, reason)
 
   // All that had reached the hive is now cleared, and nothing new can have reached it.
   prove every suspicion_id: Text {
@@ -283,6 +288,22 @@ export mutation clear(
 
   proof release_proof.clearances_make_no_chain(old db.ledger, db.ledger)
   proof release_proof.clearing_releases_no_other(old db.ledger, db.ledger, id)
+}
+
+// Saves a hive's clearing, whether it's cleared alone or with others.
+pub fn save_clearing(edit db: State, tx: Tx, grounds: Grounds, today: Date, reason: Reason) {
+  id = grounds.hive_id
+
+  // A move can be dated in the future if it was recorded while the server's clock was fast.
+  day = clearing_day(db, id, today)
+  if not entries.has_begun(day, tx.now) {
+    fail calls.invalid(
+      "A move out of {access.hive(db, id).tag} is dated {day}, which hasn't come yet. Strike it out, or wait until then."
+    )
+  }
+
+  clearance = Clearance { hive: id, day, reason, signed: entries.signature(tx) }
+  for key in grounds.keys { db.ledger.clearances.put(key, clearance) }
 }
 
 // Someone in a time zone ahead of hers may already have taken frames from the hive "tomorrow". If
@@ -304,14 +325,29 @@ fn clearing_day(db: State, hive_id: Str, today: Date) -> Date {
   latest
 }
 
-spec fn is_ready_to_clear(db: State, seen: Grounds, today: Date, now: Moment) -> Bool {
+spec fn may_clear(db: State, seen: Grounds, today: Date, now: Moment) -> Bool {
   db.hives.row(seen.hive_id) is not none
     and is_held(db.ledger, seen.hive_id)
     and seen == Grounds(seen.hive_id, holds_on(db, seen.hive_id))
     and entries.is_today_somewhere(today, now)
-    and every day: Date {
-      if gave_frames_on(db.ledger, seen.hive_id, day) { entries.has_begun(day, now) }
-    }
+    and has_no_future_move(db.ledger, seen.hive_id, now)
+}
+
+// Whether every move out of a hive is on a day that has begun.
+pub spec fn has_no_future_move(ledger: Ledger, hive_id: Str, now: Moment) -> Bool {
+  every day: Date {
+    if gave_frames_on(ledger, hive_id, day) { entries.has_begun(day, now) }
+  }
+}
+
+// Whether each of a hive's grounds has a clearance, with this reason and the right day.
+pub spec fn is_answered(ledger: Ledger, grounds: Grounds, today: Date, reason: Reason) -> Bool {
+  every key in grounds.keys {
+    ledger.clearances.row(key) is some(saved)
+      and saved.hive == grounds.hive_id
+      and saved.reason == reason
+      and is_clearing_day(ledger, saved.hive, today, saved.day)
+  }
 }
 
 // A clearing is dated today, or by the hive's last move out if that's later.

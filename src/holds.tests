@@ -14,7 +14,7 @@ pub fn mark_suspect(bea: TestClient, tag: Str, since: Date) -> Text {
   bea.send(Server.suspicions.mark(hive_id(bea, tag), since, "Ropy brood"))
 }
 
-fn grounds_of(member: TestClient, tag: Str) -> Seen<Grounds> {
+pub fn grounds_of(member: TestClient, tag: Str) -> Seen<Grounds> {
   Seen.of(member.send(Server.holds.of_hive(hive_id(member, tag))).grounds)
 }
 
@@ -141,7 +141,7 @@ test "a clearing is refused from a device whose date isn't today anywhere" {
   })
 }
 
-fn cleared_on(member: TestClient, tag: Str) -> Date? {
+pub fn cleared_on(member: TestClient, tag: Str) -> Date? {
   history = member.send(Server.history.of_hive(hive_id(member, tag)))
   history.first_where(entry => entry.event is :cleared(_))?.day
 }
@@ -298,7 +298,7 @@ test "a strike that races a move releases only the hives that its form named" {
 }
 
 // Sends two calls without waiting for either. `first` gets a head start, but may not win.
-fn send_together(racing: [Call], first: Int) -> List<Reply> {
+pub fn send_together(racing: [Call], first: Int) -> List<Reply> {
   var replies = tasks.map_index(2, i => racing[(first + i) % 2].send())
   if first == 1 { replies.reverse() }
   replies

@@ -4,7 +4,7 @@ import time { Date }
 import ../share/findings { Finding }
 import ./hives { HiveName, ListedHive }
 import ./hold_rule { is_chain_holding, is_cleared, is_held, is_origin, is_reason_to_hold, leads_to }
-import ./holds { HeldHive, ShownChain }
+import ./holds { Grounds, HeldHive, ShownChain }
 import ./moves { ShownMove }
 import ./standings { Standing }
 import ./state { Ledger, State }
@@ -169,6 +169,19 @@ pub spec fn is_standing(db: State, hive_id: Str, standing: Standing) -> Bool {
   any last_day: Date {
     is_last_reached_on(db.ledger, hive_id, last_day)
       and is_standing_after(db, hive_id, last_day, standing)
+  }
+}
+
+pub spec fn is_ready(db: State, hive_id: Str) -> Bool {
+  any day: Date { is_standing(db, hive_id, :ready(day)) }
+}
+
+// Whether these are the keys of all that holds a hive, and no others.
+pub spec fn are_grounds(ledger: Ledger, grounds: Grounds) -> Bool {
+  every key: (Text, Text) {
+    grounds.keys.has(key) == any end: Exposure {
+      is_reason_to_hold(ledger, key.0, end, grounds.hive_id) and end.cause == key.1
+    }
   }
 }
 
