@@ -53,18 +53,26 @@ test "only the person at a truck's screen changes the yard that it shows" {
 type Screen = held | hives | hive | moves | trace | trucks | truck
 
 // `opener` is the button that brings a form up, and `field` is one that's typed in.
-table Form          | screen: Screen | opener: Str              | field: Str {
-  round             | :held          | "Record a round at Home" | "Note"
-  add_hives         | :hives         | "Add hives"              | "Tag"
-  edit_hive         | :hive          | "Edit"                   | "Tag"
-  inspect           | :hive          | "Record inspection"      | "Notes"
-  strike_inspection | :hive          | "Strike out"             | "Reason"
-  mark              | :hive          | "Mark as suspect"        | "Reason"
-  clear             | :hive          | "Clear this hive"        | "Reason"
-  strike_move       | :moves         | "Strike out H2 to H3"    | "Reason"
-  withdraw          | :trace         | "Withdraw suspicion"     | "Reason"
-  plan_truck        | :trucks        | "Plan a truck"           | "Truck"
-  replan            | :truck         | "Edit"                   | "Truck"
+table Form          | screen: Screen | opener: Str                  | field: Str {
+  round             | :held          | "Record a round at Home"     | "Note"
+  clear_ready       | :held          | "Clear ready hives at Creek" | "Reason"
+  add_hives         | :hives         | "Add hives"                  | "Tag"
+  edit_hive         | :hive          | "Edit"                       | "Tag"
+  inspect           | :hive          | "Record inspection"          | "Notes"
+  strike_inspection | :hive          | "Strike out"                 | "Reason"
+  mark              | :hive          | "Mark as suspect"            | "Reason"
+  clear             | :hive          | "Clear this hive"            | "Reason"
+  strike_move       | :moves         | "Strike out H2 to H3"        | "Reason"
+  withdraw          | :trace         | "Withdraw suspicion"         | "Reason"
+  plan_truck        | :trucks        | "Plan a truck"               | "Truck"
+  replan            | :truck         | "Edit"                       | "Truck"
+}
+
+fn add_ready_hive(bea: TestClient) {
+  bea.send(Server.hives.add("C2", 2, "Creek"))
+  move_frames(bea, "C3", "C2", february(1))
+  _ = mark_suspect(bea, "C3", february(1))
+  bea.send(Server.inspections.record(hive_id(bea, "C2"), inspections.healthy(march(1))))
 }
 
 test "an open form keeps what's typed in it, whatever someone else records" {
@@ -73,6 +81,7 @@ test "an open form keeps what's typed in it, whatever someone else records" {
     (bea, cal) = two_yards()
     bea.send(Server.inspections.record(hive_id(bea, "H2"), inspections.healthy(february(5))))
     form = each(Form.all)
+    if form is :clear_ready { add_ready_hive(bea) }
     address: Text = match form.screen {
       :held => "/"
       :hive => "/hives/{hive_id(bea, "H2")}"

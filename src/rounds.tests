@@ -84,8 +84,9 @@ test "a round needs a tick, inspects just those ticked, and starts afresh each t
     expect ticks(tab) == "H1 H2 H3 H4"
     tick(tab, "H2")
     tab.reload()
-    tab.click("Record a round at Creek")
-    expect ticks(tab) == "C1"
+    (yard, unticked) = each(("Creek", "C1"), ("Home yard", "H1 H2 H3 H4"))
+    tab.click("Record a round at {yard}")
+    expect ticks(tab) == unticked
   })
 }
 

@@ -4,12 +4,13 @@ import locale
 import ../../src/account
 import ../../src/hives { HiveName, ListedHive }
 import ../../src/holds { HeldHive }
+import ../../src/ready { ReadyYard }
 import ../../src/trucks { ListedTruck }
 import ./chain { Chain }
 import ./layout { Shell }
 import ./parts { HiveLink, StandingBadge }
 import ./printing { PaperDate, PrintButton, check_same }
-import ./yard_forms { RoundDialog }
+import ./yard_forms { ClearReadyDialog, RoundDialog }
 
 view HoldsScreen() at "/" in Shell {
   live me = await Server.account.me()
@@ -21,6 +22,7 @@ view HoldsScreen() at "/" in Shell {
 
   // A form isn't drawn in its yard, which goes when its last hive is released.
   var round_at: Text? = none
+  var clearing: ReadyYard? = none
 
   <title>"Keep off the truck"</title>
   <PaperDate
@@ -62,6 +64,14 @@ view HoldsScreen() at "/" in Shell {
             <button aria-label="Record a round at {yard}" on.click={@round_at = yard}>
               <Icon name={icons.search}/>"Record a round"
             </button>
+            if ready_count > 0 {
+              <button
+                aria-label="Clear ready hives at {yard}"
+                on.click={@clearing = await Server.ready.list(yard)}
+              >
+                <Icon name={icons.circle_check}/>"Clear ready hives"
+              </button>
+            }
           </div>
         }
       </header>
@@ -82,6 +92,9 @@ view HoldsScreen() at "/" in Shell {
       all_hives={@all_hives}
       on.close={@round_at = none}
     />
+  }
+  if @clearing is some(clearing) {
+    <ClearReadyDialog key={clearing.yard} at_first={clearing} on.close={@clearing = none}/>
   }
 }
 

@@ -5,3 +5,6 @@
 .ticks > li + li { border-top: 1px solid var(--border) }
 .tick { display: flex; flex-wrap: wrap; align-items: center; gap: 0 .75rem; padding-block: .65rem }
 .tick > .end { margin-inline-start: auto }
+.chain-ends { margin: 0; padding: 0; padding-inline-start: 1.85rem; list-style: none }
+.chain-ends > li { margin: 0 0 .5rem; font-size: .9rem; overflow-wrap: anywhere }
+.chain-ends small { display: block; color: var(--muted-foreground) }

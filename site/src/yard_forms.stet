@@ -1,11 +1,14 @@
 // The beekeeper's forms for working off an outbreak, a yard at a time.
+import calls
 import widgets/dialog { Dialog }
 import widgets/toasts
 import ../../src/hives { ListedHive }
 import ../../src/holds { HeldHive }
 import ../../src/inspections { Round }
+import ../../src/moves
+import ../../src/ready { ReadyHive, ReadyYard }
 import ./days
-import ./forms { DayField, DialogButtons, Field }
+import ./forms { DayField, DialogButtons, Field, ReasonDialog }
 import ./parts { StandingBadge, StatusBadge }
 
 pub view RoundDialog(yard: Text, held: [HeldHive], all_hives: [ListedHive], on.close) {
@@ -56,6 +59,65 @@ pub view RoundDialog(yard: Text, held: [HeldHive], all_hives: [ListedHive], on.c
       <DialogButtons accept="Save the round" on.cancel={on.close()}/>
     </form>
   </Dialog>
+}
+
+// `at_first` is the list that it opens with, and only those hives start ticked.
+pub view ClearReadyDialog(at_first: ReadyYard, on.close) {
+  live latest = Server.ready.list(at_first.yard)
+  live shown = @latest else at_first
+  live suspects = Map.of(@shown.suspicions, it => (it.id, "{it.hive.tag} from {days.text(it.since)}"))
+  var ticked = Set.of(at_first.hives.map(it => it.hive.id))
+  live chosen = @shown.hives.filter(it => @ticked.has(it.hive.id)).map(it => it.grounds)
+  live decision = calls.deciding_on(@chosen)
+
+  // A hive that leaves the list is unticked, in case it comes back.
+  task untick_missing_hives {
+    restart on @shown
+
+    @ticked = Set.of(@chosen.map(it => it.hive_id))
+  }
+
+  fn clear(reason: moves.Reason) {
+    count = @chosen.size
+    await Server.ready.clear(@decision.seen, days.current_day(), reason)
+    toasts.show("{count.with_noun("hive is", "hives are")} cleared.", kind: :success)
+  }
+
+  <ReasonDialog
+    title="Clear the ready hives at {at_first.yard}?"
+    accept="Clear {@chosen.size.with_noun("hive", "hives")}"
+    on.accept={await clear(value)}
+    on.close={on.close()}
+  >
+    <p>"Any other hive that has their frames stays held."</p>
+    if @shown.hives.is_empty() {
+      <p class="alert">"No hive here is ready now."</p>
+    } else {
+      <ul class="ticks">
+        for row in @shown.hives key row.hive.id {
+          <li>
+            <Tick id={row.hive.id} tag={row.hive.tag} ticked={edit @ticked}>
+              "Healthy on {days.text(row.inspected_on)}"
+            </Tick>
+            <ChainEnds row={row} suspects={@suspects}/>
+          </li>
+        }
+      </ul>
+    }
+  </ReasonDialog>
+}
+
+// The suspect and the last move of each chain. Those that end in the same move share a line.
+view ChainEnds(row: ReadyHive, suspects: Map<Text, Text>) {
+  <ul class="chain-ends">
+    for move in row.last_moves {
+      names = row.grounds.keys.filter(key => key.1 == move.id).map(key => suspects[key.0])
+      <li>
+        "Got {move.frames.with_noun("frame", "frames")} from {move.from.tag} on {days.text(move.day)} "
+        <small>"Suspect: {names.join("; ")}"</small>
+      </li>
+    }
+  </ul>
 }
 
 // A hive's box, with a whole line to tap.
