@@ -3,6 +3,7 @@ import time { Date }
 import server/backend { User }
 import ./access
 import ./account
+import ./destructions { ShownDestruction }
 import ./hives { TruckLink }
 import ./inspections { ShownInspection }
 import ./moves { ShownMove }
@@ -18,6 +19,7 @@ pub type Event =
   | inspected(ShownInspection)
   | suspected(ShownSuspicion)
   | cleared(Clearing)
+  | destroyed(ShownDestruction)
   | trucked(Trip)
 
 // `at` is when it was recorded. If `day` is none, that's when it happened too, and only the page
@@ -30,6 +32,7 @@ export query of_hive(user: User, db: State, id: Text) -> List<Entry> {
     + inspections_of(db, user, id)
     + suspicions_of(db, id)
     + clearings_of(db, id)
+    + destructions_of(db, id)
     + trips_of(db, id)
 }
 
@@ -72,6 +75,14 @@ fn clearings_of(db: State, hive_id: Str) -> List<Entry> {
   }
 
   entries
+}
+
+fn destructions_of(db: State, hive_id: Str) -> List<Entry> {
+  db.ledger.destructions.all_with_key(it => it.hive, hive_id).to_list().map(((id, it)) => Entry {
+    day: it.day,
+    at: it.signed.at,
+    event: :destroyed(destructions.shown(db, id, it)),
+  })
 }
 
 fn trips_of(db: State, hive_id: Str) -> List<Entry> {

@@ -47,6 +47,15 @@ pub spec fn is_reached(ledger: Ledger, suspicion_id: Text, end: Exposure) -> Boo
   any chain: List<Exposure> { is_chain(ledger, suspicion_id, chain, end) }
 }
 
+// Chains go on through a destroyed hive, so `leads_to` doesn't ask this.
+pub spec fn is_destroyed(ledger: Ledger, hive: Str) -> Bool {
+  any id: Text {
+    ledger.destructions.row(id) is some(destruction)
+      and destruction.hive == hive
+      and destruction.strike is none
+  }
+}
+
 pub spec fn is_reason_to_hold(ledger: Ledger, id: Text, end: Exposure, hive: Str) -> Bool {
   end.hive == hive and is_reached(ledger, id, end) and not is_cleared(ledger, id, end)
 }
@@ -68,6 +77,17 @@ pub spec fn is_held(ledger: Ledger, hive: Text) -> Bool {
 
 pub spec fn is_released(was: Ledger, now: Ledger, hive: Text) -> Bool {
   is_held(was, hive) and not is_held(now, hive)
+}
+
+// Whether every hive but this one is held by just the chains that held it before.
+pub spec fn keeps_other_holds(was: Ledger, now: Ledger, hive: Text) -> Bool {
+  every other: Text {
+    every id: Text {
+      every chain: List<Exposure> {
+        other == hive or is_chain_holding(now, id, chain, other) == is_chain_holding(was, id, chain, other)
+      }
+    }
+  }
 }
 
 // Whether a move has carried a suspect's frames, even to a hive that's now cleared.

@@ -3,15 +3,16 @@
 import calls { Seen }
 import server/backend { Tx, User }
 import ./access
+import ./destructions
 import ./entries
 import ./hives { is_spelling_of }
-import ./hold_rule { is_held }
+import ./hold_rule { is_destroyed, is_held }
 import ./records { Cargo, Truck }
 import ./state { State }
 import ./trace
 
 // Whether a hive is on a truck that hasn't left.
-spec fn is_aboard(db: State, truck_id: Str, hive_id: Str) -> Bool {
+pub spec fn is_aboard(db: State, truck_id: Str, hive_id: Str) -> Bool {
   db.trucks.row(truck_id) is some(truck)
     and truck.departure is none
     and any cargo in truck.cargo { cargo.hive == hive_id }
@@ -21,6 +22,7 @@ spec fn is_at_hand(db: State, hive_id: Str, yard: Str) -> Bool {
   db.hives.row(hive_id) is some(hive)
     and hive.yard == yard
     and not hive.is_retired
+    and not is_destroyed(db.ledger, hive_id)
     and every truck_id: Text { not is_aboard(db, truck_id, hive_id) }
 }
 
@@ -105,6 +107,10 @@ fn check_at_hand(db: State, hive_id: Str, yard: Str) {
   claim succeeds == is_at_hand(db, hive_id, yard)
 
   hive = access.hive(db, hive_id)
+  if destructions.destroyed_on(db.ledger, hive_id) is not none {
+    fail calls.invalid("{hive.tag} has been destroyed.")
+  }
+
   if hive.is_retired { fail calls.invalid("{hive.tag} has been retired.") }
   if hive.yard != yard { fail calls.invalid("{hive.tag} is now at {hive.yard}.") }
   if db.trucks.find(it => it.aboard, hive_id) is some((_, other)) {

@@ -8,6 +8,7 @@ import server/backend { Tx, User }
 import ../share/tags
 import ./access
 import ./account
+import ./destructions { was_destroyed_before }
 import ./entries
 import ./hives { HiveName }
 import ./hold_rule { is_held, is_released }
@@ -83,14 +84,15 @@ fn mentions(db: State, move: Move, word: Str) -> Bool {
   text_search.contains("{from.tag} {to.tag} {by} {move.note}", word)
 }
 
-// A move is a fact, so it's accepted even if one of its hives is held, loaded or retired. Returns
-// whether the hive that got the frames is held.
+// A move is a fact, so it's accepted even if one of its hives is held, loaded or retired, or its
+// giver is destroyed. Returns whether the hive that got the frames is held.
 export mutation record(_: User, edit db: State, edit tx: Tx, move: NewMove) -> Bool {
   claim succeeds
     == ((old db).hives.has(move.from)
       and (old db).hives.has(move.to)
       and move.from != move.to
-      and entries.is_fair_day(move.day, old tx.now))
+      and entries.is_fair_day(move.day, old tx.now)
+      and not was_destroyed_before(old db.ledger, move.to, move.day))
 
   // It's saved as it was typed.
   claim if succeeds {
@@ -121,6 +123,13 @@ export mutation record(_: User, edit db: State, edit tx: Tx, move: NewMove) -> B
   }
 
   entries.check_day(day, tx.now)
+  if destructions.destroyed_on(db.ledger, to) is some(destroyed) and destroyed < day {
+    fail calls.invalid(
+      "{access.hive(db, to).tag} was destroyed on {destroyed}. Check the tag.",
+      field: "to",
+    )
+  }
+
   signed = entries.signature(tx)
   db.ledger.moves.insert(tx.new_id(), Move { from, to, frames, day, note, signed })
 

@@ -103,6 +103,27 @@ pub data Suspicion {
 // that leave the hive after `day`.
 pub data Clearance { hive: Text, day: Date, reason: Reason, signed: Signature }
 
+// ## Destructions
+
+// The hive was destroyed with its combs on `day`. That clears none of the frames that had left it.
+pub data Destruction {
+  hive: Text,
+  day: Date,
+  reason: Reason,
+  signed: Signature,
+  strike: Strike? = none,
+}
+
+// `standing` finds the one destruction of a hive that isn't struck out.
+pub data DestructionIndexes { hive: store.Index<Text>, standing: store.Index<Text> }
+
+pub DestructionIndexes is store.Indexes<Text, Destruction> {
+  fn add_keys(edit self, _id: Text, destruction: Destruction) {
+    @hive.add(destruction.hive)
+    if destruction.strike is none { @standing.add_unique(destruction.hive) }
+  }
+}
+
 // ## Trucks
 
 pub type TruckName = Text

@@ -3,8 +3,9 @@
 import time { Date }
 import server/backend { Tx }
 import ../share/names
+import ./destructions
 import ./entries
-import ./records { Clearance, Hive, Inspection, Move, Signature, Strike, Suspicion, Truck }
+import ./records { Clearance, Destruction, Hive, Inspection, Move, Signature, Strike, Suspicion, Truck }
 import ./release_proof { has_distinct_ids }
 import ./roles
 import ./state { Ledger, State }
@@ -95,6 +96,30 @@ pub fn is_fair_clearance(was: Clearance?, now: Clearance?, tx: Tx) -> Bool {
   was is none and now is some(clearance) and is_fair_entry(clearance.signed, clearance.day, tx)
 }
 
+pub fn is_fair_destruction(was: Destruction?, now: Destruction?, tx: Tx) -> Bool {
+  destruction = now else return false
+  previous = was
+    else return destruction.strike is none and is_fair_entry(destruction.signed, destruction.day, tx)
+
+  is_being_struck(previous.strike, destruction.strike, tx)
+    and destruction == Destruction { ..previous, strike: destruction.strike }
+}
+
+// Whether no move into a hive is dated after its destruction, whichever of the two is new.
+pub fn fills_no_destroyed_hive(was: Ledger, now: Ledger) -> Bool {
+  moves_are_in_time = now.moves.all_changes(was.moves, (_, _, changed) => {
+    move = changed else return true
+    destroyed = destructions.destroyed_on(now, move.to) else return true
+    move.strike is not none or move.day <= destroyed
+  })
+
+  moves_are_in_time and now.destructions.all_changes(was.destructions, (_, _, changed) => {
+    destruction = changed else return true
+    last = destructions.last_move_in(now, destruction.hive) else return true
+    destruction.strike is not none or last <= destruction.day
+  })
+}
+
 // Returns the holds that there were, and that now have a clearance which names their hive.
 pub fn answered_holds(was: Ledger, now: Ledger) -> List<HoldEnd> {
   if now.clearances.all_changes(was.clearances, (_, _, _) => false) { return [] }
@@ -144,6 +169,22 @@ pub fn loads_no_held_hive(was: Truck?, now: Truck?, ledger: Ledger) -> Bool {
   truck.cargo.all(
     it => not held.has(it.hive) or (was is some(previous) and previous.carries(it.hive))
   )
+}
+
+// Whether no destroyed hive is being loaded, and no loaded hive is being destroyed.
+pub fn keeps_destroyed_hives_off(before: State, after: State) -> Bool {
+  loads_none = after.trucks.all_changes(before.trucks, (_, was, now) => {
+    truck = now else return true
+    truck.cargo.all(it => {
+      destructions.destroyed_on(after.ledger, it.hive) is none
+        or (was is some(previous) and previous.carries(it.hive))
+    })
+  })
+
+  loads_none and after.ledger.destructions.all_changes(before.ledger.destructions, (_, _, now) => {
+    destruction = now else return true
+    destruction.strike is not none or after.trucks.find(it => it.aboard, destruction.hive) is none
+  })
 }
 
 pub fn leaves_with_no_held_hive(now: Truck?, ledger: Ledger) -> Bool {

@@ -6,8 +6,8 @@ import server/saved_state
 import server/store { InMemory, Table }
 import ./hold_rule { is_released }
 import ./records {
-  Clearance, Hive, HiveIndexes, Inspection, InspectionIndexes, InspectionNote, Move, MoveIndexes,
-  Suspicion, Truck, TruckIndexes, UserName,
+  Clearance, Destruction, DestructionIndexes, Hive, HiveIndexes, Inspection, InspectionIndexes,
+  InspectionNote, Move, MoveIndexes, Suspicion, Truck, TruckIndexes, UserName,
 }
 import ./release_proof { has_distinct_ids }
 import ./roles { Role }
@@ -20,6 +20,7 @@ pub data Ledger {
 
   // The key is a suspicion's id, and the cause of the exposure that was cleared (trace.stet).
   clearances: Table<(Text, Text), Clearance> = Table(),
+  destructions: Table<Text, Destruction, InMemory, DestructionIndexes> = Table(),
 }
 
 pub Ledger is store.Tables
@@ -56,7 +57,7 @@ pub State is saved_state.Stored {
   // shows that no mutation can break those that have a `proved require`.
   fn rules(before: State, after: State, edit tx: saved_state.Tx) {
     State { names, hives, ledger, trucks, inspections, notes } = after
-    Ledger { moves, suspicions, clearances } = ledger
+    Ledger { moves, suspicions, clearances, destructions } = ledger
     is_beekeeper = roles.is_beekeeper(tx.role)
 
     is_own_name = names.all_changes(before.names, (id, _, _) => id == tx.user_id)
@@ -103,6 +104,20 @@ pub State is saved_state.Stored {
     kept_clearances = tx.keeps_rule("only the beekeeper clears a hive", are_her_clearances)
     proved require kept_clearances
 
+    are_her_destructions = destructions.all_changes(before.ledger.destructions, (_, was, now) => {
+      is_beekeeper and rules.is_fair_destruction(was, now, tx)
+    })
+
+    kept_destructions =
+      tx.keeps_rule("only the beekeeper records or strikes out a destruction", are_her_destructions)
+    proved require kept_destructions
+
+    kept_order = tx.keeps_rule(
+      "no move goes into a hive after its destruction",
+      rules.fills_no_destroyed_hive(before.ledger, ledger),
+    )
+    proved require kept_order
+
     answered = rules.answered_holds(before.ledger, ledger)
     kept_answers = tx.keeps_rule(
       "a clearing answers a hold on the hive that it names",
@@ -135,6 +150,12 @@ pub State is saved_state.Stored {
     kept_loads = tx.keeps_rule("a held hive is never loaded", loads_are_free)
     proved require kept_loads
 
+    kept_cargo = tx.keeps_rule(
+      "a destroyed hive is never on a waiting truck",
+      rules.keeps_destroyed_hives_off(before, after),
+    )
+    proved require kept_cargo
+
     trips_are_free = trucks.all_changes(before.trucks, (_, _, now) => {
       rules.leaves_with_no_held_hive(now, ledger)
     })
@@ -158,6 +179,7 @@ pub State is saved_state.Stored {
       and now.moves.all_new_values(was.moves, it => it.to, id => hives.has(id))
       and now.suspicions.all_new_values(was.suspicions, it => it.hive, id => hives.has(id))
       and now.clearances.all_new_values(was.clearances, it => it.hive, id => hives.has(id))
+      and now.destructions.all_new_values(was.destructions, it => it.hive, id => hives.has(id))
       and after.inspections.all_new_values(before.inspections, it => it.hive, id => hives.has(id))
     checks.guard_rule("every entry is about a hive that exists", hives_exist)
 

@@ -16,6 +16,10 @@ pub fn cals_move(from: Str, to: Str, day: Int) -> Move {
   Move { from, to, frames: 1, day: february(day), signed: signed_by("cal") }
 }
 
+pub fn destruction_of(hive: Str, day: Int) -> Destruction {
+  Destruction { hive, day: february(day), reason: "Burned", signed: signed_by("bea") }
+}
+
 fn three_hives() -> State {
   var db = State {}
   db.hives.insert("a", Hive { tag: "A", yard: "Home" })
@@ -261,9 +265,56 @@ test "no move has a suspicion's id" {
     == (id == "new")
 }
 
+// ## Destructions
+
+fn with_destruction(take db: State, destruction: Destruction) -> State {
+  db.ledger.destructions.insert("d", destruction)
+  db
+}
+
+test "only the beekeeper records or strikes out a destruction, of a hive that exists" {
+  destroyed = with_destruction(three_hives(), destruction_of("c", 5))
+  for who in ["bea", "cal"] {
+    recorded = Destruction { ..destruction_of("c", 5), signed: signed_by(who) }
+    struck = Destruction { ..destruction_of("c", 5), strike: struck_by(who) }
+    expect allows(three_hives(), who, db => db.ledger.destructions.put("d", recorded))
+      == (who == "bea")
+    expect allows(destroyed, who, db => db.ledger.destructions.put("d", struck)) == (who == "bea")
+    expect not allows(destroyed, who, db => db.ledger.destructions.remove("d"))
+  }
+
+  expect not allows(
+    three_hives(),
+    "bea",
+    db => db.ledger.destructions.put("d", destruction_of("z", 5)),
+  )
+  expect destroyed.ledger.destructions.has_conflict("again", destruction_of("c", 6))
+}
+
+test "a destroyed hive is never on a waiting truck, whichever comes first" {
+  hive = each("a", "c")
+  destroyed = with_destruction(three_hives(), destruction_of("c", 5))
+  expect allows(destroyed, "cal", db => db.trucks.put("t", truck_with(hive))) == (hive == "a")
+
+  var loaded = three_hives()
+  loaded.trucks.insert("t", truck_with("c"))
+  loaded.trucks.insert("gone", departed_with("a"))
+  expect allows(loaded, "bea", db => db.ledger.destructions.put("d", destruction_of(hive, 5)))
+    == (hive == "a")
+}
+
+test "no move goes into a hive after its destruction, whichever comes first" {
+  day = each(11, 12)
+  expect allows(two_held(), "bea", db => db.ledger.destructions.put("d", destruction_of("b", day)))
+    == (day == 12)
+  destroyed = with_destruction(three_hives(), destruction_of("b", day))
+  expect allows(destroyed, "cal", db => db.ledger.moves.put("m", cals_move("a", "b", 12)))
+    == (day == 12)
+}
+
 // ## What holds for every kind of entry
 
-type EntryKind = move | inspection | suspicion | clearing
+type EntryKind = move | inspection | suspicion | clearing | destruction
 data Entry { signed: Signature = signed_by("bea"), day: Date = march(1), strike: Strike? = none }
 
 // Saves an entry in `two_held`, under the same key each time.
@@ -279,6 +330,9 @@ fn put_entry(edit db: State, kind: EntryKind, entry: Entry) {
         since: day,
         strike,
       })
+    }
+    :destruction => {
+      db.ledger.destructions.put("e", Destruction { ..destruction_of("c", 1), signed, day, strike })
     }
     :clearing => {
       db.ledger.clearances.put(("s", "m"), Clearance { ..clearance_of("b", 1), signed, day })
@@ -329,7 +383,7 @@ test "an entry is never rewritten or erased" {
 
 test "an entry is struck out once and for good, in the striker's name, and stays as it was" {
   (struck, forged) = (Entry { strike: struck_by("bea") }, Entry { strike: struck_by("cal") })
-  for kind in [EntryKind.move, :inspection, :suspicion] {
+  for kind in [EntryKind.move, :inspection, :suspicion, :destruction] {
     expect may_save(kind, Entry {}, struck)
     expect not may_save(kind, Entry { day: february(20) }, struck)
     expect not may_save(kind, Entry {}, forged) and not may_save(kind, none, forged)

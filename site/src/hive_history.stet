@@ -60,6 +60,12 @@ view Happening(what: history.Event) {
       <Icon name={icons.circle_check} class="success"/>
       <Line by={clearing.by} note={clearing.reason}>"Cleared"</Line>
     }
+    :destroyed(destruction) => {
+      <Icon name={icons.flame} class="danger"/>
+      <Line by={destruction.by} note={destruction.reason} strike={destruction.strike}>
+        "Destroyed with its combs"
+      </Line>
+    }
     :trucked(trip) => {
       <Icon name={icons.truck}/>
       <div>

@@ -1,0 +1,123 @@
+// Recording that a hive was destroyed with its combs, and taking that back.
+import calls
+import time { Date }
+import server/backend { Staff, Tx }
+import ./access
+import ./account
+import ./entries
+import ./hold_rule { is_destroyed, keeps_other_holds }
+import ./loading
+import ./moves { ShownStrike }
+import ./records { Destruction, Reason, Strike }
+import ./state { Ledger, State }
+
+pub data ShownDestruction { id: Text, reason: Text, by: Text, strike: ShownStrike? }
+
+pub fn shown(db: State, id: Str, destruction: Destruction) -> ShownDestruction {
+  ShownDestruction {
+    id,
+    reason: destruction.reason,
+    by: account.name_of(db, destruction.signed.by),
+    strike: moves.shown_strike(db, destruction.strike),
+  }
+}
+
+// Returns the day that a hive was destroyed, unless that has been struck out.
+pub fn destroyed_on(ledger: Ledger, hive_id: Str) -> Date? {
+  claim (result is not none) == is_destroyed(ledger, hive_id)
+  claim every day: Date {
+    (result is some(destroyed) and destroyed < day) == was_destroyed_before(ledger, hive_id, day)
+  }
+
+  ledger.destructions.all_with_key(it => it.standing, hive_id).values().map(it => it.day).min()
+}
+
+pub spec fn was_destroyed_before(ledger: Ledger, hive_id: Str, day: Date) -> Bool {
+  any id: Text {
+    ledger.destructions.row(id) is some(destruction)
+      and destruction.hive == hive_id
+      and destruction.strike is none
+      and destruction.day < day
+  }
+}
+
+// Returns the day of the last move into a hive, of those that aren't struck out.
+pub fn last_move_in(ledger: Ledger, hive_id: Str) -> Date? {
+  claim every day: Date {
+    (result is some(last) and last > day) == got_frames_after(ledger, hive_id, day)
+  }
+
+  received = ledger.moves.all_with_key(it => it.to, hive_id).values()
+  received.filter(it => it.strike is none).map(it => it.day).max()
+}
+
+spec fn got_frames_after(ledger: Ledger, hive_id: Str, day: Date) -> Bool {
+  any id: Text {
+    ledger.moves.row(id) is some(move)
+      and move.to == hive_id
+      and move.strike is none
+      and move.day > day
+  }
+}
+
+export mutation record(
+  _: Staff,
+  edit db: State,
+  edit tx: Tx,
+  hive_id: Text,
+  day: Date,
+  reason: Reason,
+) {
+  claim succeeds
+    == ((old db).hives.has(hive_id)
+      and entries.is_fair_day(day, old tx.now)
+      and not is_destroyed(old db.ledger, hive_id)
+      and not got_frames_after(old db.ledger, hive_id, day)
+      and every truck_id: Text { not loading.is_aboard(old db, truck_id, hive_id) })
+
+  claim if succeeds {
+    any id: Text {
+      db.ledger.destructions.row(id)
+        == Destruction { hive: hive_id, day, reason, signed: entries.signature(tx) }
+    }
+  }
+
+  claim keeps_other_holds(old db.ledger, db.ledger, hive_id)
+
+  tag = access.hive(db, hive_id).tag
+  entries.check_day(day, tx.now)
+  if destroyed_on(db.ledger, hive_id) is not none {
+    fail calls.invalid("{tag} has already been destroyed.")
+  }
+
+  if db.trucks.find(it => it.aboard, hive_id) is some((_, truck)) {
+    fail calls.invalid("{tag} is on {truck.plan.name}. Take it off first.")
+  }
+
+  if last_move_in(db.ledger, hive_id) is some(last) and last > day {
+    fail calls.invalid(
+      "{tag} got frames after that, on {last}. Check the tag and the day.",
+      field: "day",
+    )
+  }
+
+  destruction = Destruction { hive: hive_id, day, reason, signed: entries.signature(tx) }
+  db.ledger.destructions.insert(tx.new_id(), destruction)
+}
+
+export mutation strike(_: Staff, edit db: State, edit tx: Tx, id: Text, reason: Reason) {
+  claim succeeds == ((old db).ledger.destructions.row(id) is some(was) and was.strike is none)
+  claim if succeeds { db.ledger.destructions.row(id)?.strike is not none }
+  claim if (old db).ledger.destructions.row(id) is some(was) {
+    keeps_other_holds(old db.ledger, db.ledger, was.hive)
+  }
+
+  var destruction =
+    db.ledger.destructions.get(id) else fail calls.not_found("There's no such destruction.")
+  if destruction.strike is not none {
+    fail calls.invalid("That destruction has already been struck out.")
+  }
+
+  destruction.strike = Strike { reason, signed: entries.signature(tx) }
+  db.ledger.destructions.put(id, destruction)
+}

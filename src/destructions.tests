@@ -1,0 +1,109 @@
+import server/scenarios { TestClient, kill, start }
+import ./history
+import ./hives { hive_id }
+import ./holds { send_together }
+import ./loading { aboard, add_truck, departure }
+import ./main { play }
+import ./moves { NewMove, february, january, listed_moves, march, move_frames, strike_form }
+import ./standings { january_outbreak }
+
+with scenarios
+
+pub fn destroy(bea: TestClient, tag: Str, day: Date) {
+  bea.send(Server.destructions.record(hive_id(bea, tag), day, "Burned"))
+}
+
+fn destructions_of(member: TestClient, tag: Str) -> List<ShownDestruction> {
+  entries = member.send(Server.history.of_hive(hive_id(member, tag)))
+  entries.filter_map(it => if it.event is :destroyed(found) { some(found) } else { none })
+}
+
+pub fn strike_destruction(bea: TestClient, tag: Str) {
+  id = destructions_of(bea, tag).map(it => it.id).max() else panic("it has been destroyed")
+  bea.send(Server.destructions.strike(id, "Wrong hive"))
+}
+
+fn loading_of(member: TestClient, truck: Str, tag: Str) -> calls.ExportCall<()> {
+  Server.loading.load(truck, "Home yard", [hive_id(member, tag)])
+}
+
+test "only the beekeeper destroys a hive or strikes that out, and everyone can read both" {
+  play(() => {
+    (bea, cal, _) = january_outbreak()
+    expect destroy(cal, "H6", february(5)) fails e and e.kind is :forbidden
+    expect destroy(bea, "H6", march(3)) fails e and e.message == "That day hasn't come yet."
+    destroy(bea, "H6", february(5))
+    kill()
+    start([])
+    expect destroy(bea, "H6", february(6)) fails e and e.message == "H6 has already been destroyed."
+    expect bea.send(Server.hives.add("h6", 1, "Creek")) fails e
+      and e.message == "There's already a hive tagged H6."
+
+    expect strike_destruction(cal, "H6") fails e and e.kind is :forbidden
+    strike_destruction(bea, "H6")
+    expect strike_destruction(bea, "H6") fails e and e.message.contains("already been struck out")
+    destroy(bea, "H6", february(6))
+    expect destructions_of(cal, "H6").map(it => "{it.by}: {it.reason}; {it.strike?.reason else ""}")
+      == ["Beekeeper: Burned; Wrong hive", "Beekeeper: Burned; "]
+  })
+}
+
+test "a move into a hive is refused if it's dated after its destruction, and a move out never is" {
+  play(() => {
+    (bea, cal, _) = january_outbreak()
+    destroy(bea, "H2", february(1))
+    expect move_frames(cal, "H1", "H2", february(2)) fails e
+      and e.message == "H2 was destroyed on 2027-02-01. Check the tag."
+    move_frames(cal, "H1", "H2", february(1))
+    move_frames(cal, "H2", "H5", february(5))
+    strike_destruction(bea, "H2")
+    move_frames(cal, "H1", "H2", february(2))
+  })
+}
+
+test "a destruction is refused if it's dated before a move in that isn't struck out" {
+  play(() => {
+    (bea, cal, _) = january_outbreak()
+    expect destroy(bea, "H4", january(19)) fails e
+      and e.message == "H4 got frames after that, on 2027-01-20. Check the tag and the day."
+    destroy(bea, "H4", january(20))
+
+    move_frames(cal, "H5", "H6", february(10))
+    bea.send(Server.moves.strike(strike_form(bea, listed_moves(bea)[0]), "Never happened"))
+    destroy(bea, "H6", february(9))
+    destroy(bea, "H1", january(1))
+  })
+}
+
+test "a hive on a waiting truck can't be destroyed, and a destroyed hive can't be loaded" {
+  play(() => {
+    (bea, cal, _) = january_outbreak()
+    truck = add_truck(cal, "Flatbed")
+    for tag in ["H5", "H6"] { cal.send(loading_of(cal, truck, tag)) }
+    expect destroy(bea, "H6", march(1)) fails e
+      and e.message == "H6 is on Flatbed. Take it off first."
+    cal.send(Server.loading.unload(truck, hive_id(cal, "H6")))
+    destroy(bea, "H6", march(1))
+    expect cal.send(loading_of(cal, truck, "H6")) fails e and e.message == "H6 has been destroyed."
+
+    cal.send(departure(cal, truck))
+    destroy(bea, "H5", march(1))
+    expect aboard(cal, truck) == "H5"
+  })
+}
+
+test "a hive that's destroyed as it's loaded, or given frames, ends up with just one of the two" {
+  play(() => {
+    (bea, cal, _) = january_outbreak()
+    (truck, id) = (add_truck(cal, "Flatbed"), hive_id(cal, "H6"))
+    move = NewMove { from: hive_id(cal, "H5"), to: id, frames: 1, day: march(1) }
+    racing = [
+      bea.new_call(Server.destructions.record(id, february(5), "Burned")),
+      each(cal.new_call(loading_of(cal, truck, "H6")), cal.new_call(Server.moves.record(move))),
+    ]
+
+    statuses = send_together(racing, first: each(0, 1)).map(reply => reply.status())
+    expect statuses.sorted() == [200, 400]
+    expect destructions_of(cal, "H6").size == if statuses[0] == 200 { 1 } else { 0 }
+  })
+}
