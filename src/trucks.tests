@@ -153,7 +153,7 @@ test "a hive that's held after its truck has left is listed in its new yard" {
     cal.send(departure(cal, truck))
     _ = mark_suspect(bea, "H6", february(9))
     tab = cal.open_tab("/")
-    expect tab.texts(css("section h2")) == ["Home 3 held", "Orchard 1 held"]
+    expect tab.texts(css("section h2")) == ["Home 3 held, 0 ready", "Orchard 1 held, 0 ready"]
     expect not tab.is_visible("Open Flatbed")
     tab.visit("/trucks/{truck}")
     expect tab.is_visible("H6 has been held since this truck left.")

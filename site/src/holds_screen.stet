@@ -13,7 +13,8 @@ import ./printing { PaperDate, PrintButton, check_same }
 import ./yard_forms { ClearReadyDialog, RoundDialog }
 
 view HoldsScreen() at "/" in Shell {
-  live me = await Server.account.me()
+  // If this were awaited, Back couldn't bring up the list where there's no signal.
+  live me = Server.account.me()
   live held = await Server.holds.list()
   live all_hives = await Server.hives.list()
   live all_trucks = await Server.trucks.list()
@@ -59,7 +60,7 @@ view HoldsScreen() at "/" in Shell {
     <section>
       <header>
         <h2>"{yard} " <small class="muted">"{in_yard.size} held, {ready_count} ready"</small></h2>
-        if @me.is_beekeeper {
+        if @me?.is_beekeeper == true {
           <div class="row not-on-paper">
             <button aria-label="Record a round at {yard}" on.click={@round_at = yard}>
               <Icon name={icons.search}/>"Record a round"
