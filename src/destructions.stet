@@ -22,6 +22,12 @@ pub fn shown(db: State, id: Str, destruction: Destruction) -> ShownDestruction {
   }
 }
 
+pub fn destroyed_hives(ledger: Ledger) -> Set<Text> {
+  claim every hive: Text { result.has(hive) == is_destroyed(ledger, hive) }
+
+  Set.of(ledger.destructions.all().values().filter(it => it.strike is none).map(it => it.hive))
+}
+
 // Returns the day that a hive was destroyed, unless that has been struck out.
 pub fn destroyed_on(ledger: Ledger, hive_id: Str) -> Date? {
   claim (result is not none) == is_destroyed(ledger, hive_id)

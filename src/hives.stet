@@ -7,6 +7,7 @@ import ../share/findings { Finding }
 import ../share/names
 import ../share/tags
 import ./access
+import ./destructions
 import ./inspections
 import ./records { Hive, Tag, YardName }
 import ./shown_rule { is_true_tile }
@@ -24,14 +25,15 @@ pub fn name_of(db: State, id: Str) -> HiveName {
   HiveName { id, tag: db.hives.get(id)?.tag else panic("a hive is never removed") }
 }
 
-pub type Status = held | free | loaded | retired
+pub type Status = held | free | loaded | retired | destroyed
 
 // A hold comes first, since even a retired hive's boxes and combs mustn't travel.
-table status_of(is_held: Bool, is_aboard: Bool, is_retired: Bool) -> Status {
-  true | _    | _    => :held
-  _    | true | _    => :loaded
-  _    | _    | true => :retired
-  _    | _    | _    => :free
+table status_of(is_held: Bool, is_destroyed: Bool, is_aboard: Bool, is_retired: Bool) -> Status {
+  true | _    | _    | _    => :held
+  _    | true | _    | _    => :destroyed
+  _    | _    | true | _    => :loaded
+  _    | _    | _    | true => :retired
+  _    | _    | _    | _    => :free
 }
 
 pub data TruckLink { id: Text, name: Text }
@@ -61,10 +63,12 @@ fn listed(db: State, id: Str, hive: Hive, held: Set<Text>) -> ListedHive {
     .keys()
     .first()
     .map(truck_id => link_to(db, truck_id))
-  status = status_of(held.has(id), truck is not none, hive.is_retired)
+  is_destroyed = destructions.destroyed_on(db.ledger, id) is not none
+  status = status_of(held.has(id), is_destroyed, truck is not none, hive.is_retired)
   inspection = inspections.latest(db, id)
     .map(it => LastInspection { day: it.day, finding: it.finding, strength: it.strength })
-  has_warning = inspection?.finding == :sick and not held.has(id) and not hive.is_retired
+  has_warning =
+    inspection?.finding == :sick and not (held.has(id) or is_destroyed or hive.is_retired)
   ListedHive { id, tag: hive.tag, yard: hive.yard, status, truck, inspection, has_warning }
 }
 

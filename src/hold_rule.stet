@@ -56,15 +56,20 @@ pub spec fn is_destroyed(ledger: Ledger, hive: Str) -> Bool {
   }
 }
 
+// Whether the beekeeper has neither cleared this nor destroyed its hive.
+pub spec fn is_unanswered(ledger: Ledger, id: Text, end: Exposure) -> Bool {
+  not is_cleared(ledger, id, end) and not is_destroyed(ledger, end.hive)
+}
+
 pub spec fn is_reason_to_hold(ledger: Ledger, id: Text, end: Exposure, hive: Str) -> Bool {
-  end.hive == hive and is_reached(ledger, id, end) and not is_cleared(ledger, id, end)
+  end.hive == hive and is_reached(ledger, id, end) and is_unanswered(ledger, id, end)
 }
 
 pub spec fn is_chain_holding(ledger: Ledger, id: Text, chain: [Exposure], hive: Str) -> Bool {
   chain.last() is some(end)
     and end.hive == hive
     and is_chain(ledger, id, chain, end)
-    and not is_cleared(ledger, id, end)
+    and is_unanswered(ledger, id, end)
 }
 
 pub spec fn is_held_by(ledger: Ledger, id: Text, hive: Text) -> Bool {
@@ -84,7 +89,8 @@ pub spec fn keeps_other_holds(was: Ledger, now: Ledger, hive: Text) -> Bool {
   every other: Text {
     every id: Text {
       every chain: List<Exposure> {
-        other == hive or is_chain_holding(now, id, chain, other) == is_chain_holding(was, id, chain, other)
+        other == hive
+          or is_chain_holding(now, id, chain, other) == is_chain_holding(was, id, chain, other)
       }
     }
   }
@@ -107,6 +113,7 @@ pub spec fn is_traced(ledger: Ledger, move_id: Text) -> Bool {
 pub proof fn more_moves_release_nothing(ledger: Ledger, fuller: Ledger, hive: Text) {
   require identical(ledger.suspicions, fuller.suspicions)
   require identical(ledger.clearances, fuller.clearances)
+  require identical(ledger.destructions, fuller.destructions)
   require every id: Text {
     if ledger.moves.row(id) is some(move) { fuller.moves.row(id) == move }
   }
@@ -121,4 +128,9 @@ pub proof fn untouched_hive_is_free(ledger: Ledger, hive: Text) {
   }
 
   claim not is_held(ledger, hive)
+}
+
+// The crew is never sent to look for a hive that has been burned.
+pub proof fn destroyed_hive_is_not_held(ledger: Ledger, hive: Text) {
+  claim if is_destroyed(ledger, hive) { not is_held(ledger, hive) }
 }

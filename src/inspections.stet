@@ -39,7 +39,8 @@ pub fn latest(db: State, hive_id: Str) -> Inspection? {
   claim (result?.finding == :sick) == was_last_found_sick(db, hive_id)
   claim every finding: Finding {
     every day: Date {
-      was_last_found(db, hive_id, finding, day) == (result?.finding == finding and result?.day == day)
+      was_last_found(db, hive_id, finding, day)
+        == (result?.finding == finding and result?.day == day)
     }
   }
 

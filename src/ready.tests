@@ -1,7 +1,5 @@
 import calls { ExportCall }
 import server/scenarios { TestClient, kill, move_clock, start, wait }
-import ../share/findings { Finding }
-import ./history
 import ./hives { hive_id }
 import ./holds { clear_hive, cleared_on, held_tags, mark_suspect, send_together }
 import ./main { play }

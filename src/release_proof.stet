@@ -12,6 +12,7 @@ import ./trace { Chain, Exposure }
 pub spec fn spares_the_chains(was: Ledger, now: Ledger) -> Bool {
   (every id: Text { now.suspicions.row(id) == was.suspicions.row(id) })
     and (every key: (Text, Text) { now.clearances.row(key) == was.clearances.row(key) })
+    and (every id: Text { now.destructions.row(id) == was.destructions.row(id) })
     and every id: Text {
       if is_traced(was, id) { now.moves.row(id) == was.moves.row(id) }
     }
@@ -83,6 +84,7 @@ pub proof fn strikes_are_alike(was: Ledger, one: Ledger, other: Ledger, move_id:
 pub spec fn only_adds_clearances(was: Ledger, now: Ledger) -> Bool {
   identical(now.moves, was.moves)
     and identical(now.suspicions, was.suspicions)
+    and identical(now.destructions, was.destructions)
     and every key: (Text, Text) {
       if was.clearances.row(key) is some(clearance) { now.clearances.row(key) == clearance }
     }

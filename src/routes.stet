@@ -40,8 +40,8 @@ pub fn add(edit router: backend.Router) {
   traces.add_routes(edit router)
   trucks.add_routes(edit router)
 
-  // Clearing a yard sends back every chain that holds its hives, and in a large outbreak that's over
-  // the usual 2 MB.
+  // Clearing a yard sends back every chain that holds its hives, and in a large outbreak that's
+  // over the usual 2 MB.
   router.with(http.Options { max_body: 16 << 20 }, group => ready.add_routes(edit group))
   backend.add_sign_out(edit router, database)
   router.background(() => account_mail.send_links(database))

@@ -5,7 +5,9 @@ import server/backend { Tx }
 import ../share/names
 import ./destructions
 import ./entries
-import ./records { Clearance, Destruction, Hive, Inspection, Move, Signature, Strike, Suspicion, Truck }
+import ./records {
+  Clearance, Destruction, Hive, Inspection, Move, Signature, Strike, Suspicion, Truck,
+}
 import ./release_proof { has_distinct_ids }
 import ./roles
 import ./state { Ledger, State }
@@ -98,8 +100,8 @@ pub fn is_fair_clearance(was: Clearance?, now: Clearance?, tx: Tx) -> Bool {
 
 pub fn is_fair_destruction(was: Destruction?, now: Destruction?, tx: Tx) -> Bool {
   destruction = now else return false
-  previous = was
-    else return destruction.strike is none and is_fair_entry(destruction.signed, destruction.day, tx)
+  previous = was else return destruction.strike is none
+    and is_fair_entry(destruction.signed, destruction.day, tx)
 
   is_being_struck(previous.strike, destruction.strike, tx)
     and destruction == Destruction { ..previous, strike: destruction.strike }

@@ -3,7 +3,9 @@
 import time { Date }
 import ../share/findings { Finding }
 import ./hives { HiveName, ListedHive }
-import ./hold_rule { is_chain_holding, is_cleared, is_held, is_origin, is_reason_to_hold, leads_to }
+import ./hold_rule {
+  is_chain_holding, is_destroyed, is_held, is_origin, is_reason_to_hold, is_unanswered, leads_to,
+}
 import ./holds { Grounds, HeldHive, ShownChain }
 import ./moves { ShownMove }
 import ./standings { Standing }
@@ -47,7 +49,7 @@ pub spec fn place_after(chain: ShownChain, count: Int) -> Exposure {
 pub spec fn end_of(chain: ShownChain) -> Exposure { place_after(chain, chain.moves.size) }
 
 // Whether a chain, read as the crew reads it, goes from a suspect all the way to this hive by
-// recorded moves in date order, and hasn't been cleared.
+// recorded moves in date order, and still holds it.
 pub spec fn explains(db: State, chain: ShownChain, hive_id: Str) -> Bool {
   is_true_suspicion(db, chain.suspicion)
     and is_origin(db.ledger, chain.suspicion.id, place_after(chain, 0))
@@ -61,7 +63,7 @@ pub spec fn explains(db: State, chain: ShownChain, hive_id: Str) -> Bool {
         )
     })
     and end_of(chain).hive == hive_id
-    and not is_cleared(db.ledger, chain.suspicion.id, end_of(chain))
+    and is_unanswered(db.ledger, chain.suspicion.id, end_of(chain))
 }
 
 // Whether these are all of a chain's moves, or if it has over ten, the first two and the last two,
@@ -117,7 +119,9 @@ pub spec fn was_last_found_sick(db: State, hive_id: Str) -> Bool {
 // Whether a suspicion of this very hive holds it, by a chain that has no moves.
 pub spec fn is_suspect(ledger: Ledger, hive_id: Str) -> Bool {
   any id: Text {
-    any chain: List<Exposure> { is_chain_holding(ledger, id, chain, hive_id) and chain.size == 1 }
+    any chain: List<Exposure> {
+      is_chain_holding(ledger, id, chain, hive_id) and chain.size == 1
+    }
   }
 }
 
@@ -128,7 +132,9 @@ pub spec fn is_last_reached_on(ledger: Ledger, hive_id: Str, day: Date) -> Bool 
 
 pub spec fn is_reached_on(ledger: Ledger, hive_id: Str, day: Date) -> Bool {
   any id: Text {
-    any end: Exposure { is_reason_to_hold(ledger, id, end, hive_id) and end.day == day }
+    any end: Exposure {
+      is_reason_to_hold(ledger, id, end, hive_id) and end.day == day
+    }
   }
 }
 
@@ -153,8 +159,9 @@ pub spec fn is_standing_after(db: State, hive_id: Str, last_day: Date, standing:
     :suspect => false
     :sick => any day: Date { was_last_found(db, hive_id, :sick, day) }
     :doubtful => any day: Date { was_last_found(db, hive_id, :doubtful, day) }
-    :ready(day) =>
-      was_last_found(db, hive_id, :healthy, day) and last_day.plus_days(21) is some(due) and due <= day
+    :ready(day) => was_last_found(db, hive_id, :healthy, day)
+      and last_day.plus_days(21) is some(due)
+      and due <= day
     :waiting(due) => last_day.plus_days(21) == due and every finding: Finding {
       every day: Date {
         if was_last_found(db, hive_id, finding, day) { finding == :healthy and day < due }
@@ -185,16 +192,18 @@ pub spec fn are_grounds(ledger: Ledger, grounds: Grounds) -> Bool {
   }
 }
 
-// Whether a hive, as the crew taps it onto a truck, has its own tag, says whether it's held, and
-// warns of disease just when it should.
+// Whether a hive, as the crew taps it onto a truck, has its own tag, says whether it's held or
+// destroyed, and warns of disease just when it should.
 pub spec fn is_true_tile(db: State, listed: ListedHive) -> Bool {
   db.hives.row(listed.id) is some(hive)
     and listed.tag == hive.tag
     and listed.yard == hive.yard
     and (listed.status is :held) == is_held(db.ledger, listed.id)
+    and (listed.status is :destroyed) == is_destroyed(db.ledger, listed.id)
     and listed.has_warning
       == (was_last_found_sick(db, listed.id)
         and not is_held(db.ledger, listed.id)
+        and not is_destroyed(db.ledger, listed.id)
         and not hive.is_retired)
 }
 

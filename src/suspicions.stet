@@ -45,18 +45,23 @@ pub fn reach(db: State, id: Text) -> Reach {
   Reach { suspicion_id: id, held_ids: held.into_list().sorted() }
 }
 
-// Gives the tags of the other hives that a suspicion would reach, by tracing it in a copy of the
-// ledger.
-export query forecast(staff: Staff, db: State, now: Now, hive_id: Text, since: Date) -> List<Text> {
+// The other hives that a suspicion would reach. `tags` has those that it would hold.
+pub data Forecast { tags: List<Text>, destroyed_count: Int }
+
+// Traces a suspicion in a copy of the ledger.
+export query forecast(staff: Staff, db: State, now: Now, hive_id: Text, since: Date) -> Forecast {
   _ = access.hive(db, hive_id)
   var ledger = copy db.ledger
   signed = Signature { by: staff.id, at: now }
 
   // allow(lost-edit): A forecast saves nothing.
   ledger.suspicions.put("trial", Suspicion { hive: hive_id, since, reason: "A trial", signed })
-  var reached = Set.of(trace.trail(ledger, "trial").map(step => step.exposure.hive))
-  _ = reached.swap_remove(hive_id)
-  reached.into_list().map(id => hives.name_of(db, id).tag).sorted_by(tag => tags.sort_key(tag))
+  steps = trace.trail(ledger, "trial").filter(step => step.exposure.hive != hive_id)
+  held = trace.held_in(steps).into_list().map(id => hives.name_of(db, id).tag)
+  Forecast {
+    tags: held.sorted_by(tag => tags.sort_key(tag)),
+    destroyed_count: trace.destroyed_in(steps).size,
+  }
 }
 
 // Returns the new suspicion's id.

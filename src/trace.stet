@@ -4,9 +4,10 @@
 // or struck out can't leave one out of date. An outbreak has too many to keep in memory at once, so
 // go through the suspicions one trail at a time, and build only the chains that are needed.
 import time { Date }
+import ./destructions
 import ./hold_rule {
-  is_chain, is_chain_holding, is_cleared, is_held, is_held_by, is_in_trace, is_reached, is_released,
-  is_traced, leads_to,
+  is_chain, is_chain_holding, is_destroyed, is_held, is_held_by, is_in_trace, is_reached,
+  is_released, is_traced, is_unanswered, leads_to,
 }
 import ./shown_rule { is_outline }
 import ./state { Ledger }
@@ -23,7 +24,14 @@ pub data Exposure { cause: Text, hive: Text, day: Date }
 // An exposure in a suspicion's trail. `previous` is the place in the trail of the step that led to
 // it, and `distance` is how many moves it is from the suspect. Once that's two or more, `second` is
 // the place of its chain's second move, so that a long chain's start is found without a walk.
-pub data Step { exposure: Exposure, cleared_on: Date?, previous: Int, distance: Int, second: Int }
+pub data Step {
+  exposure: Exposure,
+  cleared_on: Date?,
+  is_destroyed: Bool,
+  previous: Int,
+  distance: Int,
+  second: Int,
+}
 
 // Begins at the suspect hive, and has one more exposure for each move.
 pub type Chain = List<Exposure>
@@ -48,10 +56,17 @@ const longest_whole_chain = 10
 
 // Follows the suspicions in one ledger. Their trails may cross the same hives again and again, so
 // it reads each hive's moves from the store only once.
-pub type Tracer { pub readonly ledger: read Ledger, gifts: Map<Text, List<Exposure>> = Map() }
+pub type Tracer {
+  pub readonly ledger: read Ledger,
+  destroyed: Set<Text>,
+  gifts: Map<Text, List<Exposure>> = Map(),
+}
+  claim every hive: Text { @destroyed.has(hive) == is_destroyed(@ledger, hive) }
   claim every hive, gifts in @gifts { are_gifts(@ledger, hive, gifts) }
 
-pub fn Tracer.new(ledger: Ledger) -> Tracer { Tracer { ledger } }
+pub fn Tracer.new(ledger: Ledger) -> Tracer {
+  Tracer { ledger, destroyed: destructions.destroyed_hives(ledger) }
+}
 
 // Returns every exposure that a suspicion leads to. The search is breadth first, so each comes by
 // one of its shortest chains.
@@ -61,7 +76,9 @@ pub fn Tracer.trail(edit self, id: Text) -> List<Step> {
 
   start = origin(@ledger, id) else return []
   spec var chains: List<Chain> = [[start]]  // Only the proof keeps one for each step.
-  var steps: List<Step> = [Step(@ledger, id, start, previous: 0, distance: 0, second: 0)]
+  var steps: List<Step> = [
+    Step(@ledger, @destroyed, id, start, previous: 0, distance: 0, second: 0),
+  ]
   var found = Set.of([start]), done = 0
   while done < steps.size {
     invariant is_linked(@ledger, id, steps) and steps.size > 0
@@ -96,7 +113,15 @@ pub fn Tracer.trail(edit self, id: Text) -> List<Step> {
       spec chains += [chains[done] + [gift]]
       second = if step.distance < 2 { steps.size } else { step.second }
       steps.push(
-        Step(@ledger, id, gift, previous: done, distance: step.distance + 1, second: second)
+        Step(
+          @ledger,
+          @destroyed,
+          id,
+          gift,
+          previous: done,
+          distance: step.distance + 1,
+          second: second,
+        )
       )
     }
 
@@ -160,6 +185,7 @@ fn gifts_from(ledger: Ledger, hive: Text) -> List<Exposure> {
 
 fn Step.new(
   ledger: Ledger,
+  destroyed: Set<Text>,
   id: Text,
   exposure: Exposure,
   previous: Int,
@@ -167,13 +193,20 @@ fn Step.new(
   second: Int,
 ) -> Step {
   cleared_on = ledger.clearances.get((id, exposure.cause))?.day
-  Step { exposure, cleared_on, previous, distance, second }
+  Step {
+    exposure,
+    cleared_on,
+    is_destroyed: destroyed.has(exposure.hive),
+    previous,
+    distance,
+    second,
+  }
 }
 
 // Whether frames that leave the hive on this day carry the suspicion on.
 fn Step.is_suspect_on(self, day: Date) -> Bool { @exposure.day <= day <= (@cleared_on else day) }
 
-pub fn Step.holds(self) -> Bool { @cleared_on is none }
+pub fn Step.holds(self) -> Bool { @cleared_on is none and not @is_destroyed }
 
 // ## Holds
 
@@ -225,8 +258,8 @@ pub fn Tracer.outline_at(self, id: Text, steps: [Step], place: Int) -> Outline {
   Outline { suspicion_id: id, move_ids, left_out }
 }
 
-// Returns a hold for each exposure that's wanted, unless the beekeeper has cleared it. `is_wanted`
-// is also given the suspicion's id.
+// Returns a hold for each exposure that's wanted, unless the beekeeper has cleared it or destroyed
+// its hive. `is_wanted` is also given the suspicion's id.
 pub fn holds_where(ledger: Ledger, is_wanted: fn(Text, Exposure) -> Bool) -> List<Hold> {
   // A hive is held only through a chain of moves, and the hold shows that chain.
   claim every hold in result {
@@ -236,7 +269,7 @@ pub fn holds_where(ledger: Ledger, is_wanted: fn(Text, Exposure) -> Bool) -> Lis
   // No hive that suspect frames reached is missed.
   claim every id: Text {
     every end: Exposure {
-      if is_reached(ledger, id, end) and not is_cleared(ledger, id, end) and is_wanted(id, end) {
+      if is_reached(ledger, id, end) and is_unanswered(ledger, id, end) and is_wanted(id, end) {
         has_hold(result, id, end)
       }
     }
@@ -248,7 +281,7 @@ pub fn holds_where(ledger: Ledger, is_wanted: fn(Text, Exposure) -> Bool) -> Lis
     invariant every i in 0..done {
       every end: Exposure {
         if is_reached(ledger, ids[i], end)
-            and not is_cleared(ledger, ids[i], end)
+            and is_unanswered(ledger, ids[i], end)
             and is_wanted(ids[i], end) {
           has_hold(found, ids[i], end)
         }
@@ -307,6 +340,11 @@ pub fn held_in(steps: [Step]) -> Set<Text> {
   }
 
   held
+}
+
+// Returns the destroyed hives that a trail goes through.
+pub fn destroyed_in(steps: [Step]) -> Set<Text> {
+  Set.of(steps.filter(step => step.is_destroyed).map(step => step.exposure.hive))
 }
 
 pub fn held_hives(ledger: Ledger) -> Set<Text> {

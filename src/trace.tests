@@ -1,6 +1,6 @@
 import ./moves { february }
 import ./records { Clearance, Move, Suspicion }
-import ./state { cals_move, signed_by, struck_by }
+import ./state { cals_move, destruction_of, signed_by, struck_by }
 
 // Hive "a" is suspect from February 10. A move's id is its place in the list.
 fn ledger_with(moves: [(Str, Str, Int)]) -> Ledger {
@@ -82,7 +82,11 @@ fn held_by_replay(moves: [SomeMove], cleared_on: SomeDay?) -> Text {
     .join("")
 }
 
-test "the trace agrees with a replay of each day" (drawn: List<SomeMove>, cleared_on: SomeDay?) {
+test "the trace agrees with a replay of each day" (
+  drawn: List<SomeMove>,
+  cleared_on: SomeDay?,
+  destroyed: SomeHive,
+) {
   moves = drawn.filter(move => move.from != move.to)
   var ledger = ledger_with([])
   if cleared_on is some(day) { ledger.clearances.insert(("s", "s"), clearance_of("a", day)) }
@@ -95,6 +99,10 @@ test "the trace agrees with a replay of each day" (drawn: List<SomeMove>, cleare
   }
 
   expect held(ledger) == held_by_replay(moves, cleared_on)
+
+  // A destruction takes its own hive off the list, and no other.
+  ledger.destructions.insert("d", destruction_of(destroyed.name, 11))
+  expect held(ledger) == held_by_replay(moves, cleared_on).replace(destroyed.name, "")
   expect ends_where(ledger, (_, _) => true).map(end => end.exposure)
     == holds_where(ledger, (_, _) => true).map(hold => hold.exposure)
 }

@@ -1,5 +1,8 @@
 // The terms and the lemma that tie the search in trace.stet to the rule in hold_rule.stet.
-import ./hold_rule { is_chain, is_chain_holding, is_cleared, is_origin, is_reached, is_reason_to_hold, leads_to }
+import ./hold_rule {
+  is_chain, is_chain_holding, is_destroyed, is_origin, is_reached, is_reason_to_hold, is_unanswered,
+  leads_to,
+}
 import ./shown_rule { is_outline }
 import ./state { Ledger }
 import ./trace { Chain, Exposure, Hold, HoldEnd, Outline, Step }
@@ -18,7 +21,7 @@ pub spec fn are_gifts(ledger: Ledger, hive: Text, gifts: [Exposure]) -> Bool {
 }
 
 // Whether the first step is the suspect, each other follows from an earlier one, and all know when
-// they were cleared.
+// they were cleared, and whether their hive is destroyed.
 pub spec fn is_linked(ledger: Ledger, id: Text, steps: [Step]) -> Bool {
   if steps.is_empty() { return true }
   is_origin(ledger, id, steps[0].exposure)
@@ -28,6 +31,7 @@ pub spec fn is_linked(ledger: Ledger, id: Text, steps: [Step]) -> Bool {
     })
     and every step in steps {
       step.cleared_on == ledger.clearances.row((id, step.exposure.cause))?.day
+        and step.is_destroyed == is_destroyed(ledger, step.exposure.hive)
     }
 }
 
@@ -179,7 +183,7 @@ pub spec fn is_outline_for(ledger: Ledger, outline: Outline, hive: Text) -> Bool
 // Whether a hold's chain is a real one, and still needs the beekeeper's answer.
 pub spec fn is_sound(ledger: Ledger, hold: Hold) -> Bool {
   is_chain(ledger, hold.suspicion_id, hold.chain, hold.exposure)
-    and not is_cleared(ledger, hold.suspicion_id, hold.exposure)
+    and is_unanswered(ledger, hold.suspicion_id, hold.exposure)
 }
 
 pub spec fn is_hold_on(ledger: Ledger, hold: Hold, hive: Text) -> Bool {

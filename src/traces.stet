@@ -3,15 +3,16 @@ import fields
 import time { Date }
 import server/backend { User }
 import ./access
+import ./destructions
 import ./hives { HiveName }
-import ./hold_rule { is_held }
+import ./hold_rule { is_destroyed, is_held }
 import ./moves { ShownMove }
 import ./state { State }
 import ./suspicions { Reach, ShownSuspicion }
 import ./trace { Exposure, Tracer }
 
 // A hive that's cleared of this suspicion may still be held by another.
-pub type Outcome = held | held_by_another | cleared
+pub type Outcome = held | held_by_another | cleared | destroyed
 
 // `since` is the first day that it had suspect frames.
 pub data ReachedHive { hive: HiveName, yard: Text, since: Date, outcome: Outcome }
@@ -27,7 +28,12 @@ pub data Trace {
   moves: List<ShownMove>,
 }
 
-pub data ListedTrace { suspicion: ShownSuspicion, reached_count: Int, held_count: Int }
+pub data ListedTrace {
+  suspicion: ShownSuspicion,
+  reached_count: Int,
+  held_count: Int,
+  destroyed_count: Int,
+}
 
 // Gives the newest first.
 export query list(_: User, db: State) -> List<ListedTrace> {
@@ -38,14 +44,18 @@ export query list(_: User, db: State) -> List<ListedTrace> {
       suspicion: suspicions.shown(db, id),
       reached_count: Set.of(steps.map(step => step.exposure.hive)).size,
       held_count: trace.held_in(steps).size,
+      destroyed_count: trace.destroyed_in(steps).size,
     }
   })
 }
 
 export query one(_: User, db: State, id: Text) -> Trace {
-  // A trace never calls a hive cleared while anything holds it.
+  // A trace never calls a hive cleared while anything holds it, or because it was destroyed.
   claim if succeeds {
-    every row in result.hives { (row.outcome is :cleared) != is_held(db.ledger, row.hive.id) }
+    every row in result.hives {
+      (row.outcome is :held | :held_by_another) == is_held(db.ledger, row.hive.id)
+        and (row.outcome is :destroyed) == is_destroyed(db.ledger, row.hive.id)
+    }
   }
 
   (suspicion, reach) = (suspicions.shown(db, id), suspicions.reach(db, id))
@@ -63,7 +73,7 @@ export query one(_: User, db: State, id: Text) -> Trace {
 }
 
 fn reached_hives(db: State, exposures: [Exposure], held_by_this: Set<Text>) -> List<ReachedHive> {
-  held = trace.held_hives(db.ledger)
+  (held, destroyed) = (trace.held_hives(db.ledger), destructions.destroyed_hives(db.ledger))
   var reached = List<ReachedHive>(), listed = Set<Text>()
   for exposure in exposures {
     id = exposure.hive
@@ -72,15 +82,16 @@ fn reached_hives(db: State, exposures: [Exposure], held_by_this: Set<Text>) -> L
       hive: hives.name_of(db, id),
       yard: access.hive(db, id).yard,
       since: exposure.day,
-      outcome: outcome_of(held_by_this.has(id), held.has(id)),
+      outcome: outcome_of(held_by_this.has(id), held.has(id), destroyed.has(id)),
     })
   }
 
   reached
 }
 
-table outcome_of(is_held_by_this: Bool, is_held: Bool) -> Outcome {
-  true  | _     => :held
-  false | true  => :held_by_another
-  false | false => :cleared
+table outcome_of(is_held_by_this: Bool, is_held: Bool, is_destroyed: Bool) -> Outcome {
+  true  | _     | _     => :held
+  false | true  | _     => :held_by_another
+  false | false | true  => :destroyed
+  false | false | false => :cleared
 }

@@ -2,6 +2,7 @@
 import test_tabs { BrowserTab, css }
 import server/scenarios { TestClient, wait }
 import ../share/findings { Finding }
+import ./destructions { destroy }
 import ./history
 import ./hives { hive_id, retirement }
 import ./holds { clear_hive, forked_outbreak, held_tags, mark_suspect }
@@ -27,7 +28,7 @@ pub fn strike_last_recorded(bea: TestClient, tag: Str) {
 }
 
 // What the hold list warns of, once it has heard of the last change.
-fn warnings(tab: BrowserTab) -> List<Text> {
+pub fn warnings(tab: BrowserTab) -> List<Text> {
   wait(15s)
   tab.texts(css(".signs li"))
 }
@@ -111,7 +112,7 @@ test "the warning follows the latest inspection, and gives way to a hold" {
 type SomeDay = Int where 19 <= it <= 21
 data SomeInspection { day: SomeDay, is_sick: Bool, is_struck: Bool }
 type SomeInspections = List<SomeInspection> where it.size <= 6
-type Fate = standing | loaded | held | retired
+type Fate = standing | loaded | held | retired | destroyed
 
 fn ends_sick(drawn: [SomeInspection]) -> Bool {
   var is_sick = false
@@ -124,7 +125,7 @@ fn ends_sick(drawn: [SomeInspection]) -> Bool {
   is_sick
 }
 
-test "a hive is warned of just when its latest inspection found disease, unless it's held or retired" (
+test "a hive is warned of just when its latest inspection found disease, unless it's held, retired or destroyed" (
   drawn: SomeInspections,
 ) {
   set_time_limit(3m)
@@ -140,6 +141,7 @@ test "a hive is warned of just when its latest inspection found disease, unless 
     }
 
     load_hives(cal, truck, ["loaded"])
+    destroy(bea, "destroyed", february(20))
     _ = (mark_suspect(bea, "held", february(20)), bea.send(retirement(bea, "retired")))
     warned: List<Text> = if ends_sick(drawn) { ["loaded", "standing"] } else { [] }
     tab = cal.open_tab("/")

@@ -56,10 +56,15 @@ view Forecast(hive_id: Text, since: Date) {
   <p class="alert warning" role="status">
     match @reached {
       none => "Following the frames…"
-      some([]) => "No frames have left it since then."
-      some(tags) => <span>
-        "Its frames reach {tags.size.with_noun("other hive", "other hives")}: "
-        <Tags tags={tags}/>
+      some(found)
+        if found.tags.is_empty()
+          and found.destroyed_count == 0 => "No frames have left it since then."
+      some(found)
+        if found.tags.is_empty() => "Its frames reach only hives that have been destroyed."
+      some(found) => <span>
+        "Its frames reach {found.tags.size.with_noun("other hive", "other hives")}: "
+        <Tags tags={found.tags}/>
+        if found.destroyed_count > 0 { " That leaves out {found.destroyed_count} destroyed." }
       </span>
     }
   </p>

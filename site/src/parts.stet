@@ -27,6 +27,7 @@ pub view StatusBadge(hive: ListedHive) {
     :loaded => <span class="badge primary">"On {@truck}"</span>
     :free => <span class="badge success">"Free"</span>
     :retired => <span class="badge">"Retired"</span>
+    :destroyed => <span class="badge">"Destroyed"</span>
   }
 }
 

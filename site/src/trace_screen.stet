@@ -66,6 +66,7 @@ view OutcomeBadge(outcome: Outcome) {
     :held => <span class="badge danger">"Held"</span>
     :held_by_another => <span class="badge danger">"Held by another trace"</span>
     :cleared => <span class="badge success">"Cleared"</span>
+    :destroyed => <span class="badge">"Destroyed"</span>
   }
 }
 

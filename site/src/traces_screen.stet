@@ -34,6 +34,8 @@ view TraceCard(listed: ListedTrace) {
       </h3>
       if @suspicion.strike is not none {
         <span class="badge end">"Withdrawn"</span>
+      } else if listed.held_count == 0 and listed.destroyed_count > 0 {
+        <span class="badge success end">"None held"</span>
       } else if listed.held_count == 0 {
         <span class="badge success end">"All cleared"</span>
       } else {
@@ -43,5 +45,8 @@ view TraceCard(listed: ListedTrace) {
       }
     </div>
     <p class="muted">{@suspicion.reason}</p>
+    if listed.destroyed_count > 0 {
+      <p class="muted">"Destroyed: {listed.destroyed_count.with_noun("hive", "hives")}"</p>
+    }
   </li>
 }

@@ -21,6 +21,7 @@
   padding-inline-end: .75rem;
   background: var(--card);
 }
+.name small { display: block; line-height: 1 }
 
 /* A lane begins with a cell of comb, in the middle of its first column. */
 .lane {
@@ -31,6 +32,7 @@
   color: var(--destructive);
 }
 .lane.cleared { border-top-style: dashed; color: var(--success) }
+.lane.destroyed { border-top-style: dotted; color: var(--muted-foreground) }
 .lane::before {
   content: "";
   position: absolute;

@@ -67,10 +67,14 @@ pub view TrailDiagram(found: Trace) {
 }
 
 view HiveLane(lane: Lane, row: Int) {
-  <span class="name" style.grid-row="{row}"><HiveLink hive={lane.reached.hive}/></span>
+  <span class="name" style.grid-row="{row}">
+    <HiveLink hive={lane.reached.hive}/>
+    if lane.reached.outcome is :destroyed { " " <small class="muted">"Destroyed"</small> }
+  </span>
   <span
     class="lane"
     class.cleared={lane.reached.outcome is :cleared}
+    class.destroyed={lane.reached.outcome is :destroyed}
     style.grid-area="{row} / {lane.first_column} / auto / -1"
   ></span>
 }

@@ -11,7 +11,7 @@ import ../../src/trucks { ShownTruck }
 import ./chain { Chain }
 
 pub view Yards(truck: ShownTruck, all_hives: [ListedHive]) {
-  live in_use = all_hives.filter(hive => hive.status is not :retired)
+  live in_use = all_hives.filter(hive => hive.status is not :retired | :destroyed)
 
   if @in_use.map(hive => hive.yard).min() is some(first_yard) {
     <YardTabs truck={truck} in_use={@in_use} opens_at={truck.cargo.last()?.yard else first_yard}/>

@@ -28,7 +28,10 @@ pub view RoundDialog(yard: Text, held: [HeldHive], all_hives: [ListedHive], on.c
   fn record(round: Round) {
     hive_ids = @rows.map(hive => hive.id).filter(id => @ticked.has(id))
     await Server.inspections.record_round(hive_ids, round)
-    toasts.show("The round is saved, with {hive_ids.size.with_noun("hive", "hives")}.", kind: :success)
+    toasts.show(
+      "The round is saved, with {hive_ids.size.with_noun("hive", "hives")}.",
+      kind: :success,
+    )
     on.close()
   }
 
@@ -65,7 +68,8 @@ pub view RoundDialog(yard: Text, held: [HeldHive], all_hives: [ListedHive], on.c
 pub view ClearReadyDialog(at_first: ReadyYard, on.close) {
   live latest = Server.ready.list(at_first.yard)
   live shown = @latest else at_first
-  live suspects = Map.of(@shown.suspicions, it => (it.id, "{it.hive.tag} from {days.text(it.since)}"))
+  live suspects =
+    Map.of(@shown.suspicions, it => (it.id, "{it.hive.tag} from {days.text(it.since)}"))
   var ticked = Set.of(at_first.hives.map(it => it.hive.id))
   live chosen = @shown.hives.filter(it => @ticked.has(it.hive.id)).map(it => it.grounds)
   live decision = calls.deciding_on(@chosen)

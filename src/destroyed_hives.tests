@@ -1,0 +1,136 @@
+// What the screens make of a destroyed hive. destructions.tests has when one may be recorded.
+import calls
+import test_tabs { css }
+import server/scenarios { wait }
+import ./destructions { destroy, strike_destruction }
+import ./hives { hive_id, retirement }
+import ./holds { clear_hive, held_tags, mark_suspect }
+import ./loading { aboard, add_truck }
+import ./main { play }
+import ./moves { february, january, listed_moves, march, move_frames, strike_form }
+import ./rounds { ticks }
+import ./standings { after_the_round, january_outbreak, standing }
+import ./warnings { inspect, warnings }
+import ./ready
+
+with scenarios, test_tabs
+
+test "a destroyed hive isn't held, and chains go on through it" {
+  play(() => {
+    (bea, cal, suspicion) = january_outbreak()
+    destroy(bea, "H2", february(1))
+    tab = cal.open_tab("/")
+    expect tab.texts(css(".held-card h3")) == ["C1", "H1", "H3", "H4"]
+    expect tab.texts(css(".stats dd")) == ["4", "2", "0"]
+    expect tab.texts(css(".held-card:nth-child(2) .chain .tag")) == ["H1", "H2", "H3"]
+
+    tab.visit("/traces/{suspicion}")
+    expect tab.texts(css("tbody .badge")) == ["Held", "Destroyed", "Held", "Held", "Held"]
+    expect tab.texts(css(".trail .name")).has("H2 Destroyed")
+      and tab.count(css(".lane.destroyed")) == 1
+    tab.visit("/hives")
+    expect tab.texts(css("tbody .badge"))[1..4] == ["Held", "Destroyed", "Held"]
+    tab.click("H2")
+    expect tab.texts(css("hgroup .badge")) == ["Destroyed"] and not tab.is_visible("Why it's held")
+
+    move_frames(cal, "H2", "H5", february(5))
+    move_frames(cal, "H1", "H2", february(1))
+    expect held_tags(cal) == "C1 H1 H3 H4 H5"
+    expect clear_hive(bea, "H2") fails e and e.message == "H2 isn't held any more."
+  })
+}
+
+test "no form names a destroyed hive as one that would be held or released" {
+  play(() => {
+    (bea, _, suspicion) = january_outbreak()
+    destroy(bea, "H2", february(1))
+    tab = bea.open_tab("/moves")
+    tab.click("Strike out H1 to H2")
+    expect tab.texts(css("dialog .tag")) == ["C1", "H3"]
+
+    tab.visit("/traces/{suspicion}")
+    tab.click("Withdraw suspicion")
+    expect tab.has_text(css("dialog"), "from 4 hives at once")
+    tab.visit("/")
+    tab.click("Record a round at Home yard")
+    expect ticks(tab) == "H1 H3 H4"
+
+    tab.visit("/hives/{hive_id(bea, "H1")}")
+    tab.click("Mark as suspect")
+    tab.type("Suspect from", "2027-01-10")
+    wait(1s)
+    expect tab.is_visible(
+      "Its frames reach 3 other hives: C1, H3, H4. That leaves out 1 destroyed."
+    )
+    destroy(bea, "H4", february(1))
+    tab.type("Suspect from", "2027-01-11")
+    wait(1s)
+    expect tab.is_visible("Its frames reach only hives that have been destroyed.")
+  })
+}
+
+test "a ready hive that's destroyed stops an open form for clearing it" {
+  play(() => {
+    (bea, cal) = after_the_round()
+    seen = calls.Seen.of(bea.send(Server.ready.list("Home yard")).hives.map(it => it.grounds))
+    destroy(bea, "H2", march(1))
+    expect bea.send(Server.ready.clear(seen, march(1), "Clean")) fails e
+      and e.code == "changed_elsewhere"
+    expect held_tags(cal) == "C1 H1 H3 H4" and standing(cal.open_tab("/"), "H3") == "Ready to clear"
+  })
+}
+
+test "a destroyed hive has no tile, and an old screen that has one can't load it" {
+  play(() => {
+    (bea, cal, _) = january_outbreak()
+    truck = add_truck(cal, "Flatbed")
+    tab = cal.open_tab("/trucks/{truck}")
+    tab.click("Home yard")
+    tab.set_network(:offline)
+    destroy(bea, "H6", march(1))
+    tab.click("Load H6")
+    tab.set_network(:ok)
+    wait(15s)
+    expect aboard(cal, truck) == "" and tab.screen().contains("H6 has been destroyed.")
+    expect tab.texts(css(".tile b")) == ["H1", "H2", "H3", "H4", "H5"]
+  })
+}
+
+test "a destroyed hive can be marked as suspect, and is held if its destruction is struck out" {
+  play(() => {
+    (bea, cal, _) = january_outbreak()
+    move_frames(cal, "H6", "H5", february(3))
+    inspect(bea, "H6", 4, :sick)
+    tab = cal.open_tab("/")
+    expect warnings(tab) == ["H6 at Home yard"]
+    destroy(bea, "H6", february(5))
+    expect warnings(tab).is_empty()
+    _ = mark_suspect(bea, "H6", february(1))
+    expect held_tags(cal) == "C1 H1 H2 H3 H4 H5"
+
+    strike_destruction(bea, "H6")
+    expect held_tags(cal) == "C1 H1 H2 H3 H4 H5 H6"
+    tab.visit("/hives/{hive_id(cal, "H6")}")
+    expect tab.texts(css(".history li"))[0]
+      == "Feb 5 Destroyed with its combs Beekeeper: Burned Struck out by Beekeeper: Wrong hive"
+  })
+}
+
+test "a destroyed hive is never called cleared or retired, and the crew can't break its chain" {
+  play(() => {
+    (bea, cal, _) = january_outbreak()
+    for tag in ["H1", "H2", "H3", "H4"] { clear_hive(bea, tag) }
+    _ = bea.send(retirement(bea, "H4"))
+    for tag in ["C1", "H4"] { destroy(bea, tag, march(1)) }
+    tab = cal.open_tab("/traces")
+    expect tab.texts(css(".cards li")) == ["H1 from Jan 9 None held Ropy brood Destroyed: 2 hives"]
+    tab.click("H1 from Jan 9")
+    expect tab.texts(css("tbody .badge"))
+      == ["Cleared", "Cleared", "Cleared", "Destroyed", "Destroyed"]
+    expect cal.send(Server.hives.one(hive_id(cal, "H4"))).listed.status is :destroyed
+
+    to_c1 = listed_moves(cal)[1]
+    expect cal.send(Server.moves.strike(strike_form(cal, to_c1), "Never happened")) fails e
+      and e.message.starts_with("That move carried suspect frames")
+  })
+}
