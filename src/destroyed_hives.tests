@@ -7,13 +7,51 @@ import ./hives { hive_id, retirement }
 import ./holds { clear_hive, held_tags, mark_suspect }
 import ./loading { aboard, add_truck }
 import ./main { play }
-import ./moves { february, january, listed_moves, march, move_frames, strike_form }
+import ./moves { february, fill_in_move, january, listed_moves, march, move_frames, strike_form }
 import ./rounds { ticks }
 import ./standings { after_the_round, january_outbreak, standing }
 import ./warnings { inspect, warnings }
 import ./ready
 
 with scenarios, test_tabs
+
+test "the beekeeper records a destruction on a hive's screen, and strikes it out there" {
+  play(() => {
+    (bea, cal, _) = january_outbreak()
+    address: Text = "/hives/{hive_id(bea, "H4")}"
+    tab = bea.open_tab(address)
+    tab.click("Record as destroyed")
+    tab.type("Destroyed on", "2027-01-19")
+    tab.type("Reason", "Foulbrood")
+    tab.click("It was destroyed")
+    expect tab.has_text(css("dialog"), "Check the tag and the day.")
+    tab.type("Destroyed on", "2027-01-20")
+    tab.click("It was destroyed")
+    expect tab.texts(css("hgroup .badge")) == ["Destroyed"]
+      and not tab.is_visible("Record as destroyed")
+
+    crew_tab = cal.open_tab(address)
+    expect crew_tab.texts(css(".history li"))[0]
+      == "Jan 20 Destroyed with its combs Beekeeper: Foulbrood"
+    expect crew_tab.count(css("main button")) == 0
+
+    tab.click("Strike out the destruction")
+    tab.type("Reason", "Wrong hive")
+    tab.click("Strike it out")
+    expect tab.texts(css("hgroup .badge")) == ["Held"] and tab.count(css(".history button")) == 0
+  })
+}
+
+test "the crew is told to check the tag of a hive that was destroyed before their move" {
+  play(() => {
+    (bea, cal, _) = january_outbreak()
+    destroy(bea, "H2", february(1))
+    tab = cal.open_tab("/moves")
+    fill_in_move(tab, "H5", "H2")
+    tab.click("Record move")
+    expect tab.texts(css(".field-error")) == ["H2 was destroyed on 2027-02-01. Check the tag."]
+  })
+}
 
 test "a destroyed hive isn't held, and chains go on through it" {
   play(() => {

@@ -2,6 +2,7 @@
 // the middle of.
 import test_tabs { BrowserTab, css }
 import server/scenarios { TestClient, wait }
+import ./destructions { destroy }
 import ./hives { hive_id }
 import ./holds { clear_hive, mark_suspect, outbreak }
 import ./loading { add_truck, load_hives, send_to }
@@ -13,7 +14,15 @@ import ./traces
 with scenarios, test_tabs
 
 // The yard Almonds comes before Creek and Home.
-type Interruption = new_yard | creek_left | move | inspection | suspicion | clearing | loading
+type Interruption =
+  | new_yard
+  | creek_left
+  | move
+  | inspection
+  | suspicion
+  | clearing
+  | loading
+  | destruction
 
 // An outbreak at Home, with one more hive at Creek. Returns the beekeeper and Cal of the crew.
 fn two_yards() -> (TestClient, TestClient) {
@@ -32,6 +41,7 @@ fn interrupt(bea: TestClient, interruption: Interruption) {
     :suspicion => _ = mark_suspect(bea, "H2", february(20))
     :clearing => clear_hive(bea, "H1")
     :loading => load_hives(bea, add_truck(bea, "Pickup"), ["H4"])
+    :destruction => destroy(bea, "H5", march(1))
   }
 
   wait(15s)
@@ -50,22 +60,24 @@ test "only the person at a truck's screen changes the yard that it shows" {
   })
 }
 
-type Screen = held | hives | hive | moves | trace | trucks | truck
+type Screen = held | hives | hive | destroyed_hive | moves | trace | trucks | truck
 
 // `opener` is the button that brings a form up, and `field` is one that's typed in.
-table Form          | screen: Screen | opener: Str                  | field: Str {
-  round             | :held          | "Record a round at Home"     | "Note"
-  clear_ready       | :held          | "Clear ready hives at Creek" | "Reason"
-  add_hives         | :hives         | "Add hives"                  | "Tag"
-  edit_hive         | :hive          | "Edit"                       | "Tag"
-  inspect           | :hive          | "Record inspection"          | "Notes"
-  strike_inspection | :hive          | "Strike out"                 | "Reason"
-  mark              | :hive          | "Mark as suspect"            | "Reason"
-  clear             | :hive          | "Clear this hive"            | "Reason"
-  strike_move       | :moves         | "Strike out H2 to H3"        | "Reason"
-  withdraw          | :trace         | "Withdraw suspicion"         | "Reason"
-  plan_truck        | :trucks        | "Plan a truck"               | "Truck"
-  replan            | :truck         | "Edit"                       | "Truck"
+table Form           | screen: Screen  | opener: Str                  | field: Str {
+  round              | :held           | "Record a round at Home"     | "Note"
+  clear_ready        | :held           | "Clear ready hives at Creek" | "Reason"
+  add_hives          | :hives          | "Add hives"                  | "Tag"
+  edit_hive          | :hive           | "Edit"                       | "Tag"
+  inspect            | :hive           | "Record inspection"          | "Notes"
+  strike_inspection  | :hive           | "Strike out"                 | "Reason"
+  mark               | :hive           | "Mark as suspect"            | "Reason"
+  clear              | :hive           | "Clear this hive"            | "Reason"
+  destroy            | :hive           | "Record as destroyed"        | "Reason"
+  strike_destruction | :destroyed_hive | "Strike out the destruction" | "Reason"
+  strike_move        | :moves          | "Strike out H2 to H3"        | "Reason"
+  withdraw           | :trace          | "Withdraw suspicion"         | "Reason"
+  plan_truck         | :trucks         | "Plan a truck"               | "Truck"
+  replan             | :truck          | "Edit"                       | "Truck"
 }
 
 fn add_ready_hive(bea: TestClient) {
@@ -85,6 +97,10 @@ test "an open form keeps what's typed in it, whatever someone else records" {
     address: Text = match form.screen {
       :held => "/"
       :hive => "/hives/{hive_id(bea, "H2")}"
+      :destroyed_hive => {
+        destroy(bea, "H3", march(1))
+        "/hives/{hive_id(bea, "H3")}"
+      }
       :trace => "/traces/{bea.send(Server.traces.list())[0].suspicion.id}"
       :truck => "/trucks/{add_truck(cal, "Flatbed")}"
       :hives | :moves | :trucks => "/{form.screen.name}"

@@ -4,6 +4,7 @@ import time { Date }
 import ../../src/history { Entry }
 import ../../src/moves { ShownStrike }
 import ./days
+import ./destruction_forms { StrikeDestructionButton }
 import ./inspection_forms { StrikeInspectionButton }
 import ./parts { HiveLink, StrikeNote }
 
@@ -23,6 +24,9 @@ pub view History(entries: [Entry], is_beekeeper: Bool) {
         <Happening what={entry.event}/>
         if is_beekeeper and entry.event is :inspected(inspection) and inspection.strike is none {
           <StrikeInspectionButton id={inspection.id}/>
+        }
+        if is_beekeeper and entry.event is :destroyed(destruction) and destruction.strike is none {
+          <StrikeDestructionButton id={destruction.id}/>
         }
       </li>
     }

@@ -5,6 +5,7 @@ import ../../src/history
 import ../../src/hives { ShownHive }
 import ../../src/holds { HiveHolds }
 import ./chain { Chain }
+import ./destruction_forms { DestructionDialog }
 import ./hive_forms { EditHiveDialog }
 import ./hive_history { History }
 import ./hold_forms { ClearButton, SuspectDialog }
@@ -35,7 +36,7 @@ view HiveScreen(id: Text) at "/hives/{id}" in Shell {
   </section>
 }
 
-type Chore = editing | inspecting | marking
+type Chore = editing | inspecting | marking | destroying
 
 view BeekeeperButtons(hive: ShownHive) {
   var chore: Chore? = none
@@ -45,6 +46,11 @@ view BeekeeperButtons(hive: ShownHive) {
     <button on.click={@chore = :marking}>
       <Icon name={icons.octagon_alert}/>"Mark as suspect"
     </button>
+    if hive.listed.status is not :destroyed {
+      <button class="ghost" on.click={@chore = :destroying}>
+        <Icon name={icons.flame}/>"Record as destroyed"
+      </button>
+    }
     <button class="ghost" on.click={@chore = :editing}><Icon name={icons.pencil}/>"Edit"</button>
   </div>
   match @chore {
@@ -56,6 +62,11 @@ view BeekeeperButtons(hive: ShownHive) {
       on.close={@chore = none}
     />
     some(:marking) => <SuspectDialog
+      hive_id={hive.listed.id}
+      tag={hive.listed.tag}
+      on.close={@chore = none}
+    />
+    some(:destroying) => <DestructionDialog
       hive_id={hive.listed.id}
       tag={hive.listed.tag}
       on.close={@chore = none}
