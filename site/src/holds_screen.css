@@ -1,5 +1,6 @@
 .held-card { margin: 0; border-top: 3px solid var(--destructive); break-inside: avoid }
-.held-card h3 { font-family: var(--font-sans); font-size: 1.6rem }
+.held-card h3 { margin: 0; font-family: var(--font-sans); font-size: 1.6rem }
+.held-card h3 :global(.tag) { white-space: normal; overflow-wrap: anywhere }
 h2 small { font: 400 .9rem var(--font-sans); margin-inline-start: .25rem }
 .stats { display: grid; grid-template-columns: repeat(3, 1fr); column-gap: 1rem }
 .at-a-glance a {

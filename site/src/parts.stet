@@ -36,7 +36,7 @@ pub view StandingBadge(standing: Standing) {
     :suspect => <span class="badge danger">"Suspect"</span>
     :sick => <span class="badge danger">{Finding.sick.label}</span>
     :doubtful => <span class="badge warning">{Finding.doubtful.label}</span>
-    :ready(_) => <span class="badge primary">"Ready to clear"</span>
+    :ready(_) => <span class="badge success">"Ready to clear"</span>
     :waiting(due) => <span class="badge">"Inspect from {days.text(due)}"</span>
   }
 }

@@ -1,0 +1,52 @@
+// The forms for working off an outbreak, on a small screen and with the longest names.
+import test_tabs { BrowserTab, css }
+import server/scenarios { wait }
+import ./hives { hive_id }
+import ./holds { held_tags, mark_suspect }
+import ./main { play }
+import ./moves { january, move_frames }
+import ./people { beekeeper }
+import ./rounds { tick }
+
+with scenarios, test_tabs
+
+const yard = "The far side of the almonds, behind the second pumping house"
+const suspect = "WESTERN-MEADOW-BOX-1"
+const taker = "WESTERN-MEADOW-BOX-2"
+
+fn expect_fit(tab: BrowserTab, parts: [Str]) {
+  for part in parts { expect not tab.overflows_horizontally(css(part)) }
+}
+
+test "a round, clearing together and a destruction all fit on a phone" {
+  set_time_limit(3m)
+  play(() => {
+    bea = beekeeper()
+    bea.send(Server.hives.add(suspect, 2, yard))
+    move_frames(bea, suspect, taker, january(10))
+    _ = mark_suspect(bea, suspect, january(9))
+    tab = bea.open_tab("/")
+    tab.resize(360, 640)
+    expect_fit(tab, ["html"])
+
+    tab.click("Record a round at {yard}")
+    tick(tab, taker)
+    expect_fit(tab, ["dialog", ".ticks"])
+    tab.click("Save the round")
+    expect tab.is_visible("The round is saved, with 1 hive.")
+    wait(10s)  // The toast is over the foot of the screen until it fades.
+
+    tab.click("Clear ready hives at {yard}")
+    tab.type("Reason", "Three weeks clean")
+    expect_fit(tab, ["html", "dialog", ".ticks"])
+    tab.click("Clear 1 hive")
+
+    tab.visit("/hives/{hive_id(bea, suspect)}")
+    tab.click("Record as destroyed")
+    tab.type("Reason", "The lab confirmed foulbrood, so it was burned")
+    expect_fit(tab, ["dialog"])
+    tab.click("It was destroyed")
+    expect_fit(tab, ["html", ".history li:first-child small"])
+    expect held_tags(bea) == ""
+  })
+}
