@@ -18,9 +18,13 @@ fn destructions_of(member: TestClient, tag: Str) -> List<ShownDestruction> {
   entries.filter_map(it => if it.event is :destroyed(found) { some(found) } else { none })
 }
 
+// Returns the id of the one that was recorded last.
+pub fn last_destruction(member: TestClient, tag: Str) -> Text {
+  destructions_of(member, tag).map(it => it.id).max() else panic("it has been destroyed")
+}
+
 pub fn strike_destruction(bea: TestClient, tag: Str) {
-  id = destructions_of(bea, tag).map(it => it.id).max() else panic("it has been destroyed")
-  bea.send(Server.destructions.strike(id, "Wrong hive"))
+  bea.send(Server.destructions.strike(last_destruction(bea, tag), "Wrong hive"))
 }
 
 fn loading_of(member: TestClient, truck: Str, tag: Str) -> calls.ExportCall<()> {

@@ -5,50 +5,65 @@ import random { Rng }
 import time { Date }
 import extra/data_table { Query }
 import server/scenarios { TestClient, kill, start, wait }
+import ../share/findings
+import ./destructions { last_destruction }
 import ./hives { HiveName }
 import ./holds { Grounds, ShownChain }
+import ./inspections { NewInspection, Round }
 import ./loading { Manifest }
 import ./main { play }
 import ./moves { ListedMove, NewMove, Striking, march }
-import ./notebook { Move, Notebook, Person, Suspicion, Truck, Yard, truck_room }
+import ./notebook { Finding, Move, Notebook, Person, Standing, Suspicion, Truck, Yard, truck_room }
 import ./people { beekeeper, crew }
+import ./ready
 import ./records { Plan }
+import ./standings
 import ./suspicions { Reach }
 import ./trucks
 import ./traces
 
 const hive_count = 6
-const step_count = 100
+const step_count = 140
 
-table Step | weight: Int {
-  record   | 14
-  strike   | 3
-  mark     | 3
-  withdraw | 1
-  clear    | 8
-  load     | 7
-  unload   | 2
-  redirect | 2
-  depart   | 4
-  next_day | 3
-  crash    | 1
+table Step           | weight: Int {
+  record             | 14
+  strike             | 3
+  mark               | 3
+  withdraw           | 1
+  clear              | 8
+  inspect            | 2
+  round              | 6
+  clear_together     | 6
+  destroy            | 2
+  strike_destruction | 3
+  load               | 7
+  unload             | 2
+  redirect           | 2
+  depart             | 4
+  next_day           | 3
+  crash              | 1
 }
 
-// The ids are the server's, in the notebook's order.
+// The ids are the server's, in the notebook's order. Moves, suspicions and destructions are
+// recorded about `days_late` after they happen.
 data Season {
   rng: Rng,
   people: List<TestClient>,
   book: Notebook,
+  days_late: Int,
   hive_ids: List<Text>,
   move_ids: List<Text> = [],
   suspicion_ids: List<Text> = [],
   truck_ids: List<Text> = [],
+  destruction_ids: List<Text> = [],
 }
 
-test "the server agrees with a notebook through a drawn season" (seed: u32) with scenarios {
+test "the server agrees with a notebook through a drawn season" (seed: u32, is_behind: Bool)
+    with scenarios {
   set_time_limit(10m)
   play(() => {
-    var season = Season(seed)
+    // If the record is three weeks behind, an inspection often falls on or beside its due day.
+    var season = Season(seed, days_late: if is_behind { 22 } else { 0 })
     var screens: List<Notebook> = [season.book]
     steps = Step.all.flat_map(step => List.filled(step.weight, step))
     for _ in 0..step_count {
@@ -65,17 +80,26 @@ fn places(count: Size) -> List<Int> { List.filled_by(count, i => Int(i)) }
 
 fn date_of(day: Int) -> Date { march(1).plus_days(day) else panic("a season is short") }
 
-fn Season.new(seed: u32) -> Season {
+fn Season.new(seed: u32, days_late: Int) -> Season {
   people: List<TestClient> = [beekeeper(), crew("cal"), crew("dev")]
   people[0].send(Server.hives.add("H1", hive_count, "home"))
   hive_ids = people[0].send(Server.hives.list()).map(it => it.id)
   book = Notebook { yards: List.filled(hive_count, Yard.home) }
-  var season = Season { rng: random.new(seed), people, book, hive_ids }
+  var season = Season { rng: random.new(seed), people, book, days_late, hive_ids }
   for _ in 0..2 { season.add_truck() }
   season
 }
 
 fn Season.draw(edit self, count: Int) -> Int { @rng.below(count) }
+
+fn Season.most_of(edit self, hives: [Int]) -> List<Int> {
+  var ticked = List<Int>()
+  for hive in hives {
+    if @draw(4) > 0 { ticked.push(hive) }
+  }
+
+  ticked
+}
 
 fn Season.ask<T: Owned>(self, call: ExportCall<T>) -> T { @people[Int(Person.cal)].send(call) }
 
@@ -101,7 +125,8 @@ fn Season.is_accepted<T: Owned>(self, who: Person, call: ExportCall<T>) -> Bool 
 fn Season.take_step(edit self, step: Step, seen: Notebook) {
   who = [Person.bea, :bea, :bea, :cal, :dev][@draw(5)]
   hive = @draw(hive_count)
-  day = @book.today + [1, 0, 0, 0, -1, -1, -2, -3][@draw(8)]
+  recent_day = @book.today + [1, 0, 0, 0, -1, -1, -2, -3][@draw(8)]
+  day = recent_day - @days_late
   waiting = places(seen.trucks.size).filter(i => not seen.trucks[i].has_left)
   truck = waiting[@draw(waiting.size)]
   (hive_id, truck_id) = (@hive_ids[hive], @truck_ids[truck])
@@ -137,6 +162,44 @@ fn Season.take_step(edit self, step: Step, seen: Notebook) {
     :clear => {
       call = Server.holds.clear(Seen.of(@grounds(seen, hive)), date_of(@book.today), "Clean")
       is_allowed = @book.clear(who, seen, hive)
+      expect @is_accepted(who, call) == is_allowed
+    }
+    :inspect => {
+      finding = Finding.all[@draw(Finding.all.size)]
+      found = findings.Finding.from_name(finding.name) else panic("they have the same names")
+      inspection = NewInspection { day: date_of(recent_day), finding: found, strength: none }
+      is_allowed = @book.inspect(who, [hive], recent_day, finding)
+      expect @is_accepted(who, Server.inspections.record(hive_id, inspection)) == is_allowed
+    }
+    :round => {
+      ticked = @most_of(places(hive_count).filter(it => seen.is_held(it)))
+      round = Round { day: date_of(recent_day) }
+      call = Server.inspections.record_round(ticked.map(it => @hive_ids[it]), round)
+      is_allowed = @book.inspect(who, ticked, recent_day, :healthy)
+      expect @is_accepted(who, call) == is_allowed
+    }
+    :clear_together => {
+      // Now and then, one of them is held and isn't ready.
+      offered =
+        places(hive_count).filter(it => seen.is_ready(it) or (it == hive and seen.is_held(it)))
+      ticked = @most_of(offered)
+      grounds = Seen.of(ticked.map(it => @grounds(seen, it)))
+      call = Server.ready.clear(grounds, date_of(@book.today), "Clean")
+      is_allowed = @book.clear_together(who, seen, ticked)
+      expect @is_accepted(who, call) == is_allowed
+    }
+    :destroy => {
+      call = Server.destructions.record(hive_id, date_of(day), "Burned")
+      is_allowed = @book.destroy(who, hive, day)
+      expect @is_accepted(who, call) == is_allowed
+      if is_allowed {
+        @destruction_ids.push(last_destruction(@people[0], "H{hive + 1}"))
+      }
+    }
+    :strike_destruction => if not seen.destructions.is_empty() {
+      destruction = @draw(seen.destructions.size)
+      call = Server.destructions.strike(@destruction_ids[destruction], "A slip")
+      is_allowed = @book.strike_destruction(who, destruction)
       expect @is_accepted(who, call) == is_allowed
     }
     :load => {
@@ -197,6 +260,15 @@ fn Season.check_replies(self) {
   expect rows.map(row => row.hive.id) == held_ids
   expect tiles.filter(tile => tile.status is :held).map(tile => tile.id) == held_ids
   expect tiles.map(tile => tile.yard) == @book.yards.map(yard => Text(yard.name))
+  expect tiles.map(tile => tile.status is :destroyed)
+    == places(hive_count).map(hive => @book.is_destroyed(hive))
+  expect rows.map(row => some(row.standing)) == held.map(hive => @book.standing(hive).map(as_sent))
+
+  for yard in Yard.all {
+    form = @people[Int(Person.bea)].send(Server.ready.list(yard.name))
+    ready = held.filter(hive => @book.is_ready(hive) and @book.yards[hive] == yard)
+    expect form.hives.map(it => it.grounds) == ready.map(hive => @grounds(@book, hive))
+  }
 
   for i, hive in held {
     (holds, shown) = (@book.holds(hive), @ask(Server.holds.of_hive(@hive_ids[hive])))
@@ -205,6 +277,16 @@ fn Season.check_replies(self) {
     expect shown.grounds == @grounds(@book, hive)
     expect shown.chains.map(chain => Int(chain.moves.size)) == holds.map(hold => hold.distance)
     for chain in shown.chains + [rows[i].chain] { check_chain(chain, @hive_ids[hive]) }
+  }
+}
+
+fn as_sent(standing: Standing) -> standings.Standing {
+  match standing {
+    :suspect => :suspect
+    :sick => :sick
+    :doubtful => :doubtful
+    :ready(day) => :ready(date_of(day))
+    :waiting(day) => :waiting(date_of(day))
   }
 }
 

@@ -7,6 +7,11 @@ pub type Yard = home | orchard
 pub data Move { from: Int, to: Int, day: Int, by: Person, is_struck: Bool = false }
 pub data Suspicion { hive: Int, since: Int, is_withdrawn: Bool = false }
 pub data Truck { destination: Yard = :orchard, cargo: List<Int> = [], has_left: Bool = false }
+pub data Destruction { hive: Int, day: Int, is_struck: Bool = false }
+
+pub type Finding = healthy | doubtful | sick
+pub data Inspection { hive: Int, day: Int, finding: Finding }
+pub type Standing = suspect | sick | doubtful | ready(inspected_on: Int) | waiting(due: Int)
 
 // How a suspicion's frames came to a hive. There's no move for the suspect itself.
 pub data Cause { suspicion: Int, move: Int? }
@@ -23,6 +28,8 @@ pub data Notebook {
   suspicions: List<Suspicion> = [],
   cleared_on: Map<Cause, Int> = Map(),
   trucks: List<Truck> = [],
+  inspections: List<Inspection> = [],
+  destructions: List<Destruction> = [],
 }
 
 // Gives the nearest first, including those that are cleared.
@@ -50,7 +57,12 @@ pub fn Notebook.taints(self) -> List<Taint> {
   taints
 }
 
+pub fn Notebook.is_destroyed(self, hive: Int) -> Bool {
+  @destructions.any(it => it.hive == hive and not it.is_struck)
+}
+
 pub fn Notebook.holds(self, hive: Int) -> List<Taint> {
+  if @is_destroyed(hive) { return [] }
   @taints().filter(it => it.hive == hive and not @cleared_on.has(it.cause))
 }
 
@@ -58,8 +70,24 @@ pub fn Notebook.is_held(self, hive: Int) -> Bool { not @holds(hive).is_empty() }
 
 pub fn Notebook.held_by(self, suspicion: Int) -> Set<Int> {
   holds = @taints().filter(it => it.cause.suspicion == suspicion and not @cleared_on.has(it.cause))
-  Set.of(holds.map(it => it.hive))
+  Set.of(holds.map(it => it.hive).filter(hive => not @is_destroyed(hive)))
 }
+
+// It's none for a hive that isn't held.
+pub fn Notebook.standing(self, hive: Int) -> Standing? {
+  holds = @holds(hive)
+  if holds.any(it => it.cause.move is none) { return some(:suspect) }
+  due = try holds.map(it => it.day + 21).max()
+
+  // The sort is stable, so the last of a day's inspections is the last that was recorded.
+  latest = @inspections.filter(it => it.hive == hive).sorted_by(it => it.day).last()
+  if latest?.finding == :sick { return some(:sick) }
+  if latest?.finding == :doubtful { return some(:doubtful) }
+  if latest is some(healthy) and healthy.day >= due { return some(:ready(healthy.day)) }
+  some(:waiting(due))
+}
+
+pub fn Notebook.is_ready(self, hive: Int) -> Bool { @standing(hive) is some(:ready(_)) }
 
 // The hives that would stop being held if a move were struck out.
 pub fn Notebook.released_by(self, move: Int) -> List<Int> {
@@ -74,6 +102,10 @@ pub fn Notebook.released_by(self, move: Int) -> List<Int> {
 
 pub fn Notebook.record(edit self, move: Move) -> Bool {
   if move.from == move.to or move.day > @today { return false }
+  if @destructions.any(it => it.hive == move.to and not it.is_struck and it.day < move.day) {
+    return false
+  }
+
   @moves.push(move)
   true
 }
@@ -108,8 +140,40 @@ pub fn Notebook.clear(edit self, who: Person, seen: Notebook, hive: Int) -> Bool
   true
 }
 
+pub fn Notebook.inspect(edit self, who: Person, hives: [Int], day: Int, finding: Finding) -> Bool {
+  if who != :bea or hives.is_empty() or day > @today { return false }
+  for hive in hives { @inspections.push(Inspection { hive, day, finding }) }
+  true
+}
+
+// Clears them one at a time, in a copy that's only kept if all of them could be.
+pub fn Notebook.clear_together(edit self, who: Person, seen: Notebook, ticked: [Int]) -> Bool {
+  if ticked.is_empty() or not ticked.all(hive => @is_ready(hive)) { return false }
+  var after = copy self
+  for hive in ticked {
+    if not after.clear(who, seen, hive) { return false }
+  }
+
+  @cleared_on = after.cleared_on
+  true
+}
+
+pub fn Notebook.destroy(edit self, who: Person, hive: Int, day: Int) -> Bool {
+  if who != :bea or day > @today or @is_destroyed(hive) { return false }
+  if @trucks.any(it => not it.has_left and it.cargo.has(hive)) { return false }
+  if @moves.any(it => it.to == hive and not it.is_struck and it.day > day) { return false }
+  @destructions.push(Destruction { hive, day })
+  true
+}
+
+pub fn Notebook.strike_destruction(edit self, who: Person, destruction: Int) -> Bool {
+  if who != :bea or @destructions[destruction].is_struck { return false }
+  @destructions[destruction].is_struck = true
+  true
+}
+
 pub fn Notebook.load(edit self, seen: Notebook, truck: Int, hive: Int) -> Bool {
-  if @trucks[truck].has_left or @is_held(hive) { return false }
+  if @trucks[truck].has_left or @is_held(hive) or @is_destroyed(hive) { return false }
   if @trucks[truck].cargo.has(hive) { return true }
   if @trucks.any(it => not it.has_left and it.cargo.has(hive)) { return false }
   if @yards[hive] != seen.yards[hive] or @trucks[truck].cargo.size == truck_room { return false }

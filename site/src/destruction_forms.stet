@@ -18,7 +18,13 @@ pub view DestructionDialog(hive_id: Text, tag: Str, on.close) {
         "Do this only if its combs were destroyed too. It's then never held or loaded, but the frames that left it are still followed."
       </p>
       <DayField label="Destroyed on" day={days.today}/>
-      <Field label="Reason" name="reason" placeholder="The crew will see this" required autocomplete="off"/>
+      <Field
+        label="Reason"
+        name="reason"
+        placeholder="The crew will see this"
+        required
+        autocomplete="off"
+      />
       <DialogButtons accept="It was destroyed" on.cancel={on.close()}/>
     </form>
   </Dialog>
