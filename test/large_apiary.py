@@ -1,5 +1,6 @@
 #!/usr/bin/env python3
 """Puts a large apiary's seasons through the built server, and checks the holds against a replay."""
+import collections
 import concurrent.futures
 import datetime
 import random
@@ -65,6 +66,32 @@ def clear_most_held(rows):
     assert call("holds/list") == [row for row in rows if row["hive"]["id"] != hive_id]
 
 
+def destroy_and_restore(hive_id):
+    rows = call("holds/list")
+    timed_call("destructions/record", hive_id=hive_id, day=date_of(DAYS), reason="Burned")
+    assert call("holds/list") == [row for row in rows if row["hive"]["id"] != hive_id]
+    events = [entry["event"] for entry in timed_call("history/of_hive", id=hive_id)]
+    [destruction] = [event["destroyed"] for event in events if "destroyed" in event]
+    timed_call("destructions/strike", id=destruction["id"], reason="Wrong hive")
+    assert call("holds/list") == rows
+
+
+def work_off_largest_yard():
+    rows = call("holds/list")
+    [(yard, _)] = collections.Counter(row["yard"] for row in rows).most_common(1)
+    in_yard = [row for row in rows if row["yard"] == yard]
+    hive_ids = [row["hive"]["id"] for row in in_yard]
+    timed_call("inspections/record_round", hive_ids=hive_ids, round={"day": date_of(DAYS + 21)})
+
+    seen = [row["grounds"] for row in timed_call("ready/list", yard=yard)["hives"]]
+    chain_counts = {row["hive"]["id"]: row["other_chains"] + 1 for row in in_yard if row["chain"]["moves"]}
+    assert {grounds["hive_id"]: len(grounds["keys"]) for grounds in seen} == chain_counts
+    print(f"{len(seen)} hives are ready, with {sum(chain_counts.values())} chains")
+    timed_call("ready/clear", seen=seen, today=str(datetime.date.today()), reason="é" * 200)
+    assert timed_call("holds/list") == [row for row in rows if row["hive"]["id"] not in chain_counts]
+    timed_call("history/of_hive", id=seen[0]["hive_id"])
+
+
 def send_free_hives(hives, held, destination):
     plan = {"name": "Semi", "destination": destination, "day": date_of(DAYS), "room": TRUCK_ROOM}
     truck = call("trucks/add", plan=plan)
@@ -115,6 +142,8 @@ def play_outbreak(moves, suspects):
     send_free_hives(hives, held, "Heather")
     clear_most_held(check_hold_list(moves, suspects, LAST_YEAR))
 
+    destroy_and_restore(suspects[2])
+
     move = {"from": suspects[0], "to": suspects[1], "frames": 1, "day": date_of(DAYS)}
     assert timed_call("moves/record", move=move)
     latest = timed_call("moves/list", query={})["rows"][0]["move"]
@@ -122,6 +151,7 @@ def play_outbreak(moves, suspects):
     reach = timed_call("traces/one", id=suspicion_ids[0])["reach"]
     assert set(reach["held_ids"]) <= held_by_replay(moves, suspects[:1], LAST_YEAR)
     timed_call("suspicions/withdraw", seen=reach, reason="Tested clean")
+    work_off_largest_yard()
 
 
 def play():

@@ -1,6 +1,7 @@
 #!/usr/bin/env python3
 """Passes a frame down a line of 3,000 hives in one day, and reads every screen that shows it."""
 import concurrent.futures
+import datetime
 
 from built_server import call, run, timed_call
 
@@ -44,6 +45,13 @@ def play():
     seen = timed_call("moves/forecast", id=chain["moves"][0]["id"])
     assert [hive["id"] for hive in seen["released"]] == ids[1:]
     timed_call("moves/strike", seen=seen, reason="Never happened")
+    assert [row["hive"]["id"] for row in call("holds/list")] == ids[:1]
+
+    # With the first move put back, the whole line is inspected and cleared together.
+    call("moves/record", move={"from": ids[0], "to": ids[1], "frames": 1, "day": DAY})
+    timed_call("inspections/record_round", hive_ids=ids, round={"day": "2024-03-02"})
+    seen = [row["grounds"] for row in timed_call("ready/list", yard="Home yard")["hives"]]
+    timed_call("ready/clear", seen=seen, today=str(datetime.date.today()), reason="Three weeks clean")
     assert [row["hive"]["id"] for row in call("holds/list")] == ids[:1]
 
 
