@@ -25,7 +25,21 @@ pub fn shown(db: State, id: Str, destruction: Destruction) -> ShownDestruction {
 pub fn destroyed_hives(ledger: Ledger) -> Set<Text> {
   claim every hive: Text { result.has(hive) == is_destroyed(ledger, hive) }
 
-  Set.of(ledger.destructions.all().values().filter(it => it.strike is none).map(it => it.hive))
+  ids = ledger.destructions.all().keys()
+  var destroyed = Set<Text>()
+  for done, id in ids {
+    invariant every hive in destroyed { is_destroyed(ledger, hive) }
+    invariant every i in 0..done {
+      if ledger.destructions.row(ids[i]) is some(it) and it.strike is none {
+        destroyed.has(it.hive)
+      }
+    }
+
+    destruction = ledger.destructions.get(id) else panic("the table has just listed it")
+    if destruction.strike is none { destroyed.add(destruction.hive) }
+  }
+
+  destroyed
 }
 
 // Returns the day that a hive was destroyed, unless that has been struck out.
@@ -47,14 +61,21 @@ pub spec fn was_destroyed_before(ledger: Ledger, hive_id: Str, day: Date) -> Boo
   }
 }
 
-// Returns the day of the last move into a hive, of those that aren't struck out.
-pub fn last_move_in(ledger: Ledger, hive_id: Str) -> Date? {
-  claim every day: Date {
-    (result is some(last) and last > day) == got_frames_after(ledger, hive_id, day)
+// Returns the day of a move into a hive that came after `day`, and isn't struck out.
+pub fn later_move_in(ledger: Ledger, hive_id: Str, day: Date) -> Date? {
+  claim (result is not none) == got_frames_after(ledger, hive_id, day)
+
+  ids = ledger.moves.all_with_key(it => it.to, hive_id).keys()
+  for done, id in ids {
+    invariant every i in 0..done {
+      if ledger.moves.row(ids[i]) is some(it) and it.strike is none { it.day <= day }
+    }
+
+    move = ledger.moves.get(id) else panic("the index has just listed it")
+    if move.strike is none and move.day > day { return move.day }
   }
 
-  received = ledger.moves.all_with_key(it => it.to, hive_id).values()
-  received.filter(it => it.strike is none).map(it => it.day).max()
+  none
 }
 
 spec fn got_frames_after(ledger: Ledger, hive_id: Str, day: Date) -> Bool {
@@ -100,9 +121,9 @@ export mutation record(
     fail calls.invalid("{tag} is on {truck.plan.name}. Take it off first.")
   }
 
-  if last_move_in(db.ledger, hive_id) is some(last) and last > day {
+  if later_move_in(db.ledger, hive_id, day) is some(later) {
     fail calls.invalid(
-      "{tag} got frames after that, on {last}. Check the tag and the day.",
+      "{tag} got frames after that, on {later}. Check the tag and the day.",
       field: "day",
     )
   }

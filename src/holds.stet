@@ -2,6 +2,7 @@
 import calls { Seen }
 import time { Date }
 import server/backend { Staff, Tx, User }
+import server/store { Table }
 import ../share/tags
 import ./access
 import ./entries
@@ -9,10 +10,10 @@ import ./hives { HiveName }
 import ./hold_rule { is_cleared, is_held, is_held_by, is_reached, is_reason_to_hold, is_released }
 import ./moves { ShownMove }
 import ./records { Clearance, Reason }
-import ./release_proof { has_distinct_ids }
+import ./release_proof { clears_only_holds, has_distinct_ids, releases_only_answered }
 import ./shown_rule {
-  end_of, explains, has_none_shorter, is_last_reached_on, is_ready, is_standing, is_true_move,
-  is_true_row,
+  are_grounds, end_of, explains, has_none_shorter, is_last_reached_on, is_reached_by, is_reached_on,
+  is_ready, is_standing, is_true_move, is_true_row,
 }
 import ./standings { Standing }
 import ./state { Ledger, State }
@@ -102,10 +103,16 @@ fn tally_holds(ledger: Ledger) -> Map<Text, Tally> {
         }
       }
 
+      invariant every hive, tally in by_hive { is_reached_on(ledger, hive, tally.last_day) }
+      invariant every i in 0..done {
+        every hive, tally in by_hive { is_reached_by(ledger, ids[i], hive, tally.last_day) }
+      }
+
       invariant every i in 0..place {
         if steps[i].holds() {
           by_hive.get(steps[i].exposure.hive) is some(tally)
             and tally.shortest.length() <= steps[i].distance
+            and steps[i].exposure.day <= tally.last_day
         }
       }
 
@@ -265,6 +272,11 @@ export mutation clear(
     }
   }
 
+  // The store's rules ask for this.
+  claim if succeeds and has_distinct_ids(old db.ledger) {
+    releases_only_answered(old db.ledger, db.ledger)
+  }
+
   id = seen.value.hive_id
   tag = access.hive(db, id).tag
   entries.check_today(today, tx.now)
@@ -275,35 +287,135 @@ export mutation clear(
     message: "The reasons for holding this hive have changed. Read them again first.",
   )
 
-  save_clearing(edit db, tx, grounds, today, reason)
+  save_clearings(edit db, tx, [grounds], today, reason)
+}
 
-  // All that had reached the hive is now cleared, and nothing new can have reached it.
-  prove every suspicion_id: Text {
-    every end: Exposure {
-      if end.hive == id and is_reached(old db.ledger, suspicion_id, end) {
-        is_cleared(db.ledger, suspicion_id, end)
+// Clears each of these hives of all that holds it.
+pub fn save_clearings(edit db: State, tx: Tx, chosen: [Grounds], today: Date, reason: Reason) {
+  proved require every grounds in chosen { are_grounds(db.ledger, grounds) }
+  claim if entries.has_begun(today, tx.now)
+      and every it in chosen { has_no_future_move(old db.ledger, it.hive_id, tx.now) } {
+    succeeds
+  }
+
+  claim identical(db, State {
+    ..old db,
+    ledger: Ledger { ..old db.ledger, clearances: db.ledger.clearances },
+  })
+
+  claim if succeeds {
+    every key: (Text, Text) {
+      if any grounds in chosen { grounds.keys.has(key) } {
+        db.ledger.clearances.row(key) is some(saved)
+          and (any grounds in chosen { grounds.keys.has(key) and grounds.hive_id == saved.hive })
+          and is_ordinary(old db.ledger, tx, today, reason, saved)
+      } else {
+        db.ledger.clearances.row(key) == (old db.ledger).clearances.row(key)
       }
     }
   }
 
+  claim if succeeds {
+    every grounds in chosen { not is_held(db.ledger, grounds.hive_id) }
+  }
+
+  claim if succeeds and has_distinct_ids(old db.ledger) {
+    every hive: Text {
+      if is_released(old db.ledger, db.ledger, hive) {
+        any grounds in chosen { grounds.hive_id == hive }
+      }
+    }
+  }
+
+  // The store's rules ask for these.
+  claim if succeeds { clears_only_holds(old db.ledger, db.ledger) }
+  claim if succeeds and has_distinct_ids(old db.ledger) {
+    releases_only_answered(old db.ledger, db.ledger)
+      and every grounds in chosen { is_answered(db.ledger, grounds, today, reason) }
+  }
+
+  clearances = chosen.map(grounds => clearance_for(db, tx, grounds.hive_id, today, reason))
+  put_clearances(edit db.ledger.clearances, chosen, clearances)
+
+  // No key can be shared by two hives.
+  proof release_proof.cause_has_one_hive(old db.ledger)
+  prove if has_distinct_ids(old db.ledger) {
+    every grounds in chosen {
+      every key in grounds.keys { db.ledger.clearances.row(key)?.hive == grounds.hive_id }
+    }
+  }
+
+  // All that had reached those hives is now cleared, and nothing new can have reached them.
   proof release_proof.clearances_make_no_chain(old db.ledger, db.ledger)
-  proof release_proof.clearing_releases_no_other(old db.ledger, db.ledger, id)
+  proof release_proof.clearing_releases_no_other(
+    old db.ledger,
+    db.ledger,
+    chosen.map(it => it.hive_id),
+  )
 }
 
-// Saves a hive's clearing, whether it's cleared alone or with others.
-pub fn save_clearing(edit db: State, tx: Tx, grounds: Grounds, today: Date, reason: Reason) {
-  id = grounds.hive_id
+// Saves each hive's clearance under every key of its grounds.
+fn put_clearances(
+  edit table: Table<(Text, Text), Clearance>,
+  chosen: [Grounds],
+  clearances: [Clearance],
+) {
+  proved require chosen.size == clearances.size
+  claim every key: (Text, Text) {
+    if any grounds in chosen { grounds.keys.has(key) } {
+      any i in 0..chosen.size { chosen[i].keys.has(key) and table.row(key) == clearances[i] }
+    } else {
+      table.row(key) == (old table).row(key)
+    }
+  }
+
+  for done, grounds in chosen {
+    invariant every key: (Text, Text) {
+      if any i in 0..done { chosen[i].keys.has(key) } {
+        any i in 0..done { chosen[i].keys.has(key) and table.row(key) == clearances[i] }
+      } else {
+        table.row(key) == (old table).row(key)
+      }
+    }
+
+    spec earlier = table
+    for at, key in grounds.keys {
+      invariant every other: (Text, Text) {
+        table.row(other)
+          == if grounds.keys[..at].has(other) { some(clearances[done]) } else { earlier.row(other) }
+      }
+
+      table.put(key, clearances[done])
+    }
+  }
+}
+
+fn clearance_for(db: State, tx: Tx, id: Text, today: Date, reason: Reason) -> Clearance {
+  claim if entries.has_begun(today, tx.now) and has_no_future_move(db.ledger, id, tx.now) {
+    succeeds
+  }
+
+  claim if succeeds {
+    result.hive == id and is_ordinary(db.ledger, tx, today, reason, result)
+  }
 
   // A move can be dated in the future if it was recorded while the server's clock was fast.
   day = clearing_day(db, id, today)
   if not entries.has_begun(day, tx.now) {
     fail calls.invalid(
-      "A move out of {access.hive(db, id).tag} is dated {day}, which hasn't come yet. Strike it out, or wait until then."
+      "A move out of {hives.name_of(db, id).tag} is dated {day}, which hasn't come yet. Strike it out, or wait until then."
     )
   }
 
-  clearance = Clearance { hive: id, day, reason, signed: entries.signature(tx) }
-  for key in grounds.keys { db.ledger.clearances.put(key, clearance) }
+  Clearance { hive: id, day, reason, signed: entries.signature(tx) }
+}
+
+spec fn is_ordinary(ledger: Ledger, tx: Tx, today: Date, reason: Reason, saved: Clearance) -> Bool {
+  saved.reason == reason
+    and saved.signed.by == tx.user_id
+    and saved.signed.at == tx.now
+    and entries.has_begun(saved.day, tx.now)
+    and is_clearing_day(ledger, saved.hive, today, saved.day)
 }
 
 // Someone in a time zone ahead of hers may already have taken frames from the hive "tomorrow". If

@@ -46,14 +46,42 @@ export query list(_: Staff, db: State, yard: Text) -> ReadyYard {
     every shown in result.suspicions { is_true_suspicion(db, shown) }
   }
 
+  rows = ready_in(db, yard).sorted_by(row => tags.sort_key(row.hive.tag))
+  ReadyYard { yard, hives: rows, suspicions: all_suspicions(db) }
+}
+
+fn ready_in(db: State, yard: Text) -> List<ReadyHive> {
+  claim if succeeds {
+    every id: Text {
+      (db.hives.row(id)?.yard == yard and is_ready(db, id))
+        == any row in result { row.hive.id == id }
+    }
+  }
+
+  claim if succeeds {
+    every row in result { is_true_ready_hive(db, row) }
+  }
+
   ready = holds.ready_hives(db)
   ids = ready.keys().filter(id => db.hives.get(id)?.yard == yard)
   rows = grounds_of(db.ledger, ids).map(it => ready_hive(db, it, ready[it.hive_id]))
-  ReadyYard {
-    yard,
-    hives: rows.sorted_by(row => tags.sort_key(row.hive.tag)),
-    suspicions: db.ledger.suspicions.all().keys().map(id => suspicions.shown(db, id)),
+  prove rows.size == ids.size and every i in 0..ids.size { rows[i].hive.id == ids[i] }
+  prove every id: Text {
+    ids.has(id) == (db.hives.row(id)?.yard == yard and is_ready(db, id))
   }
+
+  rows
+}
+
+fn all_suspicions(db: State) -> List<ShownSuspicion> {
+  claim succeeds and every shown in result { is_true_suspicion(db, shown) }
+  claim succeeds and every id: Text {
+    if db.ledger.suspicions.row(id) is not none {
+      any shown in result { shown.id == id }
+    }
+  }
+
+  db.ledger.suspicions.all().keys().map(id => suspicions.shown(db, id))
 }
 
 spec fn is_true_ready_hive(db: State, row: ReadyHive) -> Bool {
@@ -85,7 +113,15 @@ fn grounds_of(ledger: Ledger, hive_ids: [Text]) -> List<Grounds> {
 
   wanted = Set.of(hive_ids)
   var keys = Map<Text, List<(Text, Text)>>()
-  for end in trace.ends_where(ledger, (_, exposure) => wanted.has(exposure.hive)) {
+  ends = trace.ends_where(ledger, (_, exposure) => wanted.has(exposure.hive))
+  for done, end in ends {
+    invariant every hive: Text {
+      every key: (Text, Text) {
+        (keys.get(hive) is some(found) and found.has(key))
+          == any i in 0..done { ends[i].exposure.hive == hive and ends[i].key() == key }
+      }
+    }
+
     keys.get_or_insert(end.exposure.hive, []).push(end.key())
   }
 
@@ -132,7 +168,7 @@ export mutation clear(
     message: "No hive was cleared, since the record has changed. Read this again first.",
   )
 
-  for grounds in seen.value { holds.save_clearing(edit db, tx, grounds, today, reason) }
+  holds.save_clearings(edit db, tx, seen.value, today, reason)
 }
 
 spec fn may_clear(db: State, seen: [Grounds], today: Date, now: Moment) -> Bool {

@@ -4,7 +4,8 @@ import ./hold_rule {
   leads_to,
 }
 import ./state { Ledger }
-import ./trace { Chain, Exposure }
+import ./trace { Chain, Exposure, HoldEnd }
+import ./trace_proof { is_holding }
 
 // ## Moves
 
@@ -107,15 +108,57 @@ pub spec fn has_distinct_ids(ledger: Ledger) -> Bool {
   }
 }
 
-// Whether a change only answers exposures of this hive, and no sooner than its last move out.
-pub spec fn clears_only(was: Ledger, now: Ledger, hive: Text) -> Bool {
+pub proof fn cause_has_one_hive(ledger: Ledger) {
+  claim if has_distinct_ids(ledger) {
+    every id: Text {
+      every one: Exposure {
+        every other: Exposure {
+          if is_reached(ledger, id, one)
+              and is_reached(ledger, id, other)
+              and one.cause == other.cause {
+            one.hive == other.hive
+          }
+        }
+      }
+    }
+  }
+}
+
+// Whether this was a hold, and now has a clearance that names its hive.
+pub spec fn is_answer(was: Ledger, now: Ledger, end: HoldEnd) -> Bool {
+  is_holding(was, end)
+    and now.clearances.row((end.suspicion_id, end.exposure.cause))?.hive == end.exposure.hive
+}
+
+pub spec fn clears_only_holds(was: Ledger, now: Ledger) -> Bool {
+  every key: (Text, Text) {
+    now.clearances.row(key) == was.clearances.row(key) or any end: HoldEnd {
+      is_answer(was, now, end) and key == (end.suspicion_id, end.exposure.cause)
+    }
+  }
+}
+
+pub spec fn releases_only_answered(was: Ledger, now: Ledger) -> Bool {
+  every hive: Text {
+    if is_released(was, now, hive) {
+      any end: HoldEnd { is_answer(was, now, end) and end.exposure.hive == hive }
+    }
+  }
+}
+
+// Whether a change only answers exposures of these hives, and no sooner than each one's last move
+// out.
+pub spec fn clears_only(was: Ledger, now: Ledger, hives: [Text]) -> Bool {
   only_adds_clearances(was, now) and every key: (Text, Text) {
     if was.clearances.row(key) is none and now.clearances.row(key) is some(clearance) {
-      (any end: Exposure {
-        end.cause == key.1 and end.hive == hive and is_reached(was, key.0, end)
-      })
+      hives.has(clearance.hive)
+        and (any end: Exposure {
+          end.cause == key.1 and end.hive == clearance.hive and is_reached(was, key.0, end)
+        })
         and every id: Text {
-          if was.moves.row(id) is some(move) and move.from == hive and move.strike is none {
+          if was.moves.row(id) is some(move)
+              and move.from == clearance.hive
+              and move.strike is none {
             move.day <= clearance.day
           }
         }
@@ -123,10 +166,10 @@ pub spec fn clears_only(was: Ledger, now: Ledger, hive: Text) -> Bool {
   }
 }
 
-pub proof fn clearing_releases_no_other(was: Ledger, now: Ledger, hive: Text) {
-  require clears_only(was, now, hive)
+pub proof fn clearing_releases_no_other(was: Ledger, now: Ledger, hives: [Text]) {
+  require clears_only(was, now, hives)
   claim if has_distinct_ids(was) {
-    every other: Text { other == hive or not is_released(was, now, other) }
+    every other: Text { hives.has(other) or not is_released(was, now, other) }
   }
 
   if not has_distinct_ids(was) { return }
@@ -135,28 +178,28 @@ pub proof fn clearing_releases_no_other(was: Ledger, now: Ledger, hive: Text) {
       every chain: Chain {
         if is_chain(was, id, chain, end) {
           is_chain(now, id, chain, end)
-            and (end.hive == hive or is_cleared(now, id, end) == is_cleared(was, id, end))
+            and (hives.has(end.hive) or is_cleared(now, id, end) == is_cleared(was, id, end))
         }
       }
     }
   } by {
-    outlasts_clearing(was, now, hive, id, chain, end)
+    outlasts_clearing(was, now, hives, id, chain, end)
   }
 }
 
 proof fn outlasts_clearing(
   was: Ledger,
   now: Ledger,
-  hive: Text,
+  hives: [Text],
   id: Text,
   chain: [Exposure],
   end: Exposure,
 ) {
-  require has_distinct_ids(was) and clears_only(was, now, hive) and is_chain(was, id, chain, end)
+  require has_distinct_ids(was) and clears_only(was, now, hives) and is_chain(was, id, chain, end)
   claim is_chain(now, id, chain, end)
-  claim end.hive == hive or is_cleared(now, id, end) == is_cleared(was, id, end)
+  claim hives.has(end.hive) or is_cleared(now, id, end) == is_cleared(was, id, end)
 
   if chain.size > 1 {
-    outlasts_clearing(was, now, hive, id, chain[..chain.size - 1], chain[chain.size - 2])
+    outlasts_clearing(was, now, hives, id, chain[..chain.size - 1], chain[chain.size - 2])
   }
 }

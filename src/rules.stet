@@ -8,7 +8,7 @@ import ./entries
 import ./records {
   Clearance, Destruction, Hive, Inspection, Move, Signature, Strike, Suspicion, Truck,
 }
-import ./release_proof { has_distinct_ids }
+import ./release_proof { clears_only_holds, has_distinct_ids, is_answer, releases_only_answered }
 import ./roles
 import ./state { Ledger, State }
 import ./trace { HoldEnd }
@@ -117,23 +117,34 @@ pub fn fills_no_destroyed_hive(was: Ledger, now: Ledger) -> Bool {
 
   moves_are_in_time and now.destructions.all_changes(was.destructions, (_, _, changed) => {
     destruction = changed else return true
-    last = destructions.last_move_in(now, destruction.hive) else return true
-    destruction.strike is not none or last <= destruction.day
+    destruction.strike is not none
+      or destructions.later_move_in(now, destruction.hive, destruction.day) is none
   })
 }
 
-// Returns the holds that there were, and that now have a clearance which names their hive.
-pub fn answered_holds(was: Ledger, now: Ledger) -> List<HoldEnd> {
-  if now.clearances.all_changes(was.clearances, (_, _, _) => false) { return [] }
+// Returns the holds that there were, and that now have a clearance which names their hive. It's
+// none if no clearance has changed.
+pub fn answered_holds(was: Ledger, now: Ledger) -> List<HoldEnd>? {
+  claim if result is some(ends) { are_answers(was, now, ends) }
+
+  if now.clearances.all_changes(was.clearances, (_, _, _) => false) { return none }
   trace.ends_where(
     was,
     (id, exposure) => now.clearances.get((id, exposure.cause))?.hive == exposure.hive,
   )
 }
 
+spec fn are_answers(was: Ledger, now: Ledger, ends: [HoldEnd]) -> Bool {
+  every end: HoldEnd { ends.has(end) == is_answer(was, now, end) }
+}
+
 // Whether each new clearance has the key of a hold that there was on the hive that it names.
-pub fn clearances_answer_holds(was: Ledger, now: Ledger, answered: [HoldEnd]) -> Bool {
-  keys = Set.of(answered.map(end => end.key()))
+pub fn clearances_answer_holds(was: Ledger, now: Ledger, answered: List<HoldEnd>?) -> Bool {
+  proved require if answered is some(ends) { are_answers(was, now, ends) }
+  claim if clears_only_holds(was, now) { result }
+
+  ends = answered else return true
+  keys = Set.of(ends.map(end => end.key()))
   now.clearances.all_changes(was.clearances, (key, _, _) => keys.has(key))
 }
 
@@ -144,9 +155,17 @@ pub fn strikes_release_a_hive(was: Ledger, now: Ledger) -> Bool {
 }
 
 // Whether a change that clears some hives lets any other go.
-pub fn clearing_releases_another(was: Ledger, now: Ledger, answered: [HoldEnd]) -> Bool {
-  if answered.is_empty() { return false }
-  cleared = Set.of(answered.map(end => end.exposure.hive))
+pub fn clearing_releases_another(was: Ledger, now: Ledger, answered: List<HoldEnd>?) -> Bool {
+  proved require if answered is some(ends) { are_answers(was, now, ends) }
+  claim result == (answered is not none and not releases_only_answered(was, now))
+
+  ends = answered else return false
+  cleared = Set.of(ends.map(end => end.exposure.hive))
+  prove every hive: Text {
+    cleared.has(hive) == any end in ends { end.exposure.hive == hive }
+  }
+
+  prove every end in ends { is_answer(was, now, end) }
   trace.released(was, now).any(hive => not cleared.has(hive))
 }
 

@@ -320,12 +320,56 @@ pub fn ends_where(ledger: Ledger, is_wanted: fn(Text, Exposure) -> Bool) -> List
 
   var tracer = Tracer(ledger), found = List<HoldEnd>()
   ids = ledger.suspicions.all().keys()
-  for id in ids {
-    wanted = tracer.trail(id).filter(step => step.holds() and is_wanted(id, step.exposure))
-    found.append(wanted.map(step => HoldEnd { suspicion_id: id, exposure: step.exposure }))
+  for done, id in ids {
+    invariant identical(tracer.ledger, ledger)
+    invariant every end in found {
+      is_holding(ledger, end) and is_wanted(end.suspicion_id, end.exposure)
+    }
+
+    invariant every end: HoldEnd {
+      if ids[..done].has(end.suspicion_id)
+          and is_holding(ledger, end)
+          and is_wanted(end.suspicion_id, end.exposure) {
+        found.has(end)
+      }
+    }
+
+    found.append(ends_in(ledger, id, tracer.trail(id), is_wanted))
   }
 
   found
+}
+
+fn ends_in(
+  ledger: Ledger,
+  id: Text,
+  steps: [Step],
+  is_wanted: fn(Text, Exposure) -> Bool,
+) -> List<HoldEnd> {
+  proved require is_trail(ledger, id, steps)
+  claim every end: HoldEnd {
+    result.has(end)
+      == (end.suspicion_id == id and is_holding(ledger, end) and is_wanted(id, end.exposure))
+  }
+
+  var ends = List<HoldEnd>()
+  for done, step in steps {
+    invariant every end in ends {
+      end.suspicion_id == id and is_holding(ledger, end) and is_wanted(id, end.exposure)
+    }
+
+    invariant every i in 0..done {
+      if steps[i].holds() and is_wanted(id, steps[i].exposure) {
+        ends.has(HoldEnd { suspicion_id: id, exposure: steps[i].exposure })
+      }
+    }
+
+    if step.holds() and is_wanted(id, step.exposure) {
+      ends.push(HoldEnd { suspicion_id: id, exposure: step.exposure })
+    }
+  }
+
+  ends
 }
 
 // Returns the hives that a trail holds.
