@@ -46,6 +46,15 @@ export query list(_: Staff, db: State, yard: Text) -> ReadyYard {
     every shown in result.suspicions { is_true_suspicion(db, shown) }
   }
 
+  // The form can name the suspect of every chain.
+  claim if succeeds {
+    every row in result.hives {
+      every key in row.grounds.keys {
+        any shown in result.suspicions { shown.id == key.0 }
+      }
+    }
+  }
+
   rows = ready_in(db, yard).sorted_by(row => tags.sort_key(row.hive.tag))
   ReadyYard { yard, hives: rows, suspicions: all_suspicions(db) }
 }
@@ -90,7 +99,8 @@ spec fn is_true_ready_hive(db: State, row: ReadyHive) -> Bool {
     and are_grounds(db.ledger, row.grounds)
     and (every move in row.last_moves { is_true_move(db, move) })
     and every key in row.grounds.keys {
-      any move in row.last_moves { move.id == key.1 }
+      db.ledger.suspicions.row(key.0) is not none
+        and any move in row.last_moves { move.id == key.1 }
     }
 }
 
@@ -139,6 +149,7 @@ export mutation clear(
 ) {
   // She's only refused for a wrong date, or if a hive isn't as she saw it.
   claim if may_clear(old db, seen.value, today, old tx.now) { succeeds }
+  claim if succeeds and entries.is_on_calendar(tx.now) { entries.is_today_somewhere(today, tx.now) }
 
   // Each was ready at that moment, and held for just the reasons that she saw.
   claim if succeeds {

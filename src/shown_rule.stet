@@ -220,3 +220,22 @@ pub spec fn is_true_warning(db: State, listed: ListedTruck) -> Bool {
       }
     }
 }
+
+// ## Harm that the rule can't do
+
+// No hive is called ready on the strength of a look that came before disease could show, by any
+// chain, or that a later look has overturned. Nor is a suspect.
+pub proof fn ready_hive_has_had_time(db: State, hive: Text, id: Text, chain: [Exposure]) {
+  require chain.size <= Size.max_items()
+  claim if is_ready(db, hive) and is_chain_holding(db.ledger, id, chain, hive) {
+    chain.size > 1 and any day: Date {
+      was_last_found(db, hive, :healthy, day)
+        and day.day_number() - chain[chain.size - 1].day.day_number() >= 21
+    }
+  }
+}
+
+// Being ready lets no hive onto a truck.
+pub proof fn ready_hive_is_held(db: State, hive: Text) {
+  claim if is_ready(db, hive) { is_held(db.ledger, hive) }
+}
