@@ -1,11 +1,14 @@
+import calls { Seen }
 import server/access_test { Customer }
-import server/scenarios { anonymous }
+import server/scenarios { TestClient, anonymous }
 import server/two_worlds
 import ./hives { add_hives, hive_id }
+import ./holds { Grounds }
 import ./inspections { Round, healthy }
 import ./main { play }
 import ./moves { march }
 import ./people { beekeeper, crew, invited }
+import ./ready
 
 // This finds each export by itself. It fails if the crew can use one that isn't listed below, or if
 // someone who has signed out or been disabled can use any.
@@ -26,6 +29,7 @@ test "only the beekeeper can tell what someone's email address is" with scenario
       () => bea.post_call(Server.people.invite("Ann", "ann@example.com", :crew)),
       () => bea.post_call(Server.people.invite("Ann", "amy@example.com", :crew)),
     )
+    try_clearing_together([cal, anonymous()])
   })
 }
 
@@ -41,6 +45,7 @@ test "only the beekeeper can tell what her inspection notes say" with scenarios 
       () => bea.post_call(Server.inspections.record(id, healthy(march(1), note: "Call the lab"))),
       () => bea.post_call(Server.inspections.record(id, healthy(march(1)))),
     )
+    try_clearing_together([cal, anonymous()])
   })
 }
 
@@ -57,7 +62,16 @@ test "only the beekeeper can tell what a round's note says" with scenarios {
       () => bea.post_call(Server.inspections.record_round(ids, round)),
       () => bea.post_call(Server.inspections.record_round(ids, Round { ..round, note: "" })),
     )
+    try_clearing_together([cal, anonymous()])
   })
+}
+
+// `two_worlds` can't make up this call's arguments, so each outsider sends it.
+fn try_clearing_together(outsiders: [TestClient]) {
+  seen = Seen<List<Grounds>>.of([Grounds { hive_id: "any", keys: [] }])
+  for outsider in outsiders {
+    expect outsider.post_call(Server.ready.clear(seen, march(1), "Clean")).status() is 401 | 403
+  }
 }
 
 // What they may use comes after `except`, so that a route that's added later is refused too.
