@@ -45,7 +45,8 @@ pub HiveIndexes is store.Indexes<Text, Hive> {
 
 pub type FrameCount = Int where 1 <= it <= 99, "Enter from 1 to 99 frames."
 
-// `day` is when the frames were moved, which may be long before the move was recorded.
+// `day` is when the frames were moved, which may be long before the move was recorded. A correction
+// strikes a move out, and `replaced_by` is then the id of its new version.
 pub data Move {
   from: Text,
   to: Text,
@@ -54,6 +55,7 @@ pub data Move {
   note: Note = "",
   signed: Signature,
   strike: Strike? = none,
+  replaced_by: Text? = none,
 } where from != to
 
 pub data MoveIndexes { from: store.Index<Text>, to: store.Index<Text>, day: store.Index<Date> }

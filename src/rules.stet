@@ -72,8 +72,23 @@ pub fn is_fair_move(was: Move?, now: Move?, tx: Tx) -> Bool {
   move = now else return false
   previous = was else return move.strike is none and is_fair_entry(move.signed, move.day, tx)
   is_being_struck(previous.strike, move.strike, tx)
-    and move == Move { ..previous, strike: move.strike }
+    and move == Move { ..previous, strike: move.strike, replaced_by: move.replaced_by }
     and (previous.signed.by == tx.user_id or roles.is_beekeeper(tx.role))
+}
+
+// Whether each move that's being replaced stops counting, for a new one with its hives and its note.
+// A move is struck out only once, so it never has two replacements.
+pub fn replaces_moves_fairly(was: Ledger, now: Ledger) -> Bool {
+  now.moves.all_changes(was.moves, (_, _, changed) => {
+    move = changed else return true
+    next_id = move.replaced_by else return true
+    next = now.moves.get(next_id) else return false
+    move.strike is not none
+      and not was.moves.has(next_id)
+      and next.from == move.from
+      and next.to == move.to
+      and next.note == move.note
+  })
 }
 
 pub fn is_fair_inspection(was: Inspection?, now: Inspection?, tx: Tx) -> Bool {

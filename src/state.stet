@@ -80,6 +80,12 @@ pub State is saved_state.Stored {
     kept_moves = tx.keeps_rule("a move is signed, and can only be struck out", moves_stay)
     proved require kept_moves
 
+    kept_versions = tx.keeps_rule(
+      "a corrected move gives way to a new version of itself",
+      rules.replaces_moves_fairly(before.ledger, ledger),
+    )
+    proved require kept_versions
+
     are_her_inspections = inspections.all_changes(before.inspections, (_, was, now) => {
       is_beekeeper and rules.is_fair_inspection(was, now, tx)
     })

@@ -134,6 +134,62 @@ test "the crew can't release a hive by striking out a move" {
   }
 }
 
+// Replaces the move "m" of `two_held` with "n".
+fn put_correction(edit db: State, who: Str, next: Move) {
+  db.ledger.moves.put("n", Move { ..next, signed: signed_by(who) })
+  db.ledger.moves.put("m", Move {
+    ..cals_move("a", "b", 12),
+    strike: struck_by(who),
+    replaced_by: "n",
+  })
+}
+
+test "a move is corrected by its recorder or the beekeeper, and keeps its hives and its note" {
+  (who, next) = (each("cal", "bea", "dev"), cals_move("a", "b", 13))
+  expect allows(two_held(), who, db => put_correction(edit db, who, next)) == (who != "dev")
+  for wrong in [
+    Move { ..next, from: "c" },
+    Move { ..next, to: "c" },
+    Move { ..next, note: "New" },
+  ] {
+    expect not allows(two_held(), who, db => put_correction(edit db, who, wrong))
+  }
+}
+
+test "the crew can't release a hive by correcting a move" {
+  (who, day) = (each("cal", "bea"), each(9, 10))
+  expect allows(two_held(), who, db => put_correction(edit db, who, cals_move("a", "b", day)))
+    == (who == "bea" or day == 10)
+}
+
+test "a corrected move stops counting, and gives way to one that's new" {
+  move = cals_move("a", "b", 12)
+  var before = two_held()
+  before.ledger.moves.insert("other", move)
+  for next_id in ["n", "m", "other", "missing"] {
+    replaced = Move { ..move, strike: struck_by("bea"), replaced_by: next_id }
+    is_allowed = allows(before, "bea", db => {
+      put_correction(edit db, "bea", move)
+      db.ledger.moves.put("m", replaced)
+    })
+
+    expect is_allowed == (next_id == "n")
+  }
+
+  expect not allows(before, "cal", db => {
+    db.ledger.moves.put("n", move)
+    db.ledger.moves.put("o", Move { ..move, replaced_by: "n" })
+  })
+}
+
+test "a move that's corrected or struck out gets no further version" {
+  struck = Move { ..cals_move("a", "b", 12), strike: struck_by("bea") }
+  var before = two_held()
+  before.ledger.moves.put("first", cals_move("a", "b", 13))
+  before.ledger.moves.put("m", each(struck, Move { ..struck, replaced_by: "first" }))
+  expect not allows(before, "bea", db => put_correction(edit db, "bea", cals_move("a", "b", 14)))
+}
+
 fn truck_with(hive: Str, by: Str = "cal") -> Truck {
   plan = Plan { name: "Flatbed", destination: "Orchard", day: march(3), room: 5 }
   Truck { plan, cargo: [Cargo { hive, yard: "Home", signed: signed_by(by) }] }
