@@ -48,6 +48,10 @@ pub fn strike_refusal(user_id: Str, rank: Int, move: Move, is_traced: Bool) -> T
   // Otherwise the crew could clear a hive by breaking its chain.
   claim if is_traced and not roles.is_beekeeper(rank) { result is not none }
 
+  if move.replaced_by is not none {
+    return "Someone has corrected that move. Find its new version in the list."
+  }
+
   if move.strike is not none { return "That move has already been struck out." }
   if roles.is_beekeeper(rank) { return none }
   if move.signed.by != user_id {
@@ -69,4 +73,32 @@ pub fn move_to_strike(db: State, tx: Tx, id: Str) -> Move {
   }
 
   saved
+}
+
+// Returns why this person may not correct a move, or none if they may. Lists ask this too.
+pub fn correction_refusal(user_id: Str, rank: Int, move: Move) -> Text? {
+  if move.strike is not none {
+    return "Someone has changed this move, so your correction wasn't saved. Look at the list again."
+  }
+
+  if move.signed.by != user_id and not roles.is_beekeeper(rank) {
+    return "Only the beekeeper can correct someone else's move."
+  }
+
+  none
+}
+
+pub fn move_to_correct(db: State, tx: Tx, id: Str) -> Move {
+  saved = move(db, id)
+  if correction_refusal(tx.user_id, tx.role, saved) is some(reason) { fail calls.forbidden(reason) }
+  saved
+}
+
+// Otherwise the crew could clear a hive by dating a move out of its chain.
+pub fn check_may_release(tx: Tx, released: [Text]) {
+  if not released.is_empty() and not roles.is_beekeeper(tx.role) {
+    fail calls.forbidden(
+      "That day would take a hive off the hold list, so only the beekeeper can make this correction."
+    )
+  }
 }

@@ -80,7 +80,7 @@ const closed_to_crew = """
   /_calls/account/me /_calls/account/change_password
   /_calls/hives/list /_calls/hives/yards /_calls/hives/add /_calls/hives/one /_calls/history/of_hive
   /_calls/moves/list /_calls/moves/record /_calls/moves/forecast /_calls/moves/strike
-  /_calls/holds/list /_calls/holds/of_hive
+  /_calls/moves/correct /_calls/holds/list /_calls/holds/of_hive
   /_calls/trucks/* /_calls/loading/* /_calls/traces/*
   """
 

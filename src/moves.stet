@@ -1,4 +1,4 @@
-// Recording the frames that go from one hive to another, and striking out mistakes.
+// Recording the frames that go from one hive to another, and correcting or striking out mistakes.
 import calls { Seen }
 import fields
 import text_search
@@ -123,12 +123,7 @@ export mutation record(_: User, edit db: State, edit tx: Tx, move: NewMove) -> B
   }
 
   entries.check_day(day, tx.now)
-  if destructions.destroyed_on(db.ledger, to) is some(destroyed) and destroyed < day {
-    fail calls.invalid(
-      "{access.hive(db, to).tag} was destroyed on {destroyed}. Check the tag.",
-      field: "to",
-    )
-  }
+  check_not_destroyed(db, to, day, field: "to", advice: "Check the tag.")
 
   signed = entries.signature(tx)
   db.ledger.moves.insert(tx.new_id(), Move { from, to, frames, day, note, signed })
@@ -136,6 +131,20 @@ export mutation record(_: User, edit db: State, edit tx: Tx, move: NewMove) -> B
   // A new move leaves every chain as it was.
   proof release_proof.spared_chains_release_nothing(old db.ledger, db.ledger)
   trace.held_hives(db.ledger).has(to)
+}
+
+fn check_not_destroyed(db: State, hive_id: Str, day: Date, field: Str, advice: Str) {
+  if destructions.destroyed_on(db.ledger, hive_id) is some(destroyed) and destroyed < day {
+    fail calls.invalid(
+      "{access.hive(db, hive_id).tag} was destroyed on {destroyed}. {advice}",
+      field: field,
+    )
+  }
+}
+
+// Gives these hives in the order of their tags.
+fn names_of(db: State, ids: [Text]) -> List<HiveName> {
+  ids.sorted().map(id => hives.name_of(db, id)).sorted_by(hive => tags.sort_key(hive.tag))
 }
 
 // What a decision to strike out a move rests on. `released` has the hives that would stop being
@@ -158,10 +167,9 @@ export query forecast(user: User, db: State, id: Text) -> Striking {
   }
 
   move = access.move(db, id)
-  released = released_by(db.ledger, id, move).sorted().map(hive => hives.name_of(db, hive))
   Striking {
     row: listed(db, user, id, move, trace.traced_moves(db.ledger)),
-    released: released.sorted_by(hive => tags.sort_key(hive.tag)),
+    released: names_of(db, released_by(db.ledger, id, move)),
   }
 }
 
@@ -218,4 +226,58 @@ export mutation strike(
   )
   move.strike = Strike { reason, signed: entries.signature(tx) }
   db.ledger.moves.put(id, move)
+}
+
+pub data Correction { frames: FrameCount, day: Date }
+
+// `is_held` is about the hive that got the frames. With `would_release`, nothing has been saved.
+pub type CorrectionReply = saved(is_held: Bool) | would_release(List<HiveName>)
+
+// Replaces a move with a new version. That has an id of its own, so a form that was opened on the
+// old one is refused, and no clearing of the old one covers it. `named` has the hives that the form
+// has said would be released. If any other would be, the reply names them all, to be sent back.
+export mutation correct(
+  _: User,
+  edit db: State,
+  edit tx: Tx,
+  id: Text,
+  named: List<Text>,
+  correction: Correction,
+) -> CorrectionReply {
+  Correction { frames, day } = correction
+  was = access.move_to_correct(db, tx, id)
+  if frames == was.frames and day == was.day {
+    fail calls.invalid("Change the day or the number of frames.")
+  }
+
+  entries.check_day(day, tx.now)
+  check_not_destroyed(db, was.to, day, field: "day", advice: "Check the day.")
+
+  next_id = tx.new_id()
+  next = Move {
+    from: was.from,
+    to: was.to,
+    frames,
+    day,
+    note: was.note,
+    signed: entries.signature(tx),
+  }
+
+  var trial = copy db.ledger
+
+  // allow(lost-edit): It's tried in a copy first, to see which hives it would let go.
+  put_version(edit trial, id, was, next_id, next)
+  released = trace.released(db.ledger, trial)
+  access.check_may_release(tx, released)
+  expected = Set.of(named)
+  if not released.all(hive => expected.has(hive)) { return :would_release(names_of(db, released)) }
+
+  put_version(edit db.ledger, id, was, next_id, next)
+  :saved(trace.held_hives(db.ledger).has(was.to))
+}
+
+fn put_version(edit ledger: Ledger, id: Text, was: Move, next_id: Text, next: Move) {
+  strike = Strike { reason: "Corrected", signed: next.signed }
+  ledger.moves.insert(next_id, next)
+  ledger.moves.put(id, Move { ..was, strike, replaced_by: next_id })
 }
