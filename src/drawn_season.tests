@@ -141,7 +141,7 @@ fn Season.take_step(edit self, step: Step, seen: Notebook) {
     }
     :strike => if not seen.moves.is_empty() {
       move = @draw(seen.moves.size)
-      row = ListedMove { ..@listed_moves()[move], may_strike: true }
+      row = ListedMove { ..@listed_moves()[move], may_strike: true, may_correct: true }
       striking = Seen.of(Striking { row, released: @names(seen.released_by(move)) })
       expect @ask(Server.moves.forecast(row.move.id)).released == @names(@book.released_by(move))
       is_allowed = @book.strike(who, seen, move)

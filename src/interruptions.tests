@@ -74,6 +74,7 @@ table Form           | screen: Screen  | opener: Str                  | field: S
   clear              | :hive           | "Clear this hive"            | "Reason"
   destroy            | :hive           | "Record as destroyed"        | "Reason"
   strike_destruction | :destroyed_hive | "Strike out the destruction" | "Reason"
+  correct_move       | :moves          | "Correct H2 to H3"           | "Frames"
   strike_move        | :moves          | "Strike out H2 to H3"        | "Reason"
   withdraw           | :trace          | "Withdraw suspicion"         | "Reason"
   plan_truck         | :trucks         | "Plan a truck"               | "Truck"

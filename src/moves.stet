@@ -22,7 +22,8 @@ pub type Reason = records.Reason
 
 pub data NewMove { from: Text, to: Text, frames: FrameCount, day: Date, note: Note = "" }
 
-pub data ShownStrike { by: Text, reason: Text }
+// Only a move can be struck out by a correction.
+pub data ShownStrike { by: Text, reason: Text, is_correction: Bool = false }
 
 pub data ShownMove {
   key id: Text,
@@ -36,14 +37,18 @@ pub data ShownMove {
 }
 
 // A move is traced if it carried suspect frames.
-pub data ListedMove { move: ShownMove, is_traced: Bool, may_strike: Bool }
+pub data ListedMove { move: ShownMove, is_traced: Bool, may_strike: Bool, may_correct: Bool }
 
 pub ShownStrike is fields.Fields
 pub ShownMove is fields.Fields
 pub ListedMove is fields.Fields
 
-pub fn shown_strike(db: State, strike: Strike?) -> ShownStrike? {
-  strike.map(it => ShownStrike { by: account.name_of(db, it.signed.by), reason: it.reason })
+pub fn shown_strike(db: State, strike: Strike?, is_correction: Bool = false) -> ShownStrike? {
+  strike.map(it => ShownStrike {
+    by: account.name_of(db, it.signed.by),
+    reason: it.reason,
+    is_correction,
+  })
 }
 
 pub fn shown(db: State, id: Str, move: Move) -> ShownMove {
@@ -55,14 +60,15 @@ pub fn shown(db: State, id: Str, move: Move) -> ShownMove {
     day: move.day,
     note: move.note,
     by: account.name_of(db, move.signed.by),
-    strike: shown_strike(db, move.strike),
+    strike: shown_strike(db, move.strike, is_correction: move.replaced_by is not none),
   }
 }
 
 fn listed(db: State, user: User, id: Str, move: Move, traced: Set<Text>) -> ListedMove {
   is_traced = traced.has(id)
   may_strike = access.strike_refusal(user.id, user.role, move, is_traced) is none
-  ListedMove { move: shown(db, id, move), is_traced, may_strike }
+  may_correct = access.correction_refusal(user.id, user.role, move) is none
+  ListedMove { move: shown(db, id, move), is_traced, may_strike, may_correct }
 }
 
 // Gives one page of the moves that match a search. The latest come first, unless asked otherwise.

@@ -98,7 +98,7 @@ test "a move is recorded once, under today's date, whatever the network does" wi
     tab.click("Record move")
     wait(45s)
     expect tab.texts(css("tbody tr > *"))
-      == ["Mar 1", "H2", "H1", "3", "cal", "Brood", "Strike out"]
+      == ["Mar 1", "H2", "H1", "3", "cal", "Brood", "Correct Strike out"]
   })
 }
 

@@ -1,4 +1,4 @@
-// The forms for working off an outbreak, on a small screen and with the longest names.
+// The forms for an outbreak and for a correction, on a small screen and with the longest names.
 import test_tabs { BrowserTab, css }
 import server/scenarios { wait }
 import ./hives { hive_id }
@@ -48,5 +48,26 @@ test "a round, clearing together and a destruction all fit on a phone" {
     tab.click("It was destroyed")
     expect_fit(tab, ["html", ".history li:first-child small"])
     expect held_tags(bea) == ""
+  })
+}
+
+test "correcting a move fits on a phone" {
+  set_time_limit(3m)
+  play(() => {
+    bea = beekeeper()
+    bea.send(Server.hives.add(suspect, 2, yard))
+    move_frames(bea, suspect, taker, january(10))
+    _ = mark_suspect(bea, suspect, january(9))
+    tab = bea.open_tab("/moves")
+    tab.resize(360, 640)
+    expect_fit(tab, ["html"])
+
+    tab.click("Correct {suspect} to {taker}")
+    tab.type("Moved on", "2027-01-08")
+    expect_fit(tab, ["dialog"])
+    tab.click("Save")
+    tab.click("Save and release")
+    expect_fit(tab, ["html"])
+    expect held_tags(bea) == suspect
   })
 }

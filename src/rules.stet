@@ -76,8 +76,8 @@ pub fn is_fair_move(was: Move?, now: Move?, tx: Tx) -> Bool {
     and (previous.signed.by == tx.user_id or roles.is_beekeeper(tx.role))
 }
 
-// Whether each move that's being replaced stops counting, for a new one with its hives and its note.
-// A move is struck out only once, so it never has two replacements.
+// Whether each move that's being replaced stops counting, for a new one with its hives and its
+// note. A move is struck out only once, so it never has two replacements.
 pub fn replaces_moves_fairly(was: Ledger, now: Ledger) -> Bool {
   now.moves.all_changes(was.moves, (_, _, changed) => {
     move = changed else return true

@@ -1,14 +1,15 @@
-// The forms that record a move and strike one out.
+// The forms that record a move, correct one and strike one out.
 import calls
 import text_search
 import time { Date }
 import widgets/combobox { Option, SearchableSelect }
+import widgets/dialog { Dialog }
 import widgets/toasts
 import ../../share/names
-import ../../src/hives { ListedHive }
-import ../../src/moves { NewMove, Striking }
+import ../../src/hives { HiveName, ListedHive }
+import ../../src/moves { Correction, NewMove, ShownMove, Striking }
 import ./days
-import ./forms { DayField, Field, ReasonDialog }
+import ./forms { DayField, DialogButtons, Field, ReasonDialog }
 import ./parts { Tags }
 
 pub view MoveForm(all_hives: [ListedHive]) {
@@ -29,16 +30,8 @@ pub view MoveForm(all_hives: [ListedHive]) {
     is_held = await Server.moves.record(move)
     @giver_tag = ""
     @past_day = if move.day == days.today { none } else { some(move.day) }
-    if is_held {
-      tag = all_hives.first_where(hive => hive.id == move.to)?.tag else "That hive"
-      toasts.show(
-        "The move is recorded. {tag} is held, so keep it off the truck.",
-        kind: :warning,
-        duration: 15s,
-      )
-    } else {
-      toasts.show("The move is recorded.", kind: :success)
-    }
+    tag = all_hives.first_where(hive => hive.id == move.to)?.tag else "That hive"
+    announce("The move is recorded.", tag, is_held)
   }
 
   <form
@@ -62,6 +55,15 @@ pub view MoveForm(all_hives: [ListedHive]) {
       </p>
     }
   </form>
+}
+
+// `tag` is that of the hive that got the frames.
+fn announce(news: Str, tag: Str, is_held: Bool) {
+  if is_held {
+    toasts.show("{news} {tag} is held, so keep it off the truck.", kind: :warning, duration: 15s)
+  } else {
+    toasts.show(news, kind: :success)
+  }
 }
 
 const most_options = 50
@@ -94,6 +96,49 @@ view HivePicker(label: Str, name: HtmlName, all_hives: [ListedHive], on.choose: 
       />
     </label>
   </div>
+}
+
+pub view CorrectMoveDialog(move: ShownMove, on.close) {
+  live title = "Correct the move from {move.from.tag} to {move.to.tag}"
+
+  // The server may name more hives, if the record changes while the question is being read.
+  fn save(correction: Correction) {
+    var named = List<Text>()
+    loop {
+      reply = await Server.moves.correct(move.id, named, correction)
+      match reply {
+        :saved(is_held) => {
+          announce("The move is corrected.", move.to.tag, is_held)
+          on.close()
+          return
+        }
+        :would_release(released) => {
+          if not await confirm_release(released) { return }
+          named = released.map(hive => hive.id)
+        }
+      }
+    }
+  }
+
+  <Dialog aria-label={@title} on.close={on.close()}>
+    // allow(unchecked-edit): A version never changes, and is refused once it no longer counts.
+    <form key={move.id} on.submit={await save(form)}>
+      <h2>{@title}</h2>
+      <DayField label="Moved on" day={move.day}/>
+      <Field label="Frames" name="frames" inputmode="numeric" value="{move.frames}" required/>
+      <DialogButtons accept="Save" on.cancel={on.close()}/>
+    </form>
+  </Dialog>
+}
+
+fn confirm_release(released: List<HiveName>) -> Bool {
+  await dialog.confirm(
+    "Release {released.size.with_noun("hive", "hives")}?",
+    detail: "That day would take {released.map(hive => hive.tag).join(", ")} off the hold list.",
+    accept: "Save and release",
+    decline: "Go back",
+    is_destructive: true,
+  )
 }
 
 // `at_first` is the forecast that it opens with.

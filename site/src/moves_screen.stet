@@ -1,10 +1,10 @@
 // Where the crew records moves, above the list of all of them.
 import extra/data_table { Query, column }
 import ../../src/hives
-import ../../src/moves { ListedMove, Striking }
+import ../../src/moves { ListedMove, ShownMove, Striking }
 import ./days
 import ./layout { Shell }
-import ./move_forms { MoveForm, StrikeMoveDialog }
+import ./move_forms { CorrectMoveDialog, MoveForm, StrikeMoveDialog }
 import ./parts { HiveLink, StrikeNote }
 
 view MovesScreen(
@@ -38,7 +38,7 @@ view MovesScreen(
     column("move.frames", "Frames moved", sortable: false),
     column("move.by", "Recorded by", sortable: false),
     column("move.note", "Notes", sortable: false, cell_class: "wrap"),
-    data_table.actions_column("Actions", width: 120),
+    data_table.actions_column("Actions", width: 190),
   ]
   live table = data_table.table(
     @found.rows,
@@ -51,7 +51,8 @@ view MovesScreen(
     on.query: (@search, @filter, @sort, @page, @page_size) = value.parts(),
   )
 
-  // The form isn't drawn in its row, which newer moves may push onto the next page.
+  // A form isn't drawn in its row, which newer moves may push onto the next page.
+  var correcting: ShownMove? = none
   var striking: Striking? = none
 
   <title>"Moves"</title>
@@ -63,16 +64,24 @@ view MovesScreen(
   <data_table.Search table={@table} label="Search moves"/>
   <data_table.Table table={@table} label="Recorded moves" empty="No moves have been recorded yet.">
     view cell(row, field) {
-      <MoveCell row={row} field={field} on.strike={@striking = value}/>
+      <MoveCell
+        row={row}
+        field={field}
+        on.correct={@correcting = value}
+        on.strike={@striking = value}
+      />
     }
   </data_table.Table>
   <data_table.Footer table={@table}/>
+  if @correcting is some(move) {
+    <CorrectMoveDialog key={move.id} move={move} on.close={@correcting = none}/>
+  }
   if @striking is some(striking) {
     <StrikeMoveDialog key={striking.row.move.id} at_first={striking} on.close={@striking = none}/>
   }
 }
 
-view MoveCell(row: ListedMove, field: Str, on.strike: Striking) {
+view MoveCell(row: ListedMove, field: Str, on.correct: ShownMove, on.strike: Striking) {
   live move = row.move
   live is_struck = @move.strike is not none
 
@@ -87,14 +96,26 @@ view MoveCell(row: ListedMove, field: Str, on.strike: Striking) {
       {@move.note}
       <StrikeNote strike={@move.strike}/>
     }
-    else => if row.may_strike {
-      <button
-        class="ghost small"
-        aria-label="Strike out {@move.from.tag} to {@move.to.tag}"
-        on.click={await on.strike(await Server.moves.forecast(@move.id))}
-      >
-        "Strike out"
-      </button>
+    else => {
+      if row.may_correct {
+        <button
+          class="ghost small"
+          aria-label="Correct {@move.from.tag} to {@move.to.tag}"
+          on.click={on.correct(@move)}
+        >
+          "Correct"
+        </button>
+        " "
+      }
+      if row.may_strike {
+        <button
+          class="ghost small"
+          aria-label="Strike out {@move.from.tag} to {@move.to.tag}"
+          on.click={await on.strike(await Server.moves.forecast(@move.id))}
+        >
+          "Strike out"
+        </button>
+      }
     }
   }
 }

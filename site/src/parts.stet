@@ -43,6 +43,12 @@ pub view StandingBadge(standing: Standing) {
 
 pub view StrikeNote(strike: ShownStrike?) {
   if strike is some(struck) {
-    <small class="strike-note">"Struck out by {struck.by}: {struck.reason}"</small>
+    <small class="strike-note">
+      if struck.is_correction {
+        "Corrected by {struck.by}"
+      } else {
+        "Struck out by {struck.by}: {struck.reason}"
+      }
+    </small>
   }
 }
