@@ -1,6 +1,7 @@
+import calls { Edit }
 import server/scenarios { TestClient, kill, start }
 import ./history
-import ./hives { hive_id }
+import ./hives { Details, hive_id }
 import ./holds { send_together }
 import ./loading { aboard, add_truck, departure }
 import ./main { play }
@@ -109,5 +110,19 @@ test "a hive that's destroyed as it's loaded, or given frames, ends up with just
     statuses = send_together(racing, first: each(0, 1)).map(reply => reply.status())
     expect statuses.sorted() == [200, 400]
     expect destructions_of(cal, "H6").size == if statuses[0] == 200 { 1 } else { 0 }
+  })
+}
+
+test "a destroyed hive's tag stays taken until the beekeeper renames it" {
+  play(() => {
+    (bea, cal, _) = january_outbreak()
+    destroy(bea, "H6", february(5))
+    expect cal.send(Server.hives.add("H6", 1, "Creek")) fails e and e.kind is :invalid
+
+    id = hive_id(bea, "H6")
+    details = bea.send(Server.hives.one(id)).details
+    _ = bea.send(Server.hives.update(id, Edit.of(details, Details { ..details, tag: "Old H6" })))
+    cal.send(Server.hives.add("H6", 1, "Creek"))
+    expect destructions_of(cal, "Old H6").size == 1 and destructions_of(cal, "H6").is_empty()
   })
 }

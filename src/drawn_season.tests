@@ -12,11 +12,11 @@ import ./holds { Grounds, ShownChain }
 import ./inspections { NewInspection, Round }
 import ./loading { Manifest }
 import ./main { play }
-import ./moves { ListedMove, NewMove, Striking, march }
+import ./moves { Correction, ListedMove, NewMove, Striking, march }
 import ./notebook { Finding, Move, Notebook, Person, Standing, Suspicion, Truck, Yard, truck_room }
 import ./people { beekeeper, crew }
 import ./ready
-import ./records { Plan }
+import ./records { FrameCount, Plan }
 import ./standings
 import ./suspicions { Reach }
 import ./trucks
@@ -27,6 +27,7 @@ const step_count = 140
 
 table Step           | weight: Int {
   record             | 14
+  correct            | 8
   strike             | 3
   mark               | 3
   withdraw           | 1
@@ -139,6 +140,7 @@ fn Season.take_step(edit self, step: Step, seen: Notebook) {
       expect @is_accepted(who, Server.moves.record(typed)) == is_allowed
       @move_ids = @listed_moves().map(row => row.move.id)
     }
+    :correct => if not seen.moves.is_empty() { @correct(who, seen, day) }
     :strike => if not seen.moves.is_empty() {
       move = @draw(seen.moves.size)
       row = ListedMove { ..@listed_moves()[move], may_strike: true, may_correct: true }
@@ -236,6 +238,31 @@ fn Season.take_step(edit self, step: Step, seen: Notebook) {
       start([])
     }
   }
+}
+
+fn Season.correct(edit self, who: Person, seen: Notebook, day: Int) {
+  // It's often a move of suspect frames, and often its recorder who corrects it.
+  traced = seen.taints().filter_map(it => it.cause.move)
+  choices = if traced.is_empty() or @draw(2) == 0 { places(seen.moves.size) } else { traced }
+  move = choices[@draw(choices.size)]
+  corrector = if @draw(2) == 0 { who } else { seen.moves[move].by }
+  frames: FrameCount = if @draw(2) == 0 { 1 } else { 2 }
+  named: List<Int> = if @draw(3) == 0 { [] } else { seen.released_by_day(move, day) }
+  typed = Correction { frames, day: date_of(day) }
+  call = Server.moves.correct(@move_ids[move], named.map(it => @hive_ids[it]), typed)
+
+  outcome = @book.correct(corrector, named, move, day, frames)
+  match outcome {
+    :refused => expect not @is_accepted(corrector, call)
+    :asked(released) =>
+      expect @people[Int(corrector)].send(call) == :would_release(@names(released))
+    :saved(is_held) => expect @people[Int(corrector)].send(call) == :saved(is_held)
+  }
+
+  listed = @listed_moves().map(row => row.move)
+  @move_ids = listed.map(it => it.id)
+  expect listed.map(it => (it.day, it.frames, it.strike is not none))
+    == @book.moves.map(it => (date_of(it.day), it.frames, it.is_struck))
 }
 
 fn Season.names(self, hives: [Int]) -> List<HiveName> {

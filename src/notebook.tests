@@ -4,7 +4,7 @@
 pub type Person = bea | cal | dev  // Bea is the beekeeper.
 pub type Yard = home | orchard
 
-pub data Move { from: Int, to: Int, day: Int, by: Person, is_struck: Bool = false }
+pub data Move { from: Int, to: Int, day: Int, by: Person, frames: Int = 1, is_struck: Bool = false }
 pub data Suspicion { hive: Int, since: Int, is_withdrawn: Bool = false }
 pub data Truck { destination: Yard = :orchard, cargo: List<Int> = [], has_left: Bool = false }
 pub data Destruction { hive: Int, day: Int, is_struck: Bool = false }
@@ -93,8 +93,20 @@ pub fn Notebook.is_ready(self, hive: Int) -> Bool { @standing(hive) is some(:rea
 pub fn Notebook.released_by(self, move: Int) -> List<Int> {
   var without = copy self
   without.moves[move].is_struck = true
+  @released_in(without)
+}
+
+// The hives that would stop being held if a move were given another day.
+pub fn Notebook.released_by_day(self, move: Int, day: Int) -> List<Int> {
+  var corrected = copy self
+  corrected.moves.push(Move { ..@moves[move], day })
+  corrected.moves[move].is_struck = true
+  @released_in(corrected)
+}
+
+fn Notebook.released_in(self, other: Notebook) -> List<Int> {
   hives = List.filled_by(@yards.size, hive => Int(hive))
-  hives.filter(hive => @is_held(hive) and not without.is_held(hive))
+  hives.filter(hive => @is_held(hive) and not other.is_held(hive))
 }
 
 // ## Changes
@@ -117,6 +129,24 @@ pub fn Notebook.strike(edit self, who: Person, seen: Notebook, move: Int) -> Boo
   if @released_by(move) != seen.released_by(move) { return false }
   @moves[move].is_struck = true
   true
+}
+
+pub type Corrected = refused | asked(released: List<Int>) | saved(is_held: Bool)
+
+// `named` has the hives that the person has been told it would release.
+pub fn Notebook.correct(edit self, who: Person, named: [Int], move: Int, day: Int, frames: Int) -> Corrected {
+  was = copy @moves[move]
+  if was.is_struck or (who != :bea and was.by != who) { return :refused }
+  if was.day == day and was.frames == frames { return :refused }
+  var after = copy self
+  if not after.record(Move { ..was, day, frames, by: who }) { return :refused }
+  after.moves[move].is_struck = true
+
+  released = @released_in(after)
+  if who != :bea and not released.is_empty() { return :refused }
+  if released.any(hive => not named.has(hive)) { return :asked(released) }
+  @moves = after.moves
+  :saved(@is_held(was.to))
 }
 
 pub fn Notebook.mark(edit self, who: Person, suspicion: Suspicion) -> Bool {
