@@ -146,7 +146,11 @@ def play_outbreak(moves, suspects):
 
     move = {"from": suspects[0], "to": suspects[1], "frames": 1, "day": date_of(DAYS)}
     assert timed_call("moves/record", move=move)
+    recorded = call("moves/list", query={})["rows"][0]["move"]
+    correction = {"frames": 99, "day": date_of(DAYS)}
+    assert timed_call("moves/correct", id=recorded["id"], named=[], correction=correction) == {"saved": True}
     latest = timed_call("moves/list", query={})["rows"][0]["move"]
+    assert latest["frames"] == 99
     timed_call("moves/strike", seen=timed_call("moves/forecast", id=latest["id"]), reason="A slip")
     reach = timed_call("traces/one", id=suspicion_ids[0])["reach"]
     assert set(reach["held_ids"]) <= held_by_replay(moves, suspects[:1], LAST_YEAR)

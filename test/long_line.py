@@ -26,6 +26,12 @@ def record_line():
     return ids
 
 
+def correct_latest(taker_id, day, named):
+    events = [entry["event"] for entry in call("history/of_hive", id=taker_id)]
+    move_id = max(event["got"]["id"] for event in events if "got" in event)
+    return timed_call("moves/correct", id=move_id, named=named, correction={"frames": 1, "day": day})
+
+
 def play():
     ids = record_line()
     suspicion_id = call("suspicions/mark", hive_id=ids[0], day=DAY, reason="Ropy brood")
@@ -47,8 +53,15 @@ def play():
     timed_call("moves/strike", seen=seen, reason="Never happened")
     assert [row["hive"]["id"] for row in call("holds/list")] == ids[:1]
 
-    # With the first move put back, the whole line is inspected and cleared together.
+    # The first move is put back. Dating it a day early releases the line, once every hive is named.
     call("moves/record", move={"from": ids[0], "to": ids[1], "frames": 1, "day": DAY})
+    released = correct_latest(ids[1], "2024-02-09", named=ids[1:-1])["would_release"]
+    assert [hive["id"] for hive in released] == ids[1:]
+    assert correct_latest(ids[1], "2024-02-09", named=ids[1:]) == {"saved": False}
+    assert [row["hive"]["id"] for row in call("holds/list")] == ids[:1]
+    assert correct_latest(ids[1], DAY, named=[]) == {"saved": True}
+
+    # The whole line is inspected and cleared together.
     timed_call("inspections/record_round", hive_ids=ids, round={"day": "2024-03-02"})
     seen = [row["grounds"] for row in timed_call("ready/list", yard="Home yard")["hives"]]
     timed_call("ready/clear", seen=seen, today=str(datetime.date.today()), reason="Three weeks clean")
