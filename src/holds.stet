@@ -272,7 +272,8 @@ export mutation clear(
     }
   }
 
-  // The store's rules ask for this.
+  // The store's rules ask for these.
+  claim if succeeds { clears_only_holds(old db.ledger, db.ledger) }
   claim if succeeds and has_distinct_ids(old db.ledger) {
     releases_only_answered(old db.ledger, db.ledger)
   }

@@ -12,7 +12,8 @@ import ./destructions { was_destroyed_before }
 import ./entries
 import ./hives { HiveName }
 import ./hold_rule { is_held, is_released }
-import ./records { FrameCount, Move, Note, Strike }
+import ./records { FrameCount, Move, Note, Signature, Strike }
+import ./roles
 import ./shown_rule { is_name_of }
 import ./state { Ledger, State }
 import ./trace
@@ -150,6 +151,12 @@ fn check_not_destroyed(db: State, hive_id: Str, day: Date, field: Str, advice: S
 
 // Gives these hives in the order of their tags.
 fn names_of(db: State, ids: [Text]) -> List<HiveName> {
+  claim if succeeds {
+    (every name in result { is_name_of(db, name, name.id) }) and every id: Text {
+      ids.has(id) == any name in result { name.id == id }
+    }
+  }
+
   ids.sorted().map(id => hives.name_of(db, id)).sorted_by(hive => tags.sort_key(hive.tag))
 }
 
@@ -250,6 +257,44 @@ export mutation correct(
   named: List<Text>,
   correction: Correction,
 ) -> CorrectionReply {
+  spec is_fair = is_fair_correction(old db.ledger, old tx, id, correction)
+  spec is_beekeeper = roles.is_beekeeper(old tx.role)
+
+  // Whatever passes the checks is answered, unless it's the crew's and would release a hive.
+  claim if succeeds { is_fair }
+  claim if fails and is_fair {
+    not is_beekeeper and any after: Ledger {
+      corrects(old db.ledger, after, old tx, id, correction)
+        and any hive: Text { is_released(old db.ledger, after, hive) }
+    }
+  }
+
+  claim if succeeds and result is :saved(is_taker_held) {
+    corrects(old db.ledger, db.ledger, old tx, id, correction)
+      and db.ledger.moves.row(id) is some(move)
+      and is_taker_held == is_held(db.ledger, move.to)
+  } else {
+    identical(db, old db)
+  }
+
+  // She's asked only if a hive that she hasn't been told of would be released, and then about
+  // exactly those that would.
+  claim if succeeds and result is :would_release(shown) {
+    is_beekeeper
+      and (any name in shown { not named.has(name.id) })
+      and (every name in shown { is_name_of(db, name, name.id) })
+      and any after: Ledger {
+        corrects(db.ledger, after, old tx, id, correction) and every hive: Text {
+          is_released(db.ledger, after, hive) == any name in shown { name.id == hive }
+        }
+      }
+  }
+
+  // No hive is let onto a truck by the crew, or without the beekeeper's knowing.
+  claim every hive: Text {
+    if is_released(old db.ledger, db.ledger, hive) { is_beekeeper and named.has(hive) }
+  }
+
   Correction { frames, day } = correction
   was = access.move_to_correct(db, tx, id)
   if frames == was.frames and day == was.day {
@@ -273,7 +318,9 @@ export mutation correct(
 
   // allow(lost-edit): It's tried in a copy first, to see which hives it would let go.
   put_version(edit trial, id, was, next_id, next)
+  prove corrects(db.ledger, trial, old tx, id, correction)
   released = trace.released(db.ledger, trial)
+  prove if released.first() is some(hive) { is_released(db.ledger, trial, hive) }
   access.check_may_release(tx, released)
   expected = Set.of(named)
   if not released.all(hive => expected.has(hive)) { return :would_release(names_of(db, released)) }
@@ -286,4 +333,39 @@ fn put_version(edit ledger: Ledger, id: Text, was: Move, next_id: Text, next: Mo
   strike = Strike { reason: "Corrected", signed: next.signed }
   ledger.moves.insert(next_id, next)
   ledger.moves.put(id, Move { ..was, strike, replaced_by: next_id })
+}
+
+// Whether the move still counts and is the caller's to correct, and the correction changes it to
+// what a new move could have.
+spec fn is_fair_correction(ledger: Ledger, tx: Tx, id: Text, typed: Correction) -> Bool {
+  ledger.moves.row(id) is some(move)
+    and move.strike is none
+    and (move.signed.by == tx.user_id or roles.is_beekeeper(tx.role))
+    and (typed.day != move.day or typed.frames != move.frames)
+    and entries.is_fair_day(typed.day, tx.now)
+    and not was_destroyed_before(ledger, move.to, typed.day)
+}
+
+// Whether a change stops one move from counting, adds the version that was typed, has the caller's
+// name on both, and leaves the rest of the ledger alone.
+spec fn corrects(was: Ledger, now: Ledger, tx: Tx, id: Text, typed: Correction) -> Bool {
+  signed = Signature { by: tx.user_id, at: tx.now }
+  was.moves.row(id) is some(move)
+    and now.moves.row(id) is some(ended)
+    and ended.strike?.signed == signed
+    and ended.replaced_by is some(next_id)
+    and ended == Move { ..move, strike: ended.strike, replaced_by: next_id }
+    and was.moves.row(next_id) is none
+    and now.moves.row(next_id) == Move {
+      ..move,
+      frames: typed.frames,
+      day: typed.day,
+      signed,
+      strike: none,
+      replaced_by: none,
+    }
+    and (every other: Text {
+      other == id or other == next_id or now.moves.row(other) == was.moves.row(other)
+    })
+    and identical(now, Ledger { ..was, moves: now.moves })
 }

@@ -134,7 +134,14 @@ pub fn Notebook.strike(edit self, who: Person, seen: Notebook, move: Int) -> Boo
 pub type Corrected = refused | asked(released: List<Int>) | saved(is_held: Bool)
 
 // `named` has the hives that the person has been told it would release.
-pub fn Notebook.correct(edit self, who: Person, named: [Int], move: Int, day: Int, frames: Int) -> Corrected {
+pub fn Notebook.correct(
+  edit self,
+  who: Person,
+  named: [Int],
+  move: Int,
+  day: Int,
+  frames: Int,
+) -> Corrected {
   was = copy @moves[move]
   if was.is_struck or (who != :bea and was.by != who) { return :refused }
   if was.day == day and was.frames == frames { return :refused }
