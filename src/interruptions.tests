@@ -2,6 +2,7 @@
 // the middle of.
 import test_tabs { BrowserTab, css }
 import server/scenarios { TestClient, wait }
+import ./corrections { correct }
 import ./destructions { destroy }
 import ./hives { hive_id }
 import ./holds { clear_hive, mark_suspect, outbreak }
@@ -18,6 +19,7 @@ type Interruption =
   | new_yard
   | creek_left
   | move
+  | correction
   | inspection
   | suspicion
   | clearing
@@ -36,6 +38,7 @@ fn interrupt(bea: TestClient, interruption: Interruption) {
     :new_yard => send_to(bea, "Almonds", ["H6"])
     :creek_left => send_to(bea, "Orchard", ["C1"], from: "Creek")
     :move => move_frames(bea, "H2", "H5", march(1))
+    :correction => _ = correct(bea, february(13))
     :inspection =>
       bea.send(Server.inspections.record(hive_id(bea, "H2"), inspections.healthy(march(1))))
     :suspicion => _ = mark_suspect(bea, "H2", february(20))
