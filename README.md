@@ -1,6 +1,6 @@
 # Where the Frames Went
 
-A migratory beekeeper's record of the frames that move between her hives. When she marks a hive as suspect from a certain day, the app follows its frames through every later move. Her crew sees which hives to keep off the truck, each with the chain of moves that explains why, and taps the rest as they go on. She works off an outbreak a yard at a time, with a round of inspections and one clearing for the hives that are ready, and records the hives that she has had to destroy.
+A migratory beekeeper's record of the frames that move between her hives. When she marks a hive as suspect from a certain day, the app follows its frames through every later move. Her crew sees which hives to keep off the truck, each with the chain of moves that explains why, and taps the rest as they go on. A move's day or number of frames can be corrected, and the old version stays readable. She works off an outbreak a yard at a time, with a round of inspections and one clearing for the hives that are ready, and records the hives that she has had to destroy.
 
 It's written in Stet, and needs Node 22.15 or later. To start it, give the beekeeper's sign-in:
 
@@ -18,7 +18,7 @@ Two limits are worth knowing:
 `stet prove` shows these for any records at all.
 
 **Which hives are held** (src/hold_rule.stet)
-- The trace holds a hive exactly when it's suspect, or a chain of moves reaches it in date order from on or after the suspect day, and the beekeeper has neither cleared that nor destroyed the hive. Chains go on through a destroyed hive. Struck-out moves, withdrawn suspicions, and frames that left a hive after the day of its clearing don't count.
+- The trace holds a hive exactly when it's suspect, or a chain of moves reaches it in date order from on or after the suspect day, and the beekeeper has neither cleared that nor destroyed the hive. Chains go on through a destroyed hive. Struck-out moves, the old versions of corrected ones, withdrawn suspicions, and frames that left a hive after the day of its clearing don't count.
 - Adding a move never releases a hive. One that was never suspect and never got a frame is never held.
 
 **What the server tells the crew** (src/shown_rule.stet, and the queries' claims)
@@ -26,7 +26,7 @@ Two limits are worth knowing:
 - Each hive on it is given the first of these that fits: suspect, signs of disease, doubtful, ready, or its due day. One that's called ready is still held and isn't a suspect, and its latest inspection was healthy, at least 21 days after the last move of every chain that holds it.
 - Each chain, there and for a hive's own screen, goes from a suspect all the way to that hive, by recorded moves in date order, with their real tags, days and numbers of frames. On the hold list, a chain of over ten moves is cut to its true first two and last two, with the true count of those between. A hive's own screen is sent a whole chain for every reason that it's held.
 - No hive is missing from the tiles, and no truck from the list that the warnings come from.
-- A hive's tile, a truck's manifest, the warning to take a hive off a truck, and the reply to a new move each call a hive held exactly when it is. A trace does too. A trace, the list of hives and a hive's own screen are told that it's destroyed exactly when it is, and a trace calls the rest cleared.
+- A hive's tile, a truck's manifest, the warning to take a hive off a truck, and the reply to a new move or a correction each call a hive held exactly when it is. A trace does too. A trace, the list of hives and a hive's own screen are told that it's destroyed exactly when it is, and a trace calls the rest cleared.
 - A tile, and the hold list, are sent a warning exactly for a hive that isn't held, retired or destroyed, and whose latest inspection found signs of disease.
 - An inspection's note makes no difference to the history that the crew is sent, or to a refusal of it (src/privacy.stet). One function alone can open a note, and does so only for a beekeeper.
 
@@ -39,7 +39,8 @@ Two limits are worth knowing:
 - Save a clearing for anything but a hold that there then was on the hive that it names.
 - Release a hive by clearing others, given that no move has a suspicion's id, which is checked.
 - Rewrite or erase a move, inspection, suspicion, clearing or destruction, or date one on a day that hasn't begun anywhere.
-- Sign one of those, a striking out, a loading or a departure with any name but the caller's, or any time but the server's.
+- Mark a move as corrected, unless it's the caller's own or she's a beekeeper, it stops counting just then, and a new move with its hives and its note takes its place.
+- Sign one of those, a striking out, a correction, a loading or a departure with any name but the caller's, or any time but the server's.
 
 **What today's calls do** (the mutations' claims)
 - A move between two hives, or a suspicion of one, is accepted exactly when its day has begun and isn't before 2000, unless the move goes into a hive after its destruction. It's saved as it was typed.
@@ -50,6 +51,9 @@ Two limits are worth knowing:
 - A hive's destruction is accepted exactly when its day has begun and isn't before 2000, and the hive isn't destroyed, on a waiting truck or given frames after that day. It's saved as it was typed, and can be struck out once. Neither changes which chains hold any other hive.
 - Withdrawing a suspicion frees no hive that the screen didn't list.
 - Striking out a move frees exactly the hives that the screen sent back. Its form is sent exactly those that it would free, with their real tags.
+- A correction stops the old version from counting, and adds one new one, with the day and number that were typed, the same hives and note, and the caller's name. No other move, suspicion, clearing or destruction changes. One that isn't saved changes nothing.
+- A correction is refused if the move no longer counts, so no version is corrected twice. It's also refused if it's the crew's and the move is someone else's, if it changes nothing, if a new move couldn't have its day, or if it's the crew's and would release a hive. It's refused for nothing else.
+- The beekeeper's correction releases only hives that the screen sent back. If it would release another, nothing is saved, and she's sent exactly those that it would release, with their real tags.
 - Free hives that are standing in the yard can be loaded onto a waiting truck that has room. Just those go on, and never one that's retired, destroyed or on another truck. No other truck changes. One can be taken off until the truck leaves.
 - A truck leaves only for the destination, and with the hives, that the screen sent back. Those hives go to that yard, and no others move.
 
@@ -74,15 +78,16 @@ The store refuses a change that breaks one of these, and they're tested too.
 
 - The hold list's counts of other chains and of ready hives, a trace's count of destroyed hives, and the name shown beside each entry.
 - That a fair striking out, withdrawal or departure is accepted, that the form for clearing together is sent at all, that an inspection is saved as it was typed, and that a round gives one to each ticked hive or to none.
+- Which moves have a "Correct" button, that an old version is marked "Corrected", and that a cleared hive is held again by a new version of its move.
 - Which hives and moves a trace lists, or the forecast for a new suspicion, a hive's history, and searching and sorting.
 - Which characters count as invisible or as spaces, and that an old record with twin tags still opens.
 - That strangers get nothing, and that the crew sees no email addresses.
 - All that the screens show, including the picture, the time on a printout, which hives are ticked and that a destroyed hive has no tile, and that an open form or yard stays open through other people's changes.
 - Old screens, two people at once, lost replies, crashes, a clock that's set back, an outbreak with 150 suspects among 3,000 hives and 24,000 moves, a yard of 1,000 that's cleared together, and a frame that's passed down a line of 3,000.
 
-src/drawn_season.tests also has three people make 140 drawn calls to the server, with several suspicions, old screens and restarts. After each, it compares the server with a plain model of the record, src/notebook.tests. That model has one time zone, no retired hives, and no inspections that are struck out.
+src/drawn_season.tests also has three people make 140 drawn calls to the server, with several suspicions, corrections, old screens and restarts. After each, it compares the server with a plain model of the record, src/notebook.tests. That model has one time zone, no retired hives, and no inspections that are struck out.
 
-Holds are worked out afresh for each call, so a large outbreak is slower. The one above takes about a quarter of a second for a screen, and a second to clear a hive or strike out a move. Clearing 937 of its hives together, with their 72,000 chains, takes the server three seconds. A few times as many chains would be over its limits for one call. Nothing is saved then, and the yard has to be cleared in parts.
+Holds are worked out afresh for each call, so a large outbreak is slower. The one above takes about a quarter of a second for a screen, and a second to clear a hive, or to correct or strike out a move. Clearing 937 of its hives together, with their 72,000 chains, takes the server three seconds. A few times as many chains would be over its limits for one call. Nothing is saved then, and the yard has to be cleared in parts.
 
 Nothing can be recorded without a connection. A screen that can't keep up to date says so.
 
