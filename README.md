@@ -74,7 +74,7 @@ The store refuses a change that breaks one of these, and they're tested too.
 - Only a beekeeper can set someone else's name.
 
 ## What's only tested
-`stet test --scripts` runs the tests. Its scripts need Python 3 and Chromium.
+`stet test --scripts` runs the tests. Its scripts need Python 3 and Chromium. It plays the outbreak below with 16,000 moves. For all 24,000, run `stet build` and then slow/largest_outbreak.py.
 
 - The hold list's counts of other chains and of ready hives, a trace's count of destroyed hives, and the name shown beside each entry.
 - That a fair striking out, withdrawal or departure is accepted, that the form for clearing together is sent at all, that an inspection is saved as it was typed, and that a round gives one to each ticked hive or to none.

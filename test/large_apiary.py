@@ -15,9 +15,9 @@ def date_of(day):
     return str(datetime.date(2024, 2, 1) + datetime.timedelta(days=day))
 
 
-def record_season(hive_ids, draw, first_day):
+def record_season(hive_ids, draw, first_day, count):
     moves = []
-    for _ in range(MOVES):
+    for _ in range(count):
         giver, taker = draw.sample(hive_ids, 2)
         day = date_of(first_day + draw.randrange(DAYS))
         moves.append({"from": giver, "to": taker, "frames": 2, "day": day})
@@ -107,12 +107,13 @@ def send_free_hives(hives, held, destination):
     return len(cargo)
 
 
-def record_two_seasons(draw):
+def record_two_seasons(draw, moves_last_year):
     for yard in YARDS:
         call("hives/add", first_tag=f"{yard}-001", count=HIVES_PER_YARD, yard=yard)
     hives = call("hives/list")
     hive_ids = [hive["id"] for hive in hives]
-    return hives, record_season(hive_ids, draw, 0) + record_season(hive_ids, draw, LAST_YEAR)
+    this_year = record_season(hive_ids, draw, 0, MOVES)
+    return hives, this_year + record_season(hive_ids, draw, LAST_YEAR, moves_last_year)
 
 
 def play_season(hives, moves, suspects):
@@ -158,12 +159,14 @@ def play_outbreak(moves, suspects):
     work_off_largest_yard()
 
 
-def play():
+def play(moves_last_year):
     draw = random.Random(1)
-    hives, moves = record_two_seasons(draw)
+    hives, moves = record_two_seasons(draw, moves_last_year)
     suspects = draw.sample([hive["id"] for hive in hives], OUTBREAK_SUSPECTS)
     play_season(hives, moves, suspects[:SUSPECTS])
     play_outbreak(moves, suspects)
 
 
-run(play)
+# With a full season last year too, this takes over a minute. slow/largest_outbreak.py does that.
+if __name__ == "__main__":
+    run(lambda: play(moves_last_year=4_000))
