@@ -15,53 +15,64 @@ Two limits are worth knowing:
 - **A clearing takes the date on the beekeeper's device.** Suppose that the crew's date is ahead of hers, and they take frames from the hive just before she clears it, but record that afterward. The move is dated after the day of the clearing, so it isn't followed, and the hive that got the frames isn't held. To catch it, mark the giver as suspect again, from the day of its clearing.
 
 ## What's proved
-`stet prove` shows these for any records at all.
+`stet prove` shows these for any records at all. They're about the server, and not about what the screens draw.
 
 **Which hives are held** (src/hold_rule.stet)
-- The trace holds a hive exactly when it's suspect, or a chain of moves reaches it in date order from on or after the suspect day, and the beekeeper has neither cleared that nor destroyed the hive. Chains go on through a destroyed hive. Struck-out moves, the old versions of corrected ones, withdrawn suspicions, and frames that left a hive after the day of its clearing don't count.
+- A hive is held exactly when it has a reason to be that the beekeeper hasn't cleared, and it isn't destroyed. A reason is its own suspicion, or a move into it that ends a chain. A chain leads from a suspect by moves in date order, beginning on or after the suspect day.
+- Struck-out moves, the old versions of corrected ones, and withdrawn suspicions don't count. Chains go on through a destroyed hive.
+- A cleared reason doesn't follow the frames that leave the hive after the day of its clearing. Any other reason still does, including a new suspicion or a corrected move.
 - Adding a move never releases a hive. One that was never suspect and never got a frame is never held.
 
 **What the server tells the crew** (src/shown_rule.stet, and the queries' claims)
-- The hold list has every held hive once, with its real tag and yard, and no other hive. No chain that holds a hive is shorter than the one that it shows.
+- The hold list has every held hive once, with its real tag and yard, and no other hive. The chain that it gives is a shortest one.
 - Each hive on it is given the first of these that fits: suspect, signs of disease, doubtful, ready, or its due day. One that's called ready is still held and isn't a suspect, and its latest inspection was healthy, at least 21 days after the last move of every chain that holds it.
-- Each chain, there and for a hive's own screen, goes from a suspect all the way to that hive, by recorded moves in date order, with their real tags, days and numbers of frames. On the hold list, a chain of over ten moves is cut to its true first two and last two, with the true count of those between. A hive's own screen is sent a whole chain for every reason that it's held.
-- No hive is missing from the tiles, and no truck from the list that the warnings come from.
-- A hive's tile, a truck's manifest, the warning to take a hive off a truck, and the reply to a new move or a correction each call a hive held exactly when it is. A trace does too. A trace, the list of hives and a hive's own screen are told that it's destroyed exactly when it is, and a trace calls the rest cleared.
-- A tile, and the hold list, are sent a warning exactly for a hive that isn't held, retired or destroyed, and whose latest inspection found signs of disease.
-- An inspection's note makes no difference to the history that the crew is sent, or to a refusal of it (src/privacy.stet). One function alone can open a note, and does so only for a beekeeper.
+- A hive's own screen is sent a whole chain for every reason that it's held. Each goes from a suspect to that hive, by recorded moves in date order, with their real tags, days and numbers of frames.
+- The hold list's chains are just as true. One of over ten moves is cut to its first two and last two, with the right count of those between.
+- The list of hives, which the tiles are drawn from, has every hive. The list of trucks has every truck, and names just the held hives on each.
+- A hive is called held exactly when it is: on its tile, on a manifest, in a trace that lists it, and in the reply to a new move or a correction.
+- A hive is called destroyed exactly when it is: in the list of hives, on its own screen, and in a trace that lists it. A trace calls a hive cleared only if it's neither held nor destroyed.
+- A hive has a warning exactly when its latest inspection found signs of disease, and it isn't held, retired or destroyed.
+- Nothing that the crew is sent of a hive's history depends on an inspection's note (src/privacy.stet). One function alone can open a note, and does so only for a beekeeper.
 
 **What no call can do,** even one that's added later (src/state.stet)
 - Mark a held hive as loaded, send off a truck that has one, or change a truck that has left.
 - Load a destroyed hive, or destroy one that's on a waiting truck.
 - Date a move into a hive after its destruction, whichever of the two is recorded first.
-- Release a hive, if the caller is crew.
+- Release a hive, if the caller is crew. Their correction of a day can still make one ready to clear sooner.
 - Clear a hive, raise or withdraw a suspicion, record an inspection, or record or strike out a destruction, unless the caller is a beekeeper.
-- Save a clearing for anything but a hold that there then was on the hive that it names.
-- Release a hive by clearing others, given that no move has a suspicion's id, which is checked.
+- Clear a hive of a reason that isn't holding it.
+- Release a hive by clearing others.
 - Rewrite or erase a move, inspection, suspicion, clearing or destruction, or date one on a day that hasn't begun anywhere.
-- Mark a move as corrected, unless it's the caller's own or she's a beekeeper, it stops counting just then, and a new move with its hives and its note takes its place.
-- Sign one of those, a striking out, a correction, a loading or a departure with any name but the caller's, or any time but the server's.
+- Correct someone else's move, if the caller is crew.
+- Mark a move as corrected, unless it stops counting just then, and a new move with its hives and its note takes its place.
+- Sign an entry, a striking out, a correction, a loading or a departure with any name but the caller's, or any time but the server's.
 
 **What today's calls do** (the mutations' claims)
-- A move between two hives, or a suspicion of one, is accepted exactly when its day has begun and isn't before 2000, unless the move goes into a hive after its destruction. It's saved as it was typed.
+
+When someone confirms a decision, their screen sends back the hives or the reasons that it was about. Below, those are "confirmed". A "fair day" is one that has begun somewhere, and isn't before 2000.
+
+- A move between two hives, or a suspicion of one, is accepted exactly when its day is fair, unless the move goes into a hive after its destruction. It's saved as it was typed.
 - Recording an inspection or a round, striking out an inspection, or editing a hive, holds and releases no hive. Recording a move releases none, even if the beekeeper does it. Raising a suspicion or striking out a move changes no other move, suspicion or clearing.
-- A clearing answers just the reasons that the screen sent back, and the screen was given a chain for each. It frees that hive. Its day is the device's, which has to be today somewhere, or that of a later move out that isn't struck out. It's accepted if the reasons are current and those days have begun.
+- A clearing frees its hive, and answers just the reasons that were confirmed. The hive's screen is sent a chain for each reason that it's given to confirm.
+- A clearing takes the device's date, which has to be today somewhere, or the day of the hive's last move out if that's later and still counts. It's accepted if the reasons are still the same and that day has begun.
 - The form for clearing together is sent just a yard's ready hives, each with its inspection's day, and the true suspect and last move of every chain that holds it.
-- Clearing together frees exactly the hives that the screen sent back, and gives each the clearing that it would have had alone, given that no move has a suspicion's id. It's accepted only if each is then ready, and held for just the reasons that were sent. It's always accepted if there's at least one, they're all so, and the days are right as for one hive.
-- A hive's destruction is accepted exactly when its day has begun and isn't before 2000, and the hive isn't destroyed, on a waiting truck or given frames after that day. It's saved as it was typed, and can be struck out once. Neither changes which chains hold any other hive.
-- Withdrawing a suspicion frees no hive that the screen didn't list.
-- Striking out a move frees exactly the hives that the screen sent back. Its form is sent exactly those that it would free, with their real tags.
-- A correction stops the old version from counting, and adds one new one, with the day and number that were typed, the same hives and note, and the caller's name. No other move, suspicion, clearing or destruction changes. One that isn't saved changes nothing.
-- A correction is refused if the move no longer counts, so no version is corrected twice. It's also refused if it's the crew's and the move is someone else's, if it changes nothing, if a new move couldn't have its day, or if it's the crew's and would release a hive. It's refused for nothing else.
-- The beekeeper's correction releases only hives that the screen sent back. If it would release another, nothing is saved, and she's sent exactly those that it would release, with their real tags.
+- Clearing together frees exactly the hives that were confirmed, and gives each the clearing that it would have had alone. It's accepted only if each is then ready, and held for just the confirmed reasons. It always is if there's at least one, they're all so, and the days are right as for one hive.
+- A hive's destruction is accepted exactly when its day is fair, and the hive isn't destroyed, on a waiting truck or given frames after that day. It's saved as it was typed, and can be struck out once. Neither changes which chains hold any other hive.
+- Withdrawing a suspicion frees no hive but those that were confirmed. Its form shows only how many those are.
+- Striking out a move frees exactly the hives that were confirmed. Its form is sent exactly those that it would free, with their real tags.
+- A correction stops the old version from counting, and adds one new one, with the day and number that were typed, the same hives and note, and the caller's name. One that isn't saved changes nothing.
+- A correction changes no other move, suspicion, clearing or destruction. But it may hold cleared hives again, even if only its number changed.
+- A correction is refused if the move no longer counts, if it changes nothing, or if a new move couldn't have its day. The crew's is also refused if the move is someone else's, or if it would release a hive. It's refused for nothing else.
+- The beekeeper's correction releases only hives that she has confirmed. If it would release another, nothing is saved, and she's sent exactly those that it would release, with their real tags.
 - Free hives that are standing in the yard can be loaded onto a waiting truck that has room. Just those go on, and never one that's retired, destroyed or on another truck. No other truck changes. One can be taken off until the truck leaves.
-- A truck leaves only for the destination, and with the hives, that the screen sent back. Those hives go to that yard, and no others move.
+- A truck leaves only for the destination, and with the hives, that were confirmed. Those hives go to that yard, and no others move.
 
 ### Where the proofs stop
-- They end at the server's replies. What a page draws from those, and what it sends back, is only tested.
+- They end at the server's replies. That a screen shows those rightly, and sends back just what its reader saw, is only tested.
 - They take Stet's store and sign-in on trust, and the server's clock. Those about days are for a clock between 1970 and the year 9000.
-- They're about calls that return. So even a call that's "accepted" may be stopped by a panic, by a check in the next section, or by the server's limits on memory and time. It then saves nothing.
-- "What no call can do" is about this build's changes, and says nothing of rows that were saved earlier. Most of it is put in the words of src/rules.stet, and that those refuse enough is only tested, by breaking each rule in src/state.tests.
+- Those that say a clearing releases no other hive, and what clearing together saves, assume that no move has a suspicion's id. That's checked on every change.
+- A call that's "accepted" is still refused if its caller may not make it, or if a field is past its limit, as 100 frames is. It may also be stopped by a panic, by a check in the next section, or by the server's limits on memory and time. It then saves nothing.
+- Most of "What no call can do" is proved by showing that every call passes the checks in src/rules.stet. That those checks say what the list says is only tested, by breaking each rule in src/state.tests. None of it covers what an earlier release saved.
 
 ## What's checked on every change
 The store refuses a change that breaks one of these, and they're tested too.
@@ -76,9 +87,13 @@ The store refuses a change that breaks one of these, and they're tested too.
 ## What's only tested
 `stet test --scripts` runs the tests. Its scripts need Python 3 and Chromium. It plays the outbreak below with 16,000 moves. For all 24,000, run `stet build` and then slow/largest_outbreak.py.
 
-- The hold list's counts of other chains and of ready hives, a trace's count of destroyed hives, and the name shown beside each entry.
-- That a fair striking out, withdrawal or departure is accepted, that the form for clearing together is sent at all, that an inspection is saved as it was typed, and that a round gives one to each ticked hive or to none.
-- Which moves have a "Correct" button, that an old version is marked "Corrected", and that a cleared hive is held again by a new version of its move.
+- The hold list's counts of other chains and of ready hives, and the name shown beside each entry.
+- The list of traces, with its counts of held and destroyed hives. Its "All cleared" is neither proved nor tested.
+- Whether a hive that's neither held nor destroyed is called free, loaded or retired.
+- That a fair striking out, withdrawal or departure is accepted, that a withdrawal lifts its holds, and that the form for clearing together is sent at all.
+- That an inspection is saved as it was typed, that striking it out stops it from counting, and that a round gives one to each ticked hive or to none.
+- The list of moves, including which say "Suspect frames" or "Corrected", and which have a "Correct" button.
+- That a cleared hive is held again by a new version of its move.
 - Which hives and moves a trace lists, or the forecast for a new suspicion, a hive's history, and searching and sorting.
 - Which characters count as invisible or as spaces, and that an old record with twin tags still opens.
 - That strangers get nothing, and that the crew sees no email addresses.
