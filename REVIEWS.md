@@ -38,3 +38,32 @@ Each of these may be meant, and could still hurt. I saw each happen.
 5. **A hive with signs of disease can leave with no question asked.** That's so if it's found sick after it's loaded, since "Send off" doesn't name it, or if it's tapped on a screen that has missed the news.
 6. **A late record can miss its chain,** in three ways that README.md or NOTES.md gives. It's dated a day after its giver's clearing, by a device whose date is ahead. Or it names a tag that a destroyed hive has given up to a new one. Or it names a tag that only looks the same, such as "H1" with a Cyrillic letter, which can be added beside the Latin one.
 7. **Very large outbreaks meet the server's limits.** With 900 suspects and 24,000 moves, clearing 345 hives together was refused. README.md says to clear in parts, but each hive has to be unticked by itself. And if 4,000 moves go through one hive, such as a store of combs, 150 suspects make each screen take six seconds, and that hive's own screen fails for lack of memory.
+
+## 2027-01-08, a second look, of 99dc717
+
+The code is the same as above, so those four bugs are still there. I looked where that review didn't, and found two more, both in the page. Nothing that I tried loaded a held hive, released one wrongly, lost a record or showed the crew a note.
+
+**Tried on the built server and in Chromium:** records saved by three earlier releases; a hold list left open through an upgrade; two beekeepers demoting each other at once (60 times); a slow signal; taps on a phone; and a round and a clearing among 1,819 held hives. **Tried in scenes:** invitations that are repeated, withdrawn or expired; people demoted or disabled with a screen open; signing in again; searching and sorting; accented tags; a truck that changes under an open question; and clearing together with lost or late calls. **Not tried:** out/backup, since the tool that it needs isn't on this machine.
+
+### Bugs, worst first
+
+**1. On a slow signal, an old hold list prints as up to date, even one that says "No hive is held".**
+- **Input:** There are 3,000 hives and 24,000 moves, and none is held. Open the hold list in Chromium, and then slow its connection to 1 KB a second without breaking it, as a proxy can. At 6:12:40, mark a suspect whose frames hold 1,819 hives. Print at 6:14:57.
+- **Right answer:** "Out of date", and about 6:12. NOTES.md says that the paper gives the time when its screen was last up to date, within a minute, and warns if that's over two minutes ago.
+- **What it did:** The paper said "Last up to date on Jan 8, 2027, 6:14 PM", "Free to load 3000" and "No hive is held", with no warning. Its time kept up with the clock until the holds arrived, five and a half minutes after the marking. The screen never said that it was behind, though README.md says that it does. The same went on for over two and a half minutes at 2 KB a second, and for four minutes with 608 held hives at 0.5 KB.
+
+**2. Searching the hives for "Signs of disease" finds none.**
+- **Input:** Record signs of disease in H6, and load H3 on the truck "Flatbed". On Hives, their rows say "Signs of disease" and "On Flatbed". Search for `Signs of disease`, `disease` or `Flatbed`.
+- **Right answer:** H6, or H3 for the last. The search finds "Healthy", "Doubtful" and "Held" in the same two columns, so its reader will take an empty answer to mean that no hive is sick.
+- **What it did:** It said "No results". H6 is found by `sick`, which isn't in its row. Likewise, on Moves, `Suspect` and `Jan 3` don't find a row that shows "Suspect frames" and "Jan 3".
+
+### For the owner to decide
+Each of these may be meant, and could still hurt. I saw each happen.
+
+1. **Changing a suspect day undoes that suspicion's clearings.** H1, H2 and H3 are cleared, and H2 gives to H6 two days later. She moves H1's day from February 10 to the 11th as NOTES.md says, by marking it again and withdrawing the old one. All three are held again, and so is H6, which had never been.
+2. **The form for a move doesn't warn of a giver with signs of disease, or a destroyed suspect.** Neither is held. Frames from the first are recorded with no word of it, though loading that hive asks first. For the second, the crew hears only afterward that the hive that got them is held.
+3. **A new hold moves a truck's tiles, so a tap can load the wrong hive.** On a phone, a loaded hive becomes held, and its warning pushes the tiles down by nearly two rows. A second later, a tap where H10 had been loaded H2. A tap after 0.3 seconds was rightly dropped.
+4. **"Tick all" in a round also ticks the hives with signs of disease.** One of those that's past its due day is then "Ready to clear". It starts ticked in the form for clearing together, which doesn't mention the disease.
+5. **Editing a hive leaves no record, and changes the manifest of a truck that has left.** H6 leaves on a truck, and she then renames it X9 and changes its yard. The manifest says X9, and the hive's history doesn't have the old tag, the change of yard or who made it.
+6. **A disabled beekeeper's invitations still work.** She invites another address as a beekeeper, and is then disabled. Its link still makes a beekeeper's account, unless someone finds it in People and deletes it.
+7. **Once the notice that a screen is out of date is dismissed, it stays away.** Ten minutes later, still with no signal, the hold list looks current. Its printout does say "Out of date".
