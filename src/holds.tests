@@ -53,6 +53,15 @@ pub fn forked_outbreak() -> (TestClient, TestClient) {
   (bea, cal)
 }
 
+// H1 to H6 are at Home, with no moves, and H1 is suspect from February 9. Returns the beekeeper,
+// Cal of the crew, and the suspicion's id.
+pub fn lone_suspect() -> (TestClient, TestClient, Text) {
+  (bea, cal) = (beekeeper(), crew("cal"))
+  add_hives(bea, 6)
+  id = mark_suspect(bea, "H1", february(9))
+  (bea, cal, id)
+}
+
 test "only the beekeeper can clear a hive, which releases no other and lasts through a restart" {
   play(() => {
     (bea, cal, _) = outbreak()
