@@ -33,6 +33,7 @@
 ## Other rules
 - A move has a date and no time, so two on one day count in either order.
 - A move is recorded even if its hives are held, loaded or retired, or its giver is destroyed. The form warns if the giver is held.
+- The form for a move suggests today. After a move is recorded for a past day, it suggests that day for ten minutes, by the device's clock and even past midnight. That day then stays for as long as anything is filled in, and for a minute after it's all wiped, in case it's typed again. The message that a move is recorded names its day, unless that's today.
 - The crew can strike out their own moves, except those that have carried suspect frames. The beekeeper can strike out any.
 - The form for striking out a move names, in tag order, the hives that would stop being held, or says that none would. If any would, it says to record the right move first. If they've changed when it's confirmed, even in view of its reader, nothing is struck out, and it shows the new list and keeps the reason.
 - A move that still counts can be corrected from the list of moves, with no reason. That changes its day, its number of frames or both, which are checked as for a new move. Its hives and note stay. The new version has the name of whoever corrected it, and is theirs to correct or strike out. They're told if the hive that got the frames is then held.

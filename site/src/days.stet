@@ -1,14 +1,17 @@
 // Days as the person at this device knows them.
 import locale
+import tab
 import time { Date }
 
 pub var today = current_day()
 
 // A phone may be left open overnight, and mustn't date the morning's moves yesterday.
 task follow_the_calendar {
+  restart on tab.visible
+
   loop {
-    await sleep(10s)
     @today = current_day()
+    await sleep(10s)
   }
 }
 
@@ -19,4 +22,9 @@ pub fn day_of(moment: Moment) -> Date { locale.local_date(moment) else time.date
 // Leaves out the year if it's this one.
 pub fn text(day: Date) -> Text {
   locale.date(day, if day.year == @today.year { :month_and_day } else { :medium })
+}
+
+// It's false if the device's clock has been set back, since the age is then unknown.
+pub fn is_within(span: Duration, earlier: Moment, later: Moment) -> Bool {
+  earlier <= later <= earlier + span
 }

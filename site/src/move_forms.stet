@@ -1,5 +1,7 @@
 // The forms that record a move, correct one and strike one out.
 import calls
+import form_state
+import runs
 import text_search
 import time { Date }
 import widgets/combobox { Option, SearchableSelect }
@@ -12,29 +14,56 @@ import ./days
 import ./forms { DayField, DialogButtons, Field, ReasonDialog }
 import ./parts { Tags }
 
+// Someone who is copying from a notebook has many moves for one past day.
+const keep_day_for = 10m
+
+// Someone who has emptied the form may only be mending a slip.
+const time_to_retype = 1m
+
+data KeptDay { day: Date, until: Moment }
+
 pub view MoveForm(all_hives: [ListedHive]) {
-  // Someone who is copying from a notebook has many moves for one past day.
-  var past_day: Date? = none
+  var kept: KeptDay? = none
+  live has_begun = form_state.is_dirty("new-move")
   var giver_tag = ""
 
   // The picker accepts a tag in capitals or small letters, and reports it as it was typed.
   live giver = all_hives.first_where(hive => text_search.equals_no_case(hive.tag, @giver_tag))
 
-  task forget_day_overnight {
-    restart on days.today
+  // Timers stop while a phone sleeps, so this reads the clock, each second and at the first key.
+  task forget_day_in_time {
+    restart on @kept
 
-    @past_day = none
+    while @kept is some(kept) and days.is_within(keep_day_for, Clock.now(), kept.until) {
+      if @has_begun {
+        await until not @has_begun
+        @kept = KeptDay { ..kept, until: max(kept.until, Clock.now() + time_to_retype) }
+      }
+
+      await runs.race(() => await sleep(1s), () => { await until @has_begun })
+    }
+
+    @kept = none
   }
 
   fn record(move: NewMove) {
+    // The reply may not be read until the phone next wakes.
+    sent_at = Clock.now()
     is_held = await Server.moves.record(move)
     @giver_tag = ""
-    @past_day = if move.day == days.today { none } else { some(move.day) }
+    @kept = if move.day < days.day_of(sent_at) {
+      some(KeptDay { day: move.day, until: sent_at + keep_day_for })
+    } else {
+      none
+    }
+
+    for_day = if move.day == days.current_day() { "" } else { " for {days.text(move.day)}" }
     tag = all_hives.first_where(hive => hive.id == move.to)?.tag else "That hive"
-    announce("The move is recorded.", tag, is_held)
+    announce("The move is recorded{for_day}.", tag, is_held)
   }
 
   <form
+    id="new-move"
     class="card move-form"
     aria-label="Record a move"
     on.submit={
@@ -46,7 +75,7 @@ pub view MoveForm(all_hives: [ListedHive]) {
     <HivePicker label="From hive" name="from" all_hives={all_hives} on.choose={@giver_tag = value}/>
     <HivePicker label="To hive" name="to" all_hives={all_hives}/>
     <Field label="Frames" name="frames" inputmode="numeric" value="1" required/>
-    <DayField label="Moved on" day={@past_day else days.today}/>
+    <DayField label="Moved on" day={@kept?.day else days.today}/>
     <Field label="Note" name="note" placeholder="Optional" autocomplete="off"/>
     <button class="primary">"Record move"</button>
     if @giver is some(giver) and giver.status is :held {

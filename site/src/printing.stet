@@ -6,6 +6,7 @@ import notices
 import router
 import tab
 import ../../src/account
+import ./days { is_within }
 
 const fresh_for = 2m
 const check_every = 10s
@@ -86,9 +87,4 @@ pub view PaperDate(on.compare) {
 
 pub fn check_same<T: Equal>(latest: T, shown: T) {
   if latest != shown { fail calls.invalid("This screen hasn't caught up.") }
-}
-
-// It's false if the device's clock has been set back, since the age is then unknown.
-fn is_within(span: Duration, earlier: Moment, later: Moment) -> Bool {
-  earlier <= later <= earlier + span
 }
