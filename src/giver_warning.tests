@@ -1,8 +1,11 @@
 // The warning not to take frames from a held hive.
 import test_tabs { BrowserTab, css }
 import server/scenarios
-import ./holds { held_tags, lone_suspect }
+import server/scenarios { wait }
+import ./holds { clear_hive, held_tags, lone_suspect, mark_suspect }
 import ./main { play }
+import ./moves { listed_moves, march }
+import ./twins { rename }
 
 with scenarios, test_tabs
 
@@ -24,5 +27,63 @@ test "spaces round a held hive's tag don't lose its warning" {
     expect warned_of(tab) == ["H1"]
     tab.click("Record move")
     expect held_tags(cal) == "H1 H2" and warned_of(tab).is_empty()
+  })
+}
+
+type Entry = typed | picked | typed_and_left | typed_over | taken_back
+type News = nothing | h1_cleared | h2_held | tags_swapped
+
+// This doesn't say which spellings the form takes, but records the move to find out.
+test "the form warns just when the move that it would record is out of a held hive" {
+  set_time_limit(5m)
+  play(() => {
+    (bea, cal, _) = lone_suspect()
+    tab = cal.open_tab("/moves")
+    tab.type("To hive", "H6")
+    (tag, entry, news) = (each("H1", "H2"), each(Entry.all), each(News.all))
+    spelling = if entry is :typed and news is :nothing {
+      each(
+        copy tag,
+        " {tag}",
+        "{tag}  ",
+        "{tag.lower_ascii()} ",
+        "{tag}\u{a0}",
+        "\u{200b}{tag}",
+        "{tag}0",
+      )
+    } else {
+      "{tag} "
+    }
+
+    if entry is :typed_over | :taken_back {
+      tab.type("From hive", if tag == "H1" { "H2" } else { "H1" })
+      tab.press("tab")
+    }
+
+    tab.type("From hive", spelling)
+    match entry {
+      :typed | :typed_over => {}
+      :picked => tab.click(css("[role=option]", text: tag))
+      :typed_and_left => tab.press("tab")
+      :taken_back => for _ in 0..2 { tab.press("escape") }
+    }
+
+    match news {
+      :nothing => {}
+      :h1_cleared => clear_hive(bea, "H1")
+      :h2_held => _ = mark_suspect(bea, "H2", march(1))
+      :tags_swapped => {
+        rename(bea, "H1", "X1")
+        rename(bea, "H2", "H1")
+        rename(bea, "X1", "H2")
+      }
+    }
+
+    wait(2s)
+    (warned, held) = (warned_of(tab), held_tags(cal))
+    tab.press_in("Note", "enter")
+    givers = listed_moves(cal).map(row => row.move.from.tag)
+    expect warned == givers.filter(giver => held.contains(giver))
+    if spelling == "{tag} " and entry is not :taken_back { expect givers.size == 1 }
   })
 }

@@ -20,7 +20,7 @@ fn two_hives() -> TestClient {
   bea
 }
 
-fn rename(bea: TestClient, from: Str, to: Tag) {
+pub fn rename(bea: TestClient, from: Str, to: Tag) {
   id = hive_id(bea, from)
   details = bea.send(Server.hives.one(id)).details
   _ = bea.send(Server.hives.update(id, Edit.of(details, Details { ..details, tag: to })))
