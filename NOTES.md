@@ -29,10 +29,11 @@
 16. No move that counts goes into a hive after the day of its destruction.
 17. Only one version of a move ever counts, even if two people correct it at once or a reply is lost.
 18. A correction that's refused changes nothing.
+19. A move's form warns whenever its screen knows that the hive it takes for the giver is held.
 
 ## Other rules
 - A move has a date and no time, so two on one day count in either order.
-- A move is recorded even if its hives are held, loaded or retired, or its giver is destroyed. The form warns if the giver is held.
+- A move is recorded even if its hives are held, loaded or retired, or its giver is destroyed. The form warns as soon as it takes what's typed for a held hive.
 - The form for a move suggests today. After a move is recorded for a past day, it suggests that day for ten minutes, by the device's clock and even past midnight. That day then stays for as long as anything is filled in, and for a minute after it's all wiped, in case it's typed again. The message that a move is recorded names its day, unless that's today.
 - The crew can strike out their own moves, except those that have carried suspect frames. The beekeeper can strike out any.
 - The form for striking out a move names, in tag order, the hives that would stop being held, or says that none would. If any would, it says to record the right move first. If they've changed when it's confirmed, even in view of its reader, nothing is struck out, and it shows the new list and keeps the reason.

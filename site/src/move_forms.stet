@@ -1,4 +1,5 @@
 // The forms that record a move, correct one and strike one out.
+import browser
 import calls
 import form_state
 import runs
@@ -25,10 +26,8 @@ data KeptDay { day: Date, until: Moment }
 pub view MoveForm(all_hives: [ListedHive]) {
   var kept: KeptDay? = none
   live has_begun = form_state.is_dirty("new-move")
-  var giver_tag = ""
-
-  // The picker accepts a tag in capitals or small letters, and reports it as it was typed.
-  live giver = all_hives.first_where(hive => text_search.equals_no_case(hive.tag, @giver_tag))
+  var giver_id = ""
+  live giver = all_hives.first_where(hive => hive.id == @giver_id)
 
   // Timers stop while a phone sleeps, so this reads the clock, each second and at the first key.
   task forget_day_in_time {
@@ -50,7 +49,6 @@ pub view MoveForm(all_hives: [ListedHive]) {
     // The reply may not be read until the phone next wakes.
     sent_at = Clock.now()
     is_held = await Server.moves.record(move)
-    @giver_tag = ""
     @kept = if move.day < days.day_of(sent_at) {
       some(KeptDay { day: move.day, until: sent_at + keep_day_for })
     } else {
@@ -72,7 +70,7 @@ pub view MoveForm(all_hives: [ListedHive]) {
       form.reset()
     }
   >
-    <HivePicker label="From hive" name="from" all_hives={all_hives} on.choose={@giver_tag = value}/>
+    <HivePicker label="From hive" name="from" all_hives={all_hives} on.choose={@giver_id = value}/>
     <HivePicker label="To hive" name="to" all_hives={all_hives}/>
     <Field label="Frames" name="frames" inputmode="numeric" value="1" required/>
     <DayField label="Moved on" day={@kept?.day else days.today}/>
@@ -97,6 +95,8 @@ fn announce(news: Str, tag: Str, is_held: Bool) {
 
 const most_options = 50
 
+// `on.choose` hears what the form would send, each time that changes. It's a hive's id if the
+// picker has taken one.
 view HivePicker(label: Str, name: HtmlName, all_hives: [ListedHive], on.choose: Text) {
   var search = ""
   live wanted = names.tidy(@search)
@@ -110,6 +110,12 @@ view HivePicker(label: Str, name: HtmlName, all_hives: [ListedHive], on.choose: 
     label: hive.tag,
   })
 
+  // The picker's events give only its text, and it has rules of its own for which hive that is.
+  fn follow_choice(input: HTMLElement) {
+    MutationObserver(_ => on.choose(input.get_attribute("form-value") else ""))
+      .observe(input, attribute_filter: ["form-value"])
+  }
+
   <div>
     <label>
       {label}
@@ -121,7 +127,7 @@ view HivePicker(label: Str, name: HtmlName, all_hives: [ListedHive], on.choose: 
         no_options="No hive has that tag."
         not_an_option="Choose a hive from the list."
         on.search={@search = value}
-        on.change={on.choose(value)}
+        on.mount={follow_choice(element)}
       />
     </label>
   </div>
