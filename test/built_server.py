@@ -9,9 +9,8 @@ import urllib.request
 
 URL = os.environ["URL"].rstrip("/")
 LOGIN = {"email": "bea@example.com", "password": "a-long-password"}
-browser = urllib.request.build_opener(
-    urllib.request.ProxyHandler({}), urllib.request.HTTPCookieProcessor(http.cookiejar.CookieJar())
-)
+cookies = http.cookiejar.CookieJar()
+browser = urllib.request.build_opener(urllib.request.ProxyHandler({}), urllib.request.HTTPCookieProcessor(cookies))
 
 
 def call(name, **arguments):
