@@ -1,11 +1,14 @@
 // What a printout says about its own age.
+import random
 import test_server
 import test_tabs { BrowserTab, css }
+import time
 import server/scenarios { kill, move_clock, start, wait }
-import ./holds { mark_suspect, outbreak }
+import ./holds { lone_suspect, mark_suspect, outbreak }
 import ./loading { add_truck, departure, load_hives }
 import ./main { play }
-import ./moves { march }
+import ./moves { march, move_frames }
+import ./hives
 
 with scenarios, test_tabs
 
@@ -17,7 +20,7 @@ fn top_of_paper(tab: BrowserTab) -> Text {
   top.replace("\u{202f}", " ")
 }
 
-fn as_of(time: Str) -> Text { "Last up to date on {time}. Check the app before loading." }
+fn as_of(when: Str) -> Text { "Last up to date on {when}. Check the app before loading." }
 
 test "a printout says when its screen was last up to date, and warns if that's a while ago" {
   set_time_limit(3m)
@@ -41,6 +44,14 @@ test "a printout says when its screen was last up to date, and warns if that's a
 type Paper = hold_list | trace | manifest
 type Lapse = no_signal | dead_line | hidden_tab | server_down
 
+fn address_of(paper: Paper, suspicion: Str, truck: Str) -> Text {
+  match paper {
+    :hold_list => "/"
+    :trace => "/traces/{suspicion}"
+    :manifest => "/trucks/{truck}"
+  }
+}
+
 test "whatever keeps a screen from hearing of changes, its printout has the time that it last did" {
   set_time_limit(10m)
   play(() => {
@@ -49,12 +60,7 @@ test "whatever keeps a screen from hearing of changes, its printout has the time
     truck = add_truck(cal, "Flatbed")
     load_hives(cal, truck, ["H6"])
     cal.send(departure(cal, truck))
-    tab = cal.open_tab(match each(Paper.all) {
-      :hold_list => Text("/")
-      :trace => "/traces/{suspicion}"
-      :manifest => "/trucks/{truck}"
-    })
-
+    tab = cal.open_tab(address_of(each(Paper.all), suspicion, truck))
     wait(1m)
     lapse = each(Lapse.all)
     match lapse {
@@ -140,5 +146,82 @@ test "a screen that's out of date can still be printed" {
     tab.click("Print")
     expect tab.is_enabled("Print") and tab.browser_messages().is_empty()
     expect top_of_paper(tab).starts_with("Out of date")
+  })
+}
+
+// ## Drawn signals
+
+// On `small_answers`, the lists and the news of changes to them are lost, and all else gets
+// through.
+type Signal = good | small_answers | none_at_all
+
+fn set_signal(tab: BrowserTab, signal: Signal) {
+  match signal {
+    :good => tab.set_network(:ok)
+    :small_answers =>
+      tab.set_network(:lost_reply(test_server.every_time), only: "/li", optional: true)
+    :none_at_all => tab.set_network(:offline)
+  }
+}
+
+fn says_behind(tab: BrowserTab) -> Bool { tab.screen().contains("This screen is behind") }
+
+// The start of the minute that a printout gives, which has to be between nine and ten.
+fn time_on(top: Str) -> Moment {
+  minute = top.cut_text("Last up to date on Mar 1, 2027, 9:").1 else panic("it has no time")
+  time.parse("2027-03-01T09:{minute[..2]}:00Z") else panic("that isn't a minute")
+}
+
+// How many hives a printout calls held.
+fn held_on(tab: BrowserTab, paper: Paper) -> Int {
+  tab.set_printing(true)
+  count = tab.count(css(match paper {
+    :hold_list => ".held-card"
+    :trace => "td .badge.danger"
+    :manifest => "main .alert.danger.notice"
+  }))
+
+  tab.set_printing(false)
+  count
+}
+
+test "on any signal, a printout has all that was saved by its time, and its screen warns when it does" {
+  set_time_limit(10m)
+  play(() => {
+    (bea, cal, suspicion) = lone_suspect()
+    bea.send(Server.hives.add("H7", 12, "Home"))
+    takers = List.filled_by(17, i => "H{i + 2}")
+    truck = add_truck(cal, "Flatbed", room: 20)
+    paper = each(Paper.all)
+    if paper is :manifest {
+      load_hives(cal, truck, takers.map(tag => tag[..]))
+      cal.send(departure(cal, truck))
+    }
+
+    tab = cal.open_tab(address_of(paper, suspicion, truck))
+    var rng = random.new(each(1, 2))
+
+    // When each hive on the paper was held. H1 isn't on the truck.
+    var held_at: List<Moment> = if paper is :manifest { [] } else { [Clock.now()] }
+    for taker in takers {
+      signal = Signal.all[rng.below(Signal.all.size)]
+      set_signal(tab, signal)
+      wait(30s * rng.below(2))
+      if rng.below(2) == 0 {
+        move_frames(cal, "H1", taker, march(1))
+        held_at.push(Clock.now())
+      }
+
+      wait([45s, 55s, 135s][rng.below(3)])
+      (top, held) = (top_of_paper(tab), held_on(tab, paper))
+      expect held >= held_at.count(at => at < time_on(top))
+      expect says_behind(tab) == top.starts_with("Out of date")
+      if time_on(top) + 3m < Clock.now() { expect top.starts_with("Out of date") }
+
+      // A screen that has missed nothing, and can be told so, is up to date.
+      if signal is :good or (signal is :small_answers and held == held_at.size) {
+        expect held == held_at.size and time_on(top) + 75s > Clock.now()
+      }
+    }
   })
 }
