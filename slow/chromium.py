@@ -60,6 +60,10 @@ class Tab:
     def run(self, script):
         return self.send("Runtime.evaluate", expression=script, returnByValue=True)["result"].get("value")
 
+    def block(self, *urls):
+        self.send("Network.enable")
+        self.send("Network.setBlockedURLs", urls=urls)
+
     def screen(self):
         return self.run("document.body?.innerText") or ""
 

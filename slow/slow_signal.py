@@ -24,6 +24,13 @@ class Signal(socketserver.ThreadingTCPServer):
     is_slow = False
     large_answers = 0
 
+    def __init__(self):
+        super().__init__(("127.0.0.1", 0), Connection)
+        threading.Thread(target=self.serve_forever, daemon=True).start()
+
+    def site(self):
+        return f"http://127.0.0.1:{self.server_address[1]}"
+
 
 class Connection(socketserver.BaseRequestHandler):
     def handle(self):
@@ -63,11 +70,17 @@ def is_current(tab):
     return paper.startswith("Last up to date") and age_of(paper) < 120 and BEHIND not in tab.screen()
 
 
+def check_behind(tab, since):
+    paper = tab.paper()
+    assert paper.startswith("Out of date") and BEHIND in tab.screen(), paper[:200]
+    assert -60 < age_of(paper) - (time.time() - since) < 120, paper[:200]
+
+
 def move(giver, taker, day):
     call("moves/record", move={"from": giver, "to": taker, "frames": 1, "day": f"2024-02-{day}"})
 
 
-def play(chromium, signal):
+def play(chromium, signal, visitors_signal):
     # H1 is suspect. Once it gives to H2, all the hives that H2 gave to are held.
     call("hives/add", first_tag="H1", count=500, yard="Home yard")
     ids = [hive["id"] for hive in call("hives/list")]
@@ -78,34 +91,44 @@ def play(chromium, signal):
     call("loading/load", id=truck, yard="Home yard", hive_ids=ids[1:300])
     call("loading/depart", seen={"truck_id": truck, "destination": "Pears", "hive_ids": sorted(ids[1:300])})
 
-    site = f"http://127.0.0.1:{signal.server_address[1]}"
-    news = {"/": "400 held", f"/traces/{trace}": "400 hives reached", f"/trucks/{truck}": "H2 has been held"}
-    tabs = {path: Tab(chromium, site + path, cookies) for path in news}
+    news = {"/": "Hives held\n400", f"/traces/{trace}": "400 hives reached", f"/trucks/{truck}": "H2 has been held"}
+    tabs = {path: Tab(chromium, signal.site() + path, cookies) for path in news}
+    by_link = Tab(chromium, visitors_signal.site() + "/trucks", cookies)
     time.sleep(10)
 
+    # Two people ask for the hold list, by a link and by its address, and hear only that slow reply.
+    signal.is_slow = visitors_signal.is_slow = True
+    asked_at = time.time()
+    visitors = [by_link, Tab(chromium, visitors_signal.site(), cookies)]
+    for tab in visitors:
+        tab.block("*/_calls/live*", "*/_calls/papers/*")
+    by_link.run("document.querySelector('nav a').click()")
+
     # A screen that has missed nothing stays up to date, and doesn't fetch its results again.
-    signal.is_slow = True
     move(ids[498], ids[499], 12)
-    time.sleep(150)
+    time.sleep(130)
     assert all(map(is_current, tabs.values())) and signal.large_answers == 0
+
+    # Results that have only just come are as old as the request for them.
+    visitors_signal.is_slow = False
+    for tab in visitors:
+        wait_until(30, lambda: BEHIND in tab.screen())
+        check_behind(tab, asked_at)
 
     move(ids[0], ids[1], 10)
     saved_at = time.time()
     time.sleep(240)
     for path, tab in tabs.items():
-        paper = tab.paper()
-        assert news[path] not in paper, f"{path} wasn't held up."
-        assert paper.startswith("Out of date") and BEHIND in tab.screen(), f"{path}: {paper[:200]}"
-        assert -60 < age_of(paper) - (time.time() - saved_at) < 120, f"{path}: {paper[:200]}"
+        assert news[path] not in tab.paper(), f"{path} wasn't held up."
+        check_behind(tab, saved_at)
 
     signal.is_slow = False
     wait_until(60, lambda: all(news[path] in tab.paper() and is_current(tab) for path, tab in tabs.items()))
 
 
 def play_in_chromium():
-    with Chromium() as chromium, Signal(("127.0.0.1", 0), Connection) as signal:
-        threading.Thread(target=signal.serve_forever, daemon=True).start()
-        play(chromium, signal)
+    with Chromium() as chromium, Signal() as signal, Signal() as visitors_signal:
+        play(chromium, signal, visitors_signal)
 
 
 if __name__ == "__main__":

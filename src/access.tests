@@ -3,12 +3,15 @@ import server/access_test { Customer }
 import server/scenarios { TestClient, anonymous }
 import server/two_worlds
 import ./hives { add_hives, hive_id }
-import ./holds { Grounds }
+import ./holds { Grounds, mark_suspect }
 import ./inspections { Round, healthy }
+import ./loading { add_truck }
 import ./main { play }
 import ./moves { march }
+import ./papers { Paper }
 import ./people { beekeeper, crew, invited }
 import ./ready
+import ./records { Tag }
 
 // This finds each export by itself. It fails if the crew can use one that isn't listed below, or if
 // someone who has signed out or been disabled can use any.
@@ -81,7 +84,7 @@ const closed_to_crew = """
   /_calls/hives/list /_calls/hives/yards /_calls/hives/add /_calls/hives/one /_calls/history/of_hive
   /_calls/moves/list /_calls/moves/record /_calls/moves/forecast /_calls/moves/strike
   /_calls/moves/correct /_calls/holds/list /_calls/holds/of_hive
-  /_calls/trucks/* /_calls/loading/* /_calls/traces/*
+  /_calls/trucks/* /_calls/loading/* /_calls/traces/* /_calls/papers/fingerprint
   """
 
 const closed_to_strangers =
@@ -93,6 +96,7 @@ fn set_up_users(name: Str) -> Customer {
   expect signed_out.post("/_calls/sign_out", "").status() == 204
   (leaver, leaver_id) = invited("left-{name}", :beekeeper)
   bea.send(Server.people.set_disabled(leaver_id, true))
+  ask_for_fingerprints(member, bea, name)
   Customer {
     people: [member],
     staff: [copy bea],
@@ -102,5 +106,15 @@ fn set_up_users(name: Str) -> Customer {
       (leaver, closed_to_strangers),
       (crew("hand-{name}"), closed_to_crew),
     ],
+  }
+}
+
+// `access_test` can't make up the ids that are inside this call's argument.
+fn ask_for_fingerprints(member: TestClient, bea: TestClient, name: Str) {
+  tag = Tag.of("P-{name}") else panic("a user's name is short")
+  bea.send(Server.hives.add(tag, 1, "Home"))
+  (suspicion, truck) = (mark_suspect(bea, tag, march(1)), add_truck(member, "Flatbed"))
+  for paper in [Paper.trace(suspicion), :manifest(truck)] {
+    _ = member.send(Server.papers.fingerprint(paper))
   }
 }

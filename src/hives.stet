@@ -1,6 +1,7 @@
 // Listing, adding and editing hives.
 import calls { Edit }
 import fields
+import json { Json }
 import time { Date }
 import server/backend { Staff, Tx, User }
 import ../share/findings { Finding }
@@ -42,7 +43,7 @@ pub data LastInspection { day: Date, finding: Finding, strength: Int? }
 
 // `truck` is the one that it's on, if that hasn't left yet. `has_warning` is for a hive that may
 // travel, although its latest inspection found signs of disease.
-pub data ListedHive {
+pub data ListedHive is Json {
   key id: Text,
   tag: Text,
   yard: Text,

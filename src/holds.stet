@@ -1,5 +1,6 @@
 // The hives to keep off the truck, why each is held, and clearing one.
 import calls { Seen }
+import json { Json }
 import time { Date }
 import server/backend { Staff, Tx, User }
 import server/store { Table }
@@ -37,7 +38,7 @@ fn shown_chain(db: State, hold: Hold) -> ShownChain {
 
 // `chain` is the shortest of those that hold the hive. If it's long, `left_out` moves are missing
 // after its first two.
-pub data HeldHive {
+pub data HeldHive is Json {
   hive: HiveName,
   yard: Text,
   chain: ShownChain,

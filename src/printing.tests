@@ -149,7 +149,7 @@ test "a screen that's out of date can still be printed" {
   })
 }
 
-// ## Drawn signals
+// ## Slow signals, which slow/slow_signal.py also tries
 
 // On `small_answers`, the lists and the news of changes to them are lost, and all else gets
 // through.
@@ -165,6 +165,38 @@ fn set_signal(tab: BrowserTab, signal: Signal) {
 }
 
 fn says_behind(tab: BrowserTab) -> Bool { tab.screen().contains("This screen is behind") }
+
+test "a screen that a change can't reach says that it's behind, until that comes" {
+  set_time_limit(3m)
+  play(() => {
+    (_, cal, _) = lone_suspect()
+    tab = cal.open_tab("/")
+    set_signal(tab, :small_answers)
+    wait(1m + 15s)
+    move_frames(cal, "H1", "H2", march(1))
+    wait(4m)
+    tab.click("Dismiss")
+    expect says_behind(tab) and top_of_paper(tab) == "Out of date. " + as_of("Mar 1, 2027, 9:01 AM")
+
+    set_signal(tab, :good)
+    wait(55s)
+    expect not says_behind(tab) and top_of_paper(tab) == as_of("Mar 1, 2027, 9:06 AM")
+    expect tab.texts(css(".held-card h3")) == ["H1", "H2"]
+  })
+}
+
+test "a screen that has missed nothing stays up to date, without being sent its results again" {
+  set_time_limit(3m)
+  play(() => {
+    (_, cal, _) = lone_suspect()
+    tab = cal.open_tab("/")
+    at_first = tab.received_text().split_text("Ropy brood").size
+    move_frames(cal, "H5", "H6", march(1))
+    wait(10m + 15s)
+    expect not says_behind(tab) and top_of_paper(tab) == as_of("Mar 1, 2027, 9:10 AM")
+    expect at_first > 1 and tab.received_text().split_text("Ropy brood").size == at_first
+  })
+}
 
 // The start of the minute that a printout gives, which has to be between nine and ten.
 fn time_on(top: Str) -> Moment {

@@ -10,6 +10,7 @@ import ./holds
 import ./inspections
 import ./loading
 import ./moves
+import ./papers
 import ./people
 import ./ready
 import ./reset
@@ -34,6 +35,7 @@ pub fn add(edit router: backend.Router) {
   inspections.add_routes(edit router)
   loading.add_routes(edit router)
   moves.add_routes(edit router)
+  papers.add_routes(edit router)
   people.add_routes(edit router)
   reset.add_routes(edit router)
   suspicions.add_routes(edit router)

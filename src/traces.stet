@@ -1,5 +1,6 @@
 // Where each suspicion's frames went, including the hives that have since been cleared.
 import fields
+import json { Json }
 import time { Date }
 import server/backend { User }
 import ./access
@@ -21,7 +22,7 @@ pub Outcome is fields.Fields
 pub ReachedHive is fields.Fields
 
 // Both lists are in the order that things happened.
-pub data Trace {
+pub data Trace is Json {
   suspicion: ShownSuspicion,
   reach: Reach,
   hives: List<ReachedHive>,

@@ -1,5 +1,6 @@
 // Planning trucks. loading.stet fills them and sends them off.
 import calls { Edit }
+import json { Json }
 import server/backend { Tx, User }
 import ../share/names
 import ../share/tags
@@ -17,7 +18,7 @@ pub type Plan = records.Plan
 pub data ShownCargo { hive: HiveName, yard: Text, by: Text, is_held: Bool }
 pub data ShownDeparture { by: Text, at: Moment }
 
-pub data ShownTruck {
+pub data ShownTruck is Json {
   key id: Text,
   plan: Plan,
   cargo: List<ShownCargo>,
@@ -25,7 +26,7 @@ pub data ShownTruck {
 }
 
 // `held` has the hives in its cargo that are held now.
-pub data ListedTruck {
+pub data ListedTruck is Json {
   key id: Text,
   plan: Plan,
   hive_count: Int,

@@ -143,7 +143,10 @@ def play_outbreak(moves, suspects):
     send_free_hives(hives, held, "Heather")
     clear_most_held(check_hold_list(moves, suspects, LAST_YEAR))
 
+    papers = ["hold_list", {"trace": suspicion_ids[0]}, {"manifest": sent["id"]}]
+    fingerprints = [timed_call("papers/fingerprint", paper=paper) for paper in papers]
     destroy_and_restore(suspects[2])
+    assert [call("papers/fingerprint", paper=paper) for paper in papers] == fingerprints
 
     move = {"from": suspects[0], "to": suspects[1], "frames": 1, "day": date_of(DAYS)}
     assert timed_call("moves/record", move=move)

@@ -1,6 +1,7 @@
 // The first screen: the hives to keep off the truck, yard by yard, each with its chain.
 import icons { Icon }
 import locale
+import ../../share/fingerprints
 import ../../src/account
 import ../../src/hives { HiveName, ListedHive }
 import ../../src/holds { HeldHive }
@@ -9,7 +10,7 @@ import ../../src/trucks { ListedTruck }
 import ./chain { Chain }
 import ./layout { Shell }
 import ./parts { HiveLink, StandingBadge }
-import ./printing { PaperDate, PrintButton, check_same }
+import ./printing { PaperDate, PrintButton }
 import ./yard_forms { ClearReadyDialog, RoundDialog }
 
 view HoldsScreen() at "/" in Shell {
@@ -26,13 +27,7 @@ view HoldsScreen() at "/" in Shell {
   var clearing: ReadyYard? = none
 
   <title>"Keep off the truck"</title>
-  <PaperDate
-    on.compare={
-      check_same(await Server.holds.list(), @held)
-      check_same(await Server.hives.list(), @all_hives)
-      check_same(await Server.trucks.list(), @all_trucks)
-    }
-  />
+  <PaperDate paper={:hold_list} shown={fingerprints.of((@held, @all_hives, @all_trucks))}/>
   <header>
     <hgroup>
       <h1>"Keep off the truck"</h1>

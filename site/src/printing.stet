@@ -1,24 +1,38 @@
 // Paper is the oldest screen of all, so a printout says when it was true.
-import calls
+import browser
 import icons { Icon }
 import locale
-import notices
 import router
 import tab
-import ../../src/account
+import ../../share/fingerprints { Fingerprint }
+import ../../src/papers { Paper }
+import ./age { Age }
 import ./days { is_within }
 
 const fresh_for = 2m
 const check_every = 10s
 const retry_after = 2s
-const longest_break = 30s
 
-// When each screen was last known to be up to date, by its path. This outlasts the screen, since
-// Back brings that up again with its old results.
-var current_at = Map<Text, Moment>()
+// Each screen's age, by its path. This outlasts the screen, since Back brings that up again with
+// its old results.
+var ages = Map<Text, Age>()
+
+// When the screen that's showing, or the one that's loading, was asked for.
+var visited_at = Clock.now()
 
 // Timers stop while a device sleeps, so this is also set just before printing.
 var now = Clock.now()
+
+task time_visits {
+  restart on router.url
+
+  @visited_at = if router.arrival is :loaded { page_requested_at() } else { Clock.now() }
+}
+
+fn page_requested_at() -> Moment {
+  ms = window.performance.time_origin.to_int() else panic("a time is a number")
+  Moment.checked_from_ms(ms) else panic("the clock is in range")
+}
 
 pub view PrintButton() {
   fn print() {
@@ -32,59 +46,62 @@ pub view PrintButton() {
   </button>
 }
 
-// The first line of a printout. `on.compare` has to ask again for each result that the screen
-// shows, and give it to `check_same`.
-pub view PaperDate(on.compare) {
+// The first line of a printout, and its screen's warning that it's behind. `shown` has to be the
+// fingerprint of every result that goes on the paper.
+pub view PaperDate(paper: Paper, shown: Fingerprint) {
   var path = router.segments().join("/")
-  live as_of = @current_at.get(@path) else @now
-  live is_behind = notices.all.any(notice => notice.kind is :out_of_date)
-
-  // A screen that's following changes is current while the server answers. After a break, a small
-  // answer may get through long before its own results do, so those have to be compared.
-  fn check() {
-    asked_at = Clock.now()
-    if is_within(longest_break, @as_of, asked_at) {
-      _ = await Server.account.me()
-    } else {
-      await on.compare()
-    }
-
-    @current_at[@path] = asked_at
-    @now = Clock.now()
-  }
+  live as_of = @ages.get(@path)?.as_of else @now
+  live is_behind = not is_within(fresh_for, @as_of, @now)
 
   task watch_for_printing {
-    // A first visit's results have only just come.
-    @now = Clock.now()
-    if not @current_at.has(@path) { @current_at[@path] = @now }
+    if router.arrival is not :back_forward or not @ages.has(@path) {
+      @ages[@path] = Age(shown, @visited_at)
+    }
+
     loop {
       await Window.wait_for(["beforeprint"])
       @now = Clock.now()
     }
   }
 
-  task keep_checking {
-    run while tab.visible and tab.online and not @is_behind
+  task follow_results {
+    restart on shown
+
+    @ages[@path].show(shown)
+  }
+
+  task follow_the_clock {
+    run while tab.visible
+    restart on @as_of
 
     loop {
-      await check() catch _ {
+      @now = Clock.now()
+      await sleep(1s)
+    }
+  }
+
+  task keep_checking {
+    run while tab.visible and tab.online
+
+    loop {
+      asked_at = Clock.now()
+      latest = await Server.papers.fingerprint(paper) catch _ {
         // Whatever went wrong, the screen keeps its old time.
         await sleep(retry_after)
         continue
       }
 
+      @ages[@path].hear(latest, asked_at)
+      @now = Clock.now()
       await sleep(check_every)
     }
   }
 
   <p class="on-paper">
-    if not is_within(fresh_for, @as_of, @now) {
-      <strong class="out-of-date">"Out of date. "</strong>
-    }
+    if @is_behind { <strong class="out-of-date">"Out of date. "</strong> }
     "Last up to date on " <time>{locale.date_time(@as_of)}</time> ". Check the app before loading."
   </p>
-}
-
-pub fn check_same<T: Equal>(latest: T, shown: T) {
-  if latest != shown { fail calls.invalid("This screen hasn't caught up.") }
+  if @is_behind {
+    <p class="behind not-on-paper" role="alert">"This screen is behind, and may miss a hold."</p>
+  }
 }

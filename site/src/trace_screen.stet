@@ -1,6 +1,7 @@
 // One suspicion, and every hive that its frames reached.
 import calls
 import extra/data_table { column }
+import ../../share/fingerprints
 import ../../src/account
 import ../../src/suspicions { Reach }
 import ../../src/traces { Outcome, ReachedHive }
@@ -8,7 +9,7 @@ import ./days
 import ./forms { ReasonDialog }
 import ./layout { Shell }
 import ./parts { HiveLink }
-import ./printing { PaperDate, PrintButton, check_same }
+import ./printing { PaperDate, PrintButton }
 import ./trail_diagram { TrailDiagram }
 
 view TraceScreen(id: Text) at "/traces/{id}" in Shell {
@@ -17,7 +18,7 @@ view TraceScreen(id: Text) at "/traces/{id}" in Shell {
   live suspicion = @found.suspicion
 
   <title>"Where {@suspicion.hive.tag}'s frames went"</title>
-  <PaperDate on.compare={check_same(await Server.traces.one(id), @found)}/>
+  <PaperDate paper={:trace(id)} shown={fingerprints.of(@found)}/>
   <header>
     <hgroup>
       <h1>"Where {@suspicion.hive.tag}'s frames went"</h1>

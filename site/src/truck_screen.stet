@@ -4,13 +4,14 @@ import icons { Icon }
 import locale
 import router
 import widgets/dialog
+import ../../share/fingerprints
 import ../../src/hives
 import ../../src/loading { Manifest }
 import ../../src/trucks { ShownTruck }
 import ./days
 import ./layout { Shell }
 import ./parts { HiveLink }
-import ./printing { PaperDate, PrintButton, check_same }
+import ./printing { PaperDate, PrintButton }
 import ./truck_forms { ReplanDialog }
 import ./trucks_screen { Fullness }
 import ./yard { Yards }
@@ -22,7 +23,7 @@ view TruckScreen(id: Text) at "/trucks/{id}" in Shell {
 
   <title>{@plan.name}</title>
   if @truck.departure is not none {
-    <PaperDate on.compare={check_same(await Server.trucks.one(id), @truck)}/>
+    <PaperDate paper={:manifest(id)} shown={fingerprints.of(@truck)}/>
   }
   <header>
     <hgroup>

@@ -1,0 +1,21 @@
+// Tells a screen that can be printed whether it has missed anything. The answer is small enough to
+// get through a signal that its results can't.
+import server/backend { User }
+import ../share/fingerprints { Fingerprint }
+import ./hives
+import ./holds
+import ./state { State }
+import ./traces
+import ./trucks
+
+pub type Paper = hold_list | trace(id: Text) | manifest(id: Text)
+
+// Each screen takes its own fingerprint of the same results, in the same order.
+export query fingerprint(user: User, db: State, paper: Paper) -> Fingerprint {
+  match paper {
+    :hold_list =>
+      fingerprints.of((holds.list(user, db), hives.list(user, db), trucks.list(user, db)))
+    :trace(id) => fingerprints.of(traces.one(user, db, id))
+    :manifest(id) => fingerprints.of(trucks.one(user, db, id))
+  }
+}
