@@ -149,6 +149,30 @@ test "a screen that's out of date can still be printed" {
   })
 }
 
+test "a waiting truck's printout has a time, which is true of its tiles" {
+  set_time_limit(3m)
+  play(() => {
+    wait(30s)
+    (bea, cal, _) = lone_suspect()
+    truck = add_truck(cal, "Flatbed")
+    load_hives(cal, truck, ["H6"])
+    tab = cal.open_tab("/trucks/{truck}")
+    expect top_of_paper(tab) == as_of("Mar 1, 2027, 9:00 AM")
+
+    wait(45s)
+    tab.set_network(:offline)
+    _ = mark_suspect(bea, "H5", march(1))
+    wait(10m)
+    expect top_of_paper(tab) == "Out of date. " + as_of("Mar 1, 2027, 9:01 AM")
+
+    tab.set_network(:ok)
+    wait(30s)
+    expect top_of_paper(tab) == as_of("Mar 1, 2027, 9:11 AM")
+    tab.set_printing(true)
+    expect tab.texts(css(".tile.held")) == ["H1 Held", "H5 Held"]
+  })
+}
+
 // ## Slow signals, which slow/slow_signal.py also tries
 
 // On `small_answers`, the lists and the news of changes to them are lost, and all else gets
