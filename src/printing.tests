@@ -41,14 +41,14 @@ test "a printout says when its screen was last up to date, and warns if that's a
   })
 }
 
-type Paper = hold_list | trace | manifest
+type Paper = hold_list | trace | manifest | waiting_truck
 type Lapse = no_signal | dead_line | hidden_tab | server_down
 
 fn address_of(paper: Paper, suspicion: Str, truck: Str) -> Text {
   match paper {
     :hold_list => "/"
     :trace => "/traces/{suspicion}"
-    :manifest => "/trucks/{truck}"
+    :manifest | :waiting_truck => "/trucks/{truck}"
   }
 }
 
@@ -59,8 +59,9 @@ test "whatever keeps a screen from hearing of changes, its printout has the time
     (_, cal, suspicion) = outbreak()
     truck = add_truck(cal, "Flatbed")
     load_hives(cal, truck, ["H6"])
-    cal.send(departure(cal, truck))
-    tab = cal.open_tab(address_of(each(Paper.all), suspicion, truck))
+    paper = each(Paper.all)
+    if paper is :manifest { cal.send(departure(cal, truck)) }
+    tab = cal.open_tab(address_of(paper, suspicion, truck))
     wait(1m)
     lapse = each(Lapse.all)
     match lapse {
@@ -235,6 +236,7 @@ fn held_on(tab: BrowserTab, paper: Paper) -> Int {
     :hold_list => ".held-card"
     :trace => "td .badge.danger"
     :manifest => "main .alert.danger.notice"
+    :waiting_truck => ".tile.held"
   }))
 
   tab.set_printing(false)
@@ -257,7 +259,7 @@ test "on any signal, a printout has all that was saved by its time, and its scre
     tab = cal.open_tab(address_of(paper, suspicion, truck))
     var rng = random.new(each(1, 2))
 
-    // When each hive on the paper was held. H1 isn't on the truck.
+    // When each hive on the paper was held. H1 isn't on the manifest.
     var held_at: List<Moment> = if paper is :manifest { [] } else { [Clock.now()] }
     for taker in takers {
       signal = Signal.all[rng.below(Signal.all.size)]
