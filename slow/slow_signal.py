@@ -87,11 +87,17 @@ def play(chromium, signal, visitors_signal):
     for taker in ids[2:400]:
         move(ids[1], taker, 11)
     trace = call("suspicions/mark", hive_id=ids[0], day="2024-02-09", reason="Ropy brood")
-    truck = call("trucks/add", plan={"name": "Flatbed", "destination": "Pears", "day": "2024-03-01", "room": 500})
+    plan = {"name": "Flatbed", "destination": "Pears", "day": "2024-03-01", "room": 500}
+    truck, waiting = call("trucks/add", plan=plan), call("trucks/add", plan=plan)
     call("loading/load", id=truck, yard="Home yard", hive_ids=ids[1:300])
     call("loading/depart", seen={"truck_id": truck, "destination": "Pears", "hive_ids": sorted(ids[1:300])})
 
-    news = {"/": "Hives held\n400", f"/traces/{trace}": "400 hives reached", f"/trucks/{truck}": "H2 has been held"}
+    news = {
+        "/": "Hives held\n400",
+        f"/traces/{trace}": "400 hives reached",
+        f"/trucks/{truck}": "H2 has been held",
+        f"/trucks/{waiting}": "H400\nHeld",
+    }
     tabs = {path: Tab(chromium, signal.site() + path, cookies) for path in news}
     by_link = Tab(chromium, visitors_signal.site() + "/trucks", cookies)
     time.sleep(10)

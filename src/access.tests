@@ -114,7 +114,7 @@ fn ask_for_fingerprints(member: TestClient, bea: TestClient, name: Str) {
   tag = Tag.of("P-{name}") else panic("a user's name is short")
   bea.send(Server.hives.add(tag, 1, "Home"))
   (suspicion, truck) = (mark_suspect(bea, tag, march(1)), add_truck(member, "Flatbed"))
-  for paper in [Paper.trace(suspicion), :manifest(truck)] {
+  for paper in [Paper.trace(suspicion), :truck(truck)] {
     _ = member.send(Server.papers.fingerprint(paper))
   }
 }

@@ -2,13 +2,13 @@
 // get through a signal that its results can't.
 import server/backend { User }
 import ../share/fingerprints { Fingerprint }
-import ./hives
+import ./hives { ListedHive }
 import ./holds
 import ./state { State }
 import ./traces
 import ./trucks
 
-pub type Paper = hold_list | trace(id: Text) | manifest(id: Text)
+pub type Paper = hold_list | trace(id: Text) | truck(id: Text)
 
 // Each screen takes its own fingerprint of the same results, in the same order.
 export query fingerprint(user: User, db: State, paper: Paper) -> Fingerprint {
@@ -16,6 +16,10 @@ export query fingerprint(user: User, db: State, paper: Paper) -> Fingerprint {
     :hold_list =>
       fingerprints.of((holds.list(user, db), hives.list(user, db), trucks.list(user, db)))
     :trace(id) => fingerprints.of(traces.one(user, db, id))
-    :manifest(id) => fingerprints.of(trucks.one(user, db, id))
+    :truck(id) => {
+      truck = trucks.one(user, db, id)
+      tiles: List<ListedHive> = if truck.departure is none { hives.list(user, db) } else { [] }
+      fingerprints.of((truck, tiles))
+    }
   }
 }

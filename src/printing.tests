@@ -174,6 +174,19 @@ test "a waiting truck's printout has a time, which is true of its tiles" {
   })
 }
 
+test "no tile moves when its screen says that it's behind" {
+  set_time_limit(3m)
+  play(() => {
+    (_, cal, _) = lone_suspect()
+    tab = cal.open_tab("/trucks/{add_truck(cal, "Flatbed")}")
+    tab.resize(360, 640)
+    places = tab.bounding_boxes(css(".tile"))
+    tab.set_network(:offline)
+    wait(3m)
+    expect says_behind(tab) and tab.bounding_boxes(css(".tile")) == places
+  })
+}
+
 // ## Slow signals, which slow/slow_signal.py also tries
 
 // On `small_answers`, the lists and the news of changes to them are lost, and all else gets

@@ -100,6 +100,7 @@ def send_free_hives(hives, held, destination):
         ids = [hive["id"] for hive in cargo if hive["yard"] == yard]
         timed_call("loading/load", id=truck, yard=yard, hive_ids=ids)
     assert sum(hive["status"] == "loaded" for hive in timed_call("hives/list")) == len(cargo)
+    timed_call("papers/fingerprint", paper={"truck": truck})
 
     ids = sorted(hive["id"] for hive in cargo)
     timed_call("loading/depart", seen={"truck_id": truck, "destination": destination, "hive_ids": ids})
@@ -143,7 +144,7 @@ def play_outbreak(moves, suspects):
     send_free_hives(hives, held, "Heather")
     clear_most_held(check_hold_list(moves, suspects, LAST_YEAR))
 
-    papers = ["hold_list", {"trace": suspicion_ids[0]}, {"manifest": sent["id"]}]
+    papers = ["hold_list", {"trace": suspicion_ids[0]}, {"truck": sent["id"]}]
     fingerprints = [timed_call("papers/fingerprint", paper=paper) for paper in papers]
     destroy_and_restore(suspects[2])
     assert [call("papers/fingerprint", paper=paper) for paper in papers] == fingerprints

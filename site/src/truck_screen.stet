@@ -5,7 +5,7 @@ import locale
 import router
 import widgets/dialog
 import ../../share/fingerprints
-import ../../src/hives
+import ../../src/hives { ListedHive }
 import ../../src/loading { Manifest }
 import ../../src/trucks { ShownTruck }
 import ./days
@@ -19,12 +19,11 @@ import ./yard { Yards }
 view TruckScreen(id: Text) at "/trucks/{id}" in Shell {
   live truck = await Server.trucks.one(id)
   live all_hives = await Server.hives.list()
+  live tiles: List<ListedHive> = if @truck.departure is none { @all_hives } else { [] }
   live plan = @truck.plan
 
   <title>{@plan.name}</title>
-  if @truck.departure is not none {
-    <PaperDate paper={:manifest(id)} shown={fingerprints.of(@truck)}/>
-  }
+  <PaperDate paper={:truck(id)} shown={fingerprints.of((@truck, @tiles))}/>
   <header>
     <hgroup>
       <h1>{@plan.name}</h1>
@@ -39,7 +38,7 @@ view TruckScreen(id: Text) at "/trucks/{id}" in Shell {
   <HeldCargo truck={@truck}/>
   if @truck.departure is none {
     <Fullness count={@truck.cargo.size} room={@plan.room}/>
-    <Yards key={id} truck={@truck} all_hives={@all_hives}/>
+    <Yards key={id} truck={@truck} all_hives={@tiles}/>
   }
   if not @truck.cargo.is_empty() { <CargoList truck={@truck}/> }
 }
