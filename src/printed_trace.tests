@@ -1,15 +1,20 @@
 // What a trace has on paper.
+import random
 import test_tabs { BrowserTab, css }
 import server/scenarios
+import server/scenarios { wait }
 import ./hives
-import ./holds { lone_suspect }
+import ./holds { mark_suspect, lone_suspect }
 import ./main { play }
 import ./moves { february, move_frames }
+import ./people { beekeeper }
+import ./records { Tag }
 
 with scenarios, test_tabs
 
 // What's left of each sheet's width by Chromium's margins, in pixels.
 const letter = 739
+const a4 = 717
 
 fn print(tab: BrowserTab, width: Int) {
   tab.resize(width, 1_000)
@@ -49,5 +54,44 @@ test "a short trace prints whole, and says nothing of missing moves" {
     expect tab.count(css(".arrow")) == 2 and not tab.has_text(css("figcaption"), "the first")
     expect tab.texts(css(".trail .name")) == ["H1", "H2", "H3"]
     expect column_of(tab, 1) == ["H1", "H2", "H3"]
+  })
+}
+
+test "whatever its size and shape, a printed trace shows no hive that was reached as untouched" {
+  set_time_limit(5m)
+  play(() => {
+    (move_count, width) = (each(0, 9, 10, 11, 45), each(letter, a4))
+    prefix = each("H", "WWWWWWWWWWWWWWWWWW")
+    bea = beekeeper()
+    bea.send(Server.hives.add(Tag.of("{prefix}10") else panic("it fits"), 50, "W".repeat(60)))
+    tab = bea.open_tab("/traces/{mark_suspect(bea, "{prefix}10", february(1))}")
+
+    // Most moves reach a new hive, and the rest go back to one that's been reached.
+    var rng = random.new(u32(move_count)), reached: List<Text> = ["{prefix}10"]
+    var takers = List<Text>()
+    for i in 0..move_count {
+      (giver, other) = (rng.below(reached.size), rng.below(reached.size * 4))
+      taker = if other < reached.size and other != giver { other } else { reached.size }
+      if taker == reached.size { reached.push("{prefix}{10 + taker}") }
+      move_frames(bea, reached[giver], reached[taker], february(1 + min(i, 27)))
+      takers.push(reached[taker])
+    }
+
+    wait(2s)
+    print(tab, width)
+    expect column_of(tab, 1).sorted() == reached
+    expect not tab.overflows_horizontally(css("html"))
+    expect not tab.overflows_horizontally(css(".trail"))
+
+    // The picture has the earliest moves, and a row for just the hives that those reach.
+    drawn = tab.count(css(".arrow"))
+    expect drawn >= min(move_count, 10)
+    expect tab.has_text(css("figcaption"), "the first {drawn} of {move_count} moves")
+      == (drawn < move_count)
+    rows = tab.texts(css(".trail .name"))
+    expect rows.sorted() == Set.of(reached[..1] + takers[..drawn]).into_list().sorted()
+    for row in rows[1..] {
+      expect tab.is_visible(css(".arrow[aria-label$=' to {row}']"))
+    }
   })
 }
