@@ -21,6 +21,9 @@ fn print(tab: BrowserTab, width: Int) {
   tab.set_printing(true)
 }
 
+// `count` would include those that are hidden.
+fn arrow_count(tab: BrowserTab) -> Size { tab.texts(css(".arrow")).size }
+
 fn column_of(tab: BrowserTab, number: Int) -> List<Text> {
   tab.texts(css("tbody tr > :nth-child({number})"))
 }
@@ -34,12 +37,12 @@ test "a long line of moves prints within the paper, above every hive that it rea
     for i in 0..30 { move_frames(cal, tags[i], tags[i + 1], february(10)) }
     tab = cal.open_tab("/traces/{id}")
     if each(1, 2) == 2 { tab.click("Next page") }
-    expect tab.count(css(".arrow")) == 30 and column_of(tab, 1).size < 31
+    expect arrow_count(tab) == 30 and column_of(tab, 1).size < 31
 
     print(tab, letter)
     expect not tab.overflows_horizontally(css(".trail"))
     expect tab.has_text(css("figcaption"), "These are the first 10 of 30 moves.")
-    expect tab.count(css(".arrow")) == 10 and tab.texts(css(".trail .name")) == tags[..11]
+    expect arrow_count(tab) == 10 and tab.texts(css(".trail .name")) == tags[..11]
     expect column_of(tab, 1) == tags and column_of(tab, 2) == List.filled(31, Text("Held"))
   })
 }
@@ -50,10 +53,11 @@ test "a short trace prints whole, and says nothing of missing moves" {
     move_frames(cal, "H1", "H2", february(10))
     move_frames(cal, "H2", "H3", february(11))
     tab = cal.open_tab("/traces/{id}")
+    for _ in 0..2 { tab.click("Hive") }  // This sorts the table backward.
     print(tab, letter)
-    expect tab.count(css(".arrow")) == 2 and not tab.has_text(css("figcaption"), "the first")
+    expect arrow_count(tab) == 2 and not tab.has_text(css("figcaption"), "the first")
     expect tab.texts(css(".trail .name")) == ["H1", "H2", "H3"]
-    expect column_of(tab, 1) == ["H1", "H2", "H3"]
+    expect column_of(tab, 1) == ["H3", "H2", "H1"]
   })
 }
 
@@ -84,7 +88,7 @@ test "whatever its size and shape, a printed trace shows no hive that was reache
     expect not tab.overflows_horizontally(css(".trail"))
 
     // The picture has the earliest moves, and a row for just the hives that those reach.
-    drawn = tab.count(css(".arrow"))
+    drawn = arrow_count(tab)
     expect drawn >= min(move_count, 10)
     expect tab.has_text(css("figcaption"), "the first {drawn} of {move_count} moves")
       == (drawn < move_count)

@@ -245,7 +245,7 @@ fn time_on(top: Str) -> Moment {
 // How many hives a printout calls held.
 fn held_on(tab: BrowserTab, paper: Paper) -> Int {
   tab.set_printing(true)
-  count = tab.count(css(match paper {
+  held = tab.texts(css(match paper {
     :hold_list => ".held-card"
     :trace => "td .badge.danger"
     :manifest => "main .alert.danger.notice"
@@ -253,7 +253,7 @@ fn held_on(tab: BrowserTab, paper: Paper) -> Int {
   }))
 
   tab.set_printing(false)
-  count
+  held.size
 }
 
 test "on any signal, a printout has all that was saved by its time, and its screen warns when it does" {

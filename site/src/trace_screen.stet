@@ -49,17 +49,38 @@ view ReachedTable(reached: List<ReachedHive>) {
   ]
   live table = data_table.table(reached, row => row.hive.id, @columns)
 
-  <data_table.Table table={@table} label="Hives reached">
-    view cell(row, field) {
-      match field {
-        "hive.tag" => <HiveLink hive={row.hive}/>
-        "outcome" => <OutcomeBadge outcome={row.outcome}/>
-        "since" => "{days.text(row.since)}"
-        else => "{row.yard}"
+  <div class="not-on-paper stack">
+    <data_table.Table table={@table} label="Hives reached">
+      view cell(row, field) {
+        match field {
+          "hive.tag" => <HiveLink hive={row.hive}/>
+          "outcome" => <OutcomeBadge outcome={row.outcome}/>
+          "since" => "{days.text(row.since)}"
+          else => "{row.yard}"
+        }
       }
-    }
-  </data_table.Table>
-  <data_table.Footer table={@table}/>
+    </data_table.Table>
+    <data_table.Footer table={@table}/>
+  </div>
+
+  // Paper has the rows of every page. They're plain, since there may be thousands.
+  <table class="on-paper" aria-label="Hives reached">
+    <thead>
+      <tr>
+        for shown in @columns key shown.field { <th>{shown.label}</th> }
+      </tr>
+    </thead>
+    <tbody>
+      for row in @table.matching_rows() key row.hive.id {
+        <tr>
+          <td class="tag">{row.hive.tag}</td>
+          <td><OutcomeBadge outcome={row.outcome}/></td>
+          <td>{days.text(row.since)}</td>
+          <td class="yard">{row.yard}</td>
+        </tr>
+      }
+    </tbody>
+  </table>
 }
 
 view OutcomeBadge(outcome: Outcome) {

@@ -9,7 +9,21 @@
   isolation: isolate;
   print-color-adjust: exact;
 }
-@media print, (width < 40rem) { .trail { --column: 3.25rem } }
+@media (width < 40rem) { .trail { --column: 3.25rem } }
+
+/* On paper the columns share what the tags leave, so that none runs off the edge. A row that's
+   left out closes up. */
+@media print {
+  figure { break-inside: avoid }
+  .trail {
+    --column: 2rem;
+    grid-template-columns: max-content repeat(var(--moves-on-paper), minmax(0, 3.25rem)) minmax(1rem, 1fr);
+    grid-auto-rows: auto;
+  }
+  .trail .name { height: var(--row) }
+  .trail .day { text-align: start }
+  .trail .arrow { justify-self: start; margin-inline-start: calc(var(--column) / 2 - 1px) }
+}
 
 .day { grid-row: 1; text-align: center; font-size: .8rem; color: var(--muted-foreground) }
 .name {

@@ -8,10 +8,15 @@ import ./parts { HiveLink }
 // Any more would be a tangle, and the table below the picture has every hive.
 const most_moves = 40
 
+// Paper can't be scrolled. These fit across upright Letter or A4, beside the longest tag.
+const most_moves_on_paper = 10
+
 // The grid's first row has the days, and its first column the tags. The suspect day comes next.
 const first_lane_row = 2
 const origin_column = 2
 const first_move_column = 3
+
+fn is_off_paper(column: Int) -> Bool { column >= first_move_column + most_moves_on_paper }
 
 data Lane { reached: ReachedHive, first_column: Int }
 
@@ -40,7 +45,11 @@ pub view TrailDiagram(found: Trace) {
   live lanes = lanes_of(found.hives, @moves)
 
   <figure class="card stack">
-    <div class="trail" style.--moves="{@moves.size + 1}">
+    <div
+      class="trail"
+      style.--moves="{@moves.size + 1}"
+      style.--moves-on-paper="{min(@moves.size, most_moves_on_paper) + 1}"
+    >
       <span class="day" style.grid-column="{origin_column}">
         {days.text(found.suspicion.since)}
       </span>
@@ -48,8 +57,11 @@ pub view TrailDiagram(found: Trace) {
         <HiveLane lane={lane} row={first_lane_row + i}/>
       }
       for i, move in @moves {
-        <span class="day" style.grid-column="{first_move_column + i}">{days.text(move.day)}</span>
-        <Arrow move={move} column={first_move_column + i} lanes={@lanes}/>
+        column = first_move_column + i
+        <span class="day" class.not-on-paper={is_off_paper(column)} style.grid-column="{column}">
+          {days.text(move.day)}
+        </span>
+        <Arrow move={move} column={column} lanes={@lanes}/>
       }
     </div>
     <figcaption class="muted">
@@ -57,22 +69,26 @@ pub view TrailDiagram(found: Trace) {
         "No suspect frames have left this hive."
       } else {
         "Each arrow is a move, with its number of frames. A dashed green lane has been cleared."
-        if @moves.size > 3 { <span class="narrow-only">" Swipe for later days."</span> }
+        if @moves.size > 3 { <span class="narrow-only not-on-paper">" Swipe for later days."</span> }
       }
-      if found.moves.size > most_moves {
-        " These are the first {most_moves} of {found.moves.size} moves."
-      }
+      <span class="not-on-paper">{note_of_missing(most_moves, found.moves.size)}</span>
+      <span class="on-paper">{note_of_missing(most_moves_on_paper, found.moves.size)}</span>
     </figcaption>
   </figure>
 }
 
+fn note_of_missing(most: Int, total: Int) -> Text {
+  if total > most { " These are the first {most} of {total} moves." } else { "" }
+}
+
 view HiveLane(lane: Lane, row: Int) {
-  <span class="name" style.grid-row="{row}">
+  <span class="name" class.not-on-paper={is_off_paper(lane.first_column)} style.grid-row="{row}">
     <HiveLink hive={lane.reached.hive}/>
     if lane.reached.outcome is :destroyed { " " <small class="muted">"Destroyed"</small> }
   </span>
   <span
     class="lane"
+    class.not-on-paper={is_off_paper(lane.first_column)}
     class.cleared={lane.reached.outcome is :cleared}
     class.destroyed={lane.reached.outcome is :destroyed}
     style.grid-area="{row} / {lane.first_column} / auto / -1"
@@ -85,6 +101,7 @@ view Arrow(move: ShownMove, column: Int, lanes: [Lane]) {
 
   <span
     class="arrow"
+    class.not-on-paper={is_off_paper(column)}
     class.up={@to < @from}
     role="img"
     aria-label="{move.frames.with_noun("frame", "frames")} from {move.from.tag} to {move.to.tag}"

@@ -1,0 +1,2 @@
+tr { break-inside: avoid }
+.yard { overflow-wrap: anywhere }
