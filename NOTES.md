@@ -1,9 +1,7 @@
 # Notes
 
 ## Open questions
-- **May the crew correct a day so that a hive stops being held?** They correct their own moves, but rule 3 says that nothing they do takes a hive off the hold list. So just that correction is refused, and is left to the beekeeper.
-- **Should the beekeeper's correction release hives without asking?** Rule 10 says that a move's form names the hives that it lets go. So if her correction would release any, the form names them first, and asks her to confirm.
-- **Should a clearing outlast a correction of the move that it answered?** She cleared the hive on the old day and number, and by rule 4 a clearing covers nothing that she hadn't seen. So the hive is held again if the new version brings it suspect frames, even if only their number changed.
+There are none.
 
 ## Who may see and do what
 - **A stranger** sees the sign-in form, and nothing else. Nobody joins without the beekeeper's invitation.
@@ -41,7 +39,8 @@
 - The form for striking out a move names, in tag order, the hives that would stop being held, or says that none would. If any would, it says to record the right move first. If they've changed when it's confirmed, even in view of its reader, nothing is struck out, and it shows the new list and keeps the reason.
 - A move that still counts can be corrected from the list of moves, with no reason. That changes its day, its number of frames or both, which are checked as for a new move. Its hives and note stay. The new version has the name of whoever corrected it, and is theirs to correct or strike out. They're told if the hive that got the frames is then held.
 - The old version stays in the list and in both hives' histories, crossed through, with its recorder's name and "Corrected by" whoever did that. A form that was opened on it, to correct it or strike it out, is refused, and so is a correction of a move that has been struck out.
-- The crew can correct a move of their own that has carried suspect frames, unless that would release a hive. If the beekeeper's correction would, nothing is saved until its form has named each such hive, in tag order, and she has confirmed that. If there are more by then, it asks again.
+- The crew can correct a move of their own that has carried suspect frames, unless that would release a hive. Just that correction is refused, and is left to the beekeeper. If hers would release any, nothing is saved until its form has named each such hive, in tag order, and she has confirmed that. If there are more by then, it asks again.
+- A clearing doesn't outlast a correction of the move that it answered. The hive is held again if the new version brings it suspect frames, even if only their number changed.
 - After signs of disease, the app asks the beekeeper for a suspect day. She may cancel that.
 - A hive that isn't held, retired or destroyed has a warning if its latest inspection found signs of disease, even if it has been cleared since. "Latest" goes by the day inspected, then by the order recorded, and skips those struck out.
 - That hive's tile says "Signs of disease", loaded or not. The hold list names it and its yard, apart from the held hives and outside their count. Tapping it asks first, and the question for "Load all free hives" names it. The server doesn't refuse it, so a screen that hasn't heard of the inspection loads it without asking.

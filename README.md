@@ -10,9 +10,11 @@ Then open http://127.0.0.1:8081, add some hives, and invite the crew from People
 
 NOTES.md has the rules and the open questions. To read the code, begin with src/hold_rule.stet, which says when a hive is held, src/trace.stet, which finds those hives, and src/state.stet, which says how the record may change. The screens are in site/src/.
 
-Two limits are worth knowing:
+These limits are worth knowing:
 - **Letters that merely look alike still differ.** Capitals, extra spaces and invisible characters make no difference to a tag or a yard. But "O1" and "01" are two hives, and so are "H1" with a Latin letter and with a Cyrillic one.
 - **A clearing takes the date on the beekeeper's device.** Suppose that the crew's date is ahead of hers, and they take frames from the hive just before she clears it, but record that afterward. The move is dated after the day of the clearing, so it isn't followed, and the hive that got the frames isn't held. To catch it, mark the giver as suspect again, from the day of its clearing.
+- **A search doesn't find every word that a row shows.** On Hives it misses "Signs of disease" and a truck's name, and on Moves it misses "Suspect frames" and a day. So an empty answer doesn't mean that no hive is sick.
+- **An open "Load all free hives" question doesn't learn of new signs of disease.** It names only the hives that had them when it was asked.
 
 ## What's proved
 `stet prove` shows these for any records at all. They're about the server, and not about what the screens draw.
