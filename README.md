@@ -87,7 +87,7 @@ The store refuses a change that breaks one of these, and they're tested too.
 - Only a beekeeper can set someone else's name.
 
 ## What's only tested
-`stet test --scripts` runs the tests. Its scripts need Python 3 and Chromium. It plays the outbreak below with 16,000 moves. For all 24,000, run `stet build` and then slow/largest_outbreak.py.
+`stet test --scripts` runs the tests. Its scripts need Python 3 and Chromium. It plays the outbreak below with 16,000 moves. For all 24,000, run `stet build` and then slow/largest_outbreak.py. slow/slow_signal.py prints from Chromium on a signal that only trickles, in real time.
 
 - The hold list's counts of other chains and of ready hives, and the name shown beside each entry.
 - The list of traces, with its counts of held and destroyed hives. Its "All cleared" is neither proved nor tested.
@@ -99,20 +99,21 @@ The store refuses a change that breaks one of these, and they're tested too.
 - Which hives and moves a trace lists, or the forecast for a new suspicion, a hive's history, and searching and sorting.
 - Which characters count as invisible or as spaces, and that an old record with twin tags still opens.
 - That strangers get nothing, and that the crew sees no email addresses.
-- All that the screens show, including the picture, the time on a printout, which hives are ticked and that a destroyed hive has no tile, and that an open form or yard stays open through other people's changes.
+- All that the screens show, including the day that a move's form suggests, its warning of a held giver, the picture, what fits on paper, the time on a printout, which hives are ticked and that a destroyed hive has no tile, and that an open form or yard stays open through other people's changes.
 - Old screens, two people at once, lost replies, crashes, a clock that's set back, an outbreak with 150 suspects among 3,000 hives and 24,000 moves, a yard of 1,000 that's cleared together, and a frame that's passed down a line of 3,000.
 
 src/drawn_season.tests also has three people make 140 drawn calls to the server, with several suspicions, corrections, old screens and restarts. After each, it compares the server with a plain model of the record, src/notebook.tests. That model has one time zone, no retired hives, and no inspections that are struck out.
 
 Holds are worked out afresh for each call, so a large outbreak is slower. The one above takes about a quarter of a second for a screen, and a second to clear a hive, or to correct or strike out a move. Clearing 937 of its hives together, with their 72,000 chains, takes the server three seconds. A few times as many chains would be over its limits for one call. Nothing is saved then, and the yard has to be cleared in parts.
 
-Nothing can be recorded without a connection. A screen that can't keep up to date says so.
+Nothing can be recorded without a connection, and a screen that has lost its own says so. On one that's only slow, the hold list, a trace and a truck say that they're behind, and other screens don't. Those three ask the server every ten seconds for a 32-bit fingerprint of what they should show, which in the outbreak above takes it up to 0.7 seconds. Their printouts are dated by the last time that it matched. That misses one thing: a change that's made and exactly undone between two of the answers. If it then reaches the screen late, the paper has it with too late a time, until the undoing comes too.
 
 ## Ready-made parts
-The page uses Stet's look, data_table, combobox, dialog, tabs, menus, toasts and icons. It leaves out four that might have fitted:
+The page uses Stet's look, data_table, combobox, dialog, tabs, menus, toasts and icons. It leaves out five that might have fitted:
 - **tree_view,** since frames can reach a hive by several routes, and so a trace isn't a tree.
 - **zoomable,** since it would shrink a trace's tags past reading on a phone. The picture scrolls sideways, and keeps them in view.
 - **data_table's selection,** for a round and for clearing together, since those lists have no columns to sort, and a search or a page could hide a hive that's ticked.
+- **data_table,** for a trace's table on paper, since drawing thousands of its rows at once would hold up the screen for seconds.
 - **MultiSelect,** since hives are loaded and ticked in gloves, by tapping large tiles or lines and not by typing.
 
 ## Putting it online
