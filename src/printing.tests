@@ -236,6 +236,32 @@ test "a screen that has missed nothing stays up to date, without being sent its 
   })
 }
 
+test "a link doesn't make old results new, and its screen warns only if they are old" {
+  set_time_limit(3m)
+  play(() => {
+    (bea, cal, _) = lone_suspect()
+    load_hives(cal, add_truck(cal, "Flatbed"), ["H6"])
+    _ = mark_suspect(bea, "H6", march(1))
+
+    // The hold list hands its list of hives on to the truck's screen.
+    tab = cal.open_tab("/")
+    signal = each(Signal.good, :small_answers)
+    set_signal(tab, signal)
+    wait(1m + 15s)
+    move_frames(cal, "H1", "H2", march(1))
+    wait(4m)
+    if signal is :good {
+      always(() => not says_behind(tab), () => tab.click("Open Flatbed"))
+      expect held_on(tab, :waiting_truck) == 3
+        and top_of_paper(tab) == as_of("Mar 1, 2027, 9:05 AM")
+    } else {
+      tab.click("Open Flatbed")
+      expect held_on(tab, :waiting_truck) == 2 and says_behind(tab)
+      expect top_of_paper(tab) == "Out of date. " + as_of("Mar 1, 2027, 9:00 AM")
+    }
+  })
+}
+
 // The start of the minute that a printout gives, which has to be between nine and ten.
 fn time_on(top: Str) -> Moment {
   minute = top.cut_text("Last up to date on Mar 1, 2027, 9:").1 else panic("it has no time")
