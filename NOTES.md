@@ -69,6 +69,6 @@ There are none.
 - A truck takes no more hives than it has room for, which is at most 1,000. It can't leave empty, and can only be canceled when it's empty.
 - When a truck is sent off, its hives are at once counted as being in the yard that it's going to.
 - The hold list shows a hive's shortest chain. If that has over ten moves, it shows the suspect, the first two and last two moves, and how many lie between, which links to the hive's own screen. That screen shows a whole chain for each suspicion and each move that brought it.
-- A printed hold list, trace or truck, waiting or departed, begins with the date and time when its screen was last known to be up to date, within a minute, by the device's clock. If that's over two minutes ago, or the clock has been set back past it, the paper says "Out of date" above that, and the screen says that it's behind. That line can't be dismissed, and moves nothing else. A change that makes no difference to a screen doesn't put it behind. Printing is never refused.
+- A printed hold list, trace or truck, waiting or departed, begins with the date and time when its screen was last known to be up to date, within a minute, by the device's clock. If that's over two minutes ago, or the clock has been set back past it, the paper says "Out of date" above that, and the screen says that it's behind. That line can't be dismissed, and moves nothing else. A screen that has only just opened waits for the server's first answer, or three seconds, before it says so. A change that makes no difference to a screen doesn't put it behind. Printing is never refused.
 - A trace's picture has its first 40 moves on screen, and its first 10 on paper. If it lacks any, it says how many it has of the total, and has no row for a hive that only the others reach. The table below it has every hive: a page at a time on screen, and all of them on paper, in the screen's order.
 - An entry shows its maker's present name. Only a beekeeper can change hers, and two people may have the same one.

@@ -115,7 +115,7 @@ def play(chromium, signal, visitors_signal):
     time.sleep(130)
     assert all(map(is_current, tabs.values())) and signal.large_answers == 0
 
-    # Results that have only just come are as old as the request for them.
+    # Results that have only just come aren't taken for new.
     visitors_signal.is_slow = False
     for tab in visitors:
         wait_until(30, lambda: BEHIND in tab.screen())

@@ -11,10 +11,7 @@ pub type Age {
   awaited: Map<Fingerprint, Moment>,
 }
 
-// A screen's first results are as old as the request for them, however late they come.
-pub fn Age.new(shown: Fingerprint, asked_at: Moment) -> Age {
-  Age { as_of: asked_at, shown, awaited: Map() }
-}
+pub fn Age.new(shown: Fingerprint, as_of: Moment) -> Age { Age { as_of, shown, awaited: Map() } }
 
 // The server has said which results it has.
 pub fn Age.hear(edit self, latest: Fingerprint, asked_at: Moment) {

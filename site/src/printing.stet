@@ -12,23 +12,17 @@ import ./days { is_within }
 const fresh_for = 2m
 const check_every = 10s
 const retry_after = 2s
+const time_to_open = 3s
 
 // Each screen's age, by its path. This outlasts the screen, since Back brings that up again with
 // its old results.
 var ages = Map<Text, Age>()
 
-// When the screen that's showing, or the one that's loading, was asked for.
-var visited_at = Clock.now()
-
 // Timers stop while a device sleeps, so this is also set just before printing.
 var now = Clock.now()
 
-task time_visits {
-  restart on router.url
-
-  @visited_at = if router.arrival is :loaded { page_requested_at() } else { Clock.now() }
-}
-
+// No result is older than this. One may be older than its screen, since a link keeps those that the
+// last screen had too.
 fn page_requested_at() -> Moment {
   ms = window.performance.time_origin.to_int() else panic("a time is a number")
   Moment.checked_from_ms(ms) else panic("the clock is in range")
@@ -53,11 +47,15 @@ pub view PaperDate(paper: Paper, shown: Fingerprint) {
   live as_of = @ages.get(@path)?.as_of else @now
   live is_behind = not is_within(fresh_for, @as_of, @now)
 
-  task watch_for_printing {
-    if router.arrival is not :back_forward or not @ages.has(@path) {
-      @ages[@path] = Age(shown, @visited_at)
-    }
+  // A screen has an old time until its first answer, and its warning shouldn't flash meanwhile.
+  var is_opening = tab.online
 
+  task finish_opening {
+    await sleep(time_to_open)
+    @is_opening = false
+  }
+
+  task watch_for_printing {
     loop {
       await Window.wait_for(["beforeprint"])
       @now = Clock.now()
@@ -67,7 +65,7 @@ pub view PaperDate(paper: Paper, shown: Fingerprint) {
   task follow_results {
     restart on shown
 
-    @ages[@path].show(shown)
+    @ages.get_or_insert(@path, Age(shown, page_requested_at())).show(shown)
   }
 
   task follow_the_clock {
@@ -92,7 +90,7 @@ pub view PaperDate(paper: Paper, shown: Fingerprint) {
       }
 
       @ages[@path].hear(latest, asked_at)
-      @now = Clock.now()
+      (@now, @is_opening) = (Clock.now(), false)
       await sleep(check_every)
     }
   }
@@ -101,7 +99,7 @@ pub view PaperDate(paper: Paper, shown: Fingerprint) {
     if @is_behind { <strong class="out-of-date">"Out of date. "</strong> }
     "Last up to date on " <time>{locale.date_time(@as_of)}</time> ". Check the app before loading."
   </p>
-  if @is_behind {
+  if @is_behind and not @is_opening {
     <p class="behind not-on-paper" role="alert">"This screen is behind, and may miss a hold."</p>
   }
 }
