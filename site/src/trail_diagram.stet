@@ -69,7 +69,9 @@ pub view TrailDiagram(found: Trace) {
         "No suspect frames have left this hive."
       } else {
         "Each arrow is a move, with its number of frames. A dashed green lane has been cleared."
-        if @moves.size > 3 { <span class="narrow-only not-on-paper">" Swipe for later days."</span> }
+        if @moves.size > 3 {
+          <span class="narrow-only not-on-paper">" Swipe for later days."</span>
+        }
       }
       <span class="not-on-paper">{note_of_missing(most_moves, found.moves.size)}</span>
       <span class="on-paper">{note_of_missing(most_moves_on_paper, found.moves.size)}</span>
