@@ -65,6 +65,7 @@ test "the message names the day of a move that isn't today's" {
 }
 
 test "a past day is kept for ten minutes after each move, or until one that's begun is recorded" {
+  set_time_limit(3m)
   play(() => {
     tab = lone_suspect().1.open_tab("/moves")
     record_late_move(tab)
