@@ -8,11 +8,17 @@ It's written in Stet, and needs Node 22.15 or later. To start it, give the beeke
 
 Then open http://127.0.0.1:8081, add some hives, and invite the crew from People, in the account menu. Until mail is set up, their invitations are printed. With no settings the server still starts, but nobody can sign in.
 
-NOTES.md has the rules and the open questions. To read the code, begin with src/hold_rule.stet, which says when a hive is held, src/trace.stet, which finds those hives, and src/state.stet, which says how the record may change. The screens are in site/src/.
+NOTES.md has the rules. To read the code, begin with src/hold_rule.stet, which says when a hive is held, src/trace.stet, which finds those hives, and src/state.stet, which says how the record may change. The screens are in site/src/.
 
 These limits are worth knowing:
 - **Letters that merely look alike still differ.** Capitals, extra spaces and invisible characters make no difference to a tag or a yard. But "O1" and "01" are two hives, and so are "H1" with a Latin letter and with a Cyrillic one.
 - **A clearing takes the date on the beekeeper's device.** Suppose that the crew's date is ahead of hers, and they take frames from the hive just before she clears it, but record that afterward. The move is dated after the day of the clearing, so it isn't followed, and the hive that got the frames isn't held. To catch it, mark the giver as suspect again, from the day of its clearing.
+- **Changing a suspect day holds cleared hives again,** since it's done by marking the hive anew and withdrawing the old suspicion, and the clearings answered only the old one.
+- **Correcting only a move's number of frames can hold hives that got frames after a clearing,** since no clearing covers the move's new version.
+- **The crew can shorten a held hive's 21 days** by dating their own move back, so long as the hive stays held.
+- **"Tick all" in a round ticks sick hives too,** and the question for "Send off" doesn't name the sick hives that are on the truck.
+- **Renaming a hive leaves no record,** and the new tag shows on the manifests of trucks that have already left.
+- **A disabled beekeeper's invitations still work,** unless someone deletes them in People.
 - **A search doesn't find every word that a row shows.** On Hives it misses "Signs of disease" and a truck's name, and on Moves it misses "Suspect frames" and a day. So an empty answer doesn't mean that no hive is sick.
 - **An open "Load all free hives" question doesn't learn of new signs of disease.** It names only the hives that had them when it was asked.
 
