@@ -7,11 +7,12 @@ import ./holds { Grounds, mark_suspect }
 import ./inspections { Round, healthy }
 import ./loading { add_truck }
 import ./main { play }
-import ./moves { march }
 import ./papers { Paper }
-import ./people { beekeeper, crew, invited }
+import ./people
 import ./ready
 import ./records { Tag }
+import ./helpers/accounts { beekeeper, crew, invited }
+import ./helpers/dates { march }
 
 // This finds each export by itself. It fails if the crew can use one that isn't listed below, or if
 // someone who has signed out or been disabled can use any.

@@ -5,10 +5,11 @@ import server/scenarios { TestClient, wait }
 import ./hives { hive_id }
 import ./holds { clear_hive, held_tags, mark_suspect }
 import ./main { play }
-import ./moves { january, move_frames }
+import ./moves { move_frames }
 import ./rounds { tick, ticks }
 import ./standings { after_the_round }
 import ./warnings { inspect, strike_last_recorded }
+import ./helpers/dates { january }
 
 with scenarios, test_tabs
 

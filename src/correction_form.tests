@@ -6,10 +6,11 @@ import ./destructions { destroy }
 import ./hives { hive_id }
 import ./holds { held_tags }
 import ./main { play }
-import ./moves { january, listed_moves, move_frames, strike_form }
-import ./people { crew }
+import ./moves { listed_moves, move_frames, strike_form }
 import ./standings { standing }
 import ./traces
+import ./helpers/accounts { crew }
+import ./helpers/dates { january }
 
 with scenarios, test_tabs
 

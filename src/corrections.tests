@@ -4,13 +4,13 @@ import time { Date }
 import server/scenarios { TestClient, kill, start }
 import ./destructions { destroy }
 import ./hives { hive_id }
-import ./holds { clear_hive, grounds_of, held_tags, mark_suspect, send_together }
+import ./holds { clear_hive, grounds_of, held_tags, mark_suspect }
 import ./main { play }
-import ./moves {
-  Correction, CorrectionReply, NewMove, january, listed_moves, march, move_frames, strike_form,
-}
-import ./people { beekeeper, crew }
+import ./moves { Correction, CorrectionReply, NewMove, listed_moves, move_frames, strike_form }
 import ./records { FrameCount }
+import ./helpers/accounts { beekeeper, crew }
+import ./helpers/dates { january, march }
+import ./helpers/races { send_together }
 
 with scenarios
 

@@ -7,11 +7,12 @@ import ./hives { hive_id, retirement }
 import ./holds { clear_hive, held_tags, mark_suspect }
 import ./loading { aboard, add_truck }
 import ./main { play }
-import ./moves { february, fill_in_move, january, listed_moves, march, move_frames, strike_form }
+import ./moves { fill_in_move, listed_moves, move_frames, strike_form }
+import ./ready
 import ./rounds { ticks }
 import ./standings { after_the_round, january_outbreak, standing }
 import ./warnings { inspect, warnings }
-import ./ready
+import ./helpers/dates { february, march }
 
 with scenarios, test_tabs
 

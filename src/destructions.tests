@@ -2,11 +2,12 @@ import calls { Edit }
 import server/scenarios { TestClient, kill, start }
 import ./history
 import ./hives { Details, hive_id }
-import ./holds { send_together }
 import ./loading { aboard, add_truck, departure }
 import ./main { play }
-import ./moves { NewMove, february, january, listed_moves, march, move_frames, strike_form }
+import ./moves { NewMove, listed_moves, move_frames, strike_form }
 import ./standings { january_outbreak }
+import ./helpers/dates { february, january, march }
+import ./helpers/races { send_together }
 
 with scenarios
 

@@ -12,15 +12,16 @@ import ./holds { Grounds, ShownChain }
 import ./inspections { NewInspection, Round }
 import ./loading { Manifest }
 import ./main { play }
-import ./moves { Correction, ListedMove, NewMove, Striking, march }
+import ./moves { Correction, ListedMove, NewMove, Striking }
 import ./notebook { Finding, Move, Notebook, Person, Standing, Suspicion, Truck, Yard, truck_room }
-import ./people { beekeeper, crew }
 import ./ready
 import ./records { FrameCount, Plan }
 import ./standings
 import ./suspicions { Reach }
-import ./trucks
 import ./traces
+import ./trucks
+import ./helpers/accounts { beekeeper, crew }
+import ./helpers/dates { march }
 
 const hive_count = 6
 const step_count = 140

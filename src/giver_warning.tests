@@ -1,11 +1,11 @@
 // The warning not to take frames from a held hive.
 import test_tabs { BrowserTab, css }
-import server/scenarios
 import server/scenarios { wait }
 import ./holds { clear_hive, held_tags, lone_suspect, mark_suspect }
 import ./main { play }
-import ./moves { listed_moves, march }
+import ./moves { listed_moves }
 import ./twins { rename }
+import ./helpers/dates { march }
 
 with scenarios, test_tabs
 

@@ -4,7 +4,7 @@ import ./hives { hive_id }
 import ./holds { clear_hive, mark_suspect, outbreak }
 import ./loading { add_truck, departure, load_hives }
 import ./main { play }
-import ./moves { february }
+import ./helpers/dates { february }
 
 with scenarios, test_tabs
 

@@ -3,7 +3,7 @@ import server/scenarios { TestClient, anonymous }
 import ./holds { held_tags, outbreak }
 import ./loading { add_truck, load_hives }
 import ./main { play }
-import ./people { beekeeper, crew }
+import ./helpers/accounts { beekeeper, crew }
 
 with scenarios
 

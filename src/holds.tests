@@ -1,12 +1,13 @@
-import tasks
 import test_tabs { css }
-import server/scenarios { Call, Reply, TestClient, becomes_true, kill, move_clock, start, wait }
+import server/scenarios { TestClient, becomes_true, kill, move_clock, start, wait }
+import ./history
 import ./hives { add_hives, hive_id }
 import ./main { play }
-import ./moves { february, fill_in_move, listed_moves, march, move_frames, strike_form }
-import ./people { beekeeper, crew }
+import ./moves { fill_in_move, listed_moves, move_frames, strike_form }
 import ./suspicions { Reach }
-import ./history
+import ./helpers/accounts { beekeeper, crew }
+import ./helpers/dates { february, march }
+import ./helpers/races { send_together }
 
 with scenarios
 
@@ -304,13 +305,6 @@ test "a strike that races a move releases only the hives that its form named" {
     expect replies[1].status() == 200 and replies[1].contains("true") != is_struck
     expect held_tags(cal) == if is_struck { "H1 H4" } else { "H1 H2 H3 H4 H5" }
   })
-}
-
-// Sends two calls without waiting for either. `first` gets a head start, but may not win.
-pub fn send_together(racing: [Call], first: Int) -> List<Reply> {
-  var replies = tasks.map_index(2, i => racing[(first + i) % 2].send())
-  if first == 1 { replies.reverse() }
-  replies
 }
 
 // ## Through the page

@@ -3,8 +3,9 @@ import server/scenarios { wait }
 import ./hives { add_hives, hive_id }
 import ./holds { held_tags, outbreak }
 import ./main { play }
-import ./moves { february, march, move_frames }
-import ./people { beekeeper }
+import ./moves { move_frames }
+import ./helpers/accounts { beekeeper }
+import ./helpers/dates { february, march }
 
 with scenarios, test_tabs
 

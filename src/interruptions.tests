@@ -6,11 +6,12 @@ import ./corrections { correct }
 import ./destructions { destroy }
 import ./hives { hive_id }
 import ./holds { clear_hive, mark_suspect, outbreak }
+import ./inspections
 import ./loading { add_truck, load_hives, send_to }
 import ./main { play }
-import ./moves { february, march, move_frames }
-import ./inspections
+import ./moves { move_frames }
 import ./traces
+import ./helpers/dates { february, march }
 
 with scenarios, test_tabs
 

@@ -3,9 +3,10 @@ import server/scenarios { TestClient }
 import ./hives { hive_id }
 import ./holds { clear_hive, held_tags, mark_suspect, outbreak }
 import ./main { play }
-import ./moves { february, march, move_frames }
+import ./moves { move_frames }
 import ./records { Plan, Room }
 import ./trucks
+import ./helpers/dates { february, march }
 
 with scenarios
 

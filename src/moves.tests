@@ -2,16 +2,10 @@ import test_tabs { BrowserTab, css }
 import server/scenarios { TestClient, kill, start, wait }
 import ./hives { add_hives, hive_id }
 import ./main { play }
-import ./people { beekeeper, crew }
+import ./helpers/accounts { beekeeper, crew }
+import ./helpers/dates { february, march }
 
 with scenarios
-
-// A scene starts on March 1, so these days have all passed.
-pub fn january(day: Int) -> Date { Date.of(2027, 1, day) else panic("there's no such day") }
-
-pub fn february(day: Int) -> Date { Date.of(2027, 2, day) else panic("there's no such day") }
-
-pub fn march(day: Int) -> Date { Date.of(2027, 3, day) else panic("there's no such day") }
 
 // Records a move of two frames, between the hives that have these tags.
 pub fn move_frames(member: TestClient, from: Str, to: Str, day: Date) {

@@ -1,30 +1,10 @@
-// Scenes get their users from `beekeeper` and `crew`.
 import test_tabs
-import server/scenarios { TestClient, anonymous, checkpoint }
-import ./account { mailed_code, signed_in }
+import server/scenarios { anonymous, checkpoint }
+import ./account
 import ./main { play }
 import ./people
 import ./reset
-import ./roles { Role }
-
-// The settings in `play` add her account.
-pub fn beekeeper() -> TestClient { signed_in("bea") }
-
-pub fn crew(name: Str) -> TestClient { invited(name, :crew).0 }
-
-// Returns someone whom the beekeeper has invited, and their account's id.
-pub fn invited(name: Str, role: Role) -> (TestClient, Text) {
-  (bea, since) = (beekeeper(), checkpoint())
-  bea.send(Server.people.invite(name, "{name.lower_ascii()}@example.com", role))
-  anonymous().send(Server.reset.set_password(mailed_code(name, since), "a-password"))
-  (signed_in(name), id_of(bea, name))
-}
-
-fn id_of(staff: TestClient, name: Str) -> Text {
-  everyone = staff.send(Server.people.list())
-  person = everyone.first_where(it => it.email.equals_no_case_ascii("{name}@example.com"))
-  copy (person else panic("not listed")).id
-}
+import ./helpers/accounts { account_id, beekeeper, invited, mailed_code, signed_in }
 
 test "the beekeeper invites a partner, makes them crew, and disables them"
     with scenarios, test_tabs {
@@ -54,7 +34,7 @@ test "the crew can't invite anyone, give a role or disable an account" with scen
     for call in [
       Server.people.invite("cy", "cy@example.com", :crew),
       Server.people.set_role(cal_id, :beekeeper),
-      Server.people.set_disabled(id_of(beekeeper(), "bea"), true),
+      Server.people.set_disabled(account_id(beekeeper(), "bea"), true),
     ] {
       expect cal.send(call) fails e and e.kind is :forbidden
     }
@@ -64,7 +44,7 @@ test "the crew can't invite anyone, give a role or disable an account" with scen
 test "a beekeeper can disable another, even the first, but not herself" with scenarios {
   play(() => {
     ((ann, ann_id), first) = (invited("ann", :beekeeper), beekeeper())
-    ann.send(Server.people.set_disabled(id_of(ann, "bea"), true))
+    ann.send(Server.people.set_disabled(account_id(ann, "bea"), true))
     expect first.send(Server.people.list()) fails e and e.kind is :signed_out
     expect ann.send(Server.people.set_disabled(ann_id, true)) fails e and e.kind is :forbidden
   })

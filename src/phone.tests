@@ -4,9 +4,10 @@ import server/scenarios { wait }
 import ./hives { hive_id }
 import ./holds { held_tags, mark_suspect }
 import ./main { play }
-import ./moves { january, move_frames }
-import ./people { beekeeper }
+import ./moves { move_frames }
 import ./rounds { tick }
+import ./helpers/accounts { beekeeper }
+import ./helpers/dates { january }
 
 with scenarios, test_tabs
 

@@ -1,14 +1,14 @@
 // What a trace has on paper.
 import random
 import test_tabs { BrowserTab, css }
-import server/scenarios
 import server/scenarios { wait }
 import ./hives
-import ./holds { mark_suspect, lone_suspect }
+import ./holds { lone_suspect, mark_suspect }
 import ./main { play }
-import ./moves { february, move_frames }
-import ./people { beekeeper }
+import ./moves { move_frames }
 import ./records { Tag }
+import ./helpers/accounts { beekeeper }
+import ./helpers/dates { february }
 
 with scenarios, test_tabs
 

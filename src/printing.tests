@@ -4,11 +4,12 @@ import test_server
 import test_tabs { BrowserTab, css }
 import time
 import server/scenarios { kill, move_clock, start, wait }
+import ./hives
 import ./holds { lone_suspect, mark_suspect, outbreak }
 import ./loading { add_truck, departure, load_hives }
 import ./main { play }
-import ./moves { march, move_frames }
-import ./hives
+import ./moves { move_frames }
+import ./helpers/dates { march }
 
 with scenarios, test_tabs
 

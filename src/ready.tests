@@ -1,11 +1,13 @@
 import calls { ExportCall }
 import server/scenarios { TestClient, kill, move_clock, start, wait }
 import ./hives { hive_id }
-import ./holds { clear_hive, cleared_on, held_tags, mark_suspect, send_together }
+import ./holds { clear_hive, cleared_on, held_tags, mark_suspect }
 import ./main { play }
-import ./moves { NewMove, february, january, march, move_frames }
+import ./moves { NewMove, move_frames }
 import ./standings { after_the_round }
 import ./warnings { inspect }
+import ./helpers/dates { february, january, march }
+import ./helpers/races { send_together }
 
 with scenarios
 

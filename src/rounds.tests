@@ -8,8 +8,9 @@ import ./holds { clear_hive, held_tags }
 import ./inspections { Round }
 import ./loading { add_truck }
 import ./main { play }
-import ./moves { february, january, march, move_frames }
+import ./moves { move_frames }
 import ./standings { january_outbreak }
+import ./helpers/dates { february, january, march }
 
 with scenarios, test_tabs
 

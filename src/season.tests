@@ -2,14 +2,15 @@
 // `season().0.open_tab("/").screenshot("held")`.
 import server/scenarios { TestClient }
 import ./hives { hive_id }
-import ./holds { clear_hive, held_tags }
+import ./holds { clear_hive }
 import ./inspections { NewInspection }
-import ./moves { NewMove, february, march }
-import ./people { beekeeper, crew }
+import ./loading
+import ./moves { NewMove }
 import ./records { FrameCount, Note, Plan }
 import ./suspicions
 import ./trucks
-import ./loading
+import ./helpers/accounts { beekeeper, crew }
+import ./helpers/dates { february, march }
 
 const season_moves: List<(Text, Text, Int, FrameCount, Note)> = [
   ("A-07", "A-02", 3, 2, "Capped brood"),

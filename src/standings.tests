@@ -1,12 +1,13 @@
 import test_tabs { BrowserTab, css }
 import server/scenarios { TestClient, wait }
+import ./hives
 import ./holds { clear_hive, held_tags, mark_suspect }
 import ./main { play }
-import ./moves { february, january, listed_moves, move_frames, strike_form }
-import ./people { beekeeper, crew }
+import ./moves { listed_moves, move_frames, strike_form }
 import ./rounds { record_round }
 import ./warnings { inspect, strike_last_recorded }
-import ./hives
+import ./helpers/accounts { beekeeper, crew }
+import ./helpers/dates { february, january }
 
 with scenarios, test_tabs
 

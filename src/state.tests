@@ -1,23 +1,10 @@
 // These tests break each rule in `State.rules` on purpose. The mutations never do, so nothing else
 // would notice if a rule were weakened or removed.
 import time { Date }
-import ./moves { february, march }
 import ./records { Cargo, Plan, Signature, Strike }
-import ./trace { clearance_of, suspicion_of }
-
-const first_of_march = march(1).start_of_day()
-
-pub fn signed_by(by: Str) -> Signature { Signature { by, at: first_of_march } }
-
-pub fn struck_by(by: Str) -> Strike { Strike { reason: "A slip", signed: signed_by(by) } }
-
-// A move that Cal recorded, on a day in February.
-pub fn cals_move(from: Str, to: Str, day: Int) -> Move {
-  Move { from, to, frames: 1, day: february(day), signed: signed_by("cal") }
-}
-
-pub fn destruction_of(hive: Str, day: Int) -> Destruction {
-  Destruction { hive, day: february(day), reason: "Burned", signed: signed_by("bea") }
+import ./helpers/dates { february, march }
+import ./helpers/rows {
+  cals_move, clearance_of, destruction_of, first_of_march, signed_by, struck_by, suspicion_of,
 }
 
 fn three_hives() -> State {

@@ -1,10 +1,11 @@
 // The form for striking out a move, and the hives that it says would be released.
 import test_tabs { BrowserTab, css }
 import server/scenarios { becomes_true, wait }
+import ./hives
 import ./holds { forked_outbreak, held_tags }
 import ./main { play }
-import ./moves { february, listed_moves, move_frames }
-import ./hives
+import ./moves { listed_moves, move_frames }
+import ./helpers/dates { february }
 
 with scenarios, test_tabs
 

@@ -6,7 +6,8 @@ import server/scenarios { wait }
 import ./holds { lone_suspect }
 import ./loading { add_truck, load_hives }
 import ./main { play }
-import ./moves { fill_in_move, january, listed_moves, march, move_frames }
+import ./moves { fill_in_move, listed_moves, move_frames }
+import ./helpers/dates { january, march }
 
 with scenarios, test_tabs
 

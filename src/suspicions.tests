@@ -3,7 +3,8 @@ import server/scenarios { wait }
 import ./hives { hive_id }
 import ./holds { held_tags, mark_suspect, outbreak }
 import ./main { play }
-import ./moves { february, move_frames }
+import ./moves { move_frames }
+import ./helpers/dates { february }
 
 with scenarios, test_tabs
 

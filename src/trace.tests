@@ -1,6 +1,5 @@
-import ./moves { february }
-import ./records { Clearance, Move, Suspicion }
-import ./state { cals_move, destruction_of, signed_by, struck_by }
+import ./records { Move }
+import ./helpers/rows { cals_move, clearance_of, destruction_of, struck_by, suspicion_of }
 
 // Hive "a" is suspect from February 10. A move's id is its place in the list.
 fn ledger_with(moves: [(Str, Str, Int)]) -> Ledger {
@@ -8,14 +7,6 @@ fn ledger_with(moves: [(Str, Str, Int)]) -> Ledger {
   ledger.suspicions.insert("s", suspicion_of("a", 10))
   for i, (from, to, day) in moves { ledger.moves.insert("{i}", cals_move(from, to, day)) }
   ledger
-}
-
-pub fn suspicion_of(hive: Str, day: Int) -> Suspicion {
-  Suspicion { hive, since: february(day), reason: "Ropy brood", signed: signed_by("bea") }
-}
-
-pub fn clearance_of(hive: Str, day: Int) -> Clearance {
-  Clearance { hive, day: february(day), reason: "Tested clean", signed: signed_by("bea") }
 }
 
 fn held(ledger: Ledger) -> Text { held_hives(ledger).into_list().sorted().join("") }

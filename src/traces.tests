@@ -2,8 +2,9 @@ import test_tabs { css }
 import server/scenarios { wait }
 import ./holds { clear_hive, held_tags, mark_suspect, outbreak }
 import ./main { play }
-import ./moves { february, march, move_frames }
-import ./people { crew }
+import ./moves { move_frames }
+import ./helpers/accounts { crew }
+import ./helpers/dates { february, march }
 
 with scenarios, test_tabs
 

@@ -4,7 +4,7 @@ import server/scenarios { becomes_true, wait }
 import ./holds { mark_suspect, outbreak }
 import ./loading { aboard, add_truck, departure, load_hives, redirect, send_to }
 import ./main { play }
-import ./moves { february }
+import ./helpers/dates { february }
 
 with scenarios, test_tabs
 

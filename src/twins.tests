@@ -3,12 +3,13 @@ import calls { Edit }
 import test_tabs { css }
 import server/scenarios { TestClient }
 import ./hives { Details, hive_id }
-import ./loading { add_truck, redirect }
+import ./loading { redirect }
 import ./main { play }
-import ./moves { listed_moves, march }
-import ./people { beekeeper }
+import ./moves { listed_moves }
 import ./records { Plan, Tag }
 import ./trucks
+import ./helpers/accounts { beekeeper }
+import ./helpers/dates { march }
 
 with scenarios
 

@@ -9,9 +9,9 @@ import ./holds { clear_hive, forked_outbreak, held_tags, mark_suspect }
 import ./inspections { NewInspection }
 import ./loading { aboard, add_truck, load_hives }
 import ./main { play }
-import ./moves { february }
-import ./people { beekeeper, crew }
 import ./records { Tag }
+import ./helpers/accounts { beekeeper, crew }
+import ./helpers/dates { february }
 
 with scenarios, test_tabs
 
