@@ -2,10 +2,9 @@ import calls { Seen }
 import server/access_test { Customer }
 import server/scenarios { TestClient, anonymous }
 import server/two_worlds
-import ./hives { add_hives, hive_id }
-import ./holds { Grounds, mark_suspect }
-import ./inspections { Round, healthy }
-import ./loading { add_truck }
+import ./hives
+import ./holds { Grounds }
+import ./inspections { Round }
 import ./main { play }
 import ./papers { Paper }
 import ./people
@@ -13,6 +12,9 @@ import ./ready
 import ./records { Tag }
 import ./helpers/accounts { beekeeper, crew, invited }
 import ./helpers/dates { march }
+import ./helpers/hive_calls { add_hives, healthy, hive_id }
+import ./helpers/hold_calls { mark_suspect }
+import ./helpers/truck_calls { add_truck }
 
 // This finds each export by itself. It fails if the crew can use one that isn't listed below, or if
 // someone who has signed out or been disabled can use any.

@@ -2,14 +2,13 @@
 import test_server
 import test_tabs { BrowserTab, css }
 import server/scenarios { TestClient, wait }
-import ./hives { hive_id }
-import ./holds { clear_hive, held_tags, mark_suspect }
 import ./main { play }
-import ./moves { move_frames }
 import ./rounds { tick, ticks }
 import ./standings { after_the_round }
-import ./warnings { inspect, strike_last_recorded }
 import ./helpers/dates { january }
+import ./helpers/hive_calls { hive_id, inspect, strike_last_recorded }
+import ./helpers/hold_calls { clear_hive, held_tags, mark_suspect }
+import ./helpers/move_calls { move_frames }
 
 with scenarios, test_tabs
 

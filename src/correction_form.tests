@@ -2,15 +2,15 @@
 import test_tabs { BrowserTab, css }
 import server/scenarios { TestClient, kill, start, wait }
 import ./corrections { beekeepers_alone, changed, correct, counting, early_move, versions }
-import ./destructions { destroy }
-import ./hives { hive_id }
-import ./holds { held_tags }
 import ./main { play }
-import ./moves { listed_moves, move_frames, strike_form }
+import ./moves
 import ./standings { standing }
 import ./traces
 import ./helpers/accounts { crew }
 import ./helpers/dates { january }
+import ./helpers/hive_calls { destroy, hive_id }
+import ./helpers/hold_calls { held_tags }
+import ./helpers/move_calls { listed_moves, move_frames, strike_form }
 
 with scenarios, test_tabs
 

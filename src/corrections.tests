@@ -2,14 +2,16 @@
 import calls { ExportCall }
 import time { Date }
 import server/scenarios { TestClient, kill, start }
-import ./destructions { destroy }
-import ./hives { hive_id }
-import ./holds { clear_hive, grounds_of, held_tags, mark_suspect }
+import ./hives
+import ./holds
 import ./main { play }
-import ./moves { Correction, CorrectionReply, NewMove, listed_moves, move_frames, strike_form }
+import ./moves { Correction, CorrectionReply, NewMove }
 import ./records { FrameCount }
 import ./helpers/accounts { beekeeper, crew }
 import ./helpers/dates { january, march }
+import ./helpers/hive_calls { destroy, hive_id }
+import ./helpers/hold_calls { clear_hive, held_tags, mark_suspect, seen_grounds }
+import ./helpers/move_calls { listed_moves, move_frames, strike_form }
 import ./helpers/races { send_together }
 
 with scenarios
@@ -158,7 +160,7 @@ test "a clearing doesn't cover a new version of the move that it answered" {
   play(() => {
     (bea, cal) = early_move()
     _ = correct(cal, january(10))
-    seen = grounds_of(bea, "H2")
+    seen = seen_grounds(bea, "H2")
     for tag in ["H2", "H3"] { clear_hive(bea, tag) }
     expect correct(cal, each(january(10), january(11)), frames: 9) == :saved(true)
     expect held_tags(cal) == "H1 H2"

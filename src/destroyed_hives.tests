@@ -2,17 +2,18 @@
 import calls
 import test_tabs { css }
 import server/scenarios { wait }
-import ./destructions { destroy, strike_destruction }
-import ./hives { hive_id, retirement }
-import ./holds { clear_hive, held_tags, mark_suspect }
-import ./loading { aboard, add_truck }
+import ./hives
 import ./main { play }
-import ./moves { fill_in_move, listed_moves, move_frames, strike_form }
+import ./moves { fill_in_move }
 import ./ready
 import ./rounds { ticks }
 import ./standings { after_the_round, january_outbreak, standing }
-import ./warnings { inspect, warnings }
+import ./warnings { warnings }
 import ./helpers/dates { february, march }
+import ./helpers/hive_calls { destroy, hive_id, inspect, retirement, strike_destruction }
+import ./helpers/hold_calls { clear_hive, held_tags, mark_suspect }
+import ./helpers/move_calls { listed_moves, move_frames, strike_form }
+import ./helpers/truck_calls { aboard, add_truck }
 
 with scenarios, test_tabs
 

@@ -1,33 +1,17 @@
 import calls { Edit }
 import server/scenarios { TestClient, kill, start }
-import ./history
-import ./hives { Details, hive_id }
-import ./loading { aboard, add_truck, departure }
+import ./hives { Details }
+import ./loading
 import ./main { play }
-import ./moves { NewMove, listed_moves, move_frames, strike_form }
+import ./moves { NewMove }
 import ./standings { january_outbreak }
 import ./helpers/dates { february, january, march }
+import ./helpers/hive_calls { destroy, destructions_of, hive_id, strike_destruction }
+import ./helpers/move_calls { listed_moves, move_frames, strike_form }
 import ./helpers/races { send_together }
+import ./helpers/truck_calls { aboard, add_truck, departure }
 
 with scenarios
-
-pub fn destroy(bea: TestClient, tag: Str, day: Date) {
-  bea.send(Server.destructions.record(hive_id(bea, tag), day, "Burned"))
-}
-
-fn destructions_of(member: TestClient, tag: Str) -> List<ShownDestruction> {
-  entries = member.send(Server.history.of_hive(hive_id(member, tag)))
-  entries.filter_map(it => if it.event is :destroyed(found) { some(found) } else { none })
-}
-
-// Returns the id of the one that was recorded last.
-pub fn last_destruction(member: TestClient, tag: Str) -> Text {
-  destructions_of(member, tag).map(it => it.id).max() else panic("it has been destroyed")
-}
-
-pub fn strike_destruction(bea: TestClient, tag: Str) {
-  bea.send(Server.destructions.strike(last_destruction(bea, tag), "Wrong hive"))
-}
 
 fn loading_of(member: TestClient, truck: Str, tag: Str) -> calls.ExportCall<()> {
   Server.loading.load(truck, "Home yard", [hive_id(member, tag)])

@@ -6,7 +6,7 @@ import time { Date }
 import extra/data_table { Query }
 import server/scenarios { TestClient, kill, start, wait }
 import ../share/findings
-import ./destructions { last_destruction }
+import ./destructions
 import ./hives { HiveName }
 import ./holds { Grounds, ShownChain }
 import ./inspections { NewInspection, Round }
@@ -22,6 +22,7 @@ import ./traces
 import ./trucks
 import ./helpers/accounts { beekeeper, crew }
 import ./helpers/dates { march }
+import ./helpers/hive_calls { last_destruction }
 
 const hive_count = 6
 const step_count = 140

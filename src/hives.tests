@@ -1,21 +1,13 @@
 import test_tabs { css }
-import server/scenarios { TestClient, anonymous }
-import ./holds { held_tags, outbreak }
-import ./loading { add_truck, load_hives }
+import server/scenarios { anonymous }
+import ./holds { outbreak }
 import ./main { play }
 import ./helpers/accounts { beekeeper, crew }
+import ./helpers/hive_calls { add_hives, hive_id, retirement }
+import ./helpers/hold_calls { held_tags }
+import ./helpers/truck_calls { add_truck, load_hives }
 
 with scenarios
-
-// Adds the hives H1, H2 and so on to the yard Home.
-pub fn add_hives(member: TestClient, count: BatchSize) {
-  member.send(Server.hives.add("H1", count, "Home"))
-}
-
-pub fn hive_id(member: TestClient, tag: Str) -> Text {
-  member.send(Server.hives.list()).first_where(hive => hive.tag == tag)?.id
-    else panic("no such tag")
-}
 
 test "the crew adds a run of hives, which are listed in the order of their tags" with test_tabs {
   play(() => {
@@ -45,12 +37,6 @@ test "a run that has a tag in use adds nothing, and a yard keeps its first spell
       == ["Blue in Home", "H1 in Home"]
     expect anonymous().send(Server.hives.list()) fails e and e.kind is :signed_out
   })
-}
-
-pub fn retirement(member: TestClient, tag: Str) -> calls.ExportCall<Details> {
-  id = hive_id(member, tag)
-  details = member.send(Server.hives.one(id)).details
-  Server.hives.update(id, Edit.of(details, Details { ..details, is_retired: true }))
 }
 
 test "the list says which hives are held, loaded, retired and free" with test_tabs {

@@ -1,31 +1,17 @@
 import test_tabs { css }
 import server/scenarios { TestClient, becomes_true, kill, move_clock, start, wait }
-import ./history
-import ./hives { add_hives, hive_id }
+import ./hives
 import ./main { play }
-import ./moves { fill_in_move, listed_moves, move_frames, strike_form }
+import ./moves { fill_in_move }
 import ./suspicions { Reach }
 import ./helpers/accounts { beekeeper, crew }
 import ./helpers/dates { february, march }
+import ./helpers/hive_calls { add_hives, hive_id }
+import ./helpers/hold_calls { clear_hive, cleared_on, held_tags, mark_suspect, seen_grounds }
+import ./helpers/move_calls { listed_moves, move_frames, strike_form }
 import ./helpers/races { send_together }
 
 with scenarios
-
-pub fn mark_suspect(bea: TestClient, tag: Str, since: Date) -> Text {
-  bea.send(Server.suspicions.mark(hive_id(bea, tag), since, "Ropy brood"))
-}
-
-pub fn grounds_of(member: TestClient, tag: Str) -> Seen<Grounds> {
-  Seen.of(member.send(Server.holds.of_hive(hive_id(member, tag))).grounds)
-}
-
-pub fn clear_hive(bea: TestClient, tag: Str) {
-  bea.send(Server.holds.clear(grounds_of(bea, tag), march(1), "Tested clean"))
-}
-
-pub fn held_tags(member: TestClient) -> Text {
-  member.send(Server.holds.list()).map(it => it.hive.tag).join(" ")
-}
 
 // H1 is suspect from February 10, and its frames went to H2 and on to H3. H4 and H5 got frames too
 // early to be held, and H6 got none. Returns the beekeeper, Cal of the crew, and the suspicion's
@@ -80,7 +66,7 @@ test "only the beekeeper can clear a hive, which releases no other and lasts thr
 test "a hive isn't cleared of a reason that the beekeeper hasn't seen" {
   play(() => {
     (bea, cal, _) = outbreak()
-    seen = grounds_of(bea, "H3")
+    seen = seen_grounds(bea, "H3")
     move_frames(cal, "H1", "H3", february(20))
     expect bea.send(Server.holds.clear(seen, march(1), "Fine")) fails e
       and e.code == "changed_elsewhere"
@@ -127,7 +113,7 @@ test "a clearing takes her device's date, and so misses a late record that's dat
 test "no choice of date lets a clearing release another hive" {
   play(() => {
     (bea, cal, _) = outbreak()
-    backdated = Server.holds.clear(grounds_of(bea, "H2"), february(13), "Fine")
+    backdated = Server.holds.clear(seen_grounds(bea, "H2"), february(13), "Fine")
     expect bea.send(backdated) fails e and e.message.contains("This device's date is wrong")
 
     wait(2h)  // It's now March 2 in the Pacific islands.
@@ -140,7 +126,7 @@ test "no choice of date lets a clearing release another hive" {
 test "a clearing is refused from a device whose date isn't today anywhere" {
   play(() => {
     (bea, cal, _) = outbreak()
-    seen = grounds_of(bea, "H2")
+    seen = seen_grounds(bea, "H2")
     for wrong in [february(27), march(2), Date { year: 2031, month: 3, day: 1 }] {
       expect bea.send(Server.holds.clear(seen, wrong, "Fine")) fails e
         and e.message == "This device's date is wrong. Set it, and try again."
@@ -149,11 +135,6 @@ test "a clearing is refused from a device whose date isn't today anywhere" {
     bea.send(Server.holds.clear(seen, february(28), "Fine"))  // It still is in Hawaii.
     expect held_tags(cal) == "H1 H3"
   })
-}
-
-pub fn cleared_on(member: TestClient, tag: Str) -> Date? {
-  history = member.send(Server.history.of_hive(hive_id(member, tag)))
-  history.first_where(entry => entry.event is :cleared(_))?.day
 }
 
 test "a move that's struck out doesn't put off the day of a clearing" {
@@ -256,14 +237,14 @@ test "frames that arrive as a hive is being cleared keep it held, whichever come
     }
 
     racing = [
-      bea.new_call(Server.holds.clear(grounds_of(bea, "H3"), march(1), "Fine")),
+      bea.new_call(Server.holds.clear(seen_grounds(bea, "H3"), march(1), "Fine")),
       cal.new_call(Server.moves.record(move)),
     ]
 
     replies = send_together(racing, first: each(0, 1))
     expect replies[0].status() == 200 or replies[0].contains("changed_elsewhere")
     expect replies[1].status() == 200 and held_tags(cal) == "H1 H2 H3"
-    expect grounds_of(cal, "H3").value.keys.size == if replies[0].status() == 200 { 1 } else { 2 }
+    expect seen_grounds(cal, "H3").value.keys.size == if replies[0].status() == 200 { 1 } else { 2 }
   })
 }
 

@@ -1,17 +1,14 @@
 import test_tabs { css }
 import server/scenarios { wait }
-import ./hives { add_hives, hive_id }
-import ./holds { held_tags, outbreak }
+import ./holds { outbreak }
 import ./main { play }
-import ./moves { move_frames }
 import ./helpers/accounts { beekeeper }
 import ./helpers/dates { february, march }
+import ./helpers/hive_calls { add_hives, healthy, hive_id }
+import ./helpers/hold_calls { held_tags }
+import ./helpers/move_calls { move_frames }
 
 with scenarios, test_tabs
-
-pub fn healthy(day: Date, note: Note = "") -> NewInspection {
-  NewInspection { day, finding: :healthy, strength: 9, note }
-}
 
 test "signs of disease lead to the suspect form, and the crew sees all but the notes" {
   play(() => {

@@ -3,15 +3,17 @@
 import test_tabs { BrowserTab, css }
 import server/scenarios { TestClient, wait }
 import ./corrections { correct }
-import ./destructions { destroy }
-import ./hives { hive_id }
-import ./holds { clear_hive, mark_suspect, outbreak }
+import ./hives
+import ./holds { outbreak }
 import ./inspections
-import ./loading { add_truck, load_hives, send_to }
+import ./loading
 import ./main { play }
-import ./moves { move_frames }
 import ./traces
 import ./helpers/dates { february, march }
+import ./helpers/hive_calls { destroy, healthy, hive_id }
+import ./helpers/hold_calls { clear_hive, mark_suspect }
+import ./helpers/move_calls { move_frames }
+import ./helpers/truck_calls { add_truck, load_hives, send_to }
 
 with scenarios, test_tabs
 
@@ -40,8 +42,7 @@ fn interrupt(bea: TestClient, interruption: Interruption) {
     :creek_left => send_to(bea, "Orchard", ["C1"], from: "Creek")
     :move => move_frames(bea, "H2", "H5", march(1))
     :correction => _ = correct(bea, february(13))
-    :inspection =>
-      bea.send(Server.inspections.record(hive_id(bea, "H2"), inspections.healthy(march(1))))
+    :inspection => bea.send(Server.inspections.record(hive_id(bea, "H2"), healthy(march(1))))
     :suspicion => _ = mark_suspect(bea, "H2", february(20))
     :clearing => clear_hive(bea, "H1")
     :loading => load_hives(bea, add_truck(bea, "Pickup"), ["H4"])
@@ -89,14 +90,14 @@ fn add_ready_hive(bea: TestClient) {
   bea.send(Server.hives.add("C2", 2, "Creek"))
   move_frames(bea, "C3", "C2", february(1))
   _ = mark_suspect(bea, "C3", february(1))
-  bea.send(Server.inspections.record(hive_id(bea, "C2"), inspections.healthy(march(1))))
+  bea.send(Server.inspections.record(hive_id(bea, "C2"), healthy(march(1))))
 }
 
 test "an open form keeps what's typed in it, whatever someone else records" {
   set_time_limit(3m)
   play(() => {
     (bea, cal) = two_yards()
-    bea.send(Server.inspections.record(hive_id(bea, "H2"), inspections.healthy(february(5))))
+    bea.send(Server.inspections.record(hive_id(bea, "H2"), healthy(february(5))))
     form = each(Form.all)
     if form is :clear_ready { add_ready_hive(bea) }
     address: Text = match form.screen {

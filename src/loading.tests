@@ -1,31 +1,17 @@
 import tasks
 import server/scenarios { TestClient }
-import ./hives { hive_id }
-import ./holds { clear_hive, held_tags, mark_suspect, outbreak }
+import ./hives
+import ./holds { outbreak }
 import ./main { play }
-import ./moves { move_frames }
-import ./records { Plan, Room }
+import ./records { Plan }
 import ./trucks
-import ./helpers/dates { february, march }
+import ./helpers/dates { february }
+import ./helpers/hive_calls { hive_id }
+import ./helpers/hold_calls { clear_hive, held_tags, mark_suspect }
+import ./helpers/move_calls { move_frames }
+import ./helpers/truck_calls { aboard, add_truck, departure, load_hives, redirect }
 
 with scenarios
-
-pub fn add_truck(member: TestClient, name: records.TruckName, room: Room = 10) -> Text {
-  member.send(Server.trucks.add(Plan { name, destination: "Orchard", day: march(3), room }))
-}
-
-pub fn load_hives(member: TestClient, truck: Str, tags: [Str]) {
-  member.send(Server.loading.load(truck, "Home", tags.map(tag => hive_id(member, tag))))
-}
-
-pub fn aboard(member: TestClient, truck: Str) -> Text {
-  member.send(Server.trucks.one(truck)).cargo.map(it => it.hive.tag).join(" ")
-}
-
-pub fn departure(member: TestClient, truck: Str) -> calls.ExportCall<()> {
-  hive_ids = member.send(Server.trucks.one(truck)).cargo.map(it => it.hive.id).sorted()
-  Server.loading.depart(Seen.of(Manifest { truck_id: truck, destination: "Orchard", hive_ids }))
-}
 
 test "nobody can load a held hive until it's cleared, even among free ones" {
   play(() => {
@@ -57,20 +43,6 @@ test "a hive that's held after loading stops the truck until it's taken off" {
     expect cal.send(Server.hives.list()).filter(it => it.yard == "Orchard").map(it => it.tag)
       == ["H4"]
   })
-}
-
-pub fn redirect(member: TestClient, truck: Str, destination: records.YardName) {
-  plan = member.send(Server.trucks.one(truck)).plan
-  _ = member.send(Server.trucks.replan(truck, calls.Edit.of(plan, Plan { ..plan, destination })))
-}
-
-// Takes hives to another yard, on a truck of their own.
-pub fn send_to(member: TestClient, destination: records.YardName, tags: [Str], from: Str = "Home") {
-  truck = add_truck(member, "Pickup")
-  redirect(member, truck, destination)
-  hive_ids = tags.map(tag => hive_id(member, tag)).sorted()
-  member.send(Server.loading.load(truck, from, hive_ids))
-  member.send(Server.loading.depart(Seen.of(Manifest { truck_id: truck, destination, hive_ids })))
 }
 
 fn yards(member: TestClient) -> Text {

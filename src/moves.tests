@@ -1,25 +1,13 @@
 import test_tabs { BrowserTab, css }
-import server/scenarios { TestClient, kill, start, wait }
-import ./hives { add_hives, hive_id }
+import server/scenarios { kill, start, wait }
+import ./hives
 import ./main { play }
 import ./helpers/accounts { beekeeper, crew }
 import ./helpers/dates { february, march }
+import ./helpers/hive_calls { add_hives, hive_id }
+import ./helpers/move_calls { listed_moves, move_frames, strike_form }
 
 with scenarios
-
-// Records a move of two frames, between the hives that have these tags.
-pub fn move_frames(member: TestClient, from: Str, to: Str, day: Date) {
-  move = NewMove { from: hive_id(member, from), to: hive_id(member, to), frames: 2, day }
-  _ = member.send(Server.moves.record(move))
-}
-
-pub fn listed_moves(member: TestClient) -> List<ListedMove> {
-  member.send(Server.moves.list(Query {})).rows
-}
-
-pub fn strike_form(member: TestClient, row: ListedMove) -> Seen<Striking> {
-  Seen.of(member.send(Server.moves.forecast(row.move.id)))
-}
 
 test "a move needs two hives, and a day that has come" {
   play(() => {

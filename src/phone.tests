@@ -1,13 +1,14 @@
 // The forms for an outbreak and for a correction, on a small screen and with the longest names.
 import test_tabs { BrowserTab, css }
 import server/scenarios { wait }
-import ./hives { hive_id }
-import ./holds { held_tags, mark_suspect }
+import ./hives
 import ./main { play }
-import ./moves { move_frames }
 import ./rounds { tick }
 import ./helpers/accounts { beekeeper }
 import ./helpers/dates { january }
+import ./helpers/hive_calls { hive_id }
+import ./helpers/hold_calls { held_tags, mark_suspect }
+import ./helpers/move_calls { move_frames }
 
 with scenarios, test_tabs
 

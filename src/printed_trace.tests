@@ -3,12 +3,13 @@ import random
 import test_tabs { BrowserTab, css }
 import server/scenarios { wait }
 import ./hives
-import ./holds { lone_suspect, mark_suspect }
+import ./holds { lone_suspect }
 import ./main { play }
-import ./moves { move_frames }
 import ./records { Tag }
 import ./helpers/accounts { beekeeper }
 import ./helpers/dates { february }
+import ./helpers/hold_calls { mark_suspect }
+import ./helpers/move_calls { move_frames }
 
 with scenarios, test_tabs
 

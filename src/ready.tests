@@ -1,19 +1,19 @@
 import calls { ExportCall }
 import server/scenarios { TestClient, kill, move_clock, start, wait }
-import ./hives { hive_id }
-import ./holds { clear_hive, cleared_on, held_tags, mark_suspect }
 import ./main { play }
-import ./moves { NewMove, move_frames }
+import ./moves { NewMove }
 import ./standings { after_the_round }
-import ./warnings { inspect }
 import ./helpers/dates { february, january, march }
+import ./helpers/hive_calls { hive_id, inspect }
+import ./helpers/hold_calls { clear_hive, cleared_on, held_tags, mark_suspect, seen_grounds }
+import ./helpers/move_calls { move_frames }
 import ./helpers/races { send_together }
 
 with scenarios
 
 // Confirms these hives, with the reasons that hold them now.
 fn clearing(bea: TestClient, ticked: [Str], today: Date = march(1)) -> ExportCall<()> {
-  grounds = ticked.map(tag => holds.grounds_of(bea, tag).value)
+  grounds = ticked.map(tag => seen_grounds(bea, tag).value)
   Server.ready.clear(Seen.of(grounds), today, "Three weeks clean")
 }
 
@@ -27,7 +27,7 @@ test "a yard's list has its ready hives, with the end of every chain that holds 
       == [("H2", february(2)), ("H3", february(2)), ("H4", february(11))]
     expect found[2].last_moves.map(it => (it.from.tag, it.day))
       == [("H2", january(12)), ("H1", january(20))]
-    expect found[2].grounds == holds.grounds_of(bea, "H4").value
+    expect found[2].grounds == seen_grounds(bea, "H4").value
     expect cal.send(Server.ready.list("Home yard")) fails e and e.kind is :forbidden
   })
 }

@@ -1,22 +1,19 @@
 // Recording that several of a yard's hives were found healthy.
 import test_tabs { BrowserTab, css }
-import time { Date }
 import server/scenarios { TestClient, wait }
 import ./history
-import ./hives { hive_id }
-import ./holds { clear_hive, held_tags }
+import ./hives
 import ./inspections { Round }
-import ./loading { add_truck }
+import ./loading
 import ./main { play }
-import ./moves { move_frames }
 import ./standings { january_outbreak }
 import ./helpers/dates { february, january, march }
+import ./helpers/hive_calls { hive_id, record_round }
+import ./helpers/hold_calls { clear_hive, held_tags }
+import ./helpers/move_calls { move_frames }
+import ./helpers/truck_calls { add_truck }
 
 with scenarios, test_tabs
-
-pub fn record_round(bea: TestClient, tags: [Str], day: Date) {
-  bea.send(Server.inspections.record_round(tags.map(tag => hive_id(bea, tag)), Round { day }))
-}
 
 // The tags in the open form, each with a star if it's ticked.
 pub fn ticks(tab: BrowserTab) -> Text {

@@ -1,8 +1,7 @@
 // A February in the almonds. To look at a screen with it, run `stet eval src/main.stet`, and enter
 // `season().0.open_tab("/").screenshot("held")`.
 import server/scenarios { TestClient }
-import ./hives { hive_id }
-import ./holds { clear_hive }
+import ./hives
 import ./inspections { NewInspection }
 import ./loading
 import ./moves { NewMove }
@@ -11,6 +10,9 @@ import ./suspicions
 import ./trucks
 import ./helpers/accounts { beekeeper, crew }
 import ./helpers/dates { february, march }
+import ./helpers/hive_calls { healthy, hive_id }
+import ./helpers/hold_calls { clear_hive }
+import ./helpers/move_calls { move_frames }
 
 const season_moves: List<(Text, Text, Int, FrameCount, Note)> = [
   ("A-07", "A-02", 3, 2, "Capped brood"),
@@ -44,7 +46,7 @@ pub fn season() -> (TestClient, TestClient, Text, Text) {
   }
 
   for tag in ["A-01", "A-02", "A-04", "A-18"] {
-    bea.send(Server.inspections.record(hive_id(bea, tag), inspections.healthy(february(27))))
+    bea.send(Server.inspections.record(hive_id(bea, tag), healthy(february(27))))
   }
 
   sick = NewInspection {
@@ -65,6 +67,6 @@ pub fn season() -> (TestClient, TestClient, Text, Text) {
   truck = hands[0].send(Server.trucks.add(plan))
   ids = ["A-01", "A-02", "A-03", "A-04", "A-05", "A-08"].map(tag => hive_id(bea, tag))
   hands[0].send(Server.loading.load(truck, "Almond block 7", ids))
-  moves.move_frames(hands[1], "A-12", "A-05", february(19))
+  move_frames(hands[1], "A-12", "A-05", february(19))
   (bea, copy hands[0], suspicion, truck)
 }

@@ -1,13 +1,13 @@
 import test_tabs { BrowserTab, css }
 import server/scenarios { TestClient, wait }
 import ./hives
-import ./holds { clear_hive, held_tags, mark_suspect }
 import ./main { play }
-import ./moves { listed_moves, move_frames, strike_form }
-import ./rounds { record_round }
-import ./warnings { inspect, strike_last_recorded }
+import ./moves
 import ./helpers/accounts { beekeeper, crew }
 import ./helpers/dates { february, january }
+import ./helpers/hive_calls { inspect, record_round, strike_last_recorded }
+import ./helpers/hold_calls { clear_hive, held_tags, mark_suspect }
+import ./helpers/move_calls { listed_moves, move_frames, strike_form }
 
 with scenarios, test_tabs
 

@@ -2,10 +2,12 @@
 import test_tabs { BrowserTab, css }
 import server/scenarios { becomes_true, wait }
 import ./hives
-import ./holds { forked_outbreak, held_tags }
+import ./holds { forked_outbreak }
 import ./main { play }
-import ./moves { listed_moves, move_frames }
+import ./moves
 import ./helpers/dates { february }
+import ./helpers/hold_calls { held_tags }
+import ./helpers/move_calls { listed_moves, move_frames }
 
 with scenarios, test_tabs
 

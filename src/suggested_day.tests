@@ -4,10 +4,11 @@ import test_tabs { BrowserTab, css }
 import time { Date }
 import server/scenarios { wait }
 import ./holds { lone_suspect }
-import ./loading { add_truck, load_hives }
 import ./main { play }
-import ./moves { fill_in_move, listed_moves, move_frames }
+import ./moves { fill_in_move }
 import ./helpers/dates { january, march }
+import ./helpers/move_calls { listed_moves, move_frames }
+import ./helpers/truck_calls { add_truck, load_hives }
 
 with scenarios, test_tabs
 

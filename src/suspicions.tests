@@ -1,10 +1,11 @@
 import test_tabs { css }
 import server/scenarios { wait }
-import ./hives { hive_id }
-import ./holds { held_tags, mark_suspect, outbreak }
+import ./holds { outbreak }
 import ./main { play }
-import ./moves { move_frames }
 import ./helpers/dates { february }
+import ./helpers/hive_calls { hive_id }
+import ./helpers/hold_calls { held_tags, mark_suspect }
+import ./helpers/move_calls { move_frames }
 
 with scenarios, test_tabs
 

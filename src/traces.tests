@@ -1,10 +1,11 @@
 import test_tabs { css }
 import server/scenarios { wait }
-import ./holds { clear_hive, held_tags, mark_suspect, outbreak }
+import ./holds { outbreak }
 import ./main { play }
-import ./moves { move_frames }
 import ./helpers/accounts { crew }
 import ./helpers/dates { february, march }
+import ./helpers/hold_calls { clear_hive, held_tags, mark_suspect }
+import ./helpers/move_calls { move_frames }
 
 with scenarios, test_tabs
 

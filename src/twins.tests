@@ -1,15 +1,15 @@
 // Tags and yards that differ only in their spacing, or by characters that can't be seen.
-import calls { Edit }
 import test_tabs { css }
 import server/scenarios { TestClient }
-import ./hives { Details, hive_id }
-import ./loading { redirect }
+import ./hives
 import ./main { play }
-import ./moves { listed_moves }
 import ./records { Plan, Tag }
 import ./trucks
 import ./helpers/accounts { beekeeper }
 import ./helpers/dates { march }
+import ./helpers/hive_calls { rename }
+import ./helpers/move_calls { listed_moves }
+import ./helpers/truck_calls { redirect }
 
 with scenarios
 
@@ -19,12 +19,6 @@ fn two_hives() -> TestClient {
   bea.send(Server.hives.add("A 1", 1, "Home yard"))
   bea.send(Server.hives.add("H1", 1, "Home yard"))
   bea
-}
-
-pub fn rename(bea: TestClient, from: Str, to: Tag) {
-  id = hive_id(bea, from)
-  details = bea.send(Server.hives.one(id)).details
-  _ = bea.send(Server.hives.update(id, Edit.of(details, Details { ..details, tag: to })))
 }
 
 fn hives_and_yards(bea: TestClient) -> List<Text> {

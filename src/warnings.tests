@@ -1,31 +1,17 @@
 // The warning of a hive that has signs of disease, and isn't held.
 import test_tabs { BrowserTab, css }
-import server/scenarios { TestClient, wait }
-import ../share/findings { Finding }
-import ./destructions { destroy }
-import ./history
-import ./hives { hive_id, retirement }
-import ./holds { clear_hive, forked_outbreak, held_tags, mark_suspect }
-import ./inspections { NewInspection }
-import ./loading { aboard, add_truck, load_hives }
+import server/scenarios { wait }
+import ./hives
+import ./holds { forked_outbreak }
 import ./main { play }
 import ./records { Tag }
 import ./helpers/accounts { beekeeper, crew }
 import ./helpers/dates { february }
+import ./helpers/hive_calls { destroy, inspect, retirement, strike_last_recorded }
+import ./helpers/hold_calls { clear_hive, held_tags, mark_suspect }
+import ./helpers/truck_calls { aboard, add_truck, load_hives }
 
 with scenarios, test_tabs
-
-// Records an inspection on a day in February.
-pub fn inspect(bea: TestClient, tag: Str, day: Int, finding: Finding) {
-  inspection = NewInspection { day: february(day), finding, strength: none, note: "Lab ref 77" }
-  bea.send(Server.inspections.record(hive_id(bea, tag), inspection))
-}
-
-pub fn strike_last_recorded(bea: TestClient, tag: Str) {
-  entries = bea.send(Server.history.of_hive(hive_id(bea, tag)))
-  ids = entries.filter_map(it => if it.event is :inspected(shown) { some(shown.id) } else { none })
-  bea.send(Server.inspections.strike(ids.max() else panic("it has been inspected"), "Wrong hive"))
-}
 
 // What the hold list warns of, once it has heard of the last change.
 pub fn warnings(tab: BrowserTab) -> List<Text> {
