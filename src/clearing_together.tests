@@ -3,12 +3,12 @@ import test_server
 import test_tabs { BrowserTab, css }
 import server/scenarios { TestClient, wait }
 import ./main { play }
-import ./rounds { tick, ticks }
-import ./standings { after_the_round }
 import ./helpers/dates { january }
 import ./helpers/hive_calls { hive_id, inspect, strike_last_recorded }
 import ./helpers/hold_calls { clear_hive, held_tags, mark_suspect }
 import ./helpers/move_calls { move_frames }
+import ./helpers/screens { tick, ticks }
+import ./helpers/setups { after_the_round }
 
 with scenarios, test_tabs
 

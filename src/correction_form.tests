@@ -1,16 +1,19 @@
 // Correcting a move through the page. These begin with the ticket's cases, in its order.
 import test_tabs { BrowserTab, css }
 import server/scenarios { TestClient, kill, start, wait }
-import ./corrections { beekeepers_alone, changed, correct, counting, early_move, versions }
 import ./main { play }
 import ./moves
-import ./standings { standing }
 import ./traces
 import ./helpers/accounts { crew }
 import ./helpers/dates { january }
 import ./helpers/hive_calls { destroy, hive_id }
 import ./helpers/hold_calls { held_tags }
-import ./helpers/move_calls { listed_moves, move_frames, strike_form }
+import ./helpers/move_calls {
+  beekeepers_alone, correct_move, counting, listed_moves, move_frames, move_has_changed,
+  strike_form, versions,
+}
+import ./helpers/screens { standing }
+import ./helpers/setups { early_move }
 
 with scenarios, test_tabs
 
@@ -165,7 +168,7 @@ test "a move that has changed since its form opened is refused, whether or not t
     save(tab, "2027-01-07")
     tab.set_network(:ok)
     wait(15s)
-    expect tab.is_visible(changed) and is_open_with(tab, "2027-01-07", "2")
+    expect tab.is_visible(move_has_changed) and is_open_with(tab, "2027-01-07", "2")
     if is_struck { expect counting(cal).is_empty() } else { expect counting(cal) == [january(6)] }
     expect tab.count(css("button[aria-label='Correct H1 to H2']")) == 0
   })
@@ -194,7 +197,7 @@ test "a correction whose reply is lost is saved once, and lasts through a restar
 test "the crew are told to leave a correction that would release a hive to the beekeeper" {
   play(() => {
     cal = early_move().1
-    _ = correct(cal, january(10))
+    _ = correct_move(cal, january(10))
     tab = open_form(cal)
     save(tab, "2027-01-08")
     expect tab.is_visible(beekeepers_alone) and is_open_with(tab, "2027-01-08", "2")
@@ -209,7 +212,7 @@ fn is_asking_about(tab: BrowserTab, tags: Str) -> Bool {
 test "the beekeeper's form names the hives that it would release, until it has named them all" {
   play(() => {
     (bea, cal) = early_move()
-    _ = correct(cal, january(10))
+    _ = correct_move(cal, january(10))
     tab = open_form(bea)
     save(tab, "2027-01-13")
     expect tab.is_visible("Release 1 hive?") and is_asking_about(tab, "H3")
@@ -232,7 +235,7 @@ test "the beekeeper's form names the hives that it would release, until it has n
 test "a double press doesn't release hives before their names can be read" {
   play(() => {
     (bea, cal) = early_move()
-    _ = correct(cal, january(10))
+    _ = correct_move(cal, january(10))
     tab = open_form(bea)
     tab.type("Moved on", "2027-01-08")
     if each(false, true) {

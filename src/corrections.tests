@@ -1,73 +1,21 @@
 // Correcting a move, as the server sees it. correction_form.tests goes through the page.
-import calls { ExportCall }
 import time { Date }
-import server/scenarios { TestClient, kill, start }
-import ./hives
+import server/scenarios { kill, start }
 import ./holds
 import ./main { play }
-import ./moves { Correction, CorrectionReply, NewMove }
-import ./records { FrameCount }
-import ./helpers/accounts { beekeeper, crew }
+import ./moves { Correction, CorrectionReply }
+import ./helpers/accounts { crew }
 import ./helpers/dates { january, march }
-import ./helpers/hive_calls { destroy, hive_id }
-import ./helpers/hold_calls { clear_hive, held_tags, mark_suspect, seen_grounds }
-import ./helpers/move_calls { listed_moves, move_frames, strike_form }
+import ./helpers/hive_calls { destroy }
+import ./helpers/hold_calls { clear_hive, held_tags, seen_grounds }
+import ./helpers/move_calls {
+  beekeepers_alone, correct_move, correction, counting, listed_moves, move_frames, move_has_changed,
+  strike_form, versions,
+}
 import ./helpers/races { send_together }
+import ./helpers/setups { early_move }
 
 with scenarios
-
-pub const changed =
-  "Someone has changed this move, so your correction wasn't saved. Look at the list again."
-
-pub const beekeepers_alone =
-  "That day would take a hive off the hold list, so only the beekeeper can make this correction."
-
-// H1 gave frames to H2 on January 5, and H2 to H3 on January 12. H1 is suspect from January 9, so
-// only H1 is held. Returns the beekeeper, and Cal of the crew, who recorded both moves.
-pub fn early_move() -> (TestClient, TestClient) {
-  (bea, cal) = (beekeeper(), crew("cal"))
-  bea.send(Server.hives.add("H1", 4, "Home yard"))
-  (from, to) = (hive_id(cal, "H1"), hive_id(cal, "H2"))
-  _ = cal.send(Server.moves.record(NewMove {
-    from,
-    to,
-    frames: 2,
-    day: january(5),
-    note: "Capped brood",
-  }))
-
-  move_frames(cal, "H2", "H3", january(12))
-  _ = mark_suspect(bea, "H1", january(9))
-  (bea, cal)
-}
-
-// Each version of the move from H1 to H2, with the oldest first.
-pub fn versions(member: TestClient) -> List<moves.ListedMove> {
-  listed_moves(member).filter(row => row.move.to.tag == "H2").sorted_by(row => row.move.id)
-}
-
-// The days of those versions that count.
-pub fn counting(member: TestClient) -> List<Date> {
-  versions(member).filter(row => row.move.strike is none).map(row => row.move.day)
-}
-
-// The call that corrects the latest version of that move.
-pub fn correction(
-  member: TestClient,
-  day: Date,
-  frames: FrameCount = 2,
-  named: [Str] = [],
-) -> ExportCall<CorrectionReply> {
-  latest = versions(member).last() else panic("H2 has been given frames")
-  Server.moves.correct(latest.move.id, named.map(tag => hive_id(member, tag)), Correction {
-    frames,
-    day,
-  })
-}
-
-pub fn correct(member: TestClient, day: Date, frames: FrameCount = 2) -> CorrectionReply {
-  member.send(correction(member, day, frames: frames))
-}
 
 fn would_release(reply: CorrectionReply) -> Text {
   :would_release(released) = reply else return "It was saved."
@@ -77,8 +25,9 @@ fn would_release(reply: CorrectionReply) -> Text {
 test "a corrected move counts with its new day and number, and is its corrector's" {
   play(() => {
     (bea, cal) = early_move()
-    expect correct(cal, january(8)) == :saved(false) and held_tags(cal) == "H1"
-    expect correct(bea, january(11), frames: 4) == :saved(true) and held_tags(cal) == "H1 H2 H3"
+    expect correct_move(cal, january(8)) == :saved(false) and held_tags(cal) == "H1"
+    expect correct_move(bea, january(11), frames: 4) == :saved(true)
+      and held_tags(cal) == "H1 H2 H3"
     kill()
     start([])
     expect versions(cal)
@@ -89,12 +38,12 @@ test "a corrected move counts with its new day and number, and is its corrector'
         "2027-01-11 4 Beekeeper Capped brood",
       ]
     expect counting(cal) == [january(11)]
-    expect correct(cal, january(10)) fails e
+    expect correct_move(cal, january(10)) fails e
       and e.message == "Only the beekeeper can correct someone else's move."
 
     bea.send(Server.moves.strike(strike_form(bea, versions(bea)[2]), "Never happened"))
     expect counting(cal).is_empty() and held_tags(cal) == "H1"
-    expect correct(bea, january(10)) fails e and e.message == changed
+    expect correct_move(bea, january(10)) fails e and e.message == move_has_changed
   })
 }
 
@@ -109,9 +58,11 @@ test "a correction is checked as a new move is, and one that's refused changes n
       (january(5), "Change the day or the number of frames."),
       (january(16), "H2 was destroyed on 2027-01-15. Check the day."),
     ]
-    for (day, message) in refused { expect correct(cal, day) fails e and e.message == message }
+    for (day, message) in refused {
+      expect correct_move(cal, day) fails e and e.message == message
+    }
 
-    expect correct(crew("dev"), january(6)) fails e and e.kind is :forbidden
+    expect correct_move(crew("dev"), january(6)) fails e and e.kind is :forbidden
     expect cal.send(Server.moves.correct("none", [], Correction {
       frames: 1,
       day: january(6),
@@ -124,7 +75,7 @@ test "a correction is checked as a new move is, and one that's refused changes n
 test "the crew correct a move of suspect frames, unless that would release a hive" {
   play(() => {
     (_, cal) = early_move()
-    _ = correct(cal, january(10))
+    _ = correct_move(cal, january(10))
     before = listed_moves(cal)
 
     // The first is before the suspect day, and the second is after H2 gave frames to H3.
@@ -134,17 +85,17 @@ test "the crew correct a move of suspect frames, unless that would release a hiv
     }
 
     expect listed_moves(cal) == before
-    expect correct(cal, january(9), frames: 5) == :saved(true)
-    expect correct(cal, january(12)) == :saved(true) and held_tags(cal) == "H1 H2 H3"
+    expect correct_move(cal, january(9), frames: 5) == :saved(true)
+    expect correct_move(cal, january(12)) == :saved(true) and held_tags(cal) == "H1 H2 H3"
   })
 }
 
 test "the beekeeper's correction releases only hives that she has been told of" {
   play(() => {
     (bea, cal) = early_move()
-    _ = correct(cal, january(10))
-    expect would_release(correct(bea, january(13))) == "H3"
-    expect would_release(correct(bea, january(8))) == "H2 H3"
+    _ = correct_move(cal, january(10))
+    expect would_release(correct_move(bea, january(13))) == "H3"
+    expect would_release(correct_move(bea, january(8))) == "H2 H3"
 
     confirmed = correction(bea, january(8), named: ["H2", "H3"])
     move_frames(cal, "H3", "H4", january(20))
@@ -159,10 +110,10 @@ test "the beekeeper's correction releases only hives that she has been told of" 
 test "a clearing doesn't cover a new version of the move that it answered" {
   play(() => {
     (bea, cal) = early_move()
-    _ = correct(cal, january(10))
+    _ = correct_move(cal, january(10))
     seen = seen_grounds(bea, "H2")
     for tag in ["H2", "H3"] { clear_hive(bea, tag) }
-    expect correct(cal, each(january(10), january(11)), frames: 9) == :saved(true)
+    expect correct_move(cal, each(january(10), january(11)), frames: 9) == :saved(true)
     expect held_tags(cal) == "H1 H2"
     expect bea.send(Server.holds.clear(seen, march(1), "Clean")) fails e
       and e.code == "changed_elsewhere"
@@ -173,7 +124,7 @@ test "a form for striking out a move is told that it has since been corrected" {
   play(() => {
     (bea, cal) = early_move()
     seen = strike_form(bea, versions(bea)[0])
-    _ = correct(cal, january(6))
+    _ = correct_move(cal, january(6))
     expect bea.send(Server.moves.strike(seen, "Never happened")) fails e
       and e.message == "Someone has corrected that move. Find its new version in the list."
     expect counting(cal) == [january(6)]

@@ -4,15 +4,14 @@ import test_tabs { css }
 import server/scenarios { wait }
 import ./hives
 import ./main { play }
-import ./moves { fill_in_move }
+import ./moves
 import ./ready
-import ./rounds { ticks }
-import ./standings { after_the_round, january_outbreak, standing }
-import ./warnings { warnings }
 import ./helpers/dates { february, march }
 import ./helpers/hive_calls { destroy, hive_id, inspect, retirement, strike_destruction }
 import ./helpers/hold_calls { clear_hive, held_tags, mark_suspect }
 import ./helpers/move_calls { listed_moves, move_frames, strike_form }
+import ./helpers/screens { fill_in_move, standing, ticks, warnings }
+import ./helpers/setups { after_the_round, january_outbreak }
 import ./helpers/truck_calls { aboard, add_truck }
 
 with scenarios, test_tabs

@@ -4,11 +4,11 @@ import ./hives { Details }
 import ./loading
 import ./main { play }
 import ./moves { NewMove }
-import ./standings { january_outbreak }
 import ./helpers/dates { february, january, march }
 import ./helpers/hive_calls { destroy, destructions_of, hive_id, strike_destruction }
 import ./helpers/move_calls { listed_moves, move_frames, strike_form }
 import ./helpers/races { send_together }
+import ./helpers/setups { january_outbreak }
 import ./helpers/truck_calls { aboard, add_truck, departure }
 
 with scenarios

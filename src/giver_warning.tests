@@ -1,12 +1,12 @@
 // The warning not to take frames from a held hive.
 import test_tabs { BrowserTab, css }
 import server/scenarios { wait }
-import ./holds { lone_suspect }
 import ./main { play }
 import ./helpers/dates { march }
 import ./helpers/hive_calls { rename }
 import ./helpers/hold_calls { clear_hive, held_tags, mark_suspect }
 import ./helpers/move_calls { listed_moves }
+import ./helpers/setups { lone_suspect }
 
 with scenarios, test_tabs
 

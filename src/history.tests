@@ -1,10 +1,10 @@
 import test_tabs { css }
 import server/scenarios { wait }
-import ./holds { outbreak }
 import ./main { play }
 import ./helpers/dates { february }
 import ./helpers/hive_calls { hive_id }
 import ./helpers/hold_calls { clear_hive, mark_suspect }
+import ./helpers/setups { outbreak }
 import ./helpers/truck_calls { add_truck, departure, load_hives }
 
 with scenarios, test_tabs

@@ -1,10 +1,10 @@
 import test_tabs { css }
 import server/scenarios { anonymous }
-import ./holds { outbreak }
 import ./main { play }
 import ./helpers/accounts { beekeeper, crew }
 import ./helpers/hive_calls { add_hives, hive_id, retirement }
 import ./helpers/hold_calls { held_tags }
+import ./helpers/setups { outbreak }
 import ./helpers/truck_calls { add_truck, load_hives }
 
 with scenarios

@@ -1,53 +1,19 @@
 import test_tabs { css }
-import server/scenarios { TestClient, becomes_true, kill, move_clock, start, wait }
+import server/scenarios { becomes_true, kill, move_clock, start, wait }
 import ./hives
 import ./main { play }
-import ./moves { fill_in_move }
+import ./moves
 import ./suspicions { Reach }
 import ./helpers/accounts { beekeeper, crew }
 import ./helpers/dates { february, march }
-import ./helpers/hive_calls { add_hives, hive_id }
+import ./helpers/hive_calls { hive_id }
 import ./helpers/hold_calls { clear_hive, cleared_on, held_tags, mark_suspect, seen_grounds }
 import ./helpers/move_calls { listed_moves, move_frames, strike_form }
 import ./helpers/races { send_together }
+import ./helpers/screens { fill_in_move }
+import ./helpers/setups { forked_outbreak, outbreak }
 
 with scenarios
-
-// H1 is suspect from February 10, and its frames went to H2 and on to H3. H4 and H5 got frames too
-// early to be held, and H6 got none. Returns the beekeeper, Cal of the crew, and the suspicion's
-// id.
-pub fn outbreak() -> (TestClient, TestClient, Text) {
-  (bea, cal) = (beekeeper(), crew("cal"))
-  add_hives(bea, 6)
-  move_frames(cal, "H2", "H3", february(15))
-  move_frames(cal, "H1", "H2", february(12))
-  move_frames(cal, "H1", "H4", february(9))
-  move_frames(cal, "H2", "H5", february(11))
-  id = mark_suspect(bea, "H1", february(10))
-  (bea, cal, id)
-}
-
-// H1 is suspect, and its frames reach H2, H3 and H4, the last by two routes. H5 and H6 are free.
-// Returns the beekeeper, and Cal of the crew.
-pub fn forked_outbreak() -> (TestClient, TestClient) {
-  (bea, cal) = (beekeeper(), crew("cal"))
-  bea.send(Server.hives.add("H1", 6, "Home yard"))
-  move_frames(cal, "H1", "H2", february(10))
-  move_frames(cal, "H2", "H3", february(11))
-  move_frames(cal, "H2", "H4", february(12))
-  move_frames(cal, "H1", "H4", february(13))
-  _ = mark_suspect(bea, "H1", february(9))
-  (bea, cal)
-}
-
-// H1 to H6 are at Home, with no moves, and H1 is suspect from February 9. Returns the beekeeper,
-// Cal of the crew, and the suspicion's id.
-pub fn lone_suspect() -> (TestClient, TestClient, Text) {
-  (bea, cal) = (beekeeper(), crew("cal"))
-  add_hives(bea, 6)
-  id = mark_suspect(bea, "H1", february(9))
-  (bea, cal, id)
-}
 
 test "only the beekeeper can clear a hive, which releases no other and lasts through a restart" {
   play(() => {

@@ -1,12 +1,12 @@
 import test_tabs { css }
 import server/scenarios { wait }
-import ./holds { outbreak }
 import ./main { play }
 import ./helpers/accounts { beekeeper }
 import ./helpers/dates { february, march }
 import ./helpers/hive_calls { add_hives, healthy, hive_id }
 import ./helpers/hold_calls { held_tags }
 import ./helpers/move_calls { move_frames }
+import ./helpers/setups { outbreak }
 
 with scenarios, test_tabs
 

@@ -2,9 +2,7 @@
 // the middle of.
 import test_tabs { BrowserTab, css }
 import server/scenarios { TestClient, wait }
-import ./corrections { correct }
 import ./hives
-import ./holds { outbreak }
 import ./inspections
 import ./loading
 import ./main { play }
@@ -12,7 +10,8 @@ import ./traces
 import ./helpers/dates { february, march }
 import ./helpers/hive_calls { destroy, healthy, hive_id }
 import ./helpers/hold_calls { clear_hive, mark_suspect }
-import ./helpers/move_calls { move_frames }
+import ./helpers/move_calls { correct_move, move_frames }
+import ./helpers/setups { outbreak }
 import ./helpers/truck_calls { add_truck, load_hives, send_to }
 
 with scenarios, test_tabs
@@ -41,7 +40,7 @@ fn interrupt(bea: TestClient, interruption: Interruption) {
     :new_yard => send_to(bea, "Almonds", ["H6"])
     :creek_left => send_to(bea, "Orchard", ["C1"], from: "Creek")
     :move => move_frames(bea, "H2", "H5", march(1))
-    :correction => _ = correct(bea, february(13))
+    :correction => _ = correct_move(bea, february(13))
     :inspection => bea.send(Server.inspections.record(hive_id(bea, "H2"), healthy(march(1))))
     :suspicion => _ = mark_suspect(bea, "H2", february(20))
     :clearing => clear_hive(bea, "H1")

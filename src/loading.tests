@@ -1,7 +1,6 @@
 import tasks
 import server/scenarios { TestClient }
 import ./hives
-import ./holds { outbreak }
 import ./main { play }
 import ./records { Plan }
 import ./trucks
@@ -9,6 +8,7 @@ import ./helpers/dates { february }
 import ./helpers/hive_calls { hive_id }
 import ./helpers/hold_calls { clear_hive, held_tags, mark_suspect }
 import ./helpers/move_calls { move_frames }
+import ./helpers/setups { outbreak }
 import ./helpers/truck_calls { aboard, add_truck, departure, load_hives, redirect }
 
 with scenarios

@@ -1,8 +1,8 @@
 // Scenes run the real main on a simulated network, disk and clock.
 import server/scenarios
-import ./season { season }
 import ./helpers/accounts { beekeeper, crew }  // These are for `stet eval`.
 import ./helpers/hold_calls { held_tags }
+import ./helpers/season { season }
 
 // Starts the server and runs a scene.
 pub fn play(scene: fn()) {

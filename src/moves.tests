@@ -1,4 +1,4 @@
-import test_tabs { BrowserTab, css }
+import test_tabs { css }
 import server/scenarios { kill, start, wait }
 import ./hives
 import ./main { play }
@@ -6,6 +6,7 @@ import ./helpers/accounts { beekeeper, crew }
 import ./helpers/dates { february, march }
 import ./helpers/hive_calls { add_hives, hive_id }
 import ./helpers/move_calls { listed_moves, move_frames, strike_form }
+import ./helpers/screens { column_of, fill_in_move }
 
 with scenarios
 
@@ -57,16 +58,6 @@ test "a move can be struck out once, by whoever recorded it or by the beekeeper"
 }
 
 // ## Through the page
-
-pub fn fill_in_move(tab: BrowserTab, from: Str, to: Str) {
-  tab.type("From hive", from)
-  tab.type("To hive", to)
-  tab.type("Frames", "3")
-}
-
-fn column_of(tab: BrowserTab, number: Int) -> List<Text> {
-  tab.texts(css("tbody tr > :nth-child({number})"))
-}
 
 test "a move is recorded once, under today's date, whatever the network does" with test_tabs {
   play(() => {

@@ -3,12 +3,12 @@ import test_tabs { BrowserTab, css }
 import server/scenarios { wait }
 import ./hives
 import ./main { play }
-import ./rounds { tick }
 import ./helpers/accounts { beekeeper }
 import ./helpers/dates { january }
 import ./helpers/hive_calls { hive_id }
 import ./helpers/hold_calls { held_tags, mark_suspect }
 import ./helpers/move_calls { move_frames }
+import ./helpers/screens { tick }
 
 with scenarios, test_tabs
 

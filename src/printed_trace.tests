@@ -3,13 +3,14 @@ import random
 import test_tabs { BrowserTab, css }
 import server/scenarios { wait }
 import ./hives
-import ./holds { lone_suspect }
 import ./main { play }
 import ./records { Tag }
 import ./helpers/accounts { beekeeper }
 import ./helpers/dates { february }
 import ./helpers/hold_calls { mark_suspect }
 import ./helpers/move_calls { move_frames }
+import ./helpers/screens { column_of }
+import ./helpers/setups { lone_suspect }
 
 with scenarios, test_tabs
 
@@ -24,10 +25,6 @@ fn print(tab: BrowserTab, width: Int) {
 
 // `count` would include those that are hidden.
 fn arrow_count(tab: BrowserTab) -> Size { tab.texts(css(".arrow")).size }
-
-fn column_of(tab: BrowserTab, number: Int) -> List<Text> {
-  tab.texts(css("tbody tr > :nth-child({number})"))
-}
 
 test "a long line of moves prints within the paper, above every hive that it reached" {
   set_time_limit(3m)

@@ -5,11 +5,11 @@ import test_tabs { BrowserTab, css }
 import time
 import server/scenarios { kill, move_clock, start, wait }
 import ./hives
-import ./holds { lone_suspect, outbreak }
 import ./main { play }
 import ./helpers/dates { march }
 import ./helpers/hold_calls { mark_suspect }
 import ./helpers/move_calls { move_frames }
+import ./helpers/setups { lone_suspect, outbreak }
 import ./helpers/truck_calls { add_truck, departure, load_hives }
 
 with scenarios, test_tabs

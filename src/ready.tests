@@ -2,12 +2,12 @@ import calls { ExportCall }
 import server/scenarios { TestClient, kill, move_clock, start, wait }
 import ./main { play }
 import ./moves { NewMove }
-import ./standings { after_the_round }
 import ./helpers/dates { february, january, march }
 import ./helpers/hive_calls { hive_id, inspect }
 import ./helpers/hold_calls { clear_hive, cleared_on, held_tags, mark_suspect, seen_grounds }
 import ./helpers/move_calls { move_frames }
 import ./helpers/races { send_together }
+import ./helpers/setups { after_the_round }
 
 with scenarios
 

@@ -1,29 +1,20 @@
 // Recording that several of a yard's hives were found healthy.
-import test_tabs { BrowserTab, css }
+import test_tabs { css }
 import server/scenarios { TestClient, wait }
 import ./history
 import ./hives
 import ./inspections { Round }
 import ./loading
 import ./main { play }
-import ./standings { january_outbreak }
 import ./helpers/dates { february, january, march }
 import ./helpers/hive_calls { hive_id, record_round }
 import ./helpers/hold_calls { clear_hive, held_tags }
 import ./helpers/move_calls { move_frames }
+import ./helpers/screens { tick, ticks }
+import ./helpers/setups { january_outbreak }
 import ./helpers/truck_calls { add_truck }
 
 with scenarios, test_tabs
-
-// The tags in the open form, each with a star if it's ticked.
-pub fn ticks(tab: BrowserTab) -> Text {
-  tags = tab.texts(css(".tick .tag"))
-  tags
-    .map(tag => if tab.is_checked(css("input[aria-label='{tag}']")) { "{tag}*" } else { tag })
-    .join(" ")
-}
-
-pub fn tick(tab: BrowserTab, tag: Str) { tab.click(css("input[aria-label='{tag}']")) }
 
 // Has a hive's tag once for each of its inspections.
 fn inspected(member: TestClient) -> Text {

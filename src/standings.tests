@@ -1,44 +1,15 @@
-import test_tabs { BrowserTab, css }
-import server/scenarios { TestClient, wait }
-import ./hives
+import test_tabs { css }
+import server/scenarios
 import ./main { play }
 import ./moves
-import ./helpers/accounts { beekeeper, crew }
 import ./helpers/dates { february, january }
-import ./helpers/hive_calls { inspect, record_round, strike_last_recorded }
+import ./helpers/hive_calls { inspect, strike_last_recorded }
 import ./helpers/hold_calls { clear_hive, held_tags, mark_suspect }
 import ./helpers/move_calls { listed_moves, move_frames, strike_form }
+import ./helpers/screens { standing }
+import ./helpers/setups { after_the_round, january_outbreak }
 
 with scenarios, test_tabs
-
-// H1 is suspect from January 9, and its frames reach H2, H3, H4 and, in another yard, C1. H5 and H6
-// are free. Returns the beekeeper, Cal of the crew, and the suspicion's id.
-pub fn january_outbreak() -> (TestClient, TestClient, Text) {
-  (bea, cal) = (beekeeper(), crew("cal"))
-  bea.send(Server.hives.add("H1", 6, "Home yard"))
-  bea.send(Server.hives.add("C1", 1, "Creek"))
-  move_frames(cal, "H1", "H2", january(10))
-  move_frames(cal, "H2", "H3", january(12))
-  move_frames(cal, "H2", "H4", january(12))
-  move_frames(cal, "H3", "C1", january(15))
-  move_frames(cal, "H1", "H4", january(20))
-  id = mark_suspect(bea, "H1", january(9))
-  (bea, cal, id)
-}
-
-// That outbreak, once H1 to H4 have been found healthy on February 2.
-pub fn after_the_round() -> (TestClient, TestClient) {
-  (bea, cal, _) = january_outbreak()
-  record_round(bea, ["H1", "H2", "H3", "H4"], february(2))
-  (bea, cal)
-}
-
-// What the hold list says of a hive, once it has heard of the last change.
-pub fn standing(tab: BrowserTab, tag: Str) -> Text {
-  wait(15s)
-  place = tab.texts(css(".held-card h3")).find(Text(tag)) else return "Not held"
-  copy tab.texts(css(".held-card .badge"))[place]
-}
 
 test "a hive is due 21 days after the latest move that holds it, whichever chain is shown" {
   play(() => {

@@ -2,12 +2,12 @@
 import test_tabs { BrowserTab, css }
 import server/scenarios { becomes_true, wait }
 import ./hives
-import ./holds { forked_outbreak }
 import ./main { play }
 import ./moves
 import ./helpers/dates { february }
 import ./helpers/hold_calls { held_tags }
 import ./helpers/move_calls { listed_moves, move_frames }
+import ./helpers/setups { forked_outbreak }
 
 with scenarios, test_tabs
 

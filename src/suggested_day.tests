@@ -3,11 +3,11 @@ import random
 import test_tabs { BrowserTab, css }
 import time { Date }
 import server/scenarios { wait }
-import ./holds { lone_suspect }
 import ./main { play }
-import ./moves { fill_in_move }
 import ./helpers/dates { january, march }
 import ./helpers/move_calls { listed_moves, move_frames }
+import ./helpers/screens { fill_in_move }
+import ./helpers/setups { lone_suspect }
 import ./helpers/truck_calls { add_truck, load_hives }
 
 with scenarios, test_tabs

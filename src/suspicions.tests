@@ -1,11 +1,11 @@
 import test_tabs { css }
 import server/scenarios { wait }
-import ./holds { outbreak }
 import ./main { play }
 import ./helpers/dates { february }
 import ./helpers/hive_calls { hive_id }
 import ./helpers/hold_calls { held_tags, mark_suspect }
 import ./helpers/move_calls { move_frames }
+import ./helpers/setups { outbreak }
 
 with scenarios, test_tabs
 

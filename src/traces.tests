@@ -1,11 +1,11 @@
 import test_tabs { css }
 import server/scenarios { wait }
-import ./holds { outbreak }
 import ./main { play }
 import ./helpers/accounts { crew }
 import ./helpers/dates { february, march }
 import ./helpers/hold_calls { clear_hive, held_tags, mark_suspect }
 import ./helpers/move_calls { move_frames }
+import ./helpers/setups { outbreak }
 
 with scenarios, test_tabs
 

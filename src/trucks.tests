@@ -1,10 +1,10 @@
 // Trucks through the page. loading.tests calls the server directly.
 import test_tabs { css }
 import server/scenarios { becomes_true, wait }
-import ./holds { outbreak }
 import ./main { play }
 import ./helpers/dates { february }
 import ./helpers/hold_calls { mark_suspect }
+import ./helpers/setups { outbreak }
 import ./helpers/truck_calls { aboard, add_truck, departure, load_hives, redirect, send_to }
 
 with scenarios, test_tabs

@@ -1,23 +1,18 @@
 // The warning of a hive that has signs of disease, and isn't held.
-import test_tabs { BrowserTab, css }
-import server/scenarios { wait }
+import test_tabs { css }
+import server/scenarios
 import ./hives
-import ./holds { forked_outbreak }
 import ./main { play }
 import ./records { Tag }
 import ./helpers/accounts { beekeeper, crew }
 import ./helpers/dates { february }
 import ./helpers/hive_calls { destroy, inspect, retirement, strike_last_recorded }
 import ./helpers/hold_calls { clear_hive, held_tags, mark_suspect }
+import ./helpers/screens { warnings }
+import ./helpers/setups { forked_outbreak }
 import ./helpers/truck_calls { aboard, add_truck, load_hives }
 
 with scenarios, test_tabs
-
-// What the hold list warns of, once it has heard of the last change.
-pub fn warnings(tab: BrowserTab) -> List<Text> {
-  wait(15s)
-  tab.texts(css(".signs li"))
-}
 
 test "the hold list names a sick hive and its yard, outside the count of held hives" {
   play(() => {

@@ -1,18 +1,18 @@
 // A February in the almonds. To look at a screen with it, run `stet eval src/main.stet`, and enter
 // `season().0.open_tab("/").screenshot("held")`.
 import server/scenarios { TestClient }
-import ./hives
-import ./inspections { NewInspection }
-import ./loading
-import ./moves { NewMove }
-import ./records { FrameCount, Note, Plan }
-import ./suspicions
-import ./trucks
-import ./helpers/accounts { beekeeper, crew }
-import ./helpers/dates { february, march }
-import ./helpers/hive_calls { healthy, hive_id }
-import ./helpers/hold_calls { clear_hive }
-import ./helpers/move_calls { move_frames }
+import ../hives
+import ../inspections { NewInspection }
+import ../loading
+import ../moves { NewMove }
+import ../records { FrameCount, Note, Plan }
+import ../suspicions
+import ../trucks
+import ./accounts { beekeeper, crew }
+import ./dates { february, march }
+import ./hive_calls { healthy, hive_id }
+import ./hold_calls { clear_hive }
+import ./move_calls { move_frames }
 
 const season_moves: List<(Text, Text, Int, FrameCount, Note)> = [
   ("A-07", "A-02", 3, 2, "Capped brood"),
