@@ -115,7 +115,7 @@ fn set_up_users(name: Str) -> Customer {
 // `access_test` can't make up the ids that are inside this call's argument.
 fn ask_for_fingerprints(member: TestClient, bea: TestClient, name: Str) {
   tag = Tag.of("P-{name}") else panic("a user's name is short")
-  bea.send(Server.hives.add(tag, 1, "Home"))
+  bea.send(Server.hives.add(tag, 1, "Home yard"))
   (suspicion, truck) = (mark_suspect(bea, tag, march(1)), add_truck(member, "Flatbed"))
   for paper in [Paper.trace(suspicion), :truck(truck)] {
     _ = member.send(Server.papers.fingerprint(paper))

@@ -3,8 +3,8 @@ import test_server
 import test_tabs { BrowserTab, css }
 import server/scenarios { TestClient, wait }
 import ./main { play }
-import ./helpers/dates { january }
-import ./helpers/hive_calls { hive_id, inspect, strike_last_recorded }
+import ./helpers/dates { february, january }
+import ./helpers/hive_calls { hive_id, inspect, strike_last_inspection }
 import ./helpers/hold_calls { clear_hive, held_tags, mark_suspect }
 import ./helpers/move_calls { move_frames }
 import ./helpers/screens { tick, ticks }
@@ -41,7 +41,7 @@ fn confirm_after(tab: BrowserTab, hearing: Hearing, news: fn()) {
 test "the form lists a yard's ready hives, and clears those that stay ticked" {
   play(() => {
     (bea, cal) = after_the_round()
-    inspect(bea, "C1", 5, :healthy)
+    inspect(bea, "C1", february(5), :healthy)
     tab = open_form(bea)
     expect ticks(tab) == "H2* H3*"
     expect tab.texts(css(".ticks > li")) == [
@@ -99,7 +99,7 @@ test "a ticked hive that's no longer ready stops the form once, and leaves its l
     (bea, cal) = after_the_round()
     hearing = each(Hearing.all)
     tab = open_form(bea, hearing: hearing)
-    confirm_after(tab, hearing, () => inspect(bea, "H2", 20, :sick))
+    confirm_after(tab, hearing, () => inspect(bea, "H2", february(20), :sick))
     expect held_tags(cal) == "C1 H1 H2 H3 H4"
     expect ticks(tab) == "H3*" and tab.value("Reason") == "Three weeks clean"
     confirm(tab)
@@ -128,7 +128,7 @@ test "a hive that joins the form is unticked, and news of unticked hives stops n
     tab = open_form(bea, hearing: hearing)
     tick(tab, "H3")
     confirm_after(tab, hearing, () => {
-      inspect(bea, "H4", 10, :healthy)
+      inspect(bea, "H4", february(10), :healthy)
       move_frames(cal, "H1", "H3", january(11))
     })
 
@@ -140,7 +140,7 @@ test "ticking a hive that has joined the form doesn't stop it" {
   play(() => {
     (bea, cal) = after_the_round()
     tab = open_form(bea)
-    inspect(bea, "H4", 10, :healthy)
+    inspect(bea, "H4", february(10), :healthy)
     wait(15s)
     expect ticks(tab) == "H2* H3* H4"
     tick(tab, "H4")
@@ -153,10 +153,10 @@ test "a hive that leaves the form and comes back is unticked, and can be ticked 
   play(() => {
     (bea, cal) = after_the_round()
     tab = open_form(bea)
-    inspect(bea, "H2", 20, :doubtful)
+    inspect(bea, "H2", february(20), :doubtful)
     wait(15s)
-    strike_last_recorded(bea, "H2")
-    inspect(bea, "H4", 10, :healthy)
+    strike_last_inspection(bea, "H2")
+    inspect(bea, "H4", february(10), :healthy)
     wait(15s)
     expect ticks(tab) == "H2 H3* H4"
     confirm(tab)

@@ -139,7 +139,7 @@ test "a destroyed hive can be marked as suspect, and is held if its destruction 
   play(() => {
     (bea, cal, _) = january_outbreak()
     move_frames(cal, "H6", "H5", february(3))
-    inspect(bea, "H6", 4, :sick)
+    inspect(bea, "H6", february(4), :sick)
     tab = cal.open_tab("/")
     expect warnings(tab) == ["H6 at Home yard"]
     destroy(bea, "H6", february(5))

@@ -1,21 +1,16 @@
-import calls { Edit }
-import server/scenarios { TestClient, kill, start }
-import ./hives { Details }
+import server/scenarios { kill, start }
+import ./hives
 import ./loading
 import ./main { play }
 import ./moves { NewMove }
 import ./helpers/dates { february, january, march }
-import ./helpers/hive_calls { destroy, destructions_of, hive_id, strike_destruction }
+import ./helpers/hive_calls { destroy, destructions_of, hive_id, rename, strike_destruction }
 import ./helpers/move_calls { listed_moves, move_frames, strike_form }
 import ./helpers/races { send_together }
 import ./helpers/setups { january_outbreak }
-import ./helpers/truck_calls { aboard, add_truck, departure }
+import ./helpers/truck_calls { aboard, add_truck, departure, load_hives, loading_of }
 
 with scenarios
-
-fn loading_of(member: TestClient, truck: Str, tag: Str) -> calls.ExportCall<()> {
-  Server.loading.load(truck, "Home yard", [hive_id(member, tag)])
-}
 
 test "only the beekeeper destroys a hive or strikes that out, and everyone can read both" {
   play(() => {
@@ -69,12 +64,12 @@ test "a hive on a waiting truck can't be destroyed, and a destroyed hive can't b
   play(() => {
     (bea, cal, _) = january_outbreak()
     truck = add_truck(cal, "Flatbed")
-    for tag in ["H5", "H6"] { cal.send(loading_of(cal, truck, tag)) }
+    load_hives(cal, truck, ["H5", "H6"])
     expect destroy(bea, "H6", march(1)) fails e
       and e.message == "H6 is on Flatbed. Take it off first."
     cal.send(Server.loading.unload(truck, hive_id(cal, "H6")))
     destroy(bea, "H6", march(1))
-    expect cal.send(loading_of(cal, truck, "H6")) fails e and e.message == "H6 has been destroyed."
+    expect load_hives(cal, truck, ["H6"]) fails e and e.message == "H6 has been destroyed."
 
     cal.send(departure(cal, truck))
     destroy(bea, "H5", march(1))
@@ -89,7 +84,7 @@ test "a hive that's destroyed as it's loaded, or given frames, ends up with just
     move = NewMove { from: hive_id(cal, "H5"), to: id, frames: 1, day: march(1) }
     racing = [
       bea.new_call(Server.destructions.record(id, february(5), "Burned")),
-      each(cal.new_call(loading_of(cal, truck, "H6")), cal.new_call(Server.moves.record(move))),
+      each(cal.new_call(loading_of(cal, truck, ["H6"])), cal.new_call(Server.moves.record(move))),
     ]
 
     statuses = send_together(racing, first: each(0, 1)).map(reply => reply.status())
@@ -104,9 +99,7 @@ test "a destroyed hive's tag stays taken until the beekeeper renames it" {
     destroy(bea, "H6", february(5))
     expect cal.send(Server.hives.add("H6", 1, "Creek")) fails e and e.kind is :invalid
 
-    id = hive_id(bea, "H6")
-    details = bea.send(Server.hives.one(id)).details
-    _ = bea.send(Server.hives.update(id, Edit.of(details, Details { ..details, tag: "Old H6" })))
+    rename(bea, "H6", "Old H6")
     cal.send(Server.hives.add("H6", 1, "Creek"))
     expect destructions_of(cal, "Old H6").size == 1 and destructions_of(cal, "H6").is_empty()
   })

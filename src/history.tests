@@ -26,7 +26,7 @@ test "a hive's screen has every chain that holds it, and its whole history" {
     expect tab.texts(css(".history .day"))
       == ["Mar 1", "Mar 1", "Feb 15", "Feb 13", "Feb 12", "Feb 11"]
     expect tab.texts(css(".history p")) == [
-      "Went from Home to Orchard on Flatbed",
+      "Went from Home yard to Orchard on Flatbed",
       "Cleared",
       "Gave 2 frames to H3",
       "Suspect from this day",

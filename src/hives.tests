@@ -28,13 +28,13 @@ test "a run that has a tag in use adds nothing, and a yard keeps its first spell
   play(() => {
     bea = beekeeper()
     add_hives(bea, 1)
-    expect bea.send(Server.hives.add("h0", 3, "Home")) fails e
+    expect bea.send(Server.hives.add("h0", 3, "Home yard")) fails e
       and e.message == "There's already a hive tagged H1."
-    expect bea.send(Server.hives.add("Blue", 2, "Home")) fails e
+    expect bea.send(Server.hives.add("Blue", 2, "Home yard")) fails e
       and e.message == "To add several, end the tag with a number."
-    bea.send(Server.hives.add(" Blue ", 1, "home "))
+    bea.send(Server.hives.add(" Blue ", 1, "home yard "))
     expect bea.send(Server.hives.list()).map(it => "{it.tag} in {it.yard}")
-      == ["Blue in Home", "H1 in Home"]
+      == ["Blue in Home yard", "H1 in Home yard"]
     expect anonymous().send(Server.hives.list()) fails e and e.kind is :signed_out
   })
 }

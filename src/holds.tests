@@ -266,7 +266,7 @@ test "the crew sees each held hive with its chain, and new holds as they come" w
     move_frames(cal, "H1", "C1", february(20))
     expect becomes_true(15s, () => tab.is_visible("Also held by 1 other chain"))
 
-    expect tab.texts(css("section h2")) == ["Creek 1 held, 0 ready", "Home 3 held, 0 ready"]
+    expect tab.texts(css("section h2")) == ["Creek 1 held, 0 ready", "Home yard 3 held, 0 ready"]
     tab.resize(390, 800)
     expect tab.texts(css(".at-a-glance a")) == ["C1", "H1", "H2", "H3"]
     expect tab.texts(css("h3")) == ["C1", "H1", "H2", "H3"]
@@ -304,7 +304,7 @@ test "a long chain is shown to its end, and a hive with several reasons shows ea
 test "a chain of over ten moves shows its ends, and links to the whole of it" with test_tabs {
   play(() => {
     (bea, cal) = (beekeeper(), crew("cal"))
-    bea.send(Server.hives.add("L1", 12, "Home"))
+    bea.send(Server.hives.add("L1", 12, "Home yard"))
     for n in 1..12 { move_frames(cal, "L{n}", "L{n + 1}", february(10)) }
     _ = mark_suspect(bea, "L1", february(10))
     tab = cal.open_tab("/")
@@ -351,7 +351,7 @@ test "picking a held hive to take frames from brings a warning, and a free one d
 test "the warning comes for a held hive whose tag is typed in small letters" with test_tabs {
   play(() => {
     (bea, cal, _) = outbreak()
-    for tag in ["É1", "E1"] { cal.send(Server.hives.add(tag, 1, "Home")) }
+    for tag in ["É1", "E1"] { cal.send(Server.hives.add(tag, 1, "Home yard")) }
     _ = mark_suspect(bea, "É1", march(1))
     tab = cal.open_tab("/moves")
     (typed, tag, is_held) =

@@ -52,14 +52,14 @@ test "the list of hives has each one's latest inspection that still counts" {
     bea.send(Server.inspections.record(id, weak))
     bea.send(Server.inspections.record(id, healthy(february(5))))
     tab = bea.open_tab("/hives")
-    expect tab.texts(css("tbody tr > *")) == ["H1", "Free", "Home", "Feb 20", "Doubtful", "3"]
+    expect tab.texts(css("tbody tr > *")) == ["H1", "Free", "Home yard", "Feb 20", "Doubtful", "3"]
 
     tab.click("H1")
     tab.click(css(".history li:first-child button"))
     tab.type("Reason", "Wrong hive")
     tab.click("Strike it out")
     tab.click("Hives")
-    expect tab.texts(css("tbody tr > *")) == ["H1", "Free", "Home", "Feb 5", "Healthy", "9"]
+    expect tab.texts(css("tbody tr > *")) == ["H1", "Free", "Home yard", "Feb 5", "Healthy", "9"]
   })
 }
 

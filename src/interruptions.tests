@@ -3,12 +3,11 @@
 import test_tabs { BrowserTab, css }
 import server/scenarios { TestClient, wait }
 import ./hives
-import ./inspections
 import ./loading
 import ./main { play }
 import ./traces
 import ./helpers/dates { february, march }
-import ./helpers/hive_calls { destroy, healthy, hive_id }
+import ./helpers/hive_calls { destroy, hive_id, inspect }
 import ./helpers/hold_calls { clear_hive, mark_suspect }
 import ./helpers/move_calls { correct_move, move_frames }
 import ./helpers/setups { outbreak }
@@ -16,7 +15,7 @@ import ./helpers/truck_calls { add_truck, load_hives, send_to }
 
 with scenarios, test_tabs
 
-// The yard Almonds comes before Creek and Home.
+// The yard Almonds comes before Creek and Home yard.
 type Interruption =
   | new_yard
   | creek_left
@@ -28,7 +27,7 @@ type Interruption =
   | loading
   | destruction
 
-// An outbreak at Home, with one more hive at Creek. Returns the beekeeper and Cal of the crew.
+// An outbreak at Home yard, with one more hive at Creek. Returns the beekeeper and Cal of the crew.
 fn two_yards() -> (TestClient, TestClient) {
   (bea, cal, _) = outbreak()
   bea.send(Server.hives.add("C1", 1, "Creek"))
@@ -41,7 +40,7 @@ fn interrupt(bea: TestClient, interruption: Interruption) {
     :creek_left => send_to(bea, "Orchard", ["C1"], from: "Creek")
     :move => move_frames(bea, "H2", "H5", march(1))
     :correction => _ = correct_move(bea, february(13))
-    :inspection => bea.send(Server.inspections.record(hive_id(bea, "H2"), healthy(march(1))))
+    :inspection => inspect(bea, "H2", march(1), :healthy)
     :suspicion => _ = mark_suspect(bea, "H2", february(20))
     :clearing => clear_hive(bea, "H1")
     :loading => load_hives(bea, add_truck(bea, "Pickup"), ["H4"])
@@ -56,8 +55,8 @@ test "only the person at a truck's screen changes the yard that it shows" {
   play(() => {
     (bea, cal) = two_yards()
     tab = cal.open_tab("/trucks/{add_truck(cal, "Flatbed")}")
-    yard = each("Creek", "Home")
-    if yard == "Home" { tab.click(yard) }
+    yard = each("Creek", "Home yard")
+    if yard == "Home yard" { tab.click(yard) }
     interrupt(bea, each(Interruption.all))
     expect tab.texts(css("[role=tab][aria-selected=true]")) == [yard]
     expect tab.texts(css(".tile b")).all(tag => tag[0] == yard[0])
@@ -67,36 +66,36 @@ test "only the person at a truck's screen changes the yard that it shows" {
 type Screen = held | hives | hive | destroyed_hive | moves | trace | trucks | truck
 
 // `opener` is the button that brings a form up, and `field` is one that's typed in.
-table Form           | screen: Screen  | opener: Str                  | field: Str {
-  round              | :held           | "Record a round at Home"     | "Note"
-  clear_ready        | :held           | "Clear ready hives at Creek" | "Reason"
-  add_hives          | :hives          | "Add hives"                  | "Tag"
-  edit_hive          | :hive           | "Edit"                       | "Tag"
-  inspect            | :hive           | "Record inspection"          | "Notes"
-  strike_inspection  | :hive           | "Strike out"                 | "Reason"
-  mark               | :hive           | "Mark as suspect"            | "Reason"
-  clear              | :hive           | "Clear this hive"            | "Reason"
-  destroy            | :hive           | "Record as destroyed"        | "Reason"
-  strike_destruction | :destroyed_hive | "Strike out the destruction" | "Reason"
-  correct_move       | :moves          | "Correct H2 to H3"           | "Frames"
-  strike_move        | :moves          | "Strike out H2 to H3"        | "Reason"
-  withdraw           | :trace          | "Withdraw suspicion"         | "Reason"
-  plan_truck         | :trucks         | "Plan a truck"               | "Truck"
-  replan             | :truck          | "Edit"                       | "Truck"
+table Form           | screen: Screen  | opener: Str                   | field: Str {
+  round              | :held           | "Record a round at Home yard" | "Note"
+  clear_ready        | :held           | "Clear ready hives at Creek"  | "Reason"
+  add_hives          | :hives          | "Add hives"                   | "Tag"
+  edit_hive          | :hive           | "Edit"                        | "Tag"
+  inspect            | :hive           | "Record inspection"           | "Notes"
+  strike_inspection  | :hive           | "Strike out"                  | "Reason"
+  mark               | :hive           | "Mark as suspect"             | "Reason"
+  clear              | :hive           | "Clear this hive"             | "Reason"
+  destroy            | :hive           | "Record as destroyed"         | "Reason"
+  strike_destruction | :destroyed_hive | "Strike out the destruction"  | "Reason"
+  correct_move       | :moves          | "Correct H2 to H3"            | "Frames"
+  strike_move        | :moves          | "Strike out H2 to H3"         | "Reason"
+  withdraw           | :trace          | "Withdraw suspicion"          | "Reason"
+  plan_truck         | :trucks         | "Plan a truck"                | "Truck"
+  replan             | :truck          | "Edit"                        | "Truck"
 }
 
 fn add_ready_hive(bea: TestClient) {
   bea.send(Server.hives.add("C2", 2, "Creek"))
   move_frames(bea, "C3", "C2", february(1))
   _ = mark_suspect(bea, "C3", february(1))
-  bea.send(Server.inspections.record(hive_id(bea, "C2"), healthy(march(1))))
+  inspect(bea, "C2", march(1), :healthy)
 }
 
 test "an open form keeps what's typed in it, whatever someone else records" {
   set_time_limit(3m)
   play(() => {
     (bea, cal) = two_yards()
-    bea.send(Server.inspections.record(hive_id(bea, "H2"), healthy(february(5))))
+    inspect(bea, "H2", february(5), :healthy)
     form = each(Form.all)
     if form is :clear_ready { add_ready_hive(bea) }
     address: Text = match form.screen {
@@ -132,8 +131,7 @@ test "a tile keeps the keyboard through all that can become of its hive" {
     (truck, id) = (add_truck(cal, "Flatbed"), hive_id(cal, "H6"))
     tab = cal.open_tab("/trucks/{truck}")
     tab.focus("Load H6")
-    sick = inspections.NewInspection { day: march(1), finding: :sick, strength: none }
-    bea.send(Server.inspections.record(id, sick))
+    inspect(bea, "H6", march(1), :sick)
     expect_focus(tab, "Load H6")
     load_hives(bea, truck, ["H6"])
     expect_focus(tab, "Unload H6")

@@ -9,7 +9,7 @@ import ./helpers/hive_calls { hive_id }
 import ./helpers/hold_calls { clear_hive, held_tags, mark_suspect }
 import ./helpers/move_calls { move_frames }
 import ./helpers/setups { outbreak }
-import ./helpers/truck_calls { aboard, add_truck, departure, load_hives, redirect }
+import ./helpers/truck_calls { aboard, add_truck, departure, load_hives, loading_of, redirect }
 
 with scenarios
 
@@ -45,9 +45,7 @@ test "a hive that's held after loading stops the truck until it's taken off" {
   })
 }
 
-fn yards(member: TestClient) -> Text {
-  member.send(Server.hives.list()).map(it => it.yard).join(" ")
-}
+fn yards(member: TestClient) -> List<Text> { member.send(Server.hives.list()).map(it => it.yard) }
 
 test "a truck isn't sent off from a screen that showed another destination" {
   play(() => {
@@ -58,11 +56,13 @@ test "a truck isn't sent off from a screen that showed another destination" {
     stale = departure(cal, truck)
     redirect(bea, truck, "creek")
     expect cal.send(stale) fails e and e.code == "changed_elsewhere"
-    expect yards(cal) == "Creek Home Home Home Home Home Home"
+    expect yards(cal)
+      == ["Creek", "Home yard", "Home yard", "Home yard", "Home yard", "Home yard", "Home yard"]
 
     fresh = Manifest { truck_id: truck, destination: "creek", hive_ids: [hive_id(cal, "H4")] }
     cal.send(Server.loading.depart(Seen.of(fresh)))
-    expect yards(cal) == "Creek Home Home Home Creek Home Home"
+    expect yards(cal)
+      == ["Creek", "Home yard", "Home yard", "Home yard", "Creek", "Home yard", "Home yard"]
   })
 }
 
@@ -75,7 +75,7 @@ test "a truck that has left never changes, and its hives can still be held" {
     expect cal.send(Server.trucks.cancel(truck)) fails e and e.message.contains("Unload them first")
     cal.send(departure(cal, truck))
     for call in [
-      Server.loading.load(truck, "Home", [hive_id(cal, "H5")]),
+      loading_of(cal, truck, ["H5"]),
       Server.loading.unload(truck, hive_id(cal, "H4")),
       Server.trucks.cancel(truck),
       departure(cal, truck),
@@ -112,7 +112,7 @@ test "of two people who load one hive onto different trucks at once, one succeed
     simulate(only: [], () => {
       replies = tasks.map_index(
         2,
-        i => loaders[i].post_call(Server.loading.load(truck_ids[i], "Home", [hive])),
+        i => loaders[i].post_call(Server.loading.load(truck_ids[i], "Home yard", [hive])),
       )
       expect replies.count(reply => reply.status() == 200) == 1
       expect replies.count(reply => reply.contains("H6 is already on")) == 1

@@ -118,7 +118,7 @@ test "a hive can be picked even if many other tags contain its own" with test_ta
   play(() => {
     cal = crew("cal")
     add_hives(cal, 2)
-    cal.send(Server.hives.add("AH100", 60, "Home"))
+    cal.send(Server.hives.add("AH100", 60, "Home yard"))
     tab = cal.open_tab("/moves")
     fill_in_move(tab, "H1", "H2")
     tab.click("Record move")

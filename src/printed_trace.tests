@@ -30,7 +30,7 @@ test "a long line of moves prints within the paper, above every hive that it rea
   set_time_limit(3m)
   play(() => {
     (_, cal, id) = lone_suspect()
-    cal.send(Server.hives.add("H7", 25, "Home"))
+    cal.send(Server.hives.add("H7", 25, "Home yard"))
     tags = List.filled_by(31, i => "H{i + 1}")
     for i in 0..30 { move_frames(cal, tags[i], tags[i + 1], february(10)) }
     tab = cal.open_tab("/traces/{id}")

@@ -288,7 +288,7 @@ test "on any signal, a printout has all that was saved by its time, and its scre
   set_time_limit(10m)
   play(() => {
     (bea, cal, suspicion) = lone_suspect()
-    bea.send(Server.hives.add("H7", 12, "Home"))
+    bea.send(Server.hives.add("H7", 12, "Home yard"))
     takers = List.filled_by(17, i => "H{i + 2}")
     truck = add_truck(cal, "Flatbed", room: 20)
     paper = each(Paper.all)

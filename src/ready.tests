@@ -20,8 +20,8 @@ fn clearing(bea: TestClient, ticked: [Str], today: Date = march(1)) -> ExportCal
 test "a yard's list has its ready hives, with the end of every chain that holds them" {
   play(() => {
     (bea, cal) = after_the_round()
-    inspect(bea, "C1", 5, :healthy)
-    inspect(bea, "H4", 11, :healthy)
+    inspect(bea, "C1", february(5), :healthy)
+    inspect(bea, "H4", february(11), :healthy)
     found = bea.send(Server.ready.list("Home yard")).hives
     expect found.map(it => (it.hive.tag, it.inspected_on))
       == [("H2", february(2)), ("H3", february(2)), ("H4", february(11))]
@@ -62,8 +62,8 @@ test "no hive is cleared from a screen that has missed news of one that's ticked
     (bea, cal) = after_the_round()
     (both, h2_alone) = (clearing(bea, ["H2", "H3"]), clearing(bea, ["H2"]))
     match each(News.all) {
-      :doubtful => inspect(bea, "H3", 2, :doubtful)
-      :sick => inspect(bea, "H3", 20, :sick)
+      :doubtful => inspect(bea, "H3", february(2), :doubtful)
+      :sick => inspect(bea, "H3", february(20), :sick)
       :marked => _ = mark_suspect(bea, "H3", march(1))
       :second_chain => move_frames(cal, "H1", "H3", january(11))
       :cleared_alone => clear_hive(bea, "H3")
@@ -74,7 +74,7 @@ test "no hive is cleared from a screen that has missed news of one that's ticked
     expect held_tags(cal) == held
 
     // News of a hive that isn't ticked stops nothing, and nor does another healthy inspection.
-    inspect(bea, "H2", 25, :healthy)
+    inspect(bea, "H2", february(25), :healthy)
     bea.send(h2_alone)
     expect held_tags(cal) == held.replace(" H2", "")
   })

@@ -4,7 +4,6 @@ import server/scenarios { TestClient, wait }
 import ./history
 import ./hives
 import ./inspections { Round }
-import ./loading
 import ./main { play }
 import ./helpers/dates { february, january, march }
 import ./helpers/hive_calls { hive_id, record_round }
@@ -12,7 +11,7 @@ import ./helpers/hold_calls { clear_hive, held_tags }
 import ./helpers/move_calls { move_frames }
 import ./helpers/screens { tick, ticks }
 import ./helpers/setups { january_outbreak }
-import ./helpers/truck_calls { add_truck }
+import ./helpers/truck_calls { add_truck, load_hives }
 
 with scenarios, test_tabs
 
@@ -49,8 +48,8 @@ test "a round gives each hive an inspection, whose note the crew doesn't see, an
     }
 
     expect not crew_tab.received_text().contains("Lab ref 77")
-    loading_h2 = Server.loading.load(add_truck(cal, "Flatbed"), "Home yard", [hive_id(cal, "H2")])
-    expect cal.send(loading_h2) fails e and e.message == "H2 is held. Keep it off the truck."
+    expect load_hives(cal, add_truck(cal, "Flatbed"), ["H2"]) fails e
+      and e.message == "H2 is held. Keep it off the truck."
   })
 }
 

@@ -3,7 +3,7 @@ import server/scenarios
 import ./main { play }
 import ./moves
 import ./helpers/dates { february, january }
-import ./helpers/hive_calls { inspect, strike_last_recorded }
+import ./helpers/hive_calls { inspect, strike_last_inspection }
 import ./helpers/hold_calls { clear_hive, held_tags, mark_suspect }
 import ./helpers/move_calls { listed_moves, move_frames, strike_form }
 import ./helpers/screens { standing }
@@ -39,11 +39,11 @@ test "a hive's standing follows its latest inspection, and moves that are record
   play(() => {
     (bea, cal) = after_the_round()
     tab = cal.open_tab("/")
-    inspect(bea, "H3", 1, :doubtful)
+    inspect(bea, "H3", february(1), :doubtful)
     expect standing(tab, "H3") == "Ready to clear"
-    inspect(bea, "H3", 2, :doubtful)
+    inspect(bea, "H3", february(2), :doubtful)
     expect standing(tab, "H3") == "Doubtful"
-    strike_last_recorded(bea, "H3")
+    strike_last_inspection(bea, "H3")
     expect standing(tab, "H3") == "Ready to clear"
     move_frames(cal, "H1", "H3", january(13))
     expect standing(tab, "H3") == "Inspect from Feb 3"
@@ -53,8 +53,8 @@ test "a hive's standing follows its latest inspection, and moves that are record
 test "a bad finding counts however early it was, but a suspect is only called that" {
   play(() => {
     (bea, cal, _) = january_outbreak()
-    for tag in ["H1", "H4"] { inspect(bea, tag, 1, :sick) }
-    inspect(bea, "C1", 1, :doubtful)
+    for tag in ["H1", "H4"] { inspect(bea, tag, february(1), :sick) }
+    inspect(bea, "C1", february(1), :doubtful)
     tab = cal.open_tab("/")
     expect ["H1", "H4", "C1"].map(tag => standing(tab, tag))
       == ["Suspect", "Signs of disease", "Doubtful"]

@@ -9,9 +9,9 @@ import ./helpers/rows {
 
 fn three_hives() -> State {
   var db = State {}
-  db.hives.insert("a", Hive { tag: "A", yard: "Home" })
-  db.hives.insert("b", Hive { tag: "B", yard: "Home" })
-  db.hives.insert("c", Hive { tag: "C", yard: "Home" })
+  db.hives.insert("a", Hive { tag: "A", yard: "Home yard" })
+  db.hives.insert("b", Hive { tag: "B", yard: "Home yard" })
+  db.hives.insert("c", Hive { tag: "C", yard: "Home yard" })
   db
 }
 
@@ -31,9 +31,9 @@ test "only the beekeeper can set someone else's name" {
 
 test "a hive is never removed, and only the beekeeper edits one" {
   changed = each(
-    Hive { tag: "Z", yard: "Home" },
+    Hive { tag: "Z", yard: "Home yard" },
     Hive { tag: "A", yard: "Away" },
-    Hive { tag: "A", yard: "Home", is_retired: true },
+    Hive { tag: "A", yard: "Home yard", is_retired: true },
   )
   expect allows(three_hives(), "bea", db => db.hives.put("a", changed))
   expect not allows(three_hives(), "cal", db => db.hives.put("a", changed))
@@ -179,7 +179,7 @@ test "a move that's corrected or struck out gets no further version" {
 
 fn truck_with(hive: Str, by: Str = "cal") -> Truck {
   plan = Plan { name: "Flatbed", destination: "Orchard", day: march(3), room: 5 }
-  Truck { plan, cargo: [Cargo { hive, yard: "Home", signed: signed_by(by) }] }
+  Truck { plan, cargo: [Cargo { hive, yard: "Home yard", signed: signed_by(by) }] }
 }
 
 fn departed_with(hive: Str) -> Truck { Truck { ..truck_with(hive), departure: signed_by("cal") } }
@@ -210,10 +210,10 @@ test "no new tag or yard has a hidden difference, though old ones stay" {
   var before = three_hives()
   before.hives.insert("old", Hive { tag: "X  1", yard: "Far  field" })
   added: [(Hive, Bool)] = [
-    (Hive { tag: "X 2", yard: "Home" }, true),
+    (Hive { tag: "X 2", yard: "Home yard" }, true),
     (Hive { tag: "X 2", yard: "Far  field" }, true),
-    (Hive { tag: "X  2", yard: "Home" }, false),
-    (Hive { tag: "x 1", yard: "Home" }, false),
+    (Hive { tag: "X  2", yard: "Home yard" }, false),
+    (Hive { tag: "x 1", yard: "Home yard" }, false),
     (Hive { tag: "X 2", yard: "Far\tfield" }, false),
   ]
   id = each("a", "new")
@@ -274,7 +274,7 @@ test "nobody loads or sends a truck in another's name" {
 
 test "a loading and a departure have the time that they were made" {
   signed = Signature { by: "cal", at: first_of_march + each(-1s, 0s, 1s) }
-  loaded = Truck { ..truck_with("c"), cargo: [Cargo { hive: "c", yard: "Home", signed }] }
+  loaded = Truck { ..truck_with("c"), cargo: [Cargo { hive: "c", yard: "Home yard", signed }] }
   for truck in [loaded, Truck { ..truck_with("c"), departure: signed }] {
     expect allows(three_hives(), "cal", db => db.trucks.put("t", truck))
       == (signed.at == first_of_march)

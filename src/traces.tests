@@ -22,9 +22,9 @@ test "a trace lists each hive once, from its first exposure, with what has becom
     tab.click("H1 from Feb 10")
     expect tab.is_visible("3 hives reached") and not tab.is_visible("Withdraw suspicion")
     expect tab.texts(css("tbody tr > *")).join(", ")
-      == "H1, Held, Feb 10, Home, "
-        + "H2, Cleared, Feb 12, Home, "
-        + "H3, Held by another trace, Feb 15, Home"
+      == "H1, Held, Feb 10, Home yard, "
+        + "H2, Cleared, Feb 12, Home yard, "
+        + "H3, Held by another trace, Feb 15, Home yard"
   })
 }
 

@@ -34,7 +34,7 @@ test "the crew plans a truck, loads the free hives and sends it off" {
     tab.click("Send off")
     tab.click("Send it")
     expect tab.texts(css(".manifest .tag")) == ["H5", "H6"] and tab.count(css(".tile")) == 0
-    expect tab.is_visible("2 hives from Home, loaded by cal")
+    expect tab.is_visible("2 hives from Home yard, loaded by cal")
     tab.click("Trucks")
     expect tab.is_visible("Took 2 hives to Orchard on Mar 1")
   })
@@ -140,7 +140,7 @@ test "a truck is loaded one yard at a time, and its manifest keeps the yards apa
     expect tab.texts(css(".tile b")) == ["C1", "C2"]
     tab.click("Load C2")
     expect tab.is_visible("1 hive from Creek, loaded by cal")
-    expect tab.is_visible("2 hives from Home, loaded by Beekeeper")
+    expect tab.is_visible("2 hives from Home yard, loaded by Beekeeper")
     tab.click("Trucks")
     expect tab.is_visible("3 of 10 loaded")
   })
@@ -154,7 +154,7 @@ test "a hive that's held after its truck has left is listed in its new yard" {
     cal.send(departure(cal, truck))
     _ = mark_suspect(bea, "H6", february(9))
     tab = cal.open_tab("/")
-    expect tab.texts(css("section h2")) == ["Home 3 held, 0 ready", "Orchard 1 held, 0 ready"]
+    expect tab.texts(css("section h2")) == ["Home yard 3 held, 0 ready", "Orchard 1 held, 0 ready"]
     expect not tab.is_visible("Open Flatbed")
     tab.visit("/trucks/{truck}")
     expect tab.is_visible("H6 has been held since this truck left.")

@@ -47,7 +47,7 @@ test "tags, yards and destinations are saved tidy, and none can be wholly invisi
     bea = beekeeper()
     bea.send(Server.hives.add("B\t 1\u{200b}", 2, "Far\u{ad} \u{2003}field"))
     expect hives_and_yards(bea) == ["B 1 in Far field", "B 2 in Far field"]
-    expect bea.send(Server.hives.add("\u{ad}", 1, "Home")) fails e and e.kind is :invalid
+    expect bea.send(Server.hives.add("\u{ad}", 1, "Home yard")) fails e and e.kind is :invalid
     expect bea.send(Server.hives.add("C1", 1, "\u{ad}")) fails e and e.kind is :invalid
 
     plan = Plan { name: "Flatbed", destination: " Pear  block", day: march(3), room: 5 }

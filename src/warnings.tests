@@ -6,7 +6,7 @@ import ./main { play }
 import ./records { Tag }
 import ./helpers/accounts { beekeeper, crew }
 import ./helpers/dates { february }
-import ./helpers/hive_calls { destroy, inspect, retirement, strike_last_recorded }
+import ./helpers/hive_calls { destroy, inspect, retirement, strike_last_inspection }
 import ./helpers/hold_calls { clear_hive, held_tags, mark_suspect }
 import ./helpers/screens { warnings }
 import ./helpers/setups { forked_outbreak }
@@ -17,8 +17,8 @@ with scenarios, test_tabs
 test "the hold list names a sick hive and its yard, outside the count of held hives" {
   play(() => {
     (bea, cal) = forked_outbreak()
-    inspect(bea, "H6", 20, :sick)
-    inspect(bea, "H5", 20, :doubtful)
+    inspect(bea, "H6", february(20), :sick)
+    inspect(bea, "H5", february(20), :doubtful)
     tab = cal.open_tab("/")
     expect warnings(tab) == ["H6 at Home yard"]
     expect tab.texts(css(".stats dd")) == ["4", "2", "0"]
@@ -31,7 +31,7 @@ test "the hold list names a sick hive and its yard, outside the count of held hi
 test "tapping a sick hive asks first, and it can then be loaded and sent off" {
   play(() => {
     (bea, cal) = forked_outbreak()
-    inspect(bea, "H6", 20, :sick)
+    inspect(bea, "H6", february(20), :sick)
     (truck, other) = (add_truck(cal, "Flatbed"), add_truck(cal, "Pickup"))
     tab = cal.open_tab("/trucks/{truck}")
     expect tab.texts(css(".tile"))[4..] == ["H5 Free", "H6 Signs of disease"]
@@ -55,7 +55,7 @@ test "the question for loading all the free hives names the sick ones among them
   play(() => {
     (bea, cal) = forked_outbreak()
     bea.send(Server.hives.add("C1", 1, "Orchard"))
-    for tag in ["C1", "H4", "H6"] { inspect(bea, tag, 20, :sick) }
+    for tag in ["C1", "H4", "H6"] { inspect(bea, tag, february(20), :sick) }
     truck = add_truck(cal, "Flatbed")
     tab = cal.open_tab("/trucks/{truck}")
     tab.click("Load all free hives")
@@ -69,13 +69,13 @@ test "the warning follows the latest inspection, and gives way to a hold" {
   play(() => {
     (bea, cal) = forked_outbreak()
     tab = cal.open_tab("/")
-    inspect(bea, "H6", 20, :sick)
-    inspect(bea, "H6", 19, :healthy)
+    inspect(bea, "H6", february(20), :sick)
+    inspect(bea, "H6", february(19), :healthy)
     expect warnings(tab) == ["H6 at Home yard"]
-    inspect(bea, "H6", 20, :healthy)
+    inspect(bea, "H6", february(20), :healthy)
     expect warnings(tab).is_empty()
 
-    strike_last_recorded(bea, "H6")
+    strike_last_inspection(bea, "H6")
     expect warnings(tab) == ["H6 at Home yard"] and held_tags(cal) == "H1 H2 H3 H4"
 
     _ = mark_suspect(bea, "H6", february(20))
@@ -114,10 +114,10 @@ test "a hive is warned of just when its latest inspection found disease, unless 
     (bea, cal) = (beekeeper(), crew("cal"))
     truck = add_truck(cal, "Flatbed")
     for fate in Fate.all {
-      bea.send(Server.hives.add(Tag.of(fate.name) else panic("it's short"), 1, "Home"))
+      bea.send(Server.hives.add(Tag.of(fate.name) else panic("it's short"), 1, "Home yard"))
       for one in drawn {
-        inspect(bea, fate.name, one.day, if one.is_sick { :sick } else { :healthy })
-        if one.is_struck { strike_last_recorded(bea, fate.name) }
+        inspect(bea, fate.name, february(one.day), if one.is_sick { :sick } else { :healthy })
+        if one.is_struck { strike_last_inspection(bea, fate.name) }
       }
     }
 

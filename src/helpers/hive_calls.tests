@@ -9,11 +9,10 @@ import ../history
 import ../hives { BatchSize, Details }
 import ../inspections { NewInspection, Round }
 import ../records { Note, Tag }
-import ./dates { february }
 
-// Adds the hives H1, H2 and so on to the yard Home.
+// Adds the hives H1, H2 and so on to Home yard, where every setup has them.
 pub fn add_hives(member: TestClient, count: BatchSize) {
-  member.send(Server.hives.add("H1", count, "Home"))
+  member.send(Server.hives.add("H1", count, "Home yard"))
 }
 
 pub fn hive_id(member: TestClient, tag: Str) -> Text {
@@ -39,9 +38,8 @@ pub fn healthy(day: Date, note: Note = "") -> NewInspection {
   NewInspection { day, finding: :healthy, strength: 9, note }
 }
 
-// Records an inspection on a day in February.
-pub fn inspect(bea: TestClient, tag: Str, day: Int, finding: Finding) {
-  inspection = NewInspection { day: february(day), finding, strength: none, note: "Lab ref 77" }
+pub fn inspect(bea: TestClient, tag: Str, day: Date, finding: Finding) {
+  inspection = NewInspection { day, finding, strength: none, note: "Lab ref 77" }
   bea.send(Server.inspections.record(hive_id(bea, tag), inspection))
 }
 
@@ -49,7 +47,8 @@ pub fn record_round(bea: TestClient, tags: [Str], day: Date) {
   bea.send(Server.inspections.record_round(tags.map(tag => hive_id(bea, tag)), Round { day }))
 }
 
-pub fn strike_last_recorded(bea: TestClient, tag: Str) {
+// Strikes out the one that was recorded last, whatever its day.
+pub fn strike_last_inspection(bea: TestClient, tag: Str) {
   entries = bea.send(Server.history.of_hive(hive_id(bea, tag)))
   ids = entries.filter_map(it => if it.event is :inspected(shown) { some(shown.id) } else { none })
   bea.send(Server.inspections.strike(ids.max() else panic("it has been inspected"), "Wrong hive"))

@@ -3,7 +3,6 @@
 import server/scenarios { TestClient }
 import ../hives
 import ../inspections { NewInspection }
-import ../loading
 import ../moves { NewMove }
 import ../records { FrameCount, Note, Plan }
 import ../suspicions
@@ -13,6 +12,7 @@ import ./dates { february, march }
 import ./hive_calls { healthy, hive_id }
 import ./hold_calls { clear_hive }
 import ./move_calls { move_frames }
+import ./truck_calls { load_hives }
 
 const season_moves: List<(Text, Text, Int, FrameCount, Note)> = [
   ("A-07", "A-02", 3, 2, "Capped brood"),
@@ -65,8 +65,12 @@ pub fn season() -> (TestClient, TestClient, Text, Text) {
 
   plan = Plan { name: "White flatbed", destination: "Hood River pears", day: march(3), room: 40 }
   truck = hands[0].send(Server.trucks.add(plan))
-  ids = ["A-01", "A-02", "A-03", "A-04", "A-05", "A-08"].map(tag => hive_id(bea, tag))
-  hands[0].send(Server.loading.load(truck, "Almond block 7", ids))
+  load_hives(
+    hands[0],
+    truck,
+    ["A-01", "A-02", "A-03", "A-04", "A-05", "A-08"],
+    from: "Almond block 7",
+  )
   move_frames(hands[1], "A-12", "A-05", february(19))
   (bea, copy hands[0], suspicion, truck)
 }

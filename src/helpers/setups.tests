@@ -1,4 +1,4 @@
-// The records that scenes begin with.
+// The records that scenes begin with. Their hives are in Home yard, unless they say otherwise.
 import server/scenarios { TestClient }
 import ../hives
 import ../moves { NewMove }
@@ -8,8 +8,8 @@ import ./hive_calls { add_hives, hive_id, record_round }
 import ./hold_calls { mark_suspect }
 import ./move_calls { move_frames }
 
-// H1 to H6 are at Home, with no moves, and H1 is suspect from February 9. Returns the beekeeper,
-// Cal of the crew, and the suspicion's id.
+// H1 to H6 have no moves, and H1 is suspect from February 9. Returns the beekeeper, Cal of the
+// crew, and the suspicion's id.
 pub fn lone_suspect() -> (TestClient, TestClient, Text) {
   (bea, cal) = (beekeeper(), crew("cal"))
   add_hives(bea, 6)
@@ -35,7 +35,7 @@ pub fn outbreak() -> (TestClient, TestClient, Text) {
 // Returns the beekeeper, and Cal of the crew.
 pub fn forked_outbreak() -> (TestClient, TestClient) {
   (bea, cal) = (beekeeper(), crew("cal"))
-  bea.send(Server.hives.add("H1", 6, "Home yard"))
+  add_hives(bea, 6)
   move_frames(cal, "H1", "H2", february(10))
   move_frames(cal, "H2", "H3", february(11))
   move_frames(cal, "H2", "H4", february(12))
@@ -48,7 +48,7 @@ pub fn forked_outbreak() -> (TestClient, TestClient) {
 // are free. Returns the beekeeper, Cal of the crew, and the suspicion's id.
 pub fn january_outbreak() -> (TestClient, TestClient, Text) {
   (bea, cal) = (beekeeper(), crew("cal"))
-  bea.send(Server.hives.add("H1", 6, "Home yard"))
+  add_hives(bea, 6)
   bea.send(Server.hives.add("C1", 1, "Creek"))
   move_frames(cal, "H1", "H2", january(10))
   move_frames(cal, "H2", "H3", january(12))
@@ -70,7 +70,7 @@ pub fn after_the_round() -> (TestClient, TestClient) {
 // only H1 is held. Returns the beekeeper, and Cal of the crew, who recorded both moves.
 pub fn early_move() -> (TestClient, TestClient) {
   (bea, cal) = (beekeeper(), crew("cal"))
-  bea.send(Server.hives.add("H1", 4, "Home yard"))
+  add_hives(bea, 4)
   (from, to) = (hive_id(cal, "H1"), hive_id(cal, "H2"))
   _ = cal.send(Server.moves.record(NewMove {
     from,

@@ -11,8 +11,18 @@ pub fn add_truck(member: TestClient, name: TruckName, room: Room = 10) -> Text {
   member.send(Server.trucks.add(Plan { name, destination: "Orchard", day: march(3), room }))
 }
 
-pub fn load_hives(member: TestClient, truck: Str, tags: [Str]) {
-  member.send(Server.loading.load(truck, "Home", tags.map(tag => hive_id(member, tag))))
+// `from` is the yard that the caller's screen shows them in.
+pub fn loading_of(
+  member: TestClient,
+  truck: Str,
+  tags: [Str],
+  from: Str = "Home yard",
+) -> ExportCall<()> {
+  Server.loading.load(truck, from, tags.map(tag => hive_id(member, tag)))
+}
+
+pub fn load_hives(member: TestClient, truck: Str, tags: [Str], from: Str = "Home yard") {
+  member.send(loading_of(member, truck, tags, from: from))
 }
 
 pub fn aboard(member: TestClient, truck: Str) -> Text {
@@ -30,10 +40,10 @@ pub fn redirect(member: TestClient, truck: Str, destination: YardName) {
 }
 
 // Takes hives to another yard, on a truck of their own.
-pub fn send_to(member: TestClient, destination: YardName, tags: [Str], from: Str = "Home") {
+pub fn send_to(member: TestClient, destination: YardName, tags: [Str], from: Str = "Home yard") {
   truck = add_truck(member, "Pickup")
   redirect(member, truck, destination)
+  load_hives(member, truck, tags, from: from)
   hive_ids = tags.map(tag => hive_id(member, tag)).sorted()
-  member.send(Server.loading.load(truck, from, hive_ids))
   member.send(Server.loading.depart(Seen.of(Manifest { truck_id: truck, destination, hive_ids })))
 }
