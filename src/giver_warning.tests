@@ -1,12 +1,14 @@
 // The warning not to take frames from a held hive.
 import test_tabs { BrowserTab, css }
 import server/scenarios { wait }
+import ./hives
 import ./main { play }
 import ./helpers/dates { march }
 import ./helpers/hive_calls { rename }
 import ./helpers/hold_calls { clear_hive, held_tags, mark_suspect }
 import ./helpers/move_calls { listed_moves }
-import ./helpers/setups { lone_suspect }
+import ./helpers/screens { fill_in_move }
+import ./helpers/setups { lone_suspect, outbreak }
 
 with scenarios, test_tabs
 
@@ -14,6 +16,44 @@ with scenarios, test_tabs
 fn warned_of(tab: BrowserTab) -> List<Text> {
   tab.texts(css("form .alert"))
     .map(it => Text(it.cut_text(" is held, so leave its frames in it").0))
+}
+
+test "whoever records a move of suspect frames is told of the hold" {
+  play(() => {
+    tab = outbreak().1.open_tab("/moves")
+    fill_in_move(tab, "H3", "H6")
+    expect tab.has_text(css("form"), "H3 is held, so leave its frames in it.")
+    tab.click("Record move")
+    expect tab.is_visible("The move is recorded. H6 is held, so keep it off the truck.")
+    expect tab.texts(css("tr:has(.badge) > :nth-child(3)")) == ["H6", "H3", "H2"]
+  })
+}
+
+test "picking a held hive to take frames from brings a warning, and a free one doesn't" {
+  play(() => {
+    tab = outbreak().1.open_tab("/moves")
+    for tag in ["H2", "H4"] {
+      tab.type("From hive", "h")
+      tab.click(css("[role=option]", text: tag))
+      expect tab.has_text(css("form"), "is held") == (tag == "H2")
+    }
+  })
+}
+
+test "the warning comes for a held hive whose tag is typed in small letters" {
+  play(() => {
+    (bea, cal, _) = outbreak()
+    for tag in ["É1", "E1"] { cal.send(Server.hives.add(tag, 1, "Home yard")) }
+    _ = mark_suspect(bea, "É1", march(1))
+    tab = cal.open_tab("/moves")
+    (typed, tag, is_held) =
+      each(("h3", "H3", true), ("h4", "H4", false), ("é1", "É1", true), ("e1", "E1", false))
+    fill_in_move(tab, typed, "H6")
+    expect tab.texts(css("form .alert")).map(it => Text(it.cut(',').0))
+      == if is_held { ["{tag} is held"] } else { [] }
+    tab.click("Record move")
+    expect listed_moves(cal)[0].move.from.tag == tag
+  })
 }
 
 test "spaces round a held hive's tag don't lose its warning" {

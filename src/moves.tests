@@ -2,10 +2,10 @@ import test_tabs { css }
 import server/scenarios { kill, start, wait }
 import ./hives
 import ./main { play }
-import ./helpers/accounts { beekeeper, crew }
+import ./helpers/accounts { crew }
 import ./helpers/dates { february, march }
 import ./helpers/hive_calls { add_hives, hive_id }
-import ./helpers/move_calls { listed_moves, move_frames, strike_form }
+import ./helpers/move_calls { listed_moves, move_frames }
 import ./helpers/screens { column_of, fill_in_move }
 
 with scenarios
@@ -37,23 +37,6 @@ test "a move is saved once, even if the server crashes and it's sent again" {
     kill()
     start([])
     expect listed_moves(cal).size == 1
-  })
-}
-
-test "a move can be struck out once, by whoever recorded it or by the beekeeper" {
-  play(() => {
-    (cal, dev) = (crew("cal"), crew("dev"))
-    add_hives(cal, 2)
-    move_frames(cal, "H1", "H2", february(3))
-    striking = Server.moves.strike(strike_form(cal, listed_moves(cal)[0]), "Wrong hive")
-    expect not listed_moves(dev)[0].may_strike
-    expect dev.send(striking) fails e and e.kind is :forbidden
-
-    striker = each(copy cal, beekeeper())
-    expect listed_moves(striker)[0].may_strike
-    striker.send(striking)
-    expect listed_moves(dev)[0].move.strike?.reason == "Wrong hive"
-    expect striker.send(striking) fails e and e.message == "That move has already been struck out."
   })
 }
 
@@ -95,22 +78,6 @@ test "moves are listed by their day, and can be searched and struck out" with te
     tab.type("Reason", "Wrong hive")
     tab.click("Strike it out")
     expect column_of(tab, 6) == ["Struck out by cal: Wrong hive", ""]
-  })
-}
-
-test "a form that's left open overnight offers the new day" with test_tabs {
-  play(() => {
-    cal = crew("cal")
-    add_hives(cal, 2)
-    wait(14h + 50m)  // It's now ten to midnight.
-    tab = cal.open_tab("/moves")
-    fill_in_move(tab, "H1", "H2")
-    tab.type("Moved on", each("2027-03-01", "2027-02-20"))
-    tab.click("Record move")
-    tab.hide()
-    wait(15m)
-    tab.show()
-    expect tab.value("Moved on") == "2027-03-02"
   })
 }
 

@@ -4,7 +4,9 @@ import test_tabs { BrowserTab, css }
 import time { Date }
 import server/scenarios { wait }
 import ./main { play }
+import ./helpers/accounts { crew }
 import ./helpers/dates { january, march }
+import ./helpers/hive_calls { add_hives }
 import ./helpers/move_calls { listed_moves, move_frames }
 import ./helpers/screens { fill_in_move }
 import ./helpers/setups { lone_suspect }
@@ -33,6 +35,22 @@ fn erase_entries(tab: BrowserTab) {
   for (field, _) in entries {
     tab.type(field, if field == "Frames" { "1" } else { "" })
   }
+}
+
+test "a form that's left open overnight offers the new day" {
+  play(() => {
+    cal = crew("cal")
+    add_hives(cal, 2)
+    wait(14h + 50m)  // It's now ten to midnight.
+    tab = cal.open_tab("/moves")
+    fill_in_move(tab, "H1", "H2")
+    tab.type("Moved on", each("2027-03-01", "2027-02-20"))
+    tab.click("Record move")
+    tab.hide()
+    wait(15m)
+    tab.show()
+    expect tab.value("Moved on") == "2027-03-02"
+  })
 }
 
 test "hours after a late move, the next is saved for today, and holds its hive" {

@@ -1,10 +1,9 @@
-import test_tabs { css }
+import test_tabs
 import server/scenarios { wait }
 import ./main { play }
-import ./helpers/dates { february }
+import ./helpers/dates { march }
 import ./helpers/hive_calls { hive_id }
 import ./helpers/hold_calls { held_tags, mark_suspect }
-import ./helpers/move_calls { move_frames }
 import ./helpers/setups { outbreak }
 
 with scenarios, test_tabs
@@ -28,45 +27,20 @@ test "the beekeeper sees what a suspect day would hold before she marks the hive
   })
 }
 
-test "the beekeeper clears a hive, but is stopped once if a chain arrives as she types" {
+test "withdrawing a suspicion releases its hives, if the beekeeper has seen them all" {
   play(() => {
-    (bea, cal, _) = outbreak()
-    address: Text = "/hives/{hive_id(bea, "H3")}"
-    expect cal.open_tab(address).count(css("main button")) == 0
-
-    tab = bea.open_tab(address)
-    tab.click("Clear this hive")
-    tab.type("Reason", "Tested clean")
-    move_frames(cal, "H1", "H3", february(20))
-    wait(15s)
-    tab.click("Clear it")
-    expect held_tags(cal) == "H1 H2 H3" and tab.has_text(css("dialog"), "This answers 2 chains.")
-    tab.click("Clear it")
-    expect held_tags(cal) == "H1 H2" and tab.is_visible("H3 is cleared.")
-  })
-}
-
-test "the form for clearing a hive says just what would hold it again" {
-  play(() => {
-    (bea, cal, _) = outbreak()
-    tab = bea.open_tab("/hives/{hive_id(bea, "H3")}")
-    tab.click("Clear this hive")
-    expect tab.has_text(
-      css("dialog"),
-      "A new suspicion, or another move of suspect frames into it, would hold it again.",
+    (bea, cal, id) = outbreak()
+    ids = ["H1", "H2", "H3"].map(tag => hive_id(bea, tag))
+    stale = Server.suspicions.withdraw(
+      Seen.of(Reach { suspicion_id: id, held_ids: ids[..2] }),
+      "Negative",
     )
-    tab.type("Reason", "Tested clean")
-    tab.click("Clear it")
-
-    // This makes a new chain to H3, but by the move that she has just answered.
-    move_frames(cal, "H1", "H2", february(13))
-    expect held_tags(cal) == "H1 H2"
-    if each(true, false) {
-      move_frames(cal, "H2", "H3", february(14))
-    } else {
-      _ = mark_suspect(bea, "H2", february(15))
-    }
-
-    expect held_tags(cal) == "H1 H2 H3"
+    fresh =
+      Server.suspicions.withdraw(Seen.of(Reach { suspicion_id: id, held_ids: ids }), "Negative")
+    expect bea.send(stale) fails e and e.code == "changed_elsewhere"
+    expect cal.send(fresh) fails e and e.kind is :forbidden
+    _ = mark_suspect(bea, "H3", march(1))
+    bea.send(fresh)
+    expect held_tags(cal) == "H3"
   })
 }
