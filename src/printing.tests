@@ -195,11 +195,15 @@ test "no tile moves when its screen says that it's behind" {
 // through.
 type Signal = good | small_answers | none_at_all
 
+// A fault takes only one piece of an address. This one begins both "/list", which ends the address
+// of each list, and "/live", by which the news of changes comes.
+const lists_and_live = "/li"
+
 fn set_signal(tab: BrowserTab, signal: Signal) {
   match signal {
     :good => tab.set_network(:ok)
     :small_answers =>
-      tab.set_network(:lost_reply(test_server.every_time), only: "/li", optional: true)
+      tab.set_network(:lost_reply(test_server.every_time), only: lists_and_live, optional: true)
     :none_at_all => tab.set_network(:offline)
   }
 }
