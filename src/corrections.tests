@@ -1,11 +1,11 @@
 // Correcting a move, as the server sees it. correction_form.tests goes through the page.
 import time { Date }
-import server/scenarios { kill, start }
+import server/scenarios { kill, start, wait }
 import ./holds
 import ./main { play }
 import ./moves { Correction, CorrectionReply }
 import ./helpers/accounts { crew }
-import ./helpers/dates { january, march }
+import ./helpers/dates { february, january, march }
 import ./helpers/hive_calls { destroy }
 import ./helpers/hold_calls { clear_hive, held_tags, seen_grounds }
 import ./helpers/move_calls {
@@ -13,7 +13,7 @@ import ./helpers/move_calls {
   strike_form, versions,
 }
 import ./helpers/races { send_together }
-import ./helpers/setups { early_move }
+import ./helpers/setups { early_move, forked_outbreak }
 
 with scenarios
 
@@ -117,6 +117,18 @@ test "a clearing doesn't cover a new version of the move that it answered" {
     expect held_tags(cal) == "H1 H2"
     expect bea.send(Server.holds.clear(seen, march(1), "Clean")) fails e
       and e.code == "changed_elsewhere"
+  })
+}
+
+test "correcting only a number holds a cleared hive again, and one that got its frames since" {
+  play(() => {
+    (bea, cal) = forked_outbreak()
+    clear_hive(bea, "H2")
+    wait(48h)
+    move_frames(cal, "H2", "H5", march(3))
+    expect held_tags(cal) == "H1 H3 H4"
+    expect correct_move(cal, february(10), frames: 3) == :saved(true)
+    expect held_tags(cal) == "H1 H2 H3 H4 H5"
   })
 }
 

@@ -1,11 +1,11 @@
 import test_tabs { css }
-import server/scenarios { anonymous }
+import server/scenarios { anonymous, wait }
 import ./main { play }
 import ./helpers/accounts { beekeeper, crew }
 import ./helpers/hive_calls { add_hives, hive_id, retirement }
 import ./helpers/hold_calls { held_tags }
-import ./helpers/setups { outbreak }
-import ./helpers/truck_calls { add_truck, load_hives }
+import ./helpers/setups { forked_outbreak, outbreak }
+import ./helpers/truck_calls { aboard, add_truck, load_hives }
 
 with scenarios
 
@@ -67,5 +67,24 @@ test "a hive that's given a new tag and retired keeps its place in a chain" with
     tab.click("Retired")
     tab.click("Save")
     expect held_tags(cal) == "H1 H3 X2" and tab.texts(css("hgroup .badge")) == ["Held"]
+  })
+}
+
+test "a retired hive has no tile, and can be loaded once it's brought back" with test_tabs {
+  play(() => {
+    (bea, cal) = forked_outbreak()
+    truck = add_truck(cal, "Flatbed")
+    (tab, crew_tab) = (bea.open_tab("/hives/{hive_id(bea, "H6")}"), cal.open_tab("/trucks/{truck}"))
+    for (status, last_tile) in [("Retired", "H5"), ("Free", "H6")] {
+      tab.click("Edit")
+      tab.click(css("dialog [type=checkbox]"))
+      tab.click("Save")
+      wait(15s)
+      expect tab.texts(css("hgroup .badge")) == [status]
+      expect crew_tab.texts(css(".tile b")).last() == last_tile
+    }
+
+    crew_tab.click("Load H6")
+    expect aboard(cal, truck) == "H6"
   })
 }

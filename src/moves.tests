@@ -1,3 +1,4 @@
+import calls { Edit }
 import test_tabs { css }
 import server/scenarios { kill, start, wait }
 import ./hives
@@ -7,6 +8,7 @@ import ./helpers/dates { february, march }
 import ./helpers/hive_calls { add_hives, hive_id }
 import ./helpers/move_calls { listed_moves, move_frames }
 import ./helpers/screens { column_of, fill_in_move }
+import ./helpers/setups { forked_outbreak }
 
 with scenarios
 
@@ -90,5 +92,28 @@ test "a hive can be picked even if many other tags contain its own" with test_ta
     fill_in_move(tab, "H1", "H2")
     tab.click("Record move")
     expect column_of(tab, 2) == ["H1"]
+  })
+}
+
+test "moves are sorted either way, and found by their hives and their recorder's present name"
+    with test_tabs {
+  play(() => {
+    bea = forked_outbreak().0
+    move_frames(bea, "H5", "H6", february(1))
+    _ = bea.send(Server.account.rename(Edit.of("Beekeeper", "Bea")))
+    tab = bea.open_tab("/moves")
+    expect column_of(tab, 1) == ["Feb 13", "Feb 12", "Feb 11", "Feb 10", "Feb 1"]
+    tab.click("Day")
+    expect column_of(tab, 1) == ["Feb 1", "Feb 10", "Feb 11", "Feb 12", "Feb 13"]
+
+    tab.type("Search moves", "cal h4")
+    wait(1s)
+    expect column_of(tab, 1) == ["Feb 12", "Feb 13"]
+    tab.reload()
+    expect column_of(tab, 1) == ["Feb 12", "Feb 13"]
+
+    tab.type("Search moves", "bea")
+    wait(1s)
+    expect column_of(tab, 1) == ["Feb 1"] and column_of(tab, 5) == ["Bea"]
   })
 }

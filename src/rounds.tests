@@ -6,11 +6,11 @@ import ./hives
 import ./inspections { Round }
 import ./main { play }
 import ./helpers/dates { february, january, march }
-import ./helpers/hive_calls { hive_id, record_round }
+import ./helpers/hive_calls { destroy, hive_id, record_round }
 import ./helpers/hold_calls { clear_hive, held_tags }
 import ./helpers/move_calls { move_frames }
 import ./helpers/screens { tick, ticks }
-import ./helpers/setups { january_outbreak }
+import ./helpers/setups { forked_outbreak, january_outbreak }
 import ./helpers/truck_calls { add_truck, load_hives }
 
 with scenarios, test_tabs
@@ -106,5 +106,23 @@ test "a round is saved whole or not at all, and only by the beekeeper" {
     expect inspected(cal) == ""
     record_round(bea, ["H2", "H6", "H2"], february(2))
     expect inspected(cal) == "H2 H6"
+  })
+}
+
+test "a hive that's destroyed stays ticked in an open round, and is still inspected" {
+  play(() => {
+    (bea, cal) = forked_outbreak()
+    tab = bea.open_tab("/")
+    tab.click("Record a round at Home yard")
+    tab.click("Tick all")
+    destroy(bea, "H3", march(1))
+    wait(15s)
+    expect ticks(tab) == "H1* H2* H3* H4*" and tab.texts(css(".tick"))[2] == "H3 Destroyed"
+
+    tab.click("Save the round")
+    expect tab.is_visible("The round is saved, with 4 hives.")
+    tab.visit("/hives/{hive_id(bea, "H3")}")
+    expect tab.texts(css(".history p"))[0] == "Inspected: Healthy"
+    expect tab.texts(css("hgroup .badge")) == ["Destroyed"] and held_tags(cal) == "H1 H2 H4"
   })
 }

@@ -1,11 +1,11 @@
-import test_tabs { css }
+import test_tabs { BrowserTab, css }
 import server/scenarios { wait }
 import ./main { play }
 import ./helpers/accounts { crew }
 import ./helpers/dates { february, march }
 import ./helpers/hold_calls { clear_hive, held_tags, mark_suspect }
 import ./helpers/move_calls { move_frames }
-import ./helpers/setups { outbreak }
+import ./helpers/setups { forked_outbreak, outbreak }
 
 with scenarios, test_tabs
 
@@ -87,5 +87,24 @@ test "a trace doesn't deny the frames that left a hive after it was cleared" {
     move_frames(cal, "H6", "H5", march(2))
     expect cal.open_tab("/traces/{id}").texts(css("figcaption"))
       == ["No suspect frames have left this hive."]
+  })
+}
+
+// What the list of traces says of each, once it has heard of the last change.
+fn badges(tab: BrowserTab) -> List<Text> {
+  wait(15s)
+  tab.texts(css(".cards .badge"))
+}
+
+test "the list counts the hives that are still held, even once all had been cleared" {
+  play(() => {
+    (bea, cal) = forked_outbreak()
+    tab = cal.open_tab("/traces")
+    for tag in ["H1", "H2", "H3"] { clear_hive(bea, tag) }
+    expect badges(tab) == ["1 of 4 still held"]
+    clear_hive(bea, "H4")
+    expect badges(tab) == ["All cleared"]
+    move_frames(cal, "H3", "H5", february(20))
+    expect badges(tab) == ["1 of 5 still held"] and held_tags(cal) == "H5"
   })
 }

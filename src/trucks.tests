@@ -2,9 +2,9 @@
 import test_tabs { css }
 import server/scenarios { becomes_true, wait }
 import ./main { play }
-import ./helpers/dates { february }
+import ./helpers/dates { february, march }
 import ./helpers/hold_calls { mark_suspect }
-import ./helpers/setups { outbreak }
+import ./helpers/setups { forked_outbreak, outbreak }
 import ./helpers/truck_calls { aboard, add_truck, departure, load_hives, redirect, send_to }
 
 with scenarios, test_tabs
@@ -189,5 +189,21 @@ test "a double tap loads a hive, and doesn't offer to take it off again" {
     tab = cal.open_tab("/trucks/{truck}")
     tab.double_click("Load H4")
     expect aboard(cal, truck) == "H4" and tab.count(css("dialog")) == 0
+  })
+}
+
+test "trucks are listed by their planned days, and a canceled one's address says that it's gone" {
+  play(() => {
+    cal = forked_outbreak().1
+    flatbed = add_truck(cal, "Flatbed", day: march(3))
+    _ = add_truck(cal, "Pickup", day: march(2))
+    tab = cal.open_tab("/trucks")
+    expect tab.texts(css("h3")) == ["Pickup", "Flatbed"]
+
+    tab.click("Flatbed")
+    tab.click("Cancel truck")
+    tab.click("Cancel it")
+    tab.visit("/trucks/{flatbed}")
+    expect tab.is_visible("There's no such truck. It may have been canceled.")
   })
 }

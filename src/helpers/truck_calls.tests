@@ -1,5 +1,6 @@
 // Calls to the server about trucks.
 import calls { Edit, ExportCall, Seen }
+import time { Date }
 import server/scenarios { TestClient }
 import ../loading { Manifest }
 import ../records { Plan, Room, TruckName, YardName }
@@ -7,8 +8,13 @@ import ../trucks
 import ./dates { march }
 import ./hive_calls { hive_id }
 
-pub fn add_truck(member: TestClient, name: TruckName, room: Room = 10) -> Text {
-  member.send(Server.trucks.add(Plan { name, destination: "Orchard", day: march(3), room }))
+pub fn add_truck(
+  member: TestClient,
+  name: TruckName,
+  room: Room = 10,
+  day: Date = march(3),
+) -> Text {
+  member.send(Server.trucks.add(Plan { name, destination: "Orchard", day, room }))
 }
 
 // `from` is the yard that the caller's screen shows them in.
