@@ -7,9 +7,9 @@ import ./account
 import ./entries
 import ./hold_rule { is_destroyed, keeps_other_holds }
 import ./loading
-import ./moves { ShownStrike }
 import ./records { Destruction, Reason, Strike }
 import ./state { Ledger, State }
+import ./strikes { ShownStrike }
 
 pub data ShownDestruction { id: Text, reason: Text, by: Text, strike: ShownStrike? }
 
@@ -18,7 +18,7 @@ pub fn shown(db: State, id: Str, destruction: Destruction) -> ShownDestruction {
     id,
     reason: destruction.reason,
     by: account.name_of(db, destruction.signed.by),
-    strike: moves.shown_strike(db, destruction.strike),
+    strike: strikes.shown(db, destruction.strike),
   }
 }
 

@@ -11,7 +11,7 @@ import ./access
 import ./destructions
 import ./inspections
 import ./records { Hive, Tag, YardName }
-import ./shown_rule { is_true_tile }
+import ./shown_rule { is_name_of, is_true_tile }
 import ./state { State }
 import ./trace
 
@@ -24,6 +24,17 @@ pub HiveName is fields.Fields
 
 pub fn name_of(db: State, id: Str) -> HiveName {
   HiveName { id, tag: db.hives.get(id)?.tag else panic("a hive is never removed") }
+}
+
+// Gives these hives in the order of their tags.
+pub fn names_of(db: State, ids: [Text]) -> List<HiveName> {
+  claim if succeeds {
+    (every name in result { is_name_of(db, name, name.id) }) and every id: Text {
+      ids.has(id) == any name in result { name.id == id }
+    }
+  }
+
+  ids.sorted().map(id => name_of(db, id)).sorted_by(hive => tags.sort_key(hive.tag))
 }
 
 pub type Status = held | free | loaded | retired | destroyed

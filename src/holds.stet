@@ -8,13 +8,13 @@ import ../share/tags
 import ./access
 import ./entries
 import ./hives { HiveName }
-import ./hold_rule { is_cleared, is_held, is_held_by, is_reached, is_reason_to_hold, is_released }
+import ./hold_rule { is_held, is_held_by, is_reason_to_hold, is_released }
 import ./moves { ShownMove }
 import ./records { Clearance, Reason }
 import ./release_proof { clears_only_holds, has_distinct_ids, releases_only_answered }
 import ./shown_rule {
   are_grounds, end_of, explains, has_none_shorter, is_last_reached_on, is_reached_by, is_reached_on,
-  is_ready, is_standing, is_true_move, is_true_row,
+  is_ready, is_standing, is_true_row,
 }
 import ./standings { Standing }
 import ./state { Ledger, State }
@@ -32,7 +32,7 @@ fn shown_chain(db: State, hold: Hold) -> ShownChain {
 
   ShownChain {
     suspicion: suspicions.shown(db, hold.suspicion_id),
-    moves: hold.chain[1..].map(step => moves.shown(db, step.cause, access.move(db, step.cause))),
+    moves: moves.shown_each(db, hold.chain[1..].map(step => step.cause)),
   }
 }
 
@@ -172,21 +172,12 @@ fn held_hive(db: State, id: Text, tally: Tally) -> HeldHive {
     yard: access.hive(db, id).yard,
     chain: ShownChain {
       suspicion: suspicions.shown(db, tally.shortest.suspicion_id),
-      moves: shown_moves(db, tally.shortest.move_ids),
+      moves: moves.shown_each(db, tally.shortest.move_ids),
     },
     left_out: tally.shortest.left_out,
     other_chains: tally.count - 1,
     standing: standing_of(db, id, tally),
   }
-}
-
-pub fn shown_moves(db: State, ids: [Text]) -> List<ShownMove> {
-  claim succeeds == every id in ids { db.ledger.moves.row(id) is not none }
-  claim if succeeds {
-    result.map(move => move.id) == ids and every move in result { is_true_move(db, move) }
-  }
-
-  ids.map(id => moves.shown(db, id, access.move(db, id)))
 }
 
 // What a decision to clear a hive rests on: the key that each of its holds would be cleared under.

@@ -7,10 +7,10 @@ import ../share/findings { Finding }
 import ./access
 import ./account
 import ./entries
-import ./moves { ShownStrike }
 import ./records { Inspection, InspectionNote, Note, Reason, Strength, Strike }
 import ./shown_rule { is_latest_inspection, was_last_found, was_last_found_sick }
 import ./state { State }
+import ./strikes { ShownStrike }
 
 pub data NewInspection { day: Date, finding: Finding, strength: Strength?, note: Note = "" }
 
@@ -31,7 +31,7 @@ pub fn shown(db: State, user: User, id: Str, inspection: Inspection) -> ShownIns
     strength: inspection.strength,
     note: access.inspection_note(db, user, id) else "",
     by: account.name_of(db, inspection.signed.by),
-    strike: moves.shown_strike(db, inspection.strike),
+    strike: strikes.shown(db, inspection.strike),
   }
 }
 

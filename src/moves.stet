@@ -5,26 +5,21 @@ import text_search
 import time { Date }
 import extra/data_table { Query, ServerPage }
 import server/backend { Tx, User }
-import ../share/tags
 import ./access
 import ./account
 import ./destructions { was_destroyed_before }
 import ./entries
 import ./hives { HiveName }
 import ./hold_rule { is_held, is_released }
-import ./records { FrameCount, Move, Note, Signature, Strike }
-import ./roles
-import ./shown_rule { is_name_of }
-import ./state { Ledger, State }
-import ./trace
+import ./records { FrameCount, Move, Note, Reason, Signature, Strike }
 import ./release_proof { strikes_out }
-
-pub type Reason = records.Reason
+import ./roles
+import ./shown_rule { is_name_of, is_true_move }
+import ./state { Ledger, State }
+import ./strikes { ShownStrike }
+import ./trace
 
 pub data NewMove { from: Text, to: Text, frames: FrameCount, day: Date, note: Note = "" }
-
-// Only a move can be struck out by a correction.
-pub data ShownStrike { by: Text, reason: Text, is_correction: Bool = false }
 
 pub data ShownMove {
   key id: Text,
@@ -40,19 +35,12 @@ pub data ShownMove {
 // A move is traced if it carried suspect frames.
 pub data ListedMove { move: ShownMove, is_traced: Bool, may_strike: Bool, may_correct: Bool }
 
-pub ShownStrike is fields.Fields
 pub ShownMove is fields.Fields
 pub ListedMove is fields.Fields
 
-pub fn shown_strike(db: State, strike: Strike?, is_correction: Bool = false) -> ShownStrike? {
-  strike.map(it => ShownStrike {
-    by: account.name_of(db, it.signed.by),
-    reason: it.reason,
-    is_correction,
-  })
-}
-
 pub fn shown(db: State, id: Str, move: Move) -> ShownMove {
+  var strike = strikes.shown(db, move.strike)
+  if edit strike is some(struck) { struck.is_correction = move.replaced_by is not none }
   ShownMove {
     id,
     from: hives.name_of(db, move.from),
@@ -61,8 +49,17 @@ pub fn shown(db: State, id: Str, move: Move) -> ShownMove {
     day: move.day,
     note: move.note,
     by: account.name_of(db, move.signed.by),
-    strike: shown_strike(db, move.strike, is_correction: move.replaced_by is not none),
+    strike,
   }
+}
+
+pub fn shown_each(db: State, ids: [Text]) -> List<ShownMove> {
+  claim succeeds == every id in ids { db.ledger.moves.row(id) is not none }
+  claim if succeeds {
+    result.map(move => move.id) == ids and every move in result { is_true_move(db, move) }
+  }
+
+  ids.map(id => shown(db, id, access.move(db, id)))
 }
 
 fn listed(db: State, user: User, id: Str, move: Move, traced: Set<Text>) -> ListedMove {
@@ -149,17 +146,6 @@ fn check_not_destroyed(db: State, hive_id: Str, day: Date, field: Str, advice: S
   }
 }
 
-// Gives these hives in the order of their tags.
-fn names_of(db: State, ids: [Text]) -> List<HiveName> {
-  claim if succeeds {
-    (every name in result { is_name_of(db, name, name.id) }) and every id: Text {
-      ids.has(id) == any name in result { name.id == id }
-    }
-  }
-
-  ids.sorted().map(id => hives.name_of(db, id)).sorted_by(hive => tags.sort_key(hive.tag))
-}
-
 // What a decision to strike out a move rests on. `released` has the hives that would stop being
 // held, in the order of their tags.
 pub data Striking { row: ListedMove, released: List<HiveName> }
@@ -182,7 +168,7 @@ export query forecast(user: User, db: State, id: Text) -> Striking {
   move = access.move(db, id)
   Striking {
     row: listed(db, user, id, move, trace.traced_moves(db.ledger)),
-    released: names_of(db, released_by(db.ledger, id, move)),
+    released: hives.names_of(db, released_by(db.ledger, id, move)),
   }
 }
 
@@ -323,7 +309,9 @@ export mutation correct(
   prove if released.first() is some(hive) { is_released(db.ledger, trial, hive) }
   access.check_may_release(tx, released)
   expected = Set.of(named)
-  if not released.all(hive => expected.has(hive)) { return :would_release(names_of(db, released)) }
+  if not released.all(hive => expected.has(hive)) {
+    return :would_release(hives.names_of(db, released))
+  }
 
   put_version(edit db.ledger, id, was, next_id, next)
   :saved(trace.held_hives(db.ledger).has(was.to))

@@ -112,7 +112,7 @@ fn ready_hive(db: State, grounds: Grounds, inspected_on: Date) -> ReadyHive {
   }
 
   move_ids = Set.of(grounds.keys.map(key => key.1)).into_list()
-  last_moves = holds.shown_moves(db, move_ids).sorted_by(move => move.day)
+  last_moves = moves.shown_each(db, move_ids).sorted_by(move => move.day)
   ReadyHive { hive: hives.name_of(db, grounds.hive_id), inspected_on, grounds, last_moves }
 }
 

@@ -8,9 +8,9 @@ import ./account
 import ./entries
 import ./hives { HiveName }
 import ./hold_rule { is_held_by, is_released }
-import ./moves { ShownStrike }
 import ./records { Reason, Signature, Strike, Suspicion }
 import ./state { Ledger, State }
+import ./strikes { ShownStrike }
 import ./trace
 
 pub data ShownSuspicion {
@@ -30,7 +30,7 @@ pub fn shown(db: State, id: Str) -> ShownSuspicion {
     since: suspicion.since,
     reason: suspicion.reason,
     by: account.name_of(db, suspicion.signed.by),
-    strike: moves.shown_strike(db, suspicion.strike),
+    strike: strikes.shown(db, suspicion.strike),
   }
 }
 

@@ -69,7 +69,7 @@ export query one(_: User, db: State, id: Text) -> Trace {
     suspicion,
     hives: reached_hives(db, exposures, Set.of(reach.held_ids)),
     reach,
-    moves: move_ids.map(move_id => moves.shown(db, move_id, access.move(db, move_id))),
+    moves: moves.shown_each(db, move_ids),
   }
 }
 

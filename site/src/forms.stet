@@ -2,7 +2,7 @@
 import time { Date }
 import widgets/dialog { Dialog }
 import ../../src/hives
-import ../../src/moves
+import ../../src/records { Reason }
 import ./days
 
 // An input and its label. If what's typed is refused, Stet puts the reason after the label, inside
@@ -32,14 +32,8 @@ pub view DayField(label: Str, day: Date) {
 }
 
 // Asks why something should be undone. `children` says what will happen.
-pub view ReasonDialog(
-  title: Str,
-  accept: Str,
-  children: view(),
-  on.accept: moves.Reason,
-  on.close,
-) {
-  fn send(reason: moves.Reason) {
+pub view ReasonDialog(title: Str, accept: Str, children: view(), on.accept: Reason, on.close) {
+  fn send(reason: Reason) {
     await on.accept(reason)
     on.close()
   }

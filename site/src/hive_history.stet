@@ -2,7 +2,7 @@
 import icons { Icon }
 import time { Date }
 import ../../src/history { Entry }
-import ../../src/moves { ShownStrike }
+import ../../src/strikes { ShownStrike }
 import ./days
 import ./destruction_forms { StrikeDestructionButton }
 import ./inspection_forms { StrikeInspectionButton }

@@ -1,8 +1,8 @@
 // Small pieces that several screens show.
 import ../../share/findings { Finding }
 import ../../src/hives { HiveName, ListedHive }
-import ../../src/moves { ShownStrike }
 import ../../src/standings { Standing }
+import ../../src/strikes { ShownStrike }
 import ./days
 
 pub view HiveLink(hive: HiveName) {

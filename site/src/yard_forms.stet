@@ -5,8 +5,8 @@ import widgets/toasts
 import ../../src/hives { ListedHive }
 import ../../src/holds { HeldHive }
 import ../../src/inspections { Round }
-import ../../src/moves
 import ../../src/ready { ReadyHive, ReadyYard }
+import ../../src/records { Reason }
 import ./days
 import ./forms { DayField, DialogButtons, Field, ReasonDialog }
 import ./parts { StandingBadge, StatusBadge }
@@ -81,7 +81,7 @@ pub view ClearReadyDialog(at_first: ReadyYard, on.close) {
     @ticked = Set.of(@chosen.map(it => it.hive_id))
   }
 
-  fn clear(reason: moves.Reason) {
+  fn clear(reason: Reason) {
     count = @chosen.size
     await Server.ready.clear(@decision.seen, days.current_day(), reason)
     toasts.show("{count.with_noun("hive is", "hives are")} cleared.", kind: :success)
