@@ -163,8 +163,9 @@ pub fn clearances_answer_holds(was: Ledger, now: Ledger, answered: List<HoldEnd>
   now.clearances.all_changes(was.clearances, (key, _, _) => keys.has(key))
 }
 
-// Whether a change to the saved moves has let any hive go. Adding one never does (hold_rule.stet).
-pub fn strikes_release_a_hive(was: Ledger, now: Ledger) -> Bool {
+// Whether a change that strikes out or corrects a move lets any hive go. Adding one never does
+// (release_proof.stet).
+pub fn strike_or_correction_releases(was: Ledger, now: Ledger) -> Bool {
   if now.moves.all_old_rows(was.moves, _ => false) { return false }
   not trace.released(was, now).is_empty()
 }

@@ -132,11 +132,11 @@ pub State is saved_state.Stored {
     proved require kept_answers
 
     proof release_proof.spared_chains_release_nothing(before.ledger, ledger)
-    kept_strikes = tx.keeps_rule(
-      "the crew can't release a hive by striking out a move",
-      is_beekeeper or not rules.strikes_release_a_hive(before.ledger, ledger),
+    kept_holds = tx.keeps_rule(
+      "the crew can't release a hive by striking out or correcting a move",
+      is_beekeeper or not rules.strike_or_correction_releases(before.ledger, ledger),
     )
-    proved require kept_strikes
+    proved require kept_holds
 
     // Nor can they in any other way.
     proved require is_beekeeper
