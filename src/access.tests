@@ -2,8 +2,8 @@ import calls { Seen }
 import server/access_test { Customer }
 import server/scenarios { TestClient, anonymous }
 import server/two_worlds
+import ./clearings { Grounds }
 import ./hives
-import ./holds { Grounds }
 import ./inspections { Round }
 import ./main { play }
 import ./papers { Paper }

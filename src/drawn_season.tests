@@ -6,9 +6,10 @@ import time { Date }
 import extra/data_table { Query }
 import server/scenarios { TestClient, kill, start, wait }
 import ../share/findings
+import ./clearings { Grounds }
 import ./destructions
 import ./hives { HiveName }
-import ./holds { Grounds, ShownChain }
+import ./holds { ShownChain }
 import ./inspections { NewInspection, Round }
 import ./loading { Manifest }
 import ./main { play }

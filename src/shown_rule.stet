@@ -2,11 +2,12 @@
 // code with the queries that it judges.
 import time { Date }
 import ../share/findings { Finding }
+import ./clearings { Grounds }
 import ./hives { HiveName, ListedHive }
 import ./hold_rule {
   is_chain_holding, is_destroyed, is_held, is_origin, is_reason_to_hold, is_unanswered, leads_to,
 }
-import ./holds { Grounds, HeldHive, ShownChain }
+import ./holds { HeldHive, ShownChain }
 import ./moves { ShownMove }
 import ./standings { Standing }
 import ./state { Ledger, State }

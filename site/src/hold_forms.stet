@@ -5,7 +5,8 @@ import router
 import time { Date }
 import widgets/dialog { Dialog }
 import widgets/toasts
-import ../../src/holds { Grounds }
+import ../../src/clearings { Grounds }
+import ../../src/holds
 import ../../src/suspicions
 import ./days
 import ./forms { DialogButtons, Field, ReasonDialog }

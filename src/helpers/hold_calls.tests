@@ -2,8 +2,9 @@
 import calls { Seen }
 import time { Date }
 import server/scenarios { TestClient }
+import ../clearings { Grounds }
 import ../history
-import ../holds { Grounds }
+import ../holds
 import ../suspicions
 import ./dates { march }
 import ./hive_calls { hive_id }
