@@ -45,7 +45,7 @@ export mutation clear(
   id = seen.value.hive_id
   tag = access.hive(db, id).tag
   entries.check_today(today, tx.now)
-  grounds = Grounds(id, holds_on(db, id))
+  grounds = grounds_of(db.ledger, [id])[0]
   if grounds.keys.is_empty() { fail calls.invalid("{tag} isn't held any more.") }
   seen.check_unchanged(
     grounds,
@@ -58,7 +58,7 @@ export mutation clear(
 spec fn may_clear(db: State, seen: Grounds, today: Date, now: Moment) -> Bool {
   db.hives.row(seen.hive_id) is not none
     and is_held(db.ledger, seen.hive_id)
-    and seen == Grounds(seen.hive_id, holds_on(db, seen.hive_id))
+    and seen == grounds_of(db.ledger, [seen.hive_id])[0]
     and entries.is_today_somewhere(today, now)
     and has_no_future_move(db.ledger, seen.hive_id, now)
 }

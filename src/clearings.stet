@@ -11,16 +11,12 @@ import ./records { Clearance, Reason }
 import ./release_proof { clears_only_holds, has_distinct_ids, releases_only_answered }
 import ./shown_rule { are_grounds }
 import ./state { Ledger, State }
-import ./trace { Hold }
+import ./trace { HoldEnd }
 
 // ## Grounds
 
 // What a decision to clear a hive rests on: the key that each of its holds would be cleared under.
 pub data Grounds { hive_id: Text, keys: List<(Text, Text)> }
-
-pub fn Grounds.new(hive_id: Str, holds: [Hold]) -> Grounds {
-  Grounds { hive_id, keys: holds.map(hold => (hold.suspicion_id, hold.exposure.cause)).sorted() }
-}
 
 // Finds the grounds of all these hives in one search.
 pub fn grounds_of(ledger: Ledger, hive_ids: [Text]) -> List<Grounds> {
@@ -28,8 +24,21 @@ pub fn grounds_of(ledger: Ledger, hive_ids: [Text]) -> List<Grounds> {
   claim every grounds in result { are_grounds(ledger, grounds) }
 
   wanted = Set.of(hive_ids)
+  grounds_among(trace.ends_where(ledger, (_, exposure) => wanted.has(exposure.hive)), hive_ids)
+}
+
+// Sorts the holds that a search has found into each hive's grounds. All grounds are built here, so
+// that those which a screen sends back equal those which are found again.
+pub fn grounds_among(ends: [HoldEnd], hive_ids: [Text]) -> List<Grounds> {
+  claim result.map(it => it.hive_id) == hive_ids
+  claim every grounds in result {
+    every key: (Text, Text) {
+      grounds.keys.has(key)
+        == any end in ends { end.exposure.hive == grounds.hive_id and end.key() == key }
+    }
+  }
+
   var keys = Map<Text, List<(Text, Text)>>()
-  ends = trace.ends_where(ledger, (_, exposure) => wanted.has(exposure.hive))
   for done, end in ends {
     invariant every hive: Text {
       every key: (Text, Text) {

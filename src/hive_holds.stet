@@ -27,9 +27,16 @@ export query of_hive(_: User, db: State, id: Text) -> HiveHolds {
     }
   }
 
+  // Nor do they lack one, which `clear` would refuse.
+  claim if succeeds { are_grounds(db.ledger, result.grounds) }
+
   _ = access.hive(db, id)
   holds = holds_on(db, id).sorted_by(hold => hold.chain.size)
-  HiveHolds { grounds: Grounds(id, holds), chains: holds.map(hold => shown_chain(db, hold)) }
+  ends = holds.map(hold => HoldEnd { suspicion_id: hold.suspicion_id, exposure: hold.exposure })
+  HiveHolds {
+    grounds: grounds_among(ends, [id])[0],
+    chains: holds.map(hold => shown_chain(db, hold)),
+  }
 }
 
 fn holds_on(db: State, hive_id: Str) -> List<Hold> {

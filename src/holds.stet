@@ -6,7 +6,7 @@ import time { Date }
 import server/backend { Staff, Tx, User }
 import ../share/tags
 import ./access
-import ./clearings { Grounds, has_no_future_move, is_clearing_day }
+import ./clearings { Grounds, grounds_among, grounds_of, has_no_future_move, is_clearing_day }
 import ./entries
 import ./hives { HiveName }
 import ./hold_rule { is_held, is_held_by, is_reason_to_hold, is_released }
@@ -14,13 +14,13 @@ import ./moves { ShownMove }
 import ./records { Reason }
 import ./release_proof { clears_only_holds, has_distinct_ids, releases_only_answered }
 import ./shown_rule {
-  end_of, explains, has_none_shorter, is_last_reached_on, is_reached_by, is_reached_on, is_ready,
-  is_standing, is_true_row,
+  are_grounds, end_of, explains, has_none_shorter, is_last_reached_on, is_reached_by, is_reached_on,
+  is_ready, is_standing, is_true_row,
 }
 import ./standings { Standing }
 import ./state { Ledger, State }
 import ./suspicions { ShownSuspicion }
-import ./trace { Exposure, Hold, Outline, Tracer }
+import ./trace { Exposure, Hold, HoldEnd, Outline, Tracer }
 import ./trace_proof { has_hold, is_hold_on, is_outline_for, is_sound }
 
 part hive_holds, clearing_alone
