@@ -46,6 +46,14 @@ export mutation clear(
   tag = access.hive(db, id).tag
   entries.check_today(today, tx.now)
   grounds = grounds_of(db.ledger, [id])[0]
+  prove every suspicion_id: Text {
+    every end: Exposure {
+      if is_reason_to_hold(db.ledger, suspicion_id, end, id) {
+        grounds.keys.has((suspicion_id, end.cause))
+      }
+    }
+  }
+
   if grounds.keys.is_empty() { fail calls.invalid("{tag} isn't held any more.") }
   seen.check_unchanged(
     grounds,
