@@ -16,7 +16,7 @@ export mutation clear(
 
   // It answers each reason that she saw, and no other.
   claim if succeeds {
-    every key: (Text, Text) {
+    every key: ClearingKey {
       if seen.value.keys.has(key) {
         db.ledger.clearances.row(key) is some(saved)
           and saved.hive == seen.value.hive_id

@@ -7,7 +7,7 @@ import server/store { Table }
 import ./entries
 import ./hives
 import ./hold_rule { is_held, is_released }
-import ./records { Clearance, Reason }
+import ./records { Clearance, ClearingKey, Reason }
 import ./release_proof { clears_only_holds, has_distinct_ids, releases_only_answered }
 import ./shown_rule { are_grounds }
 import ./state { Ledger, State }
@@ -16,7 +16,7 @@ import ./trace { HoldEnd }
 // ## Grounds
 
 // What a decision to clear a hive rests on: the key that each of its holds would be cleared under.
-pub data Grounds { hive_id: Text, keys: List<(Text, Text)> }
+pub data Grounds { hive_id: Text, keys: List<ClearingKey> }
 
 // Finds the grounds of all these hives in one search.
 pub fn grounds_of(ledger: Ledger, hive_ids: [Text]) -> List<Grounds> {
@@ -32,16 +32,16 @@ pub fn grounds_of(ledger: Ledger, hive_ids: [Text]) -> List<Grounds> {
 pub fn grounds_among(ends: [HoldEnd], hive_ids: [Text]) -> List<Grounds> {
   claim result.map(it => it.hive_id) == hive_ids
   claim every grounds in result {
-    every key: (Text, Text) {
+    every key: ClearingKey {
       grounds.keys.has(key)
         == any end in ends { end.exposure.hive == grounds.hive_id and end.key() == key }
     }
   }
 
-  var keys = Map<Text, List<(Text, Text)>>()
+  var keys = Map<Text, List<ClearingKey>>()
   for done, end in ends {
     invariant every hive: Text {
-      every key: (Text, Text) {
+      every key: ClearingKey {
         (keys.get(hive) is some(found) and found.has(key))
           == any i in 0..done { ends[i].exposure.hive == hive and ends[i].key() == key }
       }
@@ -69,7 +69,7 @@ pub fn save(edit db: State, tx: Tx, chosen: [Grounds], today: Date, reason: Reas
   })
 
   claim if succeeds {
-    every key: (Text, Text) {
+    every key: ClearingKey {
       if any grounds in chosen { grounds.keys.has(key) } {
         db.ledger.clearances.row(key) is some(saved)
           and (any grounds in chosen { grounds.keys.has(key) and grounds.hive_id == saved.hive })
@@ -121,12 +121,12 @@ pub fn save(edit db: State, tx: Tx, chosen: [Grounds], today: Date, reason: Reas
 
 // Saves each hive's clearance under every key of its grounds.
 fn put_clearances(
-  edit table: Table<(Text, Text), Clearance>,
+  edit table: Table<ClearingKey, Clearance>,
   chosen: [Grounds],
   clearances: [Clearance],
 ) {
   proved require chosen.size == clearances.size
-  claim every key: (Text, Text) {
+  claim every key: ClearingKey {
     if any grounds in chosen { grounds.keys.has(key) } {
       any i in 0..chosen.size { chosen[i].keys.has(key) and table.row(key) == clearances[i] }
     } else {
@@ -135,7 +135,7 @@ fn put_clearances(
   }
 
   for done, grounds in chosen {
-    invariant every key: (Text, Text) {
+    invariant every key: ClearingKey {
       if any i in 0..done { chosen[i].keys.has(key) } {
         any i in 0..done { chosen[i].keys.has(key) and table.row(key) == clearances[i] }
       } else {
@@ -145,7 +145,7 @@ fn put_clearances(
 
     spec earlier = table
     for at, key in grounds.keys {
-      invariant every other: (Text, Text) {
+      invariant every other: ClearingKey {
         table.row(other)
           == if grounds.keys[..at].has(other) { some(clearances[done]) } else { earlier.row(other) }
       }

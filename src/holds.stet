@@ -11,7 +11,7 @@ import ./entries
 import ./hives { HiveName }
 import ./hold_rule { is_held, is_held_by, is_reason_to_hold, is_released }
 import ./moves { ShownMove }
-import ./records { Reason }
+import ./records { ClearingKey, Reason }
 import ./release_proof { clears_only_holds, has_distinct_ids, releases_only_answered }
 import ./shown_rule {
   are_grounds, end_of, explains, has_none_shorter, is_last_reached_on, is_reached_by, is_reached_on,

@@ -20,7 +20,7 @@ import ./suspicions { ShownSuspicion }
 
 part clearing_together
 
-// Each key of `grounds` is a chain that holds the hive: its suspicion's id, and its last move's.
+// A ready hive isn't a suspect, so the cause in each key of `grounds` is one of `last_moves`.
 pub data ReadyHive {
   hive: HiveName,
   inspected_on: Date,
@@ -51,8 +51,8 @@ export query list(_: Staff, db: State, yard: Text) -> ReadyYard {
   // The form can name the suspect of every chain.
   claim if succeeds {
     every row in result.hives {
-      every key in row.grounds.keys {
-        any shown in result.suspicions { shown.id == key.0 }
+      every (suspicion_id, _) in row.grounds.keys {
+        any shown in result.suspicions { shown.id == suspicion_id }
       }
     }
   }
@@ -100,9 +100,9 @@ spec fn is_true_ready_hive(db: State, row: ReadyHive) -> Bool {
     and is_standing(db, row.hive.id, :ready(row.inspected_on))
     and are_grounds(db.ledger, row.grounds)
     and (every move in row.last_moves { is_true_move(db, move) })
-    and every key in row.grounds.keys {
-      db.ledger.suspicions.row(key.0) is not none
-        and any move in row.last_moves { move.id == key.1 }
+    and every (suspicion_id, cause) in row.grounds.keys {
+      db.ledger.suspicions.row(suspicion_id) is not none
+        and any move in row.last_moves { move.id == cause }
     }
 }
 
@@ -113,7 +113,7 @@ fn ready_hive(db: State, grounds: Grounds, inspected_on: Date) -> ReadyHive {
     result.hive.id == grounds.hive_id and is_true_ready_hive(db, result)
   }
 
-  move_ids = Set.of(grounds.keys.map(key => key.1)).into_list()
+  move_ids = Set.of(grounds.keys.map(((_, cause)) => cause)).into_list()
   last_moves = moves.shown_each(db, move_ids).sorted_by(move => move.day)
   ReadyHive { hive: hives.name_of(db, grounds.hive_id), inspected_on, grounds, last_moves }
 }

@@ -101,6 +101,11 @@ pub data Suspicion {
   strike: Strike? = none,
 }
 
+// Names one reason for holding a hive, as `(suspicion_id, cause)`. The cause is the id of the move
+// that brought the frames, or the suspicion's again for the suspect itself. It's saved and sent as
+// a pair, so take it apart by those names.
+pub type ClearingKey = (Text, Text)
+
 // The beekeeper's answer to one reason for holding a hive. That reason doesn't follow the frames
 // that leave the hive after `day`.
 pub data Clearance { hive: Text, day: Date, reason: Reason, signed: Signature }

@@ -3,6 +3,7 @@ import ./hold_rule {
   is_chain, is_cleared, is_held, is_in_trace, is_origin, is_reached, is_released, is_traced,
   leads_to,
 }
+import ./records { ClearingKey }
 import ./state { Ledger }
 import ./trace { Chain, Exposure, HoldEnd }
 import ./trace_proof { is_holding }
@@ -12,7 +13,7 @@ import ./trace_proof { is_holding }
 // Whether a change leaves alone all that the chains are made of.
 pub spec fn spares_the_chains(was: Ledger, now: Ledger) -> Bool {
   (every id: Text { now.suspicions.row(id) == was.suspicions.row(id) })
-    and (every key: (Text, Text) { now.clearances.row(key) == was.clearances.row(key) })
+    and (every key: ClearingKey { now.clearances.row(key) == was.clearances.row(key) })
     and (every id: Text { now.destructions.row(id) == was.destructions.row(id) })
     and every id: Text {
       if is_traced(was, id) { now.moves.row(id) == was.moves.row(id) }
@@ -86,7 +87,7 @@ pub spec fn only_adds_clearances(was: Ledger, now: Ledger) -> Bool {
   identical(now.moves, was.moves)
     and identical(now.suspicions, was.suspicions)
     and identical(now.destructions, was.destructions)
-    and every key: (Text, Text) {
+    and every key: ClearingKey {
       if was.clearances.row(key) is some(clearance) { now.clearances.row(key) == clearance }
     }
 }
@@ -131,7 +132,7 @@ pub spec fn is_answer(was: Ledger, now: Ledger, end: HoldEnd) -> Bool {
 }
 
 pub spec fn clears_only_holds(was: Ledger, now: Ledger) -> Bool {
-  every key: (Text, Text) {
+  every key: ClearingKey {
     now.clearances.row(key) == was.clearances.row(key) or any end: HoldEnd {
       is_answer(was, now, end) and key == (end.suspicion_id, end.exposure.cause)
     }
@@ -149,11 +150,12 @@ pub spec fn releases_only_answered(was: Ledger, now: Ledger) -> Bool {
 // Whether a change only answers exposures of these hives, and no sooner than each one's last move
 // out.
 pub spec fn clears_only(was: Ledger, now: Ledger, hives: [Text]) -> Bool {
-  only_adds_clearances(was, now) and every key: (Text, Text) {
+  only_adds_clearances(was, now) and every key: ClearingKey {
     if was.clearances.row(key) is none and now.clearances.row(key) is some(clearance) {
+      (suspicion_id, cause) = key
       hives.has(clearance.hive)
         and (any end: Exposure {
-          end.cause == key.1 and end.hive == clearance.hive and is_reached(was, key.0, end)
+          end.cause == cause and end.hive == clearance.hive and is_reached(was, suspicion_id, end)
         })
         and every id: Text {
           if was.moves.row(id) is some(move)

@@ -9,6 +9,7 @@ import ./hold_rule {
 }
 import ./holds { HeldHive, ShownChain }
 import ./moves { ShownMove }
+import ./records { ClearingKey }
 import ./standings { Standing }
 import ./state { Ledger, State }
 import ./suspicions { ShownSuspicion }
@@ -186,9 +187,10 @@ pub spec fn is_ready(db: State, hive_id: Str) -> Bool {
 
 // Whether these are the keys of all that holds a hive, and no others.
 pub spec fn are_grounds(ledger: Ledger, grounds: Grounds) -> Bool {
-  every key: (Text, Text) {
+  every key: ClearingKey {
+    (suspicion_id, cause) = key
     grounds.keys.has(key) == any end: Exposure {
-      is_reason_to_hold(ledger, key.0, end, grounds.hive_id) and end.cause == key.1
+      is_reason_to_hold(ledger, suspicion_id, end, grounds.hive_id) and end.cause == cause
     }
   }
 }

@@ -18,7 +18,7 @@ pub data Ledger {
   moves: Table<Text, Move, InMemory, MoveIndexes> = Table(),
   suspicions: Table<Text, Suspicion> = Table(),
 
-  // The key is a suspicion's id, and the cause of the exposure that was cleared (trace.stet).
+  // The key is a `ClearingKey`, which is spelled out here as it is in saved/.
   clearances: Table<(Text, Text), Clearance> = Table(),
   destructions: Table<Text, Destruction, InMemory, DestructionIndexes> = Table(),
 }

@@ -9,6 +9,7 @@ import ./hold_rule {
   is_chain, is_chain_holding, is_destroyed, is_held, is_held_by, is_in_trace, is_reached,
   is_released, is_traced, is_unanswered, leads_to,
 }
+import ./records { ClearingKey }
 import ./shown_rule { is_outline }
 import ./state { Ledger }
 import ./trace_proof {
@@ -43,7 +44,7 @@ pub data Hold { suspicion_id: Text, exposure: Exposure, chain: Chain }
 pub data HoldEnd { suspicion_id: Text, exposure: Exposure }
 
 // The key that a clearing of it is saved under.
-pub fn HoldEnd.key(self) -> (Text, Text) { (@suspicion_id, @exposure.cause) }
+pub fn HoldEnd.key(self) -> ClearingKey { (@suspicion_id, @exposure.cause) }
 
 // As much of a hold's chain as the hold list shows. `left_out` moves come after the first two.
 pub data Outline { suspicion_id: Text, move_ids: List<Text>, left_out: Int }

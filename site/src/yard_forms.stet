@@ -115,7 +115,9 @@ pub view ClearReadyDialog(at_first: ReadyYard, on.close) {
 view ChainEnds(row: ReadyHive, suspects: Map<Text, Text>) {
   <ul class="chain-ends">
     for move in row.last_moves {
-      names = row.grounds.keys.filter(key => key.1 == move.id).map(key => suspects[key.0])
+      names = row.grounds.keys
+        .filter(((_, cause)) => cause == move.id)
+        .map(((suspicion_id, _)) => suspects[suspicion_id])
       <li>
         "Got {move.frames.with_noun("frame", "frames")} from {move.from.tag} on {days.text(move.day)} "
         <small>"Suspect: {names.join("; ")}"</small>
