@@ -1,10 +1,7 @@
 // The forms that record a move, correct one and strike one out.
 import browser
 import calls
-import form_state
-import runs
 import text_search
-import time { Date }
 import widgets/combobox { Option, SearchableSelect }
 import widgets/dialog { Dialog }
 import widgets/toasts
@@ -14,46 +11,17 @@ import ../../src/moves { Correction, NewMove, ShownMove, Striking }
 import ./days
 import ./forms { DayField, DialogButtons, Field, ReasonDialog }
 import ./parts { Tags }
-
-// Someone who is copying from a notebook has many moves for one past day.
-const keep_day_for = 10m
-
-// Someone who has emptied the form may only be mending a slip.
-const time_to_retype = 1m
-
-data KeptDay { day: Date, until: Moment }
+import ./suggested_day { suggested_day }
 
 pub view MoveForm(all_hives: [ListedHive]) {
-  var kept: KeptDay? = none
-  live has_begun = form_state.is_dirty("new-move")
+  live suggested = suggested_day("new-move")
   var giver_id = ""
-  live giver = all_hives.first_where(hive => hive.id == @giver_id)
-
-  // Timers stop while a phone sleeps, so this reads the clock, each second and at the first key.
-  task forget_day_in_time {
-    restart on @kept
-
-    while @kept is some(kept) and days.is_within(keep_day_for, Clock.now(), kept.until) {
-      if @has_begun {
-        await until not @has_begun
-        @kept = KeptDay { ..kept, until: max(kept.until, Clock.now() + time_to_retype) }
-      }
-
-      await runs.race(() => await sleep(1s), () => { await until @has_begun })
-    }
-
-    @kept = none
-  }
 
   fn record(move: NewMove) {
     // The reply may not be read until the phone next wakes.
     sent_at = Clock.now()
     is_held = await Server.moves.record(move)
-    @kept = if move.day < days.day_of(sent_at) {
-      some(KeptDay { day: move.day, until: sent_at + keep_day_for })
-    } else {
-      none
-    }
+    @suggested.follow_move(move.day, sent_at)
 
     for_day = if move.day == days.current_day() { "" } else { " for {days.text(move.day)}" }
     tag = all_hives.first_where(hive => hive.id == move.to)?.tag else "That hive"
@@ -73,15 +41,19 @@ pub view MoveForm(all_hives: [ListedHive]) {
     <HivePicker label="From hive" name="from" all_hives={all_hives} on.choose={@giver_id = value}/>
     <HivePicker label="To hive" name="to" all_hives={all_hives}/>
     <Field label="Frames" name="frames" inputmode="numeric" value="1" required/>
-    <DayField label="Moved on" day={@kept?.day else days.today}/>
+    <DayField label="Moved on" day={@suggested.day}/>
     <Field label="Note" name="note" placeholder="Optional" autocomplete="off"/>
     <button class="primary">"Record move"</button>
-    if @giver is some(giver) and giver.status is :held {
-      <p class="alert warning" role="status">
-        "{giver.tag} is held, so leave its frames in it. If they've already been moved, do record that."
-      </p>
-    }
+    <GiverWarning giver={all_hives.first_where(hive => hive.id == @giver_id)}/>
   </form>
+}
+
+view GiverWarning(giver: ListedHive?) {
+  if giver is some(hive) and hive.status is :held {
+    <p class="alert warning" role="status">
+      "{hive.tag} is held, so leave its frames in it. If they've already been moved, do record that."
+    </p>
+  }
 }
 
 // `tag` is that of the hive that got the frames.
