@@ -5,6 +5,7 @@ import ../../share/fingerprints
 import ../../src/account
 import ../../src/hives { HiveName, ListedHive }
 import ../../src/holds { HeldHive }
+import ../../src/papers { HoldListResults }
 import ../../src/ready { ReadyYard }
 import ../../src/trucks { ListedTruck }
 import ./chain { Chain }
@@ -27,7 +28,10 @@ view HoldsScreen() at "/" in Shell {
   var clearing: ReadyYard? = none
 
   <title>"Keep off the truck"</title>
-  <PaperDate paper={:hold_list} shown={fingerprints.of((@held, @all_hives, @all_trucks))}/>
+  <PaperDate
+    paper={:hold_list}
+    shown={fingerprints.of<HoldListResults>((@held, @all_hives, @all_trucks))}
+  />
   <header>
     <hgroup>
       <h1>"Keep off the truck"</h1>

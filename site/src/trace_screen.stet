@@ -3,6 +3,7 @@ import calls
 import extra/data_table { column }
 import ../../share/fingerprints
 import ../../src/account
+import ../../src/papers { TraceResults }
 import ../../src/suspicions { Reach }
 import ../../src/traces { Outcome, ReachedHive }
 import ./days
@@ -18,7 +19,7 @@ view TraceScreen(id: Text) at "/traces/{id}" in Shell {
   live suspicion = @found.suspicion
 
   <title>"Where {@suspicion.hive.tag}'s frames went"</title>
-  <PaperDate paper={:trace(id)} shown={fingerprints.of(@found)}/>
+  <PaperDate paper={:trace(id)} shown={fingerprints.of<TraceResults>(@found)}/>
   <header>
     <hgroup>
       <h1>"Where {@suspicion.hive.tag}'s frames went"</h1>

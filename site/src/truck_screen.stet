@@ -7,6 +7,7 @@ import widgets/dialog
 import ../../share/fingerprints
 import ../../src/hives { ListedHive }
 import ../../src/loading { Manifest }
+import ../../src/papers { TruckResults }
 import ../../src/trucks { ShownTruck }
 import ./days
 import ./layout { Shell }
@@ -23,7 +24,7 @@ view TruckScreen(id: Text) at "/trucks/{id}" in Shell {
   live plan = @truck.plan
 
   <title>{@plan.name}</title>
-  <PaperDate paper={:truck(id)} shown={fingerprints.of((@truck, @tiles))}/>
+  <PaperDate paper={:truck(id)} shown={fingerprints.of<TruckResults>((@truck, @tiles))}/>
   <header>
     <hgroup>
       <h1>{@plan.name}</h1>
