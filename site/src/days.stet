@@ -23,8 +23,3 @@ pub fn day_of(moment: Moment) -> Date { locale.local_date(moment) else time.date
 pub fn text(day: Date) -> Text {
   locale.date(day, if day.year == @today.year { :month_and_day } else { :medium })
 }
-
-// It's false if the device's clock has been set back, since the age is then unknown.
-pub fn is_within(span: Duration, earlier: Moment, later: Moment) -> Bool {
-  earlier <= later <= earlier + span
-}

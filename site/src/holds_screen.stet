@@ -11,7 +11,7 @@ import ../../src/trucks { ListedTruck }
 import ./chain { Chain }
 import ./layout { Shell }
 import ./parts { HiveLink, StandingBadge }
-import ./printing { PaperDate, PrintButton }
+import ./printing { AgeNotices, PrintButton }
 import ./yard_forms { ClearReadyDialog, RoundDialog }
 
 view HoldsScreen() at "/" in Shell {
@@ -28,7 +28,7 @@ view HoldsScreen() at "/" in Shell {
   var clearing: ReadyYard? = none
 
   <title>"Keep off the truck"</title>
-  <PaperDate
+  <AgeNotices
     paper={:hold_list}
     shown={fingerprints.of<HoldListResults>((@held, @all_hives, @all_trucks))}
   />

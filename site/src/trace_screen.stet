@@ -10,7 +10,7 @@ import ./days
 import ./forms { ReasonDialog }
 import ./layout { Shell }
 import ./parts { HiveLink }
-import ./printing { PaperDate, PrintButton }
+import ./printing { AgeNotices, PrintButton }
 import ./trail_diagram { TrailDiagram }
 
 view TraceScreen(id: Text) at "/traces/{id}" in Shell {
@@ -19,7 +19,7 @@ view TraceScreen(id: Text) at "/traces/{id}" in Shell {
   live suspicion = @found.suspicion
 
   <title>"Where {@suspicion.hive.tag}'s frames went"</title>
-  <PaperDate paper={:trace(id)} shown={fingerprints.of<TraceResults>(@found)}/>
+  <AgeNotices paper={:trace(id)} shown={fingerprints.of<TraceResults>(@found)}/>
   <header>
     <hgroup>
       <h1>"Where {@suspicion.hive.tag}'s frames went"</h1>

@@ -12,7 +12,7 @@ import ../../src/trucks { ShownTruck }
 import ./days
 import ./layout { Shell }
 import ./parts { HiveLink }
-import ./printing { PaperDate, PrintButton }
+import ./printing { AgeNotices, PrintButton }
 import ./truck_forms { ReplanDialog }
 import ./trucks_screen { Fullness }
 import ./yard { Yards }
@@ -24,7 +24,7 @@ view TruckScreen(id: Text) at "/trucks/{id}" in Shell {
   live plan = @truck.plan
 
   <title>{@plan.name}</title>
-  <PaperDate paper={:truck(id)} shown={fingerprints.of<TruckResults>((@truck, @tiles))}/>
+  <AgeNotices paper={:truck(id)} shown={fingerprints.of<TruckResults>((@truck, @tiles))}/>
   <header>
     <hgroup>
       <h1>{@plan.name}</h1>
