@@ -210,9 +210,9 @@ pub spec fn is_true_tile(db: State, listed: ListedHive) -> Bool {
         and not hive.is_retired)
 }
 
-// Whether the crew is told to take off each held hive that's on a truck, and no other. The page
-// gives that warning only for a truck that hasn't left.
-pub spec fn is_true_warning(db: State, listed: ListedTruck) -> Bool {
+// Whether a truck is listed with its own plan, and with each held hive that's on it and no other.
+// The page tells the crew to take those off only if it hasn't left.
+pub spec fn is_true_listed_truck(db: State, listed: ListedTruck) -> Bool {
   db.trucks.row(listed.id) is some(truck)
     and listed.plan == truck.plan
     and listed.left_at == truck.departure?.at

@@ -9,7 +9,7 @@ import ./account
 import ./hives { HiveName }
 import ./hold_rule { is_held }
 import ./records { Truck, YardName }
-import ./shown_rule { is_name_of, is_true_warning }
+import ./shown_rule { is_name_of, is_true_listed_truck }
 import ./state { State }
 import ./trace
 
@@ -36,9 +36,9 @@ pub data ListedTruck is Json {
 
 // Gives the trucks in the order of their planned days.
 export query list(_: User, db: State) -> List<ListedTruck> {
-  claim succeeds and every shown in result { is_true_warning(db, shown) }
+  claim succeeds and every shown in result { is_true_listed_truck(db, shown) }
 
-  // A truck that was left out would have no warning at all.
+  // If a truck were left out, nobody would be told of its held hives.
   claim succeeds and every id: Text {
     if db.trucks.row(id) is not none {
       any shown in result { shown.id == id }

@@ -28,7 +28,7 @@ view HiveScreen(id: Text) at "/hives/{id}" in Shell {
     if @me.is_beekeeper { <BeekeeperButtons hive={@hive}/> }
   </header>
   if not @reasons.chains.is_empty() {
-    <WhyHeld tag={@hive.details.tag} reasons={@reasons} may_clear={@me.is_beekeeper}/>
+    <WhyHeldSection tag={@hive.details.tag} reasons={@reasons} may_clear={@me.is_beekeeper}/>
   }
   <section>
     <h2>"History"</h2>
@@ -75,7 +75,7 @@ view BeekeeperButtons(hive: ShownHive) {
   }
 }
 
-view WhyHeld(tag: Text, reasons: HiveHolds, may_clear: Bool) {
+view WhyHeldSection(tag: Text, reasons: HiveHolds, may_clear: Bool) {
   <section>
     <header>
       <h2>"Why it's held"</h2>

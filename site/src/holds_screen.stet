@@ -12,7 +12,7 @@ import ./chain { Chain }
 import ./layout { Shell }
 import ./parts { HiveLink, StandingBadge }
 import ./printing { AgeNotices, PrintButton }
-import ./yard_forms { ClearReadyDialog, RoundDialog }
+import ./outbreak_forms { ClearReadyDialog, RoundDialog }
 
 view HoldsScreen() at "/" in Shell {
   // If this were awaited, Back couldn't bring up the list where there's no signal.

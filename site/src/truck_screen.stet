@@ -15,7 +15,7 @@ import ./parts { HiveLink }
 import ./printing { AgeNotices, PrintButton }
 import ./truck_forms { ReplanDialog }
 import ./trucks_screen { Fullness }
-import ./yard { Yards }
+import ./truck_tiles { TruckTiles }
 
 view TruckScreen(id: Text) at "/trucks/{id}" in Shell {
   live truck = await Server.trucks.one(id)
@@ -39,7 +39,7 @@ view TruckScreen(id: Text) at "/trucks/{id}" in Shell {
   <HeldCargo truck={@truck}/>
   if @truck.departure is none {
     <Fullness count={@truck.cargo.size} room={@plan.room}/>
-    <Yards key={id} truck={@truck} all_hives={@tiles}/>
+    <TruckTiles key={id} truck={@truck} all_hives={@tiles}/>
   }
   if not @truck.cargo.is_empty() { <CargoList truck={@truck}/> }
 }

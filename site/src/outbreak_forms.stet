@@ -1,4 +1,5 @@
-// The beekeeper's forms for working off an outbreak, a yard at a time.
+// The beekeeper's forms for working off an outbreak, a yard at a time: a round of inspections, and
+// clearing the ready hives together.
 import calls
 import widgets/dialog { Dialog }
 import widgets/toasts

@@ -10,7 +10,7 @@ import ../../src/loading
 import ../../src/trucks { ShownTruck }
 import ./chain { Chain }
 
-pub view Yards(truck: ShownTruck, all_hives: [ListedHive]) {
+pub view TruckTiles(truck: ShownTruck, all_hives: [ListedHive]) {
   live in_use = all_hives.filter(hive => hive.status is not :retired | :destroyed)
 
   if @in_use.map(hive => hive.yard).min() is some(first_yard) {
@@ -36,11 +36,11 @@ view YardTabs(truck: ShownTruck, in_use: [ListedHive], opens_at: Text) {
     view label(name) { {name} }
   </tabs.Tabs>
   <tabs.Panel id="yard-tabs" class="stack">
-    <Yard truck={truck} name={@yard} in_yard={in_use.filter(hive => hive.yard == @yard)}/>
+    <YardTiles truck={truck} name={@yard} in_yard={in_use.filter(hive => hive.yard == @yard)}/>
   </tabs.Panel>
 }
 
-view Yard(truck: ShownTruck, name: Text, in_yard: [ListedHive]) {
+view YardTiles(truck: ShownTruck, name: Text, in_yard: [ListedHive]) {
   live free = in_yard.filter(hive => hive.status is :free)
 
   fn load_all() {
@@ -71,7 +71,7 @@ fn warning_about(loading: [ListedHive]) -> Text {
   if tags.is_empty() { "" } else { "Signs of disease were found in {locale.list(tags)}." }
 }
 
-// Each name is also a class, in yard.css.
+// Each name is also a class, in truck_tiles.css.
 type Face = held | loaded | free
 
 // It's one button whatever becomes of its hive, so that it keeps the keyboard.
@@ -125,10 +125,12 @@ view Tile(truck_id: Text, hive: ListedHive) {
     </small>
     if hive.has_warning { " " <small>"Signs of disease"</small> }
   </button>
-  if @is_explaining { <WhyHeld hive={hive} on.close={@is_explaining = false}/> }
+  if @is_explaining {
+    <WhyHeldDialog hive={hive} on.close={@is_explaining = false}/>
+  }
 }
 
-view WhyHeld(hive: ListedHive, on.close) {
+view WhyHeldDialog(hive: ListedHive, on.close) {
   live reasons = Server.holds.of_hive(hive.id)
 
   <Dialog aria-label="Why it's held" on.close={on.close()}>
