@@ -1,8 +1,8 @@
-// The beekeeper's forms for recording that a hive was destroyed, and striking that out.
+// The beekeeper's form for recording that a hive was destroyed.
 import widgets/dialog { Dialog }
 import ../../src/destructions
 import ./days
-import ./forms { DayField, DialogButtons, Field, ReasonDialog }
+import ./forms { DayField, DialogButtons, Field }
 
 pub view DestructionDialog(hive_id: Text, tag: Str, on.close) {
   <Dialog aria-label="Record that {tag} was destroyed" on.close={on.close()}>
@@ -28,22 +28,4 @@ pub view DestructionDialog(hive_id: Text, tag: Str, on.close) {
       <DialogButtons accept="It was destroyed" on.cancel={on.close()}/>
     </form>
   </Dialog>
-}
-
-pub view StrikeDestructionButton(id: Text) {
-  var is_asking = false
-
-  <button class="ghost small" aria-label="Strike out the destruction" on.click={@is_asking = true}>
-    "Strike out"
-  </button>
-  if @is_asking {
-    <ReasonDialog
-      title="Strike out this destruction?"
-      accept="Strike it out"
-      on.accept={await Server.destructions.strike(id, value)}
-      on.close={@is_asking = false}
-    >
-      <p>"It stays in the record, but no longer counts. The hive is held if any chain holds it."</p>
-    </ReasonDialog>
-  }
 }

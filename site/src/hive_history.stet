@@ -1,11 +1,13 @@
 // A hive's history, with the latest first.
 import icons { Icon }
 import time { Date }
+import ../../src/destructions
 import ../../src/history { Entry }
+import ../../src/inspections
+import ../../src/records { Reason }
 import ../../src/strikes { ShownStrike }
 import ./days
-import ./destruction_forms { StrikeDestructionButton }
-import ./inspection_forms { StrikeInspectionButton }
+import ./forms { ReasonDialog }
 import ./parts { HiveLink, StrikeNote }
 
 fn day_of(entry: Entry) -> Date { entry.day else days.day_of(entry.at) }
@@ -23,14 +25,42 @@ pub view History(entries: [Entry], is_beekeeper: Bool) {
         <span class="muted day">{days.text(day_of(entry))}</span>
         <Happening what={entry.event}/>
         if is_beekeeper and entry.event is :inspected(inspection) and inspection.strike is none {
-          <StrikeInspectionButton id={inspection.id}/>
+          <StrikeButton
+            what="inspection"
+            on.strike={await Server.inspections.strike(inspection.id, value)}
+          >
+            "It stays in the record, but no longer counts."
+          </StrikeButton>
         }
         if is_beekeeper and entry.event is :destroyed(destruction) and destruction.strike is none {
-          <StrikeDestructionButton id={destruction.id}/>
+          <StrikeButton
+            what="destruction"
+            aria-label="Strike out the destruction"
+            on.strike={await Server.destructions.strike(destruction.id, value)}
+          >
+            "It stays in the record, but no longer counts. The hive is held if any chain holds it."
+          </StrikeButton>
         }
       </li>
     }
   </ol>
+}
+
+// `children` says what striking the entry out will do.
+view StrikeButton(what: Str, children: view(), on.strike: Reason, ...button) {
+  var is_asking = false
+
+  <button class="ghost small" on.click={@is_asking = true} ...>"Strike out"</button>
+  if @is_asking {
+    <ReasonDialog
+      title="Strike out this {what}?"
+      accept="Strike it out"
+      on.accept={await on.strike(value)}
+      on.close={@is_asking = false}
+    >
+      <p>children()</p>
+    </ReasonDialog>
+  }
 }
 
 view Happening(what: history.Event) {

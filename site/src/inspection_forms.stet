@@ -1,9 +1,9 @@
-// The beekeeper's forms for recording an inspection and striking one out.
+// The beekeeper's form for recording an inspection.
 import widgets/dialog { Dialog }
 import ../../share/findings { Finding }
 import ../../src/inspections { NewInspection }
 import ./days
-import ./forms { DayField, DialogButtons, Field, ReasonDialog }
+import ./forms { DayField, DialogButtons, Field }
 
 pub view InspectionDialog(hive_id: Text, tag: Str, on.save: Finding, on.close) {
   fn record(inspection: NewInspection) {
@@ -33,20 +33,4 @@ pub view InspectionDialog(hive_id: Text, tag: Str, on.save: Finding, on.close) {
       <DialogButtons accept="Save inspection" on.cancel={on.close()}/>
     </form>
   </Dialog>
-}
-
-pub view StrikeInspectionButton(id: Text) {
-  var is_asking = false
-
-  <button class="ghost small" on.click={@is_asking = true}>"Strike out"</button>
-  if @is_asking {
-    <ReasonDialog
-      title="Strike out this inspection?"
-      accept="Strike it out"
-      on.accept={await Server.inspections.strike(id, value)}
-      on.close={@is_asking = false}
-    >
-      <p>"It stays in the record, but no longer counts."</p>
-    </ReasonDialog>
-  }
 }
