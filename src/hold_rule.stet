@@ -109,18 +109,6 @@ pub spec fn is_traced(ledger: Ledger, move_id: Text) -> Bool {
 
 // ## Harm that the rule can't do
 
-// Recording another move never lets a held hive onto a truck.
-pub proof fn more_moves_release_nothing(ledger: Ledger, fuller: Ledger, hive: Text) {
-  require identical(ledger.suspicions, fuller.suspicions)
-  require identical(ledger.clearances, fuller.clearances)
-  require identical(ledger.destructions, fuller.destructions)
-  require every id: Text {
-    if ledger.moves.row(id) is some(move) { fuller.moves.row(id) == move }
-  }
-
-  claim if is_held(ledger, hive) { is_held(fuller, hive) }
-}
-
 // A hive that isn't suspect, and has never been given a frame, is never left behind.
 pub proof fn untouched_hive_is_free(ledger: Ledger, hive: Text) {
   require every id: Text {

@@ -20,7 +20,8 @@ pub spec fn spares_the_chains(was: Ledger, now: Ledger) -> Bool {
     }
 }
 
-// So moves may be added, and those that no trace has may be struck out.
+// So recording another move never lets a held hive onto a truck, and nor does striking out one that
+// no trace has.
 pub proof fn spared_chains_release_nothing(was: Ledger, now: Ledger) {
   claim if spares_the_chains(was, now) {
     every hive: Text { not is_released(was, now, hive) }
