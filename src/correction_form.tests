@@ -1,4 +1,4 @@
-// Correcting a move through the page. These begin with the ticket's cases, in its order.
+// Correcting a move through the page. corrections.tests calls the server directly.
 import test_tabs { BrowserTab, css }
 import server/scenarios { TestClient, kill, start, wait }
 import ./main { play }
