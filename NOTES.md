@@ -41,7 +41,7 @@ These are the ones that neither SPEC.md nor README.md gives.
 
 ### Moves
 - A move has a date and no time, so two on one day count in either order.
-- The form for a move suggests today, by the device's date. After a move is recorded for a past day, it suggests that day for ten minutes, by the device's clock and even past midnight. That day then stays for as long as anything is filled in, and for a minute after it's all wiped, in case it's typed again. The message that a move is recorded names its day, unless that's today.
+- "Today" is the date on the person's device, and the form for a move suggests it. After a move is recorded for a past day, it suggests that day for ten minutes, by the device's clock and even past midnight. That day then stays for as long as anything is filled in, and for a minute after it's all wiped, in case it's typed again. The message that a move is recorded names its day, unless that's today.
 - The crew can strike out their own moves, except those that have carried suspect frames. The beekeeper can strike out any.
 - A move is corrected from the list of moves, with no reason. The new version is its corrector's to correct or strike out, and they're told if the hive that got the frames is then held.
 - The old version stays in the list and in both hives' histories, crossed through, with its recorder's name and "Corrected by" whoever did that. A form that was opened to strike it out is refused.

@@ -1,16 +1,60 @@
 # Where the Frames Went
 
-A migratory beekeeper's record of the frames that move between her hives. When she marks a hive as suspect from a certain day, the app follows its frames through every later move. Her crew sees which hives to keep off the truck, each with the chain of moves that explains why, and taps the rest as they go on. A move's day or number of frames can be corrected, and the old version stays readable. She works off an outbreak a yard at a time, with a round of inspections and one clearing for the hives that are ready, and records the hives that she has had to destroy.
+This is a web app for a beekeeper who trucks her hives from yard to yard, and for her crew. They strengthen weak hives by moving frames of comb from strong ones, and a frame can carry disease with it. The app records those moves, so that when one hive turns out to be sick, they know which others to keep off the truck.
 
-It's written in Stet, and needs Node 22.15 or later. To start it, give the beekeeper's sign-in:
+The beekeeper marks the sick hive as *suspect* from a certain day. The app follows its frames through every later move, and *holds* each hive that they reached. The crew sees the held hives, each with the *chain* of moves that explains why, and can't mark one as loaded until the beekeeper has *cleared* it.
 
-    ADMIN_EMAIL=you@example.com ADMIN_PASSWORD=a-long-password stet run --watch
+## Try it
+The app is written in Stet, and needs Node 22.15 or later. In this example, the screens give dates as a browser in American English does.
 
-Then open http://127.0.0.1:8081, add some hives, and invite the crew from People, in the account menu. Until mail is set up, their invitations are printed. With no settings the server still starts, but nobody can sign in.
+1. **Start it.** Run this in the project's folder, which makes the beekeeper's account and saves the record in data/.
 
-NOTES.md has the rules. To read the code, begin with src/hold_rule.stet, which says when a hive is held, src/trace.stet, which finds those hives, and src/state.stet, which says how the record may change. The screens are in site/src/.
+       ADMIN_EMAIL=you@example.com ADMIN_PASSWORD=a-long-password stet run --watch
 
-These limits are worth knowing:
+   Open http://127.0.0.1:8081, and sign in with that address and password.
+
+2. **Add hives.** Go to Hives, and press "Add hives". Give the tag `H1`, `5` for "How many" and the yard `Home yard`, and press "Add". The screen says "5 hives in 1 yard", and lists H1 to H5.
+
+3. **Record moves.** Go to Moves. Fill in the form from each of these rows, and press "Record move". After the first, the screen says "The move is recorded for Feb 5, 2026."
+
+   | From hive | To hive | Frames | Moved on |
+   |-|-|-|-|
+   | H1 | H4 | 2 | February 5, 2026 |
+   | H1 | H2 | 2 | February 10, 2026 |
+   | H2 | H3 | 2 | February 12, 2026 |
+
+4. **Mark a suspect.** Go to Hives, open H1, and press "Mark as suspect". Choose February 9, 2026, and the form says "Its frames reach 2 other hives: H2, H3." It leaves out H4, which got its frames before that day. Give the reason `Ropy brood`, and press "Hold and trace". The next screen is "Where H1's frames went", and says "3 hives reached".
+
+5. **Read the hold list.** Go to Held, which says "Home yard 3 held, 0 ready". H1 is marked "Suspect". H2 says "Inspect from Mar 3, 2026" and H3 says "Inspect from Mar 5, 2026", which is 21 days after each got its frames. H3's card has this chain, with the reason and who recorded each move:
+
+   > H1 is suspect from Feb 9, 2026
+   >
+   > H2 got 2 frames from H1 on Feb 10, 2026
+   >
+   > H3 got 2 frames from H2 on Feb 12, 2026
+
+6. **Load a truck.** Go to Trucks, and press "Plan a truck". Call it `Flatbed`, going to `Orchard` and taking `10` hives, and press "Start loading". The tiles for H1, H2 and H3 say "Held", and those for H4 and H5 say "Free". Tap H4 and H5, and the screen says "2 of 10 loaded". Tapping H2 doesn't load it, but says "Keep H2 off the truck" and shows its chain. Press "Close".
+
+7. **Clear a hive.** Go to Hives, open H2, and press "Clear this hive". Give the reason `Tested clean`, and press "Clear it". The screen says "H2 is cleared." Held now lists just H1 and H3, since H3 already had the frames and has to be cleared too.
+
+8. **Send the truck off.** Go to Trucks, open Flatbed, tap H2, and press "Send off". It asks "Send 3 hives to Orchard?" Press "Send it", and the manifest says "3 hives from Home yard, loaded by Beekeeper".
+
+On a hive's own screen, the beekeeper can clear it at any time, as in step 7, or record that she has destroyed it. In a larger outbreak she works from Held, a yard at a time. "Record a round" saves the hives that she found healthy, and "Clear ready hives" then clears those that have had their 21 days. A move with the wrong day or number of frames can be corrected on Moves, and its old version stays readable.
+
+To invite the crew, open People, in the account menu. Until mail is set up, the server prints their invitations. If it's first started without ADMIN_EMAIL and ADMIN_PASSWORD, nobody can sign in.
+
+## How far to trust it
+**The server's main rules are proved,** which means that they hold for any record at all, and not just for those that were tried.
+- A hive is held exactly when it's a suspect or a suspect's frames have reached it, and the beekeeper hasn't cleared that or destroyed the hive.
+- The hold list that the server sends has every held hive and no other, each with a true chain.
+- The server never marks a held hive as loaded, or sends off a truck that has one, however old the caller's screen is.
+- Nothing that the crew does releases a hive, and a clearing releases only the hives that the beekeeper confirmed.
+
+**Everything that you see is only tested.** That includes the screens, the forms and the printouts, and that a form sends back just what its reader saw. Signing in, searching, and what happens after a crash or a lost reply are only tested too.
+
+"What's proved", below, gives the whole list and what the proofs take on trust. The two sections after it have the rest.
+
+## Limits worth knowing
 - **Letters that merely look alike still differ.** Capitals, extra spaces and invisible characters make no difference to a tag or a yard. But "O1" and "01" are two hives, and so are "H1" with a Latin letter and with a Cyrillic one.
 - **A clearing takes the date on the beekeeper's device.** Suppose that the crew's date is ahead of hers, and they take frames from the hive just before she clears it, but record that afterward. The move is dated after the day of the clearing, so it isn't followed, and the hive that got the frames isn't held. To catch it, mark the giver as suspect again, from the day of its clearing.
 - **Changing a suspect day holds cleared hives again,** since it's done by marking the hive anew and withdrawing the old suspicion, and the clearings answered only the old one.
@@ -25,7 +69,7 @@ These limits are worth knowing:
 ## What's proved
 `stet prove` shows these for any records at all. They're about the server, and not about what the screens draw.
 
-**Which hives are held** (src/hold_rule.stet)
+**Which hives are held** (src/hold_rule.stet and src/release_proof.stet)
 - A hive is held exactly when it has a reason to be that the beekeeper hasn't cleared, and it isn't destroyed. A reason is its own suspicion, or a move into it that ends a chain. A chain leads from a suspect by moves in date order, beginning on or after the suspect day.
 - Struck-out moves, the old versions of corrected ones, and withdrawn suspicions don't count. Chains go on through a destroyed hive.
 - A cleared reason doesn't follow the frames that leave the hive after the day of its clearing. Any other reason still does, including a new suspicion or a corrected move.
@@ -61,7 +105,7 @@ When someone confirms a decision, their screen sends back the hives or the reaso
 
 - A move between two hives, or a suspicion of one, is accepted exactly when its day is fair, unless the move goes into a hive after its destruction. It's saved as it was typed.
 - Recording an inspection or a round, striking out an inspection, or editing a hive, holds and releases no hive. Recording a move releases none, even if the beekeeper does it. Raising a suspicion or striking out a move changes no other move, suspicion or clearing.
-- A clearing frees its hive, and answers just the reasons that were confirmed. The hive's screen is sent a chain for each reason that it's given to confirm.
+- A clearing frees its hive, and answers just the reasons that were confirmed. The hive's screen is given just the reasons that hold it to confirm, and is sent a chain for each.
 - A clearing takes the device's date, which has to be today somewhere, or the day of the hive's last move out if that's later and still counts. It's accepted if the reasons are still the same and that day has begun.
 - The form for clearing together is sent just a yard's ready hives, each with its inspection's day, and the true suspect and last move of every chain that holds it.
 - Clearing together frees exactly the hives that were confirmed, and gives each the clearing that it would have had alone. It's accepted only if each is then ready, and held for just the confirmed reasons. It always is if there's at least one, they're all so, and the days are right as for one hive.
@@ -96,7 +140,7 @@ The store refuses a change that breaks one of these, and they're tested too.
 `stet test --scripts` runs the tests. Its scripts need Python 3 and Chromium. It plays the outbreak below with 16,000 moves. For all 24,000, run `stet build` and then slow/largest_outbreak.py. slow/slow_signal.py prints from Chromium on a signal that only trickles, in real time.
 
 - The hold list's counts of other chains and of ready hives, and the name shown beside each entry.
-- The list of traces, with its counts of held and destroyed hives. Its "All cleared" is neither proved nor tested.
+- The list of traces, with its counts of held and destroyed hives and its "All cleared", and the order of the list of trucks.
 - Whether a hive that's neither held nor destroyed is called free, loaded or retired.
 - That a fair striking out, withdrawal or departure is accepted, that a withdrawal lifts its holds, and that the form for clearing together is sent at all.
 - That an inspection is saved as it was typed, that striking it out stops it from counting, and that a round gives one to each ticked hive or to none.
@@ -104,7 +148,8 @@ The store refuses a change that breaks one of these, and they're tested too.
 - That a cleared hive is held again by a new version of its move.
 - Which hives and moves a trace lists, or the forecast for a new suspicion, a hive's history, and searching and sorting.
 - Which characters count as invisible or as spaces, and that an old record with twin tags still opens.
-- That strangers get nothing, and that the crew sees no email addresses.
+- That strangers get nothing, that the crew sees no email addresses, and inviting, disabling and enabling people.
+- The example above, which src/readme.tests follows step by step.
 - All that the screens show, including the day that a move's form suggests, its warning of a held giver, the picture, what fits on paper, the time on a printout, which hives are ticked and that a destroyed hive has no tile, and that an open form or yard stays open through other people's changes.
 - Old screens, two people at once, lost replies, crashes, a clock that's set back, an outbreak with 150 suspects among 3,000 hives and 24,000 moves, a yard of 1,000 that's cleared together, and a frame that's passed down a line of 3,000.
 
@@ -113,6 +158,9 @@ src/drawn_season.tests also has three people make 140 drawn calls to the server,
 Holds are worked out afresh for each call, so a large outbreak is slower. The one above takes about a quarter of a second for a screen, and a second to clear a hive, or to correct or strike out a move. Clearing 937 of its hives together, with their 72,000 chains, takes the server three seconds. A few times as many chains would be over its limits for one call. Nothing is saved then, and the yard has to be cleared in parts.
 
 Nothing can be recorded without a connection, and a screen that has lost its own says so. On one that's only slow, the hold list, a trace and a truck say that they're behind, and other screens don't. Those three ask the server every ten seconds for a 32-bit fingerprint of what they should show, which in the outbreak above takes it up to 0.7 seconds. Their printouts are dated by the last time that it matched. That misses one thing: a change that's made and exactly undone between two of the answers. If it then reaches the screen late, the paper has it with too late a time, until the undoing comes too.
+
+## Reading the code
+Begin with src/hold_rule.stet, which says when a hive is held, src/trace.stet, which finds those hives, and src/state.stet, which says how the record may change. The screens are in site/src/. AGENTS.md says where everything else is, and NOTES.md has the rules that must always hold, and the smaller ones that this page leaves out.
 
 ## Ready-made parts
 The page uses Stet's look, data_table, combobox, dialog, tabs, menus, toasts and icons. It leaves out five that might have fitted:
