@@ -1,3 +1,4 @@
+// Clearing together, as the server sees it. clearing_together.tests goes through the page.
 import calls { ExportCall }
 import server/scenarios { TestClient, kill, move_clock, start, wait }
 import ./main { play }

@@ -3,7 +3,6 @@ import test_tabs { BrowserTab, css }
 import server/scenarios { becomes_true, wait }
 import ./hives
 import ./main { play }
-import ./moves { NewMove }
 import ./suspicions
 import ./helpers/accounts { beekeeper, crew }
 import ./helpers/dates { february }

@@ -10,9 +10,9 @@ import ../../src/ready { ReadyYard }
 import ../../src/trucks { ListedTruck }
 import ./chain { Chain }
 import ./layout { Shell }
+import ./outbreak_forms { ClearReadyDialog, RoundDialog }
 import ./parts { HiveLink, StandingBadge }
 import ./printing { AgeNotices, PrintButton }
-import ./outbreak_forms { ClearReadyDialog, RoundDialog }
 
 view HoldsScreen() at "/" in Shell {
   // If this were awaited, Back couldn't bring up the list where there's no signal.

@@ -14,8 +14,8 @@ import ./layout { Shell }
 import ./parts { HiveLink }
 import ./printing { AgeNotices, PrintButton }
 import ./truck_forms { ReplanDialog }
-import ./trucks_screen { Fullness }
 import ./truck_tiles { TruckTiles }
+import ./trucks_screen { Fullness }
 
 view TruckScreen(id: Text) at "/trucks/{id}" in Shell {
   live truck = await Server.trucks.one(id)
